@@ -1,0 +1,19 @@
+# Notes
+
+## Open questions
+SPEC.md doesn't describe the machine or the cameras' messages. These are the answers that the program takes. Check them against the real line.
+
+1. **Does the line move one pocket in each cycle?** The feeder is taken to drop one set of sheets into a pocket, which reaches the inserter and the exit a fixed number of cycles later.
+2. **Which envelopes could an unreadable sheet have entered?** The one for its own pocket, and those up to `--drift` pockets before and after it.
+3. **What does a jam disturb?** At the feeder or the inserter, every set that lies open between them, and the next `--drift` sets. At the exit, where envelopes are sealed, only the one that jammed.
+4. **Can two sheets stick together, so that the camera sees one?** The program assumes so, and clears an envelope only if the sheets printed just before and after its letter were seen on either side of it. So running the line empty partway through a run costs the envelope on each side of the break.
+5. **When does a reprint stop being outstanding?** When it's complete, when one of its sheets leaves the line in any other way, or when an operator says that its whole run has been fed. Time alone never ends it.
+6. **Is the line's network private?** SPEC.md has no sign-in, so whoever can reach the ports is trusted as a camera or an operator.
+
+## Rules that must always hold
+1. Nobody receives a page of someone else's letter: a tray is released only when every envelope left in it has been cleared.
+2. A letter is complete only when all its sheets, and no others, are accounted for in one envelope.
+3. An unreadable sheet makes every envelope it could have entered suspect. So does a jam, or a report that never arrived.
+4. No letter is listed for reprinting while an earlier reprint is outstanding.
+5. Nobody gets their letter twice, and no letter is dropped: each is outstanding, complete, listed for reprinting or mailed.
+6. Whatever the server has confirmed to a camera or an operator survives a crash, and a repeated datagram changes nothing.
