@@ -1,0 +1,35 @@
+// Parses a line from an operator. README.md lists the requests.
+import ./codes { LetterNumber, Name, SheetNumber }
+import ./refusal { Refusal }
+
+pub type Request = query(Query) | command(Command)
+
+// A request that only reads.
+pub type Query = | letter(job: Name, letter: LetterNumber)
+
+// A request that changes what's saved.
+pub type Command = | load_job(job: Name, sheet_counts: List<SheetNumber>)
+
+const verbs: List<Text> = ["JOB", "LETTER"]
+
+pub fn parse(line: [u8]) -> Request {
+  text = line.utf8() else fail Refusal.unknown
+  words = text.words().list()
+  match words[..] {
+    ["JOB", job, ..] => :command(:load_job(name(job), sheet_counts(words[2..])))
+    ["LETTER", job, letter] => :query(:letter(name(job), letter_number(letter)))
+    [verb, ..] if verbs.any(known => known == verb) => fail Refusal.bad
+    else => fail Refusal.unknown
+  }
+}
+
+fn sheet_counts(words: [Str]) -> List<SheetNumber> {
+  if not (1 <= words.size <= codes.max_letters) { fail Refusal.bad }
+  words.map(word => SheetNumber.of(number(word)) else fail Refusal.bad)
+}
+
+fn name(word: Str) -> Name { Name.of(word) else fail Refusal.bad }
+
+fn number(word: Str) -> Int { word.parse_digits(10) else fail Refusal.bad }
+
+fn letter_number(word: Str) -> LetterNumber { LetterNumber.of(number(word)) else fail Refusal.bad }
