@@ -43,6 +43,28 @@ pub type Verdict = cleared(Piece) | suspect(Fault)
 
 // `expected` is the outstanding piece that the pocket's first sheet belongs to, if there's one.
 pub fn judge(passage: Passage, expected: Expected?) -> Verdict {
+  // An envelope is cleared exactly when nothing is in doubt, and it's cleared for the right piece.
+  claim (result is :cleared(_))
+    == (expected is some(wanted)
+      and all_sheets_and_no_others(passage, wanted)
+      and no_unreadable_sheet_nearby(passage)
+      and no_jam_or_silence(passage)
+      and no_loose_sheets(passage)
+      and neighbors_were_seen(passage, wanted)
+      and address_was_seen(passage, wanted.piece))
+  claim if result is :cleared(piece) { expected is some(wanted) and wanted.piece == piece }
+
+  // The harm: whichever way the stray sheets fell, none of a stranger's is in a cleared envelope.
+  claim if result is :cleared(piece) {
+    every at in 0..passage.cycles.size {
+      if passage.cycles[at].feeder is :sheets(reads) {
+        every sheet in reads {
+          if could_have_entered(passage, at, sheet) { sheet is :code(code) and code.piece == piece }
+        }
+      }
+    }
+  }
+
   if passage.disturbance() is some(fault) { return :suspect(fault) }
   wanted = expected else return :suspect(:unexpected)
   if not passage.holds_exactly(wanted) { return :suspect(:wrong_sheets) }
@@ -134,4 +156,80 @@ fn Passage.shows_address_of(self, piece: Piece) -> Bool {
 
 fn is_sheet(scanned: Read, piece: Piece, sheet: Int) -> Bool {
   scanned is :code(code) and code.piece == piece and code.sheet == sheet
+}
+
+// ## The terms of the claims
+// These call none of the functions above, so that one slip can't change both.
+
+// A sheet stays in its own pocket, unless it's unreadable or its set gets no envelope.
+spec fn could_have_entered(passage: Passage, at: Int, sheet: Read) -> Bool {
+  ahead = passage.layout.to_inserter - at
+  drift = passage.layout.drift
+  ahead == 0
+    or (sheet is :unreadable and -drift <= ahead <= drift)
+    or (0 < ahead <= drift and not was_sealed(passage, at))
+}
+
+spec fn was_sealed(passage: Passage, fed_at: Int) -> Bool {
+  passage.cycles.get(fed_at + passage.layout.to_inserter)?.inserter is some(:sealed(_))
+}
+
+spec fn all_sheets_and_no_others(passage: Passage, wanted: Expected) -> Bool {
+  passage.cycles[passage.layout.to_inserter].feeder is :sheets(reads)
+    and reads.size == wanted.sheets
+    and every i in 0..reads.size {
+      reads[i] is :code(code) and code.piece == wanted.piece and code.sheet == i + 1
+    }
+}
+
+spec fn no_unreadable_sheet_nearby(passage: Passage) -> Bool {
+  Layout { to_inserter, drift, .. } = passage.layout
+  every at in to_inserter - drift..to_inserter + drift + 1 {
+    if passage.cycles[at].feeder is :sheets(reads) { not reads.has(:unreadable) }
+  }
+}
+
+spec fn no_jam_or_silence(passage: Passage) -> Bool {
+  every at in passage.layout.to_inserter - passage.layout.drift..passage.cycles.size {
+    passage.cycles[at].feeder is not :jam | :lost
+      and passage.cycles[at].inserter is not :jam | :lost
+  }
+}
+
+spec fn no_loose_sheets(passage: Passage) -> Bool {
+  every at in passage.layout.to_inserter - passage.layout.drift..passage.layout.to_inserter {
+    if passage.cycles[at].feeder is :sheets(_) { was_sealed(passage, at) }
+  }
+}
+
+spec fn neighbors_were_seen(passage: Passage, wanted: Expected) -> Bool {
+  cycles = passage.cycles
+  own = passage.layout.to_inserter
+  is_front_seen = match wanted.before {
+    none => cycles[own - 1].feeder is :empty
+    some(code) => any at in 0..own {
+      cycles[at].feeder is :sheets(reads)
+        and reads.last() == Read.code(code)
+        and every between in at + 1..own { cycles[between].feeder is :empty }
+    }
+  }
+
+  is_back_seen = match wanted.after {
+    none => cycles[own + 1].feeder is :empty
+    some(code) => any at in own + 1..cycles.size {
+      cycles[at].feeder is :sheets(reads)
+        and reads.first() == Read.code(code)
+        and every between in own + 1..at { cycles[between].feeder is :empty }
+    }
+  }
+
+  is_front_seen and is_back_seen
+}
+
+spec fn address_was_seen(passage: Passage, piece: Piece) -> Bool {
+  address = Read.code(Code { piece, sheet: 1 })
+  passage.exit is :stacked(at_exit, _)
+    and at_exit == address
+    and passage.cycles[2 * passage.layout.to_inserter].inserter is :sealed(at_inserter)
+    and (at_inserter == address or at_inserter is :unreadable)
 }
