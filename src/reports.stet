@@ -57,3 +57,11 @@ fn parse_report(station: Station, words: [Str]) -> Report? {
     else => none
   }
 }
+
+pub fn Report.reads(self) -> List<Read> {
+  match self {
+    :sheets(reads) => reads
+    :sealed(address) | :stacked(address, _) | :rejected(address) => [address]
+    :empty | :jam | :lost => []
+  }
+}
