@@ -19,7 +19,7 @@ test "a job list survives a power failure" {
     expect send("before", "JOB acme 2 1 3") == "OK letters=3 sheets=6"
     power_loss()
     start([])
-    expect send("after", "LETTER acme 3") == "OK sheets=3"
+    expect send("after", "LETTER acme 3") == "OK outstanding sheets=3 run=1"
     expect send("after", "LETTER acme 4") == "ERR missing"
   })
 }

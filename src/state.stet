@@ -3,9 +3,11 @@ import server/rules
 import server/saved_state
 import server/store
 import ./jobs { Jobs }
+import ./line { Line }
 import ./refusal { Refusal }
+import ./trays { Trays }
 
-pub type State { pub jobs: Jobs = Jobs() }
+pub type State { pub jobs: Jobs = Jobs(), pub line: Line = Line(), pub trays: Trays = Trays() }
 
 pub State is store.Tables
 

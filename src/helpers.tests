@@ -1,0 +1,84 @@
+// What the tests share: a machine that does as it's told, and the server without its network.
+import server/saved_state
+import ./desk
+import ./judge { Layout }
+import ./reconcile
+import ./refusal { Refusal }
+import ./reports
+import ./requests
+import ./state { State }
+
+pub const layout = Layout { to_inserter: 2, to_exit: 3, drift: 1 }
+
+// The datagrams for some pockets, and for the cycles that it takes to run the line empty. Each
+// pocket is its sheets' barcodes. One that begins with "!" goes to the reject bin.
+pub fn datagrams(first_cycle: Int, tray: Str, pockets: [Str]) -> List<Text> {
+  var sent = List<Text>(), position = 0
+  for at in 0..pockets.size + layout.to_exit {
+    cycle = first_cycle + at
+    fed = (pockets.get(at) else "").trim_prefix("!")
+    sent.push("FEEDER {cycle} {if fed == "" { "EMPTY" } else { "SHEETS {fed}" }}")
+
+    sealed = address(pockets.get(at - layout.to_inserter) else "")
+    sent.push("INSERTER {cycle} {if sealed == "" { "EMPTY" } else { "SEALED {sealed}" }}")
+
+    leaving = pockets.get(at - layout.to_exit) else ""
+    if leaving == "" {
+      sent.push("EXIT {cycle} EMPTY")
+    } else if leaving.starts_with("!") {
+      sent.push("EXIT {cycle} REJECTED {address(leaving)}")
+    } else {
+      position += 1
+      sent.push("EXIT {cycle} STACKED {address(leaving)} {tray} {position}")
+    }
+  }
+
+  sent
+}
+
+fn address(pocket: Str) -> Str { pocket.trim_prefix("!").cut(' ').0 }
+
+pub type Bench { pub state: State = State {} }
+
+// Loads job j, and starts the line at cycle 0.
+pub fn Bench.new(sheet_counts: Str) -> Bench {
+  var bench = Bench {}
+  expect bench.send("JOB j {sheet_counts}").starts_with("OK")
+  bench.state.line.start(0, layout) catch _ { panic("a new line is stopped") }
+  bench
+}
+
+pub fn Bench.send(edit self, line: Str) -> Text {
+  request = requests.parse(line) catch e { return "ERR {e.name}" }
+  match request {
+    :query(query) => desk.answer(@state, query) catch e { "ERR {e.name}" }
+    :command(command) => @change(state => desk.run(edit state, command))
+  }
+}
+
+pub fn Bench.hear(edit self, text: Str) -> Text {
+  datagram = reports.parse(text) else panic("{text} has no heading")
+  report = datagram.report else panic("{text} is malformed")
+  @change(state => reconcile.hear(edit state, datagram.station, datagram.cycle, report).name)
+}
+
+pub fn Bench.next_cycle(self) -> Int { @state.line.shift?.next_cycle else panic("it's stopped") }
+
+pub fn Bench.feed(edit self, tray: Str, pockets: [Str]) {
+  for text in datagrams(@next_cycle(), tray, pockets) { expect @hear(text) == "accepted" }
+}
+
+// The status of each letter in job j.
+pub fn Bench.statuses(self) -> Text {
+  @state.jobs.letters.all().under("j").values().map(letter => "{letter.status.word()}").join(" ")
+}
+
+// As the store does, this discards a change that's refused, and runs the rules on any other.
+fn Bench.change(edit self, apply: fn(edit State) -> Text fails Refusal) -> Text {
+  var draft = copy @state, tx = saved_state.fake_tx("", Moment.epoch())
+  reply = apply(edit draft) catch e { return "ERR {e.name}" }
+  saved_state.run_rules(@state, draft, edit tx)
+  expect tx.broken_rule == none
+  @state = draft
+  reply
+}

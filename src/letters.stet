@@ -1,0 +1,65 @@
+// One letter, and the steps that it can take. Other modules can't write its fields.
+must not panic
+
+import server/store
+import ./codes { Code, Piece, RunNumber, SheetNumber }
+import ./judge { Expected }
+import ./reports { Place }
+
+// Where a letter's envelope was stacked, and in which cycle.
+pub data Stacking { place: Place, cycle: Int }
+
+// What became of the letter's latest print. Any earlier one is void.
+pub type Status =
+  | outstanding         // It has gone to the printer, and isn't accounted for yet.
+  | complete(Stacking)  // Its envelope was cleared, and is in a tray.
+  | listed              // It's spoiled or lost, so the letter is listed for reprinting.
+
+// A print's run, and the sheets that touch it in that run's stack.
+pub data Print { run: RunNumber, before: Code?, after: Code? }
+
+pub type Letter {
+  pub readonly sheets: SheetNumber,
+  pub readonly print: Print,
+  pub readonly status: Status = :outstanding,
+}
+
+pub Letter is store.Row, Equal
+
+pub fn Letter.new(sheets: SheetNumber, print: Print) -> Letter { Letter { sheets, print } }
+
+pub fn Status.word(self) -> Str {
+  match self {
+    :outstanding => "outstanding"
+    :complete(_) => "complete"
+    :listed => "listed"
+  }
+}
+
+// What the line should see of a piece of this letter, or none if it shouldn't see it at all.
+pub fn Letter.expected(self, piece: Piece) -> Expected? {
+  claim (result is not none) == (@status is :outstanding and @print.run == piece.run)
+  claim if result is some(wanted) { wanted.piece == piece and wanted.sheets == @sheets }
+
+  if not @awaits(piece.run) { return none }
+  Expected { piece, sheets: @sheets, before: @print.before, after: @print.after }
+}
+
+pub fn Letter.complete(edit self, stacking: Stacking) {
+  require @status is :outstanding
+
+  @status = :complete(stacking)
+}
+
+// Gives up on this letter's print in one run.
+pub fn Letter.spoil(edit self, run: RunNumber) {
+  claim if old @status is :outstanding and old @print.run == run {
+    self == Letter { ..old self, status: :listed }
+  } else {
+    self == old self
+  }
+
+  if @awaits(run) { @status = :listed }
+}
+
+fn Letter.awaits(self, run: RunNumber) -> Bool { @status is :outstanding and @print.run == run }

@@ -1,0 +1,41 @@
+// Settles each pocket that reaches the exit: what goes on its tray's record, and on its letters'.
+import ./jobs { Jobs }
+import ./judge { Passage, Verdict, judge }
+import ./letters { Stacking }
+import ./line { Receipt }
+import ./reports { CycleNumber, Report, Station }
+import ./state { State }
+import ./trays { Slot, Trays }
+
+pub fn hear(edit state: State, station: Station, cycle: CycleNumber, report: Report) -> Receipt {
+  receipt = state.line.record(station, cycle, report)
+  state.line.advance((at, passage) => settle(edit state.jobs, edit state.trays, at, passage))
+  receipt
+}
+
+pub fn stop(edit state: State) {
+  state.line.stop((at, passage) => settle(edit state.jobs, edit state.trays, at, passage))
+}
+
+fn settle(edit jobs: Jobs, edit trays: Trays, cycle: Int, passage: Passage) {
+  if passage.exit is :stacked(address, place) {
+    match verdict_on(jobs, passage) {
+      :cleared(piece) => {
+        if trays.stack(place, :cleared(piece)) {
+          return jobs.complete(piece, Stacking { place, cycle })
+        }
+      }
+      :suspect(fault) => _ = trays.stack(place, :suspect(fault, address))
+    }
+  }
+
+  // It was rejected, it vanished, or it has to be pulled. No print with a sheet in it can be whole.
+  for scanned in passage.feeder().reads() + passage.inserter().reads() + passage.exit.reads() {
+    if scanned is :code(code) { jobs.spoil(code.piece) }
+  }
+}
+
+fn verdict_on(jobs: Jobs, passage: Passage) -> Verdict {
+  :sheets([:code(first), ..]) = passage.feeder() else return judge(passage, none)
+  judge(passage, jobs.expected(first.piece))
+}

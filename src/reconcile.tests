@@ -1,0 +1,52 @@
+import ./helpers { Bench, datagrams }
+
+test "a clean run completes every letter, and records where it went" {
+  var bench = Bench("2 1 3")
+  bench.feed("t", ["j/1/1/1 j/1/1/2", "j/1/2/1", "j/1/3/1 j/1/3/2 j/1/3/3"])
+  expect bench.statuses() == "complete complete complete"
+  expect bench.send("LETTER j 3") == "OK complete sheets=3 run=1 tray=t position=3 cycle=5"
+}
+
+test "a rejected envelope's letter is listed, and its neighbors are cleared" {
+  var bench = Bench("1 1 1")
+  bench.feed("t", ["j/1/1/1", "!j/1/2/1", "j/1/3/1"])
+  expect bench.statuses() == "complete listed complete"
+  expect bench.send("LETTER j 3") == "OK complete sheets=1 run=1 tray=t position=2 cycle=5"
+}
+
+test "an unreadable sheet spoils the envelopes beside it, even if its own is rejected" {
+  var bench = Bench("1 1 2 1 1")
+  bench.feed("t", ["j/1/1/1", "j/1/2/1", "!j/1/3/1 ?", "j/1/4/1", "j/1/5/1"])
+  expect bench.statuses() == "complete listed listed listed complete"
+}
+
+test "two letters in one envelope are both spoiled" {
+  var bench = Bench("1 1 1 1")
+  bench.feed("t", ["j/1/1/1", "j/1/2/1 j/1/3/1", "j/1/4/1"])
+  expect bench.statuses() == "complete listed listed complete"
+}
+
+test "a letter that vanishes spoils both envelopes that could be hiding it" {
+  var bench = Bench("1 1 1 1 1")
+  bench.feed("t", ["j/1/1/1", "j/1/2/1", "j/1/4/1", "j/1/5/1"])
+  expect bench.statuses() == "complete listed outstanding listed complete"
+}
+
+test "a second copy of a letter isn't cleared, and doesn't undo the first" {
+  var bench = Bench("1")
+  bench.feed("t", ["j/1/1/1", "", "j/1/1/1", "", "other/1/1/1", "", "j/1/2/1"])
+  expect bench.send("LETTER j 1") == "OK complete sheets=1 run=1 tray=t position=1 cycle=3"
+  for position in 2..=4 {
+    expect bench.state.trays.slot("t", position) is :suspect(:unexpected, _)
+  }
+}
+
+test "no envelope is cleared into a tray whose count has gone back" {
+  var bench = Bench("1 1 1")
+  for text in datagrams(0, "t", ["j/1/1/1", "j/1/2/1", "j/1/3/1"]) {
+    _ = bench.hear(text.replace(" t 2", " t 1"))
+  }
+
+  expect bench.statuses() == "complete listed listed"
+  expect bench.state.trays.trays.get("t")?.is_miscounted == true
+}
