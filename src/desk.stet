@@ -1,20 +1,35 @@
 // Carries out an operator's request, and words the reply. Nothing here waits, and a command edits a
 // draft of the State, so one that's refused partway needn't undo anything.
+import ./judge { Layout }
 import ./letters { Letter, Stacking }
+import ./reconcile
 import ./requests { Command, Query }
 import ./state { State }
 
-pub fn run(edit state: State, command: Command) -> Text {
+pub fn run(edit state: State, command: Command, layout: Layout) -> Text {
   match command {
     :load_job(job, sheet_counts) => {
       state.jobs.load(job, sheet_counts)
       "OK letters={sheet_counts.size} sheets={sheet_counts.sum(count => Int(count))}"
+    }
+    :start(cycle) => {
+      state.line.start(cycle, layout)
+      "OK"
+    }
+    :stop => {
+      reconcile.stop(edit state)
+      "OK"
     }
   }
 }
 
 pub fn answer(state: State, query: Query) -> Text {
   match query {
+    :line => {
+      shift = state.line.shift else return "OK stopped"
+      awaited = state.line.awaited().map(station => station.word).join(",")
+      "OK running cycle={shift.next_cycle} awaiting={awaited}"
+    }
     :letter(job, number) => "OK {describe(state.jobs.letter((job, number)))}"
   }
 }

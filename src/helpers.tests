@@ -44,7 +44,7 @@ pub type Bench { pub state: State = State {} }
 pub fn Bench.new(sheet_counts: Str) -> Bench {
   var bench = Bench {}
   expect bench.send("JOB j {sheet_counts}").starts_with("OK")
-  bench.state.line.start(0, layout) catch _ { panic("a new line is stopped") }
+  expect bench.send("START 0") == "OK"
   bench
 }
 
@@ -52,7 +52,7 @@ pub fn Bench.send(edit self, line: Str) -> Text {
   request = requests.parse(line) catch e { return "ERR {e.name}" }
   match request {
     :query(query) => desk.answer(@state, query) catch e { "ERR {e.name}" }
-    :command(command) => @change(state => desk.run(edit state, command))
+    :command(command) => @change(state => desk.run(edit state, command, layout))
   }
 }
 

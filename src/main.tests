@@ -1,17 +1,38 @@
 // These tests run the real main on a simulated network, disk and clock.
 import tasks
-import server/scenarios { power_loss, start, write_bytes }
+import server/scenarios {
+  checkpoint, power_loss, send_sigterm, set_disk_fault, start, udp_connect_to, write_bytes,
+}
+import ./helpers { datagrams }
 
 with scenarios
 
 fn with_server(scenario: fn()) {
-  scenarios.run(main, settings: ["--operators", "127.0.0.1:8090"], scenario)
+  addresses: List<Text> = ["--operators", "127.0.0.1:8090", "--cameras", "127.0.0.1:8091"]
+  scenarios.run(main, settings: addresses + ["--to-inserter", "2", "--to-exit", "3"], () => {
+    for station in ["FEEDER", "INSERTER", "EXIT"] { udp_connect_to(station, 8091) }
+    scenario()
+  })
 }
 
 // Sends a request on the named connection, which stays open. Returns the reply, which is empty if
 // there wasn't one.
 fn send(connection: Str, request: Str) -> Text {
   write_bytes(connection, "{request}\n", 10s).bytes().utf8_lossy().trim_end()
+}
+
+// Sends a datagram from the camera that it names, and returns the reply.
+fn report(datagram: Str) -> Text {
+  write_bytes(datagram.cut(' ').0, datagram, 2s).bytes().utf8_lossy().trim_end()
+}
+
+fn report_all(all: [Text]) {
+  for datagram in all { expect report(datagram).starts_with("OK") }
+}
+
+fn load_and_start(sheet_counts: Str) {
+  expect send("setup", "JOB j {sheet_counts}").starts_with("OK")
+  expect send("setup", "START 0") == "OK"
 }
 
 test "a job list survives a power failure" {
@@ -47,5 +68,80 @@ test "a line that isn't a request closes the connection, and the lines after it 
     expect reply.bytes() == "ERR unknown\n"
     expect reply.is_closed()
     expect send("ann", "LETTER acme 1") == "ERR missing"
+  })
+}
+
+test "a camera is told what became of each report" {
+  with_server(() => {
+    expect report("FEEDER 5 EMPTY") == "ERR stopped FEEDER 5"
+    expect send("ann", "LINE") == "OK stopped"
+    expect send("ann", "START 5") == "OK"
+    for _ in 0..2 { expect report("FEEDER 5 EMPTY") == "OK FEEDER 5" }
+    expect report("FEEDER 5 JAM") == "ERR conflict FEEDER 5"
+    expect report("EXIT 4 EMPTY") == "ERR late EXIT 4"
+    expect report("EXIT 5 SEALED ?") == "ERR bad EXIT 5"
+    expect report("EXIT 10005 EMPTY") == "RETRY ahead EXIT 10005"
+    expect report("EXIT now") == ""
+    expect send("ann", "LINE") == "OK running cycle=5 awaiting=INSERTER,EXIT"
+  })
+}
+
+test "a report that can't be saved isn't confirmed" {
+  with_server(() => {
+    load_and_start("1")
+    set_disk_fault(:full)
+    expect report("FEEDER 0 JAM") == "RETRY down FEEDER 0"
+    set_disk_fault(:ok)
+    expect report("FEEDER 0 EMPTY") == "OK FEEDER 0"
+  })
+}
+
+test "the cameras may report at the same time" {
+  with_server(() => {
+    load_and_start("2 1")
+    all = datagrams(0, "t", ["j/1/1/1 j/1/1/2", "j/1/2/1"])
+    simulate(only: [], () => {
+      _ = tasks.map(["FEEDER", "INSERTER", "EXIT"], station => {
+        report_all(all.filter(datagram => datagram.starts_with(station)))
+      })
+    })
+
+    expect send("ann", "LETTER j 1") == "OK complete sheets=2 run=1 tray=t position=1 cycle=3"
+    expect send("ann", "LETTER j 2") == "OK complete sheets=1 run=1 tray=t position=2 cycle=4"
+  })
+}
+
+test "whatever fails, a confirmed report is kept, and one that's sent again counts once" {
+  with_server(() => {
+    load_and_start("1")
+    all = datagrams(0, "t", ["j/1/1/1"])
+    last = all[all.size - 1]
+    report_all(all[..all.size - 1])
+    reply = simulate(() => report(last))
+
+    complete = "OK complete sheets=1 run=1 tray=t position=1 cycle=3"
+    if reply == "OK EXIT 3" { expect send("before", "LETTER j 1") == complete }
+    expect report(last) == "OK EXIT 3"
+    expect send("after", "LETTER j 1") == complete
+  })
+}
+
+test "a stop lists the letters that were still on the line" {
+  with_server(() => {
+    load_and_start("1 1")
+    expect report("FEEDER 0 SHEETS j/1/1/1") == "OK FEEDER 0"
+    expect send("ann", "STOP") == "OK"
+    expect send("ann", "LETTER j 1") == "OK listed sheets=1 run=1"
+    expect send("ann", "LETTER j 2") == "OK outstanding sheets=1 run=1"
+    expect send("ann", "STOP") == "ERR stopped"
+  })
+}
+
+test "a shutdown doesn't wait for an idle operator or camera" {
+  with_server(() => {
+    load_and_start("1")
+    since = checkpoint()
+    send_sigterm()
+    expect since.exit_codes() == [0] and checkpoint().at - since.at < 1000
   })
 }

@@ -4,6 +4,7 @@ import net
 import server/listener
 import ./codes
 import ./desk
+import ./judge { Layout }
 import ./refusal { Refusal }
 import ./requests
 import ./state { change, database }
@@ -18,11 +19,11 @@ pub const options: listener.Options = listener.Options {
   memory_per_connection: 2 * max_line_size,
 }
 
-pub fn handle_connection(edit connection: listener.Connection) {
+pub fn handle_connection(edit connection: listener.Connection, layout: Layout) {
   loop {
     connection.mark_idle()  // A shutdown doesn't wait for a connection that is between requests.
     line = connection.read_line(max_line_size)
-    reply = respond(line) catch e {
+    reply = respond(line, layout) catch e {
       match e {
         // The client may be speaking another protocol, so its later lines mustn't run as commands.
         Refusal(:unknown) => return connection.send("ERR unknown\n")
@@ -45,9 +46,9 @@ pub fn send_goodbye(socket: net.Conn, reason: listener.EndReason) {
   }
 }
 
-fn respond(line: [u8]) -> Text {
+fn respond(line: [u8], layout: Layout) -> Text {
   match requests.parse(line) {
     :query(query) => desk.answer(database.state(), query)
-    :command(command) => change(state => desk.run(edit state, command))
+    :command(command) => change(state => desk.run(edit state, command, layout))
   }
 }

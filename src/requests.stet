@@ -1,16 +1,20 @@
 // Parses a line from an operator. README.md lists the requests.
 import ./codes { LetterNumber, Name, SheetNumber }
 import ./refusal { Refusal }
+import ./reports { CycleNumber }
 
 pub type Request = query(Query) | command(Command)
 
 // A request that only reads.
-pub type Query = | letter(job: Name, letter: LetterNumber)
+pub type Query = line | letter(job: Name, letter: LetterNumber)
 
 // A request that changes what's saved.
-pub type Command = | load_job(job: Name, sheet_counts: List<SheetNumber>)
+pub type Command =
+  | load_job(job: Name, sheet_counts: List<SheetNumber>)
+  | start(cycle: CycleNumber)
+  | stop
 
-const verbs: List<Text> = ["JOB", "LETTER"]
+const verbs: List<Text> = ["JOB", "LETTER", "START", "STOP", "LINE"]
 
 pub fn parse(line: [u8]) -> Request {
   text = line.utf8() else fail Refusal.unknown
@@ -18,6 +22,9 @@ pub fn parse(line: [u8]) -> Request {
   match words[..] {
     ["JOB", job, ..] => :command(:load_job(name(job), sheet_counts(words[2..])))
     ["LETTER", job, letter] => :query(:letter(name(job), letter_number(letter)))
+    ["START", cycle] => :command(:start(CycleNumber.of(number(cycle)) else fail Refusal.bad))
+    ["STOP"] => :command(:stop)
+    ["LINE"] => :query(:line)
     [verb, ..] if verbs.any(known => known == verb) => fail Refusal.bad
     else => fail Refusal.unknown
   }
