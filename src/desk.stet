@@ -5,6 +5,7 @@ import ./letters { Letter, Stacking }
 import ./reconcile
 import ./requests { Command, Query }
 import ./state { State }
+import ./trays { Pull }
 
 pub fn run(edit state: State, command: Command, layout: Layout) -> Text {
   match command {
@@ -20,6 +21,10 @@ pub fn run(edit state: State, command: Command, layout: Layout) -> Text {
       reconcile.stop(edit state)
       "OK"
     }
+    :pulled(place) => {
+      if state.trays.pull(place) is some(piece) { state.jobs.withdraw(piece) }
+      "OK"
+    }
   }
 }
 
@@ -30,11 +35,28 @@ pub fn answer(state: State, query: Query) -> Text {
       awaited = state.line.awaited().map(station => station.word).join(",")
       "OK running cycle={shift.next_cycle} awaiting={awaited}"
     }
-    :letter(job, number) => "OK {describe(state.jobs.letter((job, number)))}"
+    :letter(job, number) => "OK {describe_letter(state.jobs.letter((job, number)))}"
+    :trays => listing(state.trays.trays.all().to_list().map(((name, tray)) => {
+      "{name} stacked={tray.size}{if tray.is_miscounted { " miscounted" } else { "" }}"
+    }))
+    :pulls(tray) => {
+      state.line.check_tray_is_settled(tray)
+      listing(state.trays.pulls(tray).map(pull => describe_pull(pull)))
+    }
   }
 }
 
-fn describe(letter: Letter) -> Text {
+fn listing(lines: [Text]) -> Text {
+  var reply = "OK {lines.size}"
+  for line in lines { reply.add("\n{line}") }
+  reply
+}
+
+fn describe_pull(pull: Pull) -> Text {
+  "{pull.position} from_front={pull.from_front} reason={pull.reason} address={pull.address.text()}"
+}
+
+fn describe_letter(letter: Letter) -> Text {
   summary = "{letter.status.word()} sheets={letter.sheets} run={letter.print.run}"
   match letter.status {
     :outstanding | :listed => summary

@@ -49,6 +49,8 @@ pub fn Jobs.complete(edit self, piece: Piece, stacking: Stacking) {
   @edit_letter(piece, letter => letter.complete(stacking))
 }
 
+pub fn Jobs.withdraw(edit self, piece: Piece) { @edit_letter(piece, letter => letter.withdraw()) }
+
 // A camera may read any barcode at all, so this ignores one that's in no job list.
 pub fn Jobs.spoil(edit self, piece: Piece) {
   _ = @letters.update((piece.job, piece.letter), letter => letter.spoil(piece.run))

@@ -62,4 +62,11 @@ pub fn Letter.spoil(edit self, run: RunNumber) {
   if @awaits(run) { @status = :listed }
 }
 
+// Its envelope was cleared, but has been taken out of the tray.
+pub fn Letter.withdraw(edit self) {
+  require @status is :complete(_)
+
+  @status = :listed
+}
+
 fn Letter.awaits(self, run: RunNumber) -> Bool { @status is :outstanding and @print.run == run }

@@ -1,6 +1,7 @@
 // Puts the cameras' reports back in order, however they arrive, and gathers the evidence about each
 // pocket as it reaches the exit.
 import server/store
+import ./codes { Name }
 import ./judge { Cycle, Layout, Passage }
 import ./refusal { Refusal }
 import ./reports { CycleNumber, Report, Station }
@@ -73,6 +74,19 @@ pub fn Line.awaited(self) -> List<Station> {
     later = @reports.all().under(station.name).from((station.name, shift.next_cycle))
     not @reports.has((station.name, shift.next_cycle)) and later.limit(patience).count() < patience
   })
+}
+
+// Fails if the exit has reported an envelope in this tray that hasn't been settled yet.
+pub fn Line.check_tray_is_settled(self, tray: Name) {
+  shift = @shift else return
+  if @reports_from(:exit, shift.next_cycle)
+      .any(report => report is :stacked(_, place) and place.tray == tray) {
+    fail Refusal.waiting
+  }
+}
+
+fn Line.reports_from(self, station: Station, cycle: Int) -> List<Report> {
+  @reports.all().under(station.name).from((station.name, cycle)).values()
 }
 
 fn Line.step(edit self, settle: fn(Int, Passage)) {

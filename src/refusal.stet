@@ -1,10 +1,12 @@
 // Why a request or a camera's report was refused. Its sender gets "ERR" and the case's name.
 pub type Refusal =
-  | unknown  // There's no such command.
-  | bad      // An argument is missing, malformed or out of range.
-  | missing  // There's no such job or letter.
-  | exists   // A job already has that name.
-  | running  // The line has been started already.
-  | stopped  // The line hasn't been started.
-  | late     // The server has gone past the report's cycle.
-  | ahead    // The report's cycle is too far beyond the one that the server is waiting for.
+  | unknown     // There's no such command.
+  | bad         // An argument is missing, malformed or out of range.
+  | missing     // There's no such job, letter, tray or position.
+  | exists      // A job already has that name.
+  | running     // The line has been started already.
+  | stopped     // The line hasn't been started.
+  | late        // The server has gone past the report's cycle.
+  | ahead       // The report's cycle is too far beyond the one that the server is waiting for.
+  | waiting     // Some of what it's about is still on the line, or hasn't been judged yet.
+  | miscounted  // The stacker used a position in the tray twice, so it can only be scrapped.

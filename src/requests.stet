@@ -1,20 +1,21 @@
 // Parses a line from an operator. README.md lists the requests.
 import ./codes { LetterNumber, Name, SheetNumber }
 import ./refusal { Refusal }
-import ./reports { CycleNumber }
+import ./reports { CycleNumber, Place, Position }
 
 pub type Request = query(Query) | command(Command)
 
 // A request that only reads.
-pub type Query = line | letter(job: Name, letter: LetterNumber)
+pub type Query = line | letter(job: Name, letter: LetterNumber) | trays | pulls(tray: Name)
 
 // A request that changes what's saved.
 pub type Command =
   | load_job(job: Name, sheet_counts: List<SheetNumber>)
   | start(cycle: CycleNumber)
   | stop
+  | pulled(Place)
 
-const verbs: List<Text> = ["JOB", "LETTER", "START", "STOP", "LINE"]
+const verbs: List<Text> = ["JOB", "LETTER", "START", "STOP", "LINE", "TRAYS", "PULLS", "PULLED"]
 
 pub fn parse(line: [u8]) -> Request {
   text = line.utf8() else fail Refusal.unknown
@@ -25,6 +26,9 @@ pub fn parse(line: [u8]) -> Request {
     ["START", cycle] => :command(:start(CycleNumber.of(number(cycle)) else fail Refusal.bad))
     ["STOP"] => :command(:stop)
     ["LINE"] => :query(:line)
+    ["TRAYS"] => :query(:trays)
+    ["PULLS", tray] => :query(:pulls(name(tray)))
+    ["PULLED", tray, position] => :command(:pulled(place(tray, position)))
     [verb, ..] if verbs.any(known => known == verb) => fail Refusal.bad
     else => fail Refusal.unknown
   }
@@ -40,3 +44,7 @@ fn name(word: Str) -> Name { Name.of(word) else fail Refusal.bad }
 fn number(word: Str) -> Int { word.parse_digits(10) else fail Refusal.bad }
 
 fn letter_number(word: Str) -> LetterNumber { LetterNumber.of(number(word)) else fail Refusal.bad }
+
+fn place(tray: Str, position: Str) -> Place {
+  Place { tray: name(tray), position: Position.of(number(position)) else fail Refusal.bad }
+}

@@ -2,12 +2,14 @@
 import server/store
 import ./codes { Name, Piece, Read }
 import ./judge { Fault }
+import ./refusal { Refusal }
 import ./reports { Place, Position }
 
 pub type Slot =
   | cleared(Piece)
   | suspect(Fault, address: Read)
   | unreported  // The stacker counted an envelope here, but the exit's report was lost.
+  | pulled
 
 pub data Tray {
   size: Position,       // the last position that the stacker has filled
@@ -37,4 +39,40 @@ pub fn Trays.stack(edit self, place: Place, take slot: Slot) -> Bool {
 
 pub fn Trays.slot(self, tray: Name, position: Int) -> Slot {
   @slots.get((tray, position)) else :unreported
+}
+
+// Fails unless the tray's positions can be trusted.
+fn Trays.size_of(self, name: Name) -> Position {
+  tray = @trays.get(name) else fail Refusal.missing
+  if tray.is_miscounted { fail Refusal.miscounted }
+  tray.size
+}
+
+// An envelope that has to come out. `from_front` is its place among those that are still there.
+pub data Pull { position: Int, from_front: Int, reason: Text, address: Read }
+
+// Lists them from the back, so that pulling one doesn't move the next.
+pub fn Trays.pulls(self, name: Name) -> List<Pull> {
+  var pulls = List<Pull>(), from_front = 0
+  for position in 1..@size_of(name) + 1 {
+    slot = @slot(name, position)
+    if slot is not :pulled { from_front += 1 }
+    match slot {
+      :cleared(_) | :pulled => {}
+      :suspect(fault, address) =>
+        pulls.push(Pull { position, from_front, reason: fault.name, address })
+      :unreported =>
+        pulls.push(Pull { position, from_front, reason: "unreported", address: :unreadable })
+    }
+  }
+
+  pulls.reversed()
+}
+
+// Records that an envelope is out of its tray. If it had been cleared, this returns its piece.
+pub fn Trays.pull(edit self, place: Place) -> Piece? {
+  if place.position > @size_of(place.tray) { fail Refusal.missing }
+  slot = @slot(place.tray, place.position)
+  @slots.put((place.tray, place.position), :pulled)
+  if slot is :cleared(piece) { piece } else { none }
 }
