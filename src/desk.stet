@@ -25,6 +25,18 @@ pub fn run(edit state: State, command: Command, layout: Layout) -> Text {
       if state.trays.pull(place) is some(piece) { state.jobs.withdraw(piece) }
       "OK"
     }
+    :release(tray, count) => {
+      state.line.check_tray_is_settled(tray)
+      pieces = state.trays.release(tray, count)
+      for piece in pieces { state.jobs.mail(piece) }
+      "OK mailed={pieces.size}"
+    }
+    :scrap(tray) => {
+      state.line.check_tray_is_settled(tray)
+      pieces = state.trays.remove(tray)
+      for piece in pieces { state.jobs.withdraw(piece) }
+      "OK listed={pieces.size}"
+    }
   }
 }
 
@@ -60,7 +72,7 @@ fn describe_letter(letter: Letter) -> Text {
   summary = "{letter.status.word()} sheets={letter.sheets} run={letter.print.run}"
   match letter.status {
     :outstanding | :listed => summary
-    :complete(Stacking { place, cycle }) =>
+    :complete(Stacking { place, cycle }) | :mailed(Stacking { place, cycle }) =>
       "{summary} tray={place.tray} position={place.position} cycle={cycle}"
   }
 }

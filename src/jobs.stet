@@ -51,6 +51,8 @@ pub fn Jobs.complete(edit self, piece: Piece, stacking: Stacking) {
 
 pub fn Jobs.withdraw(edit self, piece: Piece) { @edit_letter(piece, letter => letter.withdraw()) }
 
+pub fn Jobs.mail(edit self, piece: Piece) { @edit_letter(piece, letter => letter.mail()) }
+
 // A camera may read any barcode at all, so this ignores one that's in no job list.
 pub fn Jobs.spoil(edit self, piece: Piece) {
   _ = @letters.update((piece.job, piece.letter), letter => letter.spoil(piece.run))

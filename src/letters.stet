@@ -14,6 +14,7 @@ pub type Status =
   | outstanding         // It has gone to the printer, and isn't accounted for yet.
   | complete(Stacking)  // Its envelope was cleared, and is in a tray.
   | listed              // It's spoiled or lost, so the letter is listed for reprinting.
+  | mailed(Stacking)    // Its tray was released.
 
 // A print's run, and the sheets that touch it in that run's stack.
 pub data Print { run: RunNumber, before: Code?, after: Code? }
@@ -33,6 +34,7 @@ pub fn Status.word(self) -> Str {
     :outstanding => "outstanding"
     :complete(_) => "complete"
     :listed => "listed"
+    :mailed(_) => "mailed"
   }
 }
 
@@ -67,6 +69,12 @@ pub fn Letter.withdraw(edit self) {
   require @status is :complete(_)
 
   @status = :listed
+}
+
+pub fn Letter.mail(edit self) {
+  require @status is :complete(_)
+
+  if @status is :complete(stacking) { @status = :mailed(stacking) }
 }
 
 fn Letter.awaits(self, run: RunNumber) -> Bool { @status is :outstanding and @print.run == run }

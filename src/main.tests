@@ -145,3 +145,16 @@ test "a shutdown doesn't wait for an idle operator or camera" {
     expect since.exit_codes() == [0] and checkpoint().at - since.at < 1000
   })
 }
+
+test "an envelope that's pulled as its tray is released is either mailed or listed" {
+  with_server(() => {
+    load_and_start("1")
+    report_all(datagrams(0, "t", ["j/1/1/1"]))
+    replies = simulate(only: [], () => {
+      tasks.all(() => send("ann", "RELEASE t 1"), () => send("bo", "PULLED t 1"))
+    })
+
+    is_mailed = send("ann", "LETTER j 1").starts_with("OK mailed")
+    expect replies == if is_mailed { ("OK mailed=1", "ERR missing") } else { ("ERR count", "OK") }
+  })
+}

@@ -10,3 +10,5 @@ pub type Refusal =
   | ahead       // The report's cycle is too far beyond the one that the server is waiting for.
   | waiting     // Some of what it's about is still on the line, or hasn't been judged yet.
   | miscounted  // The stacker used a position in the tray twice, so it can only be scrapped.
+  | pulls       // The tray still has envelopes to pull.
+  | count       // The operator's count of the envelopes in the tray isn't the server's.

@@ -14,8 +14,12 @@ pub type Command =
   | start(cycle: CycleNumber)
   | stop
   | pulled(Place)
+  | release(tray: Name, count: Int)
+  | scrap(tray: Name)
 
-const verbs: List<Text> = ["JOB", "LETTER", "START", "STOP", "LINE", "TRAYS", "PULLS", "PULLED"]
+const verbs: List<Text> = [
+  "JOB", "LETTER", "START", "STOP", "LINE", "TRAYS", "PULLS", "PULLED", "RELEASE", "SCRAP",
+]
 
 pub fn parse(line: [u8]) -> Request {
   text = line.utf8() else fail Refusal.unknown
@@ -29,6 +33,8 @@ pub fn parse(line: [u8]) -> Request {
     ["TRAYS"] => :query(:trays)
     ["PULLS", tray] => :query(:pulls(name(tray)))
     ["PULLED", tray, position] => :command(:pulled(place(tray, position)))
+    ["RELEASE", tray, count] => :command(:release(name(tray), number(count)))
+    ["SCRAP", tray] => :command(:scrap(name(tray)))
     [verb, ..] if verbs.any(known => known == verb) => fail Refusal.bad
     else => fail Refusal.unknown
   }

@@ -76,3 +76,27 @@ pub fn Trays.pull(edit self, place: Place) -> Piece? {
   @slots.put((place.tray, place.position), :pulled)
   if slot is :cleared(piece) { piece } else { none }
 }
+
+// Lets a tray go to the mail, and returns the pieces in it. `count` is the operator's count of its
+// envelopes, which catches one that no camera reported.
+pub fn Trays.release(edit self, name: Name, count: Int) -> List<Piece> {
+  if not @pulls(name).is_empty() { fail Refusal.pulls }
+  if @cleared_in(name).size != count { fail Refusal.count }
+  @remove(name)
+}
+
+// Forgets a tray, so that its label can be used again. Returns the pieces that were cleared in it.
+pub fn Trays.remove(edit self, name: Name) -> List<Piece> {
+  if not @trays.has(name) { fail Refusal.missing }
+  pieces = @cleared_in(name)
+  for key in @slots.all().under(name).keys() { @slots.remove(key) }
+  @trays.remove(name)
+  pieces
+}
+
+fn Trays.cleared_in(self, name: Name) -> List<Piece> {
+  @slots.all()
+    .under(name)
+    .values()
+    .filter_map(slot => if slot is :cleared(piece) { piece } else { none })
+}

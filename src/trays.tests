@@ -57,3 +57,46 @@ test "a tray whose label is used again before it leaves has no positions to trus
   expect bench.send("PULLS t") == "ERR miscounted"
   expect bench.send("PULLED t 2") == "ERR miscounted"
 }
+
+test "a tray is released once nothing is left to pull, and the counts agree" {
+  var bench = bench_with_suspects()
+  for position in [4, 3, 2] {
+    for count in 0..=5 { expect bench.send("RELEASE t {count}") == "ERR pulls" }
+    expect bench.send("PULLED t {position}") == "OK"
+  }
+
+  for count in [0, 1, 3, 5] { expect bench.send("RELEASE t {count}") == "ERR count" }
+  expect bench.send("RELEASE t 2") == "OK mailed=2"
+  expect bench.send("LETTER j 5") == "OK mailed sheets=1 run=1 tray=t position=5 cycle=7"
+  expect bench.statuses() == "mailed listed outstanding listed mailed"
+  for request in ["RELEASE t 2", "SCRAP t", "PULLED t 1"] {
+    expect bench.send(request) == "ERR missing"
+  }
+}
+
+test "a tray can't leave while an envelope in it hasn't been judged" {
+  var bench = Bench("1")
+  bench.feed("t", ["j/1/1/1"])
+  expect bench.hear("EXIT {bench.next_cycle()} STACKED ? t 2") == "accepted"
+  for request in ["RELEASE t 1", "SCRAP t"] { expect bench.send(request) == "ERR waiting" }
+}
+
+test "scrapping a tray lists its letters, and frees its label" {
+  var bench = bench_with_suspects()
+  bench.feed("t", ["?"])
+  expect bench.send("RELEASE t 2") == "ERR miscounted"
+  expect bench.send("SCRAP t") == "OK listed=2"
+  expect bench.statuses() == "listed listed outstanding listed listed"
+
+  expect bench.send("JOB k 1") == "OK letters=1 sheets=1"
+  bench.feed("t", ["k/1/1/1"])
+  expect bench.send("RELEASE t 1") == "OK mailed=1"
+}
+
+test "releasing a tray leaves alone one whose name begins the same way" {
+  var bench = Bench("1")
+  bench.feed("t1", ["j/1/1/1"])
+  bench.feed("t10", ["?"])
+  expect bench.send("RELEASE t1 1") == "OK mailed=1"
+  expect bench.send("PULLS t10") == "OK 1\n1 from_front=1 reason=unreadable address=?"
+}
