@@ -1,5 +1,6 @@
 // Carries out an operator's request, and words the reply. Nothing here waits, and a command edits a
 // draft of the State, so one that's refused partway needn't undo anything.
+import ./jobs { Printed }
 import ./judge { Layout }
 import ./letters { Letter, Stacking }
 import ./reconcile
@@ -37,6 +38,11 @@ pub fn run(edit state: State, command: Command, layout: Layout) -> Text {
       for piece in pieces { state.jobs.withdraw(piece) }
       "OK listed={pieces.size}"
     }
+    :reprint(job) => "OK run={state.jobs.reprint(job)}"
+    :end_run(job, run) => {
+      state.line.check_run_is_settled(job, run)
+      "OK listed={state.jobs.end_run(job, run)}"
+    }
   }
 }
 
@@ -55,6 +61,16 @@ pub fn answer(state: State, query: Query) -> Text {
       state.line.check_tray_is_settled(tray)
       listing(state.trays.pulls(tray).map(pull => describe_pull(pull)))
     }
+    :status(job) => {
+      rows = state.jobs.rows_of(job)
+      counts = ["outstanding", "complete", "listed", "mailed"].map(word => {
+        "{word}={rows.count(((_, letter)) => letter.status.word() == word)}"
+      })
+
+      "OK runs={state.jobs.last_run(job)} {counts.join(" ")}"
+    }
+    :reprints(job) => list_letters(state.jobs.listed(job))
+    :run(job, run) => list_letters(state.jobs.outstanding(job, run))
   }
 }
 
@@ -62,6 +78,10 @@ fn listing(lines: [Text]) -> Text {
   var reply = "OK {lines.size}"
   for line in lines { reply.add("\n{line}") }
   reply
+}
+
+fn list_letters(items: [Printed]) -> Text {
+  listing(items.map(item => "{item.letter} sheets={item.sheets}"))
 }
 
 fn describe_pull(pull: Pull) -> Text {

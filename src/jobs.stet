@@ -7,7 +7,12 @@ import ./refusal { Refusal }
 
 pub type LetterKey = (Name, LetterNumber)
 
-pub type Jobs { pub readonly letters: store.Table<LetterKey, Letter> = store.Table() }
+data Job { last_run: RunNumber }
+
+pub type Jobs {
+  jobs: store.Table<Name, Job> = store.Table(),
+  pub readonly letters: store.Table<LetterKey, Letter> = store.Table(),
+}
 
 pub Jobs is store.Tables
 
@@ -17,7 +22,8 @@ pub fn Jobs.new() -> Jobs { Jobs {} }
 pub fn Jobs.load(edit self, job: Name, sheet_counts: [SheetNumber]) {
   require 1 <= sheet_counts.size <= codes.max_letters
 
-  if @letters.count_under(job) > 0 { fail Refusal.exists }
+  if @jobs.has(job) { fail Refusal.exists }
+  @jobs.insert(job, Job { last_run: 1 })
   stack =
     List.filled_by(sheet_counts.size, at => Printed { letter: at + 1, sheets: sheet_counts[at] })
   for at, item in stack {
@@ -26,7 +32,7 @@ pub fn Jobs.load(edit self, job: Name, sheet_counts: [SheetNumber]) {
 }
 
 // A letter in the stack that the printer makes for a run.
-data Printed { letter: LetterNumber, sheets: SheetNumber }
+pub data Printed { letter: LetterNumber, sheets: SheetNumber }
 
 fn print_at(job: Name, run: RunNumber, stack: [Printed], at: Size) -> Print {
   Print {
@@ -39,6 +45,58 @@ fn print_at(job: Name, run: RunNumber, stack: [Printed], at: Size) -> Print {
 }
 
 pub fn Jobs.letter(self, key: LetterKey) -> Letter { @letters.get(key) else fail Refusal.missing }
+
+pub fn Jobs.last_run(self, job: Name) -> RunNumber {
+  (@jobs.get(job) else fail Refusal.missing).last_run
+}
+
+// The rows of a job's letters, in the order of its list.
+pub fn Jobs.rows_of(self, job: Name) -> List<(LetterKey, Letter)> {
+  if not @jobs.has(job) { fail Refusal.missing }
+  @letters.all().under(job).to_list()
+}
+
+// ## Reprints
+
+// The letters to reprint.
+pub fn Jobs.listed(self, job: Name) -> List<Printed> {
+  @rows_of(job)
+    .filter(((_, letter)) => letter.status is :listed)
+    .map(((key, letter)) => Printed { letter: key.1, sheets: letter.sheets })
+}
+
+// The letters of a run that aren't accounted for yet. In a new run, that's what to print.
+pub fn Jobs.outstanding(self, job: Name, run: RunNumber) -> List<Printed> {
+  if run > @last_run(job) { fail Refusal.missing }
+  @rows_of(job)
+    .filter(((_, letter)) => letter.status is :outstanding and letter.print.run == run)
+    .map(((key, letter)) => Printed { letter: key.1, sheets: letter.sheets })
+}
+
+// Puts every listed letter in a new run, which takes it off the list.
+pub fn Jobs.reprint(edit self, job: Name) -> RunNumber {
+  stack = @listed(job)
+  if stack.is_empty() { fail Refusal.nothing }
+  run = @last_run(job) + 1
+  @jobs.put(job, Job { last_run: run })
+  for at, item in stack {
+    @edit_letter(
+      Piece { job, run, letter: item.letter },
+      letter => letter.reprint(print_at(job, run, stack, at)),
+    )
+  }
+
+  run
+}
+
+// Lists the letters of a run that were never seen, once all of it has been fed. Returns how many.
+pub fn Jobs.end_run(edit self, job: Name, run: RunNumber) -> Size {
+  unseen = @outstanding(job, run)
+  for item in unseen { @spoil(Piece { job, run, letter: item.letter }) }
+  unseen.size
+}
+
+// ## What becomes of a piece
 
 // Returns none unless the piece is outstanding.
 pub fn Jobs.expected(self, piece: Piece) -> Expected? {
@@ -60,5 +118,7 @@ pub fn Jobs.spoil(edit self, piece: Piece) {
 
 fn Jobs.edit_letter(edit self, piece: Piece, make_edit: fn(edit Letter)) {
   was_found = @letters.update((piece.job, piece.letter), make_edit)
-  if not was_found { panic("a cleared envelope's letter is in a job list") }
+  if not was_found {
+    panic("the caller found this letter in a tray or a job list")
+  }
 }

@@ -77,4 +77,11 @@ pub fn Letter.mail(edit self) {
   if @status is :complete(stacking) { @status = :mailed(stacking) }
 }
 
+pub fn Letter.reprint(edit self, print: Print) {
+  require @status is :listed and print.run > @print.run
+
+  @print = print
+  @status = :outstanding
+}
+
 fn Letter.awaits(self, run: RunNumber) -> Bool { @status is :outstanding and @print.run == run }

@@ -1,7 +1,7 @@
 // Puts the cameras' reports back in order, however they arrive, and gathers the evidence about each
 // pocket as it reaches the exit.
 import server/store
-import ./codes { Name }
+import ./codes { Name, RunNumber }
 import ./judge { Cycle, Layout, Passage }
 import ./refusal { Refusal }
 import ./reports { CycleNumber, Report, Station }
@@ -81,6 +81,16 @@ pub fn Line.check_tray_is_settled(self, tray: Name) {
   shift = @shift else return
   if @reports_from(:exit, shift.next_cycle)
       .any(report => report is :stacked(_, place) and place.tray == tray) {
+    fail Refusal.waiting
+  }
+}
+
+// Fails if a sheet from this run has been fed, and its pocket hasn't been settled yet.
+pub fn Line.check_run_is_settled(self, job: Name, run: RunNumber) {
+  shift = @shift else return
+  fed = @reports_from(:feeder, shift.next_cycle - shift.layout.to_exit)
+    .flat_map(report => report.reads())
+  if fed.any(sheet => sheet is :code(code) and code.piece.job == job and code.piece.run == run) {
     fail Refusal.waiting
   }
 }

@@ -158,3 +158,25 @@ test "an envelope that's pulled as its tray is released is either mailed or list
     expect replies == if is_mailed { ("OK mailed=1", "ERR missing") } else { ("ERR count", "OK") }
   })
 }
+
+test "when two operators order reprints at once, each letter is reprinted once" {
+  with_server(() => {
+    load_and_start("1 2")
+    expect send("ann", "END j 1") == "OK listed=2"
+    replies = simulate(only: [], () => tasks.map(["ann", "bo"], name => send(name, "REPRINT j")))
+    expect replies.sorted() == ["ERR nothing", "OK run=2"]
+  })
+}
+
+test "whatever fails, a reprint is ordered whole or not at all, and a confirmed one is kept" {
+  with_server(() => {
+    load_and_start("1 2")
+    expect send("ann", "END j 1") == "OK listed=2"
+    reply = simulate(() => send("ann", "REPRINT j"))
+
+    status = send("bo", "STATUS j")
+    was_saved = status == "OK runs=2 outstanding=2 complete=0 listed=0 mailed=0"
+    was_dropped = status == "OK runs=1 outstanding=0 complete=0 listed=2 mailed=0"
+    expect was_saved or (was_dropped and reply != "OK run=2")
+  })
+}

@@ -2,7 +2,7 @@
 pub type Refusal =
   | unknown     // There's no such command.
   | bad         // An argument is missing, malformed or out of range.
-  | missing     // There's no such job, letter, tray or position.
+  | missing     // There's no such job, run, letter, tray or position.
   | exists      // A job already has that name.
   | running     // The line has been started already.
   | stopped     // The line hasn't been started.
@@ -12,3 +12,4 @@ pub type Refusal =
   | miscounted  // The stacker used a position in the tray twice, so it can only be scrapped.
   | pulls       // The tray still has envelopes to pull.
   | count       // The operator's count of the envelopes in the tray isn't the server's.
+  | nothing     // None of the job's letters is listed for reprinting.

@@ -1,12 +1,19 @@
 // Parses a line from an operator. README.md lists the requests.
-import ./codes { LetterNumber, Name, SheetNumber }
+import ./codes { LetterNumber, Name, RunNumber, SheetNumber }
 import ./refusal { Refusal }
 import ./reports { CycleNumber, Place, Position }
 
 pub type Request = query(Query) | command(Command)
 
 // A request that only reads.
-pub type Query = line | letter(job: Name, letter: LetterNumber) | trays | pulls(tray: Name)
+pub type Query =
+  | line
+  | letter(job: Name, letter: LetterNumber)
+  | trays
+  | pulls(tray: Name)
+  | status(job: Name)
+  | reprints(job: Name)
+  | run(job: Name, run: RunNumber)
 
 // A request that changes what's saved.
 pub type Command =
@@ -16,9 +23,12 @@ pub type Command =
   | pulled(Place)
   | release(tray: Name, count: Int)
   | scrap(tray: Name)
+  | reprint(job: Name)
+  | end_run(job: Name, run: RunNumber)
 
 const verbs: List<Text> = [
   "JOB", "LETTER", "START", "STOP", "LINE", "TRAYS", "PULLS", "PULLED", "RELEASE", "SCRAP",
+  "STATUS", "REPRINTS", "REPRINT", "RUN", "END",
 ]
 
 pub fn parse(line: [u8]) -> Request {
@@ -35,6 +45,11 @@ pub fn parse(line: [u8]) -> Request {
     ["PULLED", tray, position] => :command(:pulled(place(tray, position)))
     ["RELEASE", tray, count] => :command(:release(name(tray), number(count)))
     ["SCRAP", tray] => :command(:scrap(name(tray)))
+    ["STATUS", job] => :query(:status(name(job)))
+    ["REPRINTS", job] => :query(:reprints(name(job)))
+    ["REPRINT", job] => :command(:reprint(name(job)))
+    ["RUN", job, run] => :query(:run(name(job), run_number(run)))
+    ["END", job, run] => :command(:end_run(name(job), run_number(run)))
     [verb, ..] if verbs.any(known => known == verb) => fail Refusal.bad
     else => fail Refusal.unknown
   }
@@ -50,6 +65,8 @@ fn name(word: Str) -> Name { Name.of(word) else fail Refusal.bad }
 fn number(word: Str) -> Int { word.parse_digits(10) else fail Refusal.bad }
 
 fn letter_number(word: Str) -> LetterNumber { LetterNumber.of(number(word)) else fail Refusal.bad }
+
+fn run_number(word: Str) -> RunNumber { RunNumber.of(number(word)) else fail Refusal.bad }
 
 fn place(tray: Str, position: Str) -> Place {
   Place { tray: name(tray), position: Position.of(number(position)) else fail Refusal.bad }

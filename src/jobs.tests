@@ -1,0 +1,66 @@
+import ./helpers { Bench }
+
+// Letters 1 and 3 were rejected, and have been ordered again as run 2.
+fn bench_with_reprints() -> Bench {
+  var bench = Bench("2 1 1")
+  bench.feed("t", ["!j/1/1/1 j/1/1/2", "j/1/2/1", "!j/1/3/1"])
+  expect bench.send("REPRINTS j") == "OK 2\n1 sheets=2\n3 sheets=1"
+  expect bench.send("REPRINT j") == "OK run=2"
+  bench
+}
+
+test "a reprint completes its letter" {
+  var bench = bench_with_reprints()
+  expect bench.send("RUN j 2") == "OK 2\n1 sheets=2\n3 sheets=1"
+  bench.feed("u", ["j/2/1/1 j/2/1/2", "j/2/3/1"])
+  expect bench.send("RELEASE u 2") == "OK mailed=2"
+  expect bench.send("STATUS j") == "OK runs=2 outstanding=0 complete=1 listed=0 mailed=2"
+  expect bench.send("RUN j 2") == "OK 0"
+}
+
+test "nothing that happens to an earlier print lists a letter whose reprint is outstanding" {
+  var bench = bench_with_reprints()
+  bench.feed("u", ["j/1/1/1 j/1/1/2", "?", "!j/1/3/1"])
+  expect bench.send("END j 1") == "OK listed=0"
+  expect bench.send("SCRAP u") == "OK listed=0"
+  expect bench.send("STOP") == "OK"
+  expect bench.send("REPRINTS j") == "OK 0"
+  expect bench.send("REPRINT j") == "ERR nothing"
+}
+
+test "an earlier print that turns up whole has to be pulled" {
+  var bench = Bench("1")
+  expect bench.send("END j 1") == "OK listed=1"
+  if each(false, true) { expect bench.send("REPRINT j") == "OK run=2" }
+  bench.feed("t", ["j/1/1/1"])
+  expect bench.send("PULLS t") == "OK 1\n1 from_front=1 reason=unexpected address=j/1/1/1"
+}
+
+test "a reprint that's spoiled or never seen is listed again" {
+  var bench = bench_with_reprints()
+  bench.feed("u", ["j/2/1/1 j/1/1/2"])
+  expect bench.send("REPRINTS j") == "OK 1\n1 sheets=2"
+  expect bench.send("REPRINT j") == "OK run=3"
+  expect bench.send("END j 2") == "OK listed=1"
+  expect bench.send("REPRINTS j") == "OK 1\n3 sheets=1"
+  expect bench.send("LETTER j 1") == "OK outstanding sheets=2 run=3"
+}
+
+test "a run can't be ended while one of its sheets is on the line" {
+  var bench = Bench("1")
+  expect bench.hear("FEEDER 0 SHEETS j/1/1/1") == "accepted"
+  for cycle in 0..=3 {
+    expect bench.send("END j 1") == "ERR waiting"
+    if cycle > 0 { _ = bench.hear("FEEDER {cycle} EMPTY") }
+    for station in ["INSERTER", "EXIT"] { _ = bench.hear("{station} {cycle} EMPTY") }
+  }
+
+  expect bench.statuses() == "listed"
+  expect bench.send("END j 1") == "OK listed=0"
+}
+
+test "a job or a run that doesn't exist is missing" {
+  var bench = Bench("1")
+  request = each("STATUS k", "REPRINTS k", "REPRINT k", "RUN k 1", "END k 1", "RUN j 2", "END j 2")
+  expect bench.send(request) == "ERR missing"
+}
