@@ -14,6 +14,14 @@ pub fn run(edit state: State, command: Command, layout: Layout) -> Text {
       state.jobs.load(job, sheet_counts)
       "OK letters={sheet_counts.size} sheets={sheet_counts.sum(count => Int(count))}"
     }
+    :cancel(job) => {
+      state.jobs.cancel(job)
+      "OK"
+    }
+    :forget(job) => {
+      state.jobs.forget(job)
+      "OK"
+    }
     :start(cycle) => {
       state.line.start(cycle, layout)
       "OK"

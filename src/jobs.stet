@@ -7,6 +7,7 @@ import ./refusal { Refusal }
 
 pub type LetterKey = (Name, LetterNumber)
 
+// This outlasts the job's letters, so that a new job can't be given the barcodes of old sheets.
 data Job { last_run: RunNumber }
 
 pub type Jobs {
@@ -52,8 +53,25 @@ pub fn Jobs.last_run(self, job: Name) -> RunNumber {
 
 // The rows of a job's letters, in the order of its list.
 pub fn Jobs.rows_of(self, job: Name) -> List<(LetterKey, Letter)> {
-  if not @jobs.has(job) { fail Refusal.missing }
-  @letters.all().under(job).to_list()
+  rows = @letters.all().under(job).to_list()
+  if rows.is_empty() { fail Refusal.missing }
+  rows
+}
+
+// Frees the memory of a job whose letters have all been mailed.
+pub fn Jobs.forget(edit self, job: Name) {
+  rows = @rows_of(job)
+  if not rows.all(((_, letter)) => letter.status is :mailed(_)) { fail Refusal.unfinished }
+  for (key, _) in rows { @letters.remove(key) }
+}
+
+// Takes back a job list that was loaded by mistake. Its name is freed too, since the sheets that
+// carry it may already have been printed.
+pub fn Jobs.cancel(edit self, job: Name) {
+  rows = @rows_of(job)
+  if not rows.all(((_, letter)) => letter.can_be_canceled()) { fail Refusal.begun }
+  for (key, _) in rows { @letters.remove(key) }
+  @jobs.remove(job)
 }
 
 // ## Reprints

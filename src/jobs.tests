@@ -64,3 +64,31 @@ test "a job or a run that doesn't exist is missing" {
   request = each("STATUS k", "REPRINTS k", "REPRINT k", "RUN k 1", "END k 1", "RUN j 2", "END j 2")
   expect bench.send(request) == "ERR missing"
 }
+
+test "a job is forgotten only once it's all mailed, and its name stays taken" {
+  var bench = Bench("1")
+  expect bench.send("FORGET j") == "ERR unfinished"
+  bench.feed("t", ["j/1/1/1"])
+  expect bench.send("FORGET j") == "ERR unfinished"
+  expect bench.send("RELEASE t 1") == "OK mailed=1"
+  expect bench.send("CANCEL j") == "ERR begun"
+  expect bench.send("FORGET j") == "OK"
+  for request in ["STATUS j", "CANCEL j", "LETTER j 1"] {
+    expect bench.send(request) == "ERR missing"
+  }
+
+  expect bench.send("JOB j 1") == "ERR exists"
+}
+
+test "a wrong job list can be replaced, until a letter is complete or reprinted" {
+  var bench = Bench("1")
+  bench.feed("t", ["j/1/1/1 j/1/1/2"])
+  expect bench.send("CANCEL j") == "OK"
+  expect bench.send("JOB j 2") == "OK letters=1 sheets=2"
+
+  bench.feed("u", ["j/1/1/1 j/1/1/2"])
+  expect bench.send("CANCEL j") == "ERR begun"
+  expect bench.send("SCRAP u") == "OK listed=1"
+  expect bench.send("REPRINT j") == "OK run=2"
+  expect bench.send("CANCEL j") == "ERR begun"
+}

@@ -84,4 +84,8 @@ pub fn Letter.reprint(edit self, print: Print) {
   @status = :outstanding
 }
 
+pub fn Letter.can_be_canceled(self) -> Bool {
+  @print.run == 1 and @status is :outstanding | :listed
+}
+
 fn Letter.awaits(self, run: RunNumber) -> Bool { @status is :outstanding and @print.run == run }

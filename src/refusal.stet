@@ -13,3 +13,5 @@ pub type Refusal =
   | pulls       // The tray still has envelopes to pull.
   | count       // The operator's count of the envelopes in the tray isn't the server's.
   | nothing     // None of the job's letters is listed for reprinting.
+  | unfinished  // The job has letters that haven't been mailed.
+  | begun       // The job has a letter that's complete or mailed, or has had reprints.

@@ -18,6 +18,8 @@ pub type Query =
 // A request that changes what's saved.
 pub type Command =
   | load_job(job: Name, sheet_counts: List<SheetNumber>)
+  | cancel(job: Name)
+  | forget(job: Name)
   | start(cycle: CycleNumber)
   | stop
   | pulled(Place)
@@ -28,7 +30,7 @@ pub type Command =
 
 const verbs: List<Text> = [
   "JOB", "LETTER", "START", "STOP", "LINE", "TRAYS", "PULLS", "PULLED", "RELEASE", "SCRAP",
-  "STATUS", "REPRINTS", "REPRINT", "RUN", "END",
+  "STATUS", "REPRINTS", "REPRINT", "RUN", "END", "CANCEL", "FORGET",
 ]
 
 pub fn parse(line: [u8]) -> Request {
@@ -36,6 +38,8 @@ pub fn parse(line: [u8]) -> Request {
   words = text.words().list()
   match words[..] {
     ["JOB", job, ..] => :command(:load_job(name(job), sheet_counts(words[2..])))
+    ["CANCEL", job] => :command(:cancel(name(job)))
+    ["FORGET", job] => :command(:forget(name(job)))
     ["LETTER", job, letter] => :query(:letter(name(job), letter_number(letter)))
     ["START", cycle] => :command(:start(CycleNumber.of(number(cycle)) else fail Refusal.bad))
     ["STOP"] => :command(:stop)
