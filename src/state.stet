@@ -2,10 +2,12 @@
 import server/rules
 import server/saved_state
 import server/store
-import ./jobs { Jobs }
+import ./codes { Piece }
+import ./jobs { Jobs, LetterKey }
+import ./letters { Letter }
 import ./line { Line }
 import ./refusal { Refusal }
-import ./trays { Trays }
+import ./trays { SlotKey, Trays }
 
 pub type State { pub jobs: Jobs = Jobs(), pub line: Line = Line(), pub trays: Trays = Trays() }
 
@@ -14,7 +16,65 @@ pub State is store.Tables
 pub const database = saved_state.Database<State>.new()
 
 pub State is saved_state.Stored {
-  fn rules(_before: State, _after: State, edit _tx: saved_state.Tx) {}
+  // This runs after every change, and nothing is saved if a rule is broken.
+  fn rules(before: State, after: State, edit tx: saved_state.Tx) {
+    steps_are_allowed = after.jobs.letters.all_changes(
+      before.jobs.letters,
+      (_, earlier, later) => is_allowed_step(earlier, later),
+    )
+    tx.guard_rule("a letter has one live print, and is mailed once", steps_are_allowed)
+
+    letters_agree = after.jobs.letters.all_changes(before.jobs.letters, (key, earlier, _) => {
+      after.letter_is_in_its_slot(key) and after.slot_is_accounted_for(place_of(earlier))
+    })
+
+    slots_agree = after.trays.slots.all_changes(before.trays.slots, (key, earlier, _) => {
+      after.slot_is_accounted_for(key)
+        and (earlier is not some(:cleared(piece))
+          or after.letter_is_in_its_slot((piece.job, piece.letter)))
+    })
+
+    tx.guard_rule("each complete letter is in one cleared envelope", letters_agree and slots_agree)
+  }
+}
+
+// None stands for a letter that isn't in any job list.
+fn is_allowed_step(earlier: Letter?, later: Letter?) -> Bool {
+  from = earlier else return later?.status == :outstanding
+  to = later else return from.status is :mailed(_) or from.can_be_canceled()
+  if from == to { return true }
+  if from.sheets != to.sheets { return false }
+
+  // Only a listed letter is printed again, and every earlier print is void from then on.
+  if from.print != to.print {
+    return from.status is :listed and to.status is :outstanding and to.print.run > from.print.run
+  }
+
+  match (from.status, to.status) {
+    (:outstanding, :complete(_) | :listed) | (:complete(_), :listed) => true
+    (:complete(stacked), :mailed(mailed)) => stacked == mailed
+    else => false
+  }
+}
+
+// The slot that a letter says it's in, if it's complete.
+fn place_of(letter: Letter?) -> SlotKey? {
+  :complete(stacking) = (try letter).status else return none
+  (stacking.place.tray, stacking.place.position)
+}
+
+// True unless the letter is complete, and its slot wasn't cleared for its latest print.
+fn State.letter_is_in_its_slot(self, key: LetterKey) -> Bool {
+  letter = @jobs.letters.get(key) else return true
+  slot = place_of(letter) else return true
+  @trays.slots.get(slot) == :cleared(Piece { job: key.0, run: letter.print.run, letter: key.1 })
+}
+
+// True unless the slot is cleared, and its letter isn't complete in it.
+fn State.slot_is_accounted_for(self, slot: SlotKey?) -> Bool {
+  key = slot else return true
+  some(:cleared(piece)) = @trays.slots.get(key) else return true
+  place_of(@jobs.letters.get((piece.job, piece.letter))) == key
 }
 
 // Runs `apply` on a draft of the State, and returns its reply once its edits are on disk. If it's

@@ -16,9 +16,12 @@ pub data Tray {
   is_miscounted: Bool,  // The stacker's count went back, so no position can be trusted.
 }
 
+// A tray, and a position in it.
+pub type SlotKey = (Name, Int)
+
 pub type Trays {
   pub readonly trays: store.Table<Name, Tray> = store.Table(),
-  pub readonly slots: store.Table<(Name, Int), Slot> = store.Table(),
+  pub readonly slots: store.Table<SlotKey, Slot> = store.Table(),
 }
 
 pub Trays is store.Tables
