@@ -118,11 +118,12 @@ fn Mailroom.deliver(edit self, pocket: Pocket) -> Text {
   "STACKED {@read_address(pocket)} t {@tray.size}"
 }
 
-// Some datagrams never arrive, some arrive twice, and all are out of order.
+// Some datagrams never arrive, some arrive twice, and all are out of order. A jam's is the worst
+// one to lose, so that's lost most often.
 fn Mailroom.transmit(edit self, sent: [Text]) {
   var arriving = List<Text>()
   for datagram in sent {
-    if not @one_in(150) { arriving.push(datagram) }
+    if not @one_in(if datagram.ends_with("JAM") { 3 } else { 150 }) { arriving.push(datagram) }
     if @one_in(10) { arriving.push(datagram) }
   }
 
