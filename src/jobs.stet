@@ -53,6 +53,16 @@ pub fn Jobs.last_run(self, job: Name) -> RunNumber {
 
 // The rows of a job's letters, in the order of its list.
 pub fn Jobs.rows_of(self, job: Name) -> List<(LetterKey, Letter)> {
+  claim if succeeds {
+    every (key, letter) in result { key.0 == job and @letters.row(key) == letter }
+  }
+
+  claim if succeeds {
+    every number: LetterNumber {
+      if @letters.row((job, number)) is some(letter) { result.has(((job, number), letter)) }
+    }
+  }
+
   rows = @letters.all().under(job).to_list()
   if rows.is_empty() { fail Refusal.missing }
   rows
@@ -78,6 +88,14 @@ pub fn Jobs.cancel(edit self, job: Name) {
 
 // The letters to reprint.
 pub fn Jobs.listed(self, job: Name) -> List<Printed> {
+  // It has every letter whose latest print is spoiled, and none whose print is outstanding.
+  claim if succeeds {
+    every number: LetterNumber {
+      result.any(item => item.letter == number)
+        == (@letters.row((job, number)) is some(letter) and letter.status is :listed)
+    }
+  }
+
   @rows_of(job)
     .filter(((_, letter)) => letter.status is :listed)
     .map(((key, letter)) => Printed { letter: key.1, sheets: letter.sheets })

@@ -53,7 +53,8 @@ pub fn Letter.complete(edit self, stacking: Stacking) {
   @status = :complete(stacking)
 }
 
-// Gives up on this letter's print in one run.
+// Gives up on this letter's print in one run. A stray sheet from an earlier run can't list a letter
+// whose reprint is outstanding.
 pub fn Letter.spoil(edit self, run: RunNumber) {
   claim if old @status is :outstanding and old @print.run == run {
     self == Letter { ..old self, status: :listed }
@@ -79,6 +80,7 @@ pub fn Letter.mail(edit self) {
 
 pub fn Letter.reprint(edit self, print: Print) {
   require @status is :listed and print.run > @print.run
+  claim self == Letter { sheets: old @sheets, print, status: :outstanding }
 
   @print = print
   @status = :outstanding

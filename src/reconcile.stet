@@ -18,6 +18,9 @@ pub fn stop(edit state: State) {
 }
 
 fn settle(edit jobs: Jobs, edit trays: Trays, cycle: Int, passage: Passage) {
+  // A letter is completed only by an envelope that was cleared for it.
+  claim before Jobs.complete(_, piece, _) { judge(passage) returned :cleared(piece) }
+
   if passage.exit is :stacked(address, place) {
     match verdict_on(jobs, passage) {
       :cleared(piece) => {

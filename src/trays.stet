@@ -56,6 +56,18 @@ pub data Pull { position: Int, from_front: Int, reason: Text, address: Read }
 
 // Lists them from the back, so that pulling one doesn't move the next.
 pub fn Trays.pulls(self, name: Name) -> List<Pull> {
+  // It lists just the positions that hold an envelope that hasn't been cleared.
+  claim succeeds == (@trays.row(name) is some(tray) and not tray.is_miscounted)
+  claim if succeeds and @trays.row(name) is some(tray) {
+    every position in 1..tray.size + 1 {
+      if @is_in_doubt(name, position) { result.any(pull => pull.position == position) }
+    }
+  }
+
+  claim if succeeds {
+    every pull in result { @is_in_doubt(name, pull.position) }
+  }
+
   var pulls = List<Pull>(), from_front = 0
   for position in 1..@size_of(name) + 1 {
     slot = @slot(name, position)
@@ -81,11 +93,21 @@ pub fn Trays.pull(edit self, place: Place) -> Piece? {
 }
 
 // Lets a tray go to the mail, and returns the pieces in it. `count` is the operator's count of its
-// envelopes, which catches one that no camera reported.
+// envelopes, which catches one that no camera reported. If this fails, discard its edits.
 pub fn Trays.release(edit self, name: Name, count: Int) -> List<Piece> {
+  // No envelope that's in doubt is mailed.
+  claim if succeeds {
+    (old self).trays.row(name) is some(tray)
+      and not tray.is_miscounted
+      and every position in 1..tray.size + 1 { not (old self).is_in_doubt(name, position) }
+  }
+
+  claim if succeeds { result.size == count }
+
   if not @pulls(name).is_empty() { fail Refusal.pulls }
-  if @cleared_in(name).size != count { fail Refusal.count }
-  @remove(name)
+  pieces = @remove(name)
+  if pieces.size != count { fail Refusal.count }
+  pieces
 }
 
 // Forgets a tray, so that its label can be used again. Returns the pieces that were cleared in it.
@@ -102,4 +124,9 @@ fn Trays.cleared_in(self, name: Name) -> List<Piece> {
     .under(name)
     .values()
     .filter_map(slot => if slot is :cleared(piece) { piece } else { none })
+}
+
+// A position that has no row is in doubt too.
+spec fn Trays.is_in_doubt(self, name: Name, position: Int) -> Bool {
+  @slots.row((name, position)) is not some(:cleared(_) | :pulled)
 }
