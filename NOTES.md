@@ -17,3 +17,15 @@ SPEC.md doesn't describe the machine or the cameras' messages. These are the ans
 4. No letter is listed for reprinting while an earlier reprint is outstanding.
 5. Nobody gets their letter twice, and no letter is dropped: each is outstanding, complete, listed for reprinting or mailed.
 6. Whatever the server has confirmed to a camera or an operator survives a crash, and a repeated datagram changes nothing.
+
+## Other rules
+- A letter is listed as soon as its print is spoiled, even before its envelope is pulled. That tray can't be released until it is.
+- A print that's been spoiled or given up on stays void. If its sheets are fed again, the envelope has to be pulled.
+- A letter of which no camera read a sheet stays outstanding until `END`.
+- A read that isn't a barcode counts as unreadable.
+- If a camera contradicts itself, that cycle's report counts as lost for every envelope that's still on the line. One that's already been judged keeps its verdict.
+- If the stacker's position in a tray repeats or goes back, the tray is miscounted, and can only be scrapped. A tray's label is free again once it's released or scrapped.
+- An envelope behind the last position that the exit reported isn't on the pull list. `RELEASE` refuses the count, and the tray should be scrapped.
+- A camera may be 10,000 cycles ahead of the slowest. If the machine's counter jumps further, it takes a `STOP` and a `START`.
+- The distances and the drift are fixed at `START`, and new options take effect at the next one.
+- A forgotten job's name can't be used again. A canceled job's can.

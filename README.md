@@ -1,2 +1,82 @@
 # Envelope Line Reconciler
-A server that follows each envelope along a mail inserting line, and lists those to pull or reprint. SPEC.md describes it.
+A server for a mail inserting line. Cameras at the feeder, the inserter and the exit send it barcode reads over UDP. It follows each pocket along the line against the job list, and clears an envelope only when nothing about it is in doubt. Operators connect over TCP for the tray positions to pull and the letters to reprint. Everything is on disk before it's confirmed.
+
+## Running it
+    stet build
+    tmp/main --cameras 127.0.0.1:7001 --operators 127.0.0.1:7000 --to-inserter 1 --to-exit 2
+
+`--to-inserter` and `--to-exit` are the cycles from the feeder to each station. `--drift` (1 by default) is how many pockets from its own a stray sheet can land, and `--data` (./data) is where everything is saved. There's no sign-in, so listen only on the line's own network.
+
+Then, in bash, put a good letter and an unreadable sheet through it:
+
+    exec 3<>/dev/tcp/127.0.0.1/7000 4<>/dev/udp/127.0.0.1/7001
+    ask() { echo "$*" >&3; timeout 0.5 cat <&3; }
+    cycle() { echo "FEEDER $1 $2" >&4; echo "INSERTER $1 $3" >&4; echo "EXIT $1 $4" >&4; sleep 0.1; }
+
+    ask JOB acme 2                 # OK letters=1 sheets=2
+    ask START 1                    # OK
+    cycle 1 'SHEETS acme/1/1/1 acme/1/1/2' EMPTY EMPTY
+    cycle 2 EMPTY 'SEALED acme/1/1/1' EMPTY
+    cycle 3 'SHEETS ?' EMPTY 'STACKED acme/1/1/1 t1 1'
+    cycle 4 EMPTY 'SEALED ?' EMPTY
+    cycle 5 EMPTY EMPTY 'STACKED ? t1 2'
+    ask PULLS t1                   # OK 1, then: 2 from_front=2 reason=unreadable address=?
+    ask PULLED t1 2                # OK
+    ask RELEASE t1 1               # OK mailed=1
+    ask LETTER acme 1              # OK mailed sheets=2 run=1 tray=t1 position=1 cycle=3
+
+## Barcodes
+Each sheet carries `JOB/RUN/LETTER/SHEET`, with numbers from 1. Run 1 is the whole job, and each batch of reprints is a new run. Print a run in the order of its letters, load it by itself, and leave an empty cycle between runs. A camera sends `?` for a code that it can't read.
+
+## Cameras
+Each camera sends one datagram for every machine cycle, with its station, the cycle's number and a report:
+
+    FEEDER n SHEETS code…    INSERTER n SEALED code    EXIT n STACKED code tray position    EXIT n REJECTED code
+
+or `EMPTY` or `JAM` from any station. The inserter and the exit read the first sheet through the envelope's window. The reply ends with the station and the cycle, as in `OK FEEDER 12`.
+
+- After `RETRY ahead`, `RETRY down` or no reply, send the same report again. Keep within 100 cycles of the oldest one that's unanswered, because a report counts as lost once its camera has sent 100 later ones.
+- `OK`, `ERR bad`, `ERR late`, `ERR stopped` and `ERR conflict` are final. A conflict is a different report for the same cycle.
+
+## Operators
+A request is one line. The reply is `OK …` or `ERR word` (src/refusal.stet explains each word), and a listing is `OK n` followed by n lines. After `ERR down` or no reply, a command may or may not have been saved, so look before you repeat it.
+
+| Request | What it does |
+|-|-|
+| `JOB job sheets…` | Loads a job list: the number of sheets in each letter, in order. |
+| `START cycle` | Says that the line is empty, and which cycle comes next. |
+| `STOP` | Gives up on missing reports, and on whatever is still on the line. Use it before the machine's counter is reset. |
+| `LINE` | Shows the cycle that the server is at, and the cameras that it's waiting for. |
+| `TRAYS` | Lists the trays that haven't left. |
+| `PULLS tray` | Lists the positions to pull, from the back. `from_front` counts only the envelopes that are still there. `Fault` in src/judge.stet explains each reason but `unreported`, which means that the exit's report was lost. |
+| `PULLED tray position` | Confirms a pull. It also takes out a cleared envelope that's been damaged. |
+| `RELEASE tray count` | Lets a tray go to the mail, if nothing is left to pull and you counted as many envelopes as were cleared. |
+| `SCRAP tray` | Gives up on a tray, and lists its letters for reprinting. |
+| `END job run` | Says that all of a run has been fed, which lists its letters that were never seen. |
+| `REPRINTS job` | Lists the letters to reprint. |
+| `REPRINT job` | Orders them as a new run, and replies with its number. |
+| `RUN job run` | Lists a run's outstanding letters. Print a new run from this. |
+| `STATUS job`, `LETTER job n` | Shows a job's totals, or one letter and the tray that it went to. |
+| `FORGET job` | Frees the memory of a job that's all been mailed. |
+| `CANCEL job` | Takes back a wrong job list, while no letter is complete, mailed or reprinted. |
+
+A job may have 100,000 letters, a letter 99 sheets and a tray 5,000 envelopes, and the exit may be 200 cycles from the feeder. A name is up to 32 letters, digits, `-` and `_`. With a job of that size, the server took about 120 MB and 3,000 cycles a second. A command on the whole job held up the cameras for up to a second.
+
+## How sure it is
+All of it rests on the picture of the machine in NOTES.md.
+
+**Proved**
+- Given the reports about a pocket and its letter's entry, the envelope is cleared exactly when it has all of that letter's sheets in order and no others, no unreadable or loose sheet could have entered it, no jam or lost report touched it, the sheets printed next to it were seen next to it, the inserter sealed it and read no other address, and the exit read its address and stacked it.
+- Whichever way the stray sheets in those reports fell, a cleared envelope holds none from another letter.
+- When a pocket is settled, a letter is completed only if the envelope was cleared for it.
+- A tray's pull list has every position that's neither cleared nor pulled, and no cleared or pulled one. A tray isn't released while it has such a position.
+- The reprint list has just the letters that are marked as listed, so none that's outstanding. Giving up on one run's print never lists a letter whose outstanding print is in another run.
+
+**Checked after every change,** and nothing is saved if it fails: a letter is printed again only from the list, a mailed letter takes no further step, and complete letters match cleared envelopes one for one.
+
+**Only tested:** parsing and replies, gathering the right reports and job list entry for each pocket, the order of the pull list and `from_front`, when a letter is marked as listed, and that what's confirmed survives a crash. src/mailroom.tests runs whole mailings on a machine that jams, misreads, double-feeds and loses datagrams, and checks what was really in each mailed envelope.
+
+## The code
+- **cameras** and **reports** take the datagrams, and **operators**, **requests** and **desk** the operators' lines.
+- **line** puts the reports in order, **judge** decides about one envelope, and **reconcile** records the verdict.
+- **jobs**, **letters** and **trays** hold the records, and **state** has the rules for every change to them.
