@@ -68,8 +68,42 @@ pub fn Trays.pulls(self, name: Name) -> List<Pull> {
     every pull in result { @is_in_doubt(name, pull.position) }
   }
 
+  // They're listed from the back, and counting `from_front` envelopes leads to the one that's
+  // meant.
+  claim if succeeds {
+    every i in 1..result.size { result[i].position < result[i - 1].position }
+  }
+
+  claim if succeeds and @trays.row(name) is some(tray) {
+    every pull in result {
+      @envelopes(name, tray.size).get(pull.from_front - 1) == pull.position
+    }
+  }
+
+  // The harm: an operator who goes down the list by `from_front` alone takes out no good envelope,
+  // and leaves no doubtful one.
+  claim if succeeds and @trays.row(name) is some(tray) {
+    after_pulling(@envelopes(name, tray.size), result) == @cleared_positions(name, tray.size)
+  }
+
   var pulls = List<Pull>(), from_front = 0
   for position in 1..@size_of(name) + 1 {
+    invariant from_front == @envelopes(name, position - 1).size
+    invariant every pull in pulls {
+      pull.position < position and 1 <= pull.from_front <= from_front
+    }
+
+    invariant every i in 1..pulls.size { pulls[i - 1].position < pulls[i].position }
+    invariant every pull in pulls {
+      @envelopes(name, position - 1).get(pull.from_front - 1) == pull.position
+    }
+
+    invariant fits(from_front, pulls.reversed())
+    invariant after_pulling(@envelopes(name, position - 1), pulls.reversed())
+      == @cleared_positions(name, position - 1)
+
+    proof the_back_is_left_alone(@envelopes(name, position - 1), position, pulls.reversed())
+
     slot = @slot(name, position)
     if slot is not :pulled { from_front += 1 }
     match slot {
@@ -126,7 +160,49 @@ fn Trays.cleared_in(self, name: Name) -> List<Piece> {
     .filter_map(slot => if slot is :cleared(piece) { piece } else { none })
 }
 
+// ## The terms of the claims
+
 // A position that has no row is in doubt too.
 spec fn Trays.is_in_doubt(self, name: Name, position: Int) -> Bool {
   @slots.row((name, position)) is not some(:cleared(_) | :pulled)
+}
+
+// The test is only there because a proof's numbers can be too large for a key.
+spec fn Trays.slot_at(self, name: Name, position: Int) -> Slot? {
+  if 1 <= position <= Int.max_value() { @slots.row((name, position)) } else { none }
+}
+
+// The positions up to `last` that still hold an envelope, from the front.
+spec fn Trays.envelopes(self, name: Name, last: Int) -> [Int] {
+  range_list(1, last + 1).filter(position => @slot_at(name, position) is not some(:pulled))
+}
+
+spec fn Trays.cleared_positions(self, name: Name, last: Int) -> [Int] {
+  range_list(1, last + 1).filter(position => @slot_at(name, position) is some(:cleared(_)))
+}
+
+// What's left once an operator has counted from the front for each pull in turn, and taken out the
+// envelope there.
+spec fn after_pulling(envelopes: [Int], pulls: [Pull]) -> [Int] {
+  pull = pulls.first() else return envelopes
+  if not (1 <= pull.from_front <= envelopes.size) { return envelopes }
+  after_pulling(envelopes.without(pull.from_front - 1), pulls[1..])
+}
+
+// ## Lemmas
+
+// No count runs past the back of a tray that begins with this many envelopes.
+spec fn fits(size: Int, pulls: [Pull]) -> Bool {
+  every i in 0..pulls.size { 1 <= pulls[i].from_front <= size - i }
+}
+
+proof fn the_back_is_left_alone(envelopes: [Int], back: Int, pulls: [Pull]) {
+  require fits(envelopes.size, pulls)
+  claim after_pulling(envelopes + [back], pulls) == after_pulling(envelopes, pulls) + [back]
+
+  if pulls.first() is some(pull) {
+    at = pull.from_front - 1
+    prove (envelopes + [back]).without(at) == envelopes.without(at) + [back]
+    the_back_is_left_alone(envelopes.without(at), back, pulls[1..])
+  }
 }
