@@ -136,7 +136,17 @@ pub fn Trays.release(edit self, name: Name, count: Int) -> List<Piece> {
       and every position in 1..tray.size + 1 { not (old self).is_in_doubt(name, position) }
   }
 
-  claim if succeeds { result.size == count }
+  // It's released exactly when nothing is in doubt and the operator counted the cleared envelopes.
+  claim succeeds
+    == ((old self).trays.row(name) is some(tray)
+      and not tray.is_miscounted
+      and count == (old self).cleared_positions(name, tray.size).size
+      and every position in 1..tray.size + 1 { not (old self).is_in_doubt(name, position) })
+  claim if succeeds {
+    result.size == count and (old self).has_cleared(name, result)
+  }
+
+  claim if succeeds { @lacks_only(old self, name) }
 
   if not @pulls(name).is_empty() { fail Refusal.pulls }
   pieces = @remove(name)
@@ -146,18 +156,37 @@ pub fn Trays.release(edit self, name: Name, count: Int) -> List<Piece> {
 
 // Forgets a tray, so that its label can be used again. Returns the pieces that were cleared in it.
 pub fn Trays.remove(edit self, name: Name) -> List<Piece> {
-  if not @trays.has(name) { fail Refusal.missing }
-  pieces = @cleared_in(name)
-  for key in @slots.all().under(name).keys() { @slots.remove(key) }
+  claim succeeds == ((old self).trays.row(name) is not none)
+  claim if succeeds {
+    (old self).has_cleared(name, result) and @lacks_only(old self, name)
+  }
+
+  tray = @trays.get(name) else fail Refusal.missing
+  pieces = @cleared_in(name, tray.size)
+  keys = @slots.keys_in(:under(name))
+  for done, key in keys {
+    invariant every other: SlotKey {
+      @slots.row(other) == if keys[..done].has(other) { none } else { (old self).slots.row(other) }
+    }
+
+    @slots.remove(key)
+  }
+
   @trays.remove(name)
   pieces
 }
 
-fn Trays.cleared_in(self, name: Name) -> List<Piece> {
-  @slots.all()
-    .under(name)
-    .values()
-    .filter_map(slot => if slot is :cleared(piece) { piece } else { none })
+fn Trays.cleared_in(self, name: Name, size: Position) -> List<Piece> {
+  claim @are_pieces_at(name, @cleared_positions(name, size), result)
+
+  var pieces = List<Piece>()
+  for position in 1..size + 1 {
+    invariant @are_pieces_at(name, @cleared_positions(name, position - 1), pieces)
+
+    if @slot(name, position) is :cleared(piece) { pieces.push(piece) }
+  }
+
+  pieces
 }
 
 // ## The terms of the claims
@@ -179,6 +208,27 @@ spec fn Trays.envelopes(self, name: Name, last: Int) -> [Int] {
 
 spec fn Trays.cleared_positions(self, name: Name, last: Int) -> [Int] {
   range_list(1, last + 1).filter(position => @slot_at(name, position) is some(:cleared(_)))
+}
+
+// These are the pieces that were cleared in the tray, one for each envelope, from the front.
+pub spec fn Trays.has_cleared(self, name: Name, pieces: [Piece]) -> Bool {
+  @trays.row(name) is some(tray)
+    and @are_pieces_at(name, @cleared_positions(name, tray.size), pieces)
+}
+
+spec fn Trays.are_pieces_at(self, name: Name, positions: [Int], pieces: [Piece]) -> Bool {
+  pieces.size == positions.size
+    and every i in 0..pieces.size { @slot_at(name, positions[i]) == :cleared(pieces[i]) }
+}
+
+// Nothing is left of this tray, and every other is as it was.
+pub spec fn Trays.lacks_only(self, was: Trays, name: Name) -> Bool {
+  every tray: Name {
+    @trays.row(tray) == if tray == name { none } else { was.trays.row(tray) }
+  }
+    and every key: SlotKey {
+      @slots.row(key) == if key.0 == name { none } else { was.slots.row(key) }
+    }
 }
 
 // What's left once an operator has counted from the front for each pull in turn, and taken out the
