@@ -37,7 +37,7 @@ pub fn Line.start(edit self, cycle: CycleNumber, layout: Layout) {
 pub fn Line.stop(edit self, settle: fn(Int, Passage)) {
   shift = @shift else fail Refusal.stopped
   if @reports.all().keys().map(key => key.1).max() is some(last_reported) {
-    for _ in shift.next_cycle..=last_reported + shift.layout.to_exit { @step(settle) }
+    for _ in shift.next_cycle..=last_reported + shift.layout.to_exit { @settle_next(settle) }
   }
 
   @reports.clear()
@@ -64,7 +64,7 @@ pub fn Line.record(edit self, station: Station, cycle: CycleNumber, report: Repo
 // Moves on for as long as the reports are in. `settle` gets each pocket in which a camera saw
 // something, with the cycle in which it reached the exit.
 pub fn Line.advance(edit self, settle: fn(Int, Passage)) {
-  while @shift is not none and @awaited().is_empty() { @step(settle) }
+  while @shift is not none and @awaited().is_empty() { @settle_next(settle) }
 }
 
 // The stations whose reports for the next cycle may still come.
@@ -99,18 +99,49 @@ fn Line.reports_from(self, station: Station, cycle: Int) -> List<Report> {
   @reports.all().under(station.name).from((station.name, cycle)).values()
 }
 
-fn Line.step(edit self, settle: fn(Int, Passage)) {
+fn Line.settle_next(edit self, settle: fn(Int, Passage)) {
+  if @step() is some((cycle, passage)) { settle(cycle, passage) }
+}
+
+// Moves on by one cycle. Returns that cycle and the pocket that reached the exit in it, unless no
+// camera saw anything in the pocket.
+pub fn Line.step(edit self) -> (Int, Passage)? {
+  claim old @shift is some(shift)
+    and @shift is some(next)
+    and next.next_cycle == shift.next_cycle + 1
+    and next.first_cycle == shift.first_cycle
+    and next.layout == shift.layout
+  claim old @shift is some(shift) and match result {
+    some((cycle, passage)) => cycle == shift.next_cycle and (old self).is_evidence(shift, passage)
+    none => (old self).saw_nothing(shift)
+  }
+
+  // The harm: no report is forgotten or altered while a pocket that's still to come needs it.
+  claim if @shift is some(next) {
+    every station: Station {
+      every cycle: Int {
+        if cycle >= next.next_cycle - next.layout.to_exit - next.layout.to_inserter {
+          @heard(station, cycle) == (old self).heard(station, cycle)
+        }
+      }
+    }
+  }
+
   shift = @shift else panic("only a line that's running moves")
   now = shift.next_cycle
-  if @passage_at_exit(shift) is some(passage) { settle(now, passage) }
+  passage = @passage_at_exit(shift)
 
   oldest_needed = now - shift.layout.to_exit - shift.layout.to_inserter
   for station in Station.all { @reports.remove((station.name, oldest_needed)) }
   @shift = Shift { ..shift, next_cycle: now + 1 }
+  (now, try passage)
 }
 
 // Returns none if no camera saw anything in the pocket.
 fn Line.passage_at_exit(self, shift: Shift) -> Passage? {
+  claim (result is none) == @saw_nothing(shift)
+  claim if result is some(passage) { @is_evidence(shift, passage) }
+
   layout = shift.layout
   fed = shift.next_cycle - layout.to_exit
   sealed = fed + layout.to_inserter
@@ -130,4 +161,51 @@ fn Line.passage_at_exit(self, shift: Shift) -> Passage? {
 fn Line.report(self, shift: Shift, station: Station, cycle: Int) -> Report {
   if cycle < shift.first_cycle { return :empty }
   @reports.get((station.name, cycle)) else :lost
+}
+
+// ## The terms of the claims
+// These call none of the functions above, so that one slip can't change both.
+
+// What's on record from a station for one cycle. A proof's numbers can be too large for a key.
+pub spec fn Line.heard(self, station: Station, cycle: Int) -> Report? {
+  if Int.min_value() <= cycle <= Int.max_value() {
+    @reports.row((station.name, cycle))
+  } else {
+    none
+  }
+}
+
+// A report that's missing is lost, and is never taken for an empty pocket, except from before the
+// start.
+spec fn Line.is_report(self, shift: Shift, station: Station, cycle: Int, report: Report) -> Bool {
+  if cycle < shift.first_cycle { return report is :empty }
+  match @heard(station, cycle) {
+    some(sent) => report == sent
+    none => report is :lost
+  }
+}
+
+// The passage has the reports about the pocket that's at the exit, each where `judge` looks for it.
+spec fn Line.is_evidence(self, shift: Shift, passage: Passage) -> Bool {
+  fed = shift.next_cycle - shift.layout.to_exit
+  passage.layout == shift.layout
+    and @is_report(shift, :exit, shift.next_cycle, passage.exit)
+    and every at in 0..passage.cycles.size {
+      cycle = fed + (at - shift.layout.to_inserter)
+      @is_report(shift, :feeder, cycle, passage.cycles[at].feeder)
+        and @is_report(shift, :inserter, cycle, passage.cycles[at].inserter)
+    }
+}
+
+// No camera saw a sheet or an envelope in the pocket that's at the exit.
+spec fn Line.saw_nothing(self, shift: Shift) -> Bool {
+  fed = shift.next_cycle - shift.layout.to_exit
+  @is_blank(shift, :feeder, fed)
+    and @is_blank(shift, :inserter, fed + shift.layout.to_inserter)
+    and @is_blank(shift, :exit, shift.next_cycle)
+}
+
+spec fn Line.is_blank(self, shift: Shift, station: Station, cycle: Int) -> Bool {
+  cycle < shift.first_cycle
+    or @heard(station, cycle) is none | some(:empty | :jam | :lost | :sheets([]))
 }

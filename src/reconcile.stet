@@ -2,18 +2,25 @@
 import ./jobs { Jobs }
 import ./judge { Passage, Verdict, judge }
 import ./letters { Stacking }
-import ./line { Receipt }
+import ./line { Line, Receipt }
 import ./reports { CycleNumber, Report, Station }
 import ./state { State }
 import ./trays { Slot, Trays }
 
 pub fn hear(edit state: State, station: Station, cycle: CycleNumber, report: Report) -> Receipt {
+  // Each pocket that the line gives up is settled, with its own evidence, and nothing else is.
+  claim before settle(_, _, at, passage) { last Line.step(_) returned some((at, passage)) }
+  claim after Line.step(_) returned some((at, passage)) { settle(_, _, at, passage) called }
+
   receipt = state.line.record(station, cycle, report)
   state.line.advance((at, passage) => settle(edit state.jobs, edit state.trays, at, passage))
   receipt
 }
 
 pub fn stop(edit state: State) {
+  claim before settle(_, _, at, passage) { last Line.step(_) returned some((at, passage)) }
+  claim after Line.step(_) returned some((at, passage)) { settle(_, _, at, passage) called }
+
   state.line.stop((at, passage) => settle(edit state.jobs, edit state.trays, at, passage))
 }
 
