@@ -48,6 +48,28 @@ pub type Receipt = accepted | conflict
 
 // If a camera says two things about one cycle, neither is believed.
 pub fn Line.record(edit self, station: Station, cycle: CycleNumber, report: Report) -> Receipt {
+  // A repeat changes nothing, a contradiction loses the report, and a new one is kept as it came.
+  claim if @shift is some(shift) {
+    match (old self).heard(station, cycle) {
+      some(earlier) if earlier == report =>
+        succeeds and result is :accepted and identical(self, old self)
+      some(_) => succeeds and result is :conflict and @heard(station, cycle) is some(:lost)
+      none if 0 <= cycle - shift.next_cycle < 10_000 =>
+        succeeds and result is :accepted and @heard(station, cycle) == report
+      none => fails
+    }
+  } else {
+    fails
+  }
+
+  // No report is filed under another station or cycle.
+  claim @shift == old @shift
+  claim every other: Station {
+    every at: Int {
+      if other != station or at != cycle { @heard(other, at) == (old self).heard(other, at) }
+    }
+  }
+
   shift = @shift else fail Refusal.stopped
   if @reports.get((station.name, cycle)) is some(earlier) {
     if earlier == report { return :accepted }
@@ -78,6 +100,8 @@ pub fn Line.awaited(self) -> List<Station> {
 
 // Fails if the exit has reported an envelope in this tray that hasn't been settled yet.
 pub fn Line.check_tray_is_settled(self, tray: Name) {
+  claim fails == @is_filling(tray)
+
   shift = @shift else return
   if @reports_from(:exit, shift.next_cycle)
       .any(report => report is :stacked(_, place) and place.tray == tray) {
@@ -87,6 +111,8 @@ pub fn Line.check_tray_is_settled(self, tray: Name) {
 
 // Fails if a sheet from this run has been fed, and its pocket hasn't been settled yet.
 pub fn Line.check_run_is_settled(self, job: Name, run: RunNumber) {
+  claim fails == @is_carrying(job, run)
+
   shift = @shift else return
   fed = @reports_from(:feeder, shift.next_cycle - shift.layout.to_exit)
     .flat_map(report => report.reads())
@@ -96,7 +122,17 @@ pub fn Line.check_run_is_settled(self, job: Name, run: RunNumber) {
 }
 
 fn Line.reports_from(self, station: Station, cycle: Int) -> List<Report> {
-  @reports.all().under(station.name).from((station.name, cycle)).values()
+  claim every at: Int {
+    if at >= cycle and @heard(station, at) is some(report) { result.has(report) }
+  }
+
+  claim every report in result {
+    any at: Int { at >= cycle and @heard(station, at) == report }
+  }
+
+  rows = @reports.all().under(station.name).from((station.name, cycle)).to_list()
+  prove every (key, report) in rows { key.1 >= cycle and @heard(station, key.1) == report }
+  rows.map(((_, report)) => report)
 }
 
 fn Line.settle_next(edit self, settle: fn(Int, Passage)) {
@@ -208,4 +244,24 @@ spec fn Line.saw_nothing(self, shift: Shift) -> Bool {
 spec fn Line.is_blank(self, shift: Shift, station: Station, cycle: Int) -> Bool {
   cycle < shift.first_cycle
     or @heard(station, cycle) is none | some(:empty | :jam | :lost | :sheets([]))
+}
+
+// The exit has stacked an envelope in this tray, in a cycle that the line hasn't gone past.
+pub spec fn Line.is_filling(self, tray: Name) -> Bool {
+  @shift is some(shift) and any cycle: Int {
+    cycle >= shift.next_cycle
+      and @heard(:exit, cycle) is some(:stacked(_, place))
+      and place.tray == tray
+  }
+}
+
+// The feeder has read a sheet from this run, into a pocket that hasn't left the exit.
+pub spec fn Line.is_carrying(self, job: Name, run: RunNumber) -> Bool {
+  @shift is some(shift) and any cycle: Int {
+    cycle + shift.layout.to_exit >= shift.next_cycle
+      and @heard(:feeder, cycle) is some(report)
+      and any sheet in report.reads() {
+        sheet is :code(code) and code.piece.job == job and code.piece.run == run
+      }
+  }
 }
