@@ -22,12 +22,50 @@ pub fn Jobs.new() -> Jobs { Jobs {} }
 // Adds a job, given the number of sheets in each of its letters. They make up its first run.
 pub fn Jobs.load(edit self, job: Name, sheet_counts: [SheetNumber]) {
   require 1 <= sheet_counts.size <= codes.max_letters
+  claim succeeds == not (old self).is_taken(job)
+  claim if succeeds {
+    @is_taken(job) and every at in 0..sheet_counts.size {
+      @letters.row((job, at + 1)) is some(letter)
+        and letter.status is :outstanding
+        and letter.sheets == sheet_counts[at]
+        and letter.print.run == 1
+        and if at == 0 {
+          letter.print.before is none
+        } else {
+          is_code(letter.print.before, job, 1, at, sheet_counts[at - 1])
+        }
+        and if at + 1 == sheet_counts.size {
+          letter.print.after is none
+        } else {
+          is_code(letter.print.after, job, 1, at + 2, 1)
+        }
+    }
+  }
+
+  claim if succeeds {
+    every key: LetterKey {
+      if key.0 == job and key.1 <= sheet_counts.size {
+        (old self).letters.row(key) is none
+      } else {
+        @letters.row(key) == (old self).letters.row(key)
+      }
+    }
+  }
 
   if @jobs.has(job) { fail Refusal.exists }
   @jobs.insert(job, Job { last_run: 1 })
   stack =
     List.filled_by(sheet_counts.size, at => Printed { letter: at + 1, sheets: sheet_counts[at] })
   for at, item in stack {
+    invariant every i in 0..at { @holds(job, 1, stack, i) }
+    invariant every key: LetterKey {
+      if key.0 == job and key.1 <= at {
+        (old self).letters.row(key) is none
+      } else {
+        @letters.row(key) == (old self).letters.row(key)
+      }
+    }
+
     @letters.insert((job, item.letter), Letter(item.sheets, print_at(job, 1, stack, at)))
   }
 }
@@ -36,6 +74,8 @@ pub fn Jobs.load(edit self, job: Name, sheet_counts: [SheetNumber]) {
 pub data Printed { letter: LetterNumber, sheets: SheetNumber }
 
 fn print_at(job: Name, run: RunNumber, stack: [Printed], at: Size) -> Print {
+  claim if at < stack.size { is_print_at(result, job, run, stack, at) }
+
   Print {
     run,
     before: stack.get(at - 1)
@@ -60,6 +100,12 @@ pub fn Jobs.rows_of(self, job: Name) -> List<(LetterKey, Letter)> {
   claim if succeeds {
     every number: LetterNumber {
       if @letters.row((job, number)) is some(letter) { result.has(((job, number), letter)) }
+    }
+  }
+
+  claim if succeeds {
+    every j in 0..result.size {
+      every i in 0..j { result[i].0.1 < result[j].0.1 }
     }
   }
 
@@ -96,6 +142,8 @@ pub fn Jobs.listed(self, job: Name) -> List<Printed> {
     }
   }
 
+  claim if succeeds { @is_stack(job, result) }
+
   @rows_of(job)
     .filter(((_, letter)) => letter.status is :listed)
     .map(((key, letter)) => Printed { letter: key.1, sheets: letter.sheets })
@@ -103,6 +151,14 @@ pub fn Jobs.listed(self, job: Name) -> List<Printed> {
 
 // The letters of a run that aren't accounted for yet. In a new run, that's what to print.
 pub fn Jobs.outstanding(self, job: Name, run: RunNumber) -> List<Printed> {
+  claim if succeeds {
+    every number: LetterNumber {
+      result.any(item => item.letter == number) == @awaits(Piece { job, run, letter: number })
+    }
+  }
+
+  claim if succeeds { @is_stack(job, result) }
+
   if run > @last_run(job) { fail Refusal.missing }
   @rows_of(job)
     .filter(((_, letter)) => letter.status is :outstanding and letter.print.run == run)
@@ -111,11 +167,46 @@ pub fn Jobs.outstanding(self, job: Name, run: RunNumber) -> List<Printed> {
 
 // Puts every listed letter in a new run, which takes it off the list.
 pub fn Jobs.reprint(edit self, job: Name) -> RunNumber {
+  claim if succeeds {
+    result == (old self).last_run(job) + 1 and result == @last_run(job)
+  }
+
+  // The new run is the reprint list, in its order, and no other letter is touched.
+  claim if succeeds {
+    (old self).listed(job) returns stack
+      and every at in 0..stack.size { @holds(job, result, stack, at) }
+  }
+
+  claim if succeeds {
+    every key: LetterKey {
+      if key.0 == job and (old self).letters.row(key) is some(was) and was.status is :listed {
+        @letters.row(key) is some(now)
+          and now.status is :outstanding
+          and now.sheets == was.sheets
+          and now.print.run == result
+          and result > was.print.run
+      } else {
+        @letters.row(key) == (old self).letters.row(key)
+      }
+    }
+  }
+
   stack = @listed(job)
   if stack.is_empty() { fail Refusal.nothing }
   run = @last_run(job) + 1
   @jobs.put(job, Job { last_run: run })
   for at, item in stack {
+    invariant every i in 0..at {
+      @holds(job, run, stack, i)
+        and (old self).letters.row((job, stack[i].letter)) is some(was)
+        and was.print.run < run
+    }
+
+    invariant every key: LetterKey {
+      @letters.row(key) == (old self).letters.row(key)
+        or (key.0 == job and any i in 0..at { stack[i].letter == key.1 })
+    }
+
     @edit_letter(
       Piece { job, run, letter: item.letter },
       letter => letter.reprint(print_at(job, run, stack, at)),
@@ -136,6 +227,8 @@ pub fn Jobs.end_run(edit self, job: Name, run: RunNumber) -> Size {
 
 // Returns none unless the piece is outstanding.
 pub fn Jobs.expected(self, piece: Piece) -> Expected? {
+  claim result == @entry(piece)
+
   (try @letters.get((piece.job, piece.letter))).expected(piece)
 }
 
@@ -157,4 +250,63 @@ fn Jobs.edit_letter(edit self, piece: Piece, make_edit: fn(edit Letter)) {
   if not was_found {
     panic("the caller found this letter in a tray or a job list")
   }
+}
+
+// ## The terms of the claims
+
+spec fn Jobs.is_taken(self, job: Name) -> Bool { @jobs.row(job) is not none }
+
+// The piece is its letter's latest print, and is outstanding.
+pub spec fn Jobs.awaits(self, piece: Piece) -> Bool {
+  @letters.row((piece.job, piece.letter)) is some(letter)
+    and letter.status is :outstanding
+    and letter.print.run == piece.run
+}
+
+// The size and the neighbors that are on record for a piece, if it's outstanding.
+pub spec fn Jobs.entry(self, piece: Piece) -> Expected? {
+  if not @awaits(piece) { return none }
+  letter = try @letters.row((piece.job, piece.letter))
+  Expected { piece, sheets: letter.sheets, before: letter.print.before, after: letter.print.after }
+}
+
+// These letters of the job are in order, each once and with its own number of sheets.
+spec fn Jobs.is_stack(self, job: Name, stack: [Printed]) -> Bool {
+  every item in stack { @letters.row((job, item.letter))?.sheets == item.sheets }
+    and every j in 0..stack.size {
+      every i in 0..j { stack[i].letter < stack[j].letter }
+    }
+}
+
+// The letter at this place in a run's stack is on record as outstanding there.
+spec fn Jobs.holds(self, job: Name, run: RunNumber, stack: [Printed], at: Int) -> Bool {
+  0 <= at < stack.size
+    and @letters.row((job, stack[at].letter)) is some(letter)
+    and letter.status is :outstanding
+    and letter.sheets == stack[at].sheets
+    and is_print_at(letter.print, job, run, stack, at)
+}
+
+// A letter touches the last sheet of the one before it, and the first sheet of the one after it.
+spec fn is_print_at(print: Print, job: Name, run: RunNumber, stack: [Printed], at: Int) -> Bool {
+  0 <= at < stack.size
+    and print.run == run
+    and if at == 0 {
+      print.before is none
+    } else {
+      is_code(print.before, job, run, stack[at - 1].letter, stack[at - 1].sheets)
+    }
+    and if at + 1 == stack.size {
+      print.after is none
+    } else {
+      is_code(print.after, job, run, stack[at + 1].letter, 1)
+    }
+}
+
+spec fn is_code(code: Code?, job: Name, run: Int, letter: Int, sheet: Int) -> Bool {
+  code is some(found)
+    and found.piece.job == job
+    and found.piece.run == run
+    and found.piece.letter == letter
+    and found.sheet == sheet
 }

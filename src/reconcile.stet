@@ -1,6 +1,6 @@
 // Settles each pocket that reaches the exit: what goes on its tray's record, and on its letters'.
 import ./jobs { Jobs }
-import ./judge { Passage, Verdict, judge }
+import ./judge { Expected, Passage, Verdict, judge }
 import ./letters { Stacking }
 import ./line { Line, Receipt }
 import ./reports { CycleNumber, Report, Station }
@@ -46,6 +46,17 @@ fn settle(edit jobs: Jobs, edit trays: Trays, cycle: Int, passage: Passage) {
 }
 
 fn verdict_on(jobs: Jobs, passage: Passage) -> Verdict {
+  claim result == judge(passage, entry_for(jobs, passage))
+
   :sheets([:code(first), ..]) = passage.feeder() else return judge(passage, none)
   judge(passage, jobs.expected(first.piece))
+}
+
+// ## The terms of the claims
+
+// A pocket is judged against the entry for its first sheet's piece, if that's outstanding.
+spec fn entry_for(jobs: Jobs, passage: Passage) -> Expected? {
+  :sheets(reads) = passage.cycles[passage.layout.to_inserter].feeder else return none
+  some(:code(first)) = reads.first() else return none
+  jobs.entry(first.piece)
 }
