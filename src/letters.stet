@@ -91,3 +91,6 @@ pub fn Letter.can_be_canceled(self) -> Bool {
 }
 
 fn Letter.awaits(self, run: RunNumber) -> Bool { @status is :outstanding and @print.run == run }
+
+// For claims: the same print of this letter, at another step.
+pub spec fn Letter.with_status(self, status: Status) -> Letter { Letter { ..self, status } }

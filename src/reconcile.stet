@@ -1,7 +1,8 @@
 // Settles each pocket that reaches the exit: what goes on its tray's record, and on its letters'.
-import ./jobs { Jobs }
+import ./codes { Piece, Read }
+import ./jobs { Jobs, LetterKey }
 import ./judge { Expected, Passage, Verdict, judge }
-import ./letters { Stacking }
+import ./letters { Letter, Stacking }
 import ./line { Line, Receipt }
 import ./reports { CycleNumber, Report, Station }
 import ./state { State }
@@ -28,6 +29,18 @@ fn settle(edit jobs: Jobs, edit trays: Trays, cycle: Int, passage: Passage) {
   // A letter is completed only by an envelope that was cleared for it.
   claim before Jobs.complete(_, piece, _) { judge(passage) returned :cleared(piece) }
 
+  // The exact effect on each letter, and on the trays.
+  claim every key: LetterKey {
+    jobs.letters.row(key) == letter_after(old jobs, old trays, cycle, passage, key)
+  }
+
+  claim is_tray_record(trays, old trays, old jobs, passage)
+
+  // The harm: no letter is left waiting for a print that has already gone through.
+  claim every piece: Piece {
+    if was_read(passage, piece) { not jobs.awaits(piece) }
+  }
+
   if passage.exit is :stacked(address, place) {
     match verdict_on(jobs, passage) {
       :cleared(piece) => {
@@ -40,7 +53,23 @@ fn settle(edit jobs: Jobs, edit trays: Trays, cycle: Int, passage: Passage) {
   }
 
   // It was rejected, it vanished, or it has to be pulled. No print with a sheet in it can be whole.
-  for scanned in passage.feeder().reads() + passage.inserter().reads() + passage.exit.reads() {
+  reads = passage.feeder().reads() + passage.inserter().reads() + passage.exit.reads()
+  for done, scanned in reads {
+    invariant every key: LetterKey {
+      jobs.letters.row(key)
+        == if (old jobs).letters.row(key) is some(was)
+            and was.status is :outstanding
+            and has_sheet_of(reads[..done], Piece {
+              job: key.0,
+              run: was.print.run,
+              letter: key.1,
+            }) {
+              was.with_status(:listed)
+            } else {
+              (old jobs).letters.row(key)
+            }
+    }
+
     if scanned is :code(code) { jobs.spoil(code.piece) }
   }
 }
@@ -59,4 +88,57 @@ spec fn entry_for(jobs: Jobs, passage: Passage) -> Expected? {
   :sheets(reads) = passage.cycles[passage.layout.to_inserter].feeder else return none
   some(:code(first)) = reads.first() else return none
   jobs.entry(first.piece)
+}
+
+// What a letter is once the pocket is settled. If its outstanding print was read there, it's
+// complete when the envelope is cleared for it and has a place in a tray, and is listed in every
+// other case.
+spec fn letter_after(
+  jobs: Jobs,
+  trays: Trays,
+  cycle: Int,
+  passage: Passage,
+  key: LetterKey,
+) -> Letter? {
+  letter = try jobs.letters.row(key)
+  piece = Piece { job: key.0, run: letter.print.run, letter: key.1 }
+  if letter.status is not :outstanding or not was_read(passage, piece) { return letter }
+  if judge(passage, entry_for(jobs, passage)) == :cleared(piece)
+      and passage.exit is :stacked(_, place)
+      and trays.has_room_at(place) {
+    return letter.with_status(:complete(Stacking { place, cycle }))
+  }
+
+  letter.with_status(:listed)
+}
+
+// An envelope that was stacked goes on record at its own place, with its own verdict.
+spec fn is_tray_record(trays: Trays, was: Trays, jobs: Jobs, passage: Passage) -> Bool {
+  :stacked(address, place) = passage.exit else return identical(trays, was)
+  if not was.has_room_at(place) { return trays.is_miscount_of(was, place.tray) }
+  match judge(passage, entry_for(jobs, passage)) {
+    :cleared(piece) => trays.is_stacked_on(was, place, :cleared(piece))
+    :suspect(fault) => trays.is_stacked_on(was, place, :suspect(fault, address))
+  }
+}
+
+// One of the three cameras read a sheet of this piece in the pocket.
+spec fn was_read(passage: Passage, piece: Piece) -> Bool {
+  fed = passage.layout.to_inserter
+  shows(passage.cycles[fed].feeder, piece)
+    or shows(passage.cycles[2 * fed].inserter, piece)
+    or shows(passage.exit, piece)
+}
+
+spec fn shows(report: Report, piece: Piece) -> Bool {
+  match report {
+    :sheets(reads) => has_sheet_of(reads, piece)
+    :sealed(address) | :stacked(address, _) | :rejected(address) =>
+      address is :code(code) and code.piece == piece
+    :empty | :jam | :lost => false
+  }
+}
+
+spec fn has_sheet_of(reads: [Read], piece: Piece) -> Bool {
+  any scanned in reads { scanned is :code(code) and code.piece == piece }
 }

@@ -30,6 +30,13 @@ pub fn Trays.new() -> Trays { Trays {} }
 
 // Returns false if the tray is miscounted, and then records nothing about the envelope.
 pub fn Trays.stack(edit self, place: Place, take slot: Slot) -> Bool {
+  claim result == (old self).has_room_at(place)
+  claim if result {
+    @is_stacked_on(old self, place, old slot)
+  } else {
+    @is_miscount_of(old self, place.tray)
+  }
+
   if @trays.get(place.tray) is some(tray) and (tray.is_miscounted or place.position <= tray.size) {
     @trays.put(place.tray, Tray { ..tray, is_miscounted: true })
     return false
@@ -219,6 +226,27 @@ pub spec fn Trays.has_cleared(self, name: Name, pieces: [Piece]) -> Bool {
 spec fn Trays.are_pieces_at(self, name: Name, positions: [Int], pieces: [Piece]) -> Bool {
   pieces.size == positions.size
     and every i in 0..pieces.size { @slot_at(name, positions[i]) == :cleared(pieces[i]) }
+}
+
+// The tray is new, or its count can be trusted and hasn't reached this position.
+pub spec fn Trays.has_room_at(self, place: Place) -> Bool {
+  if @trays.row(place.tray) is some(tray) { not tray.is_miscounted and tray.size < place.position }
+}
+
+// The tray now ends with this slot, and nothing else has changed.
+pub spec fn Trays.is_stacked_on(self, was: Trays, place: Place, slot: Slot) -> Bool {
+  @trays.differs_only_at(was.trays, place.tray)
+    and @trays.row(place.tray) == Tray { size: place.position, is_miscounted: false }
+    and @slots.differs_only_at(was.slots, (place.tray, place.position))
+    and @slots.row((place.tray, place.position)) == slot
+}
+
+// The tray is now miscounted, and nothing else has changed.
+pub spec fn Trays.is_miscount_of(self, was: Trays, name: Name) -> Bool {
+  identical(@slots, was.slots)
+    and @trays.differs_only_at(was.trays, name)
+    and was.trays.row(name) is some(tray)
+    and @trays.row(name) == Tray { ..tray, is_miscounted: true }
 }
 
 // Nothing is left of this tray, and every other is as it was.
