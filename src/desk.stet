@@ -1,14 +1,18 @@
 // Carries out an operator's request, and words the reply. Nothing here waits, and a command edits a
 // draft of the State, so one that's refused partway needn't undo anything.
-import ./jobs { Printed }
+import ./codes { Name, Piece }
+import ./jobs { LetterKey, Printed }
 import ./judge { Layout }
 import ./letters { Letter, Stacking }
 import ./reconcile
 import ./requests { Command, Query }
-import ./state { State }
+import ./state { State, is_settled_or_same }
 import ./trays { Pull }
 
 pub fn run(edit state: State, command: Command, layout: Layout) -> Text {
+  claim if succeeds and (old state).is_valid() { state.is_valid() }
+  claim if succeeds and (old state).is_valid() { has_effect(command, old state, state) }
+
   match command {
     :load_job(job, sheet_counts) => {
       state.jobs.load(job, sheet_counts)
@@ -34,24 +38,63 @@ pub fn run(edit state: State, command: Command, layout: Layout) -> Text {
       if state.trays.pull(place) is some(piece) { state.jobs.withdraw(piece) }
       "OK"
     }
-    :release(tray, count) => {
-      state.line.check_tray_is_settled(tray)
-      pieces = state.trays.release(tray, count)
-      for piece in pieces { state.jobs.mail(piece) }
-      "OK mailed={pieces.size}"
-    }
-    :scrap(tray) => {
-      state.line.check_tray_is_settled(tray)
-      pieces = state.trays.remove(tray)
-      for piece in pieces { state.jobs.withdraw(piece) }
-      "OK listed={pieces.size}"
-    }
+    :release(tray, count) => "OK mailed={release(edit state, tray, count)}"
+    :scrap(tray) => "OK listed={scrap(edit state, tray)}"
     :reprint(job) => "OK run={state.jobs.reprint(job)}"
     :end_run(job, run) => {
       state.line.check_run_is_settled(job, run)
       "OK listed={state.jobs.end_run(job, run)}"
     }
   }
+}
+
+// Returns how many letters were mailed.
+fn release(edit state: State, tray: Name, count: Int) -> Size {
+  claim if succeeds and (old state).is_valid() {
+    state.is_valid() and has_effect(:release(tray, count), old state, state)
+  }
+
+  state.line.check_tray_is_settled(tray)
+  pieces = state.trays.release(tray, count)
+  proof pieces_are_the_letters_in(old state, tray, pieces)
+  for done, piece in pieces {
+    invariant every key: LetterKey {
+      was = (old state).jobs.letters.row(key)
+      if has_letter(pieces[..done], key) {
+        was is some(letter)
+          and letter.status is :complete(stacking)
+          and state.jobs.letters.row(key) == letter.with_status(:mailed(stacking))
+      } else {
+        state.jobs.letters.row(key) == was
+      }
+    }
+
+    state.jobs.mail(piece)
+  }
+
+  pieces.size
+}
+
+// Returns how many letters were listed.
+fn scrap(edit state: State, tray: Name) -> Size {
+  claim if succeeds and (old state).is_valid() {
+    state.is_valid() and has_effect(:scrap(tray), old state, state)
+  }
+
+  state.line.check_tray_is_settled(tray)
+  pieces = state.trays.remove(tray)
+  proof pieces_are_the_letters_in(old state, tray, pieces)
+  for done, piece in pieces {
+    invariant every key: LetterKey {
+      was = (old state).jobs.letters.row(key)
+      state.jobs.letters.row(key)
+        == if has_letter(pieces[..done], key) { was?.with_status(:listed) } else { was }
+    }
+
+    state.jobs.withdraw(piece)
+  }
+
+  pieces.size
 }
 
 pub fn answer(state: State, query: Query) -> Text {
@@ -103,4 +146,57 @@ fn describe_letter(letter: Letter) -> Text {
     :complete(Stacking { place, cycle }) | :mailed(Stacking { place, cycle }) =>
       "{summary} tray={place.tray} position={place.position} cycle={cycle}"
   }
+}
+
+// ## The terms of the claims
+
+spec fn has_effect(command: Command, before: State, after: State) -> Bool {
+  every key: LetterKey {
+    is_effect_of(command, key, before.jobs.letters.row(key), after.jobs.letters.row(key))
+  }
+}
+
+// All that a command does to one letter. None stands for a letter that isn't in any job list.
+spec fn is_effect_of(command: Command, key: LetterKey, earlier: Letter?, later: Letter?) -> Bool {
+  was = earlier
+    else return later is none
+      or (command is :load_job(job, _) and job == key.0 and later?.status == :outstanding)
+  match (command, was.status) {
+    (:pulled(place), :complete(stacking)) if stacking.place == place =>
+      later == was.with_status(:listed)
+    (:scrap(tray), :complete(stacking)) if stacking.place.tray == tray =>
+      later == was.with_status(:listed)
+    (:release(tray, _), :complete(stacking)) if stacking.place.tray == tray =>
+      later == was.with_status(:mailed(stacking))
+    (:end_run(job, run), :outstanding) if job == key.0 and run == was.print.run =>
+      later == was.with_status(:listed)
+    (:reprint(job), :listed) if job == key.0 => later is some(now)
+      and now.status is :outstanding
+      and now.sheets == was.sheets
+      and now.print.run > was.print.run
+    (:cancel(job), status) if job == key.0 =>
+      later is none and status is :outstanding | :listed and was.print.run == 1
+    (:forget(job), status) if job == key.0 => later is none and status is :mailed(_)
+    (:stop, _) => is_settled_or_same(earlier, later)
+    else => later == earlier
+  }
+}
+
+// ## Lemmas
+
+spec fn has_letter(pieces: [Piece], key: LetterKey) -> Bool {
+  any piece in pieces { piece.job == key.0 and piece.letter == key.1 }
+}
+
+proof fn pieces_are_the_letters_in(state: State, tray: Name, pieces: [Piece]) {
+  require state.trays.has_cleared(tray, pieces)
+  claim if state.is_valid() {
+    every key: LetterKey {
+      has_letter(pieces, key)
+        == (state.jobs.letters.row(key)?.status is some(:complete(stacking))
+          and stacking.place.tray == tray)
+    }
+  }
+
+  trays.none_is_left_out(state.trays, tray, pieces)
 }

@@ -116,18 +116,41 @@ pub fn Jobs.rows_of(self, job: Name) -> List<(LetterKey, Letter)> {
 
 // Frees the memory of a job whose letters have all been mailed.
 pub fn Jobs.forget(edit self, job: Name) {
+  claim if succeeds { @lacks_only(old self, job) }
+
+  // Its name stays taken, or a new job could mail its sheets again.
+  claim @is_taken(job) == (old self).is_taken(job)
+
   rows = @rows_of(job)
   if not rows.all(((_, letter)) => letter.status is :mailed(_)) { fail Refusal.unfinished }
-  for (key, _) in rows { @letters.remove(key) }
+  @remove_letters(rows)
 }
 
 // Takes back a job list that was loaded by mistake. Its name is freed too, since the sheets that
 // carry it may already have been printed.
 pub fn Jobs.cancel(edit self, job: Name) {
+  claim if succeeds { @lacks_only(old self, job) }
+
   rows = @rows_of(job)
   if not rows.all(((_, letter)) => letter.can_be_canceled()) { fail Refusal.begun }
-  for (key, _) in rows { @letters.remove(key) }
+  @remove_letters(rows)
   @jobs.remove(job)
+}
+
+fn Jobs.remove_letters(edit self, rows: [(LetterKey, Letter)]) {
+  claim every key: LetterKey {
+    @letters.row(key)
+      == if any row in rows { row.0 == key } { none } else { (old self).letters.row(key) }
+  }
+
+  for done, row in rows {
+    invariant every key: LetterKey {
+      @letters.row(key)
+        == if any i in 0..done { rows[i].0 == key } { none } else { (old self).letters.row(key) }
+    }
+
+    @letters.remove(row.0)
+  }
 }
 
 // ## Reprints
@@ -218,8 +241,31 @@ pub fn Jobs.reprint(edit self, job: Name) -> RunNumber {
 
 // Lists the letters of a run that were never seen, once all of it has been fed. Returns how many.
 pub fn Jobs.end_run(edit self, job: Name, run: RunNumber) -> Size {
+  claim if succeeds {
+    every key: LetterKey {
+      @letters.row(key)
+        == if key.0 == job and (old self).awaits(Piece { job, run, letter: key.1 }) {
+          (old self).letters.row(key)?.with_status(:listed)
+        } else {
+          (old self).letters.row(key)
+        }
+    }
+  }
+
   unseen = @outstanding(job, run)
-  for item in unseen { @spoil(Piece { job, run, letter: item.letter }) }
+  for done, item in unseen {
+    invariant every key: LetterKey {
+      @letters.row(key)
+        == if key.0 == job and any i in 0..done { unseen[i].letter == key.1 } {
+          (old self).letters.row(key)?.with_status(:listed)
+        } else {
+          (old self).letters.row(key)
+        }
+    }
+
+    @spoil(Piece { job, run, letter: item.letter })
+  }
+
   unseen.size
 }
 
@@ -255,6 +301,13 @@ fn Jobs.edit_letter(edit self, piece: Piece, make_edit: fn(edit Letter)) {
 // ## The terms of the claims
 
 spec fn Jobs.is_taken(self, job: Name) -> Bool { @jobs.row(job) is not none }
+
+// This job's letters are gone, and every other is as it was.
+spec fn Jobs.lacks_only(self, was: Jobs, job: Name) -> Bool {
+  every key: LetterKey {
+    @letters.row(key) == if key.0 == job { none } else { was.letters.row(key) }
+  }
+}
 
 // The piece is its letter's latest print, and is outstanding.
 pub spec fn Jobs.awaits(self, piece: Piece) -> Bool {

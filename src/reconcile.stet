@@ -5,7 +5,7 @@ import ./judge { Expected, Passage, Verdict, judge }
 import ./letters { Letter, Stacking }
 import ./line { Line, Receipt }
 import ./reports { CycleNumber, Report, Station }
-import ./state { State }
+import ./state { State, agree, has_only_settled }
 import ./trays { Slot, Trays }
 
 pub fn hear(edit state: State, station: Station, cycle: CycleNumber, report: Report) -> Receipt {
@@ -13,8 +13,17 @@ pub fn hear(edit state: State, station: Station, cycle: CycleNumber, report: Rep
   claim before settle(_, _, at, passage) { last Line.step(_) returned some((at, passage)) }
   claim after Line.step(_) returned some((at, passage)) { settle(_, _, at, passage) called }
 
+  claim has_only_settled(old state.jobs, state.jobs)
+  claim if (old state).is_valid() { state.is_valid() }
+
   receipt = state.line.record(station, cycle, report)
-  state.line.advance((at, passage) => settle(edit state.jobs, edit state.trays, at, passage))
+  state.line.advance((at, passage) => {
+    invariant has_only_settled(old state.jobs, state.jobs)
+    invariant if (old state).is_valid() { state.is_valid() }
+
+    settle(edit state.jobs, edit state.trays, at, passage)
+  })
+
   receipt
 }
 
@@ -22,7 +31,15 @@ pub fn stop(edit state: State) {
   claim before settle(_, _, at, passage) { last Line.step(_) returned some((at, passage)) }
   claim after Line.step(_) returned some((at, passage)) { settle(_, _, at, passage) called }
 
-  state.line.stop((at, passage) => settle(edit state.jobs, edit state.trays, at, passage))
+  claim has_only_settled(old state.jobs, state.jobs)
+  claim if (old state).is_valid() { state.is_valid() }
+
+  state.line.stop((at, passage) => {
+    invariant has_only_settled(old state.jobs, state.jobs)
+    invariant if (old state).is_valid() { state.is_valid() }
+
+    settle(edit state.jobs, edit state.trays, at, passage)
+  })
 }
 
 fn settle(edit jobs: Jobs, edit trays: Trays, cycle: Int, passage: Passage) {
@@ -35,6 +52,9 @@ fn settle(edit jobs: Jobs, edit trays: Trays, cycle: Int, passage: Passage) {
   }
 
   claim is_tray_record(trays, old trays, old jobs, passage)
+
+  claim has_only_settled(old jobs, jobs)
+  claim if agree(old jobs, old trays) { agree(jobs, trays) }
 
   // The harm: no letter is left waiting for a print that has already gone through.
   claim every piece: Piece {

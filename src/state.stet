@@ -35,8 +35,17 @@ pub State is saved_state.Stored {
     })
 
     tx.guard_rule("each complete letter is in one cleared envelope", letters_agree and slots_agree)
+
+    // No change can break either rule. The guards stay, since no proof covers data that's loaded.
+    if not tx.skips_proof {
+      proved require if before.is_valid() { after.is_valid() }
+      proved require if before.is_valid() { steps_are_allowed }
+      proved require if before.is_valid() { letters_agree and slots_agree }
+    }
   }
 }
+
+pub proof fn new_state_is_valid() { claim State {}.is_valid() }
 
 // None stands for a letter that isn't in any job list.
 fn is_allowed_step(earlier: Letter?, later: Letter?) -> Bool {
@@ -81,4 +90,49 @@ fn State.slot_is_accounted_for(self, slot: SlotKey?) -> Bool {
 // refused, they're discarded.
 pub fn change(apply: pure fn(edit State) -> Text fails Refusal uses nothing) -> Text {
   database.change(rules.no_caller(), (state, _) => apply(edit state))
+}
+
+// ## The terms of the claims
+
+pub spec fn State.is_valid(self) -> Bool { agree(@jobs, @trays) }
+
+// Complete letters and cleared envelopes match one for one, and no slot is past the end of its
+// tray.
+pub spec fn agree(jobs: Jobs, trays: Trays) -> Bool {
+  every key: LetterKey {
+    if jobs.letters.row(key) is some(letter) and letter.status is :complete(stacking) {
+      trays.slots.row((stacking.place.tray, stacking.place.position)) is some(:cleared(piece))
+        and piece.job == key.0
+        and piece.letter == key.1
+        and piece.run == letter.print.run
+    }
+  }
+    and every key: SlotKey {
+      if trays.slots.row(key) is some(:cleared(piece)) {
+        jobs.letters.row((piece.job, piece.letter))?.status is some(:complete(stacking))
+          and stacking.place.tray == key.0
+          and stacking.place.position == key.1
+      }
+    }
+    and every key: SlotKey {
+      if trays.slots.row(key) is not none {
+        trays.trays.row(key.0) is some(tray) and 1 <= key.1 <= tray.size
+      }
+    }
+}
+
+// No letter has changed, except for outstanding ones that are now complete or listed.
+pub spec fn has_only_settled(earlier: Jobs, later: Jobs) -> Bool {
+  every key: LetterKey {
+    is_settled_or_same(earlier.letters.row(key), later.letters.row(key))
+  }
+}
+
+pub spec fn is_settled_or_same(earlier: Letter?, later: Letter?) -> Bool {
+  later == earlier
+    or (earlier is some(was)
+      and was.status is :outstanding
+      and later is some(now)
+      and now.status is :complete(_) | :listed
+      and now == was.with_status(now.status))
 }

@@ -284,3 +284,21 @@ proof fn the_back_is_left_alone(envelopes: [Int], back: Int, pulls: [Pull]) {
     the_back_is_left_alone(envelopes.without(at), back, pulls[1..])
   }
 }
+
+pub proof fn none_is_left_out(trays: Trays, name: Name, pieces: [Piece]) {
+  require trays.has_cleared(name, pieces)
+  claim every position: Int {
+    if trays.trays.row(name) is some(tray)
+        and 1 <= position <= tray.size
+        and trays.slots.row((name, position)) is some(:cleared(piece)) {
+      pieces.has(piece)
+    }
+  } by {
+    if trays.trays.row(name) is some(tray)
+        and 1 <= position <= tray.size
+        and trays.slots.row((name, position)) is some(:cleared(_)) {
+      prove range_list(1, tray.size + 1)[position - 1] == position
+      prove trays.cleared_positions(name, tray.size).has(position)
+    }
+  }
+}
