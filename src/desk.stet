@@ -13,6 +13,27 @@ pub fn run(edit state: State, command: Command, layout: Layout) -> Text {
   claim if succeeds and (old state).is_valid() { state.is_valid() }
   claim if succeeds and (old state).is_valid() { has_effect(command, old state, state) }
 
+  // Only a pull takes an envelope off the pull list, and only the one at its own place.
+  claim if succeeds {
+    match command {
+      :pulled(place) => state.trays.is_pulled_from(old state.trays, place)
+      :release(tray, _) | :scrap(tray) => state.trays.lacks_only(old state.trays, tray)
+      :stop => true
+      else => identical(state.trays, old state.trays)
+    }
+  }
+
+  claim if command is not :start(_) | :stop { identical(state.line, old state.line) }
+
+  // A tray leaves, and a run ends, only once the line has finished with it.
+  claim match command {
+    :release(tray, count) => succeeds
+      == (not (old state).line.is_filling(tray) and (old state).trays.is_fit_to_mail(tray, count))
+    :scrap(tray) => if succeeds { not (old state).line.is_filling(tray) }
+    :end_run(job, run) => if succeeds { not (old state).line.is_carrying(job, run) }
+    else => true
+  }
+
   match command {
     :load_job(job, sheet_counts) => {
       state.jobs.load(job, sheet_counts)

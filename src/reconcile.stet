@@ -9,6 +9,8 @@ import ./state { State, agree, has_only_settled }
 import ./trays { Slot, Trays }
 
 pub fn hear(edit state: State, station: Station, cycle: CycleNumber, report: Report) -> Receipt {
+  claim if succeeds { Line.record(_, station, cycle, report) returned result }
+
   // Each pocket that the line gives up is settled, with its own evidence, and nothing else is.
   claim before settle(_, _, at, passage) { last Line.step(_) returned some((at, passage)) }
   claim after Line.step(_) returned some((at, passage)) { settle(_, _, at, passage) called }

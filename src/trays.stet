@@ -144,11 +144,7 @@ pub fn Trays.release(edit self, name: Name, count: Int) -> List<Piece> {
   }
 
   // It's released exactly when nothing is in doubt and the operator counted the cleared envelopes.
-  claim succeeds
-    == ((old self).trays.row(name) is some(tray)
-      and not tray.is_miscounted
-      and count == (old self).cleared_positions(name, tray.size).size
-      and every position in 1..tray.size + 1 { not (old self).is_in_doubt(name, position) })
+  claim succeeds == (old self).is_fit_to_mail(name, count)
   claim if succeeds {
     result.size == count and (old self).has_cleared(name, result)
   }
@@ -228,6 +224,14 @@ spec fn Trays.are_pieces_at(self, name: Name, positions: [Int], pieces: [Piece])
     and every i in 0..pieces.size { @slot_at(name, positions[i]) == :cleared(pieces[i]) }
 }
 
+// Nothing in the tray is in doubt, and it has this many cleared envelopes.
+pub spec fn Trays.is_fit_to_mail(self, name: Name, count: Int) -> Bool {
+  @trays.row(name) is some(tray)
+    and not tray.is_miscounted
+    and count == @cleared_positions(name, tray.size).size
+    and every position in 1..tray.size + 1 { not @is_in_doubt(name, position) }
+}
+
 // The tray is new, or its count can be trusted and hasn't reached this position.
 pub spec fn Trays.has_room_at(self, place: Place) -> Bool {
   if @trays.row(place.tray) is some(tray) { not tray.is_miscounted and tray.size < place.position }
@@ -239,6 +243,13 @@ pub spec fn Trays.is_stacked_on(self, was: Trays, place: Place, slot: Slot) -> B
     and @trays.row(place.tray) == Tray { size: place.position, is_miscounted: false }
     and @slots.differs_only_at(was.slots, (place.tray, place.position))
     and @slots.row((place.tray, place.position)) == slot
+}
+
+// This one position is now marked as pulled, and nothing else has changed.
+pub spec fn Trays.is_pulled_from(self, was: Trays, place: Place) -> Bool {
+  identical(@trays, was.trays)
+    and @slots.differs_only_at(was.slots, (place.tray, place.position))
+    and @slots.row((place.tray, place.position)) is some(:pulled)
 }
 
 // The tray is now miscounted, and nothing else has changed.
