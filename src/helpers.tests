@@ -38,7 +38,7 @@ pub fn datagrams(first_cycle: Int, tray: Str, pockets: [Str]) -> List<Text> {
 
 fn address(pocket: Str) -> Str { pocket.trim_prefix("!").cut(' ').0 }
 
-pub type Bench { pub state: State = State {} }
+pub type Bench { pub state: State = State {}, pub layout: Layout = layout }
 
 // Loads job j, and starts the line at cycle 0.
 pub fn Bench.new(sheet_counts: Str) -> Bench {
@@ -50,9 +50,10 @@ pub fn Bench.new(sheet_counts: Str) -> Bench {
 
 pub fn Bench.send(edit self, line: Str) -> Text {
   request = requests.parse(line) catch e { return "ERR {e.name}" }
+  options = @layout
   match request {
     :query(query) => desk.answer(@state, query) catch e { "ERR {e.name}" }
-    :command(command) => @change(state => desk.run(edit state, command, layout))
+    :command(command) => @change(state => desk.run(edit state, command, options))
   }
 }
 

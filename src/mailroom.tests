@@ -1,195 +1,151 @@
 // A whole mailroom, with a faulty machine and an operator who does just what the server says. It
-// knows where each sheet really went, and uses none of the server's rules to judge what's mailed.
-import random
-import ./helpers { Bench, layout }
+// uses none of the server's rules to judge what's mailed.
+import ./helpers { Bench }
+import ./machine { Dice, Machine, Paper }
 
-data Paper { run: Int, letter: Int, sheet: Int }
+data Job { name: Text, sheet_counts: List<Int>, last_run: Int = 1 }
 
-fn Paper.barcode(self) -> Text { "j/{@run}/{@letter}/{@sheet}" }
-
-// What the feeder picks up in one go. Its camera sees one sheet, however many are stuck together.
-data Pick { visible: Paper, all: List<Paper>, is_readable: Bool }
-
-data Pocket { picks: List<Pick> = [], contents: List<Paper> = [] }
+data Run { job: Text, number: Int }
 
 type Mailroom {
   bench: Bench,
-  rng: random.Rng,
-  has_faults: Bool = true,
-  tray: List<List<Paper>> = [],
+  dice: Dice,
+  machine: Machine,
+  jobs: List<Job> = [],
+  open_runs: List<Run> = [],
   mailed: List<List<Paper>> = [],
 }
 
-fn Mailroom.one_in(edit self, n: Int) -> Bool { @has_faults and @rng.below(n) == 0 }
-
-// ## The machine
-
-fn Mailroom.pick_up(edit self, stack: [Paper]) -> List<Pick> {
-  var picks = List<Pick>(), at = 0
-  while at < stack.size {
-    var end = at + 1
-    while end < stack.size and @one_in(25) { end += 1 }
-    visible = stack[at + @rng.below(end - at)]
-    picks.push(Pick { visible, all: copy stack[at..end], is_readable: not @one_in(40) })
-    at = end
-  }
-
-  picks
-}
-
-// The pockets are in order of their cycles, with enough empty ones behind to run the line out.
-fn Mailroom.fill_pockets(edit self, picks: [Pick]) -> List<Pocket> {
-  var pockets: List<Pocket> = [Pocket {}]
-  for at, pick in picks {
-    is_new_letter = at == 0 or picks[at - 1].visible.letter != pick.visible.letter
-    if is_new_letter != @one_in(50) {
-      while @one_in(8) { pockets.push(Pocket {}) }
-      pockets.push(Pocket {})
-    }
-
-    pockets[pockets.size - 1].picks.push(pick)
-  }
-
-  pockets.grow_by(layout.to_exit + layout.drift, Pocket {})
-  for at in 0..pockets.size {
-    for pick in copy pockets[at].picks {
-      stray = if pick.is_readable { 0 } else { @rng.below(2 * layout.drift + 1) - layout.drift }
-      if edit pockets.get(at + stray) is some(pocket) { pocket.contents.extend(pick.all) }
-    }
-  }
-
-  pockets
-}
-
-// Whoever clears a jam puts a sheet from one open pocket into another, or leaves it for the next.
-fn Mailroom.disturb(edit self, edit pockets: List<Pocket>, cycle: Int) {
-  first = cycle - layout.to_inserter
-  from = first + @rng.below(layout.to_inserter + 1)
-  to = first + @rng.below(layout.to_inserter + layout.drift + 1)
-  if from < 0 or to < 0 or to >= pockets.size { return }
-  if pockets[from].contents.pop() is some(paper) { pockets[to].contents.push(paper) }
-}
-
-// The envelope's window shows the sheet that the feeder saw first, so it never gives a stray away.
-fn Mailroom.read_address(edit self, pocket: Pocket) -> Text {
-  if @one_in(40) { "?" } else { pocket.picks[0].visible.barcode() }
-}
-
-// Returns the cameras' datagrams.
-fn Mailroom.run_machine(edit self, stack: [Paper]) -> List<Text> {
-  var pockets = @fill_pockets(@pick_up(stack)), sealed = Set<Int>(), sent = List<Text>()
-  for cycle in 0..pockets.size {
-    (feeder_jams, inserter_jams) = (@one_in(80), @one_in(80))
-    if feeder_jams or inserter_jams { @disturb(edit pockets, cycle) }
-
-    reads =
-      pockets[cycle].picks.map(pick => if pick.is_readable { pick.visible.barcode() } else { "?" })
-    fed = if reads.is_empty() { "EMPTY" } else { "SHEETS {reads.join(" ")}" }
-    sent.push("FEEDER {cycle} {if feeder_jams { "JAM" } else { fed }}")
-
-    inserted = @insert(edit pockets, edit sealed, cycle - layout.to_inserter)
-    sent.push("INSERTER {cycle} {if inserter_jams { "JAM" } else { inserted }}")
-
-    leaving = cycle - layout.to_exit
-    sent.push(
-      "EXIT {cycle} {if sealed.has(leaving) { @deliver(pockets[leaving]) } else { "EMPTY" }}"
-    )
-  }
-
-  sent
-}
-
-fn Mailroom.insert(edit self, edit pockets: List<Pocket>, edit sealed: Set<Int>, at: Int) -> Text {
-  if at < 0 or pockets[at].picks.is_empty() { return "EMPTY" }
-  if @one_in(50) {
-    loose = replace(edit pockets[at].contents, [])
-    pockets[at + 1].contents.append(loose)
-    return "EMPTY"
-  }
-
-  _ = sealed.add(at)
-  "SEALED {@read_address(pockets[at])}"
-}
-
-fn Mailroom.deliver(edit self, pocket: Pocket) -> Text {
-  if @one_in(80) { return "JAM" }
-  if @one_in(20) { return "REJECTED {@read_address(pocket)}" }
-  @tray.push(pocket.contents)
-  "STACKED {@read_address(pocket)} t {@tray.size}"
-}
+// ## The network
 
 // Some datagrams never arrive, some arrive twice, and all are out of order. A jam's is the worst
 // one to lose, so that's lost most often.
 fn Mailroom.transmit(edit self, sent: [Text]) {
   var arriving = List<Text>()
   for datagram in sent {
-    if not @one_in(if datagram.ends_with("JAM") { 3 } else { 150 }) { arriving.push(datagram) }
-    if @one_in(10) { arriving.push(datagram) }
+    if not @dice.one_in(if datagram.ends_with("JAM") { 3 } else { 150 }) { arriving.push(datagram) }
+    if @dice.one_in(10) { arriving.push(datagram) }
   }
 
-  @rng.shuffle(edit arriving)
+  @dice.shuffle(edit arriving)
   for datagram in arriving { expect @bench.hear(datagram) is "accepted" | "ERR late" }
 }
 
 // ## The operator
 
 // The lines of a listing, each as its numbers.
-fn Mailroom.ask(edit self, request: Str) -> List<List<Int>> {
-  reply = @bench.send(request)
+fn numbers_in(reply: Str) -> List<List<Int>> {
   expect reply.starts_with("OK")
   reply.lines()[1..].map(line => line.split_in(ascii_set(" =")).filter_map(word => word.to_int()))
 }
 
-fn Mailroom.clear_tray(edit self) {
-  var tray = replace(edit @tray, [])
-  if @ask("TRAYS").is_empty() { return }
-  for pull in @ask("PULLS t") {
-    _ = tray.remove(pull[1] - 1)
-    expect @bench.send("PULLED t {pull[0]}") == "OK"
-  }
+fn Mailroom.load_job(edit self, name: Str, letters: Int) {
+  sheet_counts = List.filled_by(letters, _ => 1 + @dice.below(3))
+  request = "JOB {name} {sheet_counts.map(count => "{count}").join(" ")}"
+  expect @bench.send(request).starts_with("OK")
+  @jobs.push(Job { name, sheet_counts })
+  @print(name, 1)
+}
 
-  // The counts differ if the exit's last report was lost.
-  reply = @bench.send("RELEASE t {tray.size}")
-  if reply == "ERR count" {
-    expect @bench.send("SCRAP t").starts_with("OK")
-  } else {
-    expect reply == "OK mailed={tray.size}"
-    @mailed.append(tray)
+fn Mailroom.print(edit self, job: Str, run: Int) {
+  stack = numbers_in(@bench.send("RUN {job} {run}")).flat_map(line => {
+    List.filled_by(line[1], i => Paper { job, run, letter: line[0], sheet: i + 1 })
+  })
+
+  @machine.load(edit @dice, stack)
+  @open_runs.push(Run { job, number: run })
+}
+
+fn Mailroom.order_reprints(edit self, at: Int) {
+  job = @jobs[at]
+  reply = @bench.send("REPRINT {job.name}")
+  if reply == "ERR nothing" { return }
+  expect reply == "OK run={job.last_run + 1}"
+  @jobs[at].last_run += 1
+  @print(job.name, job.last_run + 1)
+}
+
+// The operator finds each envelope by counting from the front.
+fn Mailroom.pull(edit self, at: Int, pulls: [List<Int>]) {
+  for pull in pulls {
+    expect @machine.trays[at].envelopes.remove(pull[1] - 1).position == pull[0]
+    expect @bench.send("PULLED {@machine.trays[at].label} {pull[0]}") == "OK"
   }
 }
 
-fn Mailroom.process(edit self, run: Int) {
-  stack = @ask("RUN j {run}")
-    .flat_map(line => List.filled_by(line[1], i => Paper { run, letter: line[0], sheet: i + 1 }))
-  @transmit(@run_machine(stack))
-  for request in ["STOP", "START 0"] { expect @bench.send(request) == "OK" }
-  @clear_tray()
-  expect @bench.send("END j {run}").starts_with("OK")
-}
+// The server knows nothing of a tray whose reports were all lost.
+fn Mailroom.clear_tray(edit self, at: Int) {
+  label = @machine.trays[at].label
+  listing = @bench.send("PULLS {label}")
+  if listing != "ERR missing" {
+    @pull(at, numbers_in(listing))
+    envelopes = @machine.trays[at].envelopes
 
-fn check_mailing(seed: Int) {
-  var rng = random.new(seed)
-  sheet_counts = List.filled_by(1 + rng.below(25), _ => 1 + rng.below(3))
-  var room = Mailroom { bench: Bench(sheet_counts.map(count => "{count}").join(" ")), rng }
-
-  // The machine is mended for the fourth run, so there's no need for a fifth.
-  for run in 1..=4 {
-    room.has_faults = run < 4
-    room.process(run)
-    reply = room.bench.send("REPRINT j")
-    if reply == "ERR nothing" { break }
-    expect reply == "OK run={run + 1}" and run < 4
+    // The counts differ if the exit's last report was lost.
+    reply = @bench.send("RELEASE {label} {envelopes.size}")
+    if reply == "ERR count" {
+      expect @bench.send("SCRAP {label}").starts_with("OK")
+    } else {
+      expect reply == "OK mailed={envelopes.size}"
+      @mailed.append(envelopes.map(envelope => envelope.contents))
+    }
   }
 
-  // Everyone got one envelope, which held their whole letter and nothing else.
-  received = room.mailed.map(envelope => envelope.map(paper => (paper.letter, paper.sheet)))
-  letters =
-    List.filled_by(sheet_counts.size, i => List.filled_by(sheet_counts[i], s => (i + 1, s + 1)))
-  expect received.sorted() == letters
-  expect room.bench.send("FORGET j") == "OK"
+  _ = @machine.trays.remove(at)
+}
+
+// Feeds all that's in the hopper, and deals with everything that comes of it.
+fn Mailroom.work_shift(edit self) {
+  @machine.clear(@dice.below(2) * @dice.below(1_000_000))
+  expect @bench.send("START {@machine.cycle}") == "OK"
+  var sent = List<Text>()
+  while not @machine.is_empty() {
+    for seen in @machine.turn(edit @dice) { sent.push("{seen.station} {seen.cycle} {seen.report}") }
+  }
+
+  @transmit(sent)
+  expect @bench.send("STOP") == "OK"
+  while not @machine.trays.is_empty() { @clear_tray(0) }
+  expect @bench.send("TRAYS") == "OK 0"
+  for run in replace(edit @open_runs, []) {
+    expect @bench.send("END {run.job} {run.number}").starts_with("OK")
+  }
+}
+
+// ## A mailing
+
+// Everyone got one envelope, which held their whole letter and nothing else.
+fn Mailroom.check_mail(self) {
+  received = @mailed.map(envelope => envelope.map(paper => (paper.job, paper.letter, paper.sheet)))
+  letters = @jobs.flat_map(job => List.filled_by(job.sheet_counts.size, i => {
+    List.filled_by(job.sheet_counts[i], sheet => (job.name, i + 1, sheet + 1))
+  }))
+
+  expect received.sorted() == letters.sorted()
+}
+
+fn check_mailing(seed: Int, most_letters: Int) {
+  var dice = Dice(seed)
+  machine = Machine(edit dice)
+  var room = Mailroom { bench: Bench { layout: machine.layout }, dice, machine }
+
+  // One job's name begins with another's, and only the name tells their barcodes apart.
+  for name in ["j", "j2", "k"].first_items(1 + room.dice.below(3)) {
+    room.load_job(name, 1 + room.dice.below(most_letters))
+  }
+
+  // Everything is mended for the fourth shift, so there's no need for a fifth.
+  for shift in 1..=4 {
+    room.work_shift()
+    room.dice.has_faults = shift < 3
+    for at in 0..room.jobs.size { room.order_reprints(at) }
+  }
+
+  room.check_mail()
+  for job in room.jobs { expect room.bench.send("FORGET {job.name}") == "OK" }
 }
 
 test "whatever the machine and the network do, everyone gets their own letter once" (seed: u32) {
   set_time_limit(120s)
-  check_mailing(seed)
+  check_mailing(seed, most_letters: 25)
 }

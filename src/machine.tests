@@ -1,0 +1,180 @@
+// A faulty inserting line, for the mailroom's tests. It knows where each sheet really went, and
+// uses none of the server's rules.
+import random
+import ./judge { Layout }
+
+pub type Dice { rng: random.Rng, pub has_faults: Bool = true }
+
+pub fn Dice.new(seed: Int) -> Dice { Dice { rng: random.new(seed) } }
+
+pub fn Dice.below(edit self, n: Int) -> Int { @rng.below(n) }
+
+pub fn Dice.shuffle<T>(edit self, edit items: List<T>) { @rng.shuffle(edit items) }
+
+// Whether a fault with these odds happens.
+pub fn Dice.one_in(edit self, n: Int) -> Bool { @has_faults and @below(n) == 0 }
+
+pub data Paper { job: Text, run: Int, letter: Int, sheet: Int }
+
+fn Paper.barcode(self) -> Text { "{@job}/{@run}/{@letter}/{@sheet}" }
+
+// What the feeder picks up in one go. Its camera sees one sheet, however many are stuck together.
+data Pick { visible: Paper, all: List<Paper>, is_readable: Bool }
+
+data Pocket { picks: List<Pick> = [], contents: List<Paper> = [], is_sealed: Bool = false }
+
+pub data Envelope { position: Int, contents: List<Paper> }
+
+pub data Tray {
+  label: Text,
+  envelopes: List<Envelope> = [],
+  stacked: Int = 0,
+  is_on_stacker: Bool = true,
+}
+
+// What one camera saw in one cycle.
+pub data Sighting { station: Text, cycle: Int, report: Text }
+
+pub type Machine {
+  pub readonly layout: Layout,
+  pub readonly cycle: Int = 0,
+  pub trays: List<Tray> = [],
+  tray_size: Int,
+  hopper: Deque<List<Pick>> = Deque(),  // what the feeder will drop in each cycle
+  pockets: Map<Int, Pocket> = Map(),    // by the cycle in which they're under the feeder
+}
+
+pub fn Machine.new(edit dice: Dice) -> Machine {
+  to_inserter = 1 + dice.below(5)
+  layout = Layout {
+    to_inserter,
+    to_exit: to_inserter + 1 + dice.below(4),
+    drift: 1 + dice.below(min(to_inserter, 3)),
+  }
+
+  Machine { layout, tray_size: 1 + dice.below([3, 10, 50][dice.below(3)]) }
+}
+
+pub fn Machine.is_empty(self) -> Bool {
+  @hopper.is_empty() and @pockets.all((_, pocket) => pocket.picks.is_empty())
+}
+
+// Someone takes out whatever is on the line, and sets the counter.
+pub fn Machine.clear(edit self, cycle: Int) {
+  @pockets.clear()
+  @cycle = cycle
+}
+
+// ## The feeder
+
+// Puts a run in the hopper, with an empty cycle before it.
+pub fn Machine.load(edit self, edit dice: Dice, stack: [Paper]) {
+  picks = pick_up(edit dice, stack)
+  var sets: List<List<Pick>> = [[]]
+  for at, pick in picks {
+    is_new_letter = at == 0 or picks[at - 1].visible.letter != pick.visible.letter
+    if is_new_letter != dice.one_in(50) {
+      while dice.one_in(8) { sets.push([]) }
+      sets.push([])
+    }
+
+    sets[sets.size - 1].push(pick)
+  }
+
+  for set in sets { @hopper.push_back(set) }
+}
+
+fn pick_up(edit dice: Dice, stack: [Paper]) -> List<Pick> {
+  var picks = List<Pick>(), at = 0
+  while at < stack.size {
+    var end = at + 1
+    while end < stack.size and dice.one_in(25) { end += 1 }
+    visible = stack[at + dice.below(end - at)]
+    picks.push(Pick { visible, all: copy stack[at..end], is_readable: not dice.one_in(40) })
+    at = end
+  }
+
+  picks
+}
+
+// ## One cycle
+
+pub fn Machine.turn(edit self, edit dice: Dice) -> List<Sighting> {
+  cycle = @cycle
+  fed = @feed(edit dice)
+  (feeder_jams, inserter_jams) = (dice.one_in(80), dice.one_in(80))
+  if feeder_jams or inserter_jams { @disturb(edit dice) }
+  inserted = @insert(edit dice)
+  delivered = @deliver(edit dice)
+  @cycle += 1
+  [
+    Sighting { station: "FEEDER", cycle, report: if feeder_jams { "JAM" } else { fed } },
+    Sighting { station: "INSERTER", cycle, report: if inserter_jams { "JAM" } else { inserted } },
+    Sighting { station: "EXIT", cycle, report: delivered },
+  ]
+}
+
+fn Machine.drop_into(edit self, at: Int, papers: [Paper]) {
+  @pockets.get_or_insert(at, Pocket {}).contents.extend(papers)
+}
+
+fn Machine.feed(edit self, edit dice: Dice) -> Text {
+  picks = @hopper.pop_front() else []
+  @pockets.get_or_insert(@cycle, Pocket {}).picks = picks
+  for pick in picks {
+    stray = if pick.is_readable { 0 } else { dice.below(2 * @layout.drift + 1) - @layout.drift }
+    @drop_into(@cycle + stray, pick.all)
+  }
+
+  reads = picks.map(pick => if pick.is_readable { pick.visible.barcode() } else { "?" })
+  if reads.is_empty() { "EMPTY" } else { "SHEETS {reads.join(" ")}" }
+}
+
+// Whoever clears a jam puts a sheet from one open pocket into another, or leaves it for the next.
+fn Machine.disturb(edit self, edit dice: Dice) {
+  first = @cycle - @layout.to_inserter
+  from = first + dice.below(@layout.to_inserter + 1)
+  to = first + dice.below(@layout.to_inserter + @layout.drift + 1)
+  paper = @pockets.get_or_insert(from, Pocket {}).contents.pop() else return
+  @drop_into(to, [paper])
+}
+
+fn Machine.insert(edit self, edit dice: Dice) -> Text {
+  at = @cycle - @layout.to_inserter
+  edit pocket = @pockets.get(at) else return "EMPTY"
+  if pocket.picks.is_empty() { return "EMPTY" }
+  if dice.one_in(50) {
+    loose = replace(edit pocket.contents, [])
+    @drop_into(at + 1 + dice.below(@layout.drift), loose)
+    return "EMPTY"
+  }
+
+  pocket.is_sealed = true
+  "SEALED {read_address(edit dice, pocket)}"
+}
+
+// The envelope's window shows the sheet that the feeder saw first, so it never gives a stray away.
+fn read_address(edit dice: Dice, pocket: Pocket) -> Text {
+  if dice.one_in(40) { "?" } else { pocket.picks[0].visible.barcode() }
+}
+
+fn Machine.deliver(edit self, edit dice: Dice) -> Text {
+  pocket = @pockets.swap_remove(@cycle - @layout.to_exit) else return "EMPTY"
+  if not pocket.is_sealed { return "EMPTY" }
+  if dice.one_in(80) { return "JAM" }
+  if dice.one_in(20) { return "REJECTED {read_address(edit dice, pocket)}" }
+
+  if not @trays.any(tray => tray.is_on_stacker) { @trays.push(Tray { label: @free_label() }) }
+  edit tray = @trays[@trays.size - 1]
+  tray.stacked += 1
+  tray.envelopes.push(Envelope { position: tray.stacked, contents: pocket.contents })
+  tray.is_on_stacker = tray.stacked < @tray_size
+  "STACKED {read_address(edit dice, pocket)} {tray.label} {tray.stacked}"
+}
+
+// A label is used again as soon as its tray has left.
+fn Machine.free_label(self) -> Text {
+  var number = 1
+  while @trays.any(tray => tray.label == "t{number}") { number += 1 }
+  "t{number}"
+}
