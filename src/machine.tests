@@ -32,8 +32,16 @@ pub data Tray {
   is_on_stacker: Bool = true,
 }
 
-// What one camera saw in one cycle.
-pub data Sighting { station: Text, cycle: Int, report: Text }
+// What one camera saw in one cycle, and what it would have seen if nothing had jammed or smudged.
+pub data Sighting { station: Text, cycle: Int, report: Text, flawless: Text }
+
+pub fn Sighting.can_hide_fault(self) -> Bool { @flawless != @report }
+
+// A wrong report for the same cycle, and if possible one that hides a fault.
+pub fn Sighting.falsified(self) -> Sighting {
+  report = if @can_hide_fault() { @flawless } else if @report == "EMPTY" { "JAM" } else { "EMPTY" }
+  Sighting { ..self, report }
+}
 
 pub type Machine {
   pub readonly layout: Layout,
@@ -101,16 +109,32 @@ fn pick_up(edit dice: Dice, stack: [Paper]) -> List<Pick> {
 
 pub fn Machine.turn(edit self, edit dice: Dice) -> List<Sighting> {
   cycle = @cycle
-  fed = @feed(edit dice)
+  picks = @feed(edit dice)
+  fed = sheets_report(picks.map(pick => if pick.is_readable {
+    pick.visible.barcode()
+  } else {
+    "?"
+  }))
+
   (feeder_jams, inserter_jams) = (dice.one_in(80), dice.one_in(80))
   if feeder_jams or inserter_jams { @disturb(edit dice) }
   inserted = @insert(edit dice)
   delivered = @deliver(edit dice)
   @cycle += 1
   [
-    Sighting { station: "FEEDER", cycle, report: if feeder_jams { "JAM" } else { fed } },
-    Sighting { station: "INSERTER", cycle, report: if inserter_jams { "JAM" } else { inserted } },
-    Sighting { station: "EXIT", cycle, report: delivered },
+    Sighting {
+      station: "FEEDER",
+      cycle,
+      report: if feeder_jams { "JAM" } else { fed },
+      flawless: sheets_report(picks.map(pick => pick.visible.barcode())),
+    },
+    Sighting {
+      station: "INSERTER",
+      cycle,
+      report: if inserter_jams { "JAM" } else { inserted },
+      flawless: inserted,
+    },
+    Sighting { station: "EXIT", cycle, report: delivered, flawless: delivered },
   ]
 }
 
@@ -118,7 +142,7 @@ fn Machine.drop_into(edit self, at: Int, papers: [Paper]) {
   @pockets.get_or_insert(at, Pocket {}).contents.extend(papers)
 }
 
-fn Machine.feed(edit self, edit dice: Dice) -> Text {
+fn Machine.feed(edit self, edit dice: Dice) -> List<Pick> {
   picks = @hopper.pop_front() else []
   @pockets.get_or_insert(@cycle, Pocket {}).picks = picks
   for pick in picks {
@@ -126,7 +150,10 @@ fn Machine.feed(edit self, edit dice: Dice) -> Text {
     @drop_into(@cycle + stray, pick.all)
   }
 
-  reads = picks.map(pick => if pick.is_readable { pick.visible.barcode() } else { "?" })
+  picks
+}
+
+fn sheets_report(reads: [Text]) -> Text {
   if reads.is_empty() { "EMPTY" } else { "SHEETS {reads.join(" ")}" }
 }
 

@@ -2,6 +2,7 @@
 // uses none of the server's rules to judge what's mailed.
 import ./helpers { Bench }
 import ./machine { Dice, Machine, Paper }
+import ./network { Network }
 
 data Job { name: Text, sheet_counts: List<Int>, last_run: Int = 1 }
 
@@ -11,24 +12,10 @@ type Mailroom {
   bench: Bench,
   dice: Dice,
   machine: Machine,
+  network: Network,
   jobs: List<Job> = [],
   open_runs: List<Run> = [],
   mailed: List<List<Paper>> = [],
-}
-
-// ## The network
-
-// Some datagrams never arrive, some arrive twice, and all are out of order. A jam's is the worst
-// one to lose, so that's lost most often.
-fn Mailroom.transmit(edit self, sent: [Text]) {
-  var arriving = List<Text>()
-  for datagram in sent {
-    if not @dice.one_in(if datagram.ends_with("JAM") { 3 } else { 150 }) { arriving.push(datagram) }
-    if @dice.one_in(10) { arriving.push(datagram) }
-  }
-
-  @dice.shuffle(edit arriving)
-  for datagram in arriving { expect @bench.hear(datagram) is "accepted" | "ERR late" }
 }
 
 // ## The operator
@@ -98,13 +85,15 @@ fn Mailroom.clear_tray(edit self, at: Int) {
 fn Mailroom.work_shift(edit self) {
   @machine.clear(@dice.below(2) * @dice.below(1_000_000))
   expect @bench.send("START {@machine.cycle}") == "OK"
-  var sent = List<Text>()
+  @network.start(@machine.cycle)
   while not @machine.is_empty() {
-    for seen in @machine.turn(edit @dice) { sent.push("{seen.station} {seen.cycle} {seen.report}") }
+    sightings = @machine.turn(edit @dice)
+    @network.carry(edit @dice, edit @bench, sightings)
   }
 
-  @transmit(sent)
+  @network.drain(edit @dice, edit @bench)
   expect @bench.send("STOP") == "OK"
+  @network.stop()
   while not @machine.trays.is_empty() { @clear_tray(0) }
   expect @bench.send("TRAYS") == "OK 0"
   for run in replace(edit @open_runs, []) {
@@ -124,10 +113,12 @@ fn Mailroom.check_mail(self) {
   expect received.sorted() == letters.sorted()
 }
 
-fn check_mailing(seed: Int, most_letters: Int) {
+// Returns the rare events that it went through.
+fn check_mailing(seed: Int, most_letters: Int) -> Set<Text> {
   var dice = Dice(seed)
   machine = Machine(edit dice)
-  var room = Mailroom { bench: Bench { layout: machine.layout }, dice, machine }
+  network = Network(edit dice)
+  var room = Mailroom { bench: Bench { layout: machine.layout }, dice, machine, network }
 
   // One job's name begins with another's, and only the name tells their barcodes apart.
   for name in ["j", "j2", "k"].first_items(1 + room.dice.below(3)) {
@@ -143,9 +134,19 @@ fn check_mailing(seed: Int, most_letters: Int) {
 
   room.check_mail()
   for job in room.jobs { expect room.bench.send("FORGET {job.name}") == "OK" }
+  room.network.events
 }
 
 test "whatever the machine and the network do, everyone gets their own letter once" (seed: u32) {
   set_time_limit(120s)
-  check_mailing(seed, most_letters: 25)
+  _ = check_mailing(seed, most_letters: 25)
+}
+
+// A long mailing takes about a second, so there are only a few.
+test "everyone gets their own letter once in long mailings, which reach the rare events" {
+  set_time_limit(120s)
+  var events = Set<Text>()
+  for seed in 0..12 { events.add_all(check_mailing(seed, most_letters: 200)) }
+  expect events.keys().sorted()
+    == ["a camera contradicted itself", "a report came too late", "a report was given up on"]
 }

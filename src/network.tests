@@ -1,0 +1,136 @@
+// A faulty network between the cameras and the server, for the mailroom's tests. It keeps its own
+// account of what got through, so it knows the exact reply to each datagram.
+import ./helpers { Bench }
+import ./machine { Dice, Sighting }
+
+const stations: List<Text> = ["FEEDER", "INSERTER", "EXIT"]
+
+// README.md gives this. It isn't taken from the server, so that a change there is noticed.
+const patience = 100
+
+data Flight { due: Int, seen: Sighting }
+
+// A station, and a cycle.
+type Heading = (Text, Int)
+
+pub type Network {
+  max_delay: Int,
+  now: Int = 0,
+  flights: List<Flight> = [],
+  down_until: Map<Text, Int> = Map(),
+  next_cycle: Int? = none,  // the first that the server can't have gone past, if it's running
+  waiting: Set<Heading> = Set(),  // the reports from that cycle on that have got through
+  believed: Map<Heading, Text?> = Map(),  // none once the camera has contradicted itself
+  pub events: Set<Text> = Set(),
+}
+
+pub fn Network.new(edit dice: Dice) -> Network {
+  Network { max_delay: [0, 0, 3, 20, patience - 10][dice.below(5)] }
+}
+
+pub fn Network.start(edit self, cycle: Int) {
+  @next_cycle = cycle
+  @waiting.clear()
+  @believed.clear()
+}
+
+pub fn Network.stop(edit self) { @next_cycle = none }
+
+// Takes one cycle's reports, and delivers whatever is due.
+pub fn Network.carry(edit self, edit dice: Dice, edit bench: Bench, sightings: [Sighting]) {
+  // The server can't doubt a wrong report that's never corrected, so the right one follows at once.
+  liar = if dice.one_in(if sightings.any(seen => seen.can_hide_fault()) { 8 } else { 100 }) {
+    sightings.find_where(seen => seen.can_hide_fault()) else dice.below(sightings.size)
+  } else {
+    none
+  }
+
+  for at, seen in sightings {
+    if at != liar {
+      @launch(edit dice, seen)
+    } else {
+      for version in [seen.falsified(), seen] { @deliver(edit bench, version) }
+    }
+  }
+
+  @pass_time(edit dice, edit bench)
+}
+
+pub fn Network.drain(edit self, edit dice: Dice, edit bench: Bench) {
+  while not @flights.is_empty() { @pass_time(edit dice, edit bench) }
+}
+
+// Some datagrams never arrive, some arrive twice, and a few come after the server has given up. A
+// jam's is the worst one to lose, so that's lost most often.
+fn Network.launch(edit self, edit dice: Dice, seen: Sighting) {
+  if dice.one_in(500) { @down_until[seen.station] = @now + dice.below(12) }
+  if @now < (@down_until.get(seen.station) else 0) { return }
+
+  copies = Int(not dice.one_in(if seen.report == "JAM" { 3 } else { 150 })) + Int(dice.one_in(10))
+  for _ in 0..copies {
+    delay = dice.below(1 + if dice.one_in(100) { 2 * patience } else { @max_delay })
+    @flights.push(Flight { due: @now + delay, seen })
+  }
+}
+
+fn Network.pass_time(edit self, edit dice: Dice, edit bench: Bench) {
+  now = @now
+  var due = @flights.filter(flight => flight.due <= now)
+  @flights.retain(flight => flight.due > now)
+  dice.shuffle(edit due)
+  for flight in due {
+    @deliver(edit bench, flight.seen)
+
+    // A camera may also take back a right report, even after its envelope has been judged.
+    if dice.one_in(300) {
+      @flights.push(Flight { due: now + dice.below(12), seen: flight.seen.falsified() })
+    }
+  }
+
+  @now += 1
+}
+
+fn Network.deliver(edit self, edit bench: Bench, seen: Sighting) {
+  reply = bench.hear("{seen.station} {seen.cycle} {seen.report}")
+  expect reply == @note_arrival(seen, memory: bench.layout.to_exit + bench.layout.to_inserter)
+  expect bench.state.line.shift?.next_cycle == @next_cycle
+}
+
+// Returns the reply that's due. The server remembers a report for `memory` cycles after its own.
+fn Network.note_arrival(edit self, seen: Sighting, memory: Int) -> Text {
+  next = @next_cycle else return "ERR stopped"
+  heading = (seen.station, seen.cycle)
+  if seen.cycle >= next - memory and @believed.get(heading) is some(earlier) {
+    if earlier == seen.report { return "accepted" }
+    @believed[heading] = none
+    _ = @events.add("a camera contradicted itself")
+    return "conflict"
+  }
+
+  if seen.cycle < next {
+    if not @believed.has(heading) { _ = @events.add("a report came too late") }
+    return "ERR late"
+  }
+
+  @believed[heading] = seen.report
+  _ = @waiting.add(heading)
+  @move_on(next)
+  "accepted"
+}
+
+fn Network.move_on(edit self, from: Int) {
+  var cycle = from
+  while stations.all(station => @is_decided(station, cycle)) {
+    for station in stations {
+      if not @waiting.swap_remove((station, cycle)) { _ = @events.add("a report was given up on") }
+    }
+
+    cycle += 1
+  }
+
+  @next_cycle = cycle
+}
+
+fn Network.is_decided(self, station: Text, cycle: Int) -> Bool {
+  @waiting.has((station, cycle)) or @waiting.count(heading => heading.0 == station) >= patience
+}
