@@ -25,6 +25,7 @@ SPEC.md doesn't describe the machine or the cameras' messages. These are the ans
 - A read that isn't a barcode counts as unreadable.
 - If a camera contradicts itself, that cycle's report counts as lost for every envelope that's still on the line. One that's already been judged keeps its verdict.
 - If the stacker's position in a tray repeats or goes back, the tray is miscounted, and can only be scrapped. A tray's label is free again once it's released or scrapped.
+- After a tray is scrapped, the next envelope that's reported with its label has to be at position 1. Any other may be a late report from the scrapped tray, so the label shows up as miscounted, and has to be scrapped again.
 - An envelope behind the last position that the exit reported isn't on the pull list. `RELEASE` refuses the count, and the tray should be scrapped.
 - A camera may be 10,000 cycles ahead of the slowest. If the machine's counter jumps further, it takes a `STOP` and a `START`.
 - The distances and the drift are fixed at `START`, and new options take effect at the next one.

@@ -17,7 +17,9 @@ pub fn run(edit state: State, command: Command, layout: Layout) -> Text {
   claim if succeeds {
     match command {
       :pulled(place) => state.trays.is_pulled_from(old state.trays, place)
-      :release(tray, _) | :scrap(tray) => state.trays.lacks_only(old state.trays, tray)
+      :release(tray, _) => state.trays.lacks_only(old state.trays, tray)
+      :scrap(tray) =>
+        state.trays.lacks_only(old state.trays, tray) and state.trays.was_scrapped(tray)
       :stop => true
       else => identical(state.trays, old state.trays)
     }
@@ -103,7 +105,7 @@ fn scrap(edit state: State, tray: Name) -> Size {
   }
 
   state.line.check_tray_is_settled(tray)
-  pieces = state.trays.remove(tray)
+  pieces = state.trays.scrap(tray)
   proof pieces_are_the_letters_in(old state, tray, pieces)
   for done, piece in pieces {
     invariant every key: LetterKey {

@@ -9,7 +9,7 @@ pub type Refusal =
   | late        // The server has gone past the report's cycle.
   | ahead       // The report's cycle is too far beyond the one that the server is waiting for.
   | waiting     // Some of what it's about is still on the line, or hasn't been judged yet.
-  | miscounted  // The stacker used a position in the tray twice, so it can only be scrapped.
+  | miscounted  // The tray's positions can't be trusted, so it can only be scrapped.
   | pulls       // The tray still has envelopes to pull.
   | count       // The operator's count of the envelopes in the tray isn't the server's.
   | nothing     // None of the job's letters is listed for reprinting.

@@ -13,7 +13,7 @@ pub type Slot =
 
 pub data Tray {
   size: Position,       // the last position that the stacker has filled
-  is_miscounted: Bool,  // The stacker's count went back, so no position can be trusted.
+  is_miscounted: Bool,  // No position can be trusted, as when the stacker's count went back.
 }
 
 // A tray, and a position in it.
@@ -22,6 +22,8 @@ pub type SlotKey = (Name, Int)
 pub type Trays {
   pub readonly trays: store.Table<Name, Tray> = store.Table(),
   pub readonly slots: store.Table<SlotKey, Slot> = store.Table(),
+  // the labels that haven't been seen since their trays were scrapped
+  scrapped: store.Table<Name, ()> = store.Table(),
 }
 
 pub Trays is store.Tables
@@ -40,6 +42,16 @@ pub fn Trays.stack(edit self, place: Place, take slot: Slot) -> Bool {
   if @trays.get(place.tray) is some(tray) and (tray.is_miscounted or place.position <= tray.size) {
     @trays.put(place.tray, Tray { ..tray, is_miscounted: true })
     return false
+  }
+
+  // A report can arrive after its tray was scrapped. If that envelope were cleared, it could vouch
+  // for whatever is at its position in the next tray with this label.
+  if not @trays.has(place.tray) and @scrapped.has(place.tray) {
+    @scrapped.remove(place.tray)
+    if place.position > 1 {
+      @trays.put(place.tray, Tray { size: place.position, is_miscounted: true })
+      return false
+    }
   }
 
   @trays.put(place.tray, Tray { size: place.position, is_miscounted: false })
@@ -157,8 +169,15 @@ pub fn Trays.release(edit self, name: Name, count: Int) -> List<Piece> {
   pieces
 }
 
+// Gives up on a tray, and returns the pieces that were cleared in it.
+pub fn Trays.scrap(edit self, name: Name) -> List<Piece> {
+  pieces = @remove(name)
+  @scrapped.put(name, ())
+  pieces
+}
+
 // Forgets a tray, so that its label can be used again. Returns the pieces that were cleared in it.
-pub fn Trays.remove(edit self, name: Name) -> List<Piece> {
+fn Trays.remove(edit self, name: Name) -> List<Piece> {
   claim succeeds == ((old self).trays.row(name) is not none)
   claim if succeeds {
     (old self).has_cleared(name, result) and @lacks_only(old self, name)
@@ -232,9 +251,21 @@ pub spec fn Trays.is_fit_to_mail(self, name: Name, count: Int) -> Bool {
     and every position in 1..tray.size + 1 { not @is_in_doubt(name, position) }
 }
 
-// The tray is new, or its count can be trusted and hasn't reached this position.
+pub spec fn Trays.was_scrapped(self, name: Name) -> Bool { @scrapped.row(name) is not none }
+
+spec fn Trays.has_same_scraps(self, was: Trays, except_for: Name) -> Bool {
+  every name: Name {
+    name == except_for or @was_scrapped(name) == was.was_scrapped(name)
+  }
+}
+
+// The tray is new, or its count can be trusted and hasn't reached this position. Only a first
+// position shows that it isn't one that has just been scrapped.
 pub spec fn Trays.has_room_at(self, place: Place) -> Bool {
-  if @trays.row(place.tray) is some(tray) { not tray.is_miscounted and tray.size < place.position }
+  match @trays.row(place.tray) {
+    some(tray) => not tray.is_miscounted and tray.size < place.position
+    none => place.position == 1 or not @was_scrapped(place.tray)
+  }
 }
 
 // The tray now ends with this slot, and nothing else has changed.
@@ -243,11 +274,13 @@ pub spec fn Trays.is_stacked_on(self, was: Trays, place: Place, slot: Slot) -> B
     and @trays.row(place.tray) == Tray { size: place.position, is_miscounted: false }
     and @slots.differs_only_at(was.slots, (place.tray, place.position))
     and @slots.row((place.tray, place.position)) == slot
+    and @has_same_scraps(was, except_for: place.tray)
 }
 
 // This one position is now marked as pulled, and nothing else has changed.
 pub spec fn Trays.is_pulled_from(self, was: Trays, place: Place) -> Bool {
   identical(@trays, was.trays)
+    and identical(@scrapped, was.scrapped)
     and @slots.differs_only_at(was.slots, (place.tray, place.position))
     and @slots.row((place.tray, place.position)) is some(:pulled)
 }
@@ -256,8 +289,10 @@ pub spec fn Trays.is_pulled_from(self, was: Trays, place: Place) -> Bool {
 pub spec fn Trays.is_miscount_of(self, was: Trays, name: Name) -> Bool {
   identical(@slots, was.slots)
     and @trays.differs_only_at(was.trays, name)
-    and was.trays.row(name) is some(tray)
-    and @trays.row(name) == Tray { ..tray, is_miscounted: true }
+    and @trays.row(name) is some(tray)
+    and tray.is_miscounted
+    and tray.size == (was.trays.row(name)?.size else tray.size)
+    and @has_same_scraps(was, except_for: name)
 }
 
 // Nothing is left of this tray, and every other is as it was.
@@ -268,6 +303,7 @@ pub spec fn Trays.lacks_only(self, was: Trays, name: Name) -> Bool {
     and every key: SlotKey {
       @slots.row(key) == if key.0 == name { none } else { was.slots.row(key) }
     }
+    and @has_same_scraps(was, except_for: name)
 }
 
 // What's left once an operator has counted from the front for each pull in turn, and taken out the

@@ -100,3 +100,55 @@ test "releasing a tray leaves alone one whose name begins the same way" {
   expect bench.send("RELEASE t1 1") == "OK mailed=1"
   expect bench.send("PULLS t10") == "OK 1\n1 from_front=1 reason=unreadable address=?"
 }
+
+// Tray t had two envelopes, and was scrapped before the exit's report of the second arrived.
+fn bench_with_late_report() -> Bench {
+  var bench = Bench("1 1")
+  late = "EXIT 4 STACKED j/1/2/1 t 2"
+  for text in datagrams(0, "t", ["j/1/1/1", "j/1/2/1"]) {
+    if text != late { expect bench.hear(text) == "accepted" }
+  }
+
+  expect bench.send("RELEASE t 2") == "ERR count"
+  expect bench.send("SCRAP t") == "OK listed=1"
+  expect bench.hear(late) == "accepted"
+  bench
+}
+
+test "an envelope that's reported after its tray was scrapped doesn't complete its letter" {
+  var bench = bench_with_late_report()
+  expect bench.statuses() == "listed listed"
+  expect bench.send("TRAYS") == "OK 1\nt stacked=2 miscounted"
+  expect bench.send("SCRAP t") == "OK listed=0"
+
+  expect bench.send("REPRINT j") == "OK run=2"
+  bench.feed("t", ["j/2/1/1", "j/2/2/1"])
+  expect bench.send("RELEASE t 2") == "OK mailed=2"
+}
+
+test "an envelope from a scrapped tray can't vouch for one in the next tray with that label" {
+  var bench = bench_with_late_report()
+
+  // The new tray has two letters in its second envelope, and the exit's first two reports are lost.
+  for text in datagrams(bench.next_cycle(), "t", ["k/1/1/1", "k/1/2/1 k/1/3/1", "k/1/4/1"]) {
+    if not (text.ends_with(" t 1") or text.ends_with(" t 2")) { _ = bench.hear(text) }
+  }
+
+  expect bench.send("STOP") == "OK"
+  for position in [3, 1] { _ = bench.send("PULLED t {position}") }
+  expect bench.send("RELEASE t 1") == "ERR miscounted"
+}
+
+test "a label's next tray may lose its first report, unless its last one was scrapped" {
+  var bench = Bench("1")
+  bench.feed("t", ["?"])
+  expect bench.send("SCRAP t") == "OK listed=0"
+  bench.feed("t", ["j/1/1/1"])
+  expect bench.send("RELEASE t 1") == "OK mailed=1"
+
+  for text in datagrams(bench.next_cycle(), "t", ["?"]) {
+    _ = bench.hear(text.replace(" t 1", " t 2"))
+  }
+
+  expect bench.send("TRAYS") == "OK 1\nt stacked=2"
+}
