@@ -9,6 +9,8 @@ SPEC.md doesn't describe the machine or the cameras' messages. These are the ans
 4. **Can two sheets stick together, so that the camera sees one?** The program assumes so, and clears an envelope only if the sheets printed just before and after its letter were seen on either side of it. So running the line empty partway through a run costs the envelope on each side of the break.
 5. **When does a reprint stop being outstanding?** When it's complete, when one of its sheets leaves the line in any other way, or when an operator says that its whole run has been fed. Time alone never ends it.
 6. **Is the line's network private?** SPEC.md has no sign-in, so whoever can reach the ports is trusted as a camera or an operator.
+7. **Can a datagram be held up while the counter is reset?** A report names only its cycle, so one from before a reset would be taken for a new one. The program assumes that the cameras have stopped sending old reports by the next `START`.
+8. **Does the operator wait for the server before throwing out a tray that's `missing` or `miscounted`?** The server can't know of an envelope whose report is still on its way. The program assumes that they wait until `LINE` is past that tray's last envelope, or `STOP` first. Otherwise a late report of position 1 would be taken for the label's next tray.
 
 ## Rules that must always hold
 1. Nobody receives a page of someone else's letter: a tray is released only when every envelope left in it has been cleared.

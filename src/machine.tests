@@ -16,6 +16,9 @@ pub fn Dice.one_in(edit self, n: Int) -> Bool { @has_faults and @below(n) == 0 }
 
 pub data Paper { job: Text, run: Int, letter: Int, sheet: Int }
 
+// A job, a run and a letter.
+pub type Print = (Text, Int, Int)
+
 fn Paper.barcode(self) -> Text { "{@job}/{@run}/{@letter}/{@sheet}" }
 
 // What the feeder picks up in one go. Its camera sees one sheet, however many are stuck together.
@@ -30,6 +33,7 @@ pub data Tray {
   envelopes: List<Envelope> = [],
   stacked: Int = 0,
   is_on_stacker: Bool = true,
+  last_cycle: Int? = none,  // when it got its last envelope, if that was since the line was started
 }
 
 // What one camera saw in one cycle, and what it would have seen if nothing had jammed or smudged.
@@ -49,6 +53,7 @@ pub type Machine {
   pub trays: List<Tray> = [],
   tray_size: Int,
   hopper: Deque<List<Pick>> = Deque(),  // what the feeder will drop in each cycle
+  gone: Set<Print> = Set(),             // those with a sheet that has left the line
   pockets: Map<Int, Pocket> = Map(),    // by the cycle in which they're under the feeder
 }
 
@@ -67,9 +72,23 @@ pub fn Machine.is_empty(self) -> Bool {
   @hopper.is_empty() and @pockets.all((_, pocket) => pocket.picks.is_empty())
 }
 
+pub fn Machine.has_fed_all_of(self, job: Str, run: Int) -> Bool {
+  not @hopper.any(set => set.any(pick => pick.visible.job == job and pick.visible.run == run))
+}
+
+pub fn Machine.has_put_out(self, print: Print) -> Bool { @gone.has(print) }
+
+fn Machine.put_out(edit self, pocket: Pocket) {
+  for pick in pocket.picks {
+    @gone.extend(pick.all.map(paper => (paper.job, paper.run, paper.letter)))
+  }
+}
+
 // Someone takes out whatever is on the line, and sets the counter.
 pub fn Machine.clear(edit self, cycle: Int) {
+  for pocket in @pockets.values() { @put_out(pocket) }
   @pockets.clear()
+  for edit tray in @trays { tray.last_cycle = none }
   @cycle = cycle
 }
 
@@ -187,6 +206,7 @@ fn read_address(edit dice: Dice, pocket: Pocket) -> Text {
 
 fn Machine.deliver(edit self, edit dice: Dice) -> Text {
   pocket = @pockets.swap_remove(@cycle - @layout.to_exit) else return "EMPTY"
+  @put_out(pocket)
   if not pocket.is_sealed { return "EMPTY" }
   if dice.one_in(80) { return "JAM" }
   if dice.one_in(20) { return "REJECTED {read_address(edit dice, pocket)}" }
@@ -194,6 +214,7 @@ fn Machine.deliver(edit self, edit dice: Dice) -> Text {
   if not @trays.any(tray => tray.is_on_stacker) { @trays.push(Tray { label: @free_label() }) }
   edit tray = @trays[@trays.size - 1]
   tray.stacked += 1
+  tray.last_cycle = @cycle
   tray.envelopes.push(Envelope { position: tray.stacked, contents: pocket.contents })
   tray.is_on_stacker = tray.stacked < @tray_size
   "STACKED {read_address(edit dice, pocket)} {tray.label} {tray.stacked}"

@@ -4,7 +4,7 @@ import ./helpers { Bench }
 import ./machine { Dice, Machine, Paper }
 import ./network { Network }
 
-data Job { name: Text, sheet_counts: List<Int>, last_run: Int = 1 }
+data Job { name: Text, sheet_counts: List<Int>, latest_runs: List<Int>, last_run: Int = 1 }
 
 data Run { job: Text, number: Int }
 
@@ -16,6 +16,9 @@ type Mailroom {
   jobs: List<Job> = [],
   open_runs: List<Run> = [],
   mailed: List<List<Paper>> = [],
+  scrapped: Set<Text> = Set(),  // the labels whose last tray was scrapped
+  is_running: Bool = false,
+  events: Set<Text> = Set(),
 }
 
 // ## The operator
@@ -30,7 +33,7 @@ fn Mailroom.load_job(edit self, name: Str, letters: Int) {
   sheet_counts = List.filled_by(letters, _ => 1 + @dice.below(3))
   request = "JOB {name} {sheet_counts.map(count => "{count}").join(" ")}"
   expect @bench.send(request).starts_with("OK")
-  @jobs.push(Job { name, sheet_counts })
+  @jobs.push(Job { name, sheet_counts, latest_runs: List.filled(letters, 1) })
   @print(name, 1)
 }
 
@@ -44,61 +47,200 @@ fn Mailroom.print(edit self, job: Str, run: Int) {
 }
 
 fn Mailroom.order_reprints(edit self, at: Int) {
+  @check_reprint_list(at)
   job = @jobs[at]
+  listed = @bench.send("REPRINTS {job.name}")
   reply = @bench.send("REPRINT {job.name}")
-  if reply == "ERR nothing" { return }
-  expect reply == "OK run={job.last_run + 1}"
-  @jobs[at].last_run += 1
-  @print(job.name, job.last_run + 1)
+  run = job.last_run + 1
+  expect reply == if listed == "OK 0" { "ERR nothing" } else { "OK run={run}" }
+  if listed == "OK 0" { return }
+
+  expect @bench.send("RUN {job.name} {run}") == listed
+  @jobs[at].last_run = run
+  for line in numbers_in(listed) { @jobs[at].latest_runs[line[0] - 1] = run }
+  @print(job.name, run)
 }
 
-// The operator finds each envelope by counting from the front.
-fn Mailroom.pull(edit self, at: Int, pulls: [List<Int>]) {
-  for pull in pulls {
+// Neither a run nor a tray has to wait for a line that's stopped.
+fn Mailroom.must_wait(edit self, reply: Str) -> Bool {
+  if reply != "ERR waiting" { return false }
+  expect @is_running
+  _ = @events.add("a command had to wait")
+  true
+}
+
+fn Mailroom.end_run(edit self, at: Int) {
+  run = @open_runs[at]
+  if not @machine.has_fed_all_of(run.job, run.number) { return }
+  reply = @bench.send("END {run.job} {run.number}")
+  if @must_wait(reply) { return }
+  expect reply.starts_with("OK listed=")
+  _ = @open_runs.remove(at)
+}
+
+// A letter is never listed while its latest print could still come through whole.
+fn Mailroom.check_reprint_list(edit self, at: Int) {
+  job = @jobs[at]
+  for line in numbers_in(@bench.send("REPRINTS {job.name}")) {
+    run = job.latest_runs[line[0] - 1]
+    expect @machine.has_put_out((job.name, run, line[0]))
+      or not @open_runs.has(Run { job: job.name, number: run })
+  }
+}
+
+// The operator finds each envelope by counting from the front, and may leave some for later.
+// Returns whether they've pulled all that's listed.
+fn Mailroom.pull(edit self, at: Int, listing: Str) -> Bool {
+  var is_done = true
+  for pull in numbers_in(listing) {
+    if @is_running and @dice.below(4) == 0 {
+      is_done = false
+      continue
+    }
+
     expect @machine.trays[at].envelopes.remove(pull[1] - 1).position == pull[0]
     expect @bench.send("PULLED {@machine.trays[at].label} {pull[0]}") == "OK"
   }
+
+  is_done
 }
 
-// The server knows nothing of a tray whose reports were all lost.
-fn Mailroom.clear_tray(edit self, at: Int) {
+fn Mailroom.tend_tray(edit self, at: Int) {
   label = @machine.trays[at].label
   listing = @bench.send("PULLS {label}")
-  if listing != "ERR missing" {
-    @pull(at, numbers_in(listing))
-    envelopes = @machine.trays[at].envelopes
+  if @must_wait(listing) { return }
+  if @is_miscounted(label, listing) { return @scrap(at) }
 
-    // The counts differ if the exit's last report was lost.
-    reply = @bench.send("RELEASE {label} {envelopes.size}")
-    if reply == "ERR count" {
-      expect @bench.send("SCRAP {label}").starts_with("OK")
-    } else {
-      expect reply == "OK mailed={envelopes.size}"
-      @mailed.append(envelopes.map(envelope => envelope.contents))
-    }
+  // The server never hears of a tray whose reports were all lost.
+  if listing == "ERR missing" {
+    if @has_caught_up_with(at) { _ = @machine.trays.remove(at) }
+    return
   }
 
+  is_pulled = @pull(at, listing)
+  if @is_running and @machine.trays[at].is_on_stacker { return }
+
+  envelopes = @machine.trays[at].envelopes
+  reply = @bench.send("RELEASE {label} {envelopes.size}")
+  if not is_pulled {
+    expect reply == "ERR pulls"
+  } else if reply == "ERR count" {
+    // The exit's last report is lost or late. With nothing lost, it's worth waiting for.
+    if @dice.has_faults { @scrap(at) }
+  } else {
+    expect reply == "OK mailed={envelopes.size}"
+    @mailed.append(envelopes.map(envelope => envelope.contents))
+    _ = @machine.trays.remove(at)
+    _ = @scrapped.swap_remove(label)
+    if @is_running { _ = @events.add("a tray was mailed from a running line") }
+  }
+}
+
+// Whether the server has gone past the cycle in which the tray got its last envelope.
+fn Mailroom.has_caught_up_with(self, at: Int) -> Bool {
+  last = @machine.trays[at].last_cycle else return true
+  not @is_running or last < @bench.next_cycle()
+}
+
+fn Mailroom.scrap(edit self, at: Int) {
+  label = @machine.trays[at].label
+
+  // A miscounted record may be all that's left of an earlier tray. NOTES.md says to wait then.
+  if @bench.send("PULLS {label}") == "ERR miscounted" and not @has_caught_up_with(at) { return }
+  reply = @bench.send("SCRAP {label}")
+  if @must_wait(reply) or reply == "ERR missing" { return }
+  expect reply.starts_with("OK listed=")
+  _ = @scrapped.add(label)
   _ = @machine.trays.remove(at)
 }
 
-// Feeds all that's in the hopper, and deals with everything that comes of it.
-fn Mailroom.work_shift(edit self) {
-  @machine.clear(@dice.below(2) * @dice.below(1_000_000))
+// This stacker never miscounts, so only a label whose tray was scrapped can be refused for that.
+fn Mailroom.is_miscounted(edit self, label: Str, reply: Str) -> Bool {
+  if reply != "ERR miscounted" { return false }
+  expect @scrapped.has(label)
+  _ = @events.add("a scrapped tray's label was miscounted")
+  true
+}
+
+// Once every tray has left, any that the server still lists came from a late report.
+fn Mailroom.scrap_leftovers(edit self) {
+  for line in @bench.send("TRAYS").lines()[1..] {
+    label = line.cut(' ').0
+    expect @is_miscounted(label, @bench.send("PULLS {label}"))
+    expect @bench.send("SCRAP {label}") == "OK listed=0"
+  }
+}
+
+// An envelope is torn, and is pulled whether or not it's listed.
+fn Mailroom.tear(edit self, at: Int) {
+  tray = @machine.trays[at]
+  if tray.envelopes.is_empty() { return }
+  torn = @dice.below(tray.envelopes.size)
+  reply = @bench.send("PULLED {tray.label} {tray.envelopes[torn].position}")
+  if reply == "ERR missing" or @is_miscounted(tray.label, reply) { return }
+  expect reply == "OK"
+  _ = @machine.trays[at].envelopes.remove(torn)
+}
+
+// What the operator does between two cycles.
+fn Mailroom.attend(edit self) {
+  if not @machine.trays.is_empty() {
+    tray = @dice.below(@machine.trays.size)
+    if @dice.one_in(60) {
+      @scrap(tray)
+    } else if @dice.one_in(40) {
+      @tear(tray)
+    } else if @dice.below(3) == 0 {
+      @tend_tray(tray)
+    }
+  }
+
+  job = @dice.below(@jobs.size)
+  if @dice.below(4) == 0 { @check_reprint_list(job) }
+  if @dice.one_in(20) and @jobs[job].last_run < 6 { @order_reprints(job) }
+  if @dice.one_in(10) and not @open_runs.is_empty() { @end_run(@dice.below(@open_runs.size)) }
+}
+
+// If the counter is reset, the server can't tell an old datagram from a new one. So those that are
+// on their way have to arrive while it's stopped.
+fn Mailroom.start(edit self) {
+  is_reset = @dice.below(2) == 0
+  if is_reset { @network.drain(edit @dice, edit @bench) }
+  @machine.clear(if is_reset { 0 } else { @machine.cycle + @dice.below(2) * 1_000_000 })
   expect @bench.send("START {@machine.cycle}") == "OK"
   @network.start(@machine.cycle)
+  @is_running = true
+}
+
+fn Mailroom.stop(edit self) {
+  expect @bench.send("STOP") == "OK"
+  @network.stop()
+  @is_running = false
+}
+
+// Feeds all that's in the hopper, and deals with everything that comes of it. In some shifts the
+// operator only comes at the end.
+fn Mailroom.work_shift(edit self) {
+  is_attended = @dice.below(4) > 0
+  @start()
   while not @machine.is_empty() {
     sightings = @machine.turn(edit @dice)
     @network.carry(edit @dice, edit @bench, sightings)
+    if is_attended { @attend() }
+    if is_attended and @dice.one_in(200) {
+      @stop()
+      @start()
+      _ = @events.add("the line was stopped partway")
+    }
   }
 
   @network.drain(edit @dice, edit @bench)
-  expect @bench.send("STOP") == "OK"
-  @network.stop()
-  while not @machine.trays.is_empty() { @clear_tray(0) }
-  expect @bench.send("TRAYS") == "OK 0"
-  for run in replace(edit @open_runs, []) {
-    expect @bench.send("END {run.job} {run.number}").starts_with("OK")
-  }
+  @stop()
+  for at in reverse 0..@machine.trays.size { @tend_tray(at) }
+  expect @machine.trays.is_empty()
+  @scrap_leftovers()
+  for at in 0..@jobs.size { @check_reprint_list(at) }
+  for at in reverse 0..@open_runs.size { @end_run(at) }
 }
 
 // ## A mailing
@@ -134,7 +276,7 @@ fn check_mailing(seed: Int, most_letters: Int) -> Set<Text> {
 
   room.check_mail()
   for job in room.jobs { expect room.bench.send("FORGET {job.name}") == "OK" }
-  room.network.events
+  room.events.union(room.network.events)
 }
 
 test "whatever the machine and the network do, everyone gets their own letter once" (seed: u32) {
@@ -147,6 +289,13 @@ test "everyone gets their own letter once in long mailings, which reach the rare
   set_time_limit(120s)
   var events = Set<Text>()
   for seed in 0..12 { events.add_all(check_mailing(seed, most_letters: 200)) }
-  expect events.keys().sorted()
-    == ["a camera contradicted itself", "a report came too late", "a report was given up on"]
+  expect events.keys().sorted() == [
+    "a camera contradicted itself",
+    "a command had to wait",
+    "a report came too late",
+    "a report was given up on",
+    "a scrapped tray's label was miscounted",
+    "a tray was mailed from a running line",
+    "the line was stopped partway",
+  ]
 }
