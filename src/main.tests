@@ -3,7 +3,7 @@ import tasks
 import server/scenarios {
   checkpoint, power_loss, send_sigterm, set_disk_fault, start, udp_connect_to, write_bytes,
 }
-import ./helpers { datagrams }
+import ./helpers { Bench, datagrams }
 
 with scenarios
 
@@ -178,5 +178,49 @@ test "whatever fails, a reprint is ordered whole or not at all, and a confirmed 
     was_saved = status == "OK runs=2 outstanding=2 complete=0 listed=0 mailed=0"
     was_dropped = status == "OK runs=1 outstanding=0 complete=0 listed=2 mailed=0"
     expect was_saved or (was_dropped and reply != "OK run=2")
+  })
+}
+
+// Every kind of report and command, in a mailing that has a reject, a pull and a contradiction.
+fn whole_mailing() -> List<Text> {
+  var steps: List<Text> = ["JOB j 1 1 1 1", "JOB k 1", "CANCEL k", "START 0"]
+  steps.append(datagrams(0, "t", ["j/1/1/1", "!j/1/2/1", "j/1/3/1"]))
+  steps.extend(["PULLED t 2", "RELEASE t 1", "END j 1", "REPRINT j"])
+  steps.append(datagrams(6, "u", ["j/2/2/1", "j/2/3/1", "j/2/4/1"]))
+  steps.extend(["SCRAP u", "EXIT 12 EMPTY", "EXIT 12 JAM", "STOP", "REPRINT j", "START 0"])
+  steps.append(datagrams(0, "u", ["j/3/2/1", "j/3/3/1", "j/3/4/1"]))
+  steps + ["RELEASE u 3", "FORGET j"]
+}
+
+test "a power failure after every step of a mailing leaves the server as if there had been none" {
+  set_time_limit(120s)
+  with_server(() => {
+    var unbroken = Bench {}
+    for at, step in whole_mailing() {
+      if step.cut(' ').0 is "FEEDER" | "INSERTER" | "EXIT" {
+        is_conflict = unbroken.hear(step) == "conflict"
+        expect report(step).starts_with(if is_conflict { "ERR conflict" } else { "OK" })
+      } else {
+        reply = send("ann {at}", step)
+        expect reply.starts_with("OK") and reply == unbroken.send(step)
+      }
+
+      power_loss()
+      start([])
+      for query in ["LINE", "TRAYS", "PULLS t", "PULLS u", "STATUS j", "STATUS k", "REPRINTS j"] {
+        expect send("bo {at}", query) == unbroken.send(query)
+      }
+    }
+
+    expect send("last", "JOB j 1") == "ERR exists"
+  })
+}
+
+test "neither a repeat nor a query confirms a report that's still on its way to the disk" {
+  with_server(() => {
+    load_and_start("1")
+    set_disk_fault(:slow(30s))
+    for _ in 0..2 { expect report("FEEDER 0 JAM") == "" }
+    expect send("ann", "LINE") == "OK running cycle=0 awaiting=FEEDER,INSERTER,EXIT"
   })
 }

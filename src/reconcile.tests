@@ -1,4 +1,5 @@
 import ./helpers { Bench, datagrams }
+import ./judge { Layout }
 
 test "a clean run completes every letter, and records where it went" {
   var bench = Bench("2 1 3")
@@ -49,4 +50,39 @@ test "no envelope is cleared into a tray whose count has gone back" {
 
   expect bench.statuses() == "complete listed listed"
   expect bench.state.trays.trays.get("t")?.is_miscounted == true
+}
+
+test "no datagram changes anything when it's repeated, however much later" {
+  var bench = Bench("1 1 1 1")
+  all = datagrams(0, "t", ["j/1/1/1", "!j/1/2/1", "j/1/3/1", "j/1/4/1", "", "", "?"])
+  for at, text in all {
+    expect bench.hear(text) == "accepted"
+    before = copy bench.state
+    for repeated in all[..at + 1] {
+      expect bench.hear(repeated) is "accepted" | "ERR late"
+      expect bench.state.line.shift == before.line.shift
+      expect bench.state.jobs.letters.all().to_list() == before.jobs.letters.all().to_list()
+      expect bench.state.trays.trays.all().to_list() == before.trays.trays.all().to_list()
+      expect bench.state.trays.slots.all().to_list() == before.trays.slots.all().to_list()
+    }
+  }
+}
+
+test "a contradiction spoils the envelopes that are still on the line, and none that's been judged" {
+  var bench = Bench("1 1 1 1 1")
+  for text in datagrams(0, "t", ["j/1/1/1", "j/1/2/1", "j/1/3/1", "j/1/4/1", "j/1/5/1"]) {
+    expect bench.hear(text) == "accepted"
+    if text.starts_with("EXIT 3") { expect bench.hear("INSERTER 2 JAM") == "conflict" }
+  }
+
+  expect bench.statuses() == "complete listed listed listed complete"
+}
+
+test "new distances take effect at the next start, and not before" {
+  var bench = Bench("1")
+  bench.layout = Layout { to_inserter: 1, to_exit: 2, drift: 1 }
+  bench.feed("t", ["j/1/1/1"])
+  expect bench.statuses() == "complete"
+  for request in ["STOP", "START 0"] { expect bench.send(request) == "OK" }
+  expect bench.state.line.shift?.layout == bench.layout
 }
