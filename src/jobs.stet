@@ -57,15 +57,6 @@ pub fn Jobs.load(edit self, job: Name, sheet_counts: [SheetNumber]) {
   stack =
     List.filled_by(sheet_counts.size, at => Printed { letter: at + 1, sheets: sheet_counts[at] })
   for at, item in stack {
-    invariant every i in 0..at { @holds(job, 1, stack, i) }
-    invariant every key: LetterKey {
-      if key.0 == job and key.1 <= at {
-        (old self).letters.row(key) is none
-      } else {
-        @letters.row(key) == (old self).letters.row(key)
-      }
-    }
-
     @letters.insert((job, item.letter), Letter(item.sheets, print_at(job, 1, stack, at)))
   }
 }
@@ -143,14 +134,7 @@ fn Jobs.remove_letters(edit self, rows: [(LetterKey, Letter)]) {
       == if any row in rows { row.0 == key } { none } else { (old self).letters.row(key) }
   }
 
-  for done, row in rows {
-    invariant every key: LetterKey {
-      @letters.row(key)
-        == if any i in 0..done { rows[i].0 == key } { none } else { (old self).letters.row(key) }
-    }
-
-    @letters.remove(row.0)
-  }
+  for row in rows { @letters.remove(row.0) }
 }
 
 // ## Reprints

@@ -20,6 +20,7 @@ pub fn hear(edit state: State, station: Station, cycle: CycleNumber, report: Rep
 
   receipt = state.line.record(station, cycle, report)
   state.line.advance((at, passage) => {
+    // One report can settle many pockets, and each keeps what's claimed above.
     invariant has_only_settled(old state.jobs, state.jobs)
     invariant if (old state).is_valid() { state.is_valid() }
 

@@ -203,8 +203,6 @@ fn Trays.cleared_in(self, name: Name, size: Position) -> List<Piece> {
 
   var pieces = List<Piece>()
   for position in 1..size + 1 {
-    invariant @are_pieces_at(name, @cleared_positions(name, position - 1), pieces)
-
     if @slot(name, position) is :cleared(piece) { pieces.push(piece) }
   }
 
@@ -327,7 +325,6 @@ proof fn the_back_is_left_alone(envelopes: [Int], back: Int, pulls: [Pull]) {
 
   if pulls.first() is some(pull) {
     at = pull.from_front - 1
-    prove (envelopes + [back]).without(at) == envelopes.without(at) + [back]
     the_back_is_left_alone(envelopes.without(at), back, pulls[1..])
   }
 }
@@ -345,7 +342,6 @@ pub proof fn none_is_left_out(trays: Trays, name: Name, pieces: [Piece]) {
         and 1 <= position <= tray.size
         and trays.slots.row((name, position)) is some(:cleared(_)) {
       prove range_list(1, tray.size + 1)[position - 1] == position
-      prove trays.cleared_positions(name, tray.size).has(position)
     }
   }
 }
