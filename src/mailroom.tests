@@ -284,6 +284,10 @@ test "whatever the machine and the network do, everyone gets their own letter on
   _ = check_mailing(seed, most_letters: 25)
 }
 
+test "a camera that's down as the third shift ends is mended for the fourth" {
+  _ = check_mailing(1007, most_letters: 25)
+}
+
 // A long mailing takes about a second, so there are only a few.
 test "everyone gets their own letter once in long mailings, which reach the rare events" {
   set_time_limit(120s)

@@ -64,7 +64,7 @@ pub fn Network.drain(edit self, edit dice: Dice, edit bench: Bench) {
 // jam's is the worst one to lose, so that's lost most often.
 fn Network.launch(edit self, edit dice: Dice, seen: Sighting) {
   if dice.one_in(500) { @down_until[seen.station] = @now + dice.below(12) }
-  if @now < (@down_until.get(seen.station) else 0) { return }
+  if dice.has_faults and @now < (@down_until.get(seen.station) else 0) { return }
 
   copies = Int(not dice.one_in(if seen.report == "JAM" { 3 } else { 150 })) + Int(dice.one_in(10))
   for _ in 0..copies {
