@@ -29,6 +29,12 @@ pub Line is store.Tables
 pub fn Line.new() -> Line { Line {} }
 
 pub fn Line.start(edit self, cycle: CycleNumber, layout: Layout) {
+  // A missing report passes for an empty pocket only before this cycle.
+  claim succeeds == (old @shift is none)
+  claim if succeeds {
+    @shift == Shift { layout, first_cycle: cycle, next_cycle: cycle }
+  }
+
   if @shift is not none { fail Refusal.running }
   @shift = Shift { layout, first_cycle: cycle, next_cycle: cycle }
 }
