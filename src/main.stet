@@ -8,18 +8,20 @@ import server/listener
 import server/saved_state
 import ./cameras
 import ./desk
-import ./jobs { Jobs }
 import ./judge { Distance, Layout }
+import ./letters { Letter }
 import ./operators
 import ./reconcile
 import ./state { database }
 import ./trays { Trays }
 
 // These have no other callers, so the claims on the ones that are listed cover every use.
-claim never uses Jobs.complete except [reconcile.settle]
+claim never uses Letter.complete except [reconcile.settle]
+claim never uses Letter.spoil except [reconcile.settle, desk.run]
+claim never uses Letter.withdraw except [desk.run]
 claim never uses Trays.stack except [reconcile.settle]
 claim never uses Trays.pull except [desk.run]
-claim never uses Jobs.mail except [desk.release]
+claim never uses Letter.mail except [desk.release]
 
 data Options is cli.Cli {
   cameras: net.Address,    // where cameras send their reports, over UDP

@@ -31,6 +31,7 @@ pub fn hear(edit state: State, station: Station, cycle: CycleNumber, report: Rep
 }
 
 pub fn stop(edit state: State) {
+  claim never uses Letter.spoil except [settle]
   claim before settle(_, _, at, passage) { last Line.step(_) returned some((at, passage)) }
   claim after Line.step(_) returned some((at, passage)) { settle(_, _, at, passage) called }
 
