@@ -63,20 +63,39 @@ A request is one line. The reply is `OK …` or `ERR word` (src/refusal.stet exp
 A job may have 100,000 letters, a letter 99 sheets and a tray 5,000 envelopes, and the exit may be 200 cycles from the feeder. A name is up to 32 letters, digits, `-` and `_`. With a job of that size, the server took about 120 MB and 3,000 cycles a second. A command on the whole job held up the cameras for up to a second.
 
 ## How sure it is
-All of it rests on the picture of the machine in NOTES.md.
+All of it rests on the picture of the machine in NOTES.md. The proofs begin at a parsed report or command, and end at the records and lists that a reply is worded from. They take the store's tables on trust. They're about changes that finish: one that panics is discarded, and isn't ruled out.
 
-**Proved**
-- Given the reports about a pocket and its letter's entry, the envelope is cleared exactly when it has all of that letter's sheets in order and no others, no unreadable or loose sheet could have entered it, no jam or lost report touched it, the sheets printed next to it were seen next to it, the inserter sealed it and read no other address, and the exit read its address and stacked it.
+**Proved, of the evidence**
+- A report is filed under its own station and cycle. A repeat leaves it as it was, and a contradiction makes it lost. No report is dropped while the running line still needs it.
+- Each cycle that the line moves on, the pocket at the exit is settled, unless no camera saw anything in it. It's judged on its own reports and those around it, and a missing one counts as lost unless it's from before `START`.
+- It's judged against its first sheet's letter, if that print is outstanding: the number of sheets in the job list, and the sheets on either side of it in its run.
+
+**Proved, of an envelope**
+- It's cleared exactly when it has all of that letter's sheets in order and no others, no unreadable or loose sheet could have entered it, no jam or lost report touched it, the sheets printed next to it were seen next to it, the inserter sealed it and read no other address, and the exit read its address and stacked it.
 - Whichever way the stray sheets in those reports fell, a cleared envelope holds none from another letter.
-- When a pocket is settled, a letter is completed only if the envelope was cleared for it.
-- A tray's pull list has every position that's neither cleared nor pulled, and no cleared or pulled one. A tray isn't released while it has such a position.
-- The reprint list has just the letters that are marked as listed, so none that's outstanding. Giving up on one run's print never lists a letter whose outstanding print is in another run.
+- Settling a pocket completes or lists each letter whose outstanding print was read in it, and touches no other. The letter is complete exactly when the envelope was cleared for it and its tray isn't miscounted. Nothing else completes a letter.
 
-**Checked after every change,** and nothing is saved if it fails: a letter is printed again only from the list, a mailed letter takes no further step, and complete letters match cleared envelopes one for one.
+**Proved, of a tray**
+- Its pull list has every position that's neither cleared nor pulled, and no cleared or pulled one, from the back. If the tray holds what's on record, going down the list by `from_front` takes out every doubtful envelope and no good one.
+- `PULLED` marks only its own position.
+- `RELEASE` succeeds exactly when the tray is known and isn't miscounted, nothing is left to pull, no envelope that's been reported in it is still to be judged, and the count is that of its cleared envelopes. It mails just the letters that were cleared in it, and nothing else mails a letter.
 
-**Only tested:** parsing and replies, gathering the right reports and job list entry for each pocket, the order of the pull list and `from_front`, when a letter is marked as listed, and that what's confirmed survives a crash. src/mailroom.tests runs whole mailings on a machine that jams, misreads, double-feeds and loses datagrams, and checks what was really in each mailed envelope.
+**Proved, of a letter**
+- It becomes listed just when its outstanding print is read in a pocket that doesn't complete it, its cleared envelope is pulled or scrapped, or its run is ended while it's outstanding. `END` is refused while a sheet that the feeder is on record as reading from that run is still to be judged.
+- The reprint list has just the listed letters, so none that's outstanding. `REPRINT` puts just those in a new run, and `RUN` lists a run's outstanding letters in order.
+- No change can print a letter again unless it's listed, take a mailed letter any further, or part a complete letter from its one cleared envelope. A letter leaves the records only by `FORGET` once it's mailed, or by `CANCEL` while it's outstanding or listed in run 1.
+
+**Checked after every change as well,** since the proofs assume data that began empty and was changed only by this code: a letter is printed again only from the list, a mailed letter takes no further step, and complete letters match cleared envelopes one for one. Nothing is saved if that fails.
+
+**Only tested**
+- Parsing, the wording of replies, and that each request reaches the right function.
+- That the line moves on when its reports are in, when it gives up on one, and that `STOP` reaches every pocket and forgets the old reports.
+- That a repeated datagram settles nothing again, and that what's confirmed survives a crash.
+- Which reason a pull is given, and when the other commands are accepted.
+- That the records match the real trays. src/mailroom.tests runs whole mailings, with several jobs and trays and a new layout each time, and checks what was really in each mailed envelope. Its machine jams, misreads and double-feeds, its cameras contradict themselves, its network loses and delays reports, and its operator works while the line runs. It keeps to what questions 7 and 8 in NOTES.md assume, and its stacker never miscounts.
 
 ## The code
 - **cameras** and **reports** take the datagrams, and **operators**, **requests** and **desk** the operators' lines.
 - **line** puts the reports in order, **judge** decides about one envelope, and **reconcile** records the verdict.
 - **jobs**, **letters** and **trays** hold the records, and **state** has the rules for every change to them.
+- **machine**, **network** and **mailroom** are tests that play everything outside the server.
