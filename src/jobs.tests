@@ -1,4 +1,4 @@
-import ./helpers { Bench }
+import ./helpers { Bench, datagrams }
 
 // Letters 1 and 3 were rejected, and have been ordered again as run 2.
 fn bench_with_reprints() -> Bench {
@@ -57,6 +57,27 @@ test "a run can't be ended while one of its sheets is on the line" {
 
   expect bench.statuses() == "listed"
   expect bench.send("END j 1") == "OK listed=0"
+}
+
+test "a reprint that only the inserter or the exit has reported so far isn't listed again" {
+  var bench = Bench("1")
+  expect bench.send("END j 1") == "OK listed=1"
+  expect bench.send("REPRINT j") == "OK run=2"
+
+  on_time = each("INSERTER", "EXIT")
+  var late = List<Text>()
+  for text in datagrams(0, "t", ["j/2/1/1"]) {
+    if text.contains("j/2/1/1") and not text.starts_with(on_time) {
+      late.push(text)
+    } else {
+      expect bench.hear(text) == "accepted"
+    }
+  }
+
+  expect bench.send("END j 2") == "ERR waiting"
+  for text in late { expect bench.hear(text) == "accepted" }
+  expect bench.send("END j 2") == "OK listed=0"
+  expect bench.statuses() == "complete"
 }
 
 test "a job or a run that doesn't exist is missing" {
