@@ -261,13 +261,19 @@ pub spec fn Line.is_filling(self, tray: Name) -> Bool {
   }
 }
 
-// The feeder has read a sheet from this run, into a pocket that hasn't left the exit.
+// A camera has read a sheet from this run, in a pocket that the line hasn't gone past.
 pub spec fn Line.is_carrying(self, job: Name, run: RunNumber) -> Bool {
-  @shift is some(shift) and any cycle: Int {
-    cycle + shift.layout.to_exit >= shift.next_cycle
-      and @heard(:feeder, cycle) is some(report)
-      and any sheet in report.reads() {
-        sheet is :code(code) and code.piece.job == job and code.piece.run == run
-      }
+  shift = @shift else return false
+  fed = shift.next_cycle - shift.layout.to_exit
+  @has_read_since(:feeder, fed, job, run)
+    or @has_read_since(:inserter, fed + shift.layout.to_inserter, job, run)
+    or @has_read_since(:exit, shift.next_cycle, job, run)
+}
+
+spec fn Line.has_read_since(self, station: Station, first: Int, job: Name, run: RunNumber) -> Bool {
+  any cycle: Int {
+    cycle >= first and @heard(station, cycle) is some(report) and any sheet in report.reads() {
+      sheet is :code(code) and code.piece.job == job and code.piece.run == run
+    }
   }
 }
