@@ -81,7 +81,7 @@ All of it rests on the picture of the machine in NOTES.md. The proofs begin at a
 - `RELEASE` succeeds exactly when the tray is known and isn't miscounted, nothing is left to pull, no envelope that's been reported in it is still to be judged, and the count is that of its cleared envelopes. It mails just the letters that were cleared in it, and nothing else mails a letter.
 
 **Proved, of a letter**
-- It becomes listed just when its outstanding print is read in a pocket that doesn't complete it, its cleared envelope is pulled or scrapped, or its run is ended while it's outstanding. `END` is refused while a sheet that the feeder is on record as reading from that run is still to be judged.
+- It becomes listed just when its outstanding print is read in a pocket that doesn't complete it, its cleared envelope is pulled or scrapped, or its run is ended while it's outstanding. `END` is refused while a sheet that any camera is on record as reading from that run is still to be judged.
 - The reprint list has just the listed letters, so none that's outstanding. `REPRINT` puts just those in a new run, and `RUN` lists a run's outstanding letters in order.
 - No change can print a letter again unless it's listed, take a mailed letter any further, or part a complete letter from its one cleared envelope. A letter leaves the records only by `FORGET` once it's mailed, or by `CANCEL` while it's outstanding or listed in run 1.
 

@@ -115,14 +115,17 @@ pub fn Line.check_tray_is_settled(self, tray: Name) {
   }
 }
 
-// Fails if a sheet from this run has been fed, and its pocket hasn't been settled yet.
+// Fails if a camera has read a sheet from this run, and its pocket hasn't been settled yet.
 pub fn Line.check_run_is_settled(self, job: Name, run: RunNumber) {
   claim fails == @is_carrying(job, run)
 
   shift = @shift else return
-  fed = @reports_from(:feeder, shift.next_cycle - shift.layout.to_exit)
-    .flat_map(report => report.reads())
-  if fed.any(sheet => sheet is :code(code) and code.piece.job == job and code.piece.run == run) {
+  fed = shift.next_cycle - shift.layout.to_exit
+  unsettled = @reports_from(:feeder, fed)
+    + @reports_from(:inserter, fed + shift.layout.to_inserter)
+    + @reports_from(:exit, shift.next_cycle)
+  reads = unsettled.flat_map(report => report.reads())
+  if reads.any(sheet => sheet is :code(code) and code.piece.job == job and code.piece.run == run) {
     fail Refusal.waiting
   }
 }
