@@ -86,3 +86,31 @@ test "new distances take effect at the next start, and not before" {
   for request in ["STOP", "START 0"] { expect bench.send(request) == "OK" }
   expect bench.state.line.shift?.layout == bench.layout
 }
+
+test "a letter isn't complete if one of its sheets shows up in the envelope beside it" {
+  var bench = Bench("2")
+  (cycle, sheet) = (each(2, 4), each("j/1/1/2", "?"))
+  for text in datagrams(0, "t", ["", "j/1/1/1 j/1/1/2", ""]) {
+    _ = bench.hear(text.replace("INSERTER {cycle} EMPTY", "INSERTER {cycle} SEALED {sheet}"))
+  }
+
+  expect bench.statuses() == "listed"
+}
+
+test "an address sheet that has left its pocket spoils the envelopes on both sides" {
+  var bench = Bench("1 1 2 1 1")
+  for text in datagrams(0, "t", ["j/1/1/1", "j/1/2/1", "!j/1/3/1 j/1/3/2", "j/1/4/1", "j/1/5/1"]) {
+    _ = bench.hear(text.replace("SEALED j/1/3/1", "SEALED j/1/3/2"))
+  }
+
+  expect bench.statuses() == "complete listed listed listed complete"
+}
+
+test "a sheet that vanishes between the feeder and the inserter spoils the envelope ahead of it" {
+  var bench = Bench("1 1")
+  for text in datagrams(0, "t", ["j/1/1/1", ""]) {
+    _ = bench.hear(text.replace("FEEDER 1 EMPTY", "FEEDER 1 SHEETS j/1/2/1"))
+  }
+
+  expect bench.send("RELEASE t 1") == "ERR pulls"
+}
