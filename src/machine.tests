@@ -24,7 +24,12 @@ fn Paper.barcode(self) -> Text { "{@job}/{@run}/{@letter}/{@sheet}" }
 // What the feeder picks up in one go. Its camera sees one sheet, however many are stuck together.
 data Pick { visible: Paper, all: List<Paper>, is_readable: Bool }
 
-data Pocket { picks: List<Pick> = [], contents: List<Paper> = [], is_sealed: Bool = false }
+data Pocket {
+  picks: List<Pick> = [],
+  contents: List<Paper> = [],
+  front: Paper? = none,  // the sheet for the envelope's window, without which there's no envelope
+  is_sealed: Bool = false,
+}
 
 pub data Envelope { position: Int, contents: List<Paper> }
 
@@ -69,7 +74,7 @@ pub fn Machine.new(edit dice: Dice) -> Machine {
 }
 
 pub fn Machine.is_empty(self) -> Bool {
-  @hopper.is_empty() and @pockets.all((_, pocket) => pocket.picks.is_empty())
+  @hopper.is_empty() and @pockets.all((_, pocket) => pocket.picks.is_empty() and pocket.front is none)
 }
 
 pub fn Machine.has_fed_all_of(self, job: Str, run: Int) -> Bool {
@@ -82,6 +87,8 @@ fn Machine.put_out(edit self, pocket: Pocket) {
   for pick in pocket.picks {
     @gone.extend(pick.all.map(paper => (paper.job, paper.run, paper.letter)))
   }
+
+  if pocket.front is some(paper) { _ = @gone.add((paper.job, paper.run, paper.letter)) }
 }
 
 // Someone takes out whatever is on the line, and sets the counter.
@@ -135,6 +142,7 @@ pub fn Machine.turn(edit self, edit dice: Dice) -> List<Sighting> {
     "?"
   }))
 
+  if dice.one_in(25) { @slip(edit dice) }
   (feeder_jams, inserter_jams) = (dice.one_in(80), dice.one_in(80))
   if feeder_jams or inserter_jams { @disturb(edit dice) }
   inserted = @insert(edit dice)
@@ -163,7 +171,9 @@ fn Machine.drop_into(edit self, at: Int, papers: [Paper]) {
 
 fn Machine.feed(edit self, edit dice: Dice) -> List<Pick> {
   picks = @hopper.pop_front() else []
-  @pockets.get_or_insert(@cycle, Pocket {}).picks = picks
+  edit pocket = @pockets.get_or_insert(@cycle, Pocket {})
+  pocket.picks = picks
+  pocket.front = picks.first()?.visible
   for pick in picks {
     stray = if pick.is_readable { 0 } else { dice.below(2 * @layout.drift + 1) - @layout.drift }
     @drop_into(@cycle + stray, pick.all)
@@ -174,6 +184,23 @@ fn Machine.feed(edit self, edit dice: Dice) -> List<Pick> {
 
 fn sheets_report(reads: [Text]) -> Text {
   if reads.is_empty() { "EMPTY" } else { "SHEETS {reads.join(" ")}" }
+}
+
+// A sheet that the feeder has read slides into a pocket nearby, on either side. It's the front sheet
+// of the pocket that it leaves or of the one that it enters, since no camera could tell otherwise.
+fn Machine.slip(edit self, edit dice: Dice) {
+  ahead = @cycle - 1 - dice.below(@layout.drift)
+  (from, to) = if dice.below(2) == 0 { (ahead, @cycle) } else { (@cycle, ahead) }
+  is_vacant = @pockets.get_or_insert(to, Pocket {}).front is none
+
+  // A sheet that has strayed already mustn't go any further.
+  edit source = @pockets.get(from) else return
+  if source.picks.is_empty() or source.contents != source.picks.map(pick => pick.visible) { return }
+
+  paper = source.contents.remove(if is_vacant { dice.below(source.contents.size) } else { 0 })
+  source.front = source.contents.first()
+  @drop_into(to, [paper])
+  if is_vacant { @pockets.get_or_insert(to, Pocket {}).front = paper }
 }
 
 // Whoever clears a jam puts a sheet from one open pocket into another, or leaves it for the next.
@@ -188,8 +215,8 @@ fn Machine.disturb(edit self, edit dice: Dice) {
 fn Machine.insert(edit self, edit dice: Dice) -> Text {
   at = @cycle - @layout.to_inserter
   edit pocket = @pockets.get(at) else return "EMPTY"
-  if pocket.picks.is_empty() { return "EMPTY" }
-  if dice.one_in(50) {
+  if pocket.front is none { return "EMPTY" }
+  if not pocket.picks.is_empty() and dice.one_in(50) {
     loose = replace(edit pocket.contents, [])
     @drop_into(at + 1 + dice.below(@layout.drift), loose)
     return "EMPTY"
@@ -199,9 +226,10 @@ fn Machine.insert(edit self, edit dice: Dice) -> Text {
   "SEALED {read_address(edit dice, pocket)}"
 }
 
-// The envelope's window shows the sheet that the feeder saw first, so it never gives a stray away.
+// The envelope's window never gives away a stray that's behind the front sheet.
 fn read_address(edit dice: Dice, pocket: Pocket) -> Text {
-  if dice.one_in(40) { "?" } else { pocket.picks[0].visible.barcode() }
+  front = pocket.front else panic("only a pocket with a front sheet is sealed")
+  if dice.one_in(40) { "?" } else { front.barcode() }
 }
 
 fn Machine.deliver(edit self, edit dice: Dice) -> Text {
