@@ -15,7 +15,7 @@ SPEC.md doesn't describe the machine or the cameras' messages. These are the ans
 ## Rules that must always hold
 1. Nobody receives a page of someone else's letter: a tray is released only when every envelope left in it has been cleared.
 2. A letter is complete only when all its sheets, and no others, are accounted for in one envelope.
-3. An unreadable sheet makes every envelope it could have entered suspect. So does a jam, or a report that never arrived.
+3. An unreadable sheet makes every envelope it could have entered suspect. So does a jam, a report that never arrived, or a sheet that's seen to have changed pockets.
 4. No letter is listed for reprinting while an earlier reprint is outstanding.
 5. Nobody gets their letter twice, and no letter is dropped: each is outstanding, complete, listed for reprinting or mailed.
 6. Whatever the server has confirmed to a camera or an operator survives a crash, and a repeated datagram changes nothing.
@@ -24,6 +24,7 @@ SPEC.md doesn't describe the machine or the cameras' messages. These are the ans
 - A letter is listed as soon as its print is spoiled, even before its envelope is pulled. That tray can't be released until it is.
 - A print that's been spoiled or given up on stays void. If its sheets are fed again, the envelope has to be pulled.
 - A letter of which no camera read a sheet stays outstanding until `END`.
+- An envelope is judged once the `--drift` pockets behind it have passed the inserter, or the exit for one that the inserter couldn't read. Until then its tray is `waiting`.
 - A read that isn't a barcode counts as unreadable.
 - If a camera contradicts itself, that cycle's report counts as lost for every envelope that's still on the line. One that's already been judged keeps its verdict.
 - If the stacker's position in a tray repeats or goes back, the tray is miscounted, and can only be scrapped. A tray's label is free again once it's released or scrapped.

@@ -45,7 +45,7 @@ A request is one line. The reply is `OK …` or `ERR word` (src/refusal.stet exp
 |-|-|
 | `JOB job sheets…` | Loads a job list: the number of sheets in each letter, in order. |
 | `START cycle` | Says that the line is empty, and which cycle comes next. |
-| `STOP` | Gives up on missing reports, and on whatever is still on the line. Use it before the machine's counter is reset. |
+| `STOP` | Gives up on missing reports, and on whatever is still on the line. Use it before the machine's counter is reset. To spoil nothing, first run the line empty until `LINE` is past the last envelope. |
 | `LINE` | Shows the cycle that the server is at, and the cameras that it's waiting for. |
 | `TRAYS` | Lists the trays that haven't left. |
 | `PULLS tray` | Lists the positions to pull, from the back. `from_front` counts only the envelopes that are still there. `Fault` in src/judge.stet explains each reason but `unreported`, which means that the exit's report was lost. |
@@ -71,8 +71,8 @@ All of it rests on the picture of the machine in NOTES.md. The proofs begin at a
 - It's judged against its first sheet's letter, if that print is outstanding: the number of sheets in the job list, and the sheets on either side of it in its run.
 
 **Proved, of an envelope**
-- It's cleared exactly when it has all of that letter's sheets in order and no others, no unreadable or loose sheet could have entered it, no jam or lost report touched it, the sheets printed next to it were seen next to it, the inserter sealed it and read no other address, and the exit read its address and stacked it.
-- Whichever way the stray sheets in those reports fell, a cleared envelope holds none from another letter.
+- It's cleared exactly when it has all of that letter's sheets in order and no others, no unreadable or loose sheet could have entered it, no jam or lost report touched it, the sheets printed next to it were seen next to it, the inserter sealed it and read no other address, the exit read its address and stacked it, and every pocket within the drift was seen sealed as it was fed. That means an empty one got no envelope, and any other showed its first sheet at the inserter, or at the exit if the inserter couldn't read it.
+- A cleared envelope holds no stray from another letter, wherever it fell within the drift. A stray is an unreadable sheet, one from a set ahead that got no envelope, or a first sheet that wasn't seen in its own window. Nor did the inserter read a sheet nearby in a pocket that it wasn't fed into. Any other sheet is assumed to stay in its pocket.
 - Settling a pocket completes or lists each letter whose outstanding print was read in it, and touches no other. The letter is complete exactly when the envelope was cleared for it and its tray isn't miscounted. Nothing else completes a letter.
 
 **Proved, of a tray**
@@ -92,7 +92,7 @@ All of it rests on the picture of the machine in NOTES.md. The proofs begin at a
 - That the line moves on when its reports are in, when it gives up on one, and that `STOP` reaches every pocket and forgets the old reports.
 - That a repeated datagram settles nothing again, and that what's confirmed survives a crash.
 - Which reason a pull is given, and when the other commands are accepted.
-- That the records match the real trays. src/mailroom.tests runs whole mailings, with several jobs and trays and a new layout each time, and checks what was really in each mailed envelope. Its machine jams, misreads and double-feeds, its cameras contradict themselves, its network loses and delays reports, and its operator works while the line runs. It keeps to what questions 7 and 8 in NOTES.md assume, and its stacker never miscounts.
+- That the records match the real trays. src/mailroom.tests runs whole mailings, with several jobs and trays and a new layout each time, and checks what was really in each mailed envelope. Its machine jams, misreads, double-feeds and lets sheets slip, its cameras contradict themselves, its network loses and delays reports, and its operator works while the line runs. It keeps to what questions 7 and 8 in NOTES.md assume, and its stacker never miscounts.
 
 ## The code
 - **cameras** and **reports** take the datagrams, and **operators**, **requests** and **desk** the operators' lines.

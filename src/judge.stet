@@ -19,10 +19,13 @@ pub data Layout {
 // What the two stations that handle open sheets reported in one cycle.
 pub data Cycle { feeder: Report, inserter: Report }
 
+// What the two stations that look through an envelope's window reported about one pocket.
+pub data Window { inserter: Report, exit: Report }
+
 // The evidence about one pocket. `cycles` has the one in which it was fed in the middle, and ends
-// with the one in which it was sealed.
-pub data Passage { layout: Layout, cycles: List<Cycle>, exit: Report }
-  where cycles.size == 2 * layout.to_inserter + 1
+// with the one in which it was sealed. `windows` has each pocket within the drift, from the front.
+pub data Passage { layout: Layout, cycles: List<Cycle>, windows: List<Window>, exit: Report }
+  where cycles.size == 2 * layout.to_inserter + 1 and windows.size == 2 * layout.drift + 1
 
 // What the job list says about a piece: its size, and the sheets that touched it in the printed
 // stack. Those are none at the ends of a run.
@@ -38,6 +41,7 @@ pub type Fault =
   | wrong_sheets  // It lacks a sheet, has another, or has them out of order.
   | double_feed  // The sheet that was printed next to it wasn't seen there, and may be stuck to it.
   | mismatch  // The inserter or the exit didn't see this letter's address sheet.
+  | stray_sheet  // A pocket nearby wasn't seen sealed as it was fed, so a sheet may have moved.
 
 pub type Verdict = cleared(Piece) | suspect(Fault)
 
@@ -51,7 +55,8 @@ pub fn judge(passage: Passage, expected: Expected?) -> Verdict {
       and no_jam_or_silence(passage)
       and no_loose_sheets(passage)
       and neighbors_were_seen(passage, wanted)
-      and address_was_seen(passage, wanted.piece))
+      and address_was_seen(passage, wanted.piece)
+      and nearby_pockets_were_sealed_as_fed(passage))
   claim if result is :cleared(piece) { expected is some(wanted) and wanted.piece == piece }
 
   // The harm: whichever way the stray sheets fell, none of a stranger's is in a cleared envelope.
@@ -65,11 +70,22 @@ pub fn judge(passage: Passage, expected: Expected?) -> Verdict {
     }
   }
 
+  // Nor did the inserter read a sheet in an envelope nearby that wasn't fed into it, and so could
+  // be missing from this one.
+  claim if result is :cleared(_) {
+    every at in 0..passage.cycles.size {
+      if window_of(passage, at)?.inserter is some(:sealed(sheet)) {
+        passage.cycles[at].feeder is :sheets(reads) and (sheet is :unreadable or reads.has(sheet))
+      }
+    }
+  }
+
   if passage.disturbance() is some(fault) { return :suspect(fault) }
   wanted = expected else return :suspect(:unexpected)
   if not passage.holds_exactly(wanted) { return :suspect(:wrong_sheets) }
   if not passage.was_fed_in_sequence(wanted) { return :suspect(:double_feed) }
   if not passage.shows_address_of(wanted.piece) { return :suspect(:mismatch) }
+  if passage.may_have_stray_sheet() { return :suspect(:stray_sheet) }
   :cleared(wanted.piece)
 }
 
@@ -154,6 +170,29 @@ fn Passage.shows_address_of(self, piece: Piece) -> Bool {
   is_sheet(at_exit, piece, 1) and (at_inserter is :unreadable or is_sheet(at_inserter, piece, 1))
 }
 
+// A sheet that's gone from a pocket nearby could be in this one, and one that has turned up there
+// could be from this one.
+fn Passage.may_have_stray_sheet(self) -> Bool {
+  claim result == not nearby_pockets_were_sealed_as_fed(self)
+
+  first = @fed_at() - @layout.drift
+  for at, window in @windows {
+    if not window.confirms(@cycles[first + at].feeder) { return true }
+  }
+
+  false
+}
+
+// The exit's read stands in for one that the inserter couldn't make.
+fn Window.confirms(self, feeder: Report) -> Bool {
+  :sheets([front, ..]) = feeder else return @inserter is :empty
+  match @inserter {
+    :sealed(:unreadable) => @exit is :stacked(address, _) | :rejected(address) and address == front
+    :sealed(address) => address == front
+    else => false
+  }
+}
+
 fn is_sheet(scanned: Read, piece: Piece, sheet: Int) -> Bool {
   scanned is :code(code) and code.piece == piece and code.sheet == sheet
 }
@@ -161,13 +200,29 @@ fn is_sheet(scanned: Read, piece: Piece, sheet: Int) -> Bool {
 // ## The terms of the claims
 // These call none of the functions above, so that one slip can't change both.
 
-// A sheet stays in its own pocket, unless it's unreadable or its set gets no envelope.
+// A sheet stays in its own pocket, unless it's unreadable, its set gets no envelope, or it was fed
+// first and wasn't seen in the window.
 spec fn could_have_entered(passage: Passage, at: Int, sheet: Read) -> Bool {
   ahead = passage.layout.to_inserter - at
   drift = passage.layout.drift
   ahead == 0
     or (sheet is :unreadable and -drift <= ahead <= drift)
     or (0 < ahead <= drift and not was_sealed(passage, at))
+    or (window_of(passage, at) is some(window)
+      and passage.cycles.get(at)?.feeder is some(:sheets(reads))
+      and reads.first() == sheet
+      and not was_seen_in(window, sheet))
+}
+
+// This is none for a pocket that's beyond the drift.
+spec fn window_of(passage: Passage, fed_at: Int) -> Window? {
+  passage.windows.get(fed_at - passage.layout.to_inserter + passage.layout.drift)
+}
+
+spec fn was_seen_in(window: Window, sheet: Read) -> Bool {
+  (sheet is :code(_) and window.inserter == :sealed(sheet))
+    or (window.inserter is :sealed(:unreadable)
+      and (window.exit == :rejected(sheet) or (window.exit is :stacked(seen, _) and seen == sheet)))
 }
 
 spec fn was_sealed(passage: Passage, fed_at: Int) -> Bool {
@@ -232,4 +287,14 @@ spec fn address_was_seen(passage: Passage, piece: Piece) -> Bool {
     and at_exit == address
     and passage.cycles[2 * passage.layout.to_inserter].inserter is :sealed(at_inserter)
     and (at_inserter == address or at_inserter is :unreadable)
+}
+
+spec fn nearby_pockets_were_sealed_as_fed(passage: Passage) -> Bool {
+  Layout { to_inserter, drift, .. } = passage.layout
+  every at in 0..passage.windows.size {
+    match passage.cycles[to_inserter - drift + at].feeder {
+      :sheets([front, ..]) => was_seen_in(passage.windows[at], front)
+      else => passage.windows[at].inserter is :empty
+    }
+  }
 }

@@ -4,6 +4,8 @@ import ./reports { Place }
 // The pocket is fed at index 3, and sealed at index 6.
 const layout = Layout { to_inserter: 3, to_exit: 5, drift: 1 }
 
+const no_envelope = Window { inserter: :empty, exit: :empty }
+
 fn code(text: Str) -> Code {
   :code(parsed) = parse_read(text) else panic("{text} isn't a barcode")
   parsed
@@ -29,7 +31,12 @@ fn clean_passage() -> Passage {
     inserter: if at < 2 { :empty } else { :sealed(parse_read("j/1/{at - 1}/1")) },
   })
 
-  Passage { layout, cycles, exit: stacked("j/1/5/1") }
+  windows = List.filled_by(3, at => Window {
+    inserter: :sealed(parse_read("j/1/{at + 4}/1")),
+    exit: stacked("j/1/{at + 4}/1"),
+  })
+
+  Passage { layout, cycles, windows, exit: stacked("j/1/5/1") }
 }
 
 fn fault_after(make_edit: fn(edit Passage), expected: Expected? = letter_five()) -> Fault? {
@@ -84,6 +91,7 @@ test "the feeder may skip a few cycles, but the next letter has to follow" {
   expect fault_after(passage => {
     passage.cycles[6].feeder = passage.cycles[4].feeder
     for at in 4..6 { passage.cycles[at].feeder = :empty }
+    passage.windows[2] = no_envelope
   }) is none
 
   expect fault_after(passage => {
@@ -97,7 +105,10 @@ test "a run needs an empty pocket at each end" {
     (4, Expected { ..letter_five(), after: none }),
   )
   expect fault_after(_ => {}, expected) == :double_feed
-  expect fault_after(passage => { passage.cycles[at].feeder = :empty }, expected) is none
+  expect fault_after(passage => {
+    passage.cycles[at].feeder = :empty
+    passage.windows[at - 2] = no_envelope
+  }, expected) is none
 }
 
 test "the exit has to read the address, and the inserter mustn't read another" {
@@ -111,5 +122,25 @@ test "the exit has to read the address, and the inserter mustn't read another" {
 
   for exit in [stacked("?"), :empty, :rejected(parse_read("j/1/5/1"))] {
     expect fault_after(passage => { passage.exit = exit }) == :mismatch
+  }
+}
+
+test "a neighbor's front sheet has to be read at the inserter, or failing that at the exit" {
+  at = each(0, 2)
+  (front, second) = (parse_read("j/1/{at + 4}/1"), parse_read("j/1/{at + 4}/2"))
+  cases: List<(Report, Report, Fault?)> = [
+    (:sealed(front), :lost, none),
+    (:sealed(:unreadable), stacked(front.text()), none),
+    (:sealed(:unreadable), :rejected(front), none),
+    (:sealed(:unreadable), :rejected(second), :stray_sheet),
+    (:sealed(:unreadable), stacked("?"), :stray_sheet),
+    (:sealed(:unreadable), :lost, :stray_sheet),
+    (:sealed(second), :rejected(front), :stray_sheet),
+    (:empty, :empty, :stray_sheet),
+    (:jam, :empty, :stray_sheet),
+    (:lost, :rejected(front), :stray_sheet),
+  ]
+  for (inserter, exit, fault) in cases {
+    expect fault_after(passage => { passage.windows[at] = Window { inserter, exit } }) == fault
   }
 }

@@ -2,7 +2,7 @@
 // pocket as it reaches the exit.
 import server/store
 import ./codes { Name, RunNumber }
-import ./judge { Cycle, Layout, Passage }
+import ./judge { Cycle, Layout, Passage, Window }
 import ./refusal { Refusal }
 import ./reports { CycleNumber, Report, Station }
 
@@ -95,13 +95,32 @@ pub fn Line.advance(edit self, settle: fn(Int, Passage)) {
   while @shift is not none and @awaited().is_empty() { @settle_next(settle) }
 }
 
-// The stations whose reports for the next cycle may still come.
+// The stations from which the next cycle needs a report that may still come.
 pub fn Line.awaited(self) -> List<Station> {
   shift = @shift else return []
-  Station.all.filter(station => {
-    later = @reports.all().under(station.name).from((station.name, shift.next_cycle))
-    not @reports.has((station.name, shift.next_cycle)) and later.limit(patience).count() < patience
-  })
+  needed = List.filled_by(1 + @lookahead(shift), at => shift.next_cycle + at)
+  Station.all.filter(station => needed.any(cycle => @may_still_come(station, cycle)))
+}
+
+// How many cycles after the next one are needed too. An envelope that's been stacked can't be
+// judged until the pockets within the drift behind it have had their windows read.
+fn Line.lookahead(self, shift: Shift) -> Int {
+  if @report(shift, :exit, shift.next_cycle) is not :stacked(_, _) { return 0 }
+  Layout { to_inserter, to_exit, drift } = shift.layout
+  sealed = shift.next_cycle - to_exit + to_inserter
+  var cycles = max(to_inserter + drift - to_exit, 0)
+  for behind in 1..=drift {
+    is_left_to_exit = @report(shift, :inserter, sealed + behind) is :sealed(:unreadable)
+    if is_left_to_exit { cycles = max(cycles, behind) }
+  }
+
+  cycles
+}
+
+fn Line.may_still_come(self, station: Station, cycle: Int) -> Bool {
+  if @reports.has((station.name, cycle)) { return false }
+  later = @reports.all().under(station.name).from((station.name, cycle))
+  later.limit(patience).count() < patience
 }
 
 // Fails if the exit has reported an envelope in this tray that hasn't been settled yet.
@@ -200,7 +219,12 @@ fn Line.passage_at_exit(self, shift: Shift) -> Passage? {
     inserter: @report(shift, :inserter, first + at),
   })
 
-  Passage { layout, cycles, exit }
+  windows = List.filled_by(2 * layout.drift + 1, at => Window {
+    inserter: @report(shift, :inserter, sealed - layout.drift + at),
+    exit: @report(shift, :exit, shift.next_cycle - layout.drift + at),
+  })
+
+  Passage { layout, cycles, windows, exit }
 }
 
 fn Line.report(self, shift: Shift, station: Station, cycle: Int) -> Report {
@@ -239,6 +263,11 @@ spec fn Line.is_evidence(self, shift: Shift, passage: Passage) -> Bool {
       cycle = fed + (at - shift.layout.to_inserter)
       @is_report(shift, :feeder, cycle, passage.cycles[at].feeder)
         and @is_report(shift, :inserter, cycle, passage.cycles[at].inserter)
+    }
+    and every at in 0..passage.windows.size {
+      pocket = fed + (at - shift.layout.drift)
+      @is_report(shift, :inserter, pocket + shift.layout.to_inserter, passage.windows[at].inserter)
+        and @is_report(shift, :exit, pocket + shift.layout.to_exit, passage.windows[at].exit)
     }
 }
 

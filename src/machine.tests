@@ -74,7 +74,8 @@ pub fn Machine.new(edit dice: Dice) -> Machine {
 }
 
 pub fn Machine.is_empty(self) -> Bool {
-  @hopper.is_empty() and @pockets.all((_, pocket) => pocket.picks.is_empty() and pocket.front is none)
+  @hopper.is_empty()
+    and @pockets.all((_, pocket) => pocket.picks.is_empty() and pocket.front is none)
 }
 
 pub fn Machine.has_fed_all_of(self, job: Str, run: Int) -> Bool {
@@ -186,8 +187,9 @@ fn sheets_report(reads: [Text]) -> Text {
   if reads.is_empty() { "EMPTY" } else { "SHEETS {reads.join(" ")}" }
 }
 
-// A sheet that the feeder has read slides into a pocket nearby, on either side. It's the front sheet
-// of the pocket that it leaves or of the one that it enters, since no camera could tell otherwise.
+// A sheet that the feeder has read slides into a pocket nearby, on either side. It's the front
+// sheet of the pocket that it leaves or of the one that it enters, since no camera could tell
+// otherwise.
 fn Machine.slip(edit self, edit dice: Dice) {
   ahead = @cycle - 1 - dice.below(@layout.drift)
   (from, to) = if dice.below(2) == 0 { (ahead, @cycle) } else { (@cycle, ahead) }

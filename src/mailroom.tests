@@ -1,6 +1,7 @@
 // A whole mailroom, with a faulty machine and an operator who does just what the server says. It
 // uses none of the server's rules to judge what's mailed.
 import ./helpers { Bench }
+import ./judge { Layout }
 import ./machine { Dice, Machine, Paper }
 import ./network { Network }
 
@@ -218,14 +219,18 @@ fn Mailroom.stop(edit self) {
   @is_running = false
 }
 
+fn Mailroom.turn(edit self) {
+  sightings = @machine.turn(edit @dice)
+  @network.carry(edit @dice, edit @bench, sightings)
+}
+
 // Feeds all that's in the hopper, and deals with everything that comes of it. In some shifts the
 // operator only comes at the end.
 fn Mailroom.work_shift(edit self) {
   is_attended = @dice.below(4) > 0
   @start()
   while not @machine.is_empty() {
-    sightings = @machine.turn(edit @dice)
-    @network.carry(edit @dice, edit @bench, sightings)
+    @turn()
     if is_attended { @attend() }
     if is_attended and @dice.one_in(200) {
       @stop()
@@ -233,6 +238,10 @@ fn Mailroom.work_shift(edit self) {
       _ = @events.add("the line was stopped partway")
     }
   }
+
+  // The pockets within the drift of the last envelope have to pass the inserter too.
+  Layout { to_inserter, to_exit, drift } = @machine.layout
+  for _ in to_exit..to_inserter + drift { @turn() }
 
   @network.drain(edit @dice, edit @bench)
   @stop()

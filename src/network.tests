@@ -1,6 +1,7 @@
 // A faulty network between the cameras and the server, for the mailroom's tests. It keeps its own
 // account of what got through, so it knows the exact reply to each datagram.
 import ./helpers { Bench }
+import ./judge { Layout }
 import ./machine { Dice, Sighting }
 
 const stations: List<Text> = ["FEEDER", "INSERTER", "EXIT"]
@@ -92,18 +93,20 @@ fn Network.pass_time(edit self, edit dice: Dice, edit bench: Bench) {
 
 fn Network.deliver(edit self, edit bench: Bench, seen: Sighting) {
   reply = bench.hear("{seen.station} {seen.cycle} {seen.report}")
-  expect reply == @note_arrival(seen, memory: bench.layout.to_exit + bench.layout.to_inserter)
+  expect reply == @note_arrival(seen, bench.layout)
   expect bench.state.line.shift?.next_cycle == @next_cycle
 }
 
 // Returns the reply that's due. The server remembers a report for `memory` cycles after its own.
-fn Network.note_arrival(edit self, seen: Sighting, memory: Int) -> Text {
+fn Network.note_arrival(edit self, seen: Sighting, layout: Layout) -> Text {
+  memory = layout.to_exit + layout.to_inserter
   next = @next_cycle else return "ERR stopped"
   heading = (seen.station, seen.cycle)
   if seen.cycle >= next - memory and @believed.get(heading) is some(earlier) {
     if earlier == seen.report { return "accepted" }
     @believed[heading] = none
     _ = @events.add("a camera contradicted itself")
+    @move_on(next, layout)
     return "conflict"
   }
 
@@ -114,13 +117,13 @@ fn Network.note_arrival(edit self, seen: Sighting, memory: Int) -> Text {
 
   @believed[heading] = seen.report
   _ = @waiting.add(heading)
-  @move_on(next)
+  @move_on(next, layout)
   "accepted"
 }
 
-fn Network.move_on(edit self, from: Int) {
+fn Network.move_on(edit self, from: Int, layout: Layout) {
   var cycle = from
-  while stations.all(station => @is_decided(station, cycle)) {
+  while @cycles_needed(cycle, layout).all(at => stations.all(station => @is_decided(station, at))) {
     for station in stations {
       if not @waiting.swap_remove((station, cycle)) { _ = @events.add("a report was given up on") }
     }
@@ -131,6 +134,27 @@ fn Network.move_on(edit self, from: Int) {
   @next_cycle = cycle
 }
 
+// A stacked envelope waits until each pocket within the drift behind it has passed the inserter, or
+// the exit if the inserter couldn't read it.
+fn Network.cycles_needed(self, cycle: Int, layout: Layout) -> List<Int> {
+  var last = cycle
+  if @belief("EXIT", cycle).starts_with("STACKED") {
+    for behind in 1..=layout.drift {
+      fed = cycle - layout.to_exit + behind
+      is_unread = @belief("INSERTER", fed + layout.to_inserter) == "SEALED ?"
+      last = max(last, fed + if is_unread { layout.to_exit } else { layout.to_inserter })
+    }
+  }
+
+  List.filled_by(last - cycle + 1, at => cycle + at)
+}
+
+// This is empty if the report hasn't got through, or has been contradicted.
+fn Network.belief(self, station: Text, cycle: Int) -> Text {
+  if @believed.get((station, cycle)) is some(some(report)) { report } else { "" }
+}
+
 fn Network.is_decided(self, station: Text, cycle: Int) -> Bool {
-  @waiting.has((station, cycle)) or @waiting.count(heading => heading.0 == station) >= patience
+  @waiting.has((station, cycle))
+    or @waiting.count(heading => heading.0 == station and heading.1 > cycle) >= patience
 }

@@ -114,3 +114,16 @@ test "a sheet that vanishes between the feeder and the inserter spoils the envel
 
   expect bench.send("RELEASE t 1") == "ERR pulls"
 }
+
+test "an envelope waits for the exit to read the one behind it, if the inserter couldn't" {
+  var bench = Bench("1 2")
+  for text in datagrams(0, "t", ["j/1/1/1", "!j/1/2/1 j/1/2/2"]) {
+    if not text.starts_with("EXIT 4") { _ = bench.hear(text.replace("SEALED j/1/2/1", "SEALED ?")) }
+  }
+
+  expect bench.send("LINE") == "OK running cycle=3 awaiting=EXIT"
+  expect bench.send("RELEASE t 1") == "ERR waiting"
+  (sheet, reply) = each(("j/1/2/1", "OK mailed=1"), ("j/1/2/2", "ERR pulls"))
+  expect bench.hear("EXIT 4 REJECTED {sheet}") == "accepted"
+  expect bench.send("RELEASE t 1") == reply
+}
