@@ -66,7 +66,7 @@ A job may have 100,000 letters, a letter 99 sheets and a tray 5,000 envelopes, a
 All of it rests on the picture of the machine in NOTES.md. The proofs begin at a parsed report or command, and end at the records and lists that a reply is worded from. They take the store's tables on trust. They're about changes that finish: one that panics is discarded, and isn't ruled out.
 
 **Proved, of the evidence**
-- A report is filed under its own station and cycle. A repeat leaves it as it was, and a contradiction makes it lost. No report is dropped while the running line still needs it.
+- A report is filed under its own station and cycle. A repeat leaves it as it was, and a contradiction makes it lost. No report is dropped while the running line still needs it, and none is kept after `STOP`.
 - Each cycle that the line moves on, the pocket at the exit is settled, unless no camera saw anything in it. It's judged on its own reports and those around it, and a missing one counts as lost unless it's from before `START`.
 - It's judged against its first sheet's letter, if that print is outstanding: the number of sheets in the job list, and the sheets on either side of it in its run.
 
@@ -77,7 +77,7 @@ All of it rests on the picture of the machine in NOTES.md. The proofs begin at a
 
 **Proved, of a tray**
 - Its pull list has every position that's neither cleared nor pulled, and no cleared or pulled one, from the back. If the tray holds what's on record, going down the list by `from_front` takes out every doubtful envelope and no good one.
-- `PULLED` marks only its own position.
+- `PULLED` marks only its own position. No report or `STOP` marks one as pulled, changes one that's on record, or makes a miscounted tray good again.
 - `RELEASE` succeeds exactly when the tray is known and isn't miscounted, nothing is left to pull, no envelope that's been reported in it is still to be judged, and the count is that of its cleared envelopes. It mails just the letters that were cleared in it, and nothing else mails a letter.
 
 **Proved, of a letter**
@@ -89,7 +89,7 @@ All of it rests on the picture of the machine in NOTES.md. The proofs begin at a
 
 **Only tested**
 - Parsing, the wording of replies, and that each request reaches the right function.
-- That the line moves on when its reports are in, when it gives up on one, and that `STOP` reaches every pocket and forgets the old reports.
+- That the line moves on when its reports are in, when it gives up on one, and that `STOP` reaches every pocket.
 - That a repeated datagram settles nothing again, and that what's confirmed survives a crash.
 - Which reason a pull is given, and when the other commands are accepted.
 - That the records match the real trays. src/mailroom.tests runs whole mailings, with several jobs and trays and a new layout each time, and checks what was really in each mailed envelope. Its machine jams, misreads, double-feeds and lets sheets slip, its cameras contradict themselves, its network loses and delays reports, and its operator works while the line runs. It keeps to what questions 7 and 8 in NOTES.md assume, and its stacker never miscounts.

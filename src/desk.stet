@@ -20,7 +20,7 @@ pub fn run(edit state: State, command: Command, layout: Layout) -> Text {
       :release(tray, _) => state.trays.lacks_only(old state.trays, tray)
       :scrap(tray) =>
         state.trays.lacks_only(old state.trays, tray) and state.trays.was_scrapped(tray)
-      :stop => true
+      :stop => state.trays.has_only_grown_from(old state.trays)
       else => identical(state.trays, old state.trays)
     }
   }

@@ -17,12 +17,14 @@ pub fn hear(edit state: State, station: Station, cycle: CycleNumber, report: Rep
 
   claim has_only_settled(old state.jobs, state.jobs)
   claim if (old state).is_valid() { state.is_valid() }
+  claim state.trays.has_only_grown_from(old state.trays)
 
   receipt = state.line.record(station, cycle, report)
   state.line.advance((at, passage) => {
     // One report can settle many pockets, and each keeps what's claimed above.
     invariant has_only_settled(old state.jobs, state.jobs)
     invariant if (old state).is_valid() { state.is_valid() }
+    invariant state.trays.has_only_grown_from(old state.trays)
 
     settle(edit state.jobs, edit state.trays, at, passage)
   })
@@ -31,16 +33,25 @@ pub fn hear(edit state: State, station: Station, cycle: CycleNumber, report: Rep
 }
 
 pub fn stop(edit state: State) {
+  // No report is left to pass for one from the next shift, whose cycles may have the same numbers.
+  claim if succeeds {
+    every station: Station {
+      every cycle: Int { state.line.heard(station, cycle) is none }
+    }
+  }
+
   claim never uses Letter.spoil except [settle]
   claim before settle(_, _, at, passage) { last Line.step(_) returned some((at, passage)) }
   claim after Line.step(_) returned some((at, passage)) { settle(_, _, at, passage) called }
 
   claim has_only_settled(old state.jobs, state.jobs)
   claim if (old state).is_valid() { state.is_valid() }
+  claim state.trays.has_only_grown_from(old state.trays)
 
   state.line.stop((at, passage) => {
     invariant has_only_settled(old state.jobs, state.jobs)
     invariant if (old state).is_valid() { state.is_valid() }
+    invariant state.trays.has_only_grown_from(old state.trays)
 
     settle(edit state.jobs, edit state.trays, at, passage)
   })

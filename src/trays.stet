@@ -293,6 +293,22 @@ pub spec fn Trays.is_miscount_of(self, was: Trays, name: Name) -> Bool {
     and @has_same_scraps(was, except_for: name)
 }
 
+// Every position that was on record is as it was, a miscounted tray is still miscounted, and
+// nothing new is marked as pulled.
+pub spec fn Trays.has_only_grown_from(self, was: Trays) -> Bool {
+  every name: Name {
+    if was.trays.row(name) is some(earlier) {
+      @trays.row(name) is some(later)
+        and later.size >= earlier.size
+        and (later.is_miscounted or not earlier.is_miscounted)
+    }
+  }
+    and every key: SlotKey {
+      @slots.row(key) == was.slots.row(key)
+        or (key.1 > (was.trays.row(key.0)?.size else 0) and @slots.row(key) is not some(:pulled))
+    }
+}
+
 // Nothing is left of this tray, and every other is as it was.
 pub spec fn Trays.lacks_only(self, was: Trays, name: Name) -> Bool {
   every tray: Name {
