@@ -67,7 +67,7 @@ All of it rests on the picture of the machine in NOTES.md. The proofs begin at a
 
 **Proved, of the evidence**
 - A report is filed under its own station and cycle. A repeat leaves it as it was, and a contradiction makes it lost. No report is dropped while the running line still needs it, and none is kept after `STOP`.
-- Each cycle that the line moves on, the pocket at the exit is settled, unless no camera saw anything in it. It's judged on its own reports and those around it, and a missing one counts as lost unless it's from before `START`.
+- Each cycle that the line moves on, the pocket at the exit is settled, unless no camera saw anything in it. It's judged on its own reports and those around it, and a missing one counts as lost unless it's from before `START`, which no report can move.
 - It's judged against its first sheet's letter, if that print is outstanding: the number of sheets in the job list, and the sheets on either side of it in its run.
 
 **Proved, of an envelope**

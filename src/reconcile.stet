@@ -11,6 +11,9 @@ import ./trays { Slot, Trays }
 pub fn hear(edit state: State, station: Station, cycle: CycleNumber, report: Report) -> Receipt {
   claim if succeeds { Line.record(_, station, cycle, report) returned result }
 
+  // A report can't move the start of the shift, before which a lost report passes for an empty one.
+  claim state.line.shift?.first_cycle == (old state).line.shift?.first_cycle
+
   // Each pocket that the line gives up is settled, with its own evidence, and nothing else is.
   claim before settle(_, _, at, passage) { last Line.step(_) returned some((at, passage)) }
   claim after Line.step(_) returned some((at, passage)) { settle(_, _, at, passage) called }
