@@ -5,12 +5,15 @@ SPEC.md doesn't describe the machine or the cameras' messages. These are the ans
 
 1. **Does the line move one pocket in each cycle?** The feeder is taken to drop one set of sheets into a pocket, which reaches the inserter and the exit a fixed number of cycles later.
 2. **Which envelopes could an unreadable sheet have entered?** The one for its own pocket, and those up to `--drift` pockets before and after it.
-3. **What does a jam disturb?** At the feeder or the inserter, every set that lies open between them, and the next `--drift` sets. At the exit, where envelopes are sealed, only the one that jammed.
+3. **What does a jam disturb?** At the feeder or the inserter, every set that lies open between them, and the next `--drift` sets. One at the inserter also costs the `--drift` envelopes sealed before it, since it hides whether a sheet slid forward. At the exit, where envelopes are sealed, only the one that jammed.
 4. **Can two sheets stick together, so that the camera sees one?** The program assumes so, and clears an envelope only if the sheets printed just before and after its letter were seen on either side of it. So running the line empty partway through a run costs the envelope on each side of the break.
-5. **When does a reprint stop being outstanding?** When it's complete, when one of its sheets leaves the line in any other way, or when an operator says that its whole run has been fed. Time alone never ends it.
+5. **When does a reprint stop being outstanding?** When it's complete, when one of its sheets leaves the line in any other way, or when an operator says that its whole run has been fed. Time alone never ends it. `END` takes the operator's word: if no camera's read of a print has arrived yet, its letter is listed again, and that print has to be pulled.
 6. **Is the line's network private?** SPEC.md has no sign-in, so whoever can reach the ports is trusted as a camera or an operator.
-7. **Can a datagram be held up while the counter is reset?** A report names only its cycle, so one from before a reset would be taken for a new one. The program assumes that the cameras have stopped sending old reports by the next `START`.
-8. **Does the operator wait for the server before throwing out a tray that's `missing` or `miscounted`?** The server can't know of an envelope whose report is still on its way. The program assumes that they wait until `LINE` is past that tray's last envelope, or `STOP` first. Otherwise a late report of position 1 would be taken for the label's next tray.
+7. **Can a datagram be held up while the counter is reset?** A report names only its cycle, so one from before a reset would be taken for a new one. The program assumes that the cameras have stopped sending old reports by the next `START`. Otherwise an old `EMPTY` can stand in for a `JAM` that's lost. The alternative is a shift number in each datagram.
+8. **Does the operator wait for the server before throwing out a tray that's `missing` or `miscounted`?** The server can't know of an envelope whose report is still on its way. The program assumes that they wait until `LINE` is past that tray's last envelope, or `STOP` first. Otherwise a late report of position 1 would be taken for the label's next tray. Labels that are never reused would keep that from mailing a wrong envelope.
+9. **Can every tray have a label that's never used again?** The program lets labels be reused, and trusts that no two trays have one at once, and that nobody takes out an unreported envelope to make `RELEASE` agree. If either happens and the new tray's first reports are lost, the old tray's record vouches for envelopes that nobody checked. The alternative is to refuse a label that has been seen before.
+10. **Should later evidence take back a cleared envelope?** Today it doesn't. The envelope is still mailed if a camera contradicts a report after it's judged, or if one of its sheets is read again beyond the drift, at the feeder or only at the exit, which is taken for a second copy. The alternative is to put it on the pull list, which means keeping every report until its tray leaves.
+11. **Can a readable sheet from inside a set slide behind another set?** No camera would see that, so the program assumes that it takes a jam. It notices a slip only when that changes what a window shows. Ruling out the rest needs each envelope's weight or thickness.
 
 ## Rules that must always hold
 1. Nobody receives a page of someone else's letter: a tray is released only when every envelope left in it has been cleared.
@@ -22,7 +25,7 @@ SPEC.md doesn't describe the machine or the cameras' messages. These are the ans
 
 ## Other rules
 - A letter is listed as soon as its print is spoiled, even before its envelope is pulled. That tray can't be released until it is.
-- A print that's been spoiled or given up on stays void. If its sheets are fed again, the envelope has to be pulled.
+- A print that's been spoiled or given up on stays void. If its sheets are fed again, the envelope has to be pulled. Only `CANCEL` and a new `JOB` make run 1 good again.
 - A letter of which no camera read a sheet stays outstanding until `END`.
 - An envelope is judged once the `--drift` pockets behind it have passed the inserter, or the exit for one that the inserter couldn't read. Until then its tray is `waiting`.
 - A read that isn't a barcode counts as unreadable.
@@ -31,5 +34,6 @@ SPEC.md doesn't describe the machine or the cameras' messages. These are the ans
 - After a tray is scrapped, the next envelope that's reported with its label has to be at position 1. Any other may be a late report from the scrapped tray, so the label shows up as miscounted, and has to be scrapped again.
 - An envelope behind the last position that the exit reported isn't on the pull list. `RELEASE` refuses the count, and the tray should be scrapped.
 - A camera may be 10,000 cycles ahead of the slowest. If the machine's counter jumps further, it takes a `STOP` and a `START`.
+- `START` takes the operator's word that the line is empty. A report from an earlier cycle is ignored, even a jam.
 - The distances and the drift are fixed at `START`, and new options take effect at the next one.
 - A forgotten job's name can't be used again. A canceled job's can.

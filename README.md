@@ -35,7 +35,7 @@ Each camera sends one datagram for every machine cycle, with its station, the cy
 
 or `EMPTY` or `JAM` from any station. The inserter and the exit read the first sheet through the envelope's window. The reply ends with the station and the cycle, as in `OK FEEDER 12`.
 
-- After `RETRY ahead`, `RETRY down` or no reply, send the same report again. Keep within 100 cycles of the oldest one that's unanswered, because a report counts as lost once its camera has sent 100 later ones.
+- After `RETRY ahead`, `RETRY down` or no reply, send the same report again. Keep fewer than 100 cycles ahead of the oldest one that's unanswered, because a report counts as lost once its camera has sent 100 later ones.
 - `OK`, `ERR bad`, `ERR late`, `ERR stopped` and `ERR conflict` are final. A conflict is a different report for the same cycle.
 
 ## Operators
@@ -60,7 +60,13 @@ A request is one line. The reply is `OK …` or `ERR word` (src/refusal.stet exp
 | `FORGET job` | Frees the memory of a job that's all been mailed. |
 | `CANCEL job` | Takes back a wrong job list, while no letter is complete, mailed or reprinted. |
 
-A job may have 100,000 letters, a letter 99 sheets and a tray 5,000 envelopes, and the exit may be 200 cycles from the feeder. A name is up to 32 letters, digits, `-` and `_`. With a job of that size, the server took about 120 MB and 3,000 cycles a second. A command on the whole job held up the cameras for up to a second.
+The server can't see the trays, so it relies on operators for these:
+- One person works on a tray at a time, and confirms each pull before asking for the list again. `from_front` is wrong on a list that's older than someone else's pull.
+- A label isn't used again until its tray is released or scrapped.
+- Nobody takes out an envelope to make the count agree. If it's still refused once `LINE` is past the tray's last envelope, scrap the tray.
+- A tray that's `missing` or `miscounted` isn't thrown out until `LINE` is past its last envelope, or the line is stopped.
+
+A job may have 100,000 letters, a letter 99 sheets and a tray 5,000 envelopes, and the exit may be 200 cycles from the feeder. A name is up to 32 letters, digits, `-` and `_`. With a job of that size, the server took about 120 MB and 3,000 cycles a second. A command on the whole job held up the cameras for up to a second. Catching up on 10,000 cycles after a camera was down, or giving up on them with `STOP`, took up to 18 s with the longest line and letters.
 
 ## How sure it is
 All of it rests on the picture of the machine in NOTES.md. The proofs begin at a parsed report or command, and end at the records and lists that a reply is worded from. They take the store's tables on trust. They're about changes that finish: one that panics is discarded, and isn't ruled out.
@@ -92,7 +98,7 @@ All of it rests on the picture of the machine in NOTES.md. The proofs begin at a
 - That the line moves on when its reports are in, when it gives up on one, and that `STOP` reaches every pocket.
 - That a repeated datagram settles nothing again, and that what's confirmed survives a crash.
 - Which reason a pull is given, and when the other commands are accepted.
-- That the records match the real trays. src/mailroom.tests runs whole mailings, with several jobs and trays and a new layout each time, and checks what was really in each mailed envelope. Its machine jams, misreads, double-feeds and lets sheets slip, its cameras contradict themselves, its network loses and delays reports, and its operator works while the line runs. It keeps to what questions 7 and 8 in NOTES.md assume, and its stacker never miscounts.
+- That the records match the real trays. src/mailroom.tests runs whole mailings, with several jobs and trays and a new layout each time, and checks what was really in each mailed envelope. Its machine jams, misreads, double-feeds and lets sheets slip, its cameras contradict themselves, its network loses and delays reports, and its operator works while the line runs. It keeps to what questions 7 to 11 in NOTES.md assume, and its stacker never miscounts.
 
 ## The code
 - **cameras** and **reports** take the datagrams, and **operators**, **requests** and **desk** the operators' lines.
