@@ -9,20 +9,26 @@ import ./requests
 import ./state { State }
 
 pub const layout = Layout { to_inserter: 2, to_exit: 3, drift: 1 }
+pub const short_line = Layout { to_inserter: 1, to_exit: 2, drift: 1 }
 
 // The datagrams for some pockets, and for the cycles that it takes to run the line empty. Each
 // pocket is its sheets' barcodes. One that begins with "!" goes to the reject bin.
-pub fn datagrams(first_cycle: Int, tray: Str, pockets: [Str]) -> List<Text> {
+pub fn datagrams(
+  first_cycle: Int,
+  tray: Str,
+  pockets: [Str],
+  shape: Layout = layout,
+) -> List<Text> {
   var sent = List<Text>(), position = 0
-  for at in 0..pockets.size + layout.to_exit {
+  for at in 0..pockets.size + shape.to_exit {
     cycle = first_cycle + at
     fed = (pockets.get(at) else "").trim_prefix("!")
     sent.push("FEEDER {cycle} {if fed == "" { "EMPTY" } else { "SHEETS {fed}" }}")
 
-    sealed = address(pockets.get(at - layout.to_inserter) else "")
+    sealed = address(pockets.get(at - shape.to_inserter) else "")
     sent.push("INSERTER {cycle} {if sealed == "" { "EMPTY" } else { "SEALED {sealed}" }}")
 
-    leaving = pockets.get(at - layout.to_exit) else ""
+    leaving = pockets.get(at - shape.to_exit) else ""
     if leaving == "" {
       sent.push("EXIT {cycle} EMPTY")
     } else if leaving.starts_with("!") {
@@ -48,6 +54,25 @@ pub fn Bench.new(sheet_counts: Str) -> Bench {
   bench
 }
 
+// Loads job a, and starts the short line at cycle 1.
+pub fn Bench.on_short_line(sheet_counts: Str) -> Bench {
+  var bench = Bench { layout: short_line }
+  expect bench.send("JOB a {sheet_counts}").starts_with("OK")
+  expect bench.send("START 1") == "OK"
+  bench
+}
+
+// Job a's only letter has two sheets, and is complete at the front of tray t. Cycle 10 is next.
+pub fn Bench.with_good_letter() -> Bench {
+  var bench = Bench.on_short_line("2")
+  bench.hear_all(good_letter())
+  bench
+}
+
+pub fn good_letter() -> List<Text> {
+  datagrams(1, "t", ["a/1/1/1 a/1/1/2", "", "", "", "", "", ""], short_line)
+}
+
 pub fn Bench.send(edit self, line: Str) -> Text {
   request = requests.parse(line) catch e { return "ERR {e.name}" }
   options = @layout
@@ -63,10 +88,20 @@ pub fn Bench.hear(edit self, text: Str) -> Text {
   @change(state => reconcile.hear(edit state, datagram.station, datagram.cycle, report).name)
 }
 
+pub fn Bench.hear_all(edit self, texts: [Text]) {
+  for text in texts { expect @hear(text) == "accepted" }
+}
+
 pub fn Bench.next_cycle(self) -> Int { @state.line.shift?.next_cycle else panic("it's stopped") }
 
+// The datagrams for these pockets, if they're the next to be fed.
+pub fn Bench.next_datagrams(self, tray: Str, pockets: [Str]) -> List<Text> {
+  shift = @state.line.shift else panic("it's stopped")
+  datagrams(shift.next_cycle, tray, pockets, shift.layout)
+}
+
 pub fn Bench.feed(edit self, tray: Str, pockets: [Str]) {
-  for text in datagrams(@next_cycle(), tray, pockets) { expect @hear(text) == "accepted" }
+  @hear_all(@next_datagrams(tray, pockets))
 }
 
 // The status of each letter in job j.

@@ -3,13 +3,16 @@ import tasks
 import server/scenarios {
   checkpoint, power_loss, send_sigterm, set_disk_fault, start, udp_connect_to, write_bytes,
 }
-import ./helpers { Bench, datagrams }
+import ./helpers { Bench, datagrams, good_letter, short_line }
 
 with scenarios
 
-fn with_server(scenario: fn()) {
+fn with_server(scenario: fn()) { with_server_on(helpers.layout, scenario) }
+
+fn with_server_on(layout: Layout, scenario: fn()) {
   addresses: List<Text> = ["--operators", "127.0.0.1:8090", "--cameras", "127.0.0.1:8091"]
-  scenarios.run(main, settings: addresses + ["--to-inserter", "2", "--to-exit", "3"], () => {
+  distances: List<Text> = ["--to-inserter", "{layout.to_inserter}", "--to-exit", "{layout.to_exit}"]
+  scenarios.run(main, settings: addresses + distances, () => {
     for station in ["FEEDER", "INSERTER", "EXIT"] { udp_connect_to(station, 8091) }
     scenario()
   })
@@ -222,5 +225,21 @@ test "neither a repeat nor a query confirms a report that's still on its way to 
     set_disk_fault(:slow(30s))
     for _ in 0..2 { expect report("FEEDER 0 JAM") == "" }
     expect send("ann", "LINE") == "OK running cycle=0 awaiting=FEEDER,INSERTER,EXIT"
+  })
+}
+
+test "a label stays spent once its job is forgotten, the line stopped and the server restarted" {
+  with_server_on(short_line, () => {
+    for request in ["JOB a 2", "START 1"] { expect send("before", request).starts_with("OK") }
+    report_all(good_letter())
+    expect send("before", "RELEASE t 1") == "OK mailed=1"
+    for request in ["FORGET a", "STOP"] { expect send("before", request) == "OK" }
+    power_loss()
+    start([])
+
+    for request in ["JOB b 1", "START 1"] { expect send("after", request).starts_with("OK") }
+    report_all(datagrams(1, "t", ["b/1/1/1", "", "", ""], short_line))
+    expect send("after", "RELEASE t 1") == "ERR miscounted"
+    expect send("after", "LETTER b 1") == "OK listed sheets=1 run=1"
   })
 }

@@ -152,3 +152,54 @@ test "a label's next tray may lose its first report, unless its last one was scr
 
   expect bench.send("TRAYS") == "OK 1\nt stacked=2"
 }
+
+// Tray t had two envelopes. The second was taken out and the tray released, before the exit's
+// report of it arrived.
+fn bench_released_early() -> Bench {
+  var bench = Bench.on_short_line("1 1")
+  late = "EXIT 4 STACKED a/1/2/1 t 2"
+  all = bench.next_datagrams("t", ["a/1/1/1", "a/1/2/1", "", "", ""])
+  bench.hear_all(all.filter(text => text != late))
+  expect bench.send("RELEASE t 1") == "OK mailed=1"
+  expect bench.hear(late) == "accepted"
+  bench
+}
+
+test "an envelope that's reported after its tray was released lists its letter, and no other" {
+  var bench = bench_released_early()
+  expect bench.send("TRAYS") == "OK 1\nt stacked=2 miscounted"
+  expect bench.send("LETTER a 2") == "OK listed sheets=1 run=1"
+  expect bench.send("SCRAP t") == "OK listed=0"
+  expect bench.send("LETTER a 1") == "OK mailed sheets=1 run=1 tray=t position=1 cycle=3"
+}
+
+test "an envelope from a released tray can't vouch for one in the next tray with that label" {
+  var bench = bench_released_early()
+  expect bench.send("JOB b 1 1 1") == "OK letters=3 sheets=3"
+  all = bench.next_datagrams("t", ["b/1/1/1", "b/1/2/1 b/1/3/1"])
+  bench.hear_all(all.filter(text => not text.contains("STACKED")))
+  expect bench.send("STOP") == "OK"
+  replies = ["PULLS t", "PULLED t 1", "RELEASE t 1"].map(request => bench.send(request))
+  expect replies == ["ERR miscounted", "ERR miscounted", "ERR miscounted"]
+}
+
+test "a scrap spends its label, and one that's refused doesn't" {
+  var bench = Bench.with_good_letter()
+  expect bench.send("SCRAP t") == "OK listed=1"
+  expect bench.send("REPRINT a") == "OK run=2"
+  bench.feed("t", ["a/2/1/1 a/2/1/2", "", "", ""])
+  expect bench.send("PULLS t") == "ERR miscounted"
+  expect bench.send("SCRAP t") == "OK listed=0"
+  expect bench.send("SCRAP u") == "ERR missing"
+  expect bench.send("REPRINT a") == "OK run=3"
+  bench.feed("u", ["a/3/1/1 a/3/1/2", "", "", ""])
+  expect bench.send("RELEASE u 1") == "OK mailed=1"
+}
+
+test "a tray can go on filling after its release is refused" {
+  var bench = Bench.with_good_letter()
+  expect bench.send("RELEASE t 2") == "ERR count"
+  expect bench.send("JOB b 1") == "OK letters=1 sheets=1"
+  bench.hear_all(bench.next_datagrams("t", ["b/1/1/1"]).map(text => text.replace(" t 1", " t 2")))
+  expect bench.send("RELEASE t 2") == "OK mailed=2"
+}
