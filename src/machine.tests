@@ -56,6 +56,8 @@ pub type Machine {
   pub readonly layout: Layout,
   pub readonly cycle: Int = 0,
   pub trays: List<Tray> = [],
+  pub spent_labels: Set<Text> = Set(),  // those under which a tray was released or scrapped
+  labels_made: Int = 0,
   tray_size: Int,
   hopper: Deque<List<Pick>> = Deque(),  // what the feeder will drop in each cycle
   gone: Set<Print> = Set(),             // those with a sheet that has left the line
@@ -241,7 +243,11 @@ fn Machine.deliver(edit self, edit dice: Dice) -> Text {
   if dice.one_in(80) { return "JAM" }
   if dice.one_in(20) { return "REJECTED {read_address(edit dice, pocket)}" }
 
-  if not @trays.any(tray => tray.is_on_stacker) { @trays.push(Tray { label: @free_label() }) }
+  if not @trays.any(tray => tray.is_on_stacker) {
+    label = @next_label(edit dice)
+    @trays.push(Tray { label })
+  }
+
   edit tray = @trays[@trays.size - 1]
   tray.stacked += 1
   tray.last_cycle = @cycle
@@ -250,9 +256,14 @@ fn Machine.deliver(edit self, edit dice: Dice) -> Text {
   "STACKED {read_address(edit dice, pocket)} {tray.label} {tray.stacked}"
 }
 
-// A label is used again as soon as its tray has left.
-fn Machine.free_label(self) -> Text {
-  var number = 1
-  while @trays.any(tray => tray.label == "t{number}") { number += 1 }
-  "t{number}"
+// Each tray should get a new label, but one may be given the last that was spent.
+fn Machine.next_label(edit self, edit dice: Dice) -> Text {
+  if @spent_labels.keys().last() is some(spent)
+      and not @trays.any(tray => tray.label == spent)
+      and dice.one_in(5) {
+    return spent
+  }
+
+  @labels_made += 1
+  "t{@labels_made}"
 }

@@ -1,4 +1,4 @@
-// A whole mailroom, with a faulty machine and an operator who does just what the server says. It
+// A whole mailroom, with a faulty machine and an operator who mails whatever the server allows. It
 // uses none of the server's rules to judge what's mailed.
 import ./helpers { Bench }
 import ./judge { Layout }
@@ -17,7 +17,7 @@ type Mailroom {
   jobs: List<Job> = [],
   open_runs: List<Run> = [],
   mailed: List<List<Paper>> = [],
-  scrapped: Set<Text> = Set(),  // the labels whose last tray was scrapped
+  thrown_out: Set<Text> = Set(),  // the labels of trays that left without the server being told
   is_running: Bool = false,
   events: Set<Text> = Set(),
 }
@@ -112,14 +112,21 @@ fn Mailroom.tend_tray(edit self, at: Int) {
   if @must_wait(listing) { return }
   if @is_miscounted(label, listing) { return @scrap(at) }
 
-  // The server never hears of a tray whose reports were all lost.
+  // The server never hears of a tray whose reports were all lost. They may only be late.
   if listing == "ERR missing" {
-    if @has_caught_up_with(at) { _ = @machine.trays.remove(at) }
+    if @has_caught_up_with(at) or @dice.one_in(10) {
+      _ = @thrown_out.add(label)
+      _ = @machine.trays.remove(at)
+    }
+
     return
   }
 
+  // Whatever is on record under a spent label may be about another tray.
+  expect not @machine.spent_labels.has(label)
   is_pulled = @pull(at, listing)
   if @is_running and @machine.trays[at].is_on_stacker { return }
+  if @dice.one_in(2) { @take_out_unreported(at) }
 
   envelopes = @machine.trays[at].envelopes
   reply = @bench.send("RELEASE {label} {envelopes.size}")
@@ -132,9 +139,20 @@ fn Mailroom.tend_tray(edit self, at: Int) {
     expect reply == "OK mailed={envelopes.size}"
     @mailed.append(envelopes.map(envelope => envelope.contents))
     _ = @machine.trays.remove(at)
-    _ = @scrapped.swap_remove(label)
+    _ = @machine.spent_labels.add(label)
     if @is_running { _ = @events.add("a tray was mailed from a running line") }
   }
+}
+
+// The operator makes the count agree, by taking out what's behind the last position on record.
+fn Mailroom.take_out_unreported(edit self, at: Int) {
+  listing = @bench.send("TRAYS")
+  edit tray = @machine.trays[at]
+  row = listing.lines()[1..].find_where(line => line.starts_with("{tray.label} "))
+    else panic("a tray with a pull list is listed")
+  stacked = numbers_in(listing)[row][0]
+  tray.envelopes.retain(envelope => envelope.position <= stacked)
+  if stacked < tray.stacked { _ = @events.add("an unreported envelope was taken out") }
 }
 
 // Whether the server has gone past the cycle in which the tray got its last envelope.
@@ -145,30 +163,36 @@ fn Mailroom.has_caught_up_with(self, at: Int) -> Bool {
 
 fn Mailroom.scrap(edit self, at: Int) {
   label = @machine.trays[at].label
-
-  // A miscounted record may be all that's left of an earlier tray. NOTES.md says to wait then.
-  if @bench.send("PULLS {label}") == "ERR miscounted" and not @has_caught_up_with(at) { return }
   reply = @bench.send("SCRAP {label}")
   if @must_wait(reply) or reply == "ERR missing" { return }
   expect reply.starts_with("OK listed=")
-  _ = @scrapped.add(label)
+  _ = @machine.spent_labels.add(label)
   _ = @machine.trays.remove(at)
 }
 
-// This stacker never miscounts, so only a label whose tray was scrapped can be refused for that.
+// This stacker never miscounts, so only a spent label can be refused for that.
 fn Mailroom.is_miscounted(edit self, label: Str, reply: Str) -> Bool {
   if reply != "ERR miscounted" { return false }
-  expect @scrapped.has(label)
-  _ = @events.add("a scrapped tray's label was miscounted")
+  expect @machine.spent_labels.has(label)
+  _ = @events.add("a spent label was miscounted")
   true
 }
 
 // Once every tray has left, any that the server still lists came from a late report.
 fn Mailroom.scrap_leftovers(edit self) {
-  for line in @bench.send("TRAYS").lines()[1..] {
+  trays = @bench.send("TRAYS")
+  for row, line in trays.lines()[1..] {
     label = line.cut(' ').0
-    expect @is_miscounted(label, @bench.send("PULLS {label}"))
-    expect @bench.send("SCRAP {label}") == "OK listed=0"
+    listing = @bench.send("PULLS {label}")
+    reply = @bench.send("SCRAP {label}")
+    if @machine.spent_labels.has(label) {
+      expect @is_miscounted(label, listing) and reply == "OK listed=0"
+    } else {
+      expect @thrown_out.has(label)
+      expect reply == "OK listed={numbers_in(trays)[row][0] - numbers_in(listing).size}"
+      _ = @machine.spent_labels.add(label)
+      _ = @events.add("a tray was reported after it was thrown out")
+    }
   }
 }
 
@@ -307,8 +331,10 @@ test "everyone gets their own letter once in long mailings, which reach the rare
     "a command had to wait",
     "a report came too late",
     "a report was given up on",
-    "a scrapped tray's label was miscounted",
+    "a spent label was miscounted",
     "a tray was mailed from a running line",
+    "a tray was reported after it was thrown out",
+    "an unreported envelope was taken out",
     "the line was stopped partway",
   ]
 }
