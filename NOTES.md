@@ -10,8 +10,8 @@ SPEC.md doesn't describe the machine or the cameras' messages. These are the ans
 5. **When does a reprint stop being outstanding?** When it's complete, when one of its sheets leaves the line in any other way, or when an operator says that its whole run has been fed. Time alone never ends it. `END` takes the operator's word: if no camera's read of a print has arrived yet, its letter is listed again, and that print has to be pulled.
 6. **Is the line's network private?** SPEC.md has no sign-in, so whoever can reach the ports is trusted as a camera or an operator.
 7. **Can a datagram be held up while the counter is reset?** A report names only its cycle, so one from before a reset would be taken for a new one. The program assumes that the cameras have stopped sending old reports by the next `START`. Otherwise an old `EMPTY` can stand in for a `JAM` that's lost. The alternative is a shift number in each datagram.
-8. **Does the operator wait for the server before throwing out a tray that's `missing` or `miscounted`?** The server can't know of an envelope whose report is still on its way. The program assumes that they wait until `LINE` is past that tray's last envelope, or `STOP` first. Otherwise a late report of position 1 would be taken for the label's next tray. Labels that are never reused would keep that from mailing a wrong envelope.
-9. **Can every tray have a label that's never used again?** The program lets labels be reused, and trusts that no two trays have one at once, and that nobody takes out an unreported envelope to make `RELEASE` agree. If either happens and the new tray's first reports are lost, the old tray's record vouches for envelopes that nobody checked. The alternative is to refuse a label that has been seen before.
+8. **Does the operator wait for the server before throwing out a tray that's `missing` or `miscounted`?** They needn't, since its label isn't used again. If a late report puts it back in `TRAYS`, they scrap it.
+9. **Can every tray have a label that's never used again?** Yes. A label serves one tray, ever.
 10. **Should later evidence take back a cleared envelope?** Today it doesn't. The envelope is still mailed if a camera contradicts a report after it's judged, or if one of its sheets is read again beyond the drift, at the feeder or only at the exit, which is taken for a second copy. The alternative is to put it on the pull list, which means keeping every report until its tray leaves.
 11. **Can a readable sheet from inside a set slide behind another set?** No camera would see that, so the program assumes that it takes a jam. It notices a slip only when that changes what a window shows. Ruling out the rest needs each envelope's weight or thickness.
 
@@ -22,6 +22,7 @@ SPEC.md doesn't describe the machine or the cameras' messages. These are the ans
 4. No letter is listed for reprinting while an earlier reprint is outstanding.
 5. Nobody gets their letter twice, and no letter is dropped: each is outstanding, complete, listed for reprinting or mailed.
 6. Whatever the server has confirmed to a camera or an operator survives a crash, and a repeated datagram changes nothing.
+7. No tray is released under a spent label, so one tray's record never vouches for another's envelopes.
 
 ## Other rules
 - A letter is listed as soon as its print is spoiled, even before its envelope is pulled. That tray can't be released until it is.
@@ -30,8 +31,8 @@ SPEC.md doesn't describe the machine or the cameras' messages. These are the ans
 - An envelope is judged once the `--drift` pockets behind it have passed the inserter, or the exit for one that the inserter couldn't read. Until then its tray is `waiting`.
 - A read that isn't a barcode counts as unreadable.
 - If a camera contradicts itself, that cycle's report counts as lost for every envelope that's still on the line. One that's already been judged keeps its verdict.
-- If the stacker's position in a tray repeats or goes back, the tray is miscounted, and can only be scrapped. A tray's label is free again once it's released or scrapped.
-- After a tray is scrapped, the next envelope that's reported with its label has to be at position 1. Any other may be a late report from the scrapped tray, so the label shows up as miscounted, and has to be scrapped again.
+- If the stacker's position in a tray repeats or goes back, the tray is miscounted, and can only be scrapped.
+- A label whose tray left under a build that didn't spend labels may serve once more. If that tray was scrapped, the next envelope reported with the label has to be at position 1. Any other may be a late report, so the tray is miscounted.
 - An envelope behind the last position that the exit reported isn't on the pull list. `RELEASE` refuses the count, and the tray should be scrapped.
 - A camera may be 10,000 cycles ahead of the slowest. If the machine's counter jumps further, it takes a `STOP` and a `START`.
 - `START` takes the operator's word that the line is empty. A report from an earlier cycle is ignored, even a jam.

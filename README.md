@@ -60,11 +60,13 @@ A request is one line. The reply is `OK …` or `ERR word` (src/refusal.stet exp
 | `FORGET job` | Frees the memory of a job that's all been mailed. |
 | `CANCEL job` | Takes back a wrong job list, while no letter is complete, mailed or reprinted. |
 
+A label serves one tray, ever. A `RELEASE` or `SCRAP` that succeeds spends it, and it stays spent through `STOP`, `FORGET` and restarts. An envelope that's reported with a spent label, at any position, makes that tray `miscounted`, so its letter is listed and the tray can only be scrapped. Letters already mailed under the label stay mailed.
+
 The server can't see the trays, so it relies on operators for these:
 - One person works on a tray at a time, and confirms each pull before asking for the list again. `from_front` is wrong on a list that's older than someone else's pull.
-- A label isn't used again until its tray is released or scrapped.
+- Never reuse a label, even one that the server called `missing`. It can only refuse a label that it has seen leave.
 - Nobody takes out an envelope to make the count agree. If it's still refused once `LINE` is past the tray's last envelope, scrap the tray.
-- A tray that's `missing` or `miscounted` isn't thrown out until `LINE` is past its last envelope, or the line is stopped.
+- If a late report puts a tray in `TRAYS` after it has left or been thrown out, scrap it, so that its letters are reprinted.
 
 A job may have 100,000 letters, a letter 99 sheets and a tray 5,000 envelopes, and the exit may be 200 cycles from the feeder. A name is up to 32 letters, digits, `-` and `_`. With a job of that size, the server took about 120 MB and 3,000 cycles a second. A command on the whole job held up the cameras for up to a second. Catching up on 10,000 cycles after a camera was down, or giving up on them with `STOP`, took up to 18 s with the longest line and letters.
 
@@ -85,6 +87,7 @@ All of it rests on the picture of the machine in NOTES.md. The proofs begin at a
 - Its pull list has every position that's neither cleared nor pulled, and no cleared or pulled one, from the back. If the tray holds what's on record, going down the list by `from_front` takes out every doubtful envelope and no good one.
 - `PULLED` marks only its own position. No report or `STOP` marks one as pulled, changes one that's on record, or makes a miscounted tray good again.
 - `RELEASE` succeeds exactly when the tray is known and isn't miscounted, nothing is left to pull, no envelope that's been reported in it is still to be judged, and the count is that of its cleared envelopes. It mails just the letters that were cleared in it, and nothing else mails a letter.
+- A `RELEASE` or `SCRAP` that succeeds spends its own label. Nothing else spends one, and nothing frees one. A tray with a spent label is always miscounted, and is never released.
 
 **Proved, of a letter**
 - It becomes listed just when its outstanding print is read in a pocket that doesn't complete it, its cleared envelope is pulled or scrapped, or its run is ended while it's outstanding. `END` is refused while a sheet that any camera is on record as reading from that run is still to be judged.

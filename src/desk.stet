@@ -17,9 +17,7 @@ pub fn run(edit state: State, command: Command, layout: Layout) -> Text {
   claim if succeeds {
     match command {
       :pulled(place) => state.trays.is_pulled_from(old state.trays, place)
-      :release(tray, _) => state.trays.lacks_only(old state.trays, tray)
-      :scrap(tray) =>
-        state.trays.lacks_only(old state.trays, tray) and state.trays.was_scrapped(tray)
+      :release(tray, _) | :scrap(tray) => state.trays.lacks_only(old state.trays, tray)
       :stop => state.trays.has_only_grown_from(old state.trays)
       else => identical(state.trays, old state.trays)
     }
@@ -34,6 +32,11 @@ pub fn run(edit state: State, command: Command, layout: Layout) -> Text {
     :scrap(tray) => if succeeds { not (old state).line.is_filling(tray) }
     :end_run(job, run) => if succeeds { not (old state).line.is_carrying(job, run) }
     else => true
+  }
+
+  // The harm: no tray is released under a label that another has left with.
+  claim if succeeds and (old state).is_valid() and command is :release(tray, _) {
+    not (old state).trays.is_spent(tray)
   }
 
   match command {

@@ -191,12 +191,13 @@ fn whole_mailing() -> List<Text> {
   steps.extend(["PULLED t 2", "RELEASE t 1", "END j 1", "REPRINT j"])
   steps.append(datagrams(6, "u", ["j/2/2/1", "j/2/3/1", "j/2/4/1"]))
   steps.extend(["SCRAP u", "EXIT 12 EMPTY", "EXIT 12 JAM", "STOP", "REPRINT j", "START 0"])
-  steps.append(datagrams(0, "u", ["j/3/2/1", "j/3/3/1", "j/3/4/1"]))
-  steps + ["RELEASE u 3", "FORGET j"]
+  steps.append(datagrams(0, "v", ["j/3/2/1", "j/3/3/1", "j/3/4/1"]))
+  steps + ["RELEASE v 3", "FORGET j"]
 }
 
 test "a power failure after every step of a mailing leaves the server as if there had been none" {
   set_time_limit(120s)
+  queries = ["LINE", "TRAYS", "PULLS t", "PULLS u", "PULLS v", "STATUS j", "STATUS k", "REPRINTS j"]
   with_server(() => {
     var unbroken = Bench {}
     for at, step in whole_mailing() {
@@ -210,9 +211,7 @@ test "a power failure after every step of a mailing leaves the server as if ther
 
       power_loss()
       start([])
-      for query in ["LINE", "TRAYS", "PULLS t", "PULLS u", "STATUS j", "STATUS k", "REPRINTS j"] {
-        expect send("bo {at}", query) == unbroken.send(query)
-      }
+      for query in queries { expect send("bo {at}", query) == unbroken.send(query) }
     }
 
     expect send("last", "JOB j 1") == "ERR exists"

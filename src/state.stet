@@ -2,7 +2,7 @@
 import server/rules
 import server/saved_state
 import server/store
-import ./codes { Piece }
+import ./codes { Name, Piece }
 import ./jobs { Jobs, LetterKey }
 import ./letters { Letter }
 import ./line { Line }
@@ -96,8 +96,8 @@ pub fn change(apply: pure fn(edit State) -> Text fails Refusal uses nothing) -> 
 
 pub spec fn State.is_valid(self) -> Bool { agree(@jobs, @trays) }
 
-// Complete letters and cleared envelopes match one for one, and no slot is past the end of its
-// tray.
+// Complete letters and cleared envelopes match one for one, no slot is past the end of its tray,
+// and a tray with a spent label is miscounted.
 pub spec fn agree(jobs: Jobs, trays: Trays) -> Bool {
   every key: LetterKey {
     if jobs.letters.row(key) is some(letter) and letter.status is :complete(stacking) {
@@ -118,6 +118,9 @@ pub spec fn agree(jobs: Jobs, trays: Trays) -> Bool {
       if trays.slots.row(key) is not none {
         trays.trays.row(key.0) is some(tray) and 1 <= key.1 <= tray.size
       }
+    }
+    and every name: Name {
+      if trays.is_spent(name) and trays.trays.row(name) is some(tray) { tray.is_miscounted }
     }
 }
 

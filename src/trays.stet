@@ -22,7 +22,9 @@ pub type SlotKey = (Name, Int)
 pub type Trays {
   pub readonly trays: store.Table<Name, Tray> = store.Table(),
   pub readonly slots: store.Table<SlotKey, Slot> = store.Table(),
-  // the labels that haven't been seen since their trays were scrapped
+  // the labels under which a tray has been released or scrapped
+  spent: store.Table<Name, ()> = store.Table(),
+  // Only old data has these: labels whose trays were scrapped by a build that didn't spend them.
   scrapped: store.Table<Name, ()> = store.Table(),
 }
 
@@ -44,19 +46,21 @@ pub fn Trays.stack(edit self, place: Place, take slot: Slot) -> Bool {
     return false
   }
 
-  // A report can arrive after its tray was scrapped. If that envelope were cleared, it could vouch
-  // for whatever is at its position in the next tray with this label.
-  if not @trays.has(place.tray) and @scrapped.has(place.tray) {
-    @scrapped.remove(place.tray)
-    if place.position > 1 {
-      @trays.put(place.tray, Tray { size: place.position, is_miscounted: true })
-      return false
-    }
+  // A report can arrive after its tray has left. If that envelope were cleared, it could vouch for
+  // whatever is at its position in another tray with this label.
+  if not @trays.has(place.tray) and not @can_begin_at(place) {
+    @trays.put(place.tray, Tray { size: place.position, is_miscounted: true })
+    return false
   }
 
   @trays.put(place.tray, Tray { size: place.position, is_miscounted: false })
   @slots.put((place.tray, place.position), slot)
   true
+}
+
+// A label in `scrapped` may serve once more, but only a first position shows that its tray is new.
+fn Trays.can_begin_at(self, place: Place) -> Bool {
+  not @spent.has(place.tray) and (place.position == 1 or not @scrapped.has(place.tray))
 }
 
 pub fn Trays.slot(self, tray: Name, position: Int) -> Slot {
@@ -170,13 +174,9 @@ pub fn Trays.release(edit self, name: Name, count: Int) -> List<Piece> {
 }
 
 // Gives up on a tray, and returns the pieces that were cleared in it.
-pub fn Trays.scrap(edit self, name: Name) -> List<Piece> {
-  pieces = @remove(name)
-  @scrapped.put(name, ())
-  pieces
-}
+pub fn Trays.scrap(edit self, name: Name) -> List<Piece> { @remove(name) }
 
-// Forgets a tray, so that its label can be used again. Returns the pieces that were cleared in it.
+// Forgets a tray, and spends its label. Returns the pieces that were cleared in it.
 fn Trays.remove(edit self, name: Name) -> List<Piece> {
   claim succeeds == ((old self).trays.row(name) is not none)
   claim if succeeds {
@@ -195,6 +195,7 @@ fn Trays.remove(edit self, name: Name) -> List<Piece> {
   }
 
   @trays.remove(name)
+  @spent.put(name, ())
   pieces
 }
 
@@ -249,20 +250,18 @@ pub spec fn Trays.is_fit_to_mail(self, name: Name, count: Int) -> Bool {
     and every position in 1..tray.size + 1 { not @is_in_doubt(name, position) }
 }
 
-pub spec fn Trays.was_scrapped(self, name: Name) -> Bool { @scrapped.row(name) is not none }
+pub spec fn Trays.is_spent(self, name: Name) -> Bool { @spent.row(name) is not none }
 
-spec fn Trays.has_same_scraps(self, was: Trays, except_for: Name) -> Bool {
-  every name: Name {
-    name == except_for or @was_scrapped(name) == was.was_scrapped(name)
-  }
+spec fn Trays.has_same_labels(self, was: Trays) -> Bool {
+  identical(@spent, was.spent) and identical(@scrapped, was.scrapped)
 }
 
-// The tray is new, or its count can be trusted and hasn't reached this position. Only a first
-// position shows that it isn't one that has just been scrapped.
+// The tray is new and its label can still serve, or its count can be trusted and hasn't reached
+// this position.
 pub spec fn Trays.has_room_at(self, place: Place) -> Bool {
   match @trays.row(place.tray) {
     some(tray) => not tray.is_miscounted and tray.size < place.position
-    none => place.position == 1 or not @was_scrapped(place.tray)
+    none => not @is_spent(place.tray) and (place.position == 1 or @scrapped.row(place.tray) is none)
   }
 }
 
@@ -272,13 +271,13 @@ pub spec fn Trays.is_stacked_on(self, was: Trays, place: Place, slot: Slot) -> B
     and @trays.row(place.tray) == Tray { size: place.position, is_miscounted: false }
     and @slots.differs_only_at(was.slots, (place.tray, place.position))
     and @slots.row((place.tray, place.position)) == slot
-    and @has_same_scraps(was, except_for: place.tray)
+    and @has_same_labels(was)
 }
 
 // This one position is now marked as pulled, and nothing else has changed.
 pub spec fn Trays.is_pulled_from(self, was: Trays, place: Place) -> Bool {
   identical(@trays, was.trays)
-    and identical(@scrapped, was.scrapped)
+    and @has_same_labels(was)
     and @slots.differs_only_at(was.slots, (place.tray, place.position))
     and @slots.row((place.tray, place.position)) is some(:pulled)
 }
@@ -290,11 +289,11 @@ pub spec fn Trays.is_miscount_of(self, was: Trays, name: Name) -> Bool {
     and @trays.row(name) is some(tray)
     and tray.is_miscounted
     and tray.size == (was.trays.row(name)?.size else tray.size)
-    and @has_same_scraps(was, except_for: name)
+    and @has_same_labels(was)
 }
 
-// Every position that was on record is as it was, a miscounted tray is still miscounted, and
-// nothing new is marked as pulled.
+// Every position that was on record is as it was, a miscounted tray is still miscounted, nothing
+// new is marked as pulled, and the same labels are spent.
 pub spec fn Trays.has_only_grown_from(self, was: Trays) -> Bool {
   every name: Name {
     if was.trays.row(name) is some(earlier) {
@@ -307,9 +306,10 @@ pub spec fn Trays.has_only_grown_from(self, was: Trays) -> Bool {
       @slots.row(key) == was.slots.row(key)
         or (key.1 > (was.trays.row(key.0)?.size else 0) and @slots.row(key) is not some(:pulled))
     }
+    and @has_same_labels(was)
 }
 
-// Nothing is left of this tray, and every other is as it was.
+// Nothing is left of this tray but its spent label, and every other is as it was.
 pub spec fn Trays.lacks_only(self, was: Trays, name: Name) -> Bool {
   every tray: Name {
     @trays.row(tray) == if tray == name { none } else { was.trays.row(tray) }
@@ -317,7 +317,8 @@ pub spec fn Trays.lacks_only(self, was: Trays, name: Name) -> Bool {
     and every key: SlotKey {
       @slots.row(key) == if key.0 == name { none } else { was.slots.row(key) }
     }
-    and @has_same_scraps(was, except_for: name)
+    and every label: Name { @is_spent(label) == (label == name or was.is_spent(label)) }
+    and identical(@scrapped, was.scrapped)
 }
 
 // What's left once an operator has counted from the front for each pull in turn, and taken out the

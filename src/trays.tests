@@ -81,7 +81,7 @@ test "a tray can't leave while an envelope in it hasn't been judged" {
   for request in ["RELEASE t 1", "SCRAP t"] { expect bench.send(request) == "ERR waiting" }
 }
 
-test "scrapping a tray lists its letters, and frees its label" {
+test "scrapping a tray lists its letters, and spends its label" {
   var bench = bench_with_suspects()
   bench.feed("t", ["?"])
   expect bench.send("RELEASE t 2") == "ERR miscounted"
@@ -90,7 +90,7 @@ test "scrapping a tray lists its letters, and frees its label" {
 
   expect bench.send("JOB k 1") == "OK letters=1 sheets=1"
   bench.feed("t", ["k/1/1/1"])
-  expect bench.send("RELEASE t 1") == "OK mailed=1"
+  expect bench.send("RELEASE t 1") == "ERR miscounted"
 }
 
 test "releasing a tray leaves alone one whose name begins the same way" {
@@ -122,8 +122,8 @@ test "an envelope that's reported after its tray was scrapped doesn't complete i
   expect bench.send("SCRAP t") == "OK listed=0"
 
   expect bench.send("REPRINT j") == "OK run=2"
-  bench.feed("t", ["j/2/1/1", "j/2/2/1"])
-  expect bench.send("RELEASE t 2") == "OK mailed=2"
+  bench.feed("u", ["j/2/1/1", "j/2/2/1"])
+  expect bench.send("RELEASE u 2") == "OK mailed=2"
 }
 
 test "an envelope from a scrapped tray can't vouch for one in the next tray with that label" {
@@ -139,18 +139,21 @@ test "an envelope from a scrapped tray can't vouch for one in the next tray with
   expect bench.send("RELEASE t 1") == "ERR miscounted"
 }
 
-test "a label's next tray may lose its first report, unless its last one was scrapped" {
+test "a tray with a new label may lose its first report" {
   var bench = Bench("1")
-  bench.feed("t", ["?"])
-  expect bench.send("SCRAP t") == "OK listed=0"
-  bench.feed("t", ["j/1/1/1"])
-  expect bench.send("RELEASE t 1") == "OK mailed=1"
-
-  for text in datagrams(bench.next_cycle(), "t", ["?"]) {
-    _ = bench.hear(text.replace(" t 1", " t 2"))
-  }
-
+  bench.hear_all(datagrams(0, "t", ["?"]).map(text => text.replace(" t 1", " t 2")))
   expect bench.send("TRAYS") == "OK 1\nt stacked=2"
+}
+
+test "a label that old data has as scrapped serves once more, if it begins at position 1" {
+  var bench = Bench("1")
+  bench.state.trays.scrapped.put("t", ())
+  (place, reply) = each((" t 1", "OK mailed=1"), (" t 2", "ERR miscounted"))
+  bench.hear_all(datagrams(0, "t", ["j/1/1/1"]).map(text => text.replace(" t 1", place)))
+  expect bench.send("RELEASE t 1") == reply
+
+  bench.feed("t", ["?"])
+  expect bench.send("PULLS t") == "ERR miscounted"
 }
 
 // Tray t had two envelopes. The second was taken out and the tray released, before the exit's
