@@ -227,10 +227,14 @@ test "neither a repeat nor a query confirms a report that's still on its way to 
   })
 }
 
+fn stack_good_letter() {
+  for request in ["JOB a 2", "START 1"] { expect send("setup", request).starts_with("OK") }
+  report_all(good_letter())
+}
+
 test "a label stays spent once its job is forgotten, the line stopped and the server restarted" {
   with_server_on(short_line, () => {
-    for request in ["JOB a 2", "START 1"] { expect send("before", request).starts_with("OK") }
-    report_all(good_letter())
+    stack_good_letter()
     expect send("before", "RELEASE t 1") == "OK mailed=1"
     for request in ["FORGET a", "STOP"] { expect send("before", request) == "OK" }
     power_loss()
@@ -240,5 +244,33 @@ test "a label stays spent once its job is forgotten, the line stopped and the se
     report_all(datagrams(1, "t", ["b/1/1/1", "", "", ""], short_line))
     expect send("after", "RELEASE t 1") == "ERR miscounted"
     expect send("after", "LETTER b 1") == "OK listed sheets=1 run=1"
+  })
+}
+
+test "an envelope stays taken back after a restart, and pulling it spares the reprint" {
+  with_server_on(short_line, () => {
+    stack_good_letter()
+    report_all(datagrams(10, "t", ["!a/1/1/2", "", "", ""], short_line))
+    power_loss()
+    start([])
+
+    expect send("ann", "PULLS t") == "OK 1\n1 from_front=1 reason=seen_again address=a/1/1/1"
+    expect send("ann", "REPRINT a") == "OK run=2"
+    expect send("ann", "PULLED t 1") == "OK"
+    expect send("ann", "LETTER a 1") == "OK outstanding sheets=2 run=2"
+    expect send("ann", "REPRINTS a") == "OK 0"
+  })
+}
+
+test "an envelope that's taken back as its tray is released is either mailed or listed" {
+  with_server_on(short_line, () => {
+    stack_good_letter()
+    report_all(["FEEDER 10 SHEETS a/1/1/2"])
+    replies = simulate(only: [], () => {
+      tasks.all(() => send("ann", "STOP"), () => send("bo", "RELEASE t 1"))
+    })
+
+    is_listed = send("ann", "LETTER a 1").starts_with("OK listed")
+    expect replies == ("OK", if is_listed { "ERR pulls" } else { "OK mailed=1" })
   })
 }

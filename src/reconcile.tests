@@ -127,3 +127,75 @@ test "an envelope waits for the exit to read the one behind it, if the inserter 
   expect bench.hear("EXIT 4 REJECTED {sheet}") == "accepted"
   expect bench.send("RELEASE t 1") == reply
 }
+
+const taken_back = "OK 1\n1 from_front=1 reason=seen_again address=a/1/1/1"
+
+test "an envelope is taken back when its sheet is read in a window beyond the drift" {
+  var bench = Bench.on_short_line("2 1 1")
+  all = bench.next_datagrams("t", ["a/1/1/1 a/1/1/2", "a/1/2/1", "a/1/3/1", "", "", ""])
+  for text in all {
+    seen = if text.starts_with("FEEDER") { text } else { text.replace("a/1/3/1", "a/1/1/2") }
+    expect bench.hear(seen) == "accepted"
+  }
+
+  expect bench.send("PULLS t") == """
+    OK 3
+    3 from_front=3 reason=mismatch address=a/1/1/2
+    2 from_front=2 reason=stray_sheet address=a/1/2/1
+    1 from_front=1 reason=seen_again address=a/1/1/1
+    """
+  for position in [3, 2] { expect bench.send("PULLED t {position}") == "OK" }
+  expect bench.send("RELEASE t 1") == "ERR pulls"
+  expect bench.send("REPRINTS a") == "OK 3\n1 sheets=2\n2 sheets=1\n3 sheets=1"
+}
+
+test "a stop takes back an envelope whose sheet is on the line again" {
+  var bench = Bench.with_good_letter()
+  expect bench.hear("FEEDER 10 SHEETS a/1/1/2") == "accepted"
+  expect bench.send("STOP") == "OK"
+  expect bench.send("PULLS t") == taken_back
+  expect bench.send("LETTER a 1") == "OK listed sheets=2 run=1"
+  expect bench.send("SCRAP t") == "OK listed=0"
+}
+
+test "one camera's read takes an envelope back, whatever becomes of the later pocket" {
+  var bench = Bench.with_good_letter()
+  (heading, report) = each(
+    ("FEEDER 10", "SHEETS ? other/1/1/1 a/1/1/9"),
+    ("INSERTER 11", "SEALED a/1/1/2"),
+    ("EXIT 12", "REJECTED a/1/1/2"),
+    ("EXIT 12", "STACKED a/1/1/1 u 1"),
+  )
+  all = bench.next_datagrams("u", [""])
+  bench.hear_all(all.map(text => text.replace("{heading} EMPTY", "{heading} {report}")))
+  expect bench.send("PULLS t") == taken_back
+  expect bench.send("LETTER a 1") == "OK listed sheets=2 run=1"
+}
+
+test "an envelope is taken back from a miscounted tray, whose scrapping then spares the reprint" {
+  var bench = Bench.with_good_letter()
+  bench.feed("t", ["a/1/1/2"])
+  expect bench.send("PULLS t") == "ERR miscounted"
+  expect bench.send("REPRINT a") == "OK run=2"
+  expect bench.send("SCRAP t") == "OK listed=0"
+  expect bench.send("LETTER a 1") == "OK outstanding sheets=2 run=2"
+}
+
+test "a sheet from another run of the letter takes nothing back" {
+  var bench = Bench.with_good_letter()
+  expect bench.send("PULLED t 1") == "OK"
+  expect bench.send("REPRINT a") == "OK run=2"
+  all = bench.next_datagrams("t", ["a/2/1/1 a/2/1/2", "", "", "", "", "", "", ""])
+  bench.hear_all(all.map(text => text.replace(" t 1", " t 2")))
+  bench.feed("t", ["!a/1/1/2", "", "", ""])
+  expect bench.send("PULLS t") == "OK 0"
+  expect bench.send("RELEASE t 1") == "OK mailed=1"
+}
+
+test "a mailed letter stays mailed when its sheets turn up again" {
+  var bench = Bench.with_good_letter()
+  expect bench.send("RELEASE t 1") == "OK mailed=1"
+  bench.feed("u", ["a/1/1/1 a/1/1/2", "", "", ""])
+  expect bench.send("LETTER a 1") == "OK mailed sheets=2 run=1 tray=t position=1 cycle=3"
+  expect bench.send("PULLS u") == "OK 1\n1 from_front=1 reason=unexpected address=a/1/1/1"
+}
