@@ -300,6 +300,13 @@ pub spec fn Jobs.awaits(self, piece: Piece) -> Bool {
     and letter.print.run == piece.run
 }
 
+// The piece is its letter's latest print, and is complete.
+pub spec fn Jobs.has_completed(self, piece: Piece) -> Bool {
+  @letters.row((piece.job, piece.letter)) is some(letter)
+    and letter.status is :complete(_)
+    and letter.print.run == piece.run
+}
+
 // The size and the neighbors that are on record for a piece, if it's outstanding.
 pub spec fn Jobs.entry(self, piece: Piece) -> Expected? {
   if not @awaits(piece) { return none }

@@ -61,6 +61,7 @@ pub type Machine {
   tray_size: Int,
   hopper: Deque<List<Pick>> = Deque(),  // what the feeder will drop in each cycle
   gone: Set<Print> = Set(),             // those with a sheet that has left the line
+  spares: List<Paper> = [],  // copies of the sheets that have left it, which may be fed again
   pockets: Map<Int, Pocket> = Map(),    // by the cycle in which they're under the feeder
 }
 
@@ -89,6 +90,7 @@ pub fn Machine.has_put_out(self, print: Print) -> Bool { @gone.has(print) }
 fn Machine.put_out(edit self, pocket: Pocket) {
   for pick in pocket.picks {
     @gone.extend(pick.all.map(paper => (paper.job, paper.run, paper.letter)))
+    @spares.extend(pick.all)
   }
 
   if pocket.front is some(paper) { _ = @gone.add((paper.job, paper.run, paper.letter)) }
@@ -172,8 +174,19 @@ fn Machine.drop_into(edit self, at: Int, papers: [Paper]) {
   @pockets.get_or_insert(at, Pocket {}).contents.extend(papers)
 }
 
+// Now and then a sheet that has already gone through is fed again, in a pocket of its own.
+fn Machine.next_set(edit self, edit dice: Dice) -> List<Pick> {
+  if @hopper.is_empty() or @spares.is_empty() or not dice.one_in(30) {
+    return @hopper.pop_front() else []
+  }
+
+  recent = @spares.last_items([5, 50, 500][dice.below(3)])
+  paper = recent[dice.below(recent.size)]
+  [Pick { visible: paper, all: [paper], is_readable: true }]
+}
+
 fn Machine.feed(edit self, edit dice: Dice) -> List<Pick> {
-  picks = @hopper.pop_front() else []
+  picks = @next_set(edit dice)
   edit pocket = @pockets.get_or_insert(@cycle, Pocket {})
   pocket.picks = picks
   pocket.front = picks.first()?.visible

@@ -124,6 +124,7 @@ fn Mailroom.tend_tray(edit self, at: Int) {
 
   // Whatever is on record under a spent label may be about another tray.
   expect not @machine.spent_labels.has(label)
+  if listing.contains("seen_again") { _ = @events.add("an envelope was taken back") }
   is_pulled = @pull(at, listing)
   if @is_running and @machine.trays[at].is_on_stacker { return }
   if @dice.one_in(2) { @take_out_unreported(at) }
@@ -137,11 +138,20 @@ fn Mailroom.tend_tray(edit self, at: Int) {
     if @dice.has_faults { @scrap(at) }
   } else {
     expect reply == "OK mailed={envelopes.size}"
-    @mailed.append(envelopes.map(envelope => envelope.contents))
+    for envelope in envelopes { @mail(envelope.contents) }
     _ = @machine.trays.remove(at)
     _ = @machine.spent_labels.add(label)
     if @is_running { _ = @events.add("a tray was mailed from a running line") }
   }
+}
+
+// No print is mailed once the server has settled a sheet of it in another pocket.
+fn Mailroom.mail(edit self, contents: List<Paper>) {
+  for paper in contents {
+    expect @network.pocket_counts.get("{paper.job}/{paper.run}/{paper.letter}") == 1
+  }
+
+  @mailed.push(contents)
 }
 
 // The operator makes the count agree, by taking out what's behind the last position on record.
@@ -239,7 +249,7 @@ fn Mailroom.start(edit self) {
 
 fn Mailroom.stop(edit self) {
   expect @bench.send("STOP") == "OK"
-  @network.stop()
+  @network.stop(@machine.layout)
   @is_running = false
 }
 
@@ -334,6 +344,7 @@ test "everyone gets their own letter once in long mailings, which reach the rare
     "a spent label was miscounted",
     "a tray was mailed from a running line",
     "a tray was reported after it was thrown out",
+    "an envelope was taken back",
     "an unreported envelope was taken out",
     "the line was stopped partway",
   ]

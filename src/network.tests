@@ -22,6 +22,8 @@ pub type Network {
   next_cycle: Int? = none,  // the first that the server can't have gone past, if it's running
   waiting: Set<Heading> = Set(),  // the reports from that cycle on that have got through
   believed: Map<Heading, Text?> = Map(),  // none once the camera has contradicted itself
+  // for each JOB/RUN/LETTER, the number of settled pockets in which a camera read it
+  pub readonly pocket_counts: Map<Text, Int> = Map(),
   pub events: Set<Text> = Set(),
 }
 
@@ -35,7 +37,11 @@ pub fn Network.start(edit self, cycle: Int) {
   @believed.clear()
 }
 
-pub fn Network.stop(edit self) { @next_cycle = none }
+pub fn Network.stop(edit self, layout: Layout) {
+  next = @next_cycle.take() else panic("it's stopped")
+  last = @believed.keys().map(heading => heading.1).max() else return
+  for cycle in next..=last + layout.to_exit { @count_pocket(cycle, layout) }
+}
 
 // Takes one cycle's reports, and delivers whatever is due.
 pub fn Network.carry(edit self, edit dice: Dice, edit bench: Bench, sightings: [Sighting]) {
@@ -128,10 +134,26 @@ fn Network.move_on(edit self, from: Int, layout: Layout) {
       if not @waiting.swap_remove((station, cycle)) { _ = @events.add("a report was given up on") }
     }
 
+    @count_pocket(cycle, layout)
     cycle += 1
   }
 
   @next_cycle = cycle
+}
+
+// Notes the prints that were read in the pocket that reached the exit in this cycle.
+fn Network.count_pocket(edit self, cycle: Int, layout: Layout) {
+  fed = cycle - layout.to_exit
+  beliefs =
+    [@belief("FEEDER", fed), @belief("INSERTER", fed + layout.to_inserter), @belief("EXIT", cycle)]
+  var prints = Set<Text>()
+  for belief in beliefs {
+    for word in belief.words() {
+      if word.has('/') { _ = prints.add(word.cut_last('/').0) }
+    }
+  }
+
+  for print in prints { @pocket_counts.increment(print) }
 }
 
 // A stacked envelope waits until each pocket within the drift behind it has passed the inserter, or

@@ -79,6 +79,11 @@ fn settle(edit jobs: Jobs, edit trays: Trays, cycle: Int, passage: Passage) {
     if was_read(passage, piece) { not jobs.awaits(piece) }
   }
 
+  // Nor is a print with a sheet in this pocket left complete, unless this pocket completed it.
+  claim every piece: Piece {
+    if was_read(passage, piece) and jobs.has_completed(piece) { (old jobs).awaits(piece) }
+  }
+
   if passage.exit is :stacked(address, place) {
     match verdict_on(jobs, passage) {
       :cleared(piece) => {
