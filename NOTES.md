@@ -12,7 +12,7 @@ SPEC.md doesn't describe the machine or the cameras' messages. These are the ans
 7. **Can a datagram be held up while the counter is reset?** A report names only its cycle, so one from before a reset would be taken for a new one. The program assumes that the cameras have stopped sending old reports by the next `START`. Otherwise an old `EMPTY` can stand in for a `JAM` that's lost. The alternative is a shift number in each datagram.
 8. **Does the operator wait for the server before throwing out a tray that's `missing` or `miscounted`?** They needn't, since its label isn't used again. If a late report puts it back in `TRAYS`, they scrap it.
 9. **Can every tray have a label that's never used again?** Yes. A label serves one tray, ever.
-10. **Should later evidence take back a cleared envelope?** Today it doesn't. The envelope is still mailed if a camera contradicts a report after it's judged, or if one of its sheets is read again beyond the drift, at the feeder or only at the exit, which is taken for a second copy. The alternative is to put it on the pull list, which means keeping every report until its tray leaves.
+10. **Should later evidence take back a cleared envelope?** Yes, if a sheet of the same print is read in a later pocket. A camera that contradicts itself after the verdict changes nothing.
 11. **Can a readable sheet from inside a set slide behind another set?** No camera would see that, so the program assumes that it takes a jam. It notices a slip only when that changes what a window shows. Ruling out the rest needs each envelope's weight or thickness.
 
 ## Rules that must always hold
@@ -23,6 +23,8 @@ SPEC.md doesn't describe the machine or the cameras' messages. These are the ans
 5. Nobody gets their letter twice, and no letter is dropped: each is outstanding, complete, listed for reprinting or mailed.
 6. Whatever the server has confirmed to a camera or an operator survives a crash, and a repeated datagram changes nothing.
 7. No tray is released under a spent label, so one tray's record never vouches for another's envelopes.
+8. No letter stays complete once a sheet of that same print has been settled in another pocket. Taking its envelope back is the only change that a report or `STOP` may make to a position on record.
+9. An envelope that's taken back is never mailed, and never gets its letter listed while a reprint is outstanding.
 
 ## Other rules
 - A letter is listed as soon as its print is spoiled, even before its envelope is pulled. That tray can't be released until it is.
@@ -30,7 +32,7 @@ SPEC.md doesn't describe the machine or the cameras' messages. These are the ans
 - A letter of which no camera read a sheet stays outstanding until `END`.
 - An envelope is judged once the `--drift` pockets behind it have passed the inserter, or the exit for one that the inserter couldn't read. Until then its tray is `waiting`.
 - A read that isn't a barcode counts as unreadable.
-- If a camera contradicts itself, that cycle's report counts as lost for every envelope that's still on the line. One that's already been judged keeps its verdict.
+- If a camera contradicts itself, that cycle's report counts as lost for every envelope that's still on the line. So a code in it takes nothing back, unless its pocket was already settled.
 - If the stacker's position in a tray repeats or goes back, the tray is miscounted, and can only be scrapped.
 - A label whose tray left under a build that didn't spend labels may serve once more. If that tray was scrapped, the next envelope reported with the label has to be at position 1. Any other may be a late report, so the tray is miscounted.
 - An envelope behind the last position that the exit reported isn't on the pull list. `RELEASE` refuses the count, and the tray should be scrapped.

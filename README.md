@@ -62,6 +62,8 @@ A request is one line. The reply is `OK …` or `ERR word` (src/refusal.stet exp
 
 A label serves one tray, ever. A `RELEASE` or `SCRAP` that succeeds spends it, and it stays spent through `STOP`, `FORGET` and restarts. An envelope that's reported with a spent label, at any position, makes that tray `miscounted`, so its letter is listed and the tray can only be scrapped. Letters already mailed under the label stay mailed.
 
+A cleared envelope is *taken back* if any camera reads a sheet of the same job, run and letter in a later pocket, whether that's stacked, is rejected or vanishes. It happens when that pocket is *settled*, which is when `LINE` passes its cycle at the exit, or at `STOP`. The envelope goes on its tray's pull list as `seen_again`, and its letter is listed at once. Pulling or scrapping it later doesn't touch the letter again. If its tray was released first, the letter stays mailed.
+
 The server can't see the trays, so it relies on operators for these:
 - One person works on a tray at a time, and confirms each pull before asking for the list again. `from_front` is wrong on a list that's older than someone else's pull.
 - Never reuse a label, even one that the server called `missing`. It can only refuse a label that it has seen leave.
@@ -81,16 +83,17 @@ All of it rests on the picture of the machine in NOTES.md. The proofs begin at a
 **Proved, of an envelope**
 - It's cleared exactly when it has all of that letter's sheets in order and no others, no unreadable or loose sheet could have entered it, no jam or lost report touched it, the sheets printed next to it were seen next to it, the inserter sealed it and read no other address, the exit read its address and stacked it, and every pocket within the drift was seen sealed as it was fed. That means an empty one got no envelope, and any other showed its first sheet at the inserter, or at the exit if the inserter couldn't read it.
 - A cleared envelope holds no stray from another letter, wherever it fell within the drift. A stray is an unreadable sheet, one from a set ahead that got no envelope, or a first sheet that wasn't seen in its own window. Nor did the inserter read a sheet nearby in a pocket that it wasn't fed into. Any other sheet is assumed to stay in its pocket.
-- Settling a pocket completes or lists each letter whose outstanding print was read in it, and touches no other. The letter is complete exactly when the envelope was cleared for it and its tray isn't miscounted. Nothing else completes a letter.
+- Settling a pocket completes or lists each letter whose outstanding print was read in it, lists each whose complete print was, and touches no other. The letter is complete exactly when the envelope was cleared for it and its tray isn't miscounted. Nothing else completes a letter.
+- Settling a pocket takes back exactly the cleared envelopes whose prints were read in it again. Each is then on record as `seen_again` with its own address, so its tray can't be released until it's pulled. Pulling or scrapping it changes no letter.
 
 **Proved, of a tray**
 - Its pull list has every position that's neither cleared nor pulled, and no cleared or pulled one, from the back. If the tray holds what's on record, going down the list by `from_front` takes out every doubtful envelope and no good one.
-- `PULLED` marks only its own position. No report or `STOP` marks one as pulled, changes one that's on record, or makes a miscounted tray good again.
+- `PULLED` marks only its own position. No report or `STOP` marks one as pulled, changes one that's on record except to take it back, or makes a miscounted tray good again.
 - `RELEASE` succeeds exactly when the tray is known and isn't miscounted, nothing is left to pull, no envelope that's been reported in it is still to be judged, and the count is that of its cleared envelopes. It mails just the letters that were cleared in it, and nothing else mails a letter.
 - A `RELEASE` or `SCRAP` that succeeds spends its own label. Nothing else spends one, and nothing frees one. A tray with a spent label is always miscounted, and is never released.
 
 **Proved, of a letter**
-- It becomes listed just when its outstanding print is read in a pocket that doesn't complete it, its cleared envelope is pulled or scrapped, or its run is ended while it's outstanding. `END` is refused while a sheet that any camera is on record as reading from that run is still to be judged.
+- It becomes listed just when its outstanding print is read in a pocket that doesn't complete it, its cleared envelope is taken back, pulled or scrapped, or its run is ended while it's outstanding. `END` is refused while a sheet that any camera is on record as reading from that run is still to be judged.
 - The reprint list has just the listed letters, so none that's outstanding. `REPRINT` puts just those in a new run, and `RUN` lists a run's outstanding letters in order.
 - No change can print a letter again unless it's listed, take a mailed letter any further, or part a complete letter from its one cleared envelope. A letter leaves the records only by `FORGET` once it's mailed, or by `CANCEL` while it's outstanding or listed in run 1.
 
@@ -101,7 +104,7 @@ All of it rests on the picture of the machine in NOTES.md. The proofs begin at a
 - That the line moves on when its reports are in, when it gives up on one, and that `STOP` reaches every pocket.
 - That a repeated datagram settles nothing again, and that what's confirmed survives a crash.
 - Which reason a pull is given, and when the other commands are accepted.
-- That the records match the real trays. src/mailroom.tests runs whole mailings, with several jobs and trays and a new layout each time, and checks what was really in each mailed envelope. Its machine jams, misreads, double-feeds and lets sheets slip, its cameras contradict themselves, its network loses and delays reports, and its operator works while the line runs. It keeps to what questions 7 to 11 in NOTES.md assume, and its stacker never miscounts.
+- That the records match the real trays. src/mailroom.tests runs whole mailings, with several jobs and trays and a new layout each time, and checks what was really in each mailed envelope. Its machine jams, misreads, double-feeds, lets sheets slip and feeds old ones again, its cameras contradict themselves, its network loses and delays reports, and its operator works while the line runs, takes out unreported envelopes and reuses spent labels. It keeps to what answers 7 and 11 in NOTES.md assume, no other label is reused, and its stacker never miscounts.
 
 ## The code
 - **cameras** and **reports** take the datagrams, and **operators**, **requests** and **desk** the operators' lines.

@@ -4,6 +4,7 @@ import ./codes { Code, LetterNumber, Name, Piece, RunNumber, SheetNumber }
 import ./judge { Expected }
 import ./letters { Letter, Print, Stacking }
 import ./refusal { Refusal }
+import ./reports { Place }
 
 pub type LetterKey = (Name, LetterNumber)
 
@@ -260,6 +261,13 @@ pub fn Jobs.expected(self, piece: Piece) -> Expected? {
   claim result == @entry(piece)
 
   (try @letters.get((piece.job, piece.letter))).expected(piece)
+}
+
+// Where the piece's envelope is. Returns none unless the piece is complete.
+pub fn Jobs.place_of(self, piece: Piece) -> Place? {
+  letter = try @letters.get((piece.job, piece.letter))
+  :complete(stacking) = letter.status else return none
+  if letter.print.run == piece.run { stacking.place } else { none }
 }
 
 pub fn Jobs.complete(edit self, piece: Piece, stacking: Stacking) {

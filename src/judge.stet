@@ -42,6 +42,7 @@ pub type Fault =
   | double_feed  // The sheet that was printed next to it wasn't seen there, and may be stuck to it.
   | mismatch  // The inserter or the exit didn't see this letter's address sheet.
   | stray_sheet  // A pocket nearby wasn't seen sealed as it was fed, so a sheet may have moved.
+  | seen_again  // It had been cleared, and then a sheet of its print was read in a later pocket.
 
 pub type Verdict = cleared(Piece) | suspect(Fault)
 

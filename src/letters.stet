@@ -65,7 +65,7 @@ pub fn Letter.spoil(edit self, run: RunNumber) {
   if @awaits(run) { @status = :listed }
 }
 
-// Its envelope was cleared, but has been taken out of the tray.
+// Its envelope was cleared, but has been taken back, or taken out of the tray.
 pub fn Letter.withdraw(edit self) {
   require @status is :complete(_)
 

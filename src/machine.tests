@@ -60,9 +60,9 @@ pub type Machine {
   labels_made: Int = 0,
   tray_size: Int,
   hopper: Deque<List<Pick>> = Deque(),  // what the feeder will drop in each cycle
-  gone: Set<Print> = Set(),             // those with a sheet that has left the line
+  gone: Set<Print> = Set(),  // those with a sheet that has left the line
   spares: List<Paper> = [],  // copies of the sheets that have left it, which may be fed again
-  pockets: Map<Int, Pocket> = Map(),    // by the cycle in which they're under the feeder
+  pockets: Map<Int, Pocket> = Map(),  // by the cycle in which they're under the feeder
 }
 
 pub fn Machine.new(edit dice: Dice) -> Machine {

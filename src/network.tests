@@ -144,8 +144,11 @@ fn Network.move_on(edit self, from: Int, layout: Layout) {
 // Notes the prints that were read in the pocket that reached the exit in this cycle.
 fn Network.count_pocket(edit self, cycle: Int, layout: Layout) {
   fed = cycle - layout.to_exit
-  beliefs =
-    [@belief("FEEDER", fed), @belief("INSERTER", fed + layout.to_inserter), @belief("EXIT", cycle)]
+  beliefs = [
+    @belief("FEEDER", fed),
+    @belief("INSERTER", fed + layout.to_inserter),
+    @belief("EXIT", cycle),
+  ]
   var prints = Set<Text>()
   for belief in beliefs {
     for word in belief.words() {

@@ -6,7 +6,7 @@ import ./letters { Letter, Stacking }
 import ./line { Line, Receipt }
 import ./reports { CycleNumber, Report, Station }
 import ./state { State, agree, has_only_settled }
-import ./trays { Slot, Trays }
+import ./trays { SlotKey, Trays }
 
 pub fn hear(edit state: State, station: Station, cycle: CycleNumber, report: Report) -> Receipt {
   claim if succeeds { Line.record(_, station, cycle, report) returned result }
@@ -44,6 +44,7 @@ pub fn stop(edit state: State) {
   }
 
   claim never uses Letter.spoil except [settle]
+  claim never uses Letter.withdraw except [settle]
   claim before settle(_, _, at, passage) { last Line.step(_) returned some((at, passage)) }
   claim after Line.step(_) returned some((at, passage)) { settle(_, _, at, passage) called }
 
@@ -69,7 +70,18 @@ fn settle(edit jobs: Jobs, edit trays: Trays, cycle: Int, passage: Passage) {
     jobs.letters.row(key) == letter_after(old jobs, old trays, cycle, passage, key)
   }
 
-  claim is_tray_record(trays, old trays, old jobs, passage)
+  claim any stacked: Trays {
+    is_tray_record(stacked, old trays, old jobs, passage) and trays.has_only_taken_back(stacked)
+  }
+
+  // An envelope is taken back exactly when it was cleared earlier, and its print is read here.
+  claim if agree(old jobs, old trays) {
+    every key: SlotKey {
+      if (old trays).slots.row(key) is some(:cleared(piece)) {
+        trays.has_taken_back(old trays, key) == was_read(passage, piece)
+      }
+    }
+  }
 
   claim has_only_settled(old jobs, jobs)
   claim if agree(old jobs, old trays) { agree(jobs, trays) }
@@ -97,23 +109,28 @@ fn settle(edit jobs: Jobs, edit trays: Trays, cycle: Int, passage: Passage) {
 
   // It was rejected, it vanished, or it has to be pulled. No print with a sheet in it can be whole.
   reads = passage.feeder().reads() + passage.inserter().reads() + passage.exit.reads()
-  for done, scanned in reads {
-    invariant every key: LetterKey {
-      jobs.letters.row(key)
-        == if (old jobs).letters.row(key) is some(was)
-            and was.status is :outstanding
-            and has_sheet_of(reads[..done], Piece {
-              job: key.0,
-              run: was.print.run,
-              letter: key.1,
-            }) {
-              was.with_status(:listed)
-            } else {
-              (old jobs).letters.row(key)
-            }
-    }
+  give_up_on(edit jobs, edit trays, reads)
+}
 
-    if scanned is :code(code) { jobs.spoil(code.piece) }
+// Lists each letter whose latest print has one of these sheets, unless it's been mailed. If that
+// print was complete, its envelope is taken back.
+fn give_up_on(edit jobs: Jobs, edit trays: Trays, reads: [Read]) {
+  claim has_listed(old jobs, jobs, reads)
+  claim trays.has_only_taken_back(old trays)
+  claim if agree(old jobs, old trays) { agree(jobs, trays) }
+
+  for done, scanned in reads {
+    invariant has_listed(old jobs, jobs, reads[..done])
+    invariant trays.has_only_taken_back(old trays)
+    invariant if agree(old jobs, old trays) { agree(jobs, trays) }
+
+    :code(code) = scanned else continue
+    if jobs.place_of(code.piece) is some(place) {
+      trays.take_back(place)
+      jobs.withdraw(code.piece)
+    } else {
+      jobs.spoil(code.piece)
+    }
   }
 }
 
@@ -135,7 +152,7 @@ spec fn entry_for(jobs: Jobs, passage: Passage) -> Expected? {
 
 // What a letter is once the pocket is settled. If its outstanding print was read there, it's
 // complete when the envelope is cleared for it and has a place in a tray, and is listed in every
-// other case.
+// other case. If its complete print was read there, it's listed.
 spec fn letter_after(
   jobs: Jobs,
   trays: Trays,
@@ -145,14 +162,29 @@ spec fn letter_after(
 ) -> Letter? {
   letter = try jobs.letters.row(key)
   piece = Piece { job: key.0, run: letter.print.run, letter: key.1 }
-  if letter.status is not :outstanding or not was_read(passage, piece) { return letter }
-  if judge(passage, entry_for(jobs, passage)) == :cleared(piece)
+  if letter.status is :listed | :mailed(_) or not was_read(passage, piece) { return letter }
+  if letter.status is :outstanding
+      and judge(passage, entry_for(jobs, passage)) == :cleared(piece)
       and passage.exit is :stacked(_, place)
       and trays.has_room_at(place) {
     return letter.with_status(:complete(Stacking { place, cycle }))
   }
 
   letter.with_status(:listed)
+}
+
+// The outstanding and complete prints that have one of these sheets are listed, and every other
+// letter is as it was.
+spec fn has_listed(earlier: Jobs, later: Jobs, reads: [Read]) -> Bool {
+  every key: LetterKey {
+    if earlier.letters.row(key) is some(was)
+        and was.status is :outstanding | :complete(_)
+        and has_sheet_of(reads, Piece { job: key.0, run: was.print.run, letter: key.1 }) {
+      later.letters.row(key) == was.with_status(:listed)
+    } else {
+      later.letters.row(key) == earlier.letters.row(key)
+    }
+  }
 }
 
 // An envelope that was stacked goes on record at its own place, with its own verdict.

@@ -33,10 +33,11 @@ test "a letter that vanishes spoils both envelopes that could be hiding it" {
   expect bench.statuses() == "complete listed outstanding listed complete"
 }
 
-test "a second copy of a letter isn't cleared, and doesn't undo the first" {
+test "a second copy of a letter isn't cleared, and takes back the first" {
   var bench = Bench("1")
   bench.feed("t", ["j/1/1/1", "", "j/1/1/1", "", "other/1/1/1", "", "j/1/2/1"])
-  expect bench.send("LETTER j 1") == "OK complete sheets=1 run=1 tray=t position=1 cycle=3"
+  expect bench.send("LETTER j 1") == "OK listed sheets=1 run=1"
+  expect bench.state.trays.slot("t", 1) is :suspect(:seen_again, _)
   for position in 2..=4 {
     expect bench.state.trays.slot("t", position) is :suspect(:unexpected, _)
   }

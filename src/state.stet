@@ -124,7 +124,8 @@ pub spec fn agree(jobs: Jobs, trays: Trays) -> Bool {
     }
 }
 
-// No letter has changed, except for outstanding ones that are now complete or listed.
+// No letter has changed, except for outstanding ones that are now complete or listed, and complete
+// ones that are now listed.
 pub spec fn has_only_settled(earlier: Jobs, later: Jobs) -> Bool {
   every key: LetterKey {
     is_settled_or_same(earlier.letters.row(key), later.letters.row(key))
@@ -134,8 +135,8 @@ pub spec fn has_only_settled(earlier: Jobs, later: Jobs) -> Bool {
 pub spec fn is_settled_or_same(earlier: Letter?, later: Letter?) -> Bool {
   later == earlier
     or (earlier is some(was)
-      and was.status is :outstanding
       and later is some(now)
-      and now.status is :complete(_) | :listed
+      and (was.status, now.status) is (:outstanding, :complete(_) | :listed)
+        | (:complete(_), :listed)
       and now == was.with_status(now.status))
 }

@@ -1,6 +1,6 @@
 // The trays that haven't left yet, and what's known of each position in them.
 import server/store
-import ./codes { Name, Piece, Read }
+import ./codes { Code, Name, Piece, Read }
 import ./judge { Fault }
 import ./refusal { Refusal }
 import ./reports { Place, Position }
@@ -149,6 +149,13 @@ pub fn Trays.pull(edit self, place: Place) -> Piece? {
   if slot is :cleared(piece) { piece } else { none }
 }
 
+// Puts a cleared envelope on the pull list.
+pub fn Trays.take_back(edit self, place: Place) {
+  :cleared(piece) =
+    @slot(place.tray, place.position) else panic("a complete letter is in a cleared envelope")
+  @slots.put((place.tray, place.position), :suspect(:seen_again, :code(Code { piece, sheet: 1 })))
+}
+
 // Lets a tray go to the mail, and returns the pieces in it. `count` is the operator's count of its
 // envelopes, which catches one that no camera reported. If this fails, discard its edits.
 pub fn Trays.release(edit self, name: Name, count: Int) -> List<Piece> {
@@ -292,8 +299,22 @@ pub spec fn Trays.is_miscount_of(self, was: Trays, name: Name) -> Bool {
     and @has_same_labels(was)
 }
 
-// Every position that was on record is as it was, a miscounted tray is still miscounted, nothing
-// new is marked as pulled, and the same labels are spent.
+// This envelope was cleared, and now has to be pulled as `seen_again`, under its own address.
+pub spec fn Trays.has_taken_back(self, was: Trays, key: SlotKey) -> Bool {
+  was.slots.row(key) is some(:cleared(piece))
+    and @slots.row(key) is some(:suspect(:seen_again, :code(address)))
+    and address.piece == piece
+    and address.sheet == 1
+}
+
+pub spec fn Trays.has_only_taken_back(self, was: Trays) -> Bool {
+  identical(@trays, was.trays) and @has_same_labels(was) and every key: SlotKey {
+    @slots.row(key) == was.slots.row(key) or @has_taken_back(was, key)
+  }
+}
+
+// Every position that was on record is as it was or has been taken back, a miscounted tray is still
+// miscounted, nothing new is marked as pulled, and the same labels are spent.
 pub spec fn Trays.has_only_grown_from(self, was: Trays) -> Bool {
   every name: Name {
     if was.trays.row(name) is some(earlier) {
@@ -304,6 +325,7 @@ pub spec fn Trays.has_only_grown_from(self, was: Trays) -> Bool {
   }
     and every key: SlotKey {
       @slots.row(key) == was.slots.row(key)
+        or @has_taken_back(was, key)
         or (key.1 > (was.trays.row(key.0)?.size else 0) and @slots.row(key) is not some(:pulled))
     }
     and @has_same_labels(was)
