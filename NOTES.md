@@ -1,7 +1,10 @@
 # Notes
 
 ## Open questions
-SPEC.md doesn't describe the machine or the cameras' messages. These are the answers that the program takes. Check them against the real line.
+- **Should `RELEASE` wait while a sheet of one of the tray's letters is on the line again?** It doesn't. An envelope is taken back only when the later pocket is settled, so one that's released between the camera's read and then is mailed. The alternative is `ERR waiting` until that pocket is settled.
+
+## Decided by the owner
+SPEC.md doesn't describe the machine or the cameras' messages, so the program relies on these answers.
 
 1. **Does the line move one pocket in each cycle?** The feeder is taken to drop one set of sheets into a pocket, which reaches the inserter and the exit a fixed number of cycles later.
 2. **Which envelopes could an unreadable sheet have entered?** The one for its own pocket, and those up to `--drift` pockets before and after it.
@@ -9,11 +12,12 @@ SPEC.md doesn't describe the machine or the cameras' messages. These are the ans
 4. **Can two sheets stick together, so that the camera sees one?** The program assumes so, and clears an envelope only if the sheets printed just before and after its letter were seen on either side of it. So running the line empty partway through a run costs the envelope on each side of the break.
 5. **When does a reprint stop being outstanding?** When it's complete, when one of its sheets leaves the line in any other way, or when an operator says that its whole run has been fed. Time alone never ends it. `END` takes the operator's word: if no camera's read of a print has arrived yet, its letter is listed again, and that print has to be pulled.
 6. **Is the line's network private?** SPEC.md has no sign-in, so whoever can reach the ports is trusted as a camera or an operator.
-7. **Can a datagram be held up while the counter is reset?** A report names only its cycle, so one from before a reset would be taken for a new one. The program assumes that the cameras have stopped sending old reports by the next `START`. Otherwise an old `EMPTY` can stand in for a `JAM` that's lost. The alternative is a shift number in each datagram.
+7. **Can a datagram be held up while the counter is reset?** A report names only its cycle, so one from before a reset would be taken for a new one. The program assumes that the cameras have stopped sending old reports by the next `START`. Otherwise an old `EMPTY` can stand in for a `JAM` that's lost. Datagrams get no shift number.
 8. **Does the operator wait for the server before throwing out a tray that's `missing` or `miscounted`?** They needn't, since its label isn't used again. If a late report puts it back in `TRAYS`, they scrap it.
 9. **Can every tray have a label that's never used again?** Yes. A label serves one tray, ever.
 10. **Should later evidence take back a cleared envelope?** Yes, if a sheet of the same print is read in a later pocket. A camera that contradicts itself after the verdict changes nothing.
 11. **Can a readable sheet from inside a set slide behind another set?** No camera would see that, so the program assumes that it takes a jam. It notices a slip only when that changes what a window shows. Ruling out the rest needs each envelope's weight or thickness.
+12. **Do `START` and `END` take the operator's word?** Yes. `START` believes that the line is empty, so a report from an earlier cycle is ignored, even a jam. Answer 5 covers `END`.
 
 ## Rules that must always hold
 1. Nobody receives a page of someone else's letter: a tray is released only when every envelope left in it has been cleared.
@@ -37,6 +41,5 @@ SPEC.md doesn't describe the machine or the cameras' messages. These are the ans
 - A label whose tray left under a build that didn't spend labels may serve once more. If that tray was scrapped, the next envelope reported with the label has to be at position 1. Any other may be a late report, so the tray is miscounted.
 - An envelope behind the last position that the exit reported isn't on the pull list. `RELEASE` refuses the count, and the tray should be scrapped.
 - A camera may be 10,000 cycles ahead of the slowest. If the machine's counter jumps further, it takes a `STOP` and a `START`.
-- `START` takes the operator's word that the line is empty. A report from an earlier cycle is ignored, even a jam.
 - The distances and the drift are fixed at `START`, and new options take effect at the next one.
 - A forgotten job's name can't be used again. A canceled job's can.

@@ -69,6 +69,11 @@ The server can't see the trays, so it relies on operators for these:
 - Never reuse a label, even one that the server called `missing`. It can only refuse a label that it has seen leave.
 - Nobody takes out an envelope to make the count agree. If it's still refused once `LINE` is past the tray's last envelope, scrap the tray.
 - If a late report puts a tray in `TRAYS` after it has left or been thrown out, scrap it, so that its letters are reprinted.
+- Before a `START` that follows a counter reset, see that the cameras have no old reports left to send. A datagram has no shift number, so an old one would pass for a new one, and could hide a jam.
+
+Two things can get past it:
+- A readable inner sheet that slides behind another set can't be detected, since no camera sees it there.
+- A camera that contradicts itself after a verdict changes no verdict, so that envelope can still be mailed.
 
 A job may have 100,000 letters, a letter 99 sheets and a tray 5,000 envelopes, and the exit may be 200 cycles from the feeder. A name is up to 32 letters, digits, `-` and `_`. With a job of that size, the server took about 120 MB and 3,000 cycles a second. A command on the whole job held up the cameras for up to a second. Catching up on 10,000 cycles after a camera was down, or giving up on them with `STOP`, took up to 18 s with the longest line and letters.
 
