@@ -37,6 +37,7 @@ pub data Tray {
   label: Text,
   envelopes: List<Envelope> = [],
   stacked: Int = 0,
+  taken_out: Set<Int> = Set(),  // the positions that were emptied without telling the server
   is_on_stacker: Bool = true,
   last_cycle: Int? = none,  // when it got its last envelope, if that was since the line was started
 }

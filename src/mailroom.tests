@@ -99,7 +99,10 @@ fn Mailroom.pull(edit self, at: Int, listing: Str) -> Bool {
       continue
     }
 
-    expect @machine.trays[at].envelopes.remove(pull[1] - 1).position == pull[0]
+    if not @machine.trays[at].taken_out.has(pull[0]) {
+      expect @machine.trays[at].envelopes.remove(pull[1] - 1).position == pull[0]
+    }
+
     expect @bench.send("PULLED {@machine.trays[at].label} {pull[0]}") == "OK"
   }
 
@@ -162,7 +165,10 @@ fn Mailroom.take_out_unreported(edit self, at: Int) {
     else panic("a tray with a pull list is listed")
   stacked = numbers_in(listing)[row][0]
   tray.envelopes.retain(envelope => envelope.position <= stacked)
-  if stacked < tray.stacked { _ = @events.add("an unreported envelope was taken out") }
+  for position in stacked + 1..=tray.stacked {
+    _ = tray.taken_out.add(position)
+    _ = @events.add("an unreported envelope was taken out")
+  }
 }
 
 // Whether the server has gone past the cycle in which the tray got its last envelope.
@@ -329,6 +335,10 @@ test "whatever the machine and the network do, everyone gets their own letter on
 
 test "a camera that's down as the third shift ends is mended for the fourth" {
   _ = check_mailing(1007, most_letters: 25)
+}
+
+test "an envelope that was taken out before it was reported may then be on the pull list" {
+  _ = check_mailing(each(1742, 2521), most_letters: 25)
 }
 
 // A long mailing takes about a second, so there are only a few.
