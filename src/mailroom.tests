@@ -334,7 +334,7 @@ test "whatever the machine and the network do, everyone gets their own letter on
 }
 
 test "a camera that's down as the third shift ends is mended for the fourth" {
-  _ = check_mailing(1007, most_letters: 25)
+  _ = check_mailing(1104, most_letters: 25)
 }
 
 test "an envelope that was taken out before it was reported may then be on the pull list" {
