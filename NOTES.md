@@ -33,6 +33,7 @@ SPEC.md doesn't describe the machine or the cameras' messages, so the program re
 ## Other rules
 - A letter is listed as soon as its print is spoiled, even before its envelope is pulled. That tray can't be released until it is.
 - A print that's been spoiled or given up on stays void. If its sheets are fed again, the envelope has to be pulled. Only `CANCEL` and a new `JOB` make run 1 good again.
+- A sheet counts against a print only as its pocket is settled. One that went through before the print was ordered, or under a build that didn't take envelopes back, isn't looked at again.
 - A letter of which no camera read a sheet stays outstanding until `END`.
 - An envelope is judged once the `--drift` pockets behind it have passed the inserter, or the exit for one that the inserter couldn't read. Until then its tray is `waiting`.
 - A read that isn't a barcode counts as unreadable.

@@ -66,12 +66,12 @@ A cleared envelope is *taken back* if any camera reads a sheet of the same job, 
 
 The server can't see the trays, so it relies on operators for these:
 - One person works on a tray at a time, and confirms each pull before asking for the list again. `from_front` is wrong on a list that's older than someone else's pull.
-- Never reuse a label, even one that the server called `missing`. It can only refuse a label that it has seen leave.
+- Never reuse a label, even one that the server called `missing`. The server can only refuse a label that it has seen leave.
 - Nobody takes out an envelope to make the count agree. If it's still refused once `LINE` is past the tray's last envelope, scrap the tray.
 - If a late report puts a tray in `TRAYS` after it has left or been thrown out, scrap it, so that its letters are reprinted.
 - Before a `START` that follows a counter reset, see that the cameras have no old reports left to send. A datagram has no shift number, so an old one would pass for a new one, and could hide a jam.
 
-Two things can get past it:
+Even so, it has limits:
 - A readable inner sheet that slides behind another set can't be detected, since no camera sees it there.
 - A camera that contradicts itself after a verdict changes no verdict, so that envelope can still be mailed.
 
@@ -89,7 +89,7 @@ All of it rests on the picture of the machine in NOTES.md. The proofs begin at a
 - It's cleared exactly when it has all of that letter's sheets in order and no others, no unreadable or loose sheet could have entered it, no jam or lost report touched it, the sheets printed next to it were seen next to it, the inserter sealed it and read no other address, the exit read its address and stacked it, and every pocket within the drift was seen sealed as it was fed. That means an empty one got no envelope, and any other showed its first sheet at the inserter, or at the exit if the inserter couldn't read it.
 - A cleared envelope holds no stray from another letter, wherever it fell within the drift. A stray is an unreadable sheet, one from a set ahead that got no envelope, or a first sheet that wasn't seen in its own window. Nor did the inserter read a sheet nearby in a pocket that it wasn't fed into. Any other sheet is assumed to stay in its pocket.
 - Settling a pocket completes or lists each letter whose outstanding print was read in it, lists each whose complete print was, and touches no other. The letter is complete exactly when the envelope was cleared for it and its tray isn't miscounted. Nothing else completes a letter.
-- Settling a pocket takes back exactly the cleared envelopes whose prints were read in it again. Each is then on record as `seen_again` with its own address, so its tray can't be released until it's pulled. Pulling or scrapping it changes no letter.
+- Settling a pocket takes back exactly the cleared envelopes whose prints were read in it again. Each is then on record as `seen_again` with its own address, so its tray can't be released until it's pulled. Pulling it changes no letter, and scrapping its tray lists only those that are still complete there.
 
 **Proved, of a tray**
 - Its pull list has every position that's neither cleared nor pulled, and no cleared or pulled one, from the back. If the tray holds what's on record, going down the list by `from_front` takes out every doubtful envelope and no good one.
