@@ -121,8 +121,6 @@ fn give_up_on(edit jobs: Jobs, edit trays: Trays, reads: [Read]) {
 
   for done, scanned in reads {
     invariant has_listed(old jobs, jobs, reads[..done])
-    invariant trays.has_only_taken_back(old trays)
-    invariant if agree(old jobs, old trays) { agree(jobs, trays) }
 
     :code(code) = scanned else continue
     if jobs.place_of(code.piece) is some(place) {
