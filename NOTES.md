@@ -1,7 +1,7 @@
 # Notes
 
 ## Open questions
-- **Should `RELEASE` wait while a sheet of one of the tray's letters is on the line again?** It doesn't. An envelope is taken back only when the later pocket is settled, so one that's released between the camera's read and then is mailed. The alternative is `ERR waiting` until that pocket is settled.
+- **Should the record of hand work outlast `FORGET`?** It doesn't. `FORGET` drops a job's letters, badges and all, and `BYHAND` then gives `ERR missing`, as `STATUS` does. So a client's audit has to be taken first. The alternative is to keep a row for each hand envelope for good.
 
 ## Decided by the owner
 SPEC.md doesn't describe the machine or the cameras' messages, so the program relies on these answers.
@@ -18,28 +18,34 @@ SPEC.md doesn't describe the machine or the cameras' messages, so the program re
 10. **Should later evidence take back a cleared envelope?** Yes, if a sheet of the same print is read in a later pocket. A camera that contradicts itself after the verdict changes nothing.
 11. **Can a readable sheet from inside a set slide behind another set?** No camera would see that, so the program assumes that it takes a jam. It notices a slip only when that changes what a window shows. Ruling out the rest needs each envelope's weight or thickness.
 12. **Do `START` and `END` take the operator's word?** Yes. `START` believes that the line is empty, so a report from an earlier cycle is ignored, even a jam. Answer 5 covers `END`.
+13. **Should `RELEASE` wait while a sheet of one of the tray's letters is on the line again?** Yes. If it would otherwise succeed, it gives `ERR waiting` until that pocket is settled.
+14. **Can a spoiled print be saved?** Yes, at the repair bench, until its reprint is ordered. The operator is trusted to seal just what they scanned.
 
 ## Rules that must always hold
 1. Nobody receives a page of someone else's letter: a tray is released only when every envelope left in it has been cleared.
 2. A letter is complete only when all its sheets, and no others, are accounted for in one envelope.
 3. An unreadable sheet makes every envelope it could have entered suspect. So does a jam, a report that never arrived, or a sheet that's seen to have changed pockets.
 4. No letter is listed for reprinting while an earlier reprint is outstanding.
-5. Nobody gets their letter twice, and no letter is dropped: each is outstanding, complete, listed for reprinting or mailed.
+5. Nobody gets their letter twice, and no letter is dropped: each is outstanding, complete, listed for reprinting or mailed. However the bench, the machine and reprints interleave, it has at most one cleared envelope.
 6. Whatever the server has confirmed to a camera or an operator survives a crash, and a repeated datagram changes nothing.
 7. No tray is released under a spent label, so one tray's record never vouches for another's envelopes.
-8. No letter stays complete once a sheet of that same print has been settled in another pocket. Taking its envelope back is the only change that a report or `STOP` may make to a position on record.
+8. No letter stays complete once a sheet of that same print is in a pocket that's settled later, or in a set that the bench rejects. Taking its envelope back is the only change that a report or `STOP` may make to a position on record.
 9. An envelope that's taken back is never mailed, and never gets its letter listed while a reprint is outstanding.
+10. A hand envelope is cleared only when exactly the sheets of its letter's latest print were scanned, in order.
+11. No tray is released with both hand and machine envelopes on record.
+12. No print is cleared by hand, or mailed, while a camera is on record as reading a sheet of it in a pocket that isn't settled.
 
 ## Other rules
 - A letter is listed as soon as its print is spoiled, even before its envelope is pulled. That tray can't be released until it is.
-- A print that's been spoiled or given up on stays void. If its sheets are fed again, the envelope has to be pulled. Only `CANCEL` and a new `JOB` make run 1 good again.
-- A sheet counts against a print only as its pocket is settled. One that went through before the print was ordered, or under a build that didn't take envelopes back, isn't looked at again.
-- A letter of which no camera read a sheet stays outstanding until `END`.
+- A print that's been spoiled or given up on stays void on the machine. If its sheets are fed again, the envelope has to be pulled. Only `CANCEL` and a new `JOB` make run 1 good there again.
+- A sheet on the line spoils a print only as its pocket is settled. One that went through before the print was ordered, or under a build that didn't take envelopes back, isn't looked at again.
+- A letter of which no camera read a sheet stays outstanding until `END`, or until it's cleared by hand.
 - An envelope is judged once the `--drift` pockets behind it have passed the inserter, or the exit for one that the inserter couldn't read. Until then its tray is `waiting`.
-- A read that isn't a barcode counts as unreadable.
-- If a camera contradicts itself, that cycle's report counts as lost for every envelope that's still on the line. So a code in it takes nothing back, unless its pocket was already settled.
+- A read that isn't a barcode counts as unreadable, even if it isn't UTF-8. Any request but `HAND` that isn't UTF-8 is `ERR unknown`.
+- If a camera contradicts itself, that cycle's report counts as lost for every envelope that's still on the line. So a code or a label in it counts for nothing, unless its pocket was already settled: it takes nothing back, and stops no `HAND` or `RELEASE`.
 - If the stacker's position in a tray repeats or goes back, the tray is miscounted, and can only be scrapped.
-- A label whose tray left under a build that didn't spend labels may serve once more. If that tray was scrapped, the next envelope reported with the label has to be at position 1. Any other may be a late report, so the tray is miscounted.
+- A label whose tray left under a build that didn't spend labels may serve once more, on the machine or at the bench. If that tray was scrapped, the next envelope reported with the label has to be at position 1. Any other may be a late report, so the tray is miscounted.
+- A hand tray's label isn't marked `hand` once it's spent. If the exit stacks under it then, `TRAYS` shows only `miscounted`.
 - An envelope behind the last position that the exit reported isn't on the pull list. `RELEASE` refuses the count, and the tray should be scrapped.
 - A camera may be 10,000 cycles ahead of the slowest. If the machine's counter jumps further, it takes a `STOP` and a `START`.
 - The distances and the drift are fixed at `START`, and new options take effect at the next one.
