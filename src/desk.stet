@@ -82,6 +82,7 @@ fn release(edit state: State, tray: Name, count: Int) -> Size {
 
   state.line.check_tray_is_settled(tray)
   pieces = state.trays.release(tray, count)
+  state.line.check_pieces_are_settled(pieces)
   proof pieces_are_the_letters_in(old state, tray, pieces)
   for done, piece in pieces {
     invariant every key: LetterKey {

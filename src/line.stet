@@ -1,7 +1,7 @@
 // Puts the cameras' reports back in order, however they arrive, and gathers the evidence about each
 // pocket as it reaches the exit.
 import server/store
-import ./codes { Name, RunNumber }
+import ./codes { Name, Piece, Read, RunNumber }
 import ./judge { Cycle, Layout, Passage, Window }
 import ./refusal { Refusal }
 import ./reports { CycleNumber, Report, Station }
@@ -138,15 +138,27 @@ pub fn Line.check_tray_is_settled(self, tray: Name) {
 pub fn Line.check_run_is_settled(self, job: Name, run: RunNumber) {
   claim fails == @is_carrying(job, run)
 
-  shift = @shift else return
+  reads = @unsettled_reads()
+  if reads.any(sheet => sheet is :code(code) and code.piece.job == job and code.piece.run == run) {
+    fail Refusal.waiting
+  }
+}
+
+// Fails if a camera has read a sheet of one of these pieces in a pocket that isn't settled.
+pub fn Line.check_pieces_are_settled(self, pieces: [Piece]) {
+  wanted = Set.of(pieces)
+  if @unsettled_reads().any(sheet => sheet is :code(code) and wanted.has(code.piece)) {
+    fail Refusal.waiting
+  }
+}
+
+fn Line.unsettled_reads(self) -> List<Read> {
+  shift = @shift else return []
   fed = shift.next_cycle - shift.layout.to_exit
   unsettled = @reports_from(:feeder, fed)
     + @reports_from(:inserter, fed + shift.layout.to_inserter)
     + @reports_from(:exit, shift.next_cycle)
-  reads = unsettled.flat_map(report => report.reads())
-  if reads.any(sheet => sheet is :code(code) and code.piece.job == job and code.piece.run == run) {
-    fail Refusal.waiting
-  }
+  unsettled.flat_map(report => report.reads())
 }
 
 fn Line.reports_from(self, station: Station, cycle: Int) -> List<Report> {

@@ -19,7 +19,9 @@ pub data Paper { job: Text, run: Int, letter: Int, sheet: Int }
 // A job, a run and a letter.
 pub type Print = (Text, Int, Int)
 
-fn Paper.barcode(self) -> Text { "{@job}/{@run}/{@letter}/{@sheet}" }
+pub fn Paper.print_code(self) -> Text { "{@job}/{@run}/{@letter}" }
+
+fn Paper.barcode(self) -> Text { "{@print_code()}/{@sheet}" }
 
 // What the feeder picks up in one go. Its camera sees one sheet, however many are stuck together.
 data Pick { visible: Paper, all: List<Paper>, is_readable: Bool }

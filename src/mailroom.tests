@@ -139,6 +139,9 @@ fn Mailroom.tend_tray(edit self, at: Int) {
   } else if reply == "ERR count" {
     // The exit's last report is lost or late. With nothing lost, it's worth waiting for.
     if @dice.has_faults { @scrap(at) }
+  } else if @is_on_the_line(envelopes.flat_map(envelope => envelope.contents)) {
+    expect reply == "ERR waiting"
+    _ = @events.add("a release waited for a sheet on the line")
   } else {
     expect reply == "OK mailed={envelopes.size}"
     for envelope in envelopes { @mail(envelope.contents) }
@@ -148,11 +151,15 @@ fn Mailroom.tend_tray(edit self, at: Int) {
   }
 }
 
+// Whether a camera has read one of these sheets' prints in a pocket that isn't settled.
+fn Mailroom.is_on_the_line(self, papers: [Paper]) -> Bool {
+  unsettled = @network.unsettled_prints(@machine.layout)
+  papers.any(paper => unsettled.has(paper.print_code()))
+}
+
 // No print is mailed once the server has settled a sheet of it in another pocket.
 fn Mailroom.mail(edit self, contents: List<Paper>) {
-  for paper in contents {
-    expect @network.pocket_counts.get("{paper.job}/{paper.run}/{paper.letter}") == 1
-  }
+  for paper in contents { expect @network.pocket_counts.get(paper.print_code()) == 1 }
 
   @mailed.push(contents)
 }
@@ -349,6 +356,7 @@ test "everyone gets their own letter once in long mailings, which reach the rare
   expect events.keys().sorted() == [
     "a camera contradicted itself",
     "a command had to wait",
+    "a release waited for a sheet on the line",
     "a report came too late",
     "a report was given up on",
     "a spent label was miscounted",

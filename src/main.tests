@@ -262,7 +262,7 @@ test "an envelope stays taken back after a restart, and pulling it spares the re
   })
 }
 
-test "an envelope that's taken back as its tray is released is either mailed or listed" {
+test "an envelope that's taken back as its tray is released isn't mailed" {
   with_server_on(short_line, () => {
     stack_good_letter()
     report_all(["FEEDER 10 SHEETS a/1/1/2"])
@@ -270,7 +270,7 @@ test "an envelope that's taken back as its tray is released is either mailed or 
       tasks.all(() => send("ann", "STOP"), () => send("bo", "RELEASE t 1"))
     })
 
-    is_listed = send("ann", "LETTER a 1").starts_with("OK listed")
-    expect replies == ("OK", if is_listed { "ERR pulls" } else { "OK mailed=1" })
+    expect replies is ("OK", "ERR pulls" | "ERR waiting")
+    expect send("ann", "LETTER a 1") == "OK listed sheets=2 run=1"
   })
 }

@@ -141,8 +141,21 @@ fn Network.move_on(edit self, from: Int, layout: Layout) {
   @next_cycle = cycle
 }
 
-// Notes the prints that were read in the pocket that reached the exit in this cycle.
 fn Network.count_pocket(edit self, cycle: Int, layout: Layout) {
+  for print in @prints_in_pocket(cycle, layout) { @pocket_counts.increment(print) }
+}
+
+// Each JOB/RUN/LETTER that a camera has read in a pocket that isn't settled.
+pub fn Network.unsettled_prints(self, layout: Layout) -> Set<Text> {
+  var prints = Set<Text>()
+  next = @next_cycle else return prints
+  last = @waiting.map(heading => heading.1).max() else next
+  for cycle in next..=last + layout.to_exit { prints.add_all(@prints_in_pocket(cycle, layout)) }
+  prints
+}
+
+// The prints that were read in the pocket that reaches the exit in this cycle.
+fn Network.prints_in_pocket(self, cycle: Int, layout: Layout) -> Set<Text> {
   fed = cycle - layout.to_exit
   beliefs = [
     @belief("FEEDER", fed),
@@ -156,7 +169,7 @@ fn Network.count_pocket(edit self, cycle: Int, layout: Layout) {
     }
   }
 
-  for print in prints { @pocket_counts.increment(print) }
+  prints
 }
 
 // A stacked envelope waits until each pocket within the drift behind it has passed the inserter, or

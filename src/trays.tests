@@ -206,3 +206,43 @@ test "a tray can go on filling after its release is refused" {
   bench.hear_all(bench.next_datagrams("t", ["b/1/1/1"]).map(text => text.replace(" t 1", " t 2")))
   expect bench.send("RELEASE t 2") == "OK mailed=2"
 }
+
+test "a release waits while any camera's read of one of its prints isn't settled" {
+  var bench = Bench.with_good_letter()
+  (heading, report) = each(
+    ("FEEDER 10", "SHEETS a/1/1/2"),
+    ("INSERTER 11", "SEALED a/1/1/2"),
+    ("EXIT 12", "REJECTED a/1/1/2"),
+    ("EXIT 12", "STACKED a/1/1/1 u 1"),
+  )
+  expect bench.hear("{heading} {report}") == "accepted"
+  for text in bench.next_datagrams("u", [""]).filter(text => text != "{heading} EMPTY") {
+    expect bench.send("RELEASE t 2") == "ERR count"
+    expect bench.send("RELEASE t 1") == "ERR waiting"
+    expect bench.hear(text) == "accepted"
+  }
+
+  expect bench.send("RELEASE t 1") == "ERR pulls"
+}
+
+test "a release doesn't wait for another job, run or letter, or for an unreadable sheet" {
+  var bench = Bench.with_good_letter()
+  expect bench.hear("FEEDER 10 SHEETS b/1/1/1 a/2/1/1 a/1/2/1 ?") == "accepted"
+  expect bench.send("RELEASE t 1") == "OK mailed=1"
+}
+
+test "a release doesn't wait for a print that's been pulled from its tray" {
+  var bench = Bench("1 1")
+  bench.feed("t", ["j/1/1/1", "j/1/2/1"])
+  expect bench.hear("FEEDER {bench.next_cycle()} SHEETS j/1/2/1") == "accepted"
+  expect bench.send("RELEASE t 2") == "ERR waiting"
+  expect bench.send("PULLED t 2") == "OK"
+  expect bench.send("RELEASE t 1") == "OK mailed=1"
+}
+
+test "a release doesn't wait for a read that its camera has contradicted" {
+  var bench = Bench.with_good_letter()
+  expect bench.hear("FEEDER 10 SHEETS a/1/1/2") == "accepted"
+  expect bench.hear("FEEDER 10 EMPTY") == "conflict"
+  expect bench.send("RELEASE t 1") == "OK mailed=1"
+}
