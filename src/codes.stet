@@ -3,7 +3,7 @@
 
 pub const max_letters = 100_000
 
-// The name of a job or a tray.
+// The name of a job, a tray or an operator's badge.
 pub type Name = Text where is_name(it)
 
 // A run is one stack from the printer. Run 1 is the whole job, and each later one has reprints.

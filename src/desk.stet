@@ -170,9 +170,17 @@ fn describe_letter(letter: Letter) -> Text {
   summary = "{letter.status.word()} sheets={letter.sheets} run={letter.print.run}"
   match letter.status {
     :outstanding | :listed => summary
-    :complete(Stacking { place, cycle }) | :mailed(Stacking { place, cycle }) =>
-      "{summary} tray={place.tray} position={place.position} cycle={cycle}"
+    :complete(stacking) | :mailed(stacking) => "{summary} {describe_stacking(stacking)}"
   }
+}
+
+fn describe_stacking(stacking: Stacking) -> Text {
+  maker = match stacking.maker {
+    :machine(cycle) => "cycle={cycle}"
+    :hand(badge) => "by={badge}"
+  }
+
+  "tray={stacking.place.tray} position={stacking.place.position} {maker}"
 }
 
 // ## The terms of the claims

@@ -2,12 +2,27 @@
 must not panic
 
 import server/store
-import ./codes { Code, Piece, RunNumber, SheetNumber }
+import ./codes { Code, Name, Piece, RunNumber, SheetNumber }
 import ./judge { Expected }
 import ./reports { Place }
 
-// Where a letter's envelope was stacked, and in which cycle.
-pub data Stacking { place: Place, cycle: Int }
+// Who made up an envelope.
+pub type Maker = machine(cycle: Int) | hand(badge: Name)
+
+// Where a letter's envelope was stacked, and by whom.
+pub data Stacking { place: Place, maker: Maker }
+
+pub Stacking is store.Row {
+  version = 2
+  fn upgrade(take old: StackingV1) -> Stacking {
+    Stacking { place: old.place, maker: :machine(old.cycle) }
+  }
+}
+
+// This is what was saved when only the machine made envelopes.
+data StackingV1 { place: Place, cycle: Int }
+
+pub StackingV1 is store.Row
 
 // What became of the letter's latest print. Any earlier one is void.
 pub type Status =

@@ -100,7 +100,7 @@ fn settle(edit jobs: Jobs, edit trays: Trays, cycle: Int, passage: Passage) {
     match verdict_on(jobs, passage) {
       :cleared(piece) => {
         if trays.stack(place, :cleared(piece)) {
-          return jobs.complete(piece, Stacking { place, cycle })
+          return jobs.complete(piece, Stacking { place, maker: :machine(cycle) })
         }
       }
       :suspect(fault) => _ = trays.stack(place, :suspect(fault, address))
@@ -165,7 +165,7 @@ spec fn letter_after(
       and judge(passage, entry_for(jobs, passage)) == :cleared(piece)
       and passage.exit is :stacked(_, place)
       and trays.has_room_at(place) {
-    return letter.with_status(:complete(Stacking { place, cycle }))
+    return letter.with_status(:complete(Stacking { place, maker: :machine(cycle) }))
   }
 
   letter.with_status(:listed)

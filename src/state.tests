@@ -22,7 +22,7 @@ fn is_allowed(make_edit: fn(edit State) fails Refusal) -> Bool {
 
 fn complete(edit state: State, piece: Piece, place: Place) {
   _ = state.trays.stack(place, :cleared(piece))
-  state.jobs.complete(piece, Stacking { place, cycle: 0 })
+  state.jobs.complete(piece, Stacking { place, maker: :machine(0) })
 }
 
 test "a letter is complete only along with an envelope that was cleared for it" {
@@ -49,7 +49,7 @@ test "a letter isn't printed again while a print is outstanding" {
 test "a letter that's been mailed takes no other step, and a reprint can't be dropped" {
   outstanding = Letter(1, Print { run: 2, before: none, after: none })
   var complete = copy outstanding, listed = copy outstanding
-  complete.complete(Stacking { place: at(1), cycle: 0 })
+  complete.complete(Stacking { place: at(1), maker: :machine(0) })
   listed.spoil(2)
   var mailed = copy complete
   mailed.mail()
