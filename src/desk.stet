@@ -5,9 +5,10 @@ import ./jobs { LetterKey, Printed }
 import ./judge { Layout }
 import ./letters { Letter, Stacking }
 import ./reconcile
+import ./repair
 import ./requests { Command, Query }
 import ./state { State, is_settled_or_same }
-import ./trays { Pull }
+import ./trays { Pull, Tray }
 
 pub fn run(edit state: State, command: Command, layout: Layout) -> Text {
   claim if succeeds and (old state).is_valid() { state.is_valid() }
@@ -59,6 +60,10 @@ pub fn run(edit state: State, command: Command, layout: Layout) -> Text {
     :stop => {
       reconcile.stop(edit state)
       "OK"
+    }
+    :hand(set) => match repair.make_up(edit state, set) {
+      :cleared => "OK cleared"
+      :rejected(fault, taken_back) => "OK rejected reason={fault.name} taken_back={taken_back}"
     }
     :pulled(place) => {
       if state.trays.pull(place) is some(piece) { state.jobs.withdraw(piece) }
@@ -132,9 +137,8 @@ pub fn answer(state: State, query: Query) -> Text {
       "OK running cycle={shift.next_cycle} awaiting={awaited}"
     }
     :letter(job, number) => "OK {describe_letter(state.jobs.letter((job, number)))}"
-    :trays => listing(state.trays.trays.all().to_list().map(((name, tray)) => {
-      "{name} stacked={tray.size}{if tray.is_miscounted { " miscounted" } else { "" }}"
-    }))
+    :trays =>
+      listing(state.trays.trays.all().to_list().map(((name, tray)) => describe_tray(name, tray)))
     :pulls(tray) => {
       state.line.check_tray_is_settled(tray)
       listing(state.trays.pulls(tray).map(pull => describe_pull(pull)))
@@ -160,6 +164,13 @@ fn listing(lines: [Text]) -> Text {
 
 fn list_letters(items: [Printed]) -> Text {
   listing(items.map(item => "{item.letter} sheets={item.sheets}"))
+}
+
+fn describe_tray(name: Name, tray: Tray) -> Text {
+  var line = "{name} stacked={tray.size}"
+  if tray.is_hand { line.add(" hand") }
+  if tray.is_miscounted { line.add(" miscounted") }
+  line
 }
 
 fn describe_pull(pull: Pull) -> Text {

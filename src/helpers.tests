@@ -54,10 +54,16 @@ pub fn Bench.new(sheet_counts: Str) -> Bench {
   bench
 }
 
-// Loads job a, and starts the short line at cycle 1.
-pub fn Bench.on_short_line(sheet_counts: Str) -> Bench {
+// Loads job a, and leaves the short line stopped.
+pub fn Bench.stopped(sheet_counts: Str) -> Bench {
   var bench = Bench { layout: short_line }
   expect bench.send("JOB a {sheet_counts}").starts_with("OK")
+  bench
+}
+
+// Loads job a, and starts the short line at cycle 1.
+pub fn Bench.on_short_line(sheet_counts: Str) -> Bench {
+  var bench = Bench.stopped(sheet_counts)
   expect bench.send("START 1") == "OK"
   bench
 }

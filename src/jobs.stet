@@ -263,6 +263,13 @@ pub fn Jobs.expected(self, piece: Piece) -> Expected? {
   (try @letters.get((piece.job, piece.letter))).expected(piece)
 }
 
+// Returns none unless the piece is the latest print of an outstanding or listed letter.
+pub fn Jobs.sheets_to_scan(self, piece: Piece) -> SheetNumber? {
+  letter = try @letters.get((piece.job, piece.letter))
+  if letter.status is not :outstanding | :listed or letter.print.run != piece.run { return none }
+  letter.sheets
+}
+
 // Where the piece's envelope is. Returns none unless the piece is complete.
 pub fn Jobs.place_of(self, piece: Piece) -> Place? {
   letter = try @letters.get((piece.job, piece.letter))
@@ -272,6 +279,10 @@ pub fn Jobs.place_of(self, piece: Piece) -> Place? {
 
 pub fn Jobs.complete(edit self, piece: Piece, stacking: Stacking) {
   @edit_letter(piece, letter => letter.complete(stacking))
+}
+
+pub fn Jobs.complete_by_hand(edit self, piece: Piece, place: Place, badge: Name) {
+  @edit_letter(piece, letter => letter.complete_by_hand(place, badge))
 }
 
 pub fn Jobs.withdraw(edit self, piece: Piece) { @edit_letter(piece, letter => letter.withdraw()) }

@@ -42,7 +42,7 @@ pub type Fault =
   | double_feed  // The sheet that was printed next to it wasn't seen there, and may be stuck to it.
   | mismatch  // The inserter or the exit didn't see this letter's address sheet.
   | stray_sheet  // A pocket nearby wasn't seen sealed as it was fed, so a sheet may have moved.
-  | seen_again  // It had been cleared, and then a sheet of its print was read in a later pocket.
+  | seen_again  // It had been cleared, and then a later pocket or the bench had one of its sheets.
 
 pub type Verdict = cleared(Piece) | suspect(Fault)
 
@@ -123,10 +123,14 @@ fn Passage.disturbance(self) -> Fault? {
 }
 
 fn Passage.holds_exactly(self, wanted: Expected) -> Bool {
-  :sheets(reads) = @feeder() else return false
-  if reads.size != wanted.sheets { return false }
+  @feeder() is :sheets(reads) and is_whole_print(reads, wanted.piece, wanted.sheets)
+}
+
+// Whether these are all of a piece's sheets, in order, and no others.
+pub fn is_whole_print(reads: [Read], piece: Piece, sheets: SheetNumber) -> Bool {
+  if reads.size != sheets { return false }
   for index, sheet in reads {
-    if not is_sheet(sheet, wanted.piece, index + 1) { return false }
+    if not is_sheet(sheet, piece, index + 1) { return false }
   }
 
   true

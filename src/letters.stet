@@ -68,6 +68,13 @@ pub fn Letter.complete(edit self, stacking: Stacking) {
   @status = :complete(stacking)
 }
 
+// Unlike the machine, the bench may save a print that's listed.
+pub fn Letter.complete_by_hand(edit self, place: Place, badge: Name) {
+  require @status is :outstanding | :listed
+
+  @status = :complete(Stacking { place, maker: :hand(badge) })
+}
+
 // Gives up on this letter's print in one run. A stray sheet from an earlier run can't list a letter
 // whose reprint is outstanding.
 pub fn Letter.spoil(edit self, run: RunNumber) {

@@ -12,15 +12,18 @@ import ./judge { Distance, Layout }
 import ./letters { Letter }
 import ./operators
 import ./reconcile
+import ./repair
 import ./state { database }
 import ./trays { Trays }
 
 // These have no other callers, so the claims on the ones that are listed cover every use.
 claim never uses Letter.complete except [reconcile.settle]
+claim never uses Letter.complete_by_hand except [repair.make_up]
 claim never uses Letter.spoil except [reconcile.settle, desk.run]
 claim never uses Letter.withdraw except [reconcile.settle, desk.run]
 claim never uses Trays.stack except [reconcile.settle]
-claim never uses Trays.take_back except [reconcile.settle]
+claim never uses Trays.stack_by_hand except [repair.make_up]
+claim never uses Trays.take_back except [reconcile.settle, repair.make_up]
 claim never uses Trays.pull except [desk.run]
 claim never uses Letter.mail except [desk.release]
 

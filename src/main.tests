@@ -274,3 +274,13 @@ test "an envelope that's taken back as its tray is released isn't mailed" {
     expect send("ann", "LETTER a 1") == "OK listed sheets=2 run=1"
   })
 }
+
+test "a scanned code that isn't UTF-8 is unreadable, though no other request may have one" {
+  with_server_on(short_line, () => {
+    stack_good_letter()
+    garbled: List<u8> = [0xff, '\n']
+    scanned = write_bytes("ann", concat(["HAND h 1 b7 a/1/1/2 ", garbled]), 1s)
+    expect scanned.bytes() == "OK rejected reason=unreadable taken_back=1\n"
+    expect write_bytes("ann", concat(["STATUS ", garbled]), 1s).bytes() == "ERR unknown\n"
+  })
+}

@@ -123,13 +123,17 @@ fn give_up_on(edit jobs: Jobs, edit trays: Trays, reads: [Read]) {
     invariant has_listed(old jobs, jobs, reads[..done])
 
     :code(code) = scanned else continue
-    if jobs.place_of(code.piece) is some(place) {
-      trays.take_back(place)
-      jobs.withdraw(code.piece)
-    } else {
-      jobs.spoil(code.piece)
-    }
+    if not take_back(edit jobs, edit trays, code.piece) { jobs.spoil(code.piece) }
   }
+}
+
+// If the piece is complete, this puts its envelope on the pull list, lists its letter and returns
+// true.
+pub fn take_back(edit jobs: Jobs, edit trays: Trays, piece: Piece) -> Bool {
+  place = jobs.place_of(piece) else return false
+  trays.take_back(place)
+  jobs.withdraw(piece)
+  true
 }
 
 fn verdict_on(jobs: Jobs, passage: Passage) -> Verdict {

@@ -12,6 +12,8 @@ pub type Refusal =
   | miscounted  // The tray's positions can't be trusted, so it can only be scrapped.
   | pulls       // The tray still has envelopes to pull.
   | count       // The operator's count of the envelopes in the tray isn't the server's.
+  | label       // The label is spent, or the exit has stacked an envelope under it.
+  | position    // It isn't the hand tray's next position.
   | nothing     // None of the job's letters is listed for reprinting.
   | unfinished  // The job has letters that haven't been mailed.
   | begun       // The job has a letter that's complete or mailed, or has had reprints.

@@ -1,6 +1,7 @@
 // Parses a line from an operator. README.md lists the requests.
-import ./codes { LetterNumber, Name, RunNumber, SheetNumber }
+import ./codes { LetterNumber, Name, RunNumber, SheetNumber, parse_read }
 import ./refusal { Refusal }
+import ./repair { HandSet, Scans }
 import ./reports { CycleNumber, Place, Position }
 
 pub type Request = query(Query) | command(Command)
@@ -22,6 +23,7 @@ pub type Command =
   | forget(job: Name)
   | start(cycle: CycleNumber)
   | stop
+  | hand(HandSet)
   | pulled(Place)
   | release(tray: Name, count: Int)
   | scrap(tray: Name)
@@ -30,12 +32,16 @@ pub type Command =
 
 const verbs: List<Text> = [
   "JOB", "LETTER", "START", "STOP", "LINE", "TRAYS", "PULLS", "PULLED", "RELEASE", "SCRAP",
-  "STATUS", "REPRINTS", "REPRINT", "RUN", "END", "CANCEL", "FORGET",
+  "STATUS", "REPRINTS", "REPRINT", "RUN", "END", "CANCEL", "FORGET", "HAND",
 ]
 
 pub fn parse(line: [u8]) -> Request {
-  text = line.utf8() else fail Refusal.unknown
+  text = line.utf8_lossy()
   words = text.words().list()
+
+  // A misread code may hold any bytes, and the codes beside it still have to count.
+  if line.utf8() is none and words.first() != "HAND" { fail Refusal.unknown }
+
   match words[..] {
     ["JOB", job, ..] => :command(:load_job(name(job), sheet_counts(words[2..])))
     ["CANCEL", job] => :command(:cancel(name(job)))
@@ -46,6 +52,11 @@ pub fn parse(line: [u8]) -> Request {
     ["LINE"] => :query(:line)
     ["TRAYS"] => :query(:trays)
     ["PULLS", tray] => :query(:pulls(name(tray)))
+    ["HAND", tray, position, badge, ..] => :command(:hand(HandSet {
+      place: place(tray, position),
+      badge: name(badge),
+      scans: scans(words[4..]),
+    }))
     ["PULLED", tray, position] => :command(:pulled(place(tray, position)))
     ["RELEASE", tray, count] => :command(:release(name(tray), number(count)))
     ["SCRAP", tray] => :command(:scrap(name(tray)))
@@ -62,6 +73,10 @@ pub fn parse(line: [u8]) -> Request {
 fn sheet_counts(words: [Str]) -> List<SheetNumber> {
   if not (1 <= words.size <= codes.max_letters) { fail Refusal.bad }
   words.map(word => SheetNumber.of(number(word)) else fail Refusal.bad)
+}
+
+fn scans(words: [Str]) -> Scans {
+  Scans.of(words.map(word => parse_read(word))) else fail Refusal.bad
 }
 
 fn name(word: Str) -> Name { Name.of(word) else fail Refusal.bad }

@@ -61,6 +61,7 @@ fn is_allowed_step(earlier: Letter?, later: Letter?) -> Bool {
 
   match (from.status, to.status) {
     (:outstanding, :complete(_) | :listed) | (:complete(_), :listed) => true
+    (:listed, :complete(stacking)) => stacking.maker is :hand(_)
     (:complete(stacked), :mailed(mailed)) => stacked == mailed
     else => false
   }

@@ -12,8 +12,9 @@ pub type Slot =
   | pulled
 
 pub data Tray {
-  size: Position,       // the last position that the stacker has filled
-  is_miscounted: Bool,  // No position can be trusted, as when the stacker's count went back.
+  size: Position,         // the last position that's been filled
+  is_miscounted: Bool,    // No position can be trusted, as when the stacker's count went back.
+  is_hand: Bool = false,  // It was begun at the repair bench.
 }
 
 // A tray, and a position in it.
@@ -41,7 +42,8 @@ pub fn Trays.stack(edit self, place: Place, take slot: Slot) -> Bool {
     @is_miscount_of(old self, place.tray)
   }
 
-  if @trays.get(place.tray) is some(tray) and (tray.is_miscounted or place.position <= tray.size) {
+  if @trays.get(place.tray) is some(tray)
+      and (tray.is_hand or tray.is_miscounted or place.position <= tray.size) {
     @trays.put(place.tray, Tray { ..tray, is_miscounted: true })
     return false
   }
@@ -61,6 +63,22 @@ pub fn Trays.stack(edit self, place: Place, take slot: Slot) -> Bool {
 // A label in `scrapped` may serve once more, but only a first position shows that its tray is new.
 fn Trays.can_begin_at(self, place: Place) -> Bool {
   not @spent.has(place.tray) and (place.position == 1 or not @scrapped.has(place.tray))
+}
+
+// Fails unless this is the next position of a hand tray, or the first under an unused label.
+pub fn Trays.check_hand_place(self, place: Place) {
+  if @spent.has(place.tray) { fail Refusal.label }
+  known = @trays.get(place.tray)
+
+  // A hand tray is miscounted only if the exit has stacked an envelope in it.
+  if known is some(tray) and (not tray.is_hand or tray.is_miscounted) { fail Refusal.label }
+  if place.position != (known?.size else 0) + 1 { fail Refusal.position }
+}
+
+// The place has to have passed `check_hand_place`.
+pub fn Trays.stack_by_hand(edit self, place: Place, piece: Piece) {
+  @trays.put(place.tray, Tray { size: place.position, is_miscounted: false, is_hand: true })
+  @slots.put((place.tray, place.position), :cleared(piece))
 }
 
 pub fn Trays.slot(self, tray: Name, position: Int) -> Slot {
@@ -263,11 +281,11 @@ spec fn Trays.has_same_labels(self, was: Trays) -> Bool {
   identical(@spent, was.spent) and identical(@scrapped, was.scrapped)
 }
 
-// The tray is new and its label can still serve, or its count can be trusted and hasn't reached
-// this position.
+// The tray is new and its label can still serve, or it's the machine's, and its count can be
+// trusted and hasn't reached this position.
 pub spec fn Trays.has_room_at(self, place: Place) -> Bool {
   match @trays.row(place.tray) {
-    some(tray) => not tray.is_miscounted and tray.size < place.position
+    some(tray) => not tray.is_hand and not tray.is_miscounted and tray.size < place.position
     none => not @is_spent(place.tray) and (place.position == 1 or @scrapped.row(place.tray) is none)
   }
 }

@@ -1,0 +1,142 @@
+import ./helpers { Bench }
+
+// Both sheets of job a's first letter.
+const whole = "a/1/1/1 a/1/1/2"
+
+const taken_back = "OK 1\n1 from_front=1 reason=seen_again address=a/1/1/1"
+
+fn rejected(reason: Str, count: Int = 0) -> Text {
+  "OK rejected reason={reason} taken_back={count}"
+}
+
+test "whole letters are cleared into a hand tray, in any order" {
+  var bench = Bench.stopped("2 1")
+  expect bench.send("HAND h 2 b7 ?") == "ERR position"
+  expect bench.send("HAND h 1 b7 a/1/2/1") == "OK cleared"
+  for position in [1, 3] {
+    expect bench.send("HAND h {position} b8 {whole}") == "ERR position"
+  }
+
+  expect bench.send("HAND h 2 b8 {whole}") == "OK cleared"
+  expect bench.send("TRAYS") == "OK 1\nh stacked=2 hand"
+  expect bench.send("LETTER a 1") == "OK complete sheets=2 run=1 tray=h position=2 by=b8"
+  expect bench.send("CANCEL a") == "ERR begun"
+  expect bench.send("END a 1") == "OK listed=0"
+}
+
+test "a hand set needs a tray, a position, a badge and 1 to 200 codes" {
+  var bench = Bench.stopped("2")
+  for rest in ["", "h 1", "h 1 b7", "h 0 b7 ?", "h 5001 b7 ?", "h/ 1 b7 ?", "h 1 a/1/1/1 a/1/1/2"] {
+    expect bench.send("HAND {rest}") == "ERR bad"
+  }
+
+  expect bench.send("HAND h 1 b7{" ?".repeat(200)}") == rejected("unreadable")
+  expect bench.send("HAND h 1 b7{" ?".repeat(201)}") == "ERR bad"
+}
+
+test "a rejected set makes no tray, and spoils no outstanding print" {
+  var bench = Bench.stopped("2 1")
+  (scans, reason) = each(
+    ("a/1/1/1 junk", "unreadable"),
+    ("? a/1/1/2", "unreadable"),
+    ("z/1/1/1 ?", "unreadable"),
+    ("z/1/1/1", "unexpected"),
+    ("a/2/2/1", "unexpected"),
+    ("a/1/1/1", "wrong_sheets"),
+    ("a/1/1/1 a/1/1/1", "wrong_sheets"),
+    ("a/1/1/2 a/1/1/1", "wrong_sheets"),
+    ("a/1/1/1 a/1/1/2 a/1/2/1", "wrong_sheets"),
+  )
+  expect bench.send("HAND h 1 b7 {scans}") == rejected(reason)
+  expect bench.send("TRAYS") == "OK 0"
+  expect bench.send("STATUS a") == "OK runs=1 outstanding=2 complete=0 listed=0 mailed=0"
+}
+
+test "only the latest print can be made up, and a pulled position isn't reused" {
+  var bench = Bench.stopped("2")
+  for request in ["END a 1", "REPRINT a"] { expect bench.send(request).starts_with("OK") }
+  expect bench.send("HAND h 1 b7 {whole}") == rejected("unexpected")
+  expect bench.send("HAND h 1 b7 a/2/1/1 a/1/1/2") == rejected("wrong_sheets")
+  expect bench.send("LETTER a 1") == "OK outstanding sheets=2 run=2"
+  expect bench.send("HAND h 1 b7 a/2/1/1 a/2/1/2") == "OK cleared"
+  expect bench.send("HAND h 2 b7 {whole}") == rejected("unexpected")
+  expect bench.send("PULLED h 1") == "OK"
+  expect bench.send("HAND h 1 b7 a/2/1/1 a/2/1/2") == "ERR position"
+  expect bench.send("HAND h 2 b7 a/2/1/1 a/2/1/2") == "OK cleared"
+  expect bench.send("RELEASE h 1") == "OK mailed=1"
+}
+
+test "a rejected set takes back a complete print, which can then be repaired" {
+  var bench = Bench.on_short_line("2 1")
+  bench.feed("t", [whole, "!a/1/2/1", "", "", "", "", ""])
+  expect bench.send("HAND h 1 b7 a/1/2/1 a/1/1/2") == rejected("wrong_sheets", 1)
+  expect bench.send("PULLS t") == taken_back
+  expect bench.send("HAND h 1 b7 {whole}") == "OK cleared"
+  expect bench.send("RELEASE t 1") == "ERR pulls"
+  expect bench.send("PULLED t 1") == "OK"
+  expect bench.send("LETTER a 1") == "OK complete sheets=2 run=1 tray=h position=1 by=b7"
+}
+
+test "each envelope that's taken back counts once, whatever the set is rejected for" {
+  var bench = Bench.with_good_letter()
+  for request in ["JOB b 1", "HAND h 1 b7 b/1/1/1"] { expect bench.send(request).starts_with("OK") }
+  (last, reason) = each(("?", "unreadable"), ("a/1/1/1", "unexpected"))
+  scans = "{whole} b/1/1/1 {last}"
+  expect bench.send("HAND h 3 b7 {scans}") == "ERR position"
+  expect bench.send("HAND t 2 b7 {scans}") == "ERR label"
+  expect bench.send("HAND h 2 b7 {scans}") == rejected(reason, 2)
+  expect bench.send("PULLS t") == taken_back
+  expect bench.send("PULLS h") == taken_back.replace("a/1", "b/1")
+}
+
+test "a whole print waits while any camera's read of it isn't settled" {
+  var bench = Bench.on_short_line("2 1")
+  report = each("FEEDER 1 SHEETS {whole}", "INSERTER 2 SEALED a/1/1/2", "EXIT 3 REJECTED a/1/1/1")
+  expect bench.hear(report) == "accepted"
+  expect bench.send("HAND h 1 b7 {whole}") == "ERR waiting"
+  expect bench.send("HAND h 1 b7 a/1/1/1") == rejected("wrong_sheets")
+  expect bench.send("HAND g 1 b7 a/1/2/1") == "OK cleared"
+  expect bench.send("STOP") == "OK"
+  expect bench.send("HAND h 1 b7 {whole}") == "OK cleared"
+}
+
+test "a pocket that's settled later takes back a hand envelope, and its tray waits for that" {
+  var bench = Bench.on_short_line("2")
+  expect bench.send("HAND h 1 b7 {whole}") == "OK cleared"
+  expect bench.hear("FEEDER 1 SHEETS a/1/1/2") == "accepted"
+  expect bench.send("RELEASE h 2") == "ERR count"
+  expect bench.send("RELEASE h 1") == "ERR waiting"
+  expect bench.send("STOP") == "OK"
+  expect bench.send("PULLS h") == taken_back
+}
+
+test "an envelope that the exit stacks in a hand tray, at any position, makes it miscounted" {
+  var bench = Bench.on_short_line("2")
+  expect bench.send("JOB b 1 1") == "OK letters=2 sheets=2"
+  expect bench.send("HAND h 1 b7 {whole}") == "OK cleared"
+  place = each(" h 1", " h 2", " h 9")
+  all = bench.next_datagrams("t", ["b/1/1/1", "b/1/2/1", "", "", "", "", ""])
+  bench.hear_all(all.map(text => text.replace(" t 2", place)))
+
+  expect bench.send("TRAYS") == "OK 2\nh stacked=1 hand miscounted\nt stacked=1"
+  expect bench.send("LETTER b 2") == "OK listed sheets=1 run=1"
+  for tray in ["t", "h"] { expect bench.send("HAND {tray} 2 b7 b/1/2/1") == "ERR label" }
+  expect bench.send("RELEASE h 1") == "ERR miscounted"
+  expect bench.send("SCRAP h") == "OK listed=1"
+  expect bench.send("HAND h 1 b7 {whole}") == "ERR label"
+}
+
+test "a label is refused as soon as the exit reports an envelope under it" {
+  var bench = Bench.on_short_line("2 1")
+  expect bench.send("HAND h 1 b7 a/1/2/1") == "OK cleared"
+  bench.hear_all(["EXIT 5 STACKED ? h 1", "EXIT 6 STACKED ? g 1"])
+  for place in ["h 2", "g 1", "g 7"] { expect bench.send("HAND {place} b7 {whole}") == "ERR label" }
+  expect bench.send("RELEASE h 1") == "ERR waiting"
+}
+
+test "lifting a letter out of the stack for the bench costs its neighbors" {
+  var bench = Bench("1 1 1 1")
+  expect bench.send("HAND h 1 b7 j/1/2/1") == "OK cleared"
+  bench.feed("t", ["j/1/1/1", "j/1/3/1", "j/1/4/1"])
+  expect bench.statuses() == "listed complete listed complete"
+}
