@@ -151,6 +151,8 @@ pub fn answer(state: State, query: Query) -> Text {
 
       "OK runs={state.jobs.last_run(job)} {counts.join(" ")}"
     }
+    :by_hand(job) => listing(state.jobs.made_by_hand(job)
+      .map(((key, letter)) => { with_envelope("{key.1} {letter.status.word()}", letter) }))
     :reprints(job) => list_letters(state.jobs.listed(job))
     :run(job, run) => list_letters(state.jobs.outstanding(job, run))
   }
@@ -178,20 +180,18 @@ fn describe_pull(pull: Pull) -> Text {
 }
 
 fn describe_letter(letter: Letter) -> Text {
-  summary = "{letter.status.word()} sheets={letter.sheets} run={letter.print.run}"
-  match letter.status {
-    :outstanding | :listed => summary
-    :complete(stacking) | :mailed(stacking) => "{summary} {describe_stacking(stacking)}"
-  }
+  with_envelope("{letter.status.word()} sheets={letter.sheets} run={letter.print.run}", letter)
 }
 
-fn describe_stacking(stacking: Stacking) -> Text {
+// Adds where the letter's envelope was stacked and who made it, if it has one.
+fn with_envelope(summary: Str, letter: Letter) -> Text {
+  stacking = letter.stacking() else return summary
   maker = match stacking.maker {
     :machine(cycle) => "cycle={cycle}"
     :hand(badge) => "by={badge}"
   }
 
-  "tray={stacking.place.tray} position={stacking.place.position} {maker}"
+  "{summary} tray={stacking.place.tray} position={stacking.place.position} {maker}"
 }
 
 // ## The terms of the claims

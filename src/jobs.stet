@@ -106,6 +106,11 @@ pub fn Jobs.rows_of(self, job: Name) -> List<(LetterKey, Letter)> {
   rows
 }
 
+// The rows of the letters that are complete or mailed in a hand envelope, in order.
+pub fn Jobs.made_by_hand(self, job: Name) -> List<(LetterKey, Letter)> {
+  @rows_of(job).filter(((_, letter)) => letter.stacking()?.maker is some(:hand(_)))
+}
+
 // Frees the memory of a job whose letters have all been mailed.
 pub fn Jobs.forget(edit self, job: Name) {
   claim if succeeds { @lacks_only(old self, job) }

@@ -53,6 +53,11 @@ pub fn Status.word(self) -> Str {
   }
 }
 
+// Returns none unless the letter is complete or mailed.
+pub fn Letter.stacking(self) -> Stacking? {
+  if @status is :complete(stacking) | :mailed(stacking) { stacking } else { none }
+}
+
 // What the line should see of a piece of this letter, or none if it shouldn't see it at all.
 pub fn Letter.expected(self, piece: Piece) -> Expected? {
   claim (result is not none) == (@status is :outstanding and @print.run == piece.run)

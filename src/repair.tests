@@ -20,6 +20,11 @@ test "whole letters are cleared into a hand tray, in any order" {
   expect bench.send("HAND h 2 b8 {whole}") == "OK cleared"
   expect bench.send("TRAYS") == "OK 1\nh stacked=2 hand"
   expect bench.send("LETTER a 1") == "OK complete sheets=2 run=1 tray=h position=2 by=b8"
+  expect bench.send("BYHAND a") == """
+    OK 2
+    1 complete tray=h position=2 by=b8
+    2 complete tray=h position=1 by=b7
+    """
   expect bench.send("CANCEL a") == "ERR begun"
   expect bench.send("END a 1") == "OK listed=0"
 }
@@ -61,6 +66,7 @@ test "only the latest print can be made up, and a pulled position isn't reused" 
   expect bench.send("HAND h 1 b7 a/2/1/1 a/2/1/2") == "OK cleared"
   expect bench.send("HAND h 2 b7 {whole}") == rejected("unexpected")
   expect bench.send("PULLED h 1") == "OK"
+  expect bench.send("BYHAND a") == "OK 0"
   expect bench.send("HAND h 1 b7 a/2/1/1 a/2/1/2") == "ERR position"
   expect bench.send("HAND h 2 b7 a/2/1/1 a/2/1/2") == "OK cleared"
   expect bench.send("RELEASE h 1") == "OK mailed=1"
@@ -108,6 +114,7 @@ test "a pocket that's settled later takes back a hand envelope, and its tray wai
   expect bench.send("RELEASE h 1") == "ERR waiting"
   expect bench.send("STOP") == "OK"
   expect bench.send("PULLS h") == taken_back
+  expect bench.send("BYHAND a") == "OK 0"
 }
 
 test "an envelope that the exit stacks in a hand tray, at any position, makes it miscounted" {
@@ -139,4 +146,19 @@ test "lifting a letter out of the stack for the bench costs its neighbors" {
   expect bench.send("HAND h 1 b7 j/1/2/1") == "OK cleared"
   bench.feed("t", ["j/1/1/1", "j/1/3/1", "j/1/4/1"])
   expect bench.statuses() == "listed complete listed complete"
+}
+
+test "the record of hand work has just one job's hand envelopes, until the job is forgotten" {
+  var bench = Bench.with_good_letter()
+  expect bench.send("BYHAND") == "ERR bad"
+  expect bench.send("BYHAND a2") == "ERR missing"
+  for request in ["JOB a2 1", "HAND h 1 b7 a2/1/1/1", "RELEASE h 1"] {
+    expect bench.send(request).starts_with("OK")
+  }
+
+  expect bench.send("BYHAND a") == "OK 0"
+  expect bench.send("BYHAND a2") == "OK 1\n1 mailed tray=h position=1 by=b7"
+  expect bench.send("FORGET a2") == "OK"
+  expect bench.send("BYHAND a2") == "ERR missing"
+  expect bench.send("HAND g 1 b7 a2/1/1/1") == rejected("unexpected")
 }

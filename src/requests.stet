@@ -13,6 +13,7 @@ pub type Query =
   | trays
   | pulls(tray: Name)
   | status(job: Name)
+  | by_hand(job: Name)
   | reprints(job: Name)
   | run(job: Name, run: RunNumber)
 
@@ -32,7 +33,7 @@ pub type Command =
 
 const verbs: List<Text> = [
   "JOB", "LETTER", "START", "STOP", "LINE", "TRAYS", "PULLS", "PULLED", "RELEASE", "SCRAP",
-  "STATUS", "REPRINTS", "REPRINT", "RUN", "END", "CANCEL", "FORGET", "HAND",
+  "STATUS", "REPRINTS", "REPRINT", "RUN", "END", "CANCEL", "FORGET", "HAND", "BYHAND",
 ]
 
 pub fn parse(line: [u8]) -> Request {
@@ -61,6 +62,7 @@ pub fn parse(line: [u8]) -> Request {
     ["RELEASE", tray, count] => :command(:release(name(tray), number(count)))
     ["SCRAP", tray] => :command(:scrap(name(tray)))
     ["STATUS", job] => :query(:status(name(job)))
+    ["BYHAND", job] => :query(:by_hand(name(job)))
     ["REPRINTS", job] => :query(:reprints(name(job)))
     ["REPRINT", job] => :command(:reprint(name(job)))
     ["RUN", job, run] => :query(:run(name(job), run_number(run)))
