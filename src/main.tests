@@ -284,3 +284,66 @@ test "a scanned code that isn't UTF-8 is unreadable, though no other request may
     expect write_bytes("ann", concat(["STATUS ", garbled]), 1s).bytes() == "ERR unknown\n"
   })
 }
+
+fn hand_request(place: Str) -> Text { "HAND {place} b7 a/1/1/1 a/1/1/2" }
+
+test "a repaired letter outlasts its old tray and a restart, and is mailed once" {
+  with_server_on(short_line, () => {
+    for request in ["JOB a 2", "START 1"] { expect send("before", request).starts_with("OK") }
+    report_all(good_letter().map(text => {
+      if text.starts_with("FEEDER") { text } else { text.replace("a/1/1/1", "?") }
+    }))
+
+    expect send("before", hand_request("h 1")) == "OK cleared"
+    expect send("before", "PULLS t") == "OK 1\n1 from_front=1 reason=mismatch address=?"
+    expect send("before", "PULLED t 1") == "OK"
+    expect send("before", "SCRAP t") == "OK listed=0"
+    power_loss()
+    start([])
+
+    expect send("after", hand_request("h 1")) == "ERR position"
+    expect send("after", "LETTER a 1") == "OK complete sheets=2 run=1 tray=h position=1 by=b7"
+    expect send("after", "REPRINT a") == "ERR nothing"
+    expect send("after", "TRAYS") == "OK 1\nh stacked=1 hand"
+    expect send("after", "RELEASE h 1") == "OK mailed=1"
+    expect send("after", "BYHAND a") == "OK 1\n1 mailed tray=h position=1 by=b7"
+    expect send("after", hand_request("h 1")) == "ERR label"
+    expect send("after", hand_request("g 1")) == "OK rejected reason=unexpected taken_back=0"
+  })
+}
+
+test "whatever fails, a hand envelope is saved whole or not at all, and can be sent again" {
+  with_server(() => {
+    expect send("setup", "JOB a 2").starts_with("OK")
+    reply = simulate(() => send("ann", hand_request("h 1")))
+
+    again = send("bo", hand_request("h 1"))
+    expect again == "ERR position" or (again == "OK cleared" and reply != "OK cleared")
+    expect send("bo", "TRAYS") == "OK 1\nh stacked=1 hand"
+    expect send("bo", "BYHAND a") == "OK 1\n1 complete tray=h position=1 by=b7"
+  })
+}
+
+test "a letter that's repaired as reprints are ordered is either cleared or reprinted" {
+  with_server(() => {
+    for request in ["JOB a 2", "END a 1"] { expect send("setup", request).starts_with("OK") }
+    replies = simulate(only: [], () => {
+      tasks.all(() => send("ann", hand_request("h 1")), () => send("bo", "REPRINT a"))
+    })
+
+    expect replies == ("OK cleared", "ERR nothing")
+      or replies == ("OK rejected reason=unexpected taken_back=0", "OK run=2")
+  })
+}
+
+test "when two operators scan copies of one print at once, neither stays cleared" {
+  with_server(() => {
+    expect send("setup", "JOB a 2").starts_with("OK")
+    replies = simulate(only: [], () => {
+      tasks.map(["g", "h"], tray => send(tray, hand_request("{tray} 1")))
+    })
+
+    expect replies.sorted() == ["OK cleared", "OK rejected reason=unexpected taken_back=1"]
+    expect send("setup", "LETTER a 1") == "OK listed sheets=2 run=1"
+  })
+}
