@@ -21,7 +21,7 @@ pub type Print = (Text, Int, Int)
 
 pub fn Paper.print_code(self) -> Text { "{@job}/{@run}/{@letter}" }
 
-fn Paper.barcode(self) -> Text { "{@print_code()}/{@sheet}" }
+pub fn Paper.barcode(self) -> Text { "{@print_code()}/{@sheet}" }
 
 // What the feeder picks up in one go. Its camera sees one sheet, however many are stuck together.
 data Pick { visible: Paper, all: List<Paper>, is_readable: Bool }
@@ -41,6 +41,7 @@ pub data Tray {
   stacked: Int = 0,
   taken_out: Set<Int> = Set(),  // the positions that were emptied without telling the server
   is_on_stacker: Bool = true,
+  is_hand: Bool = false,
   last_cycle: Int? = none,  // when it got its last envelope, if that was since the line was started
 }
 
@@ -63,8 +64,9 @@ pub type Machine {
   labels_made: Int = 0,
   tray_size: Int,
   hopper: Deque<List<Pick>> = Deque(),  // what the feeder will drop in each cycle
-  gone: Set<Print> = Set(),  // those with a sheet that has left the line
-  spares: List<Paper> = [],  // copies of the sheets that have left it, which may be fed again
+  gone: Set<Print> = Set(),             // those with a sheet that has left the line
+  // copies of the sheets that have left it, which may be fed or scanned again
+  pub readonly spares: List<Paper> = [],
   pockets: Map<Int, Pocket> = Map(),  // by the cycle in which they're under the feeder
 }
 

@@ -2,7 +2,7 @@
 // uses none of the server's rules to judge what's mailed.
 import ./helpers { Bench }
 import ./judge { Layout }
-import ./machine { Dice, Machine, Paper }
+import ./machine { Dice, Envelope, Machine, Paper, Tray }
 import ./network { Network }
 
 data Job { name: Text, sheet_counts: List<Int>, latest_runs: List<Int>, last_run: Int = 1 }
@@ -18,6 +18,10 @@ type Mailroom {
   open_runs: List<Run> = [],
   mailed: List<List<Paper>> = [],
   thrown_out: Set<Text> = Set(),  // the labels of trays that left without the server being told
+  has_repairs: Bool,
+  pulled: List<List<Paper>> = [],  // what's in the envelopes that are waiting to be repaired
+  // for each print that's in a good hand envelope, the settled pockets it had been in by then
+  repaired: Map<Text, Int> = Map(),
   is_running: Bool = false,
   events: Set<Text> = Set(),
 }
@@ -100,7 +104,9 @@ fn Mailroom.pull(edit self, at: Int, listing: Str) -> Bool {
     }
 
     if not @machine.trays[at].taken_out.has(pull[0]) {
-      expect @machine.trays[at].envelopes.remove(pull[1] - 1).position == pull[0]
+      envelope = @machine.trays[at].envelopes.remove(pull[1] - 1)
+      expect envelope.position == pull[0]
+      @pulled.push(envelope.contents)
     }
 
     expect @bench.send("PULLED {@machine.trays[at].label} {pull[0]}") == "OK"
@@ -144,7 +150,7 @@ fn Mailroom.tend_tray(edit self, at: Int) {
     _ = @events.add("a release waited for a sheet on the line")
   } else {
     expect reply == "OK mailed={envelopes.size}"
-    for envelope in envelopes { @mail(envelope.contents) }
+    for envelope in envelopes { @mail(envelope.contents, @machine.trays[at].is_hand) }
     _ = @machine.trays.remove(at)
     _ = @machine.spent_labels.add(label)
     if @is_running { _ = @events.add("a tray was mailed from a running line") }
@@ -157,10 +163,15 @@ fn Mailroom.is_on_the_line(self, papers: [Paper]) -> Bool {
   papers.any(paper => unsettled.has(paper.print_code()))
 }
 
-// No print is mailed once the server has settled a sheet of it in another pocket.
-fn Mailroom.mail(edit self, contents: List<Paper>) {
-  for paper in contents { expect @network.pocket_counts.get(paper.print_code()) == 1 }
+// No print is mailed once the server has settled a sheet of it in another pocket, unless it was
+// repaired after that.
+fn Mailroom.mail(edit self, contents: List<Paper>, is_hand: Bool) {
+  for paper in contents {
+    pockets = @network.pocket_counts.get(paper.print_code()) else 0
+    expect if is_hand { @repaired.get(paper.print_code()) == pockets } else { pockets == 1 }
+  }
 
+  if is_hand { _ = @events.add("a hand envelope was mailed") }
   @mailed.push(contents)
 }
 
@@ -232,6 +243,7 @@ fn Mailroom.tear(edit self, at: Int) {
 
 // What the operator does between two cycles.
 fn Mailroom.attend(edit self) {
+  if @has_repairs { @find_something_to_repair() }
   if not @machine.trays.is_empty() {
     tray = @dice.below(@machine.trays.size)
     if @dice.one_in(60) {
@@ -299,6 +311,80 @@ fn Mailroom.work_shift(edit self) {
   for at in reverse 0..@open_runs.size { @end_run(at) }
 }
 
+// ## The repair bench
+
+// Besides pulled envelopes, a whole second copy may turn up of a print that has left the line.
+fn Mailroom.find_something_to_repair(edit self) {
+  if @dice.below(4) == 0 and @pulled.pop() is some(contents) and not contents.is_empty() {
+    @scan(contents)
+  }
+
+  if @machine.spares.is_empty() or not @dice.one_in(10) { return }
+  recent = @machine.spares.last_items([5, 50, 500][@dice.below(3)])
+  paper = recent[@dice.below(recent.size)]
+  @scan(@whole_print(paper))
+}
+
+fn Mailroom.whole_print(self, paper: Paper) -> List<Paper> {
+  job = @jobs.first_where(job => job.name == paper.job) else panic("it was printed for a job")
+  List.filled_by(job.sheet_counts[paper.letter - 1], at => Paper { ..paper, sheet: at + 1 })
+}
+
+// What the server says of this sheet's print, or "void" if there's a later one.
+fn Mailroom.status_of(edit self, paper: Paper) -> Text {
+  reply = @bench.send("LETTER {paper.job} {paper.letter}")
+  words = reply.words().list()
+  if words[3] == "run={paper.run}" { words[1] } else { "void" }
+}
+
+fn Mailroom.reason_to_reject(edit self, papers: [Paper], codes: [Text]) -> Text? {
+  if codes.has("?") { return "unreadable" }
+  if @status_of(papers[0]) is not "outstanding" | "listed" { return "unexpected" }
+  if papers != @whole_print(papers[0]) { "wrong_sheets" } else { none }
+}
+
+fn Mailroom.scan(edit self, papers: List<Paper>) {
+  codes = papers.map(paper => if @dice.one_in(20) { "?" } else { paper.barcode() })
+  open = @machine.trays.first_where(tray => tray.is_hand)
+  label = open?.label else "h{@machine.spent_labels.size}"
+  request = "HAND {label} {(open?.stacked else 0) + 1} b7 {codes.join(" ")}"
+  if @reason_to_reject(papers, codes) is some(reason) {
+    @expect_rejection(request, reason, papers.filter(paper => codes.has(paper.barcode())))
+  } else if @is_on_the_line(papers) {
+    expect @bench.send(request) == "ERR waiting"
+    _ = @events.add("a repair waited for a sheet on the line")
+  } else {
+    expect @bench.send(request) == "OK cleared"
+    @seal(label, papers)
+  }
+}
+
+fn Mailroom.expect_rejection(edit self, request: Str, reason: Str, legible: [Paper]) {
+  before = legible.map(paper => @status_of(paper))
+  complete = legible.filter(paper => @status_of(paper) == "complete")
+  prints = Set.of(complete.map(paper => paper.print_code()))
+  expect @bench.send(request) == "OK rejected reason={reason} taken_back={prints.size}"
+  after = legible.map(paper => @status_of(paper))
+  expect after == before.map(status => status.replace("complete", "listed"))
+  for print in prints {
+    _ = @repaired.swap_remove(print)
+    _ = @events.add("a rejected set took an envelope back")
+  }
+}
+
+fn Mailroom.seal(edit self, label: Str, contents: List<Paper>) {
+  // The stacker fills the last tray, so the hand tray is kept first.
+  if not @machine.trays.any(tray => tray.is_hand) {
+    @machine.trays.insert(0, Tray { label, is_on_stacker: false, is_hand: true })
+  }
+
+  print = contents[0].print_code()
+  @repaired[print] = @network.pocket_counts.get(print) else 0
+  edit tray = @machine.trays[0]
+  tray.stacked += 1
+  tray.envelopes.push(Envelope { position: tray.stacked, contents })
+}
+
 // ## A mailing
 
 // Everyone got one envelope, which held their whole letter and nothing else.
@@ -312,11 +398,17 @@ fn Mailroom.check_mail(self) {
 }
 
 // Returns the rare events that it went through.
-fn check_mailing(seed: Int, most_letters: Int) -> Set<Text> {
+fn check_mailing(seed: Int, most_letters: Int, has_repairs: Bool = false) -> Set<Text> {
   var dice = Dice(seed)
   machine = Machine(edit dice)
   network = Network(edit dice)
-  var room = Mailroom { bench: Bench { layout: machine.layout }, dice, machine, network }
+  var room = Mailroom {
+    bench: Bench { layout: machine.layout },
+    dice,
+    machine,
+    network,
+    has_repairs,
+  }
 
   // One job's name begins with another's, and only the name tells their barcodes apart.
   for name in ["j", "j2", "k"].first_items(1 + room.dice.below(3)) {
@@ -366,4 +458,21 @@ test "everyone gets their own letter once in long mailings, which reach the rare
     "an unreported envelope was taken out",
     "the line was stopped partway",
   ]
+}
+
+test "whatever is repaired along the way, everyone gets their own letter once" (seed: u32) {
+  set_time_limit(120s)
+  _ = check_mailing(seed, most_letters: 25, has_repairs: true)
+}
+
+test "mailings with repairs reach the bench's rare events" {
+  set_time_limit(120s)
+  var events = Set<Text>()
+  for seed in 0..6 {
+    events.add_all(check_mailing(seed, most_letters: 60, has_repairs: true))
+  }
+
+  expect events.has("a hand envelope was mailed")
+  expect events.has("a rejected set took an envelope back")
+  expect events.has("a repair waited for a sheet on the line")
 }
