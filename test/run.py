@@ -82,6 +82,29 @@ def feed(cycles):
     print(f"{time.monotonic() - began:6.2f}s for {len(cycles)} cycles")
 
 
+def repair(desk):
+    """Fills a hand tray with the longest letters, and has the longest set take 200 of them back."""
+    job, badge = "h" * 32, "b" * 32
+    expect(desk, f"JOB {job} {'99 ' * LETTERS}", f"OK letters={LETTERS} sheets={99 * LETTERS}")
+    began = time.monotonic()
+    for letter in range(1, TRAY_SIZE + 1):
+        codes = " ".join(f"{job}/1/{letter}/{sheet + 1}" for sheet in range(99))
+        print(f"HAND h {letter} {badge} {codes}", file=desk, flush=True)
+        assert desk.readline() == "OK cleared\n", letter
+    print(f"{time.monotonic() - began:6.2f}s for {TRAY_SIZE} hand envelopes")
+
+    expect(desk, f"HAND h {TRAY_SIZE + 1} {badge} ?", "ERR bad")
+    strays = " ".join(f"{job}/1/{letter + 1}/99" for letter in range(200))
+    expect(desk, f"HAND g 1 {badge} {strays}", "OK rejected reason=unexpected taken_back=200")
+    for line in expect(desk, "PULLS h", "OK 200"):
+        expect(desk, f"PULLED h {line.split()[0]}", "OK")
+    expect(desk, f"RELEASE h {TRAY_SIZE - 200}", f"OK mailed={TRAY_SIZE - 200}")
+    assert expect(desk, f"BYHAND {job}", f"OK {TRAY_SIZE - 200}") == [
+        f"{letter} mailed tray=h position={letter} by={badge}"
+        for letter in range(201, TRAY_SIZE + 1)
+    ]
+
+
 def main():
     assert start_server(to_exit=TO_INSERTER).wait(20) == 2, "an impossible layout was accepted"
 
@@ -125,6 +148,7 @@ def main():
 
         expect(desk, f"JOB wrong {job_list}", f"OK letters={LETTERS} sheets={sum(counts)}")
         expect(desk, "CANCEL wrong", "OK")
+        repair(desk)
         expect(desk, "STOP", "OK")
         server.terminate()
         assert server.wait(20) == 0, "the server didn't stop cleanly"
