@@ -3,7 +3,7 @@
 import ./codes { Name, Piece }
 import ./jobs { LetterKey, Printed }
 import ./judge { Layout }
-import ./letters { Letter, Stacking }
+import ./letters { Letter, Maker }
 import ./reconcile
 import ./repair
 import ./requests { Command, Query }
@@ -19,7 +19,7 @@ pub fn run(edit state: State, command: Command, layout: Layout) -> Text {
     match command {
       :pulled(place) => state.trays.is_pulled_from(old state.trays, place)
       :release(tray, _) | :scrap(tray) => state.trays.lacks_only(old state.trays, tray)
-      :stop => state.trays.has_only_grown_from(old state.trays)
+      :stop | :hand(_) => state.trays.has_only_grown_from(old state.trays)
       else => identical(state.trays, old state.trays)
     }
   }
@@ -28,8 +28,7 @@ pub fn run(edit state: State, command: Command, layout: Layout) -> Text {
 
   // A tray leaves, and a run ends, only once the line has finished with it.
   claim match command {
-    :release(tray, count) => succeeds
-      == (not (old state).line.is_filling(tray) and (old state).trays.is_fit_to_mail(tray, count))
+    :release(tray, count) => succeeds == can_release(old state, tray, count)
     :scrap(tray) => if succeeds { not (old state).line.is_filling(tray) }
     :end_run(job, run) => if succeeds { not (old state).line.is_carrying(job, run) }
     else => true
@@ -38,6 +37,17 @@ pub fn run(edit state: State, command: Command, layout: Layout) -> Text {
   // The harm: no tray is released under a label that another has left with.
   claim if succeeds and (old state).is_valid() and command is :release(tray, _) {
     not (old state).trays.is_spent(tray)
+  }
+
+  // Nor is a hand envelope ever mailed along with one of the machine's.
+  claim if succeeds and (old state).is_valid() {
+    every one: LetterKey {
+      every other: LetterKey {
+        if maker_if_mailed(old state, state, one) is some(:hand(_)) {
+          maker_if_mailed(old state, state, other) is not some(:machine(_))
+        }
+      }
+    }
   }
 
   match command {
@@ -85,8 +95,12 @@ fn release(edit state: State, tray: Name, count: Int) -> Size {
     state.is_valid() and has_effect(:release(tray, count), old state, state)
   }
 
+  claim succeeds == can_release(old state, tray, count)
+  claim if succeeds { state.trays.lacks_only(old state.trays, tray) }
+
   state.line.check_tray_is_settled(tray)
   pieces = state.trays.release(tray, count)
+  proof trays.none_is_left_out(old state.trays, tray, pieces)
   state.line.check_pieces_are_settled(pieces)
   proof pieces_are_the_letters_in(old state, tray, pieces)
   for done, piece in pieces {
@@ -111,6 +125,10 @@ fn release(edit state: State, tray: Name, count: Int) -> Size {
 fn scrap(edit state: State, tray: Name) -> Size {
   claim if succeeds and (old state).is_valid() {
     state.is_valid() and has_effect(:scrap(tray), old state, state)
+  }
+
+  claim if succeeds {
+    state.trays.lacks_only(old state.trays, tray) and not (old state).line.is_filling(tray)
   }
 
   state.line.check_tray_is_settled(tray)
@@ -196,6 +214,26 @@ fn with_envelope(summary: Str, letter: Letter) -> Text {
 
 // ## The terms of the claims
 
+spec fn can_release(state: State, tray: Name, count: Int) -> Bool {
+  not state.line.is_filling(tray)
+    and state.trays.is_fit_to_mail(tray, count)
+    and not has_print_on_line(state, tray)
+}
+
+// A print that's cleared in this tray has been read in a pocket that isn't settled.
+spec fn has_print_on_line(state: State, name: Name) -> Bool {
+  state.trays.trays.row(name) is some(tray) and any position in 1..tray.size + 1 {
+    state.trays.slots.row((name, position)) is some(:cleared(piece))
+      and state.line.is_carrying_piece(piece)
+  }
+}
+
+// Who made up a letter's envelope, if it was mailed between these two states.
+spec fn maker_if_mailed(before: State, after: State, key: LetterKey) -> Maker? {
+  some(:mailed(stacking)) = after.jobs.letters.row(key)?.status else return none
+  if before.jobs.letters.row(key)?.status is some(:mailed(_)) { none } else { stacking.maker }
+}
+
 spec fn has_effect(command: Command, before: State, after: State) -> Bool {
   every key: LetterKey {
     is_effect_of(command, key, before.jobs.letters.row(key), after.jobs.letters.row(key))
@@ -223,6 +261,7 @@ spec fn is_effect_of(command: Command, key: LetterKey, earlier: Letter?, later: 
     (:cancel(job), status) if job == key.0 =>
       later is none and status is :outstanding | :listed and was.print.run == 1
     (:forget(job), status) if job == key.0 => later is none and status is :mailed(_)
+    (:hand(set), _) => later == repair.letter_after(set, key, earlier)
     (:stop, _) => is_settled_or_same(earlier, later)
     else => later == earlier
   }

@@ -108,6 +108,20 @@ pub fn Jobs.rows_of(self, job: Name) -> List<(LetterKey, Letter)> {
 
 // The rows of the letters that are complete or mailed in a hand envelope, in order.
 pub fn Jobs.made_by_hand(self, job: Name) -> List<(LetterKey, Letter)> {
+  claim if succeeds {
+    every (key, letter) in result {
+      key.0 == job and @letters.row(key) == letter and is_hand_work(letter)
+    }
+  }
+
+  claim if succeeds {
+    every number: LetterNumber {
+      if @letters.row((job, number)) is some(letter) and is_hand_work(letter) {
+        result.has(((job, number), letter))
+      }
+    }
+  }
+
   @rows_of(job).filter(((_, letter)) => letter.stacking()?.maker is some(:hand(_)))
 }
 
@@ -309,6 +323,10 @@ fn Jobs.edit_letter(edit self, piece: Piece, make_edit: fn(edit Letter)) {
 // ## The terms of the claims
 
 spec fn Jobs.is_taken(self, job: Name) -> Bool { @jobs.row(job) is not none }
+
+spec fn is_hand_work(letter: Letter) -> Bool {
+  letter.status is :complete(stacking) | :mailed(stacking) and stacking.maker is :hand(_)
+}
 
 // This job's letters are gone, and every other is as it was.
 spec fn Jobs.lacks_only(self, was: Jobs, job: Name) -> Bool {

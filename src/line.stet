@@ -4,7 +4,7 @@ import server/store
 import ./codes { Name, Piece, Read, RunNumber }
 import ./judge { Cycle, Layout, Passage, Window }
 import ./refusal { Refusal }
-import ./reports { CycleNumber, Report, Station }
+import ./reports { CycleNumber, Report, Station, has_sheet_of }
 
 // A missing report is lost once this many later ones have come from its camera. Reports are
 // counted, and not cycles, so that one wild cycle number can't make the server give up on others.
@@ -146,6 +146,8 @@ pub fn Line.check_run_is_settled(self, job: Name, run: RunNumber) {
 
 // Fails if a camera has read a sheet of one of these pieces in a pocket that isn't settled.
 pub fn Line.check_pieces_are_settled(self, pieces: [Piece]) {
+  claim fails == any piece in pieces { @is_carrying_piece(piece) }
+
   wanted = Set.of(pieces)
   if @unsettled_reads().any(sheet => sheet is :code(code) and wanted.has(code.piece)) {
     fail Refusal.waiting
@@ -153,6 +155,8 @@ pub fn Line.check_pieces_are_settled(self, pieces: [Piece]) {
 }
 
 fn Line.unsettled_reads(self) -> List<Read> {
+  claim every piece: Piece { has_sheet_of(result, piece) == @is_carrying_piece(piece) }
+
   shift = @shift else return []
   fed = shift.next_cycle - shift.layout.to_exit
   unsettled = @reports_from(:feeder, fed)
@@ -319,5 +323,22 @@ spec fn Line.has_read_since(self, station: Station, first: Int, job: Name, run: 
     cycle >= first and @heard(station, cycle) is some(report) and any sheet in report.reads() {
       sheet is :code(code) and code.piece.job == job and code.piece.run == run
     }
+  }
+}
+
+// A camera has read a sheet of this piece, in a pocket that the line hasn't gone past.
+pub spec fn Line.is_carrying_piece(self, piece: Piece) -> Bool {
+  shift = @shift else return false
+  fed = shift.next_cycle - shift.layout.to_exit
+  @has_read_piece_since(:feeder, fed, piece)
+    or @has_read_piece_since(:inserter, fed + shift.layout.to_inserter, piece)
+    or @has_read_piece_since(:exit, shift.next_cycle, piece)
+}
+
+spec fn Line.has_read_piece_since(self, station: Station, first: Int, piece: Piece) -> Bool {
+  any cycle: Int {
+    cycle >= first
+      and @heard(station, cycle) is some(report)
+      and has_sheet_of(report.reads(), piece)
   }
 }

@@ -4,7 +4,7 @@ import ./jobs { Jobs, LetterKey }
 import ./judge { Expected, Passage, Verdict, judge }
 import ./letters { Letter, Stacking }
 import ./line { Line, Receipt }
-import ./reports { CycleNumber, Report, Station }
+import ./reports { CycleNumber, Report, Station, has_sheet_of, shows }
 import ./state { State, agree, has_only_settled }
 import ./trays { SlotKey, Trays }
 
@@ -194,8 +194,8 @@ spec fn is_tray_record(trays: Trays, was: Trays, jobs: Jobs, passage: Passage) -
   :stacked(address, place) = passage.exit else return identical(trays, was)
   if not was.has_room_at(place) { return trays.is_miscount_of(was, place.tray) }
   match judge(passage, entry_for(jobs, passage)) {
-    :cleared(piece) => trays.is_stacked_on(was, place, :cleared(piece))
-    :suspect(fault) => trays.is_stacked_on(was, place, :suspect(fault, address))
+    :cleared(piece) => trays.is_stacked_on(was, place, :cleared(piece), is_hand: false)
+    :suspect(fault) => trays.is_stacked_on(was, place, :suspect(fault, address), is_hand: false)
   }
 }
 
@@ -205,17 +205,4 @@ spec fn was_read(passage: Passage, piece: Piece) -> Bool {
   shows(passage.cycles[fed].feeder, piece)
     or shows(passage.cycles[2 * fed].inserter, piece)
     or shows(passage.exit, piece)
-}
-
-spec fn shows(report: Report, piece: Piece) -> Bool {
-  match report {
-    :sheets(reads) => has_sheet_of(reads, piece)
-    :sealed(address) | :stacked(address, _) | :rejected(address) =>
-      address is :code(code) and code.piece == piece
-    :empty | :jam | :lost => false
-  }
-}
-
-spec fn has_sheet_of(reads: [Read], piece: Piece) -> Bool {
-  any scanned in reads { scanned is :code(code) and code.piece == piece }
 }

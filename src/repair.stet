@@ -1,12 +1,13 @@
 // The repair bench, where an operator scans a letter's sheets singly, and seals them in a fresh
 // envelope.
-import ./codes { Name, Read }
-import ./jobs { Jobs }
+import ./codes { Name, Piece, Read }
+import ./jobs { Jobs, LetterKey }
 import ./judge { Fault, Verdict, is_whole_print }
+import ./letters { Letter, Stacking }
 import ./reconcile
 import ./refusal { Refusal }
-import ./reports { Place }
-import ./state { State }
+import ./reports { Place, has_sheet_of }
+import ./state { State, agree }
 import ./trays { Trays }
 
 pub type Scans = List<Read> where 1 <= it.size <= 200
@@ -17,6 +18,39 @@ pub data HandSet { place: Place, badge: Name, scans: Scans }
 pub type Outcome = cleared | rejected(Fault, taken_back: Size)
 
 pub fn make_up(edit state: State, set: HandSet) -> Outcome {
+  // It's refused just for these reasons.
+  claim fails
+    == (is_label_used(old state, set.place.tray)
+      or set.place.position != ((old state).trays.trays.row(set.place.tray)?.size else 0) + 1
+      or (scanned_print(old state.jobs, set.scans) is some(piece)
+        and (old state).line.is_carrying_piece(piece)))
+
+  // Only a whole print is cleared, and only that takes a position.
+  claim if succeeds {
+    match scanned_print(old state.jobs, set.scans) {
+      some(piece) => result is :cleared
+        and state.trays.is_stacked_on(old state.trays, set.place, :cleared(piece), is_hand: true)
+      none => result is :rejected(_, _) and state.trays.has_only_taken_back(old state.trays)
+    }
+  }
+
+  claim if succeeds {
+    every key: LetterKey {
+      state.jobs.letters.row(key) == letter_after(set, key, (old state).jobs.letters.row(key))
+    }
+  }
+
+  claim if succeeds and (old state).is_valid() { state.is_valid() }
+
+  // The harm: an envelope that's cleared holds no page of anyone else's letter, and isn't a second
+  // one for a letter that has been cleared or mailed already.
+  claim if succeeds and result is :cleared {
+    state.trays.slots.row((set.place.tray, set.place.position)) is some(:cleared(piece))
+      and (old state).jobs.letters.row((piece.job, piece.letter))?.status
+        is not some(:complete(_) | :mailed(_))
+      and every scanned in set.scans { scanned is :code(code) and code.piece == piece }
+  }
+
   state.line.check_tray_is_settled(set.place.tray) catch :waiting { fail Refusal.label }
   state.trays.check_hand_place(set.place)
   match judge_scans(state.jobs, set.scans) {
@@ -31,6 +65,8 @@ pub fn make_up(edit state: State, set: HandSet) -> Outcome {
 }
 
 fn judge_scans(jobs: Jobs, scans: Scans) -> Verdict {
+  claim scanned_print(jobs, scans) == if result is :cleared(piece) { piece } else { none }
+
   :code(first) = scans[0] else return :suspect(:unreadable)
   if scans.has(:unreadable) { return :suspect(:unreadable) }
   sheets = jobs.sheets_to_scan(first.piece) else return :suspect(:unexpected)
@@ -40,12 +76,69 @@ fn judge_scans(jobs: Jobs, scans: Scans) -> Verdict {
 
 // Takes back each complete print that has one of these sheets, and returns how many there were.
 fn take_back_all(edit jobs: Jobs, edit trays: Trays, scans: [Read]) -> Size {
+  claim every key: LetterKey {
+    jobs.letters.row(key) == after_taking_back(scans, key, (old jobs).letters.row(key))
+  }
+
+  claim trays.has_only_taken_back(old trays)
+  claim if agree(old jobs, old trays) { agree(jobs, trays) }
+
   var count = 0
-  for scanned in scans {
+  for done, scanned in scans {
+    invariant every key: LetterKey {
+      jobs.letters.row(key) == after_taking_back(scans[..done], key, (old jobs).letters.row(key))
+    }
+
     if scanned is :code(code) and reconcile.take_back(edit jobs, edit trays, code.piece) {
       count += 1
     }
   }
 
   count
+}
+
+// ## The terms of the claims
+
+// The label is spent, or the exit has stacked an envelope under it, settled or not.
+spec fn is_label_used(state: State, label: Name) -> Bool {
+  state.trays.is_spent(label)
+    or state.line.is_filling(label)
+    or (state.trays.trays.row(label) is some(tray) and (not tray.is_hand or tray.is_miscounted))
+}
+
+spec fn latest_print(key: LetterKey, letter: Letter) -> Piece {
+  Piece { job: key.0, run: letter.print.run, letter: key.1 }
+}
+
+// These are exactly the sheets of the letter's latest print, in order, and it's outstanding or
+// listed.
+spec fn can_complete(scans: [Read], key: LetterKey, letter: Letter) -> Bool {
+  letter.status is :outstanding | :listed
+    and scans.size == letter.sheets
+    and every i in 0..scans.size {
+      scans[i] is :code(code) and code.piece == latest_print(key, letter) and code.sheet == i + 1
+    }
+}
+
+// The print that these scans can complete, if there's one.
+spec fn scanned_print(jobs: Jobs, scans: [Read]) -> Piece? {
+  some(:code(first)) = scans.first() else return none
+  key = (first.piece.job, first.piece.letter)
+  if can_complete(scans, key, try jobs.letters.row(key)) { first.piece } else { none }
+}
+
+// What a letter is after a set has been cleared or rejected.
+pub spec fn letter_after(set: HandSet, key: LetterKey, earlier: Letter?) -> Letter? {
+  letter = try earlier
+  if not can_complete(set.scans, key, letter) { return after_taking_back(set.scans, key, letter) }
+  letter.with_status(:complete(Stacking { place: set.place, maker: :hand(set.badge) }))
+}
+
+spec fn after_taking_back(scans: [Read], key: LetterKey, earlier: Letter?) -> Letter? {
+  letter = try earlier
+  if letter.status is :complete(_) and has_sheet_of(scans, latest_print(key, letter)) {
+    letter.with_status(:listed)
+  } else {
+    letter
+  }
 }

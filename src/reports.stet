@@ -1,6 +1,6 @@
 // What the cameras send. Each sends one datagram for every machine cycle, even one in which it saw
 // nothing, so a datagram that's lost can't be taken for an empty pocket.
-import ./codes { Name, Read, parse_read }
+import ./codes { Name, Piece, Read, parse_read }
 
 pub table Station | word: Str {
   feeder          | "FEEDER"
@@ -59,9 +59,26 @@ fn parse_report(station: Station, words: [Str]) -> Report? {
 }
 
 pub fn Report.reads(self) -> List<Read> {
+  claim every piece: Piece { has_sheet_of(result, piece) == shows(self, piece) }
+
   match self {
     :sheets(reads) => reads
     :sealed(address) | :stacked(address, _) | :rejected(address) => [address]
     :empty | :jam | :lost => []
   }
+}
+
+// ## The terms of the claims
+
+pub spec fn shows(report: Report, piece: Piece) -> Bool {
+  match report {
+    :sheets(reads) => has_sheet_of(reads, piece)
+    :sealed(address) | :stacked(address, _) | :rejected(address) =>
+      address is :code(code) and code.piece == piece
+    :empty | :jam | :lost => false
+  }
+}
+
+pub spec fn has_sheet_of(reads: [Read], piece: Piece) -> Bool {
+  any scanned in reads { scanned is :code(code) and code.piece == piece }
 }

@@ -97,8 +97,8 @@ pub fn change(apply: pure fn(edit State) -> Text fails Refusal uses nothing) -> 
 
 pub spec fn State.is_valid(self) -> Bool { agree(@jobs, @trays) }
 
-// Complete letters and cleared envelopes match one for one, no slot is past the end of its tray,
-// and a tray with a spent label is miscounted.
+// Complete letters and cleared envelopes match one for one, just those made by hand are in hand
+// trays, no slot is past the end of its tray, and a tray with a spent label is miscounted.
 pub spec fn agree(jobs: Jobs, trays: Trays) -> Bool {
   every key: LetterKey {
     if jobs.letters.row(key) is some(letter) and letter.status is :complete(stacking) {
@@ -106,6 +106,7 @@ pub spec fn agree(jobs: Jobs, trays: Trays) -> Bool {
         and piece.job == key.0
         and piece.letter == key.1
         and piece.run == letter.print.run
+        and trays.trays.row(stacking.place.tray)?.is_hand == (stacking.maker is :hand(_))
     }
   }
     and every key: SlotKey {

@@ -37,7 +37,7 @@ pub fn Trays.new() -> Trays { Trays {} }
 pub fn Trays.stack(edit self, place: Place, take slot: Slot) -> Bool {
   claim result == (old self).has_room_at(place)
   claim if result {
-    @is_stacked_on(old self, place, old slot)
+    @is_stacked_on(old self, place, old slot, is_hand: false)
   } else {
     @is_miscount_of(old self, place.tray)
   }
@@ -291,9 +291,9 @@ pub spec fn Trays.has_room_at(self, place: Place) -> Bool {
 }
 
 // The tray now ends with this slot, and nothing else has changed.
-pub spec fn Trays.is_stacked_on(self, was: Trays, place: Place, slot: Slot) -> Bool {
+pub spec fn Trays.is_stacked_on(self, was: Trays, place: Place, slot: Slot, is_hand: Bool) -> Bool {
   @trays.differs_only_at(was.trays, place.tray)
-    and @trays.row(place.tray) == Tray { size: place.position, is_miscounted: false }
+    and @trays.row(place.tray) == Tray { size: place.position, is_miscounted: false, is_hand }
     and @slots.differs_only_at(was.slots, (place.tray, place.position))
     and @slots.row((place.tray, place.position)) == slot
     and @has_same_labels(was)
@@ -314,6 +314,7 @@ pub spec fn Trays.is_miscount_of(self, was: Trays, name: Name) -> Bool {
     and @trays.row(name) is some(tray)
     and tray.is_miscounted
     and tray.size == (was.trays.row(name)?.size else tray.size)
+    and tray.is_hand == (was.trays.row(name)?.is_hand else false)
     and @has_same_labels(was)
 }
 
@@ -332,12 +333,14 @@ pub spec fn Trays.has_only_taken_back(self, was: Trays) -> Bool {
 }
 
 // Every position that was on record is as it was or has been taken back, a miscounted tray is still
-// miscounted, nothing new is marked as pulled, and the same labels are spent.
+// miscounted, no tray has changed its kind, nothing new is marked as pulled, and the same labels
+// are spent.
 pub spec fn Trays.has_only_grown_from(self, was: Trays) -> Bool {
   every name: Name {
     if was.trays.row(name) is some(earlier) {
       @trays.row(name) is some(later)
         and later.size >= earlier.size
+        and later.is_hand == earlier.is_hand
         and (later.is_miscounted or not earlier.is_miscounted)
     }
   }
