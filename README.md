@@ -1,5 +1,5 @@
 # Envelope Line Reconciler
-A server for a mail inserting line. Cameras at the feeder, the inserter and the exit send it barcode reads over UDP. It follows each pocket along the line against the job list, and clears an envelope only when nothing about it is in doubt. Operators connect over TCP for the tray positions to pull and the letters to reprint. Everything is on disk before it's confirmed.
+A server for a mail inserting line. Cameras at the feeder, the inserter and the exit send it barcode reads over UDP. It follows each pocket along the line against the job list, and clears an envelope only when nothing about it is in doubt. Operators connect over TCP for the tray positions to pull and the letters to reprint, and can make up a spoiled envelope again by hand. Everything is on disk before it's confirmed.
 
 ## Running it
     stet build
@@ -47,35 +47,56 @@ A request is one line. The reply is `OK …` or `ERR word` (src/refusal.stet exp
 | `START cycle` | Says that the line is empty, and which cycle comes next. |
 | `STOP` | Gives up on missing reports, and on whatever is still on the line. Use it before the machine's counter is reset. To spoil nothing, first run the line empty until `LINE` is past the last envelope. |
 | `LINE` | Shows the cycle that the server is at, and the cameras that it's waiting for. |
-| `TRAYS` | Lists the trays that haven't left. |
+| `TRAYS` | Lists the trays that haven't left, and marks each that's `hand` or `miscounted`. |
 | `PULLS tray` | Lists the positions to pull, from the back. `from_front` counts only the envelopes that are still there. `Fault` in src/judge.stet explains each reason but `unreported`, which means that the exit's report was lost. |
 | `PULLED tray position` | Confirms a pull. It also takes out a cleared envelope that's been damaged. |
-| `RELEASE tray count` | Lets a tray go to the mail, if nothing is left to pull and you counted as many envelopes as were cleared. |
+| `RELEASE tray count` | Lets a tray go to the mail, if nothing is left to pull and you counted as many envelopes as were cleared. It gives `ERR waiting` while a sheet of one of them has been read in a pocket that isn't settled. |
 | `SCRAP tray` | Gives up on a tray, and lists its letters for reprinting. |
+| `HAND tray position badge code…` | Makes up an envelope at the repair bench (see below). |
+| `BYHAND job` | Lists the letters that are complete or mailed in a hand envelope, as in `7 mailed tray=h position=1 by=b7`. |
 | `END job run` | Says that all of a run has been fed, which lists its letters that were never seen. |
 | `REPRINTS job` | Lists the letters to reprint. |
 | `REPRINT job` | Orders them as a new run, and replies with its number. |
 | `RUN job run` | Lists a run's outstanding letters. Print a new run from this. |
-| `STATUS job`, `LETTER job n` | Shows a job's totals, or one letter and the tray that it went to. |
-| `FORGET job` | Frees the memory of a job that's all been mailed. |
+| `STATUS job`, `LETTER job n` | Shows a job's totals, or one letter, the tray that it went to, and the cycle or badge that made it up. |
+| `FORGET job` | Frees the memory of a job that's all been mailed. Its `BYHAND` list goes too, so save that first. |
 | `CANCEL job` | Takes back a wrong job list, while no letter is complete, mailed or reprinted. |
 
 A label serves one tray, ever. A `RELEASE` or `SCRAP` that succeeds spends it, and it stays spent through `STOP`, `FORGET` and restarts. An envelope that's reported with a spent label, at any position, makes that tray `miscounted`, so its letter is listed and the tray can only be scrapped. Letters already mailed under the label stay mailed.
 
 A cleared envelope is *taken back* if any camera reads a sheet of the same job, run and letter in a later pocket, whether that's stacked, is rejected or vanishes. It happens when that pocket is *settled*, which is when `LINE` passes its cycle at the exit, or at `STOP`. The envelope goes on its tray's pull list as `seen_again`, and its letter is listed at once. Pulling or scrapping it later doesn't touch the letter again. If its tray was released first, the letter stays mailed.
 
-The server can't see the trays, so it relies on operators for these:
+### The repair bench
+Scan a letter's sheets singly, and send their codes in that order (1 to 200 of them), with your badge and the next position of a hand tray. The line may be running or stopped. The first reply that applies is given, and an `ERR` in this table changes nothing.
+
+| Reply | Why |
+|-|-|
+| `ERR bad` | An argument is missing, malformed or out of range. |
+| `ERR label` | The label is spent, or the exit has reported an envelope under it. |
+| `ERR position` | It isn't the tray's next. The first is 1, and pulled positions aren't reused. |
+| `OK rejected reason=R taken_back=N` | A code is `unreadable`. Or the first is `unexpected`, as it isn't from the latest print of an outstanding or listed letter. Or they're the `wrong_sheets`: not exactly that print's, in order. |
+| `ERR waiting` | A camera has read a sheet of that print in a pocket that isn't settled. |
+| `OK cleared` | The letter is complete. Seal it in a fresh envelope, and put it at that position. |
+
+So the bench can save a listed print until its reprint is ordered, which the machine can't. A rejected set takes no position, but takes back each complete print that has a code in it, and N counts those. That includes a letter that's scanned again after it was cleared.
+
+The first `OK cleared` under a label makes a hand tray, which is pulled from, released and scrapped like any other. An envelope that the exit stacks under its label makes it `miscounted`. A pocket that's settled later takes back a hand envelope, and one that was settled earlier doesn't. `HAND` confirms no pull, so send `PULLED` for the letter's old position, which doesn't touch the repaired letter.
+
+### What's left to operators
+The server can't see the trays or the bench, so it relies on operators for these:
 - One person works on a tray at a time, and confirms each pull before asking for the list again. `from_front` is wrong on a list that's older than someone else's pull.
 - Never reuse a label, even one that the server called `missing`. The server can only refuse a label that it has seen leave.
 - Nobody takes out an envelope to make the count agree. If it's still refused once `LINE` is past the tray's last envelope, scrap the tray.
 - If a late report puts a tray in `TRAYS` after it has left or been thrown out, scrap it, so that its letters are reprinted.
+- At the bench, scan everything that you find in an envelope, even a sheet that doesn't belong there. The server trusts you to seal just what you scanned.
 - Before a `START` that follows a counter reset, see that the cameras have no old reports left to send. A datagram has no shift number, so an old one would pass for a new one, and could hide a jam.
 
 Even so, it has limits:
 - A readable inner sheet that slides behind another set can't be detected, since no camera sees it there.
+- Lifting a letter out of the stack before feeding still costs its neighbors, even if it's cleared by hand. Their envelopes have to be pulled as `double_feed`.
 - A camera that contradicts itself after a verdict changes no verdict, so that envelope can still be mailed.
 
-A job may have 100,000 letters, a letter 99 sheets and a tray 5,000 envelopes, and the exit may be 200 cycles from the feeder. A name is up to 32 letters, digits, `-` and `_`. With a job of that size, the server took about 120 MB and 3,000 cycles a second. A command on the whole job held up the cameras for up to a second. Catching up on 10,000 cycles after a camera was down, or giving up on them with `STOP`, took up to 18 s with the longest line and letters.
+A job may have 100,000 letters, a letter 99 sheets and a tray 5,000 envelopes, and the exit may be 200 cycles from the feeder. A name is up to 32 letters, digits, `-` and `_`. With a job of that size, the server took about 120 MB and 3,000 cycles a second. A command on the whole job held up the cameras for up to a second. Catching up on 10,000 cycles after a camera was down, or giving up on them with `STOP`, took up to 18 s with the longest line and letters. With that many waiting, a `HAND` or a `RELEASE` took about 0.3 s and 200 MB more.
 
 ## How sure it is
 All of it rests on the picture of the machine in NOTES.md. The proofs begin at a parsed report or command, and end at the records and lists that a reply is worded from. They take the store's tables on trust. They're about changes that finish: one that panics is discarded, and isn't ruled out.
@@ -85,22 +106,28 @@ All of it rests on the picture of the machine in NOTES.md. The proofs begin at a
 - Each cycle that the line moves on, the pocket at the exit is settled, unless no camera saw anything in it. It's judged on its own reports and those around it, and a missing one counts as lost unless it's from before `START`, which no report can move.
 - It's judged against its first sheet's letter, if that print is outstanding: the number of sheets in the job list, and the sheets on either side of it in its run.
 
-**Proved, of an envelope**
+**Proved, of a machine's envelope**
 - It's cleared exactly when it has all of that letter's sheets in order and no others, no unreadable or loose sheet could have entered it, no jam or lost report touched it, the sheets printed next to it were seen next to it, the inserter sealed it and read no other address, the exit read its address and stacked it, and every pocket within the drift was seen sealed as it was fed. That means an empty one got no envelope, and any other showed its first sheet at the inserter, or at the exit if the inserter couldn't read it.
 - A cleared envelope holds no stray from another letter, wherever it fell within the drift. A stray is an unreadable sheet, one from a set ahead that got no envelope, or a first sheet that wasn't seen in its own window. Nor did the inserter read a sheet nearby in a pocket that it wasn't fed into. Any other sheet is assumed to stay in its pocket.
-- Settling a pocket completes or lists each letter whose outstanding print was read in it, lists each whose complete print was, and touches no other. The letter is complete exactly when the envelope was cleared for it and its tray isn't miscounted. Nothing else completes a letter.
+- Settling a pocket completes or lists each letter whose outstanding print was read in it, lists each whose complete print was, and touches no other. The letter is complete exactly when the envelope was cleared for it and its tray isn't miscounted. Nothing else but `HAND` completes a letter.
 - Settling a pocket takes back exactly the cleared envelopes whose prints were read in it again. Each is then on record as `seen_again` with its own address, so its tray can't be released until it's pulled. Pulling it changes no letter, and scrapping its tray lists only those that are still complete there.
+
+**Proved, of the repair bench**
+- A set is cleared exactly when it's all the sheets of an outstanding or listed letter's latest print, in order and with no others, no camera is on record as reading that print in a pocket that isn't settled, the label is neither spent nor on record from the exit, and the position is the tray's next. That completes just that letter, at that position and under that badge.
+- A rejected set takes back and lists exactly the complete prints that have a code in it. It takes no position, makes no tray and changes no other letter.
+- `BYHAND` lists just the job's letters that are complete or mailed in a hand envelope.
 
 **Proved, of a tray**
 - Its pull list has every position that's neither cleared nor pulled, and no cleared or pulled one, from the back. If the tray holds what's on record, going down the list by `from_front` takes out every doubtful envelope and no good one.
-- `PULLED` marks only its own position. No report or `STOP` marks one as pulled, changes one that's on record except to take it back, or makes a miscounted tray good again.
-- `RELEASE` succeeds exactly when the tray is known and isn't miscounted, nothing is left to pull, no envelope that's been reported in it is still to be judged, and the count is that of its cleared envelopes. It mails just the letters that were cleared in it, and nothing else mails a letter.
+- `PULLED` marks only its own position. No report, `STOP` or `HAND` marks one as pulled, changes one that's on record except to take it back, or makes a miscounted tray good again.
+- `RELEASE` succeeds exactly when the tray is known and isn't miscounted, nothing is left to pull, no envelope that's been reported in it is still to be judged, no camera is on record as reading one of its cleared prints in a pocket that isn't settled, and the count is that of its cleared envelopes. It mails just the letters that were cleared in it, and nothing else mails a letter.
+- No tray is released with both hand and machine envelopes on record. The bench never adds to a machine's tray, and an envelope from the exit makes a hand tray miscounted.
 - A `RELEASE` or `SCRAP` that succeeds spends its own label. Nothing else spends one, and nothing frees one. A tray with a spent label is always miscounted, and is never released.
 
 **Proved, of a letter**
 - It becomes listed just when its outstanding print is read in a pocket that doesn't complete it, its cleared envelope is taken back, pulled or scrapped, or its run is ended while it's outstanding. `END` is refused while a sheet that any camera is on record as reading from that run is still to be judged.
 - The reprint list has just the listed letters, so none that's outstanding. `REPRINT` puts just those in a new run, and `RUN` lists a run's outstanding letters in order.
-- No change can print a letter again unless it's listed, take a mailed letter any further, or part a complete letter from its one cleared envelope. A letter leaves the records only by `FORGET` once it's mailed, or by `CANCEL` while it's outstanding or listed in run 1.
+- No change can print a letter again unless it's listed, complete a listed one except by hand, take a mailed letter any further, or part a complete letter from its one cleared envelope. A letter leaves the records only by `FORGET` once it's mailed, or by `CANCEL` while it's outstanding or listed in run 1.
 
 **Checked after every change as well,** since the proofs assume data that began empty and was changed only by this code: a letter is printed again only from the list, a mailed letter takes no further step, and complete letters match cleared envelopes one for one. Nothing is saved if that fails.
 
@@ -108,11 +135,11 @@ All of it rests on the picture of the machine in NOTES.md. The proofs begin at a
 - Parsing, the wording of replies, and that each request reaches the right function.
 - That the line moves on when its reports are in, when it gives up on one, and that `STOP` reaches every pocket.
 - That a repeated datagram settles nothing again, and that what's confirmed survives a crash.
-- Which reason a pull is given, and when the other commands are accepted.
-- That the records match the real trays. src/mailroom.tests runs whole mailings, with several jobs and trays and a new layout each time, and checks what was really in each mailed envelope. Its machine jams, misreads, double-feeds, lets sheets slip and feeds old ones again, its cameras contradict themselves, its network loses and delays reports, and its operator works while the line runs, takes out unreported envelopes and reuses spent labels. It keeps to what answers 7 and 11 in NOTES.md assume, no other label is reused, and its stacker never miscounts.
+- Which reason a pull, a rejected set or a refusal is given, the count in `taken_back`, the order of `BYHAND`, and when the other commands are accepted.
+- That the records match the real trays. src/mailroom.tests runs whole mailings, with several jobs and trays and a new layout each time, and checks what was really in each mailed envelope. Its machine jams, misreads, double-feeds, lets sheets slip and feeds old ones again, its cameras contradict themselves, its network loses and delays reports, and its operator works while the line runs, takes out unreported envelopes and reuses spent labels. In some mailings, they also scan pulled envelopes and second copies at the bench. It keeps to what answers 7 and 11 in NOTES.md assume, no other label is reused, and its stacker never miscounts.
 
 ## The code
 - **cameras** and **reports** take the datagrams, and **operators**, **requests** and **desk** the operators' lines.
-- **line** puts the reports in order, **judge** decides about one envelope, and **reconcile** records the verdict.
+- **line** puts the reports in order, **judge** decides about one envelope, and **reconcile** records the verdict. **repair** does both for the bench.
 - **jobs**, **letters** and **trays** hold the records, and **state** has the rules for every change to them.
 - **machine**, **network** and **mailroom** are tests that play everything outside the server.

@@ -31,7 +31,8 @@ pub data Passage { layout: Layout, cycles: List<Cycle>, windows: List<Window>, e
 // stack. Those are none at the ends of a run.
 pub data Expected { piece: Piece, sheets: SheetNumber, before: Code?, after: Code? }
 
-// Why an envelope can't be cleared. If several apply, the first is given.
+// Why an envelope can't be cleared. If several apply, the first is given. The repair bench uses
+// three of these, as README.md explains.
 pub type Fault =
   | jam  // The line jammed while the set lay open, or just before, or it jammed at the exit.
   | lost_report  // A camera's report from that time never came.
