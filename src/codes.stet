@@ -34,7 +34,7 @@ pub fn parse_read(word: Str) -> Read {
   if parse_code(word) is some(code) { :code(code) } else { :unreadable }
 }
 
-fn parse_code(word: Str) -> Code? {
+pub fn parse_code(word: Str) -> Code? {
   [job, run, letter, sheet] = word.split('/').list()[..] else return none
   piece = Piece {
     job: try Name.of(job),

@@ -20,6 +20,7 @@ pub fn run(edit state: State, command: Command, layout: Layout) -> Text {
       :pulled(place) => state.trays.is_pulled_from(old state.trays, place)
       :release(tray, _) | :scrap(tray) => state.trays.lacks_only(old state.trays, tray)
       :stop | :hand(_) => state.trays.has_only_grown_from(old state.trays)
+      :waste(_) => state.trays.has_only_taken_back(old state.trays)
       else => identical(state.trays, old state.trays)
     }
   }
@@ -81,6 +82,7 @@ pub fn run(edit state: State, command: Command, layout: Layout) -> Text {
     }
     :release(tray, count) => "OK mailed={release(edit state, tray, count)}"
     :scrap(tray) => "OK listed={scrap(edit state, tray)}"
+    :waste(piece) => "OK listed={waste(edit state, piece)}"
     :reprint(job) => "OK run={state.jobs.reprint(job)}"
     :end_run(job, run) => {
       state.line.check_run_is_settled(job, run)
@@ -145,6 +147,15 @@ fn scrap(edit state: State, tray: Name) -> Size {
   }
 
   pieces.size
+}
+
+// Gives up on a print that has a ruined sheet. Returns how many letters were listed.
+fn waste(edit state: State, piece: Piece) -> Size {
+  state.jobs.check_is_known(piece)
+  if reconcile.take_back(edit state.jobs, edit state.trays, piece) { return 1 }
+  if state.jobs.expected(piece) is none { return 0 }
+  state.jobs.spoil(piece)
+  1
 }
 
 pub fn answer(state: State, query: Query) -> Text {
@@ -254,6 +265,9 @@ spec fn is_effect_of(command: Command, key: LetterKey, earlier: Letter?, later: 
       later == was.with_status(:mailed(stacking))
     (:end_run(job, run), :outstanding) if job == key.0 and run == was.print.run =>
       later == was.with_status(:listed)
+    (:waste(piece), :outstanding | :complete(_))
+      if piece == Piece { job: key.0, run: was.print.run, letter: key.1 } =>
+        later == was.with_status(:listed)
     (:reprint(job), :listed) if job == key.0 => later is some(now)
       and now.status is :outstanding
       and now.sheets == was.sheets

@@ -83,6 +83,13 @@ pub fn Jobs.last_run(self, job: Name) -> RunNumber {
   (@jobs.get(job) else fail Refusal.missing).last_run
 }
 
+// Fails unless the piece's job has such a run and such a letter.
+pub fn Jobs.check_is_known(self, piece: Piece) {
+  if piece.run > @last_run(piece.job) or not @letters.has((piece.job, piece.letter)) {
+    fail Refusal.missing
+  }
+}
+
 // The rows of a job's letters, in the order of its list.
 pub fn Jobs.rows_of(self, job: Name) -> List<(LetterKey, Letter)> {
   claim if succeeds {

@@ -43,7 +43,7 @@ pub type Fault =
   | double_feed  // The sheet that was printed next to it wasn't seen there, and may be stuck to it.
   | mismatch  // The inserter or the exit didn't see this letter's address sheet.
   | stray_sheet  // A pocket nearby wasn't seen sealed as it was fed, so a sheet may have moved.
-  | seen_again  // It had been cleared, and then a later pocket or the bench had one of its sheets.
+  | seen_again  // It was cleared, but a later pocket, the bench or the waste had a sheet of it.
 
 pub type Verdict = cleared(Piece) | suspect(Fault)
 

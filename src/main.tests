@@ -347,3 +347,28 @@ test "when two operators scan copies of one print at once, neither stays cleared
     expect send("setup", "LETTER a 1") == "OK listed sheets=2 run=1"
   })
 }
+
+test "a ruined sheet's letter stays listed through a restart, and is reprinted by itself" {
+  with_server_on(short_line, () => {
+    expect send("before", "JOB a 2 1").starts_with("OK")
+    expect send("before", "WASTE a/1/1/2") == "OK listed=1"
+    power_loss()
+    start([])
+
+    expect send("after", "WASTE a/1/1/1") == "OK listed=0"
+    expect send("after", "REPRINTS a") == "OK 1\n1 sheets=2"
+    expect send("after", "STATUS a") == "OK runs=1 outstanding=1 complete=0 listed=1 mailed=0"
+    expect send("after", "REPRINT a") == "OK run=2"
+    expect send("after", "RUN a 2") == "OK 1\n1 sheets=2"
+    expect send("after", "RUN a 1") == "OK 1\n2 sheets=1"
+  })
+}
+
+test "a ruined sheet's code that isn't UTF-8 is bad, and its scanner stays connected" {
+  with_server(() => {
+    expect send("ann", "JOB a 2").starts_with("OK")
+    garbled: List<u8> = [0xff, '\n']
+    expect write_bytes("ann", concat(["WASTE a/1/1/1", garbled]), 1s).bytes() == "ERR bad\n"
+    expect send("ann", "WASTE a/1/1/1") == "OK listed=1"
+  })
+}

@@ -1,5 +1,5 @@
 // Parses a line from an operator. README.md lists the requests.
-import ./codes { LetterNumber, Name, RunNumber, SheetNumber, parse_read }
+import ./codes { LetterNumber, Name, Piece, RunNumber, SheetNumber, parse_code, parse_read }
 import ./refusal { Refusal }
 import ./repair { HandSet, Scans }
 import ./reports { CycleNumber, Place, Position }
@@ -28,20 +28,21 @@ pub type Command =
   | pulled(Place)
   | release(tray: Name, count: Int)
   | scrap(tray: Name)
+  | waste(Piece)
   | reprint(job: Name)
   | end_run(job: Name, run: RunNumber)
 
 const verbs: List<Text> = [
   "JOB", "LETTER", "START", "STOP", "LINE", "TRAYS", "PULLS", "PULLED", "RELEASE", "SCRAP",
-  "STATUS", "REPRINTS", "REPRINT", "RUN", "END", "CANCEL", "FORGET", "HAND", "BYHAND",
+  "STATUS", "REPRINTS", "REPRINT", "RUN", "END", "CANCEL", "FORGET", "HAND", "BYHAND", "WASTE",
 ]
 
 pub fn parse(line: [u8]) -> Request {
   text = line.utf8_lossy()
   words = text.words().list()
 
-  // A misread code may hold any bytes, and the codes beside it still have to count.
-  if line.utf8() is none and words.first() != "HAND" { fail Refusal.unknown }
+  // A misread code may hold any bytes, and its request still needs the usual answer.
+  if line.utf8() is none and words.first() is not some("HAND" | "WASTE") { fail Refusal.unknown }
 
   match words[..] {
     ["JOB", job, ..] => :command(:load_job(name(job), sheet_counts(words[2..])))
@@ -61,6 +62,7 @@ pub fn parse(line: [u8]) -> Request {
     ["PULLED", tray, position] => :command(:pulled(place(tray, position)))
     ["RELEASE", tray, count] => :command(:release(name(tray), number(count)))
     ["SCRAP", tray] => :command(:scrap(name(tray)))
+    ["WASTE", code] => :command(:waste(parse_code(code)?.piece else fail Refusal.bad))
     ["STATUS", job] => :query(:status(name(job)))
     ["BYHAND", job] => :query(:by_hand(name(job)))
     ["REPRINTS", job] => :query(:reprints(name(job)))
