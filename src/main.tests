@@ -372,3 +372,51 @@ test "a ruined sheet's code that isn't UTF-8 is bad, and its scanner stays conne
     expect send("ann", "WASTE a/1/1/1") == "OK listed=1"
   })
 }
+
+test "whatever fails, a ruined sheet lists its letter and takes its envelope back, or does neither" {
+  with_server(() => {
+    for request in ["JOB a 2", hand_request("h 1")] {
+      expect send("setup", request).starts_with("OK")
+    }
+
+    reply = simulate(() => send("ann", "WASTE a/1/1/2"))
+
+    was_saved = send("bo", "PULLS h") != "OK 0"
+    expect was_saved or reply != "OK listed=1"
+    expect send("bo", "WASTE a/1/1/2") == if was_saved { "OK listed=0" } else { "OK listed=1" }
+    expect send("bo", "PULLS h") == "OK 1\n1 from_front=1 reason=seen_again address=a/1/1/1"
+    expect send("bo", "REPRINTS a") == "OK 1\n1 sheets=2"
+  })
+}
+
+test "a letter that's wasted as its tray is released is either mailed or listed" {
+  with_server_on(short_line, () => {
+    stack_good_letter()
+    replies = simulate(only: [], () => {
+      tasks.all(() => send("ann", "RELEASE t 1"), () => send("bo", "WASTE a/1/1/2"))
+    })
+
+    is_mailed = send("ann", "LETTER a 1").starts_with("OK mailed")
+    expect replies
+      == if is_mailed { ("OK mailed=1", "OK listed=0") } else { ("ERR pulls", "OK listed=1") }
+  })
+}
+
+test "a letter is listed once when two of its sheets are wasted as reprints are ordered" {
+  with_server(() => {
+    expect send("setup", "JOB a 2").starts_with("OK")
+    (first, second, order) = simulate(
+      only: [],
+      () => tasks.all(
+        () => send("ann", "WASTE a/1/1/1"),
+        () => send("bo", "WASTE a/1/1/2"),
+        () => send("cy", "REPRINT a"),
+      ),
+    )
+
+    expect [first, second].sorted() == ["OK listed=0", "OK listed=1"]
+    outcome = (order, send("setup", "LETTER a 1"))
+    expect outcome == ("OK run=2", "OK outstanding sheets=2 run=2")
+      or outcome == ("ERR nothing", "OK listed sheets=2 run=1")
+  })
+}
