@@ -141,6 +141,19 @@ fn pick_up(edit dice: Dice, stack: [Paper]) -> List<Pick> {
   picks
 }
 
+// Finds a sheet for the waste bin: one that's torn out of the hopper, or a copy of one that's on
+// the line or has left it.
+pub fn Machine.find_waste(edit self, edit dice: Dice) -> Paper? {
+  match dice.below(3) {
+    0 if not @hopper.is_empty() => @hopper[dice.below(@hopper.size)].pop()?.visible
+    1 if not @spares.is_empty() => {
+      recent = @spares.last_items([5, 50, 500][dice.below(3)])
+      recent[dice.below(recent.size)]
+    }
+    else => (try @pockets.get(@cycle - 1 - dice.below(@layout.to_exit))).front
+  }
+}
+
 // ## One cycle
 
 pub fn Machine.turn(edit self, edit dice: Dice) -> List<Sighting> {

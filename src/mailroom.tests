@@ -22,6 +22,8 @@ type Mailroom {
   pulled: List<List<Paper>> = [],  // what's in the envelopes that are waiting to be repaired
   // for each print that's in a good hand envelope, the settled pockets it had been in by then
   repaired: Map<Text, Int> = Map(),
+  has_waste: Bool,
+  wasted: Set<Text> = Set(),  // the prints that have had a sheet scanned as waste
   is_running: Bool = false,
   events: Set<Text> = Set(),
 }
@@ -83,13 +85,15 @@ fn Mailroom.end_run(edit self, at: Int) {
   _ = @open_runs.remove(at)
 }
 
-// A letter is never listed while its latest print could still come through whole.
+// A letter is never listed while its latest print could still come through whole, unless an
+// operator has said that it's ruined.
 fn Mailroom.check_reprint_list(edit self, at: Int) {
   job = @jobs[at]
   for line in numbers_in(@bench.send("REPRINTS {job.name}")) {
     run = job.latest_runs[line[0] - 1]
     expect @machine.has_put_out((job.name, run, line[0]))
       or not @open_runs.has(Run { job: job.name, number: run })
+      or @wasted.has("{job.name}/{run}/{line[0]}")
   }
 }
 
@@ -163,12 +167,13 @@ fn Mailroom.is_on_the_line(self, papers: [Paper]) -> Bool {
   papers.any(paper => unsettled.has(paper.print_code()))
 }
 
-// No print is mailed once the server has settled a sheet of it in another pocket, unless it was
-// repaired after that.
+// No print is mailed once the server has settled a sheet of it in another pocket, or one has been
+// scanned as waste, unless it was repaired after that.
 fn Mailroom.mail(edit self, contents: List<Paper>, is_hand: Bool) {
   for paper in contents {
     pockets = @network.pocket_counts.get(paper.print_code()) else 0
     expect if is_hand { @repaired.get(paper.print_code()) == pockets } else { pockets == 1 }
+    expect is_hand or not @wasted.has(paper.print_code())
   }
 
   if is_hand { _ = @events.add("a hand envelope was mailed") }
@@ -244,6 +249,10 @@ fn Mailroom.tear(edit self, at: Int) {
 // What the operator does between two cycles.
 fn Mailroom.attend(edit self) {
   if @has_repairs { @find_something_to_repair() }
+  if @has_waste and @dice.one_in(5) and @machine.find_waste(edit @dice) is some(paper) {
+    @waste(paper)
+  }
+
   if not @machine.trays.is_empty() {
     tray = @dice.below(@machine.trays.size)
     if @dice.one_in(60) {
@@ -385,6 +394,27 @@ fn Mailroom.seal(edit self, label: Str, contents: List<Paper>) {
   tray.envelopes.push(Envelope { position: tray.stacked, contents })
 }
 
+// ## The waste bin
+
+fn Mailroom.waste(edit self, paper: Paper) {
+  status = @status_of(paper)
+  is_live = status is "outstanding" | "complete"
+  before = @bench.state.jobs.letters.all().to_list()
+  expect @bench.send("WASTE {paper.barcode()}") == "OK listed={if is_live { 1 } else { 0 }}"
+  for (key, letter) in before {
+    if is_live and key == (paper.job, paper.letter) {
+      expect @status_of(paper) == "listed"
+    } else {
+      expect @bench.state.jobs.letters.get(key) == letter
+    }
+  }
+
+  _ = @wasted.add(paper.print_code())
+  _ = @repaired.swap_remove(paper.print_code())
+  _ = @events.add("a wasted print was {status}")
+  if is_live and @is_on_the_line([paper]) { _ = @events.add("a wasted print was on the line") }
+}
+
 // ## A mailing
 
 // Everyone got one envelope, which held their whole letter and nothing else.
@@ -398,7 +428,12 @@ fn Mailroom.check_mail(self) {
 }
 
 // Returns the rare events that it went through.
-fn check_mailing(seed: Int, most_letters: Int, has_repairs: Bool = false) -> Set<Text> {
+fn check_mailing(
+  seed: Int,
+  most_letters: Int,
+  has_repairs: Bool = false,
+  has_waste: Bool = false,
+) -> Set<Text> {
   var dice = Dice(seed)
   machine = Machine(edit dice)
   network = Network(edit dice)
@@ -408,6 +443,7 @@ fn check_mailing(seed: Int, most_letters: Int, has_repairs: Bool = false) -> Set
     machine,
     network,
     has_repairs,
+    has_waste,
   }
 
   // One job's name begins with another's, and only the name tells their barcodes apart.
@@ -475,4 +511,21 @@ test "mailings with repairs reach the bench's rare events" {
   expect events.has("a hand envelope was mailed")
   expect events.has("a rejected set took an envelope back")
   expect events.has("a repair waited for a sheet on the line")
+}
+
+test "whatever is scanned as waste along the way, everyone gets their own letter once" (seed: u32) {
+  set_time_limit(120s)
+  _ = check_mailing(seed, most_letters: 25, has_repairs: true, has_waste: true)
+}
+
+test "mailings with waste scan a print at every step of its way" {
+  set_time_limit(120s)
+  var events = Set<Text>()
+  for seed in 0..6 {
+    events.add_all(check_mailing(seed, most_letters: 60, has_repairs: true, has_waste: true))
+  }
+
+  for step in ["outstanding", "on the line", "complete", "listed", "mailed", "void"] {
+    expect events.has("a wasted print was {step}")
+  }
 }
