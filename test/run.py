@@ -105,6 +105,21 @@ def repair(desk):
     ]
 
 
+def waste(desk):
+    """Scans a tray's worth of ruined sheets, from all through the largest job."""
+    job, step = "w" * 32, LETTERS // TRAY_SIZE
+    expect(desk, f"JOB {job} {'99 ' * LETTERS}", f"OK letters={LETTERS} sheets={99 * LETTERS}")
+    ruined = range(step, LETTERS + 1, step)
+    began = time.monotonic()
+    for letter in ruined:
+        print(f"WASTE {job}/1/{letter}/99", file=desk, flush=True)
+        assert desk.readline() == "OK listed=1\n", letter
+    print(f"{time.monotonic() - began:6.2f}s for {len(ruined)} ruined sheets")
+
+    listed = expect(desk, f"REPRINTS {job}", f"OK {len(ruined)}")
+    assert listed == [f"{letter} sheets=99" for letter in ruined]
+
+
 def main():
     assert start_server(to_exit=TO_INSERTER).wait(20) == 2, "an impossible layout was accepted"
 
@@ -149,6 +164,7 @@ def main():
         expect(desk, f"JOB wrong {job_list}", f"OK letters={LETTERS} sheets={sum(counts)}")
         expect(desk, "CANCEL wrong", "OK")
         repair(desk)
+        waste(desk)
         expect(desk, "STOP", "OK")
         server.terminate()
         assert server.wait(20) == 0, "the server didn't stop cleanly"
