@@ -8,7 +8,7 @@ import ./reconcile
 import ./repair
 import ./requests { Command, Query }
 import ./state { State, is_settled_or_same }
-import ./trays { Pull, Tray }
+import ./trays { Pull, SlotKey, Tray }
 
 pub fn run(edit state: State, command: Command, layout: Layout) -> Text {
   claim if succeeds and (old state).is_valid() { state.is_valid() }
@@ -151,6 +151,30 @@ fn scrap(edit state: State, tray: Name) -> Size {
 
 // Gives up on a print that has a ruined sheet. Returns how many letters were listed.
 fn waste(edit state: State, piece: Piece) -> Size {
+  claim succeeds == (old state).jobs.has_run_and_letter(piece)
+  claim if fails { identical(state, old state) }
+  claim if succeeds and (old state).is_valid() {
+    state.is_valid() and has_effect(:waste(piece), old state, state)
+  }
+
+  claim if succeeds {
+    result
+      == if (old state).jobs.awaits(piece) or (old state).jobs.has_completed(piece) { 1 } else { 0 }
+  }
+
+  // It takes back just this print's envelope, so none that lacks the sheet is left to be mailed.
+  claim state.trays.has_only_taken_back(old state.trays)
+  claim if succeeds and (old state).is_valid() {
+    every key: SlotKey {
+      state.trays.has_taken_back(old state.trays, key)
+        == ((old state).trays.slots.row(key) == :cleared(piece))
+    }
+  }
+
+  // The harm: the machine no longer expects the print, and nobody else's letter is touched.
+  claim if succeeds { state.jobs.entry(piece) is none }
+  claim state.jobs.letters.differs_only_at((old state).jobs.letters, (piece.job, piece.letter))
+
   state.jobs.check_is_known(piece)
   if reconcile.take_back(edit state.jobs, edit state.trays, piece) { return 1 }
   if state.jobs.expected(piece) is none { return 0 }

@@ -331,6 +331,12 @@ fn Jobs.edit_letter(edit self, piece: Piece, make_edit: fn(edit Letter)) {
 
 spec fn Jobs.is_taken(self, job: Name) -> Bool { @jobs.row(job) is not none }
 
+pub spec fn Jobs.has_run_and_letter(self, piece: Piece) -> Bool {
+  @jobs.row(piece.job) is some(job)
+    and piece.run <= job.last_run
+    and @letters.row((piece.job, piece.letter)) is not none
+}
+
 spec fn is_hand_work(letter: Letter) -> Bool {
   letter.status is :complete(stacking) | :mailed(stacking) and stacking.maker is :hand(_)
 }
