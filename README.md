@@ -1,5 +1,5 @@
 # Envelope Line Reconciler
-A server for a mail inserting line. Cameras at the feeder, the inserter and the exit send it barcode reads over UDP. It follows each pocket along the line against the job list, and clears an envelope only when nothing about it is in doubt. Operators connect over TCP for the tray positions to pull and the letters to reprint, and can make up a spoiled envelope again by hand. Everything is on disk before it's confirmed.
+A server for a mail inserting line. Cameras at the feeder, the inserter and the exit send it barcode reads over UDP. It follows each pocket along the line against the job list, and clears an envelope only when nothing about it is in doubt. Operators connect over TCP for the tray positions to pull and the letters to reprint, can scan a ruined sheet to list its letter, and can make up a spoiled envelope again by hand. Everything is on disk before it's confirmed.
 
 ## Running it
     stet build
@@ -54,6 +54,7 @@ A request is one line. The reply is `OK …` or `ERR word` (src/refusal.stet exp
 | `SCRAP tray` | Gives up on a tray, and lists its letters for reprinting. |
 | `HAND tray position badge code…` | Makes up an envelope at the repair bench (see below). |
 | `BYHAND job` | Lists the letters that are complete or mailed in a hand envelope, as in `7 mailed tray=h position=1 by=b7`. |
+| `WASTE code` | Says that a sheet is ruined, which lists its letter at once (see below). |
 | `END job run` | Says that all of a run has been fed, which lists its letters that were never seen. |
 | `REPRINTS job` | Lists the letters to reprint. |
 | `REPRINT job` | Orders them as a new run, and replies with its number. |
@@ -82,6 +83,18 @@ So the bench can save a listed print until its reprint is ordered, which the mac
 
 The first `OK cleared` under a label makes a hand tray, which is pulled from, released and scrapped like any other. An envelope that the exit stacks under its label makes it `miscounted`. A pocket that's settled later takes back a hand envelope, and one that was settled earlier doesn't. `HAND` confirms no pull, so send `PULLED` for the letter's old position, which doesn't touch the repaired letter.
 
+### The waste bin
+Scan each smeared, torn or crumpled sheet, and send its code with `WASTE`. The line may be running or stopped, and `WASTE` doesn't wait for it. The first reply that applies is given, and an `ERR` in this table changes nothing.
+
+| Reply | Why |
+|-|-|
+| `ERR bad` | There isn't exactly one argument, or it isn't a barcode. |
+| `ERR missing` | The job is unknown or forgotten, or has no such run or no such letter. The sheet's number isn't checked against the job list. |
+| `OK listed=0` | The letter is already listed or mailed, or the sheet isn't from its latest print. Nothing changes, and `LETTER` shows which it was. |
+| `OK listed=1` | The letter is now listed. If it was complete, its envelope is taken back as `seen_again`. |
+
+The print is then void on the machine. If the rest of it is on the line, or is fed later, its envelope has to be pulled. A sheet that was scanned by mistake can be saved at the repair bench, until its reprint is ordered.
+
 ### What's left to operators
 The server can't see the trays or the bench, so it relies on operators for these:
 - One person works on a tray at a time, and confirms each pull before asking for the list again. `from_front` is wrong on a list that's older than someone else's pull.
@@ -93,7 +106,7 @@ The server can't see the trays or the bench, so it relies on operators for these
 
 Even so, it has limits:
 - A readable inner sheet that slides behind another set can't be detected, since no camera sees it there.
-- Lifting a letter out of the stack before feeding still costs its neighbors, even if it's cleared by hand. Their envelopes have to be pulled as `double_feed`.
+- Lifting a letter out of the stack before feeding still costs its neighbors, even if it's cleared by hand or scanned as waste. Their envelopes have to be pulled as `double_feed`.
 - A camera that contradicts itself after a verdict changes no verdict, so that envelope can still be mailed.
 
 A job may have 100,000 letters, a letter 99 sheets and a tray 5,000 envelopes, and the exit may be 200 cycles from the feeder. A name is up to 32 letters, digits, `-` and `_`. With a job of that size, the server took about 120 MB and 3,000 cycles a second. A command on the whole job held up the cameras for up to a second. Catching up on 10,000 cycles after a camera was down, or giving up on them with `STOP`, took up to 18 s with the longest line and letters. With that many waiting, a `HAND` or a `RELEASE` took about 0.3 s and 200 MB more.
@@ -117,15 +130,20 @@ All of it rests on the picture of the machine in NOTES.md. The proofs begin at a
 - A rejected set takes back and lists exactly the complete prints that have a code in it. It takes no position, makes no tray and changes no other letter.
 - `BYHAND` lists just the job's letters that are complete or mailed in a hand envelope.
 
+**Proved, of a ruined sheet**
+- `WASTE` succeeds exactly when the job has that run and that letter, and otherwise changes nothing.
+- It lists the letter, and counts 1, exactly when the code is from its latest print and that's outstanding or complete. It takes back just that print's cleared envelope, if it has one, and changes no other letter.
+- The machine then no longer expects that print, and can't complete a letter that's listed.
+
 **Proved, of a tray**
 - Its pull list has every position that's neither cleared nor pulled, and no cleared or pulled one, from the back. If the tray holds what's on record, going down the list by `from_front` takes out every doubtful envelope and no good one.
-- `PULLED` marks only its own position. No report, `STOP` or `HAND` marks one as pulled, changes one that's on record except to take it back, or makes a miscounted tray good again.
+- `PULLED` marks only its own position. No report, `STOP`, `HAND` or `WASTE` marks one as pulled, changes one that's on record except to take it back, or makes a miscounted tray good again.
 - `RELEASE` succeeds exactly when the tray is known and isn't miscounted, nothing is left to pull, no envelope that's been reported in it is still to be judged, no camera is on record as reading one of its cleared prints in a pocket that isn't settled, and the count is that of its cleared envelopes. It mails just the letters that were cleared in it, and nothing else mails a letter.
 - No tray is released with both hand and machine envelopes on record. The bench never adds to a machine's tray, and an envelope from the exit makes a hand tray miscounted.
 - A `RELEASE` or `SCRAP` that succeeds spends its own label. Nothing else spends one, and nothing frees one. A tray with a spent label is always miscounted, and is never released.
 
 **Proved, of a letter**
-- It becomes listed just when its outstanding print is read in a pocket that doesn't complete it, its cleared envelope is taken back, pulled or scrapped, or its run is ended while it's outstanding. `END` is refused while a sheet that any camera is on record as reading from that run is still to be judged.
+- It becomes listed just when its outstanding print is scanned as waste or read in a pocket that doesn't complete it, its cleared envelope is taken back, pulled or scrapped, or its run is ended while it's outstanding. `END` is refused while a sheet that any camera is on record as reading from that run is still to be judged.
 - The reprint list has just the listed letters, so none that's outstanding. `REPRINT` puts just those in a new run, and `RUN` lists a run's outstanding letters in order.
 - No change can print a letter again unless it's listed, complete a listed one except by hand, take a mailed letter any further, or part a complete letter from its one cleared envelope. A letter leaves the records only by `FORGET` once it's mailed, or by `CANCEL` while it's outstanding or listed in run 1.
 
@@ -136,7 +154,7 @@ All of it rests on the picture of the machine in NOTES.md. The proofs begin at a
 - That the line moves on when its reports are in, when it gives up on one, and that `STOP` reaches every pocket.
 - That a repeated datagram settles nothing again, and that what's confirmed survives a crash.
 - Which reason a pull, a rejected set or a refusal is given, the count in `taken_back`, the order of `BYHAND`, and when the other commands are accepted.
-- That the records match the real trays. src/mailroom.tests runs whole mailings, with several jobs and trays and a new layout each time, and checks what was really in each mailed envelope. Its machine jams, misreads, double-feeds, lets sheets slip and feeds old ones again, its cameras contradict themselves, its network loses and delays reports, and its operator works while the line runs, takes out unreported envelopes and reuses spent labels. In some mailings, they also scan pulled envelopes and second copies at the bench. It keeps to what answers 7 and 11 in NOTES.md assume, no other label is reused, and its stacker never miscounts.
+- That the records match the real trays. src/mailroom.tests runs whole mailings, with several jobs and trays and a new layout each time, and checks what was really in each mailed envelope. Its machine jams, misreads, double-feeds, lets sheets slip and feeds old ones again, its cameras contradict themselves, its network loses and delays reports, and its operator works while the line runs, takes out unreported envelopes and reuses spent labels. In some mailings, they also scan pulled envelopes and second copies at the bench, and scan sheets as waste before, on and after the line. It keeps to what answers 7 and 11 in NOTES.md assume, no other label is reused, and its stacker never miscounts.
 
 ## The code
 - **cameras** and **reports** take the datagrams, and **operators**, **requests** and **desk** the operators' lines.
