@@ -112,48 +112,57 @@ Even so, it has limits:
 A job may have 100,000 letters, a letter 99 sheets and a tray 5,000 envelopes, and the exit may be 200 cycles from the feeder. A name is up to 32 letters, digits, `-` and `_`. With a job of that size, the server took about 120 MB and 3,000 cycles a second. A command on the whole job held up the cameras for up to a second. Catching up on 10,000 cycles after a camera was down, or giving up on them with `STOP`, took up to 18 s with the longest line and letters. With that many waiting, a `HAND` or a `RELEASE` took about 0.3 s and 200 MB more.
 
 ## How sure it is
-All of it rests on the picture of the machine in NOTES.md. The proofs begin at a parsed report or command, and end at the records and lists that a reply is worded from. They take the store's tables on trust. They're about changes that finish: one that panics is discarded, and isn't ruled out.
+All of it rests on the picture of the machine in NOTES.md. The proofs begin at a parsed report or command, and end at the records and lists that a reply is worded from. They trust the store to keep its tables, and to discard a change that's refused or that panics. A panic isn't ruled out.
+
+Below, a camera has *read* a sheet only if that report is on record. One that hasn't arrived, was refused, or was contradicted before its pocket was settled lists no letter, takes nothing back, and doesn't make `RELEASE`, `HAND` or `END` wait. A *print* is one run's copy of a letter, and it's *outstanding* until it's cleared or the letter is listed.
 
 **Proved, of the evidence**
-- A report is filed under its own station and cycle. A repeat leaves it as it was, and a contradiction makes it lost. No report is dropped while the running line still needs it, and none is kept after `STOP`.
+- A report is filed under its own station and cycle. A repeat leaves it as it was, and a contradiction makes it lost. Once filed, it's kept for as long as the running line needs it, and none is kept after `STOP`.
 - Each cycle that the line moves on, the pocket at the exit is settled, unless no camera saw anything in it. It's judged on its own reports and those around it, and a missing one counts as lost unless it's from before `START`, which no report can move.
 - It's judged against its first sheet's letter, if that print is outstanding: the number of sheets in the job list, and the sheets on either side of it in its run.
 
 **Proved, of a machine's envelope**
-- It's cleared exactly when it has all of that letter's sheets in order and no others, no unreadable or loose sheet could have entered it, no jam or lost report touched it, the sheets printed next to it were seen next to it, the inserter sealed it and read no other address, the exit read its address and stacked it, and every pocket within the drift was seen sealed as it was fed. That means an empty one got no envelope, and any other showed its first sheet at the inserter, or at the exit if the inserter couldn't read it.
+- It's cleared exactly when all of these hold:
+  - It has all the sheets of an outstanding print, in order, and no others.
+  - No unreadable or loose sheet could have entered it, and no jam or lost report touched it.
+  - The sheets printed next to it were seen next to it. At each end of a run, the pocket on that side was empty.
+  - The inserter sealed it and read no other address, and the exit read its address and stacked it.
+  - Every pocket within the drift was seen sealed as it was fed. An empty one got no envelope, and any other showed its first sheet at the inserter, or at the exit if the inserter couldn't read it.
 - A cleared envelope holds no stray from another letter, wherever it fell within the drift. A stray is an unreadable sheet, one from a set ahead that got no envelope, or a first sheet that wasn't seen in its own window. Nor did the inserter read a sheet nearby in a pocket that it wasn't fed into. Any other sheet is assumed to stay in its pocket.
-- Settling a pocket completes or lists each letter whose outstanding print was read in it, lists each whose complete print was, and touches no other. The letter is complete exactly when the envelope was cleared for it and its tray isn't miscounted. Nothing else but `HAND` completes a letter.
+- Settling a pocket completes a letter exactly when the envelope is cleared for it and its tray isn't miscounted. Any other letter whose outstanding or complete print was read there is listed, and no more are touched. Nothing else but `HAND` completes a letter.
 - Settling a pocket takes back exactly the cleared envelopes whose prints were read in it again. Each is then on record as `seen_again` with its own address, so its tray can't be released until it's pulled. Pulling it changes no letter, and scrapping its tray lists only those that are still complete there.
 
 **Proved, of the repair bench**
-- A set is cleared exactly when it's all the sheets of an outstanding or listed letter's latest print, in order and with no others, no camera is on record as reading that print in a pocket that isn't settled, the label is neither spent nor on record from the exit, and the position is the tray's next. That completes just that letter, at that position and under that badge.
+- A set is cleared exactly when it's all the sheets of an outstanding or listed letter's latest print, in order and with no others, no camera has read that print in a pocket that isn't settled, the label is neither spent nor on record from the exit, and the position is the tray's next. That completes just that letter, at that position and under that badge.
 - A rejected set takes back and lists exactly the complete prints that have a code in it. It takes no position, makes no tray and changes no other letter.
 - `BYHAND` lists just the job's letters that are complete or mailed in a hand envelope.
 
 **Proved, of a ruined sheet**
 - `WASTE` succeeds exactly when the job has that run and that letter, and otherwise changes nothing.
 - It lists the letter, and counts 1, exactly when the code is from its latest print and that's outstanding or complete. It takes back just that print's cleared envelope, if it has one, and changes no other letter.
-- The machine then no longer expects that print, and can't complete a letter that's listed.
+- The machine can't complete that print from then on, unless the job is canceled and loaded again.
 
 **Proved, of a tray**
-- Its pull list has every position that's neither cleared nor pulled, and no cleared or pulled one, from the back. If the tray holds what's on record, going down the list by `from_front` takes out every doubtful envelope and no good one.
+- Its pull list has every position that's neither cleared nor pulled, from the last one on record to the front, and no cleared or pulled one. An unreported envelope behind those is caught only by the count in `RELEASE`. If the tray holds what's on record, going down the list by `from_front` takes out every doubtful envelope and no good one.
 - `PULLED` marks only its own position. No report, `STOP`, `HAND` or `WASTE` marks one as pulled, changes one that's on record except to take it back, or makes a miscounted tray good again.
-- `RELEASE` succeeds exactly when the tray is known and isn't miscounted, nothing is left to pull, no envelope that's been reported in it is still to be judged, no camera is on record as reading one of its cleared prints in a pocket that isn't settled, and the count is that of its cleared envelopes. It mails just the letters that were cleared in it, and nothing else mails a letter.
+- `RELEASE` succeeds exactly when the tray is known and isn't miscounted, nothing is left to pull, no envelope that's been reported in it is still to be judged, no camera has read one of its cleared prints in a pocket that isn't settled, and the count is that of its cleared envelopes. It mails just the letters that were cleared in it, and nothing else mails a letter.
 - No tray is released with both hand and machine envelopes on record. The bench never adds to a machine's tray, and an envelope from the exit makes a hand tray miscounted.
 - A `RELEASE` or `SCRAP` that succeeds spends its own label. Nothing else spends one, and nothing frees one. A tray with a spent label is always miscounted, and is never released.
 
 **Proved, of a letter**
-- It becomes listed just when its outstanding print is scanned as waste or read in a pocket that doesn't complete it, its cleared envelope is taken back, pulled or scrapped, or its run is ended while it's outstanding. `END` is refused while a sheet that any camera is on record as reading from that run is still to be judged.
+- It becomes listed just when its outstanding print is scanned as waste or read in a pocket that doesn't complete it, its cleared envelope is taken back, pulled or scrapped, or its run is ended while it's outstanding. `END` is refused while a camera has read a sheet of that run in a pocket that isn't settled.
 - The reprint list has just the listed letters, so none that's outstanding. `REPRINT` puts just those in a new run, and `RUN` lists a run's outstanding letters in order.
 - No change can print a letter again unless it's listed, complete a listed one except by hand, take a mailed letter any further, or part a complete letter from its one cleared envelope. A letter leaves the records only by `FORGET` once it's mailed, or by `CANCEL` while it's outstanding or listed in run 1.
 
 **Checked after every change as well,** since the proofs assume data that began empty and was changed only by this code: a letter is printed again only from the list, a mailed letter takes no further step, and complete letters match cleared envelopes one for one. Nothing is saved if that fails.
 
 **Only tested**
-- Parsing, the wording of replies, and that each request reaches the right function.
+- Parsing, the wording of replies, and that each request and option reaches the right function, such as a job's sheet counts, `START`'s cycle and the line's distances.
 - That the line moves on when its reports are in, when it gives up on one, and that `STOP` reaches every pocket.
 - That a repeated datagram settles nothing again, and that what's confirmed survives a crash.
-- Which reason a pull, a rejected set or a refusal is given, the count in `taken_back`, the order of `BYHAND`, and when the other commands are accepted.
+- The reason given for a pull, a rejected set or a refusal, and the address shown with a pull.
+- `TRAYS`, the totals in `STATUS`, the counts from `END`, `SCRAP` and a rejected set, and the order of `BYHAND`.
+- That a request is accepted when it should be, unless a rule above says exactly when.
 - That the records match the real trays. src/mailroom.tests runs whole mailings, with several jobs and trays and a new layout each time, and checks what was really in each mailed envelope. Its machine jams, misreads, double-feeds, lets sheets slip and feeds old ones again, its cameras contradict themselves, its network loses and delays reports, and its operator works while the line runs, takes out unreported envelopes and reuses spent labels. In some mailings, they also scan pulled envelopes and second copies at the bench, and scan sheets as waste before, on and after the line. It keeps to what answers 7 and 11 in NOTES.md assume, no other label is reused, and its stacker never miscounts.
 
 ## The code
