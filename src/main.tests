@@ -312,6 +312,26 @@ test "a repaired letter outlasts its old tray and a restart, and is mailed once"
   })
 }
 
+test "a letter whose sheet was found in another envelope is pulled, though its verdict comes later" {
+  with_server_on(short_line, () => {
+    for request in ["JOB a 2 2", "START 1"] { expect send("before", request).starts_with("OK") }
+    all = datagrams(1, "t", ["!a/1/1/1 a/1/1/2", "a/1/2/1 a/1/2/2", "", "", "", "", ""], short_line)
+    delayed = "EXIT 3 REJECTED a/1/1/1"
+    report_all(all.filter(datagram => datagram != delayed))
+    expect send("before", "{hand_request("h 1")} a/1/2/2")
+      == "OK rejected reason=wrong_sheets taken_back=0"
+    listed = send("before", "REPRINTS a")
+    power_loss()
+    start([])
+
+    expect report(delayed) == "OK EXIT 3"
+    expect send("after", "RELEASE t 1") == "ERR pulls"
+    expect send("after", "PULLS t") == "OK 1\n1 from_front=1 reason=unexpected address=a/1/2/1"
+    expect listed == "OK 2\n1 sheets=2\n2 sheets=2"
+    expect send("after", "HAND h 1 b7 a/1/2/1 a/1/2/2") == "OK cleared"
+  })
+}
+
 test "whatever fails, a hand envelope is saved whole or not at all, and can be sent again" {
   with_server(() => {
     expect send("setup", "JOB a 2").starts_with("OK")

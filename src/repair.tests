@@ -72,6 +72,24 @@ test "only the latest print can be made up, and a pulled position isn't reused" 
   expect bench.send("RELEASE h 1") == "OK mailed=1"
 }
 
+test "a rejected set spoils a print that no camera has read yet, and not its neighbor" {
+  var bench = Bench.on_short_line("2 2")
+  expect bench.send("HAND h 1 b7 ? a/1/2/2") == rejected("unreadable")
+  bench.feed("t", [whole, "a/1/2/1 a/1/2/2", "", "", "", "", ""])
+  expect bench.send("PULLS t") == "OK 1\n2 from_front=2 reason=unexpected address=a/1/2/1"
+  expect bench.send("LETTER a 1") == "OK complete sheets=2 run=1 tray=t position=1 cycle=3"
+}
+
+test "a rejected set spoils a reprint only if it has one of that print's own sheets" {
+  var bench = Bench.stopped("2")
+  for request in ["END a 1", "REPRINT a"] { expect bench.send(request).starts_with("OK") }
+  expect bench.send("HAND h 1 b7 {whole}") == rejected("unexpected")
+  expect bench.send("LETTER a 1") == "OK outstanding sheets=2 run=2"
+  expect bench.send("HAND h 1 b7 a/2/1/1") == rejected("wrong_sheets")
+  expect bench.send("LETTER a 1") == "OK listed sheets=2 run=2"
+  expect bench.send("HAND h 1 b7 a/2/1/1 a/2/1/2") == "OK cleared"
+}
+
 test "a rejected set takes back a complete print, which can then be repaired" {
   var bench = Bench.on_short_line("2 1")
   bench.feed("t", [whole, "!a/1/2/1", "", "", "", "", ""])
