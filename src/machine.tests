@@ -141,9 +141,9 @@ fn pick_up(edit dice: Dice, stack: [Paper]) -> List<Pick> {
   picks
 }
 
-// Finds a sheet for the waste bin: one that's torn out of the hopper, or a copy of one that's on
-// the line or has left it.
-pub fn Machine.find_waste(edit self, edit dice: Dice) -> Paper? {
+// Finds a sheet for an operator to scan: one that's torn out of the hopper, or a copy of one that's
+// on the line or has left it.
+pub fn Machine.find_loose_sheet(edit self, edit dice: Dice) -> Paper? {
   match dice.below(3) {
     0 if not @hopper.is_empty() => @hopper[dice.below(@hopper.size)].pop()?.visible
     1 if not @spares.is_empty() => {

@@ -23,7 +23,7 @@ type Mailroom {
   // for each print that's in a good hand envelope, the settled pockets it had been in by then
   repaired: Map<Text, Int> = Map(),
   has_waste: Bool,
-  wasted: Set<Text> = Set(),  // the prints that have had a sheet scanned as waste
+  ruined: Set<Text> = Set(),  // the prints with a sheet in the waste or in a rejected set
   is_running: Bool = false,
   events: Set<Text> = Set(),
 }
@@ -93,7 +93,7 @@ fn Mailroom.check_reprint_list(edit self, at: Int) {
     run = job.latest_runs[line[0] - 1]
     expect @machine.has_put_out((job.name, run, line[0]))
       or not @open_runs.has(Run { job: job.name, number: run })
-      or @wasted.has("{job.name}/{run}/{line[0]}")
+      or @ruined.has("{job.name}/{run}/{line[0]}")
   }
 }
 
@@ -168,12 +168,12 @@ fn Mailroom.is_on_the_line(self, papers: [Paper]) -> Bool {
 }
 
 // No print is mailed once the server has settled a sheet of it in another pocket, or one has been
-// scanned as waste, unless it was repaired after that.
+// scanned as waste or in a rejected set, unless it was repaired after that.
 fn Mailroom.mail(edit self, contents: List<Paper>, is_hand: Bool) {
   for paper in contents {
     pockets = @network.pocket_counts.get(paper.print_code()) else 0
     expect if is_hand { @repaired.get(paper.print_code()) == pockets } else { pockets == 1 }
-    expect is_hand or not @wasted.has(paper.print_code())
+    expect is_hand or not @ruined.has(paper.print_code())
   }
 
   if is_hand { _ = @events.add("a hand envelope was mailed") }
@@ -249,7 +249,7 @@ fn Mailroom.tear(edit self, at: Int) {
 // What the operator does between two cycles.
 fn Mailroom.attend(edit self) {
   if @has_repairs { @find_something_to_repair() }
-  if @has_waste and @dice.one_in(5) and @machine.find_waste(edit @dice) is some(paper) {
+  if @has_waste and @dice.one_in(5) and @machine.find_loose_sheet(edit @dice) is some(paper) {
     @waste(paper)
   }
 
@@ -322,10 +322,12 @@ fn Mailroom.work_shift(edit self) {
 
 // ## The repair bench
 
-// Besides pulled envelopes, a whole second copy may turn up of a print that has left the line.
+// A pulled envelope may hold a sheet from anywhere, even one whose letter is still to be judged.
+// Besides those, a whole second copy may turn up of a print that has left the line.
 fn Mailroom.find_something_to_repair(edit self) {
   if @dice.below(4) == 0 and @pulled.pop() is some(contents) and not contents.is_empty() {
-    @scan(contents)
+    stray = if @dice.one_in(3) { @machine.find_loose_sheet(edit @dice) } else { none }
+    @scan(if stray is some(paper) { contents + [paper] } else { contents })
   }
 
   if @machine.spares.is_empty() or not @dice.one_in(10) { return }
@@ -375,6 +377,7 @@ fn Mailroom.expect_rejection(edit self, request: Str, reason: Str, legible: [Pap
   expect @bench.send(request) == "OK rejected reason={reason} taken_back={prints.size}"
   after = legible.map(paper => @status_of(paper))
   expect after == before.map(status => status.replace("complete", "listed"))
+  @ruined.extend(legible.map(paper => paper.print_code()))
   for print in prints {
     _ = @repaired.swap_remove(print)
     _ = @events.add("a rejected set took an envelope back")
@@ -409,7 +412,7 @@ fn Mailroom.waste(edit self, paper: Paper) {
     }
   }
 
-  _ = @wasted.add(paper.print_code())
+  _ = @ruined.add(paper.print_code())
   _ = @repaired.swap_remove(paper.print_code())
   _ = @events.add("a wasted print was {status}")
   if is_live and @is_on_the_line([paper]) { _ = @events.add("a wasted print was on the line") }

@@ -51,6 +51,16 @@ pub fn make_up(edit state: State, set: HandSet) -> Outcome {
       and every scanned in set.scans { scanned is :code(code) and code.piece == piece }
   }
 
+  // Nor is a print with a sheet in a rejected set left in a cleared envelope, or left for the
+  // machine to clear.
+  claim if succeeds and result is :rejected(_, _) {
+    every piece: Piece {
+      if has_sheet_of(set.scans, piece) {
+        not state.jobs.has_completed(piece) and state.jobs.entry(piece) is none
+      }
+    }
+  }
+
   state.line.check_tray_is_settled(set.place.tray) catch :waiting { fail Refusal.label }
   state.trays.check_hand_place(set.place)
   match judge_scans(state.jobs, set.scans) {
