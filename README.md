@@ -79,7 +79,9 @@ Scan a letter's sheets singly, and send their codes in that order (1 to 200 of t
 | `ERR waiting` | A camera has read a sheet of that print in a pocket that isn't settled. |
 | `OK cleared` | The letter is complete. Seal it in a fresh envelope, and put it at that position. |
 
-So the bench can save a listed print until its reprint is ordered, which the machine can't. A rejected set takes no position, but takes back each complete print that has a code in it, and N counts those. That includes a letter that's scanned again after it was cleared.
+So the bench can save a listed print until its reprint is ordered, which the machine can't.
+
+A rejected set takes no position. Whatever the reason, it spoils each outstanding or complete print that has a code in it, even one that no camera has read yet. That letter is listed at once, and the print is void on the machine, though the bench can still save it. N counts only the complete ones, whose envelopes are taken back. That includes a letter that's scanned again after it was cleared. A sheet of an older print, or of a mailed letter, changes nothing.
 
 The first `OK cleared` under a label makes a hand tray, which is pulled from, released and scrapped like any other. An envelope that the exit stacks under its label makes it `miscounted`. A pocket that's settled later takes back a hand envelope, and one that was settled earlier doesn't. `HAND` confirms no pull, so send `PULLED` for the letter's old position, which doesn't touch the repaired letter.
 
@@ -134,7 +136,7 @@ Below, a camera has *read* a sheet only if that report is on record. One that ha
 
 **Proved, of the repair bench**
 - A set is cleared exactly when it's all the sheets of an outstanding or listed letter's latest print, in order and with no others, no camera has read that print in a pocket that isn't settled, the label is neither spent nor on record from the exit, and the position is the tray's next. That completes just that letter, at that position and under that badge.
-- A rejected set takes back and lists exactly the complete prints that have a code in it. It takes no position, makes no tray and changes no other letter.
+- A rejected set lists exactly the outstanding and complete prints that have a code in it, and takes back the complete ones' envelopes. It takes no position, makes no tray and changes no other letter. The machine can't complete those prints from then on, unless the job is canceled and loaded again.
 - `BYHAND` lists just the job's letters that are complete or mailed in a hand envelope.
 
 **Proved, of a ruined sheet**
@@ -150,7 +152,7 @@ Below, a camera has *read* a sheet only if that report is on record. One that ha
 - A `RELEASE` or `SCRAP` that succeeds spends its own label. Nothing else spends one, and nothing frees one. A tray with a spent label is always miscounted, and is never released.
 
 **Proved, of a letter**
-- It becomes listed just when its outstanding print is scanned as waste or read in a pocket that doesn't complete it, its cleared envelope is taken back, pulled or scrapped, or its run is ended while it's outstanding. `END` is refused while a camera has read a sheet of that run in a pocket that isn't settled.
+- It becomes listed just when its outstanding print is scanned as waste, is in a rejected set or is read in a pocket that doesn't complete it, its cleared envelope is taken back, pulled or scrapped, or its run is ended while it's outstanding. `END` is refused while a camera has read a sheet of that run in a pocket that isn't settled.
 - The reprint list has just the listed letters, so none that's outstanding. `REPRINT` puts just those in a new run, and `RUN` lists a run's outstanding letters in order.
 - No change can print a letter again unless it's listed, complete a listed one except by hand, take a mailed letter any further, or part a complete letter from its one cleared envelope. A letter leaves the records only by `FORGET` once it's mailed, or by `CANCEL` while it's outstanding or listed in run 1.
 

@@ -375,8 +375,14 @@ fn Mailroom.expect_rejection(edit self, request: Str, reason: Str, legible: [Pap
   complete = legible.filter(paper => @status_of(paper) == "complete")
   prints = Set.of(complete.map(paper => paper.print_code()))
   expect @bench.send(request) == "OK rejected reason={reason} taken_back={prints.size}"
-  after = legible.map(paper => @status_of(paper))
-  expect after == before.map(status => status.replace("complete", "listed"))
+  for at, paper in legible {
+    was_live = before[at] is "outstanding" | "complete"
+    expect @status_of(paper) == if was_live { "listed" } else { before[at] }
+    if before[at] == "outstanding" and @is_on_the_line([paper]) {
+      _ = @events.add("a rejected set spoiled a print on the line")
+    }
+  }
+
   @ruined.extend(legible.map(paper => paper.print_code()))
   for print in prints {
     _ = @repaired.swap_remove(print)
@@ -513,6 +519,7 @@ test "mailings with repairs reach the bench's rare events" {
 
   expect events.has("a hand envelope was mailed")
   expect events.has("a rejected set took an envelope back")
+  expect events.has("a rejected set spoiled a print on the line")
   expect events.has("a repair waited for a sheet on the line")
 }
 

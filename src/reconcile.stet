@@ -109,22 +109,29 @@ fn settle(edit jobs: Jobs, edit trays: Trays, cycle: Int, passage: Passage) {
 
   // It was rejected, it vanished, or it has to be pulled. No print with a sheet in it can be whole.
   reads = passage.feeder().reads() + passage.inserter().reads() + passage.exit.reads()
-  give_up_on(edit jobs, edit trays, reads)
+  _ = give_up_on(edit jobs, edit trays, reads)
 }
 
 // Lists each letter whose latest print has one of these sheets, unless it's been mailed. If that
-// print was complete, its envelope is taken back.
-fn give_up_on(edit jobs: Jobs, edit trays: Trays, reads: [Read]) {
+// print was complete, its envelope is taken back. Returns how many were taken back.
+pub fn give_up_on(edit jobs: Jobs, edit trays: Trays, reads: [Read]) -> Size {
   claim has_listed(old jobs, jobs, reads)
   claim trays.has_only_taken_back(old trays)
   claim if agree(old jobs, old trays) { agree(jobs, trays) }
 
+  var taken_back = 0
   for done, scanned in reads {
     invariant has_listed(old jobs, jobs, reads[..done])
 
     :code(code) = scanned else continue
-    if not take_back(edit jobs, edit trays, code.piece) { jobs.spoil(code.piece) }
+    if take_back(edit jobs, edit trays, code.piece) {
+      taken_back += 1
+    } else {
+      jobs.spoil(code.piece)
+    }
   }
+
+  taken_back
 }
 
 // If the piece is complete, this puts its envelope on the pull list, lists its letter and returns

@@ -7,8 +7,7 @@ import ./letters { Letter, Stacking }
 import ./reconcile
 import ./refusal { Refusal }
 import ./reports { Place, has_sheet_of }
-import ./state { State, agree }
-import ./trays { Trays }
+import ./state { State }
 
 pub type Scans = List<Read> where 1 <= it.size <= 200
 
@@ -64,7 +63,8 @@ pub fn make_up(edit state: State, set: HandSet) -> Outcome {
   state.line.check_tray_is_settled(set.place.tray) catch :waiting { fail Refusal.label }
   state.trays.check_hand_place(set.place)
   match judge_scans(state.jobs, set.scans) {
-    :suspect(fault) => :rejected(fault, take_back_all(edit state.jobs, edit state.trays, set.scans))
+    :suspect(fault) =>
+      :rejected(fault, reconcile.give_up_on(edit state.jobs, edit state.trays, set.scans))
     :cleared(piece) => {
       state.line.check_pieces_are_settled([piece])
       state.trays.stack_by_hand(set.place, piece)
@@ -82,29 +82,6 @@ fn judge_scans(jobs: Jobs, scans: Scans) -> Verdict {
   sheets = jobs.sheets_to_scan(first.piece) else return :suspect(:unexpected)
   if not is_whole_print(scans, first.piece, sheets) { return :suspect(:wrong_sheets) }
   :cleared(first.piece)
-}
-
-// Takes back each complete print that has one of these sheets, and returns how many there were.
-fn take_back_all(edit jobs: Jobs, edit trays: Trays, scans: [Read]) -> Size {
-  claim every key: LetterKey {
-    jobs.letters.row(key) == after_taking_back(scans, key, (old jobs).letters.row(key))
-  }
-
-  claim trays.has_only_taken_back(old trays)
-  claim if agree(old jobs, old trays) { agree(jobs, trays) }
-
-  var count = 0
-  for done, scanned in scans {
-    invariant every key: LetterKey {
-      jobs.letters.row(key) == after_taking_back(scans[..done], key, (old jobs).letters.row(key))
-    }
-
-    if scanned is :code(code) and reconcile.take_back(edit jobs, edit trays, code.piece) {
-      count += 1
-    }
-  }
-
-  count
 }
 
 // ## The terms of the claims
@@ -140,13 +117,14 @@ spec fn scanned_print(jobs: Jobs, scans: [Read]) -> Piece? {
 // What a letter is after a set has been cleared or rejected.
 pub spec fn letter_after(set: HandSet, key: LetterKey, earlier: Letter?) -> Letter? {
   letter = try earlier
-  if not can_complete(set.scans, key, letter) { return after_taking_back(set.scans, key, letter) }
+  if not can_complete(set.scans, key, letter) { return after_rejection(set.scans, key, letter) }
   letter.with_status(:complete(Stacking { place: set.place, maker: :hand(set.badge) }))
 }
 
-spec fn after_taking_back(scans: [Read], key: LetterKey, earlier: Letter?) -> Letter? {
+spec fn after_rejection(scans: [Read], key: LetterKey, earlier: Letter?) -> Letter? {
   letter = try earlier
-  if letter.status is :complete(_) and has_sheet_of(scans, latest_print(key, letter)) {
+  if letter.status is :outstanding | :complete(_)
+      and has_sheet_of(scans, latest_print(key, letter)) {
     letter.with_status(:listed)
   } else {
     letter

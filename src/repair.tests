@@ -39,22 +39,24 @@ test "a hand set needs a tray, a position, a badge and 1 to 200 codes" {
   expect bench.send("HAND h 1 b7{" ?".repeat(201)}") == "ERR bad"
 }
 
-test "a rejected set makes no tray, and spoils no outstanding print" {
+test "a rejected set makes no tray, and spoils each outstanding print in it, whatever the reason" {
   var bench = Bench.stopped("2 1")
-  (scans, reason) = each(
-    ("a/1/1/1 junk", "unreadable"),
-    ("? a/1/1/2", "unreadable"),
-    ("z/1/1/1 ?", "unreadable"),
-    ("z/1/1/1", "unexpected"),
-    ("a/2/2/1", "unexpected"),
-    ("a/1/1/1", "wrong_sheets"),
-    ("a/1/1/1 a/1/1/1", "wrong_sheets"),
-    ("a/1/1/2 a/1/1/1", "wrong_sheets"),
-    ("a/1/1/1 a/1/1/2 a/1/2/1", "wrong_sheets"),
+  (scans, reason, listed) = each(
+    ("a/1/1/1 junk", "unreadable", 1),
+    ("? a/1/1/2", "unreadable", 1),
+    ("z/1/1/1 ?", "unreadable", 0),
+    ("z/1/1/1", "unexpected", 0),
+    ("z/1/1/1 a/1/2/1", "unexpected", 1),
+    ("a/2/2/1", "unexpected", 0),
+    ("a/1/1/1", "wrong_sheets", 1),
+    ("a/1/1/1 a/1/1/1", "wrong_sheets", 1),
+    ("a/1/1/2 a/1/1/1", "wrong_sheets", 1),
+    ("a/1/1/1 a/1/1/2 a/1/2/1", "wrong_sheets", 2),
   )
   expect bench.send("HAND h 1 b7 {scans}") == rejected(reason)
   expect bench.send("TRAYS") == "OK 0"
-  expect bench.send("STATUS a") == "OK runs=1 outstanding=2 complete=0 listed=0 mailed=0"
+  expect bench.send("STATUS a")
+    == "OK runs=1 outstanding={2 - listed} complete=0 listed={listed} mailed=0"
 }
 
 test "only the latest print can be made up, and a pulled position isn't reused" {
@@ -62,7 +64,7 @@ test "only the latest print can be made up, and a pulled position isn't reused" 
   for request in ["END a 1", "REPRINT a"] { expect bench.send(request).starts_with("OK") }
   expect bench.send("HAND h 1 b7 {whole}") == rejected("unexpected")
   expect bench.send("HAND h 1 b7 a/2/1/1 a/1/1/2") == rejected("wrong_sheets")
-  expect bench.send("LETTER a 1") == "OK outstanding sheets=2 run=2"
+  expect bench.send("LETTER a 1") == "OK listed sheets=2 run=2"
   expect bench.send("HAND h 1 b7 a/2/1/1 a/2/1/2") == "OK cleared"
   expect bench.send("HAND h 2 b7 {whole}") == rejected("unexpected")
   expect bench.send("PULLED h 1") == "OK"
