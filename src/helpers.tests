@@ -4,7 +4,7 @@ import ./desk
 import ./judge { Layout }
 import ./reconcile
 import ./refusal { Refusal }
-import ./reports
+import ./reports { Station }
 import ./requests
 import ./state { State }
 
@@ -40,6 +40,13 @@ pub fn datagrams(
   }
 
   sent
+}
+
+// The datagrams for cycles in which no camera saw anything.
+pub fn empty_cycles(first: Int, last: Int) -> List<Text> {
+  List
+    .filled_by(last - first + 1, at => first + at)
+    .flat_map(cycle => Station.all.map(station => "{station.word} {cycle} EMPTY"))
 }
 
 fn address(pocket: Str) -> Str { pocket.trim_prefix("!").cut(' ').0 }

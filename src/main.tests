@@ -3,7 +3,7 @@ import tasks
 import server/scenarios {
   checkpoint, power_loss, send_sigterm, set_disk_fault, start, udp_connect_to, write_bytes,
 }
-import ./helpers { Bench, datagrams, good_letter, short_line }
+import ./helpers { Bench, datagrams, empty_cycles, good_letter, short_line }
 
 with scenarios
 
@@ -224,6 +224,18 @@ test "neither a repeat nor a query confirms a report that's still on its way to 
     set_disk_fault(:slow(30s))
     for _ in 0..2 { expect report("FEEDER 0 JAM") == "" }
     expect send("ann", "LINE") == "OK running cycle=0 awaiting=FEEDER,INSERTER,EXIT"
+  })
+}
+
+test "the first set after a jam has to be pulled, even after a pause and a restart" {
+  with_server_on(short_line, () => {
+    for request in ["JOB a 1 1", "START 1"] { expect send("before", request).starts_with("OK") }
+    report_all(empty_cycles(1, 299).map(text => text.replace("INSERTER 2 EMPTY", "INSERTER 2 JAM")))
+    power_loss()
+    start([])
+
+    report_all(datagrams(300, "t", ["a/1/1/1", "a/1/2/1", "", "", "", "", ""], short_line))
+    expect send("after", "PULLS t") == "OK 1\n1 from_front=1 reason=jam address=a/1/1/1"
   })
 }
 

@@ -1,4 +1,4 @@
-import ./helpers { Bench, datagrams }
+import ./helpers { Bench, datagrams, empty_cycles, short_line }
 import ./judge { Layout }
 
 test "a clean run completes every letter, and records where it went" {
@@ -199,4 +199,53 @@ test "a mailed letter stays mailed when its sheets turn up again" {
   bench.feed("u", ["a/1/1/1 a/1/1/2", "", "", ""])
   expect bench.send("LETTER a 1") == "OK mailed sheets=2 run=1 tray=t position=1 cycle=3"
   expect bench.send("PULLS u") == "OK 1\n1 from_front=1 reason=unexpected address=a/1/1/1"
+}
+
+// ## The sets after a jam
+
+// Job a has two letters of one sheet. Cycles 1 to 299 have been empty, but for one station's report
+// in cycle 2, which never arrives if it's none.
+fn bench_after_pause(station: Str, report: Str?) -> Bench {
+  var bench = Bench.on_short_line("1 1")
+  if report is some(word) { bench.hear_all(["{station} 2 {word}"]) }
+  bench.hear_all(empty_cycles(1, 299).filter(text => text != "{station} 2 EMPTY"))
+  bench
+}
+
+const two_letters: List<Text> =
+  datagrams(300, "t", ["a/1/1/1", "a/1/2/1", "", "", "", "", ""], short_line)
+
+test "the first set after a jam or a lost report has to be pulled, however long the pause" {
+  station = each("FEEDER", "INSERTER")
+  reason = each("jam", "lost_report")
+  var bench = bench_after_pause(station, if reason == "jam" { "JAM" } else { none })
+  bench.hear_all(two_letters)
+  expect bench.send("PULLS t") == "OK 1\n1 from_front=1 reason={reason} address=a/1/1/1"
+}
+
+test "a jam at the exit costs no later set" {
+  var bench = bench_after_pause("EXIT", "JAM")
+  bench.hear_all(two_letters)
+  expect bench.send("PULLS t") == "OK 0"
+}
+
+test "a jam costs no set after the next start" {
+  var bench = bench_after_pause("INSERTER", "JAM")
+  for request in ["STOP", "START 300"] { expect bench.send(request) == "OK" }
+  bench.hear_all(two_letters)
+  expect bench.send("PULLS t") == "OK 0"
+}
+
+test "a jam costs as many sets as the drift, even with empty cycles between them" {
+  var bench = Bench { layout: Layout { to_inserter: 3, to_exit: 5, drift: 2 } }
+  for request in ["JOB a 1 1 1", "START 1"] { expect bench.send(request).starts_with("OK") }
+  all = bench.next_datagrams("t", [
+    "", "", "", "a/1/1/1", "", "a/1/2/1", "a/1/3/1", "", "", "", "", "",
+  ])
+  bench.hear_all(all.map(text => text.replace("FEEDER 2 EMPTY", "FEEDER 2 JAM")))
+  expect bench.send("PULLS t") == """
+    OK 2
+    2 from_front=2 reason=jam address=a/1/2/1
+    1 from_front=1 reason=jam address=a/1/1/1
+    """
 }
