@@ -68,6 +68,8 @@ pub type Machine {
   // copies of the sheets that have left it, which may be fed or scanned again
   pub readonly spares: List<Paper> = [],
   pockets: Map<Int, Pocket> = Map(),  // by the cycle in which they're under the feeder
+  sets_fed: Int = 0,
+  leftovers: Map<Int, List<Paper>> = Map(),  // what jams have left, by the set that will pick it up
 }
 
 pub fn Machine.new(edit dice: Dice) -> Machine {
@@ -105,6 +107,7 @@ fn Machine.put_out(edit self, pocket: Pocket) {
 pub fn Machine.clear(edit self, cycle: Int) {
   for pocket in @pockets.values() { @put_out(pocket) }
   @pockets.clear()
+  @leftovers.clear()
   for edit tray in @trays { tray.last_cycle = none }
   @cycle = cycle
 }
@@ -213,6 +216,11 @@ fn Machine.feed(edit self, edit dice: Dice) -> List<Pick> {
     @drop_into(@cycle + stray, pick.all)
   }
 
+  if not picks.is_empty() {
+    @sets_fed += 1
+    if @leftovers.swap_remove(@sets_fed) is some(papers) { @drop_into(@cycle, papers) }
+  }
+
   picks
 }
 
@@ -238,13 +246,18 @@ fn Machine.slip(edit self, edit dice: Dice) {
   if is_vacant { @pockets.get_or_insert(to, Pocket {}).front = paper }
 }
 
-// Whoever clears a jam puts a sheet from one open pocket into another, or leaves it for the next.
+// Whoever clears a jam puts a sheet from one open pocket into another, or leaves it for one of the
+// next sets, whenever that's fed.
 fn Machine.disturb(edit self, edit dice: Dice) {
   first = @cycle - @layout.to_inserter
   from = first + dice.below(@layout.to_inserter + 1)
   to = first + dice.below(@layout.to_inserter + @layout.drift + 1)
   paper = @pockets.get_or_insert(from, Pocket {}).contents.pop() else return
-  @drop_into(to, [paper])
+  if to <= @cycle {
+    @drop_into(to, [paper])
+  } else {
+    @leftovers.get_or_insert(@sets_fed + to - @cycle, []).push(paper)
+  }
 }
 
 fn Machine.insert(edit self, edit dice: Dice) -> Text {

@@ -1,5 +1,6 @@
 import ./helpers { Bench, datagrams, empty_cycles, short_line }
-import ./judge { Layout }
+import ./judge { Fault, Layout }
+import ./machine { Dice, Machine }
 
 test "a clean run completes every letter, and records where it went" {
   var bench = Bench("2 1 3")
@@ -248,4 +249,63 @@ test "a jam costs as many sets as the drift, even with empty cycles between them
     2 from_front=2 reason=jam address=a/1/2/1
     1 from_front=1 reason=jam address=a/1/1/1
     """
+}
+
+// The feeder or the inserter jammed in this cycle, or its report was lost.
+data Mishap { cycle: Int, fault: Fault }
+
+// What mishaps cost the pocket that was fed in one cycle. `sets` has each cycle whose SHEETS is on
+// record.
+fn cost_of(mishaps: [Mishap], sets: [Int], fed: Int, layout: Layout) -> Fault? {
+  reaching = mishaps.filter(mishap => {
+    next_sets = sets.filter(cycle => cycle > mishap.cycle)
+    fed - layout.drift <= mishap.cycle <= fed + layout.to_inserter
+      or next_sets.first_items(layout.drift).has(fed)
+  })
+
+  if reaching.any(mishap => mishap.fault is :jam) { :jam } else { reaching.first()?.fault }
+}
+
+test "however the feeder pauses, jams and lost reports cost just the sets that they should" (
+  seed: u32,
+) {
+  var dice = Dice(seed)
+  layout = Machine(edit dice).layout
+  var bench = Bench { layout }, pockets = List<Text>(), feedings = List<Int>()
+  for request in ["JOB j{" 1".repeat(20)}", "START 0"] {
+    expect bench.send(request).starts_with("OK")
+  }
+
+  for letter in 1..=20 {
+    pockets.grow_by(dice.below([1, 3, 20][dice.below(3)]), "")
+    feedings.push(pockets.size)
+    pockets.push("j/1/{letter}/1")
+  }
+
+  var mishaps = List<Mishap>(), sets = List<Int>()
+  for text in bench.next_datagrams("t", pockets.map(pocket => pocket[..])) {
+    datagram = reports.parse(text) else panic("{text} has no heading")
+    cycle = datagram.cycle
+    if datagram.station is :exit or not dice.one_in(30) {
+      bench.hear_all([text])
+      if datagram.report is some(:sheets(_)) { sets.push(cycle) }
+      continue
+    }
+
+    // The camera says nothing, reports a jam, or contradicts itself.
+    versions: List<Text> = ["{datagram.station.word} {cycle} JAM", text]
+    sent = versions.first_items(dice.below(3))
+    for version in sent { _ = bench.hear(version) }
+    mishaps.push(Mishap { cycle, fault: if sent.size == 1 { :jam } else { :lost_report } })
+  }
+
+  expect bench.send("STOP") == "OK"
+  for at, fed in feedings {
+    cost: Fault? = match bench.state.trays.slot("t", at + 1) {
+      :suspect(fault, _) if fault is :jam | :lost_report => fault
+      else => none
+    }
+
+    expect cost == cost_of(mishaps, sets, fed, layout)
+  }
 }
