@@ -11,7 +11,7 @@ SPEC.md doesn't describe the machine or the cameras' messages, so the program re
 
 1. **Does the line move one pocket in each cycle?** The feeder is taken to drop one set of sheets into a pocket, which reaches the inserter and the exit a fixed number of cycles later.
 2. **Which envelopes could an unreadable sheet have entered?** The one for its own pocket, and those up to `--drift` pockets before and after it.
-3. **What does a jam disturb?** At the feeder or the inserter, every set that lies open between them, and the next `--drift` sets. One at the inserter also costs the `--drift` envelopes sealed before it, since it hides whether a sheet slid forward. At the exit, where envelopes are sealed, only the one that jammed.
+3. **What does a jam disturb?** At the feeder or the inserter, every set that lies open between them, and the next `--drift` sets, however many empty cycles come before or between them. One at the inserter also costs the `--drift` envelopes sealed before it, since it hides whether a sheet slid forward. At the exit, where envelopes are sealed, only the one that jammed.
 4. **Can two sheets stick together, so that the camera sees one?** The program assumes so, and clears an envelope only if the sheets printed just before and after its letter were seen on either side of it. So running the line empty partway through a run costs the envelope on each side of the break.
 5. **When does a reprint stop being outstanding?** When it's complete, when one of its sheets leaves the line in any other way, is scanned as waste or is in a set that the bench rejects, or when an operator says that its whole run has been fed. Time alone never ends it. `END` takes the operator's word: if no camera's read of a print has arrived yet, its letter is listed again, and that print has to be pulled.
 6. **Is the line's network private?** SPEC.md has no sign-in, so whoever can reach the ports is trusted as a camera or an operator.
@@ -41,6 +41,7 @@ SPEC.md doesn't describe the machine or the cameras' messages, so the program re
 13. A print that `WASTE` has listed is void on the machine, like any other spoiled print.
 14. `WASTE` changes no letter but the one that its code names.
 15. Once the bench has rejected a set holding a sheet of an outstanding or complete print, no machine envelope of that print is mailed, however late the reports come. Only `CANCEL` undoes that.
+16. No pause in feeding gets one of the `--drift` sets after a feeder's or inserter's jam or lost report cleared. That lasts through a restart, and `START` ends it.
 
 ## Other rules
 - A letter is listed as soon as its print is spoiled, even before its envelope is pulled. That tray can't be released until it is.

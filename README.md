@@ -38,6 +38,8 @@ or `EMPTY` or `JAM` from any station. The inserter and the exit read the first s
 - After `RETRY ahead`, `RETRY down` or no reply, send the same report again. Keep fewer than 100 cycles ahead of the oldest one that's unanswered, because a report counts as lost once its camera has sent 100 later ones.
 - `OK`, `ERR bad`, `ERR late`, `ERR stopped` and `ERR conflict` are final. A conflict is a different report for the same cycle.
 
+A jam at the feeder or the inserter may leave a sheet in the machine. So besides the sets that lay open, the first `--drift` sets fed after its cycle have to be pulled as `jam`, however many empty cycles come before or between them. A *set* is a cycle for which the feeder's `SHEETS` is on record. A lost report from either station does the same, as `lost_report`. This lasts through a restart, and `START` ends it.
+
 ## Operators
 A request is one line. The reply is `OK …` or `ERR word` (src/refusal.stet explains each word), and a listing is `OK n` followed by n lines. After `ERR down` or no reply, a command may or may not have been saved, so look before you repeat it.
 
@@ -108,6 +110,7 @@ The server can't see the trays or the bench, so it relies on operators for these
 
 Even so, it has limits:
 - A readable inner sheet that slides behind another set can't be detected, since no camera sees it there.
+- An unreadable, loose or stray sheet is taken to reach only `--drift` pockets, and empty ones count. If it waits in the machine through a longer pause with no jam, the envelope that it enters can be cleared.
 - Lifting a letter out of the stack before feeding still costs its neighbors, even if it's cleared by hand or scanned as waste. Their envelopes have to be pulled as `double_feed`.
 - A camera that contradicts itself after a verdict changes no verdict, so that envelope can still be mailed.
 
@@ -121,12 +124,14 @@ Below, a camera has *read* a sheet only if that report is on record. One that ha
 **Proved, of the evidence**
 - A report is filed under its own station and cycle. A repeat leaves it as it was, and a contradiction makes it lost. Once filed, it's kept for as long as the running line needs it, and none is kept after `STOP`.
 - Each cycle that the line moves on, the pocket at the exit is settled, unless no camera saw anything in it. It's judged on its own reports and those around it, and a missing one counts as lost unless it's from before `START`, which no report can move.
+- It's also judged on how many sets older jams and lost reports have still to cost. That's none at `START`. A jam or lost report at the feeder or inserter raises it to the drift, and as the line moves on, only a set on record lowers it, by one.
 - It's judged against its first sheet's letter, if that print is outstanding: the number of sheets in the job list, and the sheets on either side of it in its run.
 
 **Proved, of a machine's envelope**
 - It's cleared exactly when all of these hold:
   - It has all the sheets of an outstanding print, in order, and no others.
   - No unreadable or loose sheet could have entered it, and no jam or lost report touched it.
+  - Enough sets were fed before it to use up that count, and as many as the drift since each later jam or lost report at the feeder or inserter.
   - The sheets printed next to it were seen next to it. At each end of a run, the pocket on that side was empty.
   - The inserter sealed it and read no other address, and the exit read its address and stacked it.
   - Every pocket within the drift was seen sealed as it was fed. An empty one got no envelope, and any other showed its first sheet at the inserter, or at the exit if the inserter couldn't read it.

@@ -19,13 +19,34 @@ pub data Layout {
 // What the two stations that handle open sheets reported in one cycle.
 pub data Cycle { feeder: Report, inserter: Report }
 
+fn Cycle.has_jam(self) -> Bool { @feeder is :jam or @inserter is :jam }
+
+fn Cycle.has_lost_report(self) -> Bool { @feeder is :lost or @inserter is :lost }
+
 // What the two stations that look through an envelope's window reported about one pocket.
 pub data Window { inserter: Report, exit: Report }
 
+// How many more sets are suspect, for each reason. A sheet that a jam leaves in the machine can
+// wait there through any number of empty cycles.
+pub data Aftermath { jam: Size = 0, lost_report: Size = 0 }
+
+pub fn Aftermath.after(self, cycle: Cycle, drift: Distance) -> Aftermath {
+  sets = Int(cycle.feeder is :sheets(_))
+  Aftermath {
+    jam: max(@jam - sets, if cycle.has_jam() { drift } else { 0 }),
+    lost_report: max(@lost_report - sets, if cycle.has_lost_report() { drift } else { 0 }),
+  }
+}
+
 // The evidence about one pocket. `cycles` has the one in which it was fed in the middle, and ends
 // with the one in which it was sealed. `windows` has each pocket within the drift, from the front.
-pub data Passage { layout: Layout, cycles: List<Cycle>, windows: List<Window>, exit: Report }
-  where cycles.size == 2 * layout.to_inserter + 1 and windows.size == 2 * layout.drift + 1
+pub data Passage {
+  layout: Layout,
+  aftermath: Aftermath,  // of all that came before `cycles`
+  cycles: List<Cycle>,
+  windows: List<Window>,
+  exit: Report,
+} where cycles.size == 2 * layout.to_inserter + 1 and windows.size == 2 * layout.drift + 1
 
 // What the job list says about a piece: its size, and the sheets that touched it in the printed
 // stack. Those are none at the ends of a run.
@@ -34,7 +55,7 @@ pub data Expected { piece: Piece, sheets: SheetNumber, before: Code?, after: Cod
 // Why an envelope can't be cleared. If several apply, the first is given. The repair bench uses
 // three of these, as README.md explains.
 pub type Fault =
-  | jam  // The line jammed while the set lay open, or just before, or it jammed at the exit.
+  | jam  // The set lay open during a jam or was among the first after one, or jammed at the exit.
   | lost_report  // A camera's report from that time never came.
   | unreadable  // An unreadable sheet could have entered it.
   | loose_sheets  // A set just ahead of it got no envelope, so those sheets could have entered it.
@@ -55,6 +76,7 @@ pub fn judge(passage: Passage, expected: Expected?) -> Verdict {
       and all_sheets_and_no_others(passage, wanted)
       and no_unreadable_sheet_nearby(passage)
       and no_jam_or_silence(passage)
+      and enough_sets_came_first(passage)
       and no_loose_sheets(passage)
       and neighbors_were_seen(passage, wanted)
       and address_was_seen(passage, wanted.piece)
@@ -102,12 +124,11 @@ pub fn Passage.inserter(self) -> read Report { @cycles[@cycles.size - 1].inserte
 fn Passage.disturbance(self) -> Fault? {
   first = @fed_at() - @layout.drift
   open = @cycles[first..]
-  if @exit is :jam or open.any(cycle => cycle.feeder is :jam or cycle.inserter is :jam) {
-    return :jam
-  }
+  aftermath = @aftermath_when_fed()
+  if @exit is :jam or aftermath.jam > 0 or open.any(cycle => cycle.has_jam()) { return :jam }
 
   // A report that's lost could have been a jam.
-  if @exit is :lost or open.any(cycle => cycle.feeder is :lost or cycle.inserter is :lost) {
+  if @exit is :lost or aftermath.lost_report > 0 or open.any(cycle => cycle.has_lost_report()) {
     return :lost_report
   }
 
@@ -121,6 +142,24 @@ fn Passage.disturbance(self) -> Fault? {
   }
 
   none
+}
+
+// It falls only on a pocket that got a set.
+fn Passage.aftermath_when_fed(self) -> Aftermath {
+  claim if @feeder() is :sheets(_) { (result == Aftermath {}) == enough_sets_came_first(self) }
+
+  if @feeder() is not :sheets(_) { return Aftermath {} }
+  earlier = @cycles[..@fed_at()]
+  var aftermath = @aftermath
+  for done, cycle in earlier {
+    invariant is_worn_off_by(aftermath, earlier[done..])
+      == (is_worn_off_by(@aftermath, earlier)
+        and every at in 0..done { is_harmless(earlier, at, @layout.drift) })
+
+    aftermath = aftermath.after(cycle, @layout.drift)
+  }
+
+  aftermath
 }
 
 fn Passage.holds_exactly(self, wanted: Expected) -> Bool {
@@ -256,6 +295,26 @@ spec fn no_jam_or_silence(passage: Passage) -> Bool {
       and passage.cycles[at].inserter is not :jam | :lost
   }
 }
+
+// As many sets as the drift were fed between each earlier jam or lost report and this pocket.
+spec fn enough_sets_came_first(passage: Passage) -> Bool {
+  earlier = passage.cycles[..passage.layout.to_inserter]
+  is_worn_off_by(passage.aftermath, earlier)
+    and every at in 0..earlier.size { is_harmless(earlier, at, passage.layout.drift) }
+}
+
+spec fn is_worn_off_by(aftermath: Aftermath, cycles: [Cycle]) -> Bool {
+  sets_in(cycles) >= max(aftermath.jam, aftermath.lost_report)
+}
+
+// This cycle had no jam or lost report, or enough of those after it had a set.
+spec fn is_harmless(cycles: [Cycle], at: Int, drift: Int) -> Bool {
+  cycle = cycles.get(at) else return false
+  (cycle.feeder is not :jam | :lost and cycle.inserter is not :jam | :lost)
+    or sets_in(cycles[at + 1..]) >= drift
+}
+
+spec fn sets_in(cycles: [Cycle]) -> Int { cycles.count(cycle => cycle.feeder is :sheets(_)) }
 
 spec fn no_loose_sheets(passage: Passage) -> Bool {
   every at in passage.layout.to_inserter - passage.layout.drift..passage.layout.to_inserter {

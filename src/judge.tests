@@ -36,7 +36,7 @@ fn clean_passage() -> Passage {
     exit: stacked("j/1/{at + 4}/1"),
   })
 
-  Passage { layout, cycles, windows, exit: stacked("j/1/5/1") }
+  Passage { layout, aftermath: Aftermath {}, cycles, windows, exit: stacked("j/1/5/1") }
 }
 
 fn fault_after(make_edit: fn(edit Passage), expected: Expected? = letter_five()) -> Fault? {

@@ -2,7 +2,7 @@
 // pocket as it reaches the exit.
 import server/store
 import ./codes { Name, Piece, Read, RunNumber }
-import ./judge { Cycle, Layout, Passage, Window }
+import ./judge { Aftermath, Cycle, Layout, Passage, Window }
 import ./refusal { Refusal }
 import ./reports { CycleNumber, Report, Station, has_sheet_of }
 
@@ -16,7 +16,13 @@ const max_lead = 10_000
 // The time from a start to a stop, in which the machine's cycle numbers only go up. The line was
 // empty before `first_cycle`, and every pocket that reached the exit before `next_cycle` is
 // settled.
-pub data Shift { layout: Layout, first_cycle: Int, next_cycle: Int }
+pub data Shift {
+  layout: Layout,
+  first_cycle: Int,
+  next_cycle: Int,
+  // This covers just the cycles whose reports are gone, since the rest can still be contradicted.
+  aftermath: Aftermath = Aftermath {},
+}
 
 pub type Line {
   pub readonly shift: Shift? = none,
@@ -207,13 +213,19 @@ pub fn Line.step(edit self) -> (Int, Passage)? {
     }
   }
 
+  // Nor is a jam or a lost report forgotten along with its cycle. Only a set wears it off.
+  claim old @shift is some(shift)
+    and @shift is some(next)
+    and (old self).is_carried_over(shift, next.aftermath)
+
   shift = @shift else panic("only a line that's running moves")
   now = shift.next_cycle
   passage = @passage_at_exit(shift)
 
   oldest_needed = now - shift.layout.to_exit - shift.layout.to_inserter
+  aftermath = shift.aftermath.after(@cycle_at(shift, oldest_needed), shift.layout.drift)
   for station in Station.all { @reports.remove((station.name, oldest_needed)) }
-  @shift = Shift { ..shift, next_cycle: now + 1 }
+  @shift = Shift { ..shift, next_cycle: now + 1, aftermath }
   (now, try passage)
 }
 
@@ -230,17 +242,17 @@ fn Line.passage_at_exit(self, shift: Shift) -> Passage? {
   if own.all(report => report.reads().is_empty()) { return none }
 
   first = fed - layout.to_inserter
-  cycles = List.filled_by(sealed - first + 1, at => Cycle {
-    feeder: @report(shift, :feeder, first + at),
-    inserter: @report(shift, :inserter, first + at),
-  })
-
+  cycles = List.filled_by(sealed - first + 1, at => @cycle_at(shift, first + at))
   windows = List.filled_by(2 * layout.drift + 1, at => Window {
     inserter: @report(shift, :inserter, sealed - layout.drift + at),
     exit: @report(shift, :exit, shift.next_cycle - layout.drift + at),
   })
 
-  Passage { layout, cycles, windows, exit }
+  Passage { layout, aftermath: shift.aftermath, cycles, windows, exit }
+}
+
+fn Line.cycle_at(self, shift: Shift, cycle: Int) -> Cycle {
+  Cycle { feeder: @report(shift, :feeder, cycle), inserter: @report(shift, :inserter, cycle) }
 }
 
 fn Line.report(self, shift: Shift, station: Station, cycle: Int) -> Report {
@@ -274,6 +286,7 @@ spec fn Line.is_report(self, shift: Shift, station: Station, cycle: Int, report:
 spec fn Line.is_evidence(self, shift: Shift, passage: Passage) -> Bool {
   fed = shift.next_cycle - shift.layout.to_exit
   passage.layout == shift.layout
+    and passage.aftermath == shift.aftermath
     and @is_report(shift, :exit, shift.next_cycle, passage.exit)
     and every at in 0..passage.cycles.size {
       cycle = fed + (at - shift.layout.to_inserter)
@@ -285,6 +298,21 @@ spec fn Line.is_evidence(self, shift: Shift, passage: Passage) -> Bool {
       @is_report(shift, :inserter, pocket + shift.layout.to_inserter, passage.windows[at].inserter)
         and @is_report(shift, :exit, pocket + shift.layout.to_exit, passage.windows[at].exit)
     }
+}
+
+// The aftermath has taken in the first cycle of the passage that's at the exit, which the next one
+// won't have.
+spec fn Line.is_carried_over(self, shift: Shift, aftermath: Aftermath) -> Bool {
+  Layout { to_inserter, to_exit, drift } = shift.layout
+  cycle = shift.next_cycle - to_exit - to_inserter
+  if cycle < shift.first_cycle { return aftermath == shift.aftermath }
+  (feeder, inserter) = (@heard(:feeder, cycle), @heard(:inserter, cycle))
+  is_jam = feeder is some(:jam) or inserter is some(:jam)
+  is_lost = feeder is none | some(:lost) or inserter is none | some(:lost)
+  sets = if feeder is some(:sheets(_)) { 1 } else { 0 }
+  Aftermath { jam, lost_report } = shift.aftermath
+  aftermath.jam == max(jam - sets, if is_jam { drift } else { 0 })
+    and aftermath.lost_report == max(lost_report - sets, if is_lost { drift } else { 0 })
 }
 
 // No camera saw a sheet or an envelope in the pocket that's at the exit.

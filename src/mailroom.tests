@@ -482,14 +482,14 @@ test "a camera that's down as the third shift ends is mended for the fourth" {
 }
 
 test "an envelope that was taken out before it was reported may then be on the pull list" {
-  _ = check_mailing(each(1742, 2521), most_letters: 25)
+  _ = check_mailing(each(938, 1374, 1742, 2521), most_letters: 25)
 }
 
 // A long mailing takes about a second, so there are only a few.
 test "everyone gets their own letter once in long mailings, which reach the rare events" {
   set_time_limit(120s)
   var events = Set<Text>()
-  for seed in 0..12 { events.add_all(check_mailing(seed, most_letters: 200)) }
+  for seed in 0..14 { events.add_all(check_mailing(seed, most_letters: 200)) }
   expect events.keys().sorted() == [
     "a camera contradicted itself",
     "a command had to wait",

@@ -224,6 +224,14 @@ test "the first set after a jam or a lost report has to be pulled, however long 
   expect bench.send("PULLS t") == "OK 1\n1 from_front=1 reason={reason} address=a/1/1/1"
 }
 
+test "a report that's contradicted after the line has gone past it still costs the next set" {
+  var bench = Bench.on_short_line("1 1")
+  bench.hear_all(empty_cycles(1, 4))
+  expect bench.hear("INSERTER 2 JAM") == "conflict"
+  bench.hear_all(empty_cycles(5, 299) + two_letters)
+  expect bench.send("PULLS t") == "OK 1\n1 from_front=1 reason=lost_report address=a/1/1/1"
+}
+
 test "a jam at the exit costs no later set" {
   var bench = bench_after_pause("EXIT", "JAM")
   bench.hear_all(two_letters)
