@@ -78,6 +78,17 @@ test "a report has to be from this shift, and not too far ahead" {
   expect line.record(:feeder, 9 + max_lead, :empty) == :accepted
 }
 
+test "the line carries on when the exit's camera alone comes back without its old reports" {
+  var line = started()
+  for cycle in 10..10_100 {
+    for station in Station.all {
+      if station is not :exit or cycle >= 9_959 { _ = line.hear(station, cycle, :empty) }
+    }
+  }
+
+  expect line.shift?.next_cycle == 10_100
+}
+
 test "a stop settles the pockets that never reached the exit, and the cycles can begin again" {
   var line = started(), settled = List<(Int, Passage)>()
   expect line.hear(:feeder, 10, marked(:feeder, 10)).is_empty()

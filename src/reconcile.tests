@@ -317,3 +317,38 @@ test "however the feeder pauses, jams and lost reports cost just the sets that t
     expect cost == cost_of(mishaps, sets, fed, layout)
   }
 }
+
+// ## A jump in the counter
+
+// Sends each datagram in turn, and then resends those that were ahead for as long as that helps.
+fn Bench.hear_with_retries(edit self, texts: [Text]) {
+  var ahead = List<Text>()
+  for text in texts {
+    reply = @hear(text)
+    if reply == "ERR ahead" { ahead.push(text) } else { expect reply == "accepted" }
+  }
+
+  if ahead.size < texts.size { @hear_with_retries(ahead) }
+}
+
+// The 130 cycles in which job a's 120 letters of one sheet go through the short line.
+fn long_run(first_cycle: Int) -> List<Text> {
+  pockets = List.filled_by(128, at => if at < 120 { "a/1/{at + 1}/1" } else { "" })
+  datagrams(first_cycle, "t", pockets.map(pocket => pocket[..]), short_line)
+}
+
+test "the line carries on after the counter jumps by up to 10,000" {
+  var bench = Bench.on_short_line("1 ".repeat(120))
+  bench.hear_with_retries(long_run(each(9902, 9951, 10_001)))
+  expect bench.send("STATUS a") == "OK runs=1 outstanding=0 complete=119 listed=1 mailed=0"
+  expect bench.send("PULLS t") == "OK 1\n1 from_front=1 reason=lost_report address=a/1/1/1"
+}
+
+test "one wild cycle number from each camera costs no other report" {
+  var bench = Bench.on_short_line("1 1")
+  bench.hear_all(empty_cycles(9951, 9951))
+  expect bench.hear("EXIT 20001 EMPTY") == "ERR ahead"
+  expect bench.send("LINE") == "OK running cycle=1 awaiting=FEEDER,INSERTER,EXIT"
+  bench.feed("t", ["a/1/1/1", "a/1/2/1", "", "", "", "", ""])
+  expect bench.send("RELEASE t 2") == "OK mailed=2"
+}
