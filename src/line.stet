@@ -74,6 +74,11 @@ pub fn Line.record(edit self, station: Station, cycle: CycleNumber, report: Repo
     fails
   }
 
+  // The harm: the line doesn't turn away a camera that it's waiting for, unless the cycle is wild.
+  claim if @shift is some(shift) and 0 <= cycle - shift.next_cycle < 20_000 and fails {
+    not (old self).awaited().has(station)
+  }
+
   // No report is filed under another station or cycle.
   claim @shift == old @shift
   claim every other: Station {

@@ -89,6 +89,26 @@ test "the line carries on when the exit's camera alone comes back without its ol
   expect line.shift?.next_cycle == 10_100
 }
 
+// Up to 10,000 cycles, and most often near that.
+fn outage(edit rng: random.Rng) -> Int { 10_000 - rng.below([1, 150, 10_001][rng.below(3)]) }
+
+test "the line carries on wherever each camera resumes, even if more reports are lost" (seed: u32) {
+  set_time_limit(120s)
+  var line = started(), rng = random.new(seed)
+  resumed = Station.all.map(_ => 10 + outage(edit rng))
+  percent_lost = rng.below(50)
+  for cycle in 10..11_000 {
+    for station in Station.all {
+      is_lost = cycle < 10_800 and rng.below(100) < percent_lost
+      if cycle >= resumed[Int(station)] and not is_lost {
+        _ = line.hear(station, cycle, :empty) catch :ahead { [] }
+      }
+    }
+  }
+
+  expect line.shift?.next_cycle == 11_000
+}
+
 test "a stop settles the pockets that never reached the exit, and the cycles can begin again" {
   var line = started(), settled = List<(Int, Passage)>()
   expect line.hear(:feeder, 10, marked(:feeder, 10)).is_empty()
