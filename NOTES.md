@@ -56,6 +56,6 @@ SPEC.md doesn't describe the machine or the cameras' messages, so the program re
 - A label whose tray left under a build that didn't spend labels may serve once more, on the machine or at the bench. If that tray was scrapped, the next envelope reported with the label has to be at position 1. Any other may be a late report, so the tray is miscounted.
 - A hand tray's label isn't marked `hand` once it's spent. If the exit stacks under it then, `TRAYS` shows only `miscounted`.
 - An envelope behind the last position that the exit reported isn't on the pull list. `RELEASE` refuses the count, and the tray should be scrapped.
-- A camera may be 10,000 cycles ahead of the slowest. If the machine's counter jumps further, it takes a `STOP` and a `START`.
+- `RETRY ahead` begins 10,100 cycles past the one that `LINE` shows, or 20,000 for a camera that it shows as awaited.
 - The distances and the drift are fixed at `START`, and new options take effect at the next one.
 - A forgotten job's name can't be used again. A canceled job's can.

@@ -37,6 +37,7 @@ or `EMPTY` or `JAM` from any station. The inserter and the exit read the first s
 
 - After `RETRY ahead`, `RETRY down` or no reply, send the same report again. Keep fewer than 100 cycles ahead of the oldest one that's unanswered, because a report counts as lost once its camera has sent 100 later ones.
 - `OK`, `ERR bad`, `ERR late`, `ERR stopped` and `ERR conflict` are final. A conflict is a different report for the same cycle.
+- If the counter jumps or a camera has been down, the line carries on as long as the cameras resume at most 10,000 cycles past the one that `LINE` shows. The skipped reports count as lost. A longer jump may take `STOP` and `START`.
 
 A jam at the feeder or the inserter may leave a sheet in the machine. So besides the sets that lay open, the first `--drift` sets fed after its cycle have to be pulled as `jam`, however many empty cycles come before or between them. A *set* is a cycle for which the feeder's `SHEETS` is on record. A lost report from either station does the same, as `lost_report`. This lasts through a restart, and `START` ends it.
 
@@ -123,6 +124,7 @@ Below, a camera has *read* a sheet only if that report is on record. One that ha
 
 **Proved, of the evidence**
 - A report is filed under its own station and cycle. A repeat leaves it as it was, and a contradiction makes it lost. Once filed, it's kept for as long as the running line needs it, and none is kept after `STOP`.
+- A camera that `LINE` shows as awaited isn't told `RETRY ahead`, unless its report is 20,000 or more cycles ahead. Which cameras are awaited is only tested.
 - Each cycle that the line moves on, the pocket at the exit is settled, unless no camera saw anything in it. It's judged on its own reports and those around it, and a missing one counts as lost unless it's from before `START`, which no report can move.
 - It's also judged on how many sets older jams and lost reports have still to cost. That's none at `START`. A jam or lost report at the feeder or inserter raises it to the drift, and as the line moves on, only a set on record lowers it, by one.
 - It's judged against its first sheet's letter, if that print is outstanding: the number of sheets in the job list, and the sheets on either side of it in its run.
@@ -165,7 +167,7 @@ Below, a camera has *read* a sheet only if that report is on record. One that ha
 
 **Only tested**
 - Parsing, the wording of replies, and that each request and option reaches the right function, such as a job's sheet counts, `START`'s cycle and the line's distances.
-- That the line moves on when its reports are in, when it gives up on one, and that `STOP` reaches every pocket.
+- That the line moves on when its reports are in, when it gives up on one, that it carries on after a jump, and that `STOP` reaches every pocket.
 - That a repeated datagram settles nothing again, and that what's confirmed survives a crash.
 - The reason given for a pull, a rejected set or a refusal, and the address shown with a pull.
 - `TRAYS`, the totals in `STATUS`, the counts from `END`, `SCRAP` and a rejected set, and the order of `BYHAND`.

@@ -10,8 +10,12 @@ import ./reports { CycleNumber, Report, Station, has_sheet_of }
 // counted, and not cycles, so that one wild cycle number can't make the server give up on others.
 pub const patience = 100
 
-// How many cycles a camera may be ahead of the slowest.
-const max_lead = 10_000
+// How many cycles a camera may be ahead of the line. One that resumes 10,000 ahead has to send
+// `patience` reports before the line moves, and the others shouldn't be held up meanwhile.
+const max_lead = 10_000 + patience
+
+// A camera that the line is waiting for may go further, since some of those may be lost too.
+const max_awaited_lead = 20_000
 
 // The time from a start to a stop, in which the machine's cycle numbers only go up. The line was
 // empty before `first_cycle`, and every pocket that reached the exit before `next_cycle` is
@@ -62,11 +66,12 @@ pub type Receipt = accepted | conflict
 pub fn Line.record(edit self, station: Station, cycle: CycleNumber, report: Report) -> Receipt {
   // A repeat changes nothing, a contradiction loses the report, and a new one is kept as it came.
   claim if @shift is some(shift) {
+    room = if (old self).awaited().has(station) { 20_000 } else { 10_100 }
     match (old self).heard(station, cycle) {
       some(earlier) if earlier == report =>
         succeeds and result is :accepted and identical(self, old self)
       some(_) => succeeds and result is :conflict and @heard(station, cycle) is some(:lost)
-      none if 0 <= cycle - shift.next_cycle < 10_000 =>
+      none if 0 <= cycle - shift.next_cycle < room =>
         succeeds and result is :accepted and @heard(station, cycle) == report
       none => fails
     }
@@ -95,7 +100,11 @@ pub fn Line.record(edit self, station: Station, cycle: CycleNumber, report: Repo
   }
 
   if cycle < shift.next_cycle { fail Refusal.late }
-  if cycle - shift.next_cycle >= max_lead { fail Refusal.ahead }
+  lead = cycle - shift.next_cycle
+  if lead >= max_awaited_lead or (lead >= max_lead and not @awaited().has(station)) {
+    fail Refusal.ahead
+  }
+
   @reports.insert((station.name, cycle), report)
   :accepted
 }

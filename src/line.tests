@@ -74,6 +74,9 @@ test "a report has to be from this shift, and not too far ahead" {
   line.start(10, layout)
   expect line.start(11, layout) fails :running
   expect line.record(:feeder, 9, :empty) fails :late
+  expect line.record(:feeder, 10 + max_awaited_lead, :empty) fails :ahead
+  expect line.record(:feeder, 9 + max_awaited_lead, :empty) == :accepted
+  expect line.record(:feeder, 10, :empty) == :accepted
   expect line.record(:feeder, 10 + max_lead, :empty) fails :ahead
   expect line.record(:feeder, 9 + max_lead, :empty) == :accepted
 }

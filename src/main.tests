@@ -83,7 +83,7 @@ test "a camera is told what became of each report" {
     expect report("FEEDER 5 JAM") == "ERR conflict FEEDER 5"
     expect report("EXIT 4 EMPTY") == "ERR late EXIT 4"
     expect report("EXIT 5 SEALED ?") == "ERR bad EXIT 5"
-    expect report("EXIT 10005 EMPTY") == "RETRY ahead EXIT 10005"
+    expect report("EXIT 20005 EMPTY") == "RETRY ahead EXIT 20005"
     expect report("EXIT now") == ""
     expect send("ann", "LINE") == "OK running cycle=5 awaiting=INSERTER,EXIT"
   })
