@@ -74,6 +74,19 @@ test "a line that isn't a request closes the connection, and the lines after it 
   })
 }
 
+test "an extra Enter loses no scan, though an unknown request still closes the connection" {
+  with_server(() => {
+    expect send("ann", "JOB a 1 1 1").starts_with("OK")
+    expect send("scanner", "WASTE a/1/1/1") == "OK listed=1"
+    expect send("scanner", "\n\r\n \t\nWASTE a/1/2/1") == "OK listed=1"
+
+    reply = write_bytes("scanner", "HELLO\nWASTE a/1/3/1\n", 1s)
+    expect reply.bytes() == "ERR unknown\n"
+    expect reply.is_closed()
+    expect send("ann", "LETTER a 3") == "OK outstanding sheets=1 run=1"
+  })
+}
+
 test "a camera is told what became of each report" {
   with_server(() => {
     expect report("FEEDER 5 EMPTY") == "ERR stopped FEEDER 5"
