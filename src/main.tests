@@ -87,6 +87,28 @@ test "an extra Enter loses no scan, though an unknown request still closes the c
   })
 }
 
+table Blank       | text: Str {
+  enter           | "\n"
+  carriage_return | "\r"
+  space           | " "
+  tab             | "\t"
+  vertical_tab    | "\u{b}"
+  form_feed       | "\u{c}"
+  no_break_space  | "\u{a0}"
+}
+
+test "lines of white space get no reply, and leave the connection open" (blanks: List<Blank>) {
+  padding = blanks.map(blank => blank.text).join("")
+  with_server(() => {
+    // This waits for longer than a request may take to arrive.
+    silence = write_bytes("ann", "{padding}\n", 1m)
+    expect silence.bytes() == "" and not silence.is_closed()
+    for _ in 0..2 {
+      expect send("ann", "{padding}\nLINE\n{padding}") == "OK stopped"
+    }
+  })
+}
+
 test "a camera is told what became of each report" {
   with_server(() => {
     expect report("FEEDER 5 EMPTY") == "ERR stopped FEEDER 5"
