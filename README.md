@@ -44,6 +44,8 @@ A jam at the feeder or the inserter may leave a sheet in the machine. So besides
 ## Operators
 A request is one line. The reply is `OK …` or `ERR word` (src/refusal.stet explains each word), and a listing is `OK n` followed by n lines. After `ERR down` or no reply, a command may or may not have been saved, so look before you repeat it.
 
+A line that's empty or only white space gets no reply, and leaves the connection open. Any other unknown request gets `ERR unknown` and closes it, so the lines after that one aren't run. A line that's longer than the largest job list closes it too, with `ERR bad`.
+
 | Request | What it does |
 |-|-|
 | `JOB job sheets…` | Loads a job list: the number of sheets in each letter, in order. |
@@ -166,7 +168,7 @@ Below, a camera has *read* a sheet only if that report is on record. One that ha
 **Checked after every change as well,** since the proofs assume data that began empty and was changed only by this code: a letter is printed again only from the list, a mailed letter takes no further step, and complete letters match cleared envelopes one for one. Nothing is saved if that fails.
 
 **Only tested**
-- Parsing, the wording of replies, and that each request and option reaches the right function, such as a job's sheet counts, `START`'s cycle and the line's distances.
+- Parsing, which lines are ignored or close a connection, the wording of replies, and that each request and option reaches the right function, such as a job's sheet counts, `START`'s cycle and the line's distances.
 - That the line moves on when its reports are in, when it gives up on one, that it carries on after a jump, and that `STOP` reaches every pocket.
 - That a repeated datagram settles nothing again, and that what's confirmed survives a crash.
 - The reason given for a pull, a rejected set or a refusal, and the address shown with a pull.

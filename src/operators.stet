@@ -23,6 +23,7 @@ pub fn handle_connection(edit connection: listener.Connection, layout: Layout) {
   loop {
     connection.mark_idle()  // A shutdown doesn't wait for a connection that is between requests.
     line = connection.read_line(max_line_size)
+    if line.utf8_lossy().is_blank() { continue }
     reply = respond(line, layout) catch e {
       match e {
         // The client may be speaking another protocol, so its later lines mustn't run as commands.
