@@ -104,6 +104,11 @@ def repair(desk):
         for letter in range(201, TRAY_SIZE + 1)
     ]
 
+    # Another set spoils 200 letters that are outstanding.
+    strays = " ".join(f"{job}/1/{LETTERS - letter}/99" for letter in range(200))
+    expect(desk, f"HAND g 1 {badge} {strays}", "OK rejected reason=wrong_sheets taken_back=0")
+    expect(desk, f"REPRINTS {job}", "OK 400")
+
 
 def waste(desk):
     """Scans a tray's worth of ruined sheets, from all through the largest job."""
@@ -118,6 +123,12 @@ def waste(desk):
 
     listed = expect(desk, f"REPRINTS {job}", f"OK {len(ruined)}")
     assert listed == [f"{letter} sheets=99" for letter in ruined]
+
+
+def jump(desk, cycle):
+    """The line is at this cycle, and the cameras resume as far past it as they may."""
+    feed(range(cycle + 10_000, cycle + 10_130))
+    expect(desk, "LINE", f"OK running cycle={cycle + 10_130} awaiting=FEEDER,INSERTER,EXIT")
 
 
 def main():
@@ -165,6 +176,7 @@ def main():
         expect(desk, "CANCEL wrong", "OK")
         repair(desk)
         waste(desk)
+        jump(desk, cycles.stop)
         expect(desk, "STOP", "OK")
         server.terminate()
         assert server.wait(20) == 0, "the server didn't stop cleanly"
