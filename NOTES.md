@@ -1,10 +1,7 @@
 # Notes
 
 ## Open questions
-- **What should `WASTE` do when its sheet's print isn't outstanding?** The ticket says only that a listed letter gives 0.
-  - If that print is complete, its envelope can't be whole (rule 2). It's taken back as `seen_again`, and the letter is listed.
-  - If the letter is mailed, it stays mailed (rule 5). The reply is `OK listed=0`, so only `LETTER` shows that it may have gone out a sheet short.
-  - If the letter has a later print, the reply is `OK listed=0`. Rule 4 requires that while the reprint is outstanding. A complete reprint is left alone too, since an old sheet casts no doubt on it.
+None.
 
 ## Decided by the owner
 SPEC.md doesn't describe the machine or the cameras' messages, so the program relies on these answers.
@@ -24,6 +21,10 @@ SPEC.md doesn't describe the machine or the cameras' messages, so the program re
 13. **Should `RELEASE` wait while a sheet of one of the tray's letters is on the line again?** Yes. If it would otherwise succeed, it gives `ERR waiting` until that pocket is settled.
 14. **Can a spoiled print be saved?** Yes, at the repair bench, until its reprint is ordered. The operator is trusted to seal just what they scanned.
 15. **Should the record of hand work outlast `FORGET`?** No. `FORGET` drops it with the job's letters, so the client's audit is taken first.
+16. **What should `WASTE` do when its sheet's print isn't outstanding?** A listed letter gives `OK listed=0`.
+    - If that print is complete, its envelope can't be whole (rule 2). It's taken back as `seen_again`, and the letter is listed.
+    - If the letter is mailed, it stays mailed (rule 5). The reply is `OK listed=0`, so only `LETTER` shows that it may have gone out a sheet short.
+    - If the letter has a later print, the reply is `OK listed=0`. Rule 4 requires that while the reprint is outstanding. A complete reprint is left alone too, since an old sheet casts no doubt on it.
 
 ## Rules that must always hold
 1. Nobody receives a page of someone else's letter: a tray is released only when every envelope left in it has been cleared.

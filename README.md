@@ -109,6 +109,9 @@ The server can't see the trays or the bench, so it relies on operators for these
 - Nobody takes out an envelope to make the count agree. If it's still refused once `LINE` is past the tray's last envelope, scrap the tray.
 - If a late report puts a tray in `TRAYS` after it has left or been thrown out, scrap it, so that its letters are reprinted.
 - At the bench, scan everything that you find in an envelope, even a sheet that doesn't belong there. The server trusts you to seal just what you scanned.
+- After `CANCEL` and a new `JOB`, scan the waste again, along with any sheets from rejected sets. `CANCEL` forgets which prints were spoiled.
+- Don't repeat a `WASTE` once its letter has been repaired. That undoes the repair: the hand envelope is taken back, and the letter is listed again.
+- Check a job's sheet counts before feeding it. A wrong sheet count can't be corrected once `CANCEL` is refused.
 - Before a `START` that follows a counter reset, see that the cameras have no old reports left to send. A datagram has no shift number, so an old one would pass for a new one, and could hide a jam.
 
 Even so, it has limits:
@@ -174,7 +177,7 @@ Below, a camera has *read* a sheet only if that report is on record. One that ha
 - The reason given for a pull, a rejected set or a refusal, and the address shown with a pull.
 - `TRAYS`, the totals in `STATUS`, the counts from `END`, `SCRAP` and a rejected set, and the order of `BYHAND`.
 - That a request is accepted when it should be, unless a rule above says exactly when.
-- That the records match the real trays. src/mailroom.tests runs whole mailings, with several jobs and trays and a new layout each time, and checks what was really in each mailed envelope. Its machine jams, misreads, double-feeds, lets sheets slip and feeds old ones again, its cameras contradict themselves, its network loses and delays reports, and its operator works while the line runs, takes out unreported envelopes and reuses spent labels. In some mailings, they also scan pulled envelopes and second copies at the bench, and scan sheets as waste before, on and after the line. It keeps to what answers 7 and 11 in NOTES.md assume, no other label is reused, and its stacker never miscounts.
+- That the records match the real trays. src/mailroom.tests runs whole mailings, with several jobs and trays and a new layout each time, and checks what was really in each mailed envelope. Its machine jams, misreads, double-feeds, lets sheets slip, keeps one from a jam through a pause and feeds old ones again, its cameras contradict themselves, its network loses and delays reports, and its operator works while the line runs, takes out unreported envelopes and reuses spent labels. In some mailings, they also scan pulled envelopes, stray sheets and second copies at the bench, and scan sheets as waste before, on and after the line. It keeps to what answers 7 and 11 in NOTES.md assume, no other label is reused, and its stacker never miscounts.
 
 ## The code
 - **cameras** and **reports** take the datagrams, and **operators**, **requests** and **desk** the operators' lines.
