@@ -44,7 +44,7 @@ A jam at the feeder or the inserter may leave a sheet in the machine. So besides
 ## Operators
 A request is one line. The reply is `OK …` or `ERR word` (src/refusal.stet explains each word), and a listing is `OK n` followed by n lines. After `ERR down` or no reply, a command may or may not have been saved, so look before you repeat it.
 
-A line that's empty or only white space gets no reply, and leaves the connection open. Any other unknown request gets `ERR unknown` and closes it, so the lines after that one aren't run. A line that's longer than the largest job list closes it too, with `ERR bad`.
+A line that's empty or only white space gets no reply, and leaves the connection open. Any other unknown request gets `ERR unknown` and closes it, so the lines after that one aren't run. A line of more than about 300 KB, which no request needs, closes it too, with `ERR bad`.
 
 | Request | What it does |
 |-|-|
@@ -131,7 +131,7 @@ Below, a camera has *read* a sheet only if that report is on record. One that ha
 - A report is filed under its own station and cycle. A repeat leaves it as it was, and a contradiction makes it lost. Once filed, it's kept for as long as the running line needs it, and none is kept after `STOP`.
 - A camera that `LINE` shows as awaited isn't told `RETRY ahead`, unless its report is 20,000 or more cycles ahead. Which cameras are awaited is only tested.
 - Each cycle that the line moves on, the pocket at the exit is settled, unless no camera saw anything in it. It's judged on its own reports and those around it, and a missing one counts as lost unless it's from before `START`, which no report can move.
-- It's also judged on how many sets older jams and lost reports have still to cost. That's none at `START`. A jam or lost report at the feeder or inserter raises it to the drift, and as the line moves on, only a set on record lowers it, by one.
+- It's also judged on how many sets older jams and lost reports have still to cost. That's none at `START`. Each step of the line adds the cycle whose reports it drops: a jam or lost report at the feeder or inserter raises the count to the drift, and only a set on record lowers it, by one. That the count is kept from one step to the next, and through a restart, is only tested.
 - It's judged against its first sheet's letter, if that print is outstanding: the number of sheets in the job list, and the sheets on either side of it in its run.
 
 **Proved, of a machine's envelope**
