@@ -42,7 +42,7 @@ or `EMPTY` or `JAM` from any station. The inserter and the exit read the first s
 A jam at the feeder or the inserter may leave a sheet in the machine. So besides the sets that lay open, the first `--drift` sets fed after its cycle have to be pulled as `jam`, however many empty cycles come before or between them. A *set* is a cycle for which the feeder's `SHEETS` is on record. A lost report from either station does the same, as `lost_report`. This lasts through a restart, and `START` ends it.
 
 ## Operators
-A request is one line. The reply is `OK …` or `ERR word` (src/refusal.stet explains each word), and a listing is `OK n` followed by n lines. After `ERR down` or no reply, a command may or may not have been saved, so look before you repeat it.
+A request is one line. The reply is `OK …` or `ERR word` (src/refusal.stet explains each word), and a listing is `OK n` followed by n lines. After `ERR down` or no reply, a command may or may not have been saved, so look before you repeat it. One that's still on its way to the disk doesn't show yet.
 
 A line that's empty or only white space gets no reply, and leaves the connection open. Any other unknown request gets `ERR unknown` and closes it, so the lines after that one aren't run. A line of more than about 300 KB, which no request needs, closes it too, with `ERR bad`.
 

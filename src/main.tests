@@ -448,10 +448,23 @@ test "whatever fails, a ruined sheet lists its letter and takes its envelope bac
 
     reply = simulate(() => send("ann", "WASTE a/1/1/2"))
 
+    // A query doesn't wait for a change that's still on its way to the disk, but a command does.
+    expect send("bo", "START 1") == "OK"
     was_saved = send("bo", "PULLS h") != "OK 0"
     expect was_saved or reply != "OK listed=1"
     expect send("bo", "WASTE a/1/1/2") == if was_saved { "OK listed=0" } else { "OK listed=1" }
     expect send("bo", "PULLS h") == "OK 1\n1 from_front=1 reason=seen_again address=a/1/1/1"
+    expect send("bo", "REPRINTS a") == "OK 1\n1 sheets=2"
+  })
+}
+
+test "a scan that's still being saved shows once a later command is confirmed" {
+  with_server(() => {
+    expect send("setup", "JOB a 2").starts_with("OK")
+    set_disk_fault(:slow(700ms))
+    expect write_bytes("ann", "WASTE a/1/1/2\n", 10ms).bytes() == ""
+    expect send("bo", "REPRINTS a") == "OK 0"
+    expect send("bo", "WASTE a/1/1/2") == "OK listed=0"
     expect send("bo", "REPRINTS a") == "OK 1\n1 sheets=2"
   })
 }
