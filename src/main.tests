@@ -159,7 +159,10 @@ test "whatever fails, a confirmed report is kept, and one that's sent again coun
 
     complete = "OK complete sheets=1 run=1 tray=t position=1 cycle=3"
     if reply == "OK EXIT 3" { expect send("before", "LETTER j 1") == complete }
-    expect report(last) == "OK EXIT 3"
+
+    // A late reply to the first try would pass for the second's, so that has its own socket.
+    udp_connect_to("again", 8091)
+    expect write_bytes("again", last, 2s).bytes() == "OK EXIT 3\n"
     expect send("after", "LETTER j 1") == complete
   })
 }
