@@ -94,3 +94,25 @@ test "only a reprint's own sheet lists it again, whether it's outstanding or com
   expect bench.send("WASTE a/2/1/1") == "OK listed=1"
   expect bench.send("LETTER a 1") == "OK listed sheets=1 run=2"
 }
+
+test "a job that's canceled and loaded again has no spoiled print" {
+  var bench = Bench.stopped("2")
+  for request in [each("WASTE a/1/1/2", "HAND h 1 b7 a/1/1/2"), "CANCEL a", "JOB a 2"] {
+    expect bench.send(request).starts_with("OK")
+  }
+
+  expect bench.send("LETTER a 1") == "OK outstanding sheets=2 run=1"
+  expect bench.send("WASTE a/1/1/2") == "OK listed=1"
+}
+
+test "a ruined sheet that's scanned again undoes its letter's repair, which can be made again" {
+  var bench = Bench.stopped("2")
+  expect bench.send("WASTE a/1/1/1") == "OK listed=1"
+  expect bench.send("HAND h 1 b7 {whole}") == "OK cleared"
+  expect bench.send("WASTE a/1/1/1") == "OK listed=1"
+  expect bench.send("HAND h 2 b8 {whole}") == "OK cleared"
+  expect bench.send("PULLS h") == first_pull("seen_again")
+  expect bench.send("PULLED h 1") == "OK"
+  expect bench.send("RELEASE h 1") == "OK mailed=1"
+  expect bench.send("BYHAND a") == "OK 1\n1 mailed tray=h position=2 by=b8"
+}

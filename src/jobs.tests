@@ -80,6 +80,19 @@ test "a reprint that only the inserter or the exit has reported so far isn't lis
   expect bench.statuses() == "complete"
 }
 
+test "a run waits for any sheet with its job and number, and a hand set only for its own print" {
+  var bench = Bench.stopped("1 1")
+  for request in ["JOB b 1", "WASTE a/1/1/1", "REPRINT a", "START 1"] {
+    expect bench.send(request).starts_with("OK")
+  }
+
+  // Job b has no letter 7.
+  expect bench.hear("FEEDER 1 SHEETS a/2/1/1 b/1/7/1") == "accepted"
+  for request in ["END a 2", "END b 1"] { expect bench.send(request) == "ERR waiting" }
+  expect bench.send("END a 1") == "OK listed=1"
+  expect bench.send("HAND h 1 b7 b/1/1/1") == "OK cleared"
+}
+
 test "a job or a run that doesn't exist is missing" {
   var bench = Bench("1")
   request = each("STATUS k", "REPRINTS k", "REPRINT k", "RUN k 1", "END k 1", "RUN j 2", "END j 2")

@@ -503,3 +503,36 @@ test "a letter is listed once when two of its sheets are wasted as reprints are 
       or outcome == ("ERR nothing", "OK listed sheets=2 run=1")
   })
 }
+
+test "a known verb with too many or too few arguments is bad, and leaves the connection open" {
+  verbs = """
+    JOB LETTER START PULLS PULLED RELEASE SCRAP STATUS REPRINTS REPRINT RUN END CANCEL FORGET HAND
+    BYHAND WASTE
+    """
+  with_server(() => {
+    for request in ["STOP 1", "LINE 1", "TRAYS 1"] { expect send("ann", request) == "ERR bad" }
+    for verb in verbs.words() { expect send("ann", verb) == "ERR bad" }
+    reply = write_bytes("ann", "line\n", 1s)
+    expect reply.bytes() == "ERR unknown\n" and reply.is_closed()
+  })
+}
+
+test "a line that's too long closes the connection, even if it's blank" {
+  with_server(() => {
+    expect send("ann", "{" ".repeat(300_000)}\nLINE") == "OK stopped"
+    reply = write_bytes("ann", "{" ".repeat(301_000)}\n", 10s)
+    expect reply.bytes() == "ERR bad\n" and reply.is_closed()
+  })
+}
+
+test "a ruined sheet needs room on the disk only if it lists a letter" {
+  with_server(() => {
+    for request in ["JOB a 2 1", "WASTE a/1/1/1"] {
+      expect send("setup", request).starts_with("OK")
+    }
+
+    set_disk_fault(:full)
+    expect send("ann", "WASTE a/1/1/2") == "OK listed=0"
+    expect send("ann", "WASTE a/1/2/1") == "ERR down"
+  })
+}

@@ -1,4 +1,4 @@
-import ./helpers { Bench }
+import ./helpers { Bench, empty_cycles }
 
 // Both sheets of job a's first letter.
 const whole = "a/1/1/1 a/1/1/2"
@@ -181,4 +181,37 @@ test "the record of hand work has just one job's hand envelopes, until the job i
   expect bench.send("FORGET a2") == "OK"
   expect bench.send("BYHAND a2") == "ERR missing"
   expect bench.send("HAND g 1 b7 a2/1/1/1") == rejected("unexpected")
+}
+
+test "a rejected set lists its outstanding and complete prints, and counts just the complete ones" {
+  var bench = Bench.stopped("1 1 1 1")
+
+  // This leaves the letters mailed, complete, listed and outstanding.
+  for request in ["HAND g 1 b7 a/1/1/1", "RELEASE g 1", "HAND h 1 b7 a/1/2/1", "WASTE a/1/3/1"] {
+    expect bench.send(request).starts_with("OK")
+  }
+
+  expect bench.send("HAND h 2 b7 a/1/1/1 a/1/2/9 a/1/3/1 a/1/4/9") == rejected("unexpected", 1)
+  expect bench.send("STATUS a") == "OK runs=1 outstanding=0 complete=0 listed=3 mailed=1"
+}
+
+test "a report that the exit has contradicted holds up neither its label nor its print" {
+  var bench = Bench.on_short_line("2")
+  expect bench.hear("EXIT 3 STACKED a/1/1/1 h 1") == "accepted"
+  expect bench.send("HAND h 1 b7 {whole}") == "ERR label"
+  expect bench.send("HAND g 1 b7 {whole}") == "ERR waiting"
+  expect bench.hear("EXIT 3 EMPTY") == "conflict"
+  expect bench.send("HAND h 1 b7 {whole}") == "OK cleared"
+}
+
+test "a hand tray's label isn't marked as one once it's spent, though its letters still are" {
+  var bench = Bench.stopped("2")
+  for request in ["HAND h 1 b7 {whole}", "RELEASE h 1", "START 1"] {
+    expect bench.send(request).starts_with("OK")
+  }
+
+  bench.feed("h", ["?"])
+  bench.hear_all(empty_cycles(bench.next_cycle(), 9))
+  expect bench.send("TRAYS") == "OK 1\nh stacked=1 miscounted"
+  expect bench.send("BYHAND a") == "OK 1\n1 mailed tray=h position=1 by=b7"
 }
