@@ -1,5 +1,8 @@
 // What the tests share: a machine that does as it's told, and the server without its network.
+import bytes
+import codec
 import server/saved_state
+import server/store
 import ./desk
 import ./judge { Layout }
 import ./reconcile
@@ -130,4 +133,10 @@ fn Bench.change(edit self, apply: fn(edit State) -> Text fails Refusal) -> Text 
   expect tx.broken_rule == none
   @state = draft
   reply
+}
+
+// Reads a row that an earlier build wrote.
+pub fn saved_row<T: store.Row + Owned>(hex: Str) -> T {
+  row = codec.from_hex(hex) else panic("it isn't hex")
+  bytes.read_row<T>(row) else panic("this build can't read the row")
 }

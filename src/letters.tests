@@ -1,5 +1,4 @@
-import bytes
-import codec
+import ./helpers { saved_row }
 
 test "a letter that was saved before there was hand work was made by the machine" {
   stacking = Stacking { place: Place { tray: "t", position: 1 }, maker: :machine(3) }
@@ -13,6 +12,12 @@ test "a letter that was saved before there was hand work was made by the machine
       Status.mailed(stacking),
     ),
   )
-  row = codec.from_hex(saved) else panic("it's hex")
-  expect bytes.read_row<Letter>(row)?.status == status
+  expect saved_row<Letter>(saved).status == status
+}
+
+test "a letter that an earlier build saved keeps its run and its neighbors" {
+  saved = "83bf9ca4cd97f0830764a7667bc701824006641c83076439b508f2010341610182"
+    + "4006641c83076439b508f20101416102c023c101"
+  (before, after) = (codes.parse_code("a/1/1/2"), codes.parse_code("a/1/3/1"))
+  expect saved_row<Letter>(saved).print == Print { run: 1, before, after }
 }

@@ -1,3 +1,5 @@
+import ./helpers { saved_row }
+
 fn report_in(text: Str) -> Report? { (parse(text) else panic("it has no heading")).report }
 
 test "each station's reports are understood" {
@@ -35,4 +37,9 @@ test "a report that its station can't make is malformed" {
 test "a datagram without a station and a cycle isn't a camera's" {
   text = each("", "FEEDER", "FEEDER -1 JAM", "FEEDER 99999999999999999999 JAM", "OK FEEDER 1")
   expect parse(text) is none
+}
+
+test "a report that an earlier build saved keeps its reads" {
+  expect saved_row<Report>("c197f062c1c595824006641c83076439b508f20203416104c0b368")
+    == :sheets([parse_read("a/2/3/4"), :unreadable])
 }

@@ -1,4 +1,4 @@
-import ./helpers { Bench, datagrams }
+import ./helpers { Bench, datagrams, saved_row }
 
 // Tray t holds five envelopes, and the middle three are suspect.
 fn bench_with_suspects() -> Bench {
@@ -245,4 +245,11 @@ test "a release doesn't wait for a read that its camera has contradicted" {
   expect bench.hear("FEEDER 10 SHEETS a/1/1/2") == "accepted"
   expect bench.hear("FEEDER 10 EMPTY") == "conflict"
   expect bench.send("RELEASE t 1") == "OK mailed=1"
+}
+
+test "a position that an earlier build saved keeps its print" {
+  address = codes.parse_code("a/1/1/1") else panic("it's a barcode")
+  expect saved_row<Slot>("c11af483076439b508f201014161") == :cleared(address.piece)
+  expect saved_row<Slot>("c2ba3cc00f66c1c595824006641c83076439b508f20102416101")
+    == :suspect(:double_feed, codes.parse_read("a/1/2/1"))
 }
