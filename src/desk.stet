@@ -1,7 +1,7 @@
 // Carries out an operator's request, and words the reply. Nothing here waits, and a command edits a
 // draft of the State, so one that's refused partway needn't undo anything.
 import ./codes { Name, Piece }
-import ./jobs { LetterKey, Printed }
+import ./jobs { LetterKey, LetterSize }
 import ./judge { Layout }
 import ./letters { Letter, Maker }
 import ./reconcile
@@ -217,7 +217,7 @@ fn listing(lines: [Text]) -> Text {
   reply
 }
 
-fn list_letters(items: [Printed]) -> Text {
+fn list_letters(items: [LetterSize]) -> Text {
   listing(items.map(item => "{item.letter} sheets={item.sheets}"))
 }
 
@@ -233,7 +233,7 @@ fn describe_pull(pull: Pull) -> Text {
 }
 
 fn describe_letter(letter: Letter) -> Text {
-  with_envelope("{letter.status.word()} sheets={letter.sheets} run={letter.print.run}", letter)
+  with_envelope("{letter.status.word()} sheets={letter.sheets} run={letter.latest.run}", letter)
 }
 
 // Adds where the letter's envelope was stacked and who made it, if it has one.
@@ -287,17 +287,17 @@ spec fn is_effect_of(command: Command, key: LetterKey, earlier: Letter?, later: 
       later == was.with_status(:listed)
     (:release(tray, _), :complete(stacking)) if stacking.place.tray == tray =>
       later == was.with_status(:mailed(stacking))
-    (:end_run(job, run), :outstanding) if job == key.0 and run == was.print.run =>
+    (:end_run(job, run), :outstanding) if job == key.0 and run == was.latest.run =>
       later == was.with_status(:listed)
     (:waste(piece), :outstanding | :complete(_))
-      if piece == Piece { job: key.0, run: was.print.run, letter: key.1 } =>
+      if piece == Piece { job: key.0, run: was.latest.run, letter: key.1 } =>
         later == was.with_status(:listed)
     (:reprint(job), :listed) if job == key.0 => later is some(now)
       and now.status is :outstanding
       and now.sheets == was.sheets
-      and now.print.run > was.print.run
+      and now.latest.run > was.latest.run
     (:cancel(job), status) if job == key.0 =>
-      later is none and status is :outstanding | :listed and was.print.run == 1
+      later is none and status is :outstanding | :listed and was.latest.run == 1
     (:forget(job), status) if job == key.0 => later is none and status is :mailed(_)
     (:hand(set), _) => later == repair.letter_after(set, key, earlier)
     (:stop, _) => is_settled_or_same(earlier, later)

@@ -2,7 +2,7 @@
 import server/store
 import ./codes { Code, LetterNumber, Name, Piece, RunNumber, SheetNumber }
 import ./judge { Expected }
-import ./letters { Letter, Print, Stacking }
+import ./letters { Letter, PlaceInRun, Stacking }
 import ./refusal { Refusal }
 import ./reports { Place }
 
@@ -29,16 +29,16 @@ pub fn Jobs.load(edit self, job: Name, sheet_counts: [SheetNumber]) {
       @letters.row((job, at + 1)) is some(letter)
         and letter.status is :outstanding
         and letter.sheets == sheet_counts[at]
-        and letter.print.run == 1
+        and letter.latest.run == 1
         and if at == 0 {
-          letter.print.before is none
+          letter.latest.before is none
         } else {
-          is_code(letter.print.before, job, 1, at, sheet_counts[at - 1])
+          is_code(letter.latest.before, job, 1, at, sheet_counts[at - 1])
         }
         and if at + 1 == sheet_counts.size {
-          letter.print.after is none
+          letter.latest.after is none
         } else {
-          is_code(letter.print.after, job, 1, at + 2, 1)
+          is_code(letter.latest.after, job, 1, at + 2, 1)
         }
     }
   }
@@ -56,19 +56,19 @@ pub fn Jobs.load(edit self, job: Name, sheet_counts: [SheetNumber]) {
   if @jobs.has(job) { fail Refusal.exists }
   @jobs.insert(job, Job { last_run: 1 })
   stack =
-    List.filled_by(sheet_counts.size, at => Printed { letter: at + 1, sheets: sheet_counts[at] })
+    List.filled_by(sheet_counts.size, at => LetterSize { letter: at + 1, sheets: sheet_counts[at] })
   for at, item in stack {
-    @letters.insert((job, item.letter), Letter(item.sheets, print_at(job, 1, stack, at)))
+    @letters.insert((job, item.letter), Letter(item.sheets, place_in_run(job, 1, stack, at)))
   }
 }
 
-// A letter in the stack that the printer makes for a run.
-pub data Printed { letter: LetterNumber, sheets: SheetNumber }
+// A letter's number, and how many sheets it has. A list of these is a stack for the printer.
+pub data LetterSize { letter: LetterNumber, sheets: SheetNumber }
 
-fn print_at(job: Name, run: RunNumber, stack: [Printed], at: Size) -> Print {
-  claim if at < stack.size { is_print_at(result, job, run, stack, at) }
+fn place_in_run(job: Name, run: RunNumber, stack: [LetterSize], at: Size) -> PlaceInRun {
+  claim if at < stack.size { is_place_in_run(result, job, run, stack, at) }
 
-  Print {
+  PlaceInRun {
     run,
     before: stack.get(at - 1)
       .map(item => Code { piece: Piece { job, run, letter: item.letter }, sheet: item.sheets }),
@@ -167,7 +167,7 @@ fn Jobs.remove_letters(edit self, rows: [(LetterKey, Letter)]) {
 // ## Reprints
 
 // The letters to reprint.
-pub fn Jobs.listed(self, job: Name) -> List<Printed> {
+pub fn Jobs.listed(self, job: Name) -> List<LetterSize> {
   // It has every letter whose latest print is spoiled, and none whose print is outstanding.
   claim if succeeds {
     every number: LetterNumber {
@@ -180,11 +180,11 @@ pub fn Jobs.listed(self, job: Name) -> List<Printed> {
 
   @rows_of(job)
     .filter(((_, letter)) => letter.status is :listed)
-    .map(((key, letter)) => Printed { letter: key.1, sheets: letter.sheets })
+    .map(((key, letter)) => LetterSize { letter: key.1, sheets: letter.sheets })
 }
 
 // The letters of a run that aren't accounted for yet. In a new run, that's what to print.
-pub fn Jobs.outstanding(self, job: Name, run: RunNumber) -> List<Printed> {
+pub fn Jobs.outstanding(self, job: Name, run: RunNumber) -> List<LetterSize> {
   claim if succeeds {
     every number: LetterNumber {
       result.any(item => item.letter == number) == @awaits(Piece { job, run, letter: number })
@@ -195,8 +195,8 @@ pub fn Jobs.outstanding(self, job: Name, run: RunNumber) -> List<Printed> {
 
   if run > @last_run(job) { fail Refusal.missing }
   @rows_of(job)
-    .filter(((_, letter)) => letter.status is :outstanding and letter.print.run == run)
-    .map(((key, letter)) => Printed { letter: key.1, sheets: letter.sheets })
+    .filter(((_, letter)) => letter.status is :outstanding and letter.latest.run == run)
+    .map(((key, letter)) => LetterSize { letter: key.1, sheets: letter.sheets })
 }
 
 // Puts every listed letter in a new run, which takes it off the list.
@@ -217,8 +217,8 @@ pub fn Jobs.reprint(edit self, job: Name) -> RunNumber {
         @letters.row(key) is some(now)
           and now.status is :outstanding
           and now.sheets == was.sheets
-          and now.print.run == result
-          and result > was.print.run
+          and now.latest.run == result
+          and result > was.latest.run
       } else {
         @letters.row(key) == (old self).letters.row(key)
       }
@@ -233,7 +233,7 @@ pub fn Jobs.reprint(edit self, job: Name) -> RunNumber {
     invariant every i in 0..at {
       @holds(job, run, stack, i)
         and (old self).letters.row((job, stack[i].letter)) is some(was)
-        and was.print.run < run
+        and was.latest.run < run
     }
 
     invariant every key: LetterKey {
@@ -243,7 +243,7 @@ pub fn Jobs.reprint(edit self, job: Name) -> RunNumber {
 
     @edit_letter(
       Piece { job, run, letter: item.letter },
-      letter => letter.reprint(print_at(job, run, stack, at)),
+      letter => letter.reprint(place_in_run(job, run, stack, at)),
     )
   }
 
@@ -292,7 +292,7 @@ pub fn Jobs.expected(self, piece: Piece) -> Expected? {
 // Returns none unless the piece is the latest print of an outstanding or listed letter.
 pub fn Jobs.sheets_to_scan(self, piece: Piece) -> SheetNumber? {
   letter = try @letters.get((piece.job, piece.letter))
-  if letter.status is not :outstanding | :listed or letter.print.run != piece.run { return none }
+  if letter.status is not :outstanding | :listed or letter.latest.run != piece.run { return none }
   letter.sheets
 }
 
@@ -300,7 +300,7 @@ pub fn Jobs.sheets_to_scan(self, piece: Piece) -> SheetNumber? {
 pub fn Jobs.place_of(self, piece: Piece) -> Place? {
   letter = try @letters.get((piece.job, piece.letter))
   :complete(stacking) = letter.status else return none
-  if letter.print.run == piece.run { stacking.place } else { none }
+  if letter.latest.run == piece.run { stacking.place } else { none }
 }
 
 pub fn Jobs.complete(edit self, piece: Piece, stacking: Stacking) {
@@ -352,25 +352,30 @@ spec fn Jobs.lacks_only(self, was: Jobs, job: Name) -> Bool {
 pub spec fn Jobs.awaits(self, piece: Piece) -> Bool {
   @letters.row((piece.job, piece.letter)) is some(letter)
     and letter.status is :outstanding
-    and letter.print.run == piece.run
+    and letter.latest.run == piece.run
 }
 
 // The piece is its letter's latest print, and is complete.
 pub spec fn Jobs.has_completed(self, piece: Piece) -> Bool {
   @letters.row((piece.job, piece.letter)) is some(letter)
     and letter.status is :complete(_)
-    and letter.print.run == piece.run
+    and letter.latest.run == piece.run
 }
 
 // The size and the neighbors that are on record for a piece, if it's outstanding.
 pub spec fn Jobs.entry(self, piece: Piece) -> Expected? {
   if not @awaits(piece) { return none }
   letter = try @letters.row((piece.job, piece.letter))
-  Expected { piece, sheets: letter.sheets, before: letter.print.before, after: letter.print.after }
+  Expected {
+    piece,
+    sheets: letter.sheets,
+    before: letter.latest.before,
+    after: letter.latest.after,
+  }
 }
 
 // These letters of the job are in order, each once and with its own number of sheets.
-spec fn Jobs.is_stack(self, job: Name, stack: [Printed]) -> Bool {
+spec fn Jobs.is_stack(self, job: Name, stack: [LetterSize]) -> Bool {
   every item in stack { @letters.row((job, item.letter))?.sheets == item.sheets }
     and every j in 0..stack.size {
       every i in 0..j { stack[i].letter < stack[j].letter }
@@ -378,27 +383,33 @@ spec fn Jobs.is_stack(self, job: Name, stack: [Printed]) -> Bool {
 }
 
 // The letter at this place in a run's stack is on record as outstanding there.
-spec fn Jobs.holds(self, job: Name, run: RunNumber, stack: [Printed], at: Int) -> Bool {
+spec fn Jobs.holds(self, job: Name, run: RunNumber, stack: [LetterSize], at: Int) -> Bool {
   0 <= at < stack.size
     and @letters.row((job, stack[at].letter)) is some(letter)
     and letter.status is :outstanding
     and letter.sheets == stack[at].sheets
-    and is_print_at(letter.print, job, run, stack, at)
+    and is_place_in_run(letter.latest, job, run, stack, at)
 }
 
 // A letter touches the last sheet of the one before it, and the first sheet of the one after it.
-spec fn is_print_at(print: Print, job: Name, run: RunNumber, stack: [Printed], at: Int) -> Bool {
+spec fn is_place_in_run(
+  place: PlaceInRun,
+  job: Name,
+  run: RunNumber,
+  stack: [LetterSize],
+  at: Int,
+) -> Bool {
   0 <= at < stack.size
-    and print.run == run
+    and place.run == run
     and if at == 0 {
-      print.before is none
+      place.before is none
     } else {
-      is_code(print.before, job, run, stack[at - 1].letter, stack[at - 1].sheets)
+      is_code(place.before, job, run, stack[at - 1].letter, stack[at - 1].sheets)
     }
     and if at + 1 == stack.size {
-      print.after is none
+      place.after is none
     } else {
-      is_code(print.after, job, run, stack[at + 1].letter, 1)
+      is_code(place.after, job, run, stack[at + 1].letter, 1)
     }
 }
 

@@ -31,18 +31,19 @@ pub type Status =
   | listed              // It's spoiled or lost, so the letter is listed for reprinting.
   | mailed(Stacking)    // Its tray was released.
 
-// A print's run, and the sheets that touch it in that run's stack.
-pub data Print { run: RunNumber, before: Code?, after: Code? }
+// The run that a print is in, and the sheets that touch it in that run's stack.
+pub data PlaceInRun { run: RunNumber, before: Code?, after: Code? }
 
 pub type Letter {
   pub readonly sheets: SheetNumber,
-  pub readonly print: Print,
+  pub readonly latest: PlaceInRun,  // of its latest print
   pub readonly status: Status = :outstanding,
 }
 
-pub Letter is store.Row, Equal
+pub Letter is Equal
+pub Letter is store.Row { latest as "print" }
 
-pub fn Letter.new(sheets: SheetNumber, print: Print) -> Letter { Letter { sheets, print } }
+pub fn Letter.new(sheets: SheetNumber, latest: PlaceInRun) -> Letter { Letter { sheets, latest } }
 
 pub fn Status.word(self) -> Str {
   match self {
@@ -60,11 +61,11 @@ pub fn Letter.stacking(self) -> Stacking? {
 
 // What the line should see of a piece of this letter, or none if it shouldn't see it at all.
 pub fn Letter.expected(self, piece: Piece) -> Expected? {
-  claim (result is not none) == (@status is :outstanding and @print.run == piece.run)
+  claim (result is not none) == (@status is :outstanding and @latest.run == piece.run)
   claim if result is some(wanted) { wanted.piece == piece and wanted.sheets == @sheets }
 
   if not @awaits(piece.run) { return none }
-  Expected { piece, sheets: @sheets, before: @print.before, after: @print.after }
+  Expected { piece, sheets: @sheets, before: @latest.before, after: @latest.after }
 }
 
 pub fn Letter.complete(edit self, stacking: Stacking) {
@@ -83,7 +84,7 @@ pub fn Letter.complete_by_hand(edit self, place: Place, badge: Name) {
 // Gives up on this letter's print in one run. A stray sheet from an earlier run can't list a letter
 // whose reprint is outstanding.
 pub fn Letter.spoil(edit self, run: RunNumber) {
-  claim if old @status is :outstanding and old @print.run == run {
+  claim if old @status is :outstanding and old @latest.run == run {
     self == Letter { ..old self, status: :listed }
   } else {
     self == old self
@@ -105,19 +106,19 @@ pub fn Letter.mail(edit self) {
   if @status is :complete(stacking) { @status = :mailed(stacking) }
 }
 
-pub fn Letter.reprint(edit self, print: Print) {
-  require @status is :listed and print.run > @print.run
-  claim self == Letter { sheets: old @sheets, print, status: :outstanding }
+pub fn Letter.reprint(edit self, latest: PlaceInRun) {
+  require @status is :listed and latest.run > @latest.run
+  claim self == Letter { sheets: old @sheets, latest, status: :outstanding }
 
-  @print = print
+  @latest = latest
   @status = :outstanding
 }
 
 pub fn Letter.can_be_canceled(self) -> Bool {
-  @print.run == 1 and @status is :outstanding | :listed
+  @latest.run == 1 and @status is :outstanding | :listed
 }
 
-fn Letter.awaits(self, run: RunNumber) -> Bool { @status is :outstanding and @print.run == run }
+fn Letter.awaits(self, run: RunNumber) -> Bool { @status is :outstanding and @latest.run == run }
 
 // For claims: the same print of this letter, at another step.
 pub spec fn Letter.with_status(self, status: Status) -> Letter { Letter { ..self, status } }

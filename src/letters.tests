@@ -19,5 +19,5 @@ test "a letter that an earlier build saved keeps its run and its neighbors" {
   saved = "83bf9ca4cd97f0830764a7667bc701824006641c83076439b508f2010341610182"
     + "4006641c83076439b508f20101416102c023c101"
   (before, after) = (codes.parse_code("a/1/1/2"), codes.parse_code("a/1/3/1"))
-  expect saved_row<Letter>(saved).print == Print { run: 1, before, after }
+  expect saved_row<Letter>(saved).latest == PlaceInRun { run: 1, before, after }
 }

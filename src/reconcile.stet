@@ -170,7 +170,7 @@ spec fn letter_after(
   key: LetterKey,
 ) -> Letter? {
   letter = try jobs.letters.row(key)
-  piece = Piece { job: key.0, run: letter.print.run, letter: key.1 }
+  piece = Piece { job: key.0, run: letter.latest.run, letter: key.1 }
   if letter.status is :listed | :mailed(_) or not was_read(passage, piece) { return letter }
   if letter.status is :outstanding
       and judge(passage, entry_for(jobs, passage)) == :cleared(piece)
@@ -188,7 +188,7 @@ spec fn has_listed(earlier: Jobs, later: Jobs, reads: [Read]) -> Bool {
   every key: LetterKey {
     if earlier.letters.row(key) is some(was)
         and was.status is :outstanding | :complete(_)
-        and has_sheet_of(reads, Piece { job: key.0, run: was.print.run, letter: key.1 }) {
+        and has_sheet_of(reads, Piece { job: key.0, run: was.latest.run, letter: key.1 }) {
       later.letters.row(key) == was.with_status(:listed)
     } else {
       later.letters.row(key) == earlier.letters.row(key)

@@ -94,7 +94,7 @@ spec fn is_label_used(state: State, label: Name) -> Bool {
 }
 
 spec fn latest_print(key: LetterKey, letter: Letter) -> Piece {
-  Piece { job: key.0, run: letter.print.run, letter: key.1 }
+  Piece { job: key.0, run: letter.latest.run, letter: key.1 }
 }
 
 // These are exactly the sheets of the letter's latest print, in order, and it's outstanding or

@@ -55,8 +55,8 @@ fn is_allowed_step(earlier: Letter?, later: Letter?) -> Bool {
   if from.sheets != to.sheets { return false }
 
   // Only a listed letter is printed again, and every earlier print is void from then on.
-  if from.print != to.print {
-    return from.status is :listed and to.status is :outstanding and to.print.run > from.print.run
+  if from.latest != to.latest {
+    return from.status is :listed and to.status is :outstanding and to.latest.run > from.latest.run
   }
 
   match (from.status, to.status) {
@@ -77,7 +77,7 @@ fn place_of(letter: Letter?) -> SlotKey? {
 fn State.letter_is_in_its_slot(self, key: LetterKey) -> Bool {
   letter = @jobs.letters.get(key) else return true
   slot = place_of(letter) else return true
-  @trays.slots.get(slot) == :cleared(Piece { job: key.0, run: letter.print.run, letter: key.1 })
+  @trays.slots.get(slot) == :cleared(Piece { job: key.0, run: letter.latest.run, letter: key.1 })
 }
 
 // True unless the slot is cleared, and its letter isn't complete in it.
@@ -105,7 +105,7 @@ pub spec fn agree(jobs: Jobs, trays: Trays) -> Bool {
       trays.slots.row((stacking.place.tray, stacking.place.position)) is some(:cleared(piece))
         and piece.job == key.0
         and piece.letter == key.1
-        and piece.run == letter.print.run
+        and piece.run == letter.latest.run
         and trays.trays.row(stacking.place.tray)?.is_hand == (stacking.maker is :hand(_))
     }
   }

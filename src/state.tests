@@ -1,6 +1,6 @@
 // These tests break each rule in `State.rules` on purpose, which the commands never do.
 import ./helpers { Bench }
-import ./letters { Print, Stacking }
+import ./letters { PlaceInRun, Stacking }
 import ./reports { Place }
 
 const first = Piece { job: "j", run: 1, letter: 1 }
@@ -47,7 +47,7 @@ test "a letter isn't printed again while a print is outstanding" {
 }
 
 test "a letter that's been mailed takes no other step, and a reprint can't be dropped" {
-  outstanding = Letter(1, Print { run: 2, before: none, after: none })
+  outstanding = Letter(1, PlaceInRun { run: 2, before: none, after: none })
   var complete = copy outstanding, listed = copy outstanding
   complete.complete(Stacking { place: at(1), maker: :machine(0) })
   listed.spoil(2)
