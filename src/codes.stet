@@ -1,5 +1,6 @@
 // The barcode on each sheet, and the names and numbers in it. Each range is checked once, where the
 // value is read.
+import server/store
 
 pub const max_letters = 100_000
 
@@ -15,11 +16,13 @@ pub type LetterNumber = Int where 1 <= it <= max_letters
 // A sheet's place in its letter. A letter's last one is also its count of sheets.
 pub type SheetNumber = Int where 1 <= it <= 99
 
-// One printed copy of a letter. A reprint has a new run, so its sheets can't be taken for old ones.
-pub data Piece { job: Name, run: RunNumber, letter: LetterNumber }
+// One run's copy of a letter. A reprint has a new run, so its sheets can't be taken for old ones.
+pub data Print { job: Name, run: RunNumber, letter: LetterNumber }
 
 // A sheet's barcode, which is written JOB/RUN/LETTER/SHEET.
-pub data Code { piece: Piece, sheet: SheetNumber }
+pub data Code { print: Print, sheet: SheetNumber }
+
+pub Code is store.Row { print as "piece" }
 
 // What a camera made of one sheet, or of the sheet in an envelope's window.
 pub type Read = code(Code) | unreadable
@@ -36,18 +39,18 @@ pub fn parse_read(word: Str) -> Read {
 
 pub fn parse_code(word: Str) -> Code? {
   [job, run, letter, sheet] = word.split('/').list()[..] else return none
-  piece = Piece {
+  print = Print {
     job: try Name.of(job),
     run: try RunNumber.of(try run.parse_digits(10)),
     letter: try LetterNumber.of(try letter.parse_digits(10)),
   }
 
-  Code { piece, sheet: try SheetNumber.of(try sheet.parse_digits(10)) }
+  Code { print, sheet: try SheetNumber.of(try sheet.parse_digits(10)) }
 }
 
 pub fn Read.text(self) -> Text {
   match self {
-    :code(Code { piece, sheet }) => "{piece.job}/{piece.run}/{piece.letter}/{sheet}"
+    :code(Code { print, sheet }) => "{print.job}/{print.run}/{print.letter}/{sheet}"
     :unreadable => "?"
   }
 }

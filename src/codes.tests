@@ -3,7 +3,7 @@ test "a barcode reads back as it was written" (
   letter: LetterNumber,
   sheet: SheetNumber,
 ) {
-  scanned = Read.code(Code { piece: Piece { job: "Acme_2-b", run, letter }, sheet })
+  scanned = Read.code(Code { print: Print { job: "Acme_2-b", run, letter }, sheet })
   expect parse_read(scanned.text()) == scanned
 }
 

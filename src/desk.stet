@@ -1,6 +1,6 @@
 // Carries out an operator's request, and words the reply. Nothing here waits, and a command edits a
 // draft of the State, so one that's refused partway needn't undo anything.
-import ./codes { Name, Piece }
+import ./codes { Name, Print }
 import ./jobs { LetterKey, LetterSize }
 import ./judge { Layout }
 import ./letters { Letter, Maker }
@@ -77,12 +77,12 @@ pub fn run(edit state: State, command: Command, layout: Layout) -> Text {
       :rejected(fault, taken_back) => "OK rejected reason={fault.name} taken_back={taken_back}"
     }
     :pulled(place) => {
-      if state.trays.pull(place) is some(piece) { state.jobs.withdraw(piece) }
+      if state.trays.pull(place) is some(print) { state.jobs.withdraw(print) }
       "OK"
     }
     :release(tray, count) => "OK mailed={release(edit state, tray, count)}"
     :scrap(tray) => "OK listed={scrap(edit state, tray)}"
-    :waste(piece) => "OK listed={waste(edit state, piece)}"
+    :waste(print) => "OK listed={waste(edit state, print)}"
     :reprint(job) => "OK run={state.jobs.reprint(job)}"
     :end_run(job, run) => {
       state.line.check_run_is_settled(job, run)
@@ -101,14 +101,14 @@ fn release(edit state: State, tray: Name, count: Int) -> Size {
   claim if succeeds { state.trays.lacks_only(old state.trays, tray) }
 
   state.line.check_tray_is_settled(tray)
-  pieces = state.trays.release(tray, count)
-  proof trays.none_is_left_out(old state.trays, tray, pieces)
-  state.line.check_pieces_are_settled(pieces)
-  proof pieces_are_the_letters_in(old state, tray, pieces)
-  for done, piece in pieces {
+  prints = state.trays.release(tray, count)
+  proof trays.none_is_left_out(old state.trays, tray, prints)
+  state.line.check_prints_are_settled(prints)
+  proof prints_are_the_letters_in(old state, tray, prints)
+  for done, print in prints {
     invariant every key: LetterKey {
       was = (old state).jobs.letters.row(key)
-      if has_letter(pieces[..done], key) {
+      if has_letter(prints[..done], key) {
         was is some(letter)
           and letter.status is :complete(stacking)
           and state.jobs.letters.row(key) == letter.with_status(:mailed(stacking))
@@ -117,10 +117,10 @@ fn release(edit state: State, tray: Name, count: Int) -> Size {
       }
     }
 
-    state.jobs.mail(piece)
+    state.jobs.mail(print)
   }
 
-  pieces.size
+  prints.size
 }
 
 // Returns how many letters were listed.
@@ -134,32 +134,32 @@ fn scrap(edit state: State, tray: Name) -> Size {
   }
 
   state.line.check_tray_is_settled(tray)
-  pieces = state.trays.scrap(tray)
-  proof pieces_are_the_letters_in(old state, tray, pieces)
-  for done, piece in pieces {
+  prints = state.trays.scrap(tray)
+  proof prints_are_the_letters_in(old state, tray, prints)
+  for done, print in prints {
     invariant every key: LetterKey {
       was = (old state).jobs.letters.row(key)
       state.jobs.letters.row(key)
-        == if has_letter(pieces[..done], key) { was?.with_status(:listed) } else { was }
+        == if has_letter(prints[..done], key) { was?.with_status(:listed) } else { was }
     }
 
-    state.jobs.withdraw(piece)
+    state.jobs.withdraw(print)
   }
 
-  pieces.size
+  prints.size
 }
 
 // Gives up on a print that has a ruined sheet. Returns how many letters were listed.
-fn waste(edit state: State, piece: Piece) -> Size {
-  claim succeeds == (old state).jobs.has_run_and_letter(piece)
+fn waste(edit state: State, print: Print) -> Size {
+  claim succeeds == (old state).jobs.has_run_and_letter(print)
   claim if fails { identical(state, old state) }
   claim if succeeds and (old state).is_valid() {
-    state.is_valid() and has_effect(:waste(piece), old state, state)
+    state.is_valid() and has_effect(:waste(print), old state, state)
   }
 
   claim if succeeds {
     result
-      == if (old state).jobs.awaits(piece) or (old state).jobs.has_completed(piece) { 1 } else { 0 }
+      == if (old state).jobs.awaits(print) or (old state).jobs.has_completed(print) { 1 } else { 0 }
   }
 
   // It takes back just this print's envelope, so none that lacks the sheet is left to be mailed.
@@ -167,18 +167,18 @@ fn waste(edit state: State, piece: Piece) -> Size {
   claim if succeeds and (old state).is_valid() {
     every key: SlotKey {
       state.trays.has_taken_back(old state.trays, key)
-        == ((old state).trays.slots.row(key) == :cleared(piece))
+        == ((old state).trays.slots.row(key) == :cleared(print))
     }
   }
 
   // The harm: the machine no longer expects the print, and nobody else's letter is touched.
-  claim if succeeds { state.jobs.entry(piece) is none }
-  claim state.jobs.letters.differs_only_at((old state).jobs.letters, (piece.job, piece.letter))
+  claim if succeeds { state.jobs.entry(print) is none }
+  claim state.jobs.letters.differs_only_at((old state).jobs.letters, (print.job, print.letter))
 
-  state.jobs.check_is_known(piece)
-  if reconcile.take_back(edit state.jobs, edit state.trays, piece) { return 1 }
-  if state.jobs.expected(piece) is none { return 0 }
-  state.jobs.spoil(piece)
+  state.jobs.check_is_known(print)
+  if reconcile.take_back(edit state.jobs, edit state.trays, print) { return 1 }
+  if state.jobs.expected(print) is none { return 0 }
+  state.jobs.spoil(print)
   1
 }
 
@@ -258,8 +258,8 @@ spec fn can_release(state: State, tray: Name, count: Int) -> Bool {
 // A print that's cleared in this tray has been read in a pocket that isn't settled.
 spec fn has_print_on_line(state: State, name: Name) -> Bool {
   state.trays.trays.row(name) is some(tray) and any position in 1..tray.size + 1 {
-    state.trays.slots.row((name, position)) is some(:cleared(piece))
-      and state.line.is_carrying_piece(piece)
+    state.trays.slots.row((name, position)) is some(:cleared(print))
+      and state.line.is_carrying_print(print)
   }
 }
 
@@ -289,8 +289,8 @@ spec fn is_effect_of(command: Command, key: LetterKey, earlier: Letter?, later: 
       later == was.with_status(:mailed(stacking))
     (:end_run(job, run), :outstanding) if job == key.0 and run == was.latest.run =>
       later == was.with_status(:listed)
-    (:waste(piece), :outstanding | :complete(_))
-      if piece == Piece { job: key.0, run: was.latest.run, letter: key.1 } =>
+    (:waste(print), :outstanding | :complete(_))
+      if print == Print { job: key.0, run: was.latest.run, letter: key.1 } =>
         later == was.with_status(:listed)
     (:reprint(job), :listed) if job == key.0 => later is some(now)
       and now.status is :outstanding
@@ -307,19 +307,19 @@ spec fn is_effect_of(command: Command, key: LetterKey, earlier: Letter?, later: 
 
 // ## Lemmas
 
-spec fn has_letter(pieces: [Piece], key: LetterKey) -> Bool {
-  any piece in pieces { piece.job == key.0 and piece.letter == key.1 }
+spec fn has_letter(prints: [Print], key: LetterKey) -> Bool {
+  any print in prints { print.job == key.0 and print.letter == key.1 }
 }
 
-proof fn pieces_are_the_letters_in(state: State, tray: Name, pieces: [Piece]) {
-  require state.trays.has_cleared(tray, pieces)
+proof fn prints_are_the_letters_in(state: State, tray: Name, prints: [Print]) {
+  require state.trays.has_cleared(tray, prints)
   claim if state.is_valid() {
     every key: LetterKey {
-      has_letter(pieces, key)
+      has_letter(prints, key)
         == (state.jobs.letters.row(key)?.status is some(:complete(stacking))
           and stacking.place.tray == tray)
     }
   }
 
-  trays.none_is_left_out(state.trays, tray, pieces)
+  trays.none_is_left_out(state.trays, tray, prints)
 }

@@ -1,6 +1,6 @@
 // The job lists, with a row for each letter.
 import server/store
-import ./codes { Code, LetterNumber, Name, Piece, RunNumber, SheetNumber }
+import ./codes { Code, LetterNumber, Name, Print, RunNumber, SheetNumber }
 import ./judge { Expected }
 import ./letters { Letter, PlaceInRun, Stacking }
 import ./refusal { Refusal }
@@ -71,9 +71,9 @@ fn place_in_run(job: Name, run: RunNumber, stack: [LetterSize], at: Size) -> Pla
   PlaceInRun {
     run,
     before: stack.get(at - 1)
-      .map(item => Code { piece: Piece { job, run, letter: item.letter }, sheet: item.sheets }),
+      .map(item => Code { print: Print { job, run, letter: item.letter }, sheet: item.sheets }),
     after: stack.get(at + 1)
-      .map(item => Code { piece: Piece { job, run, letter: item.letter }, sheet: 1 }),
+      .map(item => Code { print: Print { job, run, letter: item.letter }, sheet: 1 }),
   }
 }
 
@@ -83,9 +83,9 @@ pub fn Jobs.last_run(self, job: Name) -> RunNumber {
   (@jobs.get(job) else fail Refusal.missing).last_run
 }
 
-// Fails unless the piece's job has such a run and such a letter.
-pub fn Jobs.check_is_known(self, piece: Piece) {
-  if piece.run > @last_run(piece.job) or not @letters.has((piece.job, piece.letter)) {
+// Fails unless the print's job has such a run and such a letter.
+pub fn Jobs.check_is_known(self, print: Print) {
+  if print.run > @last_run(print.job) or not @letters.has((print.job, print.letter)) {
     fail Refusal.missing
   }
 }
@@ -187,7 +187,7 @@ pub fn Jobs.listed(self, job: Name) -> List<LetterSize> {
 pub fn Jobs.outstanding(self, job: Name, run: RunNumber) -> List<LetterSize> {
   claim if succeeds {
     every number: LetterNumber {
-      result.any(item => item.letter == number) == @awaits(Piece { job, run, letter: number })
+      result.any(item => item.letter == number) == @awaits(Print { job, run, letter: number })
     }
   }
 
@@ -242,7 +242,7 @@ pub fn Jobs.reprint(edit self, job: Name) -> RunNumber {
     }
 
     @edit_letter(
-      Piece { job, run, letter: item.letter },
+      Print { job, run, letter: item.letter },
       letter => letter.reprint(place_in_run(job, run, stack, at)),
     )
   }
@@ -255,7 +255,7 @@ pub fn Jobs.end_run(edit self, job: Name, run: RunNumber) -> Size {
   claim if succeeds {
     every key: LetterKey {
       @letters.row(key)
-        == if key.0 == job and (old self).awaits(Piece { job, run, letter: key.1 }) {
+        == if key.0 == job and (old self).awaits(Print { job, run, letter: key.1 }) {
           (old self).letters.row(key)?.with_status(:listed)
         } else {
           (old self).letters.row(key)
@@ -274,54 +274,54 @@ pub fn Jobs.end_run(edit self, job: Name, run: RunNumber) -> Size {
         }
     }
 
-    @spoil(Piece { job, run, letter: item.letter })
+    @spoil(Print { job, run, letter: item.letter })
   }
 
   unseen.size
 }
 
-// ## What becomes of a piece
+// ## What becomes of a print
 
-// Returns none unless the piece is outstanding.
-pub fn Jobs.expected(self, piece: Piece) -> Expected? {
-  claim result == @entry(piece)
+// Returns none unless the print is outstanding.
+pub fn Jobs.expected(self, print: Print) -> Expected? {
+  claim result == @entry(print)
 
-  (try @letters.get((piece.job, piece.letter))).expected(piece)
+  (try @letters.get((print.job, print.letter))).expected(print)
 }
 
-// Returns none unless the piece is the latest print of an outstanding or listed letter.
-pub fn Jobs.sheets_to_scan(self, piece: Piece) -> SheetNumber? {
-  letter = try @letters.get((piece.job, piece.letter))
-  if letter.status is not :outstanding | :listed or letter.latest.run != piece.run { return none }
+// Returns none unless it's the latest print of an outstanding or listed letter.
+pub fn Jobs.sheets_to_scan(self, print: Print) -> SheetNumber? {
+  letter = try @letters.get((print.job, print.letter))
+  if letter.status is not :outstanding | :listed or letter.latest.run != print.run { return none }
   letter.sheets
 }
 
-// Where the piece's envelope is. Returns none unless the piece is complete.
-pub fn Jobs.place_of(self, piece: Piece) -> Place? {
-  letter = try @letters.get((piece.job, piece.letter))
+// Where the print's envelope is. Returns none unless the print is complete.
+pub fn Jobs.place_of(self, print: Print) -> Place? {
+  letter = try @letters.get((print.job, print.letter))
   :complete(stacking) = letter.status else return none
-  if letter.latest.run == piece.run { stacking.place } else { none }
+  if letter.latest.run == print.run { stacking.place } else { none }
 }
 
-pub fn Jobs.complete(edit self, piece: Piece, stacking: Stacking) {
-  @edit_letter(piece, letter => letter.complete(stacking))
+pub fn Jobs.complete(edit self, print: Print, stacking: Stacking) {
+  @edit_letter(print, letter => letter.complete(stacking))
 }
 
-pub fn Jobs.complete_by_hand(edit self, piece: Piece, place: Place, badge: Name) {
-  @edit_letter(piece, letter => letter.complete_by_hand(place, badge))
+pub fn Jobs.complete_by_hand(edit self, print: Print, place: Place, badge: Name) {
+  @edit_letter(print, letter => letter.complete_by_hand(place, badge))
 }
 
-pub fn Jobs.withdraw(edit self, piece: Piece) { @edit_letter(piece, letter => letter.withdraw()) }
+pub fn Jobs.withdraw(edit self, print: Print) { @edit_letter(print, letter => letter.withdraw()) }
 
-pub fn Jobs.mail(edit self, piece: Piece) { @edit_letter(piece, letter => letter.mail()) }
+pub fn Jobs.mail(edit self, print: Print) { @edit_letter(print, letter => letter.mail()) }
 
 // A camera may read any barcode at all, so this ignores one that's in no job list.
-pub fn Jobs.spoil(edit self, piece: Piece) {
-  _ = @letters.update((piece.job, piece.letter), letter => letter.spoil(piece.run))
+pub fn Jobs.spoil(edit self, print: Print) {
+  _ = @letters.update((print.job, print.letter), letter => letter.spoil(print.run))
 }
 
-fn Jobs.edit_letter(edit self, piece: Piece, make_edit: fn(edit Letter)) {
-  was_found = @letters.update((piece.job, piece.letter), make_edit)
+fn Jobs.edit_letter(edit self, print: Print, make_edit: fn(edit Letter)) {
+  was_found = @letters.update((print.job, print.letter), make_edit)
   if not was_found {
     panic("the caller found this letter in a tray or a job list")
   }
@@ -331,10 +331,10 @@ fn Jobs.edit_letter(edit self, piece: Piece, make_edit: fn(edit Letter)) {
 
 spec fn Jobs.is_taken(self, job: Name) -> Bool { @jobs.row(job) is not none }
 
-pub spec fn Jobs.has_run_and_letter(self, piece: Piece) -> Bool {
-  @jobs.row(piece.job) is some(job)
-    and piece.run <= job.last_run
-    and @letters.row((piece.job, piece.letter)) is not none
+pub spec fn Jobs.has_run_and_letter(self, print: Print) -> Bool {
+  @jobs.row(print.job) is some(job)
+    and print.run <= job.last_run
+    and @letters.row((print.job, print.letter)) is not none
 }
 
 spec fn is_hand_work(letter: Letter) -> Bool {
@@ -348,26 +348,26 @@ spec fn Jobs.lacks_only(self, was: Jobs, job: Name) -> Bool {
   }
 }
 
-// The piece is its letter's latest print, and is outstanding.
-pub spec fn Jobs.awaits(self, piece: Piece) -> Bool {
-  @letters.row((piece.job, piece.letter)) is some(letter)
+// The print is its letter's latest, and is outstanding.
+pub spec fn Jobs.awaits(self, print: Print) -> Bool {
+  @letters.row((print.job, print.letter)) is some(letter)
     and letter.status is :outstanding
-    and letter.latest.run == piece.run
+    and letter.latest.run == print.run
 }
 
-// The piece is its letter's latest print, and is complete.
-pub spec fn Jobs.has_completed(self, piece: Piece) -> Bool {
-  @letters.row((piece.job, piece.letter)) is some(letter)
+// The print is its letter's latest, and is complete.
+pub spec fn Jobs.has_completed(self, print: Print) -> Bool {
+  @letters.row((print.job, print.letter)) is some(letter)
     and letter.status is :complete(_)
-    and letter.latest.run == piece.run
+    and letter.latest.run == print.run
 }
 
-// The size and the neighbors that are on record for a piece, if it's outstanding.
-pub spec fn Jobs.entry(self, piece: Piece) -> Expected? {
-  if not @awaits(piece) { return none }
-  letter = try @letters.row((piece.job, piece.letter))
+// The size and the neighbors that are on record for a print, if it's outstanding.
+pub spec fn Jobs.entry(self, print: Print) -> Expected? {
+  if not @awaits(print) { return none }
+  letter = try @letters.row((print.job, print.letter))
   Expected {
-    piece,
+    print,
     sheets: letter.sheets,
     before: letter.latest.before,
     after: letter.latest.after,
@@ -415,8 +415,8 @@ spec fn is_place_in_run(
 
 spec fn is_code(code: Code?, job: Name, run: Int, letter: Int, sheet: Int) -> Bool {
   code is some(found)
-    and found.piece.job == job
-    and found.piece.run == run
-    and found.piece.letter == letter
+    and found.print.job == job
+    and found.print.run == run
+    and found.print.letter == letter
     and found.sheet == sheet
 }

@@ -2,7 +2,7 @@
 // was on the line.
 must not panic
 
-import ./codes { Code, Piece, Read, SheetNumber }
+import ./codes { Code, Print, Read, SheetNumber }
 import ./reports { Report }
 
 pub const max_line_length = 200
@@ -48,9 +48,9 @@ pub data Passage {
   exit: Report,
 } where cycles.size == 2 * layout.to_inserter + 1 and windows.size == 2 * layout.drift + 1
 
-// What the job list says about a piece: its size, and the sheets that touched it in the printed
+// What the job list says about a print: its size, and the sheets that touched it in the printed
 // stack. Those are none at the ends of a run.
-pub data Expected { piece: Piece, sheets: SheetNumber, before: Code?, after: Code? }
+pub data Expected { print: Print, sheets: SheetNumber, before: Code?, after: Code? }
 
 // Why an envelope can't be cleared. If several apply, the first is given. The repair bench uses
 // three of these, as README.md explains.
@@ -59,18 +59,18 @@ pub type Fault =
   | lost_report  // A camera's report from that time never came.
   | unreadable  // An unreadable sheet could have entered it.
   | loose_sheets  // A set just ahead of it got no envelope, so those sheets could have entered it.
-  | unexpected  // Its first sheet isn't from an outstanding piece, or it has none.
+  | unexpected  // Its first sheet isn't from an outstanding print, or it has none.
   | wrong_sheets  // It lacks a sheet, has another, or has them out of order.
   | double_feed  // The sheet that was printed next to it wasn't seen there, and may be stuck to it.
   | mismatch  // The inserter or the exit didn't see this letter's address sheet.
   | stray_sheet  // A pocket nearby wasn't seen sealed as it was fed, so a sheet may have moved.
   | seen_again  // It was cleared, but a later pocket, the bench or the waste had a sheet of it.
 
-pub type Verdict = cleared(Piece) | suspect(Fault)
+pub type Verdict = cleared(Print) | suspect(Fault)
 
-// `expected` is the outstanding piece that the pocket's first sheet belongs to, if there's one.
+// `expected` is the outstanding print that the pocket's first sheet belongs to, if there's one.
 pub fn judge(passage: Passage, expected: Expected?) -> Verdict {
-  // An envelope is cleared exactly when nothing is in doubt, and it's cleared for the right piece.
+  // An envelope is cleared exactly when nothing is in doubt, and it's cleared for the right print.
   claim (result is :cleared(_))
     == (expected is some(wanted)
       and all_sheets_and_no_others(passage, wanted)
@@ -79,16 +79,16 @@ pub fn judge(passage: Passage, expected: Expected?) -> Verdict {
       and enough_sets_came_first(passage)
       and no_loose_sheets(passage)
       and neighbors_were_seen(passage, wanted)
-      and address_was_seen(passage, wanted.piece)
+      and address_was_seen(passage, wanted.print)
       and nearby_pockets_were_sealed_as_fed(passage))
-  claim if result is :cleared(piece) { expected is some(wanted) and wanted.piece == piece }
+  claim if result is :cleared(print) { expected is some(wanted) and wanted.print == print }
 
   // The harm: whichever way the stray sheets fell, none of a stranger's is in a cleared envelope.
-  claim if result is :cleared(piece) {
+  claim if result is :cleared(print) {
     every at in 0..passage.cycles.size {
       if passage.cycles[at].feeder is :sheets(reads) {
         every sheet in reads {
-          if could_have_entered(passage, at, sheet) { sheet is :code(code) and code.piece == piece }
+          if could_have_entered(passage, at, sheet) { sheet is :code(code) and code.print == print }
         }
       }
     }
@@ -108,9 +108,9 @@ pub fn judge(passage: Passage, expected: Expected?) -> Verdict {
   wanted = expected else return :suspect(:unexpected)
   if not passage.holds_exactly(wanted) { return :suspect(:wrong_sheets) }
   if not passage.was_fed_in_sequence(wanted) { return :suspect(:double_feed) }
-  if not passage.shows_address_of(wanted.piece) { return :suspect(:mismatch) }
+  if not passage.shows_address_of(wanted.print) { return :suspect(:mismatch) }
   if passage.may_have_stray_sheet() { return :suspect(:stray_sheet) }
-  :cleared(wanted.piece)
+  :cleared(wanted.print)
 }
 
 // The index in `cycles` at which this pocket was fed.
@@ -163,21 +163,21 @@ fn Passage.aftermath_when_fed(self) -> Aftermath {
 }
 
 fn Passage.holds_exactly(self, wanted: Expected) -> Bool {
-  @feeder() is :sheets(reads) and is_whole_print(reads, wanted.piece, wanted.sheets)
+  @feeder() is :sheets(reads) and is_whole_print(reads, wanted.print, wanted.sheets)
 }
 
-// Whether these are all of a piece's sheets, in order, and no others.
-pub fn is_whole_print(reads: [Read], piece: Piece, sheets: SheetNumber) -> Bool {
+// Whether these are all of a print's sheets, in order, and no others.
+pub fn is_whole_print(reads: [Read], print: Print, sheets: SheetNumber) -> Bool {
   if reads.size != sheets { return false }
   for index, sheet in reads {
-    if not is_sheet(sheet, piece, index + 1) { return false }
+    if not is_sheet(sheet, print, index + 1) { return false }
   }
 
   true
 }
 
 // When two sheets stick together, the camera sees only one. So the sheets on either side of this
-// piece in the stack have to have been seen on either side of its pocket. At the end of a run
+// print in the stack have to have been seen on either side of its pocket. At the end of a run
 // there's no telling what was loaded next, so the pocket on that side has to be empty.
 fn Passage.was_fed_in_sequence(self, wanted: Expected) -> Bool {
   earlier = @cycles[..@fed_at()]
@@ -209,10 +209,10 @@ fn last_sheet(cycles: [Cycle]) -> Read? {
 
 // The exit's read is what ties an envelope to its place in a tray, so it's needed. With it, the
 // inserter's may be unreadable.
-fn Passage.shows_address_of(self, piece: Piece) -> Bool {
+fn Passage.shows_address_of(self, print: Print) -> Bool {
   :sealed(at_inserter) = @inserter() else return false
   :stacked(at_exit, _) = @exit else return false
-  is_sheet(at_exit, piece, 1) and (at_inserter is :unreadable or is_sheet(at_inserter, piece, 1))
+  is_sheet(at_exit, print, 1) and (at_inserter is :unreadable or is_sheet(at_inserter, print, 1))
 }
 
 // A sheet that's gone from a pocket nearby could be in this one, and one that has turned up there
@@ -238,8 +238,8 @@ fn Window.confirms(self, feeder: Report) -> Bool {
   }
 }
 
-fn is_sheet(scanned: Read, piece: Piece, sheet: Int) -> Bool {
-  scanned is :code(code) and code.piece == piece and code.sheet == sheet
+fn is_sheet(scanned: Read, print: Print, sheet: Int) -> Bool {
+  scanned is :code(code) and code.print == print and code.sheet == sheet
 }
 
 // ## The terms of the claims
@@ -278,7 +278,7 @@ spec fn all_sheets_and_no_others(passage: Passage, wanted: Expected) -> Bool {
   passage.cycles[passage.layout.to_inserter].feeder is :sheets(reads)
     and reads.size == wanted.sheets
     and every i in 0..reads.size {
-      reads[i] is :code(code) and code.piece == wanted.piece and code.sheet == i + 1
+      reads[i] is :code(code) and code.print == wanted.print and code.sheet == i + 1
     }
 }
 
@@ -346,8 +346,8 @@ spec fn neighbors_were_seen(passage: Passage, wanted: Expected) -> Bool {
   is_front_seen and is_back_seen
 }
 
-spec fn address_was_seen(passage: Passage, piece: Piece) -> Bool {
-  address = Read.code(Code { piece, sheet: 1 })
+spec fn address_was_seen(passage: Passage, print: Print) -> Bool {
+  address = Read.code(Code { print, sheet: 1 })
   passage.exit is :stacked(at_exit, _)
     and at_exit == address
     and passage.cycles[2 * passage.layout.to_inserter].inserter is :sealed(at_inserter)

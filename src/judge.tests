@@ -18,7 +18,7 @@ fn stacked(text: Str) -> Report { :stacked(parse_read(text), Place { tray: "t", 
 // Letter 5 of a run in which each letter has two sheets.
 fn letter_five() -> Expected {
   Expected {
-    piece: code("j/1/5/1").piece,
+    print: code("j/1/5/1").print,
     sheets: 2,
     before: code("j/1/4/2"),
     after: code("j/1/6/1"),
@@ -45,7 +45,7 @@ fn fault_after(make_edit: fn(edit Passage), expected: Expected? = letter_five())
   if judge(passage, expected) is :suspect(fault) { fault } else { none }
 }
 
-expect judge(clean_passage(), letter_five()) == :cleared(letter_five().piece)
+expect judge(clean_passage(), letter_five()) == :cleared(letter_five().print)
 expect judge(clean_passage(), none) == :suspect(:unexpected)
 
 test "an envelope needs all of its letter's sheets, in order, and no others" {

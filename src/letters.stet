@@ -2,7 +2,7 @@
 must not panic
 
 import server/store
-import ./codes { Code, Name, Piece, RunNumber, SheetNumber }
+import ./codes { Code, Name, Print, RunNumber, SheetNumber }
 import ./judge { Expected }
 import ./reports { Place }
 
@@ -59,13 +59,13 @@ pub fn Letter.stacking(self) -> Stacking? {
   if @status is :complete(stacking) | :mailed(stacking) { stacking } else { none }
 }
 
-// What the line should see of a piece of this letter, or none if it shouldn't see it at all.
-pub fn Letter.expected(self, piece: Piece) -> Expected? {
-  claim (result is not none) == (@status is :outstanding and @latest.run == piece.run)
-  claim if result is some(wanted) { wanted.piece == piece and wanted.sheets == @sheets }
+// What the line should see of a print of this letter, or none if it shouldn't see it at all.
+pub fn Letter.expected(self, print: Print) -> Expected? {
+  claim (result is not none) == (@status is :outstanding and @latest.run == print.run)
+  claim if result is some(wanted) { wanted.print == print and wanted.sheets == @sheets }
 
-  if not @awaits(piece.run) { return none }
-  Expected { piece, sheets: @sheets, before: @latest.before, after: @latest.after }
+  if not @awaits(print.run) { return none }
+  Expected { print, sheets: @sheets, before: @latest.before, after: @latest.after }
 }
 
 pub fn Letter.complete(edit self, stacking: Stacking) {

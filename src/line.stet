@@ -1,7 +1,7 @@
 // Puts the cameras' reports back in order, however they arrive, and gathers the evidence about each
 // pocket as it reaches the exit.
 import server/store
-import ./codes { Name, Piece, Read, RunNumber }
+import ./codes { Name, Print, Read, RunNumber }
 import ./judge { Aftermath, Cycle, Layout, Passage, Window }
 import ./refusal { Refusal }
 import ./reports { CycleNumber, Report, Station, has_sheet_of }
@@ -159,23 +159,23 @@ pub fn Line.check_run_is_settled(self, job: Name, run: RunNumber) {
   claim fails == @is_carrying(job, run)
 
   reads = @unsettled_reads()
-  if reads.any(sheet => sheet is :code(code) and code.piece.job == job and code.piece.run == run) {
+  if reads.any(sheet => sheet is :code(code) and code.print.job == job and code.print.run == run) {
     fail Refusal.waiting
   }
 }
 
-// Fails if a camera has read a sheet of one of these pieces in a pocket that isn't settled.
-pub fn Line.check_pieces_are_settled(self, pieces: [Piece]) {
-  claim fails == any piece in pieces { @is_carrying_piece(piece) }
+// Fails if a camera has read a sheet of one of these prints in a pocket that isn't settled.
+pub fn Line.check_prints_are_settled(self, prints: [Print]) {
+  claim fails == any print in prints { @is_carrying_print(print) }
 
-  wanted = Set.of(pieces)
-  if @unsettled_reads().any(sheet => sheet is :code(code) and wanted.has(code.piece)) {
+  wanted = Set.of(prints)
+  if @unsettled_reads().any(sheet => sheet is :code(code) and wanted.has(code.print)) {
     fail Refusal.waiting
   }
 }
 
 fn Line.unsettled_reads(self) -> List<Read> {
-  claim every piece: Piece { has_sheet_of(result, piece) == @is_carrying_piece(piece) }
+  claim every print: Print { has_sheet_of(result, print) == @is_carrying_print(print) }
 
   shift = @shift else return []
   fed = shift.next_cycle - shift.layout.to_exit
@@ -363,24 +363,24 @@ pub spec fn Line.is_carrying(self, job: Name, run: RunNumber) -> Bool {
 spec fn Line.has_read_since(self, station: Station, first: Int, job: Name, run: RunNumber) -> Bool {
   any cycle: Int {
     cycle >= first and @heard(station, cycle) is some(report) and any sheet in report.reads() {
-      sheet is :code(code) and code.piece.job == job and code.piece.run == run
+      sheet is :code(code) and code.print.job == job and code.print.run == run
     }
   }
 }
 
-// A camera has read a sheet of this piece, in a pocket that the line hasn't gone past.
-pub spec fn Line.is_carrying_piece(self, piece: Piece) -> Bool {
+// A camera has read a sheet of this print, in a pocket that the line hasn't gone past.
+pub spec fn Line.is_carrying_print(self, print: Print) -> Bool {
   shift = @shift else return false
   fed = shift.next_cycle - shift.layout.to_exit
-  @has_read_piece_since(:feeder, fed, piece)
-    or @has_read_piece_since(:inserter, fed + shift.layout.to_inserter, piece)
-    or @has_read_piece_since(:exit, shift.next_cycle, piece)
+  @has_read_print_since(:feeder, fed, print)
+    or @has_read_print_since(:inserter, fed + shift.layout.to_inserter, print)
+    or @has_read_print_since(:exit, shift.next_cycle, print)
 }
 
-spec fn Line.has_read_piece_since(self, station: Station, first: Int, piece: Piece) -> Bool {
+spec fn Line.has_read_print_since(self, station: Station, first: Int, print: Print) -> Bool {
   any cycle: Int {
     cycle >= first
       and @heard(station, cycle) is some(report)
-      and has_sheet_of(report.reads(), piece)
+      and has_sheet_of(report.reads(), print)
   }
 }

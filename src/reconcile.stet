@@ -1,5 +1,5 @@
 // Settles each pocket that reaches the exit: what goes on its tray's record, and on its letters'.
-import ./codes { Piece, Read }
+import ./codes { Print, Read }
 import ./jobs { Jobs, LetterKey }
 import ./judge { Expected, Passage, Verdict, judge }
 import ./letters { Letter, Stacking }
@@ -63,7 +63,7 @@ pub fn stop(edit state: State) {
 
 fn settle(edit jobs: Jobs, edit trays: Trays, cycle: Int, passage: Passage) {
   // A letter is completed only by an envelope that was cleared for it.
-  claim before Jobs.complete(_, piece, _) { judge(passage) returned :cleared(piece) }
+  claim before Jobs.complete(_, print, _) { judge(passage) returned :cleared(print) }
 
   // The exact effect on each letter, and on the trays.
   claim every key: LetterKey {
@@ -77,8 +77,8 @@ fn settle(edit jobs: Jobs, edit trays: Trays, cycle: Int, passage: Passage) {
   // An envelope is taken back exactly when it was cleared earlier, and its print is read here.
   claim if agree(old jobs, old trays) {
     every key: SlotKey {
-      if (old trays).slots.row(key) is some(:cleared(piece)) {
-        trays.has_taken_back(old trays, key) == was_read(passage, piece)
+      if (old trays).slots.row(key) is some(:cleared(print)) {
+        trays.has_taken_back(old trays, key) == was_read(passage, print)
       }
     }
   }
@@ -87,20 +87,20 @@ fn settle(edit jobs: Jobs, edit trays: Trays, cycle: Int, passage: Passage) {
   claim if agree(old jobs, old trays) { agree(jobs, trays) }
 
   // The harm: no letter is left waiting for a print that has already gone through.
-  claim every piece: Piece {
-    if was_read(passage, piece) { not jobs.awaits(piece) }
+  claim every print: Print {
+    if was_read(passage, print) { not jobs.awaits(print) }
   }
 
   // Nor is a print with a sheet in this pocket left complete, unless this pocket completed it.
-  claim every piece: Piece {
-    if was_read(passage, piece) and jobs.has_completed(piece) { (old jobs).awaits(piece) }
+  claim every print: Print {
+    if was_read(passage, print) and jobs.has_completed(print) { (old jobs).awaits(print) }
   }
 
   if passage.exit is :stacked(address, place) {
     match verdict_on(jobs, passage) {
-      :cleared(piece) => {
-        if trays.stack(place, :cleared(piece)) {
-          return jobs.complete(piece, Stacking { place, maker: :machine(cycle) })
+      :cleared(print) => {
+        if trays.stack(place, :cleared(print)) {
+          return jobs.complete(print, Stacking { place, maker: :machine(cycle) })
         }
       }
       :suspect(fault) => _ = trays.stack(place, :suspect(fault, address))
@@ -124,22 +124,22 @@ pub fn give_up_on(edit jobs: Jobs, edit trays: Trays, reads: [Read]) -> Size {
     invariant has_listed(old jobs, jobs, reads[..done])
 
     :code(code) = scanned else continue
-    if take_back(edit jobs, edit trays, code.piece) {
+    if take_back(edit jobs, edit trays, code.print) {
       taken_back += 1
     } else {
-      jobs.spoil(code.piece)
+      jobs.spoil(code.print)
     }
   }
 
   taken_back
 }
 
-// If the piece is complete, this puts its envelope on the pull list, lists its letter and returns
+// If the print is complete, this puts its envelope on the pull list, lists its letter and returns
 // true.
-pub fn take_back(edit jobs: Jobs, edit trays: Trays, piece: Piece) -> Bool {
-  place = jobs.place_of(piece) else return false
+pub fn take_back(edit jobs: Jobs, edit trays: Trays, print: Print) -> Bool {
+  place = jobs.place_of(print) else return false
   trays.take_back(place)
-  jobs.withdraw(piece)
+  jobs.withdraw(print)
   true
 }
 
@@ -147,16 +147,16 @@ fn verdict_on(jobs: Jobs, passage: Passage) -> Verdict {
   claim result == judge(passage, entry_for(jobs, passage))
 
   :sheets([:code(first), ..]) = passage.feeder() else return judge(passage, none)
-  judge(passage, jobs.expected(first.piece))
+  judge(passage, jobs.expected(first.print))
 }
 
 // ## The terms of the claims
 
-// A pocket is judged against the entry for its first sheet's piece, if that's outstanding.
+// A pocket is judged against the entry for its first sheet's print, if that's outstanding.
 spec fn entry_for(jobs: Jobs, passage: Passage) -> Expected? {
   :sheets(reads) = passage.cycles[passage.layout.to_inserter].feeder else return none
   some(:code(first)) = reads.first() else return none
-  jobs.entry(first.piece)
+  jobs.entry(first.print)
 }
 
 // What a letter is once the pocket is settled. If its outstanding print was read there, it's
@@ -170,10 +170,10 @@ spec fn letter_after(
   key: LetterKey,
 ) -> Letter? {
   letter = try jobs.letters.row(key)
-  piece = Piece { job: key.0, run: letter.latest.run, letter: key.1 }
-  if letter.status is :listed | :mailed(_) or not was_read(passage, piece) { return letter }
+  print = Print { job: key.0, run: letter.latest.run, letter: key.1 }
+  if letter.status is :listed | :mailed(_) or not was_read(passage, print) { return letter }
   if letter.status is :outstanding
-      and judge(passage, entry_for(jobs, passage)) == :cleared(piece)
+      and judge(passage, entry_for(jobs, passage)) == :cleared(print)
       and passage.exit is :stacked(_, place)
       and trays.has_room_at(place) {
     return letter.with_status(:complete(Stacking { place, maker: :machine(cycle) }))
@@ -188,7 +188,7 @@ spec fn has_listed(earlier: Jobs, later: Jobs, reads: [Read]) -> Bool {
   every key: LetterKey {
     if earlier.letters.row(key) is some(was)
         and was.status is :outstanding | :complete(_)
-        and has_sheet_of(reads, Piece { job: key.0, run: was.latest.run, letter: key.1 }) {
+        and has_sheet_of(reads, Print { job: key.0, run: was.latest.run, letter: key.1 }) {
       later.letters.row(key) == was.with_status(:listed)
     } else {
       later.letters.row(key) == earlier.letters.row(key)
@@ -201,15 +201,15 @@ spec fn is_tray_record(trays: Trays, was: Trays, jobs: Jobs, passage: Passage) -
   :stacked(address, place) = passage.exit else return identical(trays, was)
   if not was.has_room_at(place) { return trays.is_miscount_of(was, place.tray) }
   match judge(passage, entry_for(jobs, passage)) {
-    :cleared(piece) => trays.is_stacked_on(was, place, :cleared(piece), is_hand: false)
+    :cleared(print) => trays.is_stacked_on(was, place, :cleared(print), is_hand: false)
     :suspect(fault) => trays.is_stacked_on(was, place, :suspect(fault, address), is_hand: false)
   }
 }
 
-// One of the three cameras read a sheet of this piece in the pocket.
-spec fn was_read(passage: Passage, piece: Piece) -> Bool {
+// One of the three cameras read a sheet of this print in the pocket.
+spec fn was_read(passage: Passage, print: Print) -> Bool {
   fed = passage.layout.to_inserter
-  shows(passage.cycles[fed].feeder, piece)
-    or shows(passage.cycles[2 * fed].inserter, piece)
-    or shows(passage.exit, piece)
+  shows(passage.cycles[fed].feeder, print)
+    or shows(passage.cycles[2 * fed].inserter, print)
+    or shows(passage.exit, print)
 }

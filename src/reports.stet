@@ -1,6 +1,6 @@
 // What the cameras send. Each sends one datagram for every machine cycle, even one in which it saw
 // nothing, so a datagram that's lost can't be taken for an empty pocket.
-import ./codes { Name, Piece, Read, parse_read }
+import ./codes { Name, Print, Read, parse_read }
 
 pub table Station | word: Str {
   feeder          | "FEEDER"
@@ -59,7 +59,7 @@ fn parse_report(station: Station, words: [Str]) -> Report? {
 }
 
 pub fn Report.reads(self) -> List<Read> {
-  claim every piece: Piece { has_sheet_of(result, piece) == shows(self, piece) }
+  claim every print: Print { has_sheet_of(result, print) == shows(self, print) }
 
   match self {
     :sheets(reads) => reads
@@ -70,15 +70,15 @@ pub fn Report.reads(self) -> List<Read> {
 
 // ## The terms of the claims
 
-pub spec fn shows(report: Report, piece: Piece) -> Bool {
+pub spec fn shows(report: Report, print: Print) -> Bool {
   match report {
-    :sheets(reads) => has_sheet_of(reads, piece)
+    :sheets(reads) => has_sheet_of(reads, print)
     :sealed(address) | :stacked(address, _) | :rejected(address) =>
-      address is :code(code) and code.piece == piece
+      address is :code(code) and code.print == print
     :empty | :jam | :lost => false
   }
 }
 
-pub spec fn has_sheet_of(reads: [Read], piece: Piece) -> Bool {
-  any scanned in reads { scanned is :code(code) and code.piece == piece }
+pub spec fn has_sheet_of(reads: [Read], print: Print) -> Bool {
+  any scanned in reads { scanned is :code(code) and code.print == print }
 }

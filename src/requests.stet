@@ -1,5 +1,5 @@
 // Parses a line from an operator. README.md lists the requests.
-import ./codes { LetterNumber, Name, Piece, RunNumber, SheetNumber, parse_code, parse_read }
+import ./codes { LetterNumber, Name, Print, RunNumber, SheetNumber, parse_code, parse_read }
 import ./refusal { Refusal }
 import ./repair { HandSet, Scans }
 import ./reports { CycleNumber, Place, Position }
@@ -28,7 +28,7 @@ pub type Command =
   | pulled(Place)
   | release(tray: Name, count: Int)
   | scrap(tray: Name)
-  | waste(Piece)
+  | waste(Print)
   | reprint(job: Name)
   | end_run(job: Name, run: RunNumber)
 
@@ -62,7 +62,7 @@ pub fn parse(line: [u8]) -> Request {
     ["PULLED", tray, position] => :command(:pulled(place(tray, position)))
     ["RELEASE", tray, count] => :command(:release(name(tray), number(count)))
     ["SCRAP", tray] => :command(:scrap(name(tray)))
-    ["WASTE", code] => :command(:waste(parse_code(code)?.piece else fail Refusal.bad))
+    ["WASTE", code] => :command(:waste(parse_code(code)?.print else fail Refusal.bad))
     ["STATUS", job] => :query(:status(name(job)))
     ["BYHAND", job] => :query(:by_hand(name(job)))
     ["REPRINTS", job] => :query(:reprints(name(job)))

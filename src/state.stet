@@ -2,7 +2,7 @@
 import server/rules
 import server/saved_state
 import server/store
-import ./codes { Name, Piece }
+import ./codes { Name, Print }
 import ./jobs { Jobs, LetterKey }
 import ./letters { Letter }
 import ./line { Line }
@@ -30,8 +30,8 @@ pub State is saved_state.Stored {
 
     slots_agree = after.trays.slots.all_changes(before.trays.slots, (key, earlier, _) => {
       after.slot_is_accounted_for(key)
-        and (earlier is not some(:cleared(piece))
-          or after.letter_is_in_its_slot((piece.job, piece.letter)))
+        and (earlier is not some(:cleared(print))
+          or after.letter_is_in_its_slot((print.job, print.letter)))
     })
 
     tx.guard_rule("each complete letter is in one cleared envelope", letters_agree and slots_agree)
@@ -77,14 +77,14 @@ fn place_of(letter: Letter?) -> SlotKey? {
 fn State.letter_is_in_its_slot(self, key: LetterKey) -> Bool {
   letter = @jobs.letters.get(key) else return true
   slot = place_of(letter) else return true
-  @trays.slots.get(slot) == :cleared(Piece { job: key.0, run: letter.latest.run, letter: key.1 })
+  @trays.slots.get(slot) == :cleared(Print { job: key.0, run: letter.latest.run, letter: key.1 })
 }
 
 // True unless the slot is cleared, and its letter isn't complete in it.
 fn State.slot_is_accounted_for(self, slot: SlotKey?) -> Bool {
   key = slot else return true
-  some(:cleared(piece)) = @trays.slots.get(key) else return true
-  place_of(@jobs.letters.get((piece.job, piece.letter))) == key
+  some(:cleared(print)) = @trays.slots.get(key) else return true
+  place_of(@jobs.letters.get((print.job, print.letter))) == key
 }
 
 // Runs `apply` on a draft of the State, and returns its reply once its edits are on disk. If it's
@@ -102,16 +102,16 @@ pub spec fn State.is_valid(self) -> Bool { agree(@jobs, @trays) }
 pub spec fn agree(jobs: Jobs, trays: Trays) -> Bool {
   every key: LetterKey {
     if jobs.letters.row(key) is some(letter) and letter.status is :complete(stacking) {
-      trays.slots.row((stacking.place.tray, stacking.place.position)) is some(:cleared(piece))
-        and piece.job == key.0
-        and piece.letter == key.1
-        and piece.run == letter.latest.run
+      trays.slots.row((stacking.place.tray, stacking.place.position)) is some(:cleared(print))
+        and print.job == key.0
+        and print.letter == key.1
+        and print.run == letter.latest.run
         and trays.trays.row(stacking.place.tray)?.is_hand == (stacking.maker is :hand(_))
     }
   }
     and every key: SlotKey {
-      if trays.slots.row(key) is some(:cleared(piece)) {
-        jobs.letters.row((piece.job, piece.letter))?.status is some(:complete(stacking))
+      if trays.slots.row(key) is some(:cleared(print)) {
+        jobs.letters.row((print.job, print.letter))?.status is some(:complete(stacking))
           and stacking.place.tray == key.0
           and stacking.place.position == key.1
       }

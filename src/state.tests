@@ -3,8 +3,8 @@ import ./helpers { Bench }
 import ./letters { PlaceInRun, Stacking }
 import ./reports { Place }
 
-const first = Piece { job: "j", run: 1, letter: 1 }
-const second = Piece { job: "j", run: 1, letter: 2 }
+const first = Print { job: "j", run: 1, letter: 1 }
+const second = Print { job: "j", run: 1, letter: 2 }
 
 fn at(position: reports.Position) -> Place { Place { tray: "t", position } }
 
@@ -20,15 +20,15 @@ fn is_allowed(make_edit: fn(edit State) fails Refusal) -> Bool {
   tx.broken_rule is none
 }
 
-fn complete(edit state: State, piece: Piece, place: Place) {
-  _ = state.trays.stack(place, :cleared(piece))
-  state.jobs.complete(piece, Stacking { place, maker: :machine(0) })
+fn complete(edit state: State, print: Print, place: Place) {
+  _ = state.trays.stack(place, :cleared(print))
+  state.jobs.complete(print, Stacking { place, maker: :machine(0) })
 }
 
 test "a letter is complete only along with an envelope that was cleared for it" {
   expect is_allowed(state => complete(edit state, second, at(2)))
   expect not is_allowed(state => complete(edit state, second, at(1)))
-  expect not is_allowed(state => complete(edit state, Piece { ..second, run: 2 }, at(2)))
+  expect not is_allowed(state => complete(edit state, Print { ..second, run: 2 }, at(2)))
   expect not is_allowed(state => { _ = state.trays.stack(at(2), :cleared(second)) })
   expect not is_allowed(state => { _ = state.trays.stack(at(2), :cleared(first)) })
 }

@@ -1,12 +1,12 @@
 // The trays that haven't left yet, and what's known of each position in them.
 import server/store
-import ./codes { Code, Name, Piece, Read }
+import ./codes { Code, Name, Print, Read }
 import ./judge { Fault }
 import ./refusal { Refusal }
 import ./reports { Place, Position }
 
 pub type Slot =
-  | cleared(Piece)
+  | cleared(Print)
   | suspect(Fault, address: Read)
   | unreported  // The stacker counted an envelope here, but the exit's report was lost.
   | pulled
@@ -76,9 +76,9 @@ pub fn Trays.check_hand_place(self, place: Place) {
 }
 
 // The place has to have passed `check_hand_place`.
-pub fn Trays.stack_by_hand(edit self, place: Place, piece: Piece) {
+pub fn Trays.stack_by_hand(edit self, place: Place, print: Print) {
   @trays.put(place.tray, Tray { size: place.position, is_miscounted: false, is_hand: true })
-  @slots.put((place.tray, place.position), :cleared(piece))
+  @slots.put((place.tray, place.position), :cleared(print))
 }
 
 pub fn Trays.slot(self, tray: Name, position: Int) -> Slot {
@@ -159,24 +159,24 @@ pub fn Trays.pulls(self, name: Name) -> List<Pull> {
   pulls.reversed()
 }
 
-// Records that an envelope is out of its tray. If it had been cleared, this returns its piece.
-pub fn Trays.pull(edit self, place: Place) -> Piece? {
+// Records that an envelope is out of its tray. If it had been cleared, this returns its print.
+pub fn Trays.pull(edit self, place: Place) -> Print? {
   if place.position > @size_of(place.tray) { fail Refusal.missing }
   slot = @slot(place.tray, place.position)
   @slots.put((place.tray, place.position), :pulled)
-  if slot is :cleared(piece) { piece } else { none }
+  if slot is :cleared(print) { print } else { none }
 }
 
 // Puts a cleared envelope on the pull list.
 pub fn Trays.take_back(edit self, place: Place) {
-  :cleared(piece) =
+  :cleared(print) =
     @slot(place.tray, place.position) else panic("a complete letter is in a cleared envelope")
-  @slots.put((place.tray, place.position), :suspect(:seen_again, :code(Code { piece, sheet: 1 })))
+  @slots.put((place.tray, place.position), :suspect(:seen_again, :code(Code { print, sheet: 1 })))
 }
 
-// Lets a tray go to the mail, and returns the pieces in it. `count` is the operator's count of its
+// Lets a tray go to the mail, and returns the prints in it. `count` is the operator's count of its
 // envelopes, which catches one that no camera reported. If this fails, discard its edits.
-pub fn Trays.release(edit self, name: Name, count: Int) -> List<Piece> {
+pub fn Trays.release(edit self, name: Name, count: Int) -> List<Print> {
   // No envelope that's in doubt is mailed.
   claim if succeeds {
     (old self).trays.row(name) is some(tray)
@@ -193,23 +193,23 @@ pub fn Trays.release(edit self, name: Name, count: Int) -> List<Piece> {
   claim if succeeds { @lacks_only(old self, name) }
 
   if not @pulls(name).is_empty() { fail Refusal.pulls }
-  pieces = @remove(name)
-  if pieces.size != count { fail Refusal.count }
-  pieces
+  prints = @remove(name)
+  if prints.size != count { fail Refusal.count }
+  prints
 }
 
-// Gives up on a tray, and returns the pieces that were cleared in it.
-pub fn Trays.scrap(edit self, name: Name) -> List<Piece> { @remove(name) }
+// Gives up on a tray, and returns the prints that were cleared in it.
+pub fn Trays.scrap(edit self, name: Name) -> List<Print> { @remove(name) }
 
-// Forgets a tray, and spends its label. Returns the pieces that were cleared in it.
-fn Trays.remove(edit self, name: Name) -> List<Piece> {
+// Forgets a tray, and spends its label. Returns the prints that were cleared in it.
+fn Trays.remove(edit self, name: Name) -> List<Print> {
   claim succeeds == ((old self).trays.row(name) is not none)
   claim if succeeds {
     (old self).has_cleared(name, result) and @lacks_only(old self, name)
   }
 
   tray = @trays.get(name) else fail Refusal.missing
-  pieces = @cleared_in(name, tray.size)
+  prints = @cleared_in(name, tray.size)
   keys = @slots.keys_in(:under(name))
   for done, key in keys {
     invariant every other: SlotKey {
@@ -221,18 +221,18 @@ fn Trays.remove(edit self, name: Name) -> List<Piece> {
 
   @trays.remove(name)
   @spent.put(name, ())
-  pieces
+  prints
 }
 
-fn Trays.cleared_in(self, name: Name, size: Position) -> List<Piece> {
-  claim @are_pieces_at(name, @cleared_positions(name, size), result)
+fn Trays.cleared_in(self, name: Name, size: Position) -> List<Print> {
+  claim @are_prints_at(name, @cleared_positions(name, size), result)
 
-  var pieces = List<Piece>()
+  var prints = List<Print>()
   for position in 1..size + 1 {
-    if @slot(name, position) is :cleared(piece) { pieces.push(piece) }
+    if @slot(name, position) is :cleared(print) { prints.push(print) }
   }
 
-  pieces
+  prints
 }
 
 // ## The terms of the claims
@@ -256,15 +256,15 @@ spec fn Trays.cleared_positions(self, name: Name, last: Int) -> [Int] {
   range_list(1, last + 1).filter(position => @slot_at(name, position) is some(:cleared(_)))
 }
 
-// These are the pieces that were cleared in the tray, one for each envelope, from the front.
-pub spec fn Trays.has_cleared(self, name: Name, pieces: [Piece]) -> Bool {
+// These are the prints that were cleared in the tray, one for each envelope, from the front.
+pub spec fn Trays.has_cleared(self, name: Name, prints: [Print]) -> Bool {
   @trays.row(name) is some(tray)
-    and @are_pieces_at(name, @cleared_positions(name, tray.size), pieces)
+    and @are_prints_at(name, @cleared_positions(name, tray.size), prints)
 }
 
-spec fn Trays.are_pieces_at(self, name: Name, positions: [Int], pieces: [Piece]) -> Bool {
-  pieces.size == positions.size
-    and every i in 0..pieces.size { @slot_at(name, positions[i]) == :cleared(pieces[i]) }
+spec fn Trays.are_prints_at(self, name: Name, positions: [Int], prints: [Print]) -> Bool {
+  prints.size == positions.size
+    and every i in 0..prints.size { @slot_at(name, positions[i]) == :cleared(prints[i]) }
 }
 
 // Nothing in the tray is in doubt, and it has this many cleared envelopes.
@@ -320,9 +320,9 @@ pub spec fn Trays.is_miscount_of(self, was: Trays, name: Name) -> Bool {
 
 // This envelope was cleared, and now has to be pulled as `seen_again`, under its own address.
 pub spec fn Trays.has_taken_back(self, was: Trays, key: SlotKey) -> Bool {
-  was.slots.row(key) is some(:cleared(piece))
+  was.slots.row(key) is some(:cleared(print))
     and @slots.row(key) is some(:suspect(:seen_again, :code(address)))
-    and address.piece == piece
+    and address.print == print
     and address.sheet == 1
 }
 
@@ -389,13 +389,13 @@ proof fn the_back_is_left_alone(envelopes: [Int], back: Int, pulls: [Pull]) {
   }
 }
 
-pub proof fn none_is_left_out(trays: Trays, name: Name, pieces: [Piece]) {
-  require trays.has_cleared(name, pieces)
+pub proof fn none_is_left_out(trays: Trays, name: Name, prints: [Print]) {
+  require trays.has_cleared(name, prints)
   claim every position: Int {
     if trays.trays.row(name) is some(tray)
         and 1 <= position <= tray.size
-        and trays.slots.row((name, position)) is some(:cleared(piece)) {
-      pieces.has(piece)
+        and trays.slots.row((name, position)) is some(:cleared(print)) {
+      prints.has(print)
     }
   } by {
     if trays.trays.row(name) is some(tray)

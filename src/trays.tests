@@ -249,7 +249,7 @@ test "a release doesn't wait for a read that its camera has contradicted" {
 
 test "a position that an earlier build saved keeps its print" {
   address = codes.parse_code("a/1/1/1") else panic("it's a barcode")
-  expect saved_row<Slot>("c11af483076439b508f201014161") == :cleared(address.piece)
+  expect saved_row<Slot>("c11af483076439b508f201014161") == :cleared(address.print)
   expect saved_row<Slot>("c2ba3cc00f66c1c595824006641c83076439b508f20102416101")
     == :suspect(:double_feed, codes.parse_read("a/1/2/1"))
 }
