@@ -16,12 +16,18 @@ pub fn Dice.one_in(edit self, n: Int) -> Bool { @has_faults and @below(n) == 0 }
 
 pub data Paper { job: Text, run: Int, letter: Int, sheet: Int }
 
-// A job, a run and a letter.
-pub type Print = (Text, Int, Int)
+// One run's copy of a letter.
+pub data Print { job: Text, run: Int, letter: Int }
 
-pub fn Paper.print_code(self) -> Text { "{@job}/{@run}/{@letter}" }
+pub fn Paper.print(self) -> Print { Print { job: @job, run: @run, letter: @letter } }
 
-pub fn Paper.barcode(self) -> Text { "{@print_code()}/{@sheet}" }
+pub fn Paper.barcode(self) -> Text { "{@job}/{@run}/{@letter}/{@sheet}" }
+
+// Returns none unless the word is a barcode.
+pub fn print_in(word: Str) -> Print? {
+  [job, run, letter, _] = word.split('/').list()[..] else return none
+  Print { job, run: try run.to_int(), letter: try letter.to_int() }
+}
 
 // What the feeder picks up in one go. Its camera sees one sheet, however many are stuck together.
 data Pick { visible: Paper, all: List<Paper>, is_readable: Bool }
@@ -96,11 +102,11 @@ pub fn Machine.has_put_out(self, print: Print) -> Bool { @gone.has(print) }
 
 fn Machine.put_out(edit self, pocket: Pocket) {
   for pick in pocket.picks {
-    @gone.extend(pick.all.map(paper => (paper.job, paper.run, paper.letter)))
+    @gone.extend(pick.all.map(paper => paper.print()))
     @spares.extend(pick.all)
   }
 
-  if pocket.front is some(paper) { _ = @gone.add((paper.job, paper.run, paper.letter)) }
+  if pocket.front is some(paper) { _ = @gone.add(paper.print()) }
 }
 
 // Someone takes out whatever is on the line, and sets the counter.

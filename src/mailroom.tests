@@ -2,7 +2,7 @@
 // uses none of the server's rules to judge what's mailed.
 import ./helpers { Bench }
 import ./judge { Layout }
-import ./machine { Dice, Envelope, Machine, Paper, Tray }
+import ./machine { Dice, Envelope, Machine, Paper, Print, Tray }
 import ./network { Network }
 
 data Job { name: Text, sheet_counts: List<Int>, latest_runs: List<Int>, last_run: Int = 1 }
@@ -21,9 +21,9 @@ type Mailroom {
   has_repairs: Bool,
   pulled: List<List<Paper>> = [],  // what's in the envelopes that are waiting to be repaired
   // for each print that's in a good hand envelope, the settled pockets it had been in by then
-  repaired: Map<Text, Int> = Map(),
+  repaired: Map<Print, Int> = Map(),
   has_waste: Bool,
-  ruined: Set<Text> = Set(),  // the prints with a sheet in the waste or in a rejected set
+  ruined: Set<Print> = Set(),  // the prints with a sheet in the waste or in a rejected set
   is_running: Bool = false,
   events: Set<Text> = Set(),
 }
@@ -41,10 +41,10 @@ fn Mailroom.load_job(edit self, name: Str, letters: Int) {
   request = "JOB {name} {sheet_counts.map(count => "{count}").join(" ")}"
   expect @bench.send(request).starts_with("OK")
   @jobs.push(Job { name, sheet_counts, latest_runs: List.filled(letters, 1) })
-  @print(name, 1)
+  @load_run(name, 1)
 }
 
-fn Mailroom.print(edit self, job: Str, run: Int) {
+fn Mailroom.load_run(edit self, job: Str, run: Int) {
   stack = numbers_in(@bench.send("RUN {job} {run}")).flat_map(line => {
     List.filled_by(line[1], i => Paper { job, run, letter: line[0], sheet: i + 1 })
   })
@@ -65,7 +65,7 @@ fn Mailroom.order_reprints(edit self, at: Int) {
   expect @bench.send("RUN {job.name} {run}") == listed
   @jobs[at].last_run = run
   for line in numbers_in(listed) { @jobs[at].latest_runs[line[0] - 1] = run }
-  @print(job.name, run)
+  @load_run(job.name, run)
 }
 
 // Neither a run nor a tray has to wait for a line that's stopped.
@@ -90,10 +90,10 @@ fn Mailroom.end_run(edit self, at: Int) {
 fn Mailroom.check_reprint_list(edit self, at: Int) {
   job = @jobs[at]
   for line in numbers_in(@bench.send("REPRINTS {job.name}")) {
-    run = job.latest_runs[line[0] - 1]
-    expect @machine.has_put_out((job.name, run, line[0]))
-      or not @open_runs.has(Run { job: job.name, number: run })
-      or @ruined.has("{job.name}/{run}/{line[0]}")
+    print = Print { job: job.name, run: job.latest_runs[line[0] - 1], letter: line[0] }
+    expect @machine.has_put_out(print)
+      or not @open_runs.has(Run { job: job.name, number: print.run })
+      or @ruined.has(print)
   }
 }
 
@@ -164,16 +164,16 @@ fn Mailroom.tend_tray(edit self, at: Int) {
 // Whether a camera has read one of these sheets' prints in a pocket that isn't settled.
 fn Mailroom.is_on_the_line(self, papers: [Paper]) -> Bool {
   unsettled = @network.unsettled_prints(@machine.layout)
-  papers.any(paper => unsettled.has(paper.print_code()))
+  papers.any(paper => unsettled.has(paper.print()))
 }
 
 // No print is mailed once the server has settled a sheet of it in another pocket, or one has been
 // scanned as waste or in a rejected set, unless it was repaired after that.
 fn Mailroom.mail(edit self, contents: List<Paper>, is_hand: Bool) {
   for paper in contents {
-    pockets = @network.pocket_counts.get(paper.print_code()) else 0
-    expect if is_hand { @repaired.get(paper.print_code()) == pockets } else { pockets == 1 }
-    expect is_hand or not @ruined.has(paper.print_code())
+    pockets = @network.pocket_counts.get(paper.print()) else 0
+    expect if is_hand { @repaired.get(paper.print()) == pockets } else { pockets == 1 }
+    expect is_hand or not @ruined.has(paper.print())
   }
 
   if is_hand { _ = @events.add("a hand envelope was mailed") }
@@ -373,7 +373,7 @@ fn Mailroom.scan(edit self, papers: List<Paper>) {
 fn Mailroom.expect_rejection(edit self, request: Str, reason: Str, legible: [Paper]) {
   before = legible.map(paper => @status_of(paper))
   complete = legible.filter(paper => @status_of(paper) == "complete")
-  prints = Set.of(complete.map(paper => paper.print_code()))
+  prints = Set.of(complete.map(paper => paper.print()))
   expect @bench.send(request) == "OK rejected reason={reason} taken_back={prints.size}"
   for at, paper in legible {
     was_live = before[at] is "outstanding" | "complete"
@@ -383,7 +383,7 @@ fn Mailroom.expect_rejection(edit self, request: Str, reason: Str, legible: [Pap
     }
   }
 
-  @ruined.extend(legible.map(paper => paper.print_code()))
+  @ruined.extend(legible.map(paper => paper.print()))
   for print in prints {
     _ = @repaired.swap_remove(print)
     _ = @events.add("a rejected set took an envelope back")
@@ -396,7 +396,7 @@ fn Mailroom.seal(edit self, label: Str, contents: List<Paper>) {
     @machine.trays.insert(0, Tray { label, is_on_stacker: false, is_hand: true })
   }
 
-  print = contents[0].print_code()
+  print = contents[0].print()
   @repaired[print] = @network.pocket_counts.get(print) else 0
   edit tray = @machine.trays[0]
   tray.stacked += 1
@@ -418,8 +418,8 @@ fn Mailroom.waste(edit self, paper: Paper) {
     }
   }
 
-  _ = @ruined.add(paper.print_code())
-  _ = @repaired.swap_remove(paper.print_code())
+  _ = @ruined.add(paper.print())
+  _ = @repaired.swap_remove(paper.print())
   _ = @events.add("a wasted print was {status}")
   if is_live and @is_on_the_line([paper]) { _ = @events.add("a wasted print was on the line") }
 }

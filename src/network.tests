@@ -2,7 +2,7 @@
 // account of what got through, so it knows the exact reply to each datagram.
 import ./helpers { Bench }
 import ./judge { Layout }
-import ./machine { Dice, Sighting }
+import ./machine { Dice, Print, Sighting, print_in }
 
 const stations: List<Text> = ["FEEDER", "INSERTER", "EXIT"]
 
@@ -22,8 +22,8 @@ pub type Network {
   next_cycle: Int? = none,  // the first that the server can't have gone past, if it's running
   waiting: Set<Heading> = Set(),  // the reports from that cycle on that have got through
   believed: Map<Heading, Text?> = Map(),  // none once the camera has contradicted itself
-  // for each JOB/RUN/LETTER, the number of settled pockets in which a camera read it
-  pub readonly pocket_counts: Map<Text, Int> = Map(),
+  // for each print, the number of settled pockets in which a camera read it
+  pub readonly pocket_counts: Map<Print, Int> = Map(),
   pub events: Set<Text> = Set(),
 }
 
@@ -145,9 +145,9 @@ fn Network.count_pocket(edit self, cycle: Int, layout: Layout) {
   for print in @prints_in_pocket(cycle, layout) { @pocket_counts.increment(print) }
 }
 
-// Each JOB/RUN/LETTER that a camera has read in a pocket that isn't settled.
-pub fn Network.unsettled_prints(self, layout: Layout) -> Set<Text> {
-  var prints = Set<Text>()
+// Each print that a camera has read in a pocket that isn't settled.
+pub fn Network.unsettled_prints(self, layout: Layout) -> Set<Print> {
+  var prints = Set<Print>()
   next = @next_cycle else return prints
   last = @waiting.map(heading => heading.1).max() else next
   for cycle in next..=last + layout.to_exit { prints.add_all(@prints_in_pocket(cycle, layout)) }
@@ -155,18 +155,16 @@ pub fn Network.unsettled_prints(self, layout: Layout) -> Set<Text> {
 }
 
 // The prints that were read in the pocket that reaches the exit in this cycle.
-fn Network.prints_in_pocket(self, cycle: Int, layout: Layout) -> Set<Text> {
+fn Network.prints_in_pocket(self, cycle: Int, layout: Layout) -> Set<Print> {
   fed = cycle - layout.to_exit
   beliefs = [
     @belief("FEEDER", fed),
     @belief("INSERTER", fed + layout.to_inserter),
     @belief("EXIT", cycle),
   ]
-  var prints = Set<Text>()
+  var prints = Set<Print>()
   for belief in beliefs {
-    for word in belief.words() {
-      if word.has('/') { _ = prints.add(word.cut_last('/').0) }
-    }
+    prints.extend(belief.words().filter_map(word => print_in(word)))
   }
 
   prints
