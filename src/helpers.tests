@@ -54,42 +54,43 @@ pub fn empty_cycles(first: Int, last: Int) -> List<Text> {
 
 fn address(pocket: Str) -> Str { pocket.trim_prefix("!").cut(' ').0 }
 
-pub type Bench { pub state: State = State {}, pub layout: Layout = layout }
+// The whole server, without its network or its disk. `layout` stands for its options.
+pub type Server { pub state: State = State {}, pub layout: Layout = layout }
 
 // Loads job j, and starts the line at cycle 0.
-pub fn Bench.new(sheet_counts: Str) -> Bench {
-  var bench = Bench {}
-  expect bench.send("JOB j {sheet_counts}").starts_with("OK")
-  expect bench.send("START 0") == "OK"
-  bench
+pub fn Server.new(sheet_counts: Str) -> Server {
+  var server = Server {}
+  expect server.send("JOB j {sheet_counts}").starts_with("OK")
+  expect server.send("START 0") == "OK"
+  server
 }
 
 // Loads job a, and leaves the short line stopped.
-pub fn Bench.stopped(sheet_counts: Str) -> Bench {
-  var bench = Bench { layout: short_line }
-  expect bench.send("JOB a {sheet_counts}").starts_with("OK")
-  bench
+pub fn Server.stopped(sheet_counts: Str) -> Server {
+  var server = Server { layout: short_line }
+  expect server.send("JOB a {sheet_counts}").starts_with("OK")
+  server
 }
 
 // Loads job a, and starts the short line at cycle 1.
-pub fn Bench.on_short_line(sheet_counts: Str) -> Bench {
-  var bench = Bench.stopped(sheet_counts)
-  expect bench.send("START 1") == "OK"
-  bench
+pub fn Server.on_short_line(sheet_counts: Str) -> Server {
+  var server = Server.stopped(sheet_counts)
+  expect server.send("START 1") == "OK"
+  server
 }
 
 // Job a's only letter has two sheets, and is complete at the front of tray t. Cycle 10 is next.
-pub fn Bench.with_good_letter() -> Bench {
-  var bench = Bench.on_short_line("2")
-  bench.hear_all(good_letter())
-  bench
+pub fn Server.with_good_letter() -> Server {
+  var server = Server.on_short_line("2")
+  server.hear_all(good_letter())
+  server
 }
 
 pub fn good_letter() -> List<Text> {
   datagrams(1, "t", ["a/1/1/1 a/1/1/2", "", "", "", "", "", ""], short_line)
 }
 
-pub fn Bench.send(edit self, line: Str) -> Text {
+pub fn Server.send(edit self, line: Str) -> Text {
   request = requests.parse(line) catch e { return "ERR {e.name}" }
   options = @layout
   match request {
@@ -98,35 +99,35 @@ pub fn Bench.send(edit self, line: Str) -> Text {
   }
 }
 
-pub fn Bench.hear(edit self, text: Str) -> Text {
+pub fn Server.hear(edit self, text: Str) -> Text {
   datagram = reports.parse(text) else panic("{text} has no heading")
   report = datagram.report else panic("{text} is malformed")
   @change(state => reconcile.hear(edit state, datagram.station, datagram.cycle, report).name)
 }
 
-pub fn Bench.hear_all(edit self, texts: [Text]) {
+pub fn Server.hear_all(edit self, texts: [Text]) {
   for text in texts { expect @hear(text) == "accepted" }
 }
 
-pub fn Bench.next_cycle(self) -> Int { @state.line.shift?.next_cycle else panic("it's stopped") }
+pub fn Server.next_cycle(self) -> Int { @state.line.shift?.next_cycle else panic("it's stopped") }
 
 // The datagrams for these pockets, if they're the next to be fed.
-pub fn Bench.next_datagrams(self, tray: Str, pockets: [Str]) -> List<Text> {
+pub fn Server.next_datagrams(self, tray: Str, pockets: [Str]) -> List<Text> {
   shift = @state.line.shift else panic("it's stopped")
   datagrams(shift.next_cycle, tray, pockets, shift.layout)
 }
 
-pub fn Bench.feed(edit self, tray: Str, pockets: [Str]) {
+pub fn Server.feed(edit self, tray: Str, pockets: [Str]) {
   @hear_all(@next_datagrams(tray, pockets))
 }
 
 // The status of each letter in job j.
-pub fn Bench.statuses(self) -> Text {
+pub fn Server.statuses(self) -> Text {
   @state.jobs.letters.all().under("j").values().map(letter => "{letter.status.word()}").join(" ")
 }
 
 // As the store does, this discards a change that's refused, and runs the rules on any other.
-fn Bench.change(edit self, apply: fn(edit State) -> Text fails Refusal) -> Text {
+fn Server.change(edit self, apply: fn(edit State) -> Text fails Refusal) -> Text {
   var draft = copy @state, tx = saved_state.fake_tx("", Moment.epoch())
   reply = apply(edit draft) catch e { return "ERR {e.name}" }
   saved_state.run_rules(@state, draft, edit tx)

@@ -1,68 +1,68 @@
-import ./helpers { Bench, datagrams }
+import ./helpers { Server, datagrams }
 
 // Letters 1 and 3 were rejected, and have been ordered again as run 2.
-fn bench_with_reprints() -> Bench {
-  var bench = Bench("2 1 1")
-  bench.feed("t", ["!j/1/1/1 j/1/1/2", "j/1/2/1", "!j/1/3/1"])
-  expect bench.send("REPRINTS j") == "OK 2\n1 sheets=2\n3 sheets=1"
-  expect bench.send("REPRINT j") == "OK run=2"
-  bench
+fn server_with_reprints() -> Server {
+  var server = Server("2 1 1")
+  server.feed("t", ["!j/1/1/1 j/1/1/2", "j/1/2/1", "!j/1/3/1"])
+  expect server.send("REPRINTS j") == "OK 2\n1 sheets=2\n3 sheets=1"
+  expect server.send("REPRINT j") == "OK run=2"
+  server
 }
 
 test "a reprint completes its letter" {
-  var bench = bench_with_reprints()
-  expect bench.send("RUN j 2") == "OK 2\n1 sheets=2\n3 sheets=1"
-  bench.feed("u", ["j/2/1/1 j/2/1/2", "j/2/3/1"])
-  expect bench.send("RELEASE u 2") == "OK mailed=2"
-  expect bench.send("STATUS j") == "OK runs=2 outstanding=0 complete=1 listed=0 mailed=2"
-  expect bench.send("RUN j 2") == "OK 0"
+  var server = server_with_reprints()
+  expect server.send("RUN j 2") == "OK 2\n1 sheets=2\n3 sheets=1"
+  server.feed("u", ["j/2/1/1 j/2/1/2", "j/2/3/1"])
+  expect server.send("RELEASE u 2") == "OK mailed=2"
+  expect server.send("STATUS j") == "OK runs=2 outstanding=0 complete=1 listed=0 mailed=2"
+  expect server.send("RUN j 2") == "OK 0"
 }
 
 test "nothing that happens to an earlier print lists a letter whose reprint is outstanding" {
-  var bench = bench_with_reprints()
-  bench.feed("u", ["j/1/1/1 j/1/1/2", "?", "!j/1/3/1"])
-  expect bench.send("END j 1") == "OK listed=0"
-  expect bench.send("SCRAP u") == "OK listed=0"
-  expect bench.send("STOP") == "OK"
-  expect bench.send("REPRINTS j") == "OK 0"
-  expect bench.send("REPRINT j") == "ERR nothing"
+  var server = server_with_reprints()
+  server.feed("u", ["j/1/1/1 j/1/1/2", "?", "!j/1/3/1"])
+  expect server.send("END j 1") == "OK listed=0"
+  expect server.send("SCRAP u") == "OK listed=0"
+  expect server.send("STOP") == "OK"
+  expect server.send("REPRINTS j") == "OK 0"
+  expect server.send("REPRINT j") == "ERR nothing"
 }
 
 test "an earlier print that turns up whole has to be pulled" {
-  var bench = Bench("1")
-  expect bench.send("END j 1") == "OK listed=1"
-  if each(false, true) { expect bench.send("REPRINT j") == "OK run=2" }
-  bench.feed("t", ["j/1/1/1"])
-  expect bench.send("PULLS t") == "OK 1\n1 from_front=1 reason=unexpected address=j/1/1/1"
+  var server = Server("1")
+  expect server.send("END j 1") == "OK listed=1"
+  if each(false, true) { expect server.send("REPRINT j") == "OK run=2" }
+  server.feed("t", ["j/1/1/1"])
+  expect server.send("PULLS t") == "OK 1\n1 from_front=1 reason=unexpected address=j/1/1/1"
 }
 
 test "a reprint that's spoiled or never seen is listed again" {
-  var bench = bench_with_reprints()
-  bench.feed("u", ["j/2/1/1 j/1/1/2"])
-  expect bench.send("REPRINTS j") == "OK 1\n1 sheets=2"
-  expect bench.send("REPRINT j") == "OK run=3"
-  expect bench.send("END j 2") == "OK listed=1"
-  expect bench.send("REPRINTS j") == "OK 1\n3 sheets=1"
-  expect bench.send("LETTER j 1") == "OK outstanding sheets=2 run=3"
+  var server = server_with_reprints()
+  server.feed("u", ["j/2/1/1 j/1/1/2"])
+  expect server.send("REPRINTS j") == "OK 1\n1 sheets=2"
+  expect server.send("REPRINT j") == "OK run=3"
+  expect server.send("END j 2") == "OK listed=1"
+  expect server.send("REPRINTS j") == "OK 1\n3 sheets=1"
+  expect server.send("LETTER j 1") == "OK outstanding sheets=2 run=3"
 }
 
 test "a run can't be ended while one of its sheets is on the line" {
-  var bench = Bench("1")
-  expect bench.hear("FEEDER 0 SHEETS j/1/1/1") == "accepted"
+  var server = Server("1")
+  expect server.hear("FEEDER 0 SHEETS j/1/1/1") == "accepted"
   for cycle in 0..=3 {
-    expect bench.send("END j 1") == "ERR waiting"
-    if cycle > 0 { _ = bench.hear("FEEDER {cycle} EMPTY") }
-    for station in ["INSERTER", "EXIT"] { _ = bench.hear("{station} {cycle} EMPTY") }
+    expect server.send("END j 1") == "ERR waiting"
+    if cycle > 0 { _ = server.hear("FEEDER {cycle} EMPTY") }
+    for station in ["INSERTER", "EXIT"] { _ = server.hear("{station} {cycle} EMPTY") }
   }
 
-  expect bench.statuses() == "listed"
-  expect bench.send("END j 1") == "OK listed=0"
+  expect server.statuses() == "listed"
+  expect server.send("END j 1") == "OK listed=0"
 }
 
 test "a reprint that only the inserter or the exit has reported so far isn't listed again" {
-  var bench = Bench("1")
-  expect bench.send("END j 1") == "OK listed=1"
-  expect bench.send("REPRINT j") == "OK run=2"
+  var server = Server("1")
+  expect server.send("END j 1") == "OK listed=1"
+  expect server.send("REPRINT j") == "OK run=2"
 
   on_time = each("INSERTER", "EXIT")
   var late = List<Text>()
@@ -70,59 +70,59 @@ test "a reprint that only the inserter or the exit has reported so far isn't lis
     if text.contains("j/2/1/1") and not text.starts_with(on_time) {
       late.push(text)
     } else {
-      expect bench.hear(text) == "accepted"
+      expect server.hear(text) == "accepted"
     }
   }
 
-  expect bench.send("END j 2") == "ERR waiting"
-  for text in late { expect bench.hear(text) == "accepted" }
-  expect bench.send("END j 2") == "OK listed=0"
-  expect bench.statuses() == "complete"
+  expect server.send("END j 2") == "ERR waiting"
+  for text in late { expect server.hear(text) == "accepted" }
+  expect server.send("END j 2") == "OK listed=0"
+  expect server.statuses() == "complete"
 }
 
 test "a run waits for any sheet with its job and number, and a hand set only for its own print" {
-  var bench = Bench.stopped("1 1")
+  var server = Server.stopped("1 1")
   for request in ["JOB b 1", "WASTE a/1/1/1", "REPRINT a", "START 1"] {
-    expect bench.send(request).starts_with("OK")
+    expect server.send(request).starts_with("OK")
   }
 
   // Job b has no letter 7.
-  expect bench.hear("FEEDER 1 SHEETS a/2/1/1 b/1/7/1") == "accepted"
-  for request in ["END a 2", "END b 1"] { expect bench.send(request) == "ERR waiting" }
-  expect bench.send("END a 1") == "OK listed=1"
-  expect bench.send("HAND h 1 b7 b/1/1/1") == "OK cleared"
+  expect server.hear("FEEDER 1 SHEETS a/2/1/1 b/1/7/1") == "accepted"
+  for request in ["END a 2", "END b 1"] { expect server.send(request) == "ERR waiting" }
+  expect server.send("END a 1") == "OK listed=1"
+  expect server.send("HAND h 1 b7 b/1/1/1") == "OK cleared"
 }
 
 test "a job or a run that doesn't exist is missing" {
-  var bench = Bench("1")
+  var server = Server("1")
   request = each("STATUS k", "REPRINTS k", "REPRINT k", "RUN k 1", "END k 1", "RUN j 2", "END j 2")
-  expect bench.send(request) == "ERR missing"
+  expect server.send(request) == "ERR missing"
 }
 
 test "a job is forgotten only once it's all mailed, and its name stays taken" {
-  var bench = Bench("1")
-  expect bench.send("FORGET j") == "ERR unfinished"
-  bench.feed("t", ["j/1/1/1"])
-  expect bench.send("FORGET j") == "ERR unfinished"
-  expect bench.send("RELEASE t 1") == "OK mailed=1"
-  expect bench.send("CANCEL j") == "ERR begun"
-  expect bench.send("FORGET j") == "OK"
+  var server = Server("1")
+  expect server.send("FORGET j") == "ERR unfinished"
+  server.feed("t", ["j/1/1/1"])
+  expect server.send("FORGET j") == "ERR unfinished"
+  expect server.send("RELEASE t 1") == "OK mailed=1"
+  expect server.send("CANCEL j") == "ERR begun"
+  expect server.send("FORGET j") == "OK"
   for request in ["STATUS j", "CANCEL j", "LETTER j 1"] {
-    expect bench.send(request) == "ERR missing"
+    expect server.send(request) == "ERR missing"
   }
 
-  expect bench.send("JOB j 1") == "ERR exists"
+  expect server.send("JOB j 1") == "ERR exists"
 }
 
 test "a wrong job list can be replaced, until a letter is complete or reprinted" {
-  var bench = Bench("1")
-  bench.feed("t", ["j/1/1/1 j/1/1/2"])
-  expect bench.send("CANCEL j") == "OK"
-  expect bench.send("JOB j 2") == "OK letters=1 sheets=2"
+  var server = Server("1")
+  server.feed("t", ["j/1/1/1 j/1/1/2"])
+  expect server.send("CANCEL j") == "OK"
+  expect server.send("JOB j 2") == "OK letters=1 sheets=2"
 
-  bench.feed("u", ["j/1/1/1 j/1/1/2"])
-  expect bench.send("CANCEL j") == "ERR begun"
-  expect bench.send("SCRAP u") == "OK listed=1"
-  expect bench.send("REPRINT j") == "OK run=2"
-  expect bench.send("CANCEL j") == "ERR begun"
+  server.feed("u", ["j/1/1/1 j/1/1/2"])
+  expect server.send("CANCEL j") == "ERR begun"
+  expect server.send("SCRAP u") == "OK listed=1"
+  expect server.send("REPRINT j") == "OK run=2"
+  expect server.send("CANCEL j") == "ERR begun"
 }

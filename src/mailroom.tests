@@ -1,6 +1,6 @@
 // A whole mailroom, with a faulty machine and an operator who mails whatever the server allows. It
 // uses none of the server's rules to judge what's mailed.
-import ./helpers { Bench }
+import ./helpers { Server }
 import ./judge { Layout }
 import ./machine { Dice, Envelope, Machine, Paper, Print, Tray }
 import ./network { Network }
@@ -10,7 +10,7 @@ data Job { name: Text, sheet_counts: List<Int>, latest_runs: List<Int>, last_run
 data Run { job: Text, number: Int }
 
 type Mailroom {
-  bench: Bench,
+  server: Server,
   dice: Dice,
   machine: Machine,
   network: Network,
@@ -39,13 +39,13 @@ fn numbers_in(reply: Str) -> List<List<Int>> {
 fn Mailroom.load_job(edit self, name: Str, letters: Int) {
   sheet_counts = List.filled_by(letters, _ => 1 + @dice.below(3))
   request = "JOB {name} {sheet_counts.map(count => "{count}").join(" ")}"
-  expect @bench.send(request).starts_with("OK")
+  expect @server.send(request).starts_with("OK")
   @jobs.push(Job { name, sheet_counts, latest_runs: List.filled(letters, 1) })
   @load_run(name, 1)
 }
 
 fn Mailroom.load_run(edit self, job: Str, run: Int) {
-  stack = numbers_in(@bench.send("RUN {job} {run}")).flat_map(line => {
+  stack = numbers_in(@server.send("RUN {job} {run}")).flat_map(line => {
     List.filled_by(line[1], i => Paper { job, run, letter: line[0], sheet: i + 1 })
   })
 
@@ -56,13 +56,13 @@ fn Mailroom.load_run(edit self, job: Str, run: Int) {
 fn Mailroom.order_reprints(edit self, at: Int) {
   @check_reprint_list(at)
   job = @jobs[at]
-  listed = @bench.send("REPRINTS {job.name}")
-  reply = @bench.send("REPRINT {job.name}")
+  listed = @server.send("REPRINTS {job.name}")
+  reply = @server.send("REPRINT {job.name}")
   run = job.last_run + 1
   expect reply == if listed == "OK 0" { "ERR nothing" } else { "OK run={run}" }
   if listed == "OK 0" { return }
 
-  expect @bench.send("RUN {job.name} {run}") == listed
+  expect @server.send("RUN {job.name} {run}") == listed
   @jobs[at].last_run = run
   for line in numbers_in(listed) { @jobs[at].latest_runs[line[0] - 1] = run }
   @load_run(job.name, run)
@@ -79,7 +79,7 @@ fn Mailroom.must_wait(edit self, reply: Str) -> Bool {
 fn Mailroom.end_run(edit self, at: Int) {
   run = @open_runs[at]
   if not @machine.has_fed_all_of(run.job, run.number) { return }
-  reply = @bench.send("END {run.job} {run.number}")
+  reply = @server.send("END {run.job} {run.number}")
   if @must_wait(reply) { return }
   expect reply.starts_with("OK listed=")
   _ = @open_runs.remove(at)
@@ -89,7 +89,7 @@ fn Mailroom.end_run(edit self, at: Int) {
 // operator has said that it's ruined.
 fn Mailroom.check_reprint_list(edit self, at: Int) {
   job = @jobs[at]
-  for line in numbers_in(@bench.send("REPRINTS {job.name}")) {
+  for line in numbers_in(@server.send("REPRINTS {job.name}")) {
     print = Print { job: job.name, run: job.latest_runs[line[0] - 1], letter: line[0] }
     expect @machine.has_put_out(print)
       or not @open_runs.has(Run { job: job.name, number: print.run })
@@ -113,7 +113,7 @@ fn Mailroom.pull(edit self, at: Int, listing: Str) -> Bool {
       @pulled.push(envelope.contents)
     }
 
-    expect @bench.send("PULLED {@machine.trays[at].label} {pull[0]}") == "OK"
+    expect @server.send("PULLED {@machine.trays[at].label} {pull[0]}") == "OK"
   }
 
   is_done
@@ -121,7 +121,7 @@ fn Mailroom.pull(edit self, at: Int, listing: Str) -> Bool {
 
 fn Mailroom.tend_tray(edit self, at: Int) {
   label = @machine.trays[at].label
-  listing = @bench.send("PULLS {label}")
+  listing = @server.send("PULLS {label}")
   if @must_wait(listing) { return }
   if @is_miscounted(label, listing) { return @scrap(at) }
 
@@ -143,7 +143,7 @@ fn Mailroom.tend_tray(edit self, at: Int) {
   if @dice.one_in(2) { @take_out_unreported(at) }
 
   envelopes = @machine.trays[at].envelopes
-  reply = @bench.send("RELEASE {label} {envelopes.size}")
+  reply = @server.send("RELEASE {label} {envelopes.size}")
   if not is_pulled {
     expect reply == "ERR pulls"
   } else if reply == "ERR count" {
@@ -182,7 +182,7 @@ fn Mailroom.mail(edit self, contents: List<Paper>, is_hand: Bool) {
 
 // The operator makes the count agree, by taking out what's behind the last position on record.
 fn Mailroom.take_out_unreported(edit self, at: Int) {
-  listing = @bench.send("TRAYS")
+  listing = @server.send("TRAYS")
   edit tray = @machine.trays[at]
   row = listing.lines()[1..].find_where(line => line.starts_with("{tray.label} "))
     else panic("a tray with a pull list is listed")
@@ -197,12 +197,12 @@ fn Mailroom.take_out_unreported(edit self, at: Int) {
 // Whether the server has gone past the cycle in which the tray got its last envelope.
 fn Mailroom.has_caught_up_with(self, at: Int) -> Bool {
   last = @machine.trays[at].last_cycle else return true
-  not @is_running or last < @bench.next_cycle()
+  not @is_running or last < @server.next_cycle()
 }
 
 fn Mailroom.scrap(edit self, at: Int) {
   label = @machine.trays[at].label
-  reply = @bench.send("SCRAP {label}")
+  reply = @server.send("SCRAP {label}")
   if @must_wait(reply) or reply == "ERR missing" { return }
   expect reply.starts_with("OK listed=")
   _ = @machine.spent_labels.add(label)
@@ -219,11 +219,11 @@ fn Mailroom.is_miscounted(edit self, label: Str, reply: Str) -> Bool {
 
 // Once every tray has left, any that the server still lists came from a late report.
 fn Mailroom.scrap_leftovers(edit self) {
-  trays = @bench.send("TRAYS")
+  trays = @server.send("TRAYS")
   for row, line in trays.lines()[1..] {
     label = line.cut(' ').0
-    listing = @bench.send("PULLS {label}")
-    reply = @bench.send("SCRAP {label}")
+    listing = @server.send("PULLS {label}")
+    reply = @server.send("SCRAP {label}")
     if @machine.spent_labels.has(label) {
       expect @is_miscounted(label, listing) and reply == "OK listed=0"
     } else {
@@ -240,7 +240,7 @@ fn Mailroom.tear(edit self, at: Int) {
   tray = @machine.trays[at]
   if tray.envelopes.is_empty() { return }
   torn = @dice.below(tray.envelopes.size)
-  reply = @bench.send("PULLED {tray.label} {tray.envelopes[torn].position}")
+  reply = @server.send("PULLED {tray.label} {tray.envelopes[torn].position}")
   if reply == "ERR missing" or @is_miscounted(tray.label, reply) { return }
   expect reply == "OK"
   _ = @machine.trays[at].envelopes.remove(torn)
@@ -274,22 +274,22 @@ fn Mailroom.attend(edit self) {
 // on their way have to arrive while it's stopped.
 fn Mailroom.start(edit self) {
   is_reset = @dice.below(2) == 0
-  if is_reset { @network.drain(edit @dice, edit @bench) }
+  if is_reset { @network.drain(edit @dice, edit @server) }
   @machine.clear(if is_reset { 0 } else { @machine.cycle + @dice.below(2) * 1_000_000 })
-  expect @bench.send("START {@machine.cycle}") == "OK"
+  expect @server.send("START {@machine.cycle}") == "OK"
   @network.start(@machine.cycle)
   @is_running = true
 }
 
 fn Mailroom.stop(edit self) {
-  expect @bench.send("STOP") == "OK"
+  expect @server.send("STOP") == "OK"
   @network.stop(@machine.layout)
   @is_running = false
 }
 
 fn Mailroom.turn(edit self) {
   sightings = @machine.turn(edit @dice)
-  @network.carry(edit @dice, edit @bench, sightings)
+  @network.carry(edit @dice, edit @server, sightings)
 }
 
 // Feeds all that's in the hopper, and deals with everything that comes of it. In some shifts the
@@ -311,7 +311,7 @@ fn Mailroom.work_shift(edit self) {
   Layout { to_inserter, to_exit, drift } = @machine.layout
   for _ in to_exit..to_inserter + drift { @turn() }
 
-  @network.drain(edit @dice, edit @bench)
+  @network.drain(edit @dice, edit @server)
   @stop()
   for at in reverse 0..@machine.trays.size { @tend_tray(at) }
   expect @machine.trays.is_empty()
@@ -343,7 +343,7 @@ fn Mailroom.whole_print(self, paper: Paper) -> List<Paper> {
 
 // What the server says of this sheet's print, or "void" if there's a later one.
 fn Mailroom.status_of(edit self, paper: Paper) -> Text {
-  reply = @bench.send("LETTER {paper.job} {paper.letter}")
+  reply = @server.send("LETTER {paper.job} {paper.letter}")
   words = reply.words().list()
   if words[3] == "run={paper.run}" { words[1] } else { "void" }
 }
@@ -362,10 +362,10 @@ fn Mailroom.scan(edit self, papers: List<Paper>) {
   if @reason_to_reject(papers, codes) is some(reason) {
     @expect_rejection(request, reason, papers.filter(paper => codes.has(paper.barcode())))
   } else if @is_on_the_line(papers) {
-    expect @bench.send(request) == "ERR waiting"
+    expect @server.send(request) == "ERR waiting"
     _ = @events.add("a repair waited for a sheet on the line")
   } else {
-    expect @bench.send(request) == "OK cleared"
+    expect @server.send(request) == "OK cleared"
     @seal(label, papers)
   }
 }
@@ -374,7 +374,7 @@ fn Mailroom.expect_rejection(edit self, request: Str, reason: Str, legible: [Pap
   before = legible.map(paper => @status_of(paper))
   complete = legible.filter(paper => @status_of(paper) == "complete")
   prints = Set.of(complete.map(paper => paper.print()))
-  expect @bench.send(request) == "OK rejected reason={reason} taken_back={prints.size}"
+  expect @server.send(request) == "OK rejected reason={reason} taken_back={prints.size}"
   for at, paper in legible {
     was_live = before[at] is "outstanding" | "complete"
     expect @status_of(paper) == if was_live { "listed" } else { before[at] }
@@ -408,13 +408,13 @@ fn Mailroom.seal(edit self, label: Str, contents: List<Paper>) {
 fn Mailroom.waste(edit self, paper: Paper) {
   status = @status_of(paper)
   is_live = status is "outstanding" | "complete"
-  before = @bench.state.jobs.letters.all().to_list()
-  expect @bench.send("WASTE {paper.barcode()}") == "OK listed={if is_live { 1 } else { 0 }}"
+  before = @server.state.jobs.letters.all().to_list()
+  expect @server.send("WASTE {paper.barcode()}") == "OK listed={if is_live { 1 } else { 0 }}"
   for (key, letter) in before {
     if is_live and key == (paper.job, paper.letter) {
       expect @status_of(paper) == "listed"
     } else {
-      expect @bench.state.jobs.letters.get(key) == letter
+      expect @server.state.jobs.letters.get(key) == letter
     }
   }
 
@@ -447,7 +447,7 @@ fn check_mailing(
   machine = Machine(edit dice)
   network = Network(edit dice)
   var room = Mailroom {
-    bench: Bench { layout: machine.layout },
+    server: Server { layout: machine.layout },
     dice,
     machine,
     network,
@@ -468,7 +468,7 @@ fn check_mailing(
   }
 
   room.check_mail()
-  for job in room.jobs { expect room.bench.send("FORGET {job.name}") == "OK" }
+  for job in room.jobs { expect room.server.send("FORGET {job.name}") == "OK" }
   room.events.union(room.network.events)
 }
 

@@ -3,7 +3,7 @@ import tasks
 import server/scenarios {
   checkpoint, power_loss, send_sigterm, set_disk_fault, start, udp_connect_to, write_bytes,
 }
-import ./helpers { Bench, datagrams, empty_cycles, good_letter, short_line }
+import ./helpers { Server, datagrams, empty_cycles, good_letter, short_line }
 
 with scenarios
 
@@ -237,7 +237,7 @@ test "a power failure after every step of a mailing leaves the server as if ther
   set_time_limit(120s)
   queries = ["LINE", "TRAYS", "PULLS t", "PULLS u", "PULLS v", "STATUS j", "STATUS k", "REPRINTS j"]
   with_server(() => {
-    var unbroken = Bench {}
+    var unbroken = Server {}
     for at, step in whole_mailing() {
       if step.cut(' ').0 is "FEEDER" | "INSERTER" | "EXIT" {
         is_conflict = unbroken.hear(step) == "conflict"

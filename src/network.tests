@@ -1,6 +1,6 @@
 // A faulty network between the cameras and the server, for the mailroom's tests. It keeps its own
 // account of what got through, so it knows the exact reply to each datagram.
-import ./helpers { Bench }
+import ./helpers { Server }
 import ./judge { Layout }
 import ./machine { Dice, Print, Sighting, print_in }
 
@@ -44,7 +44,7 @@ pub fn Network.stop(edit self, layout: Layout) {
 }
 
 // Takes one cycle's reports, and delivers whatever is due.
-pub fn Network.carry(edit self, edit dice: Dice, edit bench: Bench, sightings: [Sighting]) {
+pub fn Network.carry(edit self, edit dice: Dice, edit server: Server, sightings: [Sighting]) {
   // The server can't doubt a wrong report that's never corrected, so the right one follows at once.
   liar = if dice.one_in(if sightings.any(seen => seen.can_hide_fault()) { 8 } else { 100 }) {
     sightings.find_where(seen => seen.can_hide_fault()) else dice.below(sightings.size)
@@ -56,15 +56,15 @@ pub fn Network.carry(edit self, edit dice: Dice, edit bench: Bench, sightings: [
     if at != liar {
       @launch(edit dice, seen)
     } else {
-      for version in [seen.falsified(), seen] { @deliver(edit bench, version) }
+      for version in [seen.falsified(), seen] { @deliver(edit server, version) }
     }
   }
 
-  @pass_time(edit dice, edit bench)
+  @pass_time(edit dice, edit server)
 }
 
-pub fn Network.drain(edit self, edit dice: Dice, edit bench: Bench) {
-  while not @flights.is_empty() { @pass_time(edit dice, edit bench) }
+pub fn Network.drain(edit self, edit dice: Dice, edit server: Server) {
+  while not @flights.is_empty() { @pass_time(edit dice, edit server) }
 }
 
 // Some datagrams never arrive, some arrive twice, and a few come after the server has given up. A
@@ -80,13 +80,13 @@ fn Network.launch(edit self, edit dice: Dice, seen: Sighting) {
   }
 }
 
-fn Network.pass_time(edit self, edit dice: Dice, edit bench: Bench) {
+fn Network.pass_time(edit self, edit dice: Dice, edit server: Server) {
   now = @now
   var due = @flights.filter(flight => flight.due <= now)
   @flights.retain(flight => flight.due > now)
   dice.shuffle(edit due)
   for flight in due {
-    @deliver(edit bench, flight.seen)
+    @deliver(edit server, flight.seen)
 
     // A camera may also take back a right report, even after its envelope has been judged.
     if dice.one_in(300) {
@@ -97,10 +97,10 @@ fn Network.pass_time(edit self, edit dice: Dice, edit bench: Bench) {
   @now += 1
 }
 
-fn Network.deliver(edit self, edit bench: Bench, seen: Sighting) {
-  reply = bench.hear("{seen.station} {seen.cycle} {seen.report}")
-  expect reply == @note_arrival(seen, bench.layout)
-  expect bench.state.line.shift?.next_cycle == @next_cycle
+fn Network.deliver(edit self, edit server: Server, seen: Sighting) {
+  reply = server.hear("{seen.station} {seen.cycle} {seen.report}")
+  expect reply == @note_arrival(seen, server.layout)
+  expect server.state.line.shift?.next_cycle == @next_cycle
 }
 
 // Returns the reply that's due. The server remembers a report for `memory` cycles after its own.

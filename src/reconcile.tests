@@ -1,216 +1,218 @@
-import ./helpers { Bench, datagrams, empty_cycles, short_line }
+import ./helpers { Server, datagrams, empty_cycles, short_line }
 import ./judge { Fault, Layout }
 import ./machine { Dice, Machine }
 
 test "a clean run completes every letter, and records where it went" {
-  var bench = Bench("2 1 3")
-  bench.feed("t", ["j/1/1/1 j/1/1/2", "j/1/2/1", "j/1/3/1 j/1/3/2 j/1/3/3"])
-  expect bench.statuses() == "complete complete complete"
-  expect bench.send("LETTER j 3") == "OK complete sheets=3 run=1 tray=t position=3 cycle=5"
+  var server = Server("2 1 3")
+  server.feed("t", ["j/1/1/1 j/1/1/2", "j/1/2/1", "j/1/3/1 j/1/3/2 j/1/3/3"])
+  expect server.statuses() == "complete complete complete"
+  expect server.send("LETTER j 3") == "OK complete sheets=3 run=1 tray=t position=3 cycle=5"
 }
 
 test "a rejected envelope's letter is listed, and its neighbors are cleared" {
-  var bench = Bench("1 1 1")
-  bench.feed("t", ["j/1/1/1", "!j/1/2/1", "j/1/3/1"])
-  expect bench.statuses() == "complete listed complete"
-  expect bench.send("LETTER j 3") == "OK complete sheets=1 run=1 tray=t position=2 cycle=5"
+  var server = Server("1 1 1")
+  server.feed("t", ["j/1/1/1", "!j/1/2/1", "j/1/3/1"])
+  expect server.statuses() == "complete listed complete"
+  expect server.send("LETTER j 3") == "OK complete sheets=1 run=1 tray=t position=2 cycle=5"
 }
 
 test "an unreadable sheet spoils the envelopes beside it, even if its own is rejected" {
-  var bench = Bench("1 1 2 1 1")
-  bench.feed("t", ["j/1/1/1", "j/1/2/1", "!j/1/3/1 ?", "j/1/4/1", "j/1/5/1"])
-  expect bench.statuses() == "complete listed listed listed complete"
+  var server = Server("1 1 2 1 1")
+  server.feed("t", ["j/1/1/1", "j/1/2/1", "!j/1/3/1 ?", "j/1/4/1", "j/1/5/1"])
+  expect server.statuses() == "complete listed listed listed complete"
 }
 
 test "two letters in one envelope are both spoiled" {
-  var bench = Bench("1 1 1 1")
-  bench.feed("t", ["j/1/1/1", "j/1/2/1 j/1/3/1", "j/1/4/1"])
-  expect bench.statuses() == "complete listed listed complete"
+  var server = Server("1 1 1 1")
+  server.feed("t", ["j/1/1/1", "j/1/2/1 j/1/3/1", "j/1/4/1"])
+  expect server.statuses() == "complete listed listed complete"
 }
 
 test "a letter that vanishes spoils both envelopes that could be hiding it" {
-  var bench = Bench("1 1 1 1 1")
-  bench.feed("t", ["j/1/1/1", "j/1/2/1", "j/1/4/1", "j/1/5/1"])
-  expect bench.statuses() == "complete listed outstanding listed complete"
+  var server = Server("1 1 1 1 1")
+  server.feed("t", ["j/1/1/1", "j/1/2/1", "j/1/4/1", "j/1/5/1"])
+  expect server.statuses() == "complete listed outstanding listed complete"
 }
 
 test "a second copy of a letter isn't cleared, and takes back the first" {
-  var bench = Bench("1")
-  bench.feed("t", ["j/1/1/1", "", "j/1/1/1", "", "other/1/1/1", "", "j/1/2/1"])
-  expect bench.send("LETTER j 1") == "OK listed sheets=1 run=1"
-  expect bench.state.trays.slot("t", 1) is :suspect(:seen_again, _)
+  var server = Server("1")
+  server.feed("t", ["j/1/1/1", "", "j/1/1/1", "", "other/1/1/1", "", "j/1/2/1"])
+  expect server.send("LETTER j 1") == "OK listed sheets=1 run=1"
+  expect server.state.trays.slot("t", 1) is :suspect(:seen_again, _)
   for position in 2..=4 {
-    expect bench.state.trays.slot("t", position) is :suspect(:unexpected, _)
+    expect server.state.trays.slot("t", position) is :suspect(:unexpected, _)
   }
 }
 
 test "no envelope is cleared into a tray whose count has gone back" {
-  var bench = Bench("1 1 1")
+  var server = Server("1 1 1")
   for text in datagrams(0, "t", ["j/1/1/1", "j/1/2/1", "j/1/3/1"]) {
-    _ = bench.hear(text.replace(" t 2", " t 1"))
+    _ = server.hear(text.replace(" t 2", " t 1"))
   }
 
-  expect bench.statuses() == "complete listed listed"
-  expect bench.state.trays.trays.get("t")?.is_miscounted == true
+  expect server.statuses() == "complete listed listed"
+  expect server.state.trays.trays.get("t")?.is_miscounted == true
 }
 
 test "no datagram changes anything when it's repeated, however much later" {
-  var bench = Bench("1 1 1 1")
+  var server = Server("1 1 1 1")
   all = datagrams(0, "t", ["j/1/1/1", "!j/1/2/1", "j/1/3/1", "j/1/4/1", "", "", "?"])
   for at, text in all {
-    expect bench.hear(text) == "accepted"
-    before = copy bench.state
+    expect server.hear(text) == "accepted"
+    before = copy server.state
     for repeated in all[..at + 1] {
-      expect bench.hear(repeated) is "accepted" | "ERR late"
-      expect bench.state.line.shift == before.line.shift
-      expect bench.state.jobs.letters.all().to_list() == before.jobs.letters.all().to_list()
-      expect bench.state.trays.trays.all().to_list() == before.trays.trays.all().to_list()
-      expect bench.state.trays.slots.all().to_list() == before.trays.slots.all().to_list()
+      expect server.hear(repeated) is "accepted" | "ERR late"
+      expect server.state.line.shift == before.line.shift
+      expect server.state.jobs.letters.all().to_list() == before.jobs.letters.all().to_list()
+      expect server.state.trays.trays.all().to_list() == before.trays.trays.all().to_list()
+      expect server.state.trays.slots.all().to_list() == before.trays.slots.all().to_list()
     }
   }
 }
 
 test "a contradiction spoils the envelopes that are still on the line, and none that's been judged" {
-  var bench = Bench("1 1 1 1 1")
+  var server = Server("1 1 1 1 1")
   for text in datagrams(0, "t", ["j/1/1/1", "j/1/2/1", "j/1/3/1", "j/1/4/1", "j/1/5/1"]) {
-    expect bench.hear(text) == "accepted"
-    if text.starts_with("EXIT 3") { expect bench.hear("INSERTER 2 JAM") == "conflict" }
+    expect server.hear(text) == "accepted"
+    if text.starts_with("EXIT 3") { expect server.hear("INSERTER 2 JAM") == "conflict" }
   }
 
-  expect bench.statuses() == "complete listed listed listed complete"
+  expect server.statuses() == "complete listed listed listed complete"
 }
 
 test "new distances take effect at the next start, and not before" {
-  var bench = Bench("1")
-  bench.layout = Layout { to_inserter: 1, to_exit: 2, drift: 1 }
-  bench.feed("t", ["j/1/1/1"])
-  expect bench.statuses() == "complete"
-  for request in ["STOP", "START 0"] { expect bench.send(request) == "OK" }
-  expect bench.state.line.shift?.layout == bench.layout
+  var server = Server("1")
+  server.layout = Layout { to_inserter: 1, to_exit: 2, drift: 1 }
+  server.feed("t", ["j/1/1/1"])
+  expect server.statuses() == "complete"
+  for request in ["STOP", "START 0"] { expect server.send(request) == "OK" }
+  expect server.state.line.shift?.layout == server.layout
 }
 
 test "a letter isn't complete if one of its sheets shows up in the envelope beside it" {
-  var bench = Bench("2")
+  var server = Server("2")
   (cycle, sheet) = (each(2, 4), each("j/1/1/2", "?"))
   for text in datagrams(0, "t", ["", "j/1/1/1 j/1/1/2", ""]) {
-    _ = bench.hear(text.replace("INSERTER {cycle} EMPTY", "INSERTER {cycle} SEALED {sheet}"))
+    _ = server.hear(text.replace("INSERTER {cycle} EMPTY", "INSERTER {cycle} SEALED {sheet}"))
   }
 
-  expect bench.statuses() == "listed"
+  expect server.statuses() == "listed"
 }
 
 test "an address sheet that has left its pocket spoils the envelopes on both sides" {
-  var bench = Bench("1 1 2 1 1")
+  var server = Server("1 1 2 1 1")
   for text in datagrams(0, "t", ["j/1/1/1", "j/1/2/1", "!j/1/3/1 j/1/3/2", "j/1/4/1", "j/1/5/1"]) {
-    _ = bench.hear(text.replace("SEALED j/1/3/1", "SEALED j/1/3/2"))
+    _ = server.hear(text.replace("SEALED j/1/3/1", "SEALED j/1/3/2"))
   }
 
-  expect bench.statuses() == "complete listed listed listed complete"
+  expect server.statuses() == "complete listed listed listed complete"
 }
 
 test "a sheet that vanishes between the feeder and the inserter spoils the envelope ahead of it" {
-  var bench = Bench("1 1")
+  var server = Server("1 1")
   for text in datagrams(0, "t", ["j/1/1/1", ""]) {
-    _ = bench.hear(text.replace("FEEDER 1 EMPTY", "FEEDER 1 SHEETS j/1/2/1"))
+    _ = server.hear(text.replace("FEEDER 1 EMPTY", "FEEDER 1 SHEETS j/1/2/1"))
   }
 
-  expect bench.send("RELEASE t 1") == "ERR pulls"
+  expect server.send("RELEASE t 1") == "ERR pulls"
 }
 
 test "an envelope waits for the exit to read the one behind it, if the inserter couldn't" {
-  var bench = Bench("1 2")
+  var server = Server("1 2")
   for text in datagrams(0, "t", ["j/1/1/1", "!j/1/2/1 j/1/2/2"]) {
-    if not text.starts_with("EXIT 4") { _ = bench.hear(text.replace("SEALED j/1/2/1", "SEALED ?")) }
+    if not text.starts_with("EXIT 4") {
+      _ = server.hear(text.replace("SEALED j/1/2/1", "SEALED ?"))
+    }
   }
 
-  expect bench.send("LINE") == "OK running cycle=3 awaiting=EXIT"
-  expect bench.send("RELEASE t 1") == "ERR waiting"
+  expect server.send("LINE") == "OK running cycle=3 awaiting=EXIT"
+  expect server.send("RELEASE t 1") == "ERR waiting"
   (sheet, reply) = each(("j/1/2/1", "OK mailed=1"), ("j/1/2/2", "ERR pulls"))
-  expect bench.hear("EXIT 4 REJECTED {sheet}") == "accepted"
-  expect bench.send("RELEASE t 1") == reply
+  expect server.hear("EXIT 4 REJECTED {sheet}") == "accepted"
+  expect server.send("RELEASE t 1") == reply
 }
 
 const taken_back = "OK 1\n1 from_front=1 reason=seen_again address=a/1/1/1"
 
 test "an envelope is taken back when its sheet is read in a window beyond the drift" {
-  var bench = Bench.on_short_line("2 1 1")
-  all = bench.next_datagrams("t", ["a/1/1/1 a/1/1/2", "a/1/2/1", "a/1/3/1", "", "", ""])
+  var server = Server.on_short_line("2 1 1")
+  all = server.next_datagrams("t", ["a/1/1/1 a/1/1/2", "a/1/2/1", "a/1/3/1", "", "", ""])
   for text in all {
     seen = if text.starts_with("FEEDER") { text } else { text.replace("a/1/3/1", "a/1/1/2") }
-    expect bench.hear(seen) == "accepted"
+    expect server.hear(seen) == "accepted"
   }
 
-  expect bench.send("PULLS t") == """
+  expect server.send("PULLS t") == """
     OK 3
     3 from_front=3 reason=mismatch address=a/1/1/2
     2 from_front=2 reason=stray_sheet address=a/1/2/1
     1 from_front=1 reason=seen_again address=a/1/1/1
     """
-  for position in [3, 2] { expect bench.send("PULLED t {position}") == "OK" }
-  expect bench.send("RELEASE t 1") == "ERR pulls"
-  expect bench.send("REPRINTS a") == "OK 3\n1 sheets=2\n2 sheets=1\n3 sheets=1"
+  for position in [3, 2] { expect server.send("PULLED t {position}") == "OK" }
+  expect server.send("RELEASE t 1") == "ERR pulls"
+  expect server.send("REPRINTS a") == "OK 3\n1 sheets=2\n2 sheets=1\n3 sheets=1"
 }
 
 test "a stop takes back an envelope whose sheet is on the line again" {
-  var bench = Bench.with_good_letter()
-  expect bench.hear("FEEDER 10 SHEETS a/1/1/2") == "accepted"
-  expect bench.send("STOP") == "OK"
-  expect bench.send("PULLS t") == taken_back
-  expect bench.send("LETTER a 1") == "OK listed sheets=2 run=1"
-  expect bench.send("SCRAP t") == "OK listed=0"
+  var server = Server.with_good_letter()
+  expect server.hear("FEEDER 10 SHEETS a/1/1/2") == "accepted"
+  expect server.send("STOP") == "OK"
+  expect server.send("PULLS t") == taken_back
+  expect server.send("LETTER a 1") == "OK listed sheets=2 run=1"
+  expect server.send("SCRAP t") == "OK listed=0"
 }
 
 test "one camera's read takes an envelope back, whatever becomes of the later pocket" {
-  var bench = Bench.with_good_letter()
+  var server = Server.with_good_letter()
   (heading, report) = each(
     ("FEEDER 10", "SHEETS ? other/1/1/1 a/1/1/9"),
     ("INSERTER 11", "SEALED a/1/1/2"),
     ("EXIT 12", "REJECTED a/1/1/2"),
     ("EXIT 12", "STACKED a/1/1/1 u 1"),
   )
-  all = bench.next_datagrams("u", [""])
-  bench.hear_all(all.map(text => text.replace("{heading} EMPTY", "{heading} {report}")))
-  expect bench.send("PULLS t") == taken_back
-  expect bench.send("LETTER a 1") == "OK listed sheets=2 run=1"
+  all = server.next_datagrams("u", [""])
+  server.hear_all(all.map(text => text.replace("{heading} EMPTY", "{heading} {report}")))
+  expect server.send("PULLS t") == taken_back
+  expect server.send("LETTER a 1") == "OK listed sheets=2 run=1"
 }
 
 test "an envelope is taken back from a miscounted tray, whose scrapping then spares the reprint" {
-  var bench = Bench.with_good_letter()
-  bench.feed("t", ["a/1/1/2"])
-  expect bench.send("PULLS t") == "ERR miscounted"
-  expect bench.send("REPRINT a") == "OK run=2"
-  expect bench.send("SCRAP t") == "OK listed=0"
-  expect bench.send("LETTER a 1") == "OK outstanding sheets=2 run=2"
+  var server = Server.with_good_letter()
+  server.feed("t", ["a/1/1/2"])
+  expect server.send("PULLS t") == "ERR miscounted"
+  expect server.send("REPRINT a") == "OK run=2"
+  expect server.send("SCRAP t") == "OK listed=0"
+  expect server.send("LETTER a 1") == "OK outstanding sheets=2 run=2"
 }
 
 test "a sheet from another run of the letter takes nothing back" {
-  var bench = Bench.with_good_letter()
-  expect bench.send("PULLED t 1") == "OK"
-  expect bench.send("REPRINT a") == "OK run=2"
-  all = bench.next_datagrams("t", ["a/2/1/1 a/2/1/2", "", "", "", "", "", "", ""])
-  bench.hear_all(all.map(text => text.replace(" t 1", " t 2")))
-  bench.feed("t", ["!a/1/1/2", "", "", ""])
-  expect bench.send("PULLS t") == "OK 0"
-  expect bench.send("RELEASE t 1") == "OK mailed=1"
+  var server = Server.with_good_letter()
+  expect server.send("PULLED t 1") == "OK"
+  expect server.send("REPRINT a") == "OK run=2"
+  all = server.next_datagrams("t", ["a/2/1/1 a/2/1/2", "", "", "", "", "", "", ""])
+  server.hear_all(all.map(text => text.replace(" t 1", " t 2")))
+  server.feed("t", ["!a/1/1/2", "", "", ""])
+  expect server.send("PULLS t") == "OK 0"
+  expect server.send("RELEASE t 1") == "OK mailed=1"
 }
 
 test "a mailed letter stays mailed when its sheets turn up again" {
-  var bench = Bench.with_good_letter()
-  expect bench.send("RELEASE t 1") == "OK mailed=1"
-  bench.feed("u", ["a/1/1/1 a/1/1/2", "", "", ""])
-  expect bench.send("LETTER a 1") == "OK mailed sheets=2 run=1 tray=t position=1 cycle=3"
-  expect bench.send("PULLS u") == "OK 1\n1 from_front=1 reason=unexpected address=a/1/1/1"
+  var server = Server.with_good_letter()
+  expect server.send("RELEASE t 1") == "OK mailed=1"
+  server.feed("u", ["a/1/1/1 a/1/1/2", "", "", ""])
+  expect server.send("LETTER a 1") == "OK mailed sheets=2 run=1 tray=t position=1 cycle=3"
+  expect server.send("PULLS u") == "OK 1\n1 from_front=1 reason=unexpected address=a/1/1/1"
 }
 
 // ## The sets after a jam
 
 // Job a has two letters of one sheet. Cycles 1 to 299 have been empty, but for one station's report
 // in cycle 2, which never arrives if it's none.
-fn bench_after_pause(station: Str, report: Str?) -> Bench {
-  var bench = Bench.on_short_line("1 1")
-  if report is some(word) { bench.hear_all(["{station} 2 {word}"]) }
-  bench.hear_all(empty_cycles(1, 299).filter(text => text != "{station} 2 EMPTY"))
-  bench
+fn server_after_pause(station: Str, report: Str?) -> Server {
+  var server = Server.on_short_line("1 1")
+  if report is some(word) { server.hear_all(["{station} 2 {word}"]) }
+  server.hear_all(empty_cycles(1, 299).filter(text => text != "{station} 2 EMPTY"))
+  server
 }
 
 const two_letters: List<Text> =
@@ -219,40 +221,40 @@ const two_letters: List<Text> =
 test "the first set after a jam or a lost report has to be pulled, however long the pause" {
   station = each("FEEDER", "INSERTER")
   reason = each("jam", "lost_report")
-  var bench = bench_after_pause(station, if reason == "jam" { "JAM" } else { none })
-  bench.hear_all(two_letters)
-  expect bench.send("PULLS t") == "OK 1\n1 from_front=1 reason={reason} address=a/1/1/1"
+  var server = server_after_pause(station, if reason == "jam" { "JAM" } else { none })
+  server.hear_all(two_letters)
+  expect server.send("PULLS t") == "OK 1\n1 from_front=1 reason={reason} address=a/1/1/1"
 }
 
 test "a report that's contradicted after the line has gone past it still costs the next set" {
-  var bench = Bench.on_short_line("1 1")
-  bench.hear_all(empty_cycles(1, 4))
-  expect bench.hear("INSERTER 2 JAM") == "conflict"
-  bench.hear_all(empty_cycles(5, 299) + two_letters)
-  expect bench.send("PULLS t") == "OK 1\n1 from_front=1 reason=lost_report address=a/1/1/1"
+  var server = Server.on_short_line("1 1")
+  server.hear_all(empty_cycles(1, 4))
+  expect server.hear("INSERTER 2 JAM") == "conflict"
+  server.hear_all(empty_cycles(5, 299) + two_letters)
+  expect server.send("PULLS t") == "OK 1\n1 from_front=1 reason=lost_report address=a/1/1/1"
 }
 
 test "a jam at the exit costs no later set" {
-  var bench = bench_after_pause("EXIT", "JAM")
-  bench.hear_all(two_letters)
-  expect bench.send("PULLS t") == "OK 0"
+  var server = server_after_pause("EXIT", "JAM")
+  server.hear_all(two_letters)
+  expect server.send("PULLS t") == "OK 0"
 }
 
 test "a jam costs no set after the next start" {
-  var bench = bench_after_pause("INSERTER", "JAM")
-  for request in ["STOP", "START 300"] { expect bench.send(request) == "OK" }
-  bench.hear_all(two_letters)
-  expect bench.send("PULLS t") == "OK 0"
+  var server = server_after_pause("INSERTER", "JAM")
+  for request in ["STOP", "START 300"] { expect server.send(request) == "OK" }
+  server.hear_all(two_letters)
+  expect server.send("PULLS t") == "OK 0"
 }
 
 test "a jam costs as many sets as the drift, even with empty cycles between them" {
-  var bench = Bench { layout: Layout { to_inserter: 3, to_exit: 5, drift: 2 } }
-  for request in ["JOB a 1 1 1", "START 1"] { expect bench.send(request).starts_with("OK") }
-  all = bench.next_datagrams("t", [
+  var server = Server { layout: Layout { to_inserter: 3, to_exit: 5, drift: 2 } }
+  for request in ["JOB a 1 1 1", "START 1"] { expect server.send(request).starts_with("OK") }
+  all = server.next_datagrams("t", [
     "", "", "", "a/1/1/1", "", "a/1/2/1", "a/1/3/1", "", "", "", "", "",
   ])
-  bench.hear_all(all.map(text => text.replace("FEEDER 2 EMPTY", "FEEDER 2 JAM")))
-  expect bench.send("PULLS t") == """
+  server.hear_all(all.map(text => text.replace("FEEDER 2 EMPTY", "FEEDER 2 JAM")))
+  expect server.send("PULLS t") == """
     OK 2
     2 from_front=2 reason=jam address=a/1/2/1
     1 from_front=1 reason=jam address=a/1/1/1
@@ -279,9 +281,9 @@ test "however the feeder pauses, jams and lost reports cost just the sets that t
 ) {
   var dice = Dice(seed)
   layout = Machine(edit dice).layout
-  var bench = Bench { layout }, pockets = List<Text>(), feedings = List<Int>()
+  var server = Server { layout }, pockets = List<Text>(), feedings = List<Int>()
   for request in ["JOB j{" 1".repeat(20)}", "START 0"] {
-    expect bench.send(request).starts_with("OK")
+    expect server.send(request).starts_with("OK")
   }
 
   for letter in 1..=20 {
@@ -291,11 +293,11 @@ test "however the feeder pauses, jams and lost reports cost just the sets that t
   }
 
   var mishaps = List<Mishap>(), sets = List<Int>()
-  for text in bench.next_datagrams("t", pockets.map(pocket => pocket[..])) {
+  for text in server.next_datagrams("t", pockets.map(pocket => pocket[..])) {
     datagram = reports.parse(text) else panic("{text} has no heading")
     cycle = datagram.cycle
     if datagram.station is :exit or not dice.one_in(30) {
-      bench.hear_all([text])
+      server.hear_all([text])
       if datagram.report is some(:sheets(_)) { sets.push(cycle) }
       continue
     }
@@ -303,13 +305,13 @@ test "however the feeder pauses, jams and lost reports cost just the sets that t
     // The camera says nothing, reports a jam, or contradicts itself.
     versions: List<Text> = ["{datagram.station.word} {cycle} JAM", text]
     sent = versions.first_items(dice.below(3))
-    for version in sent { _ = bench.hear(version) }
+    for version in sent { _ = server.hear(version) }
     mishaps.push(Mishap { cycle, fault: if sent.size == 1 { :jam } else { :lost_report } })
   }
 
-  expect bench.send("STOP") == "OK"
+  expect server.send("STOP") == "OK"
   for at, fed in feedings {
-    cost: Fault? = match bench.state.trays.slot("t", at + 1) {
+    cost: Fault? = match server.state.trays.slot("t", at + 1) {
       :suspect(fault, _) if fault is :jam | :lost_report => fault
       else => none
     }
@@ -321,7 +323,7 @@ test "however the feeder pauses, jams and lost reports cost just the sets that t
 // ## A jump in the counter
 
 // Sends each datagram in turn, and then resends those that were ahead for as long as that helps.
-fn Bench.hear_with_retries(edit self, texts: [Text]) {
+fn Server.hear_with_retries(edit self, texts: [Text]) {
   var ahead = List<Text>()
   for text in texts {
     reply = @hear(text)
@@ -338,17 +340,17 @@ fn long_run(first_cycle: Int) -> List<Text> {
 }
 
 test "the line carries on after the counter jumps by up to 10,000" {
-  var bench = Bench.on_short_line("1 ".repeat(120))
-  bench.hear_with_retries(long_run(each(9902, 9951, 10_001)))
-  expect bench.send("STATUS a") == "OK runs=1 outstanding=0 complete=119 listed=1 mailed=0"
-  expect bench.send("PULLS t") == "OK 1\n1 from_front=1 reason=lost_report address=a/1/1/1"
+  var server = Server.on_short_line("1 ".repeat(120))
+  server.hear_with_retries(long_run(each(9902, 9951, 10_001)))
+  expect server.send("STATUS a") == "OK runs=1 outstanding=0 complete=119 listed=1 mailed=0"
+  expect server.send("PULLS t") == "OK 1\n1 from_front=1 reason=lost_report address=a/1/1/1"
 }
 
 test "one wild cycle number from each camera costs no other report" {
-  var bench = Bench.on_short_line("1 1")
-  bench.hear_all(empty_cycles(9951, 9951))
-  expect bench.hear("EXIT 20001 EMPTY") == "ERR ahead"
-  expect bench.send("LINE") == "OK running cycle=1 awaiting=FEEDER,INSERTER,EXIT"
-  bench.feed("t", ["a/1/1/1", "a/1/2/1", "", "", "", "", ""])
-  expect bench.send("RELEASE t 2") == "OK mailed=2"
+  var server = Server.on_short_line("1 1")
+  server.hear_all(empty_cycles(9951, 9951))
+  expect server.hear("EXIT 20001 EMPTY") == "ERR ahead"
+  expect server.send("LINE") == "OK running cycle=1 awaiting=FEEDER,INSERTER,EXIT"
+  server.feed("t", ["a/1/1/1", "a/1/2/1", "", "", "", "", ""])
+  expect server.send("RELEASE t 2") == "OK mailed=2"
 }

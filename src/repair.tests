@@ -1,4 +1,4 @@
-import ./helpers { Bench, empty_cycles }
+import ./helpers { Server, empty_cycles }
 
 // Both sheets of job a's first letter.
 const whole = "a/1/1/1 a/1/1/2"
@@ -10,37 +10,37 @@ fn rejected(reason: Str, count: Int = 0) -> Text {
 }
 
 test "whole letters are cleared into a hand tray, in any order" {
-  var bench = Bench.stopped("2 1")
-  expect bench.send("HAND h 2 b7 ?") == "ERR position"
-  expect bench.send("HAND h 1 b7 a/1/2/1") == "OK cleared"
+  var server = Server.stopped("2 1")
+  expect server.send("HAND h 2 b7 ?") == "ERR position"
+  expect server.send("HAND h 1 b7 a/1/2/1") == "OK cleared"
   for position in [1, 3] {
-    expect bench.send("HAND h {position} b8 {whole}") == "ERR position"
+    expect server.send("HAND h {position} b8 {whole}") == "ERR position"
   }
 
-  expect bench.send("HAND h 2 b8 {whole}") == "OK cleared"
-  expect bench.send("TRAYS") == "OK 1\nh stacked=2 hand"
-  expect bench.send("LETTER a 1") == "OK complete sheets=2 run=1 tray=h position=2 by=b8"
-  expect bench.send("BYHAND a") == """
+  expect server.send("HAND h 2 b8 {whole}") == "OK cleared"
+  expect server.send("TRAYS") == "OK 1\nh stacked=2 hand"
+  expect server.send("LETTER a 1") == "OK complete sheets=2 run=1 tray=h position=2 by=b8"
+  expect server.send("BYHAND a") == """
     OK 2
     1 complete tray=h position=2 by=b8
     2 complete tray=h position=1 by=b7
     """
-  expect bench.send("CANCEL a") == "ERR begun"
-  expect bench.send("END a 1") == "OK listed=0"
+  expect server.send("CANCEL a") == "ERR begun"
+  expect server.send("END a 1") == "OK listed=0"
 }
 
 test "a hand set needs a tray, a position, a badge and 1 to 200 codes" {
-  var bench = Bench.stopped("2")
+  var server = Server.stopped("2")
   for rest in ["", "h 1", "h 1 b7", "h 0 b7 ?", "h 5001 b7 ?", "h/ 1 b7 ?", "h 1 a/1/1/1 a/1/1/2"] {
-    expect bench.send("HAND {rest}") == "ERR bad"
+    expect server.send("HAND {rest}") == "ERR bad"
   }
 
-  expect bench.send("HAND h 1 b7{" ?".repeat(200)}") == rejected("unreadable")
-  expect bench.send("HAND h 1 b7{" ?".repeat(201)}") == "ERR bad"
+  expect server.send("HAND h 1 b7{" ?".repeat(200)}") == rejected("unreadable")
+  expect server.send("HAND h 1 b7{" ?".repeat(201)}") == "ERR bad"
 }
 
 test "a rejected set makes no tray, and spoils each outstanding print in it, whatever the reason" {
-  var bench = Bench.stopped("2 1")
+  var server = Server.stopped("2 1")
   (scans, reason, listed) = each(
     ("a/1/1/1 junk", "unreadable", 1),
     ("? a/1/1/2", "unreadable", 1),
@@ -53,165 +53,174 @@ test "a rejected set makes no tray, and spoils each outstanding print in it, wha
     ("a/1/1/2 a/1/1/1", "wrong_sheets", 1),
     ("a/1/1/1 a/1/1/2 a/1/2/1", "wrong_sheets", 2),
   )
-  expect bench.send("HAND h 1 b7 {scans}") == rejected(reason)
-  expect bench.send("TRAYS") == "OK 0"
-  expect bench.send("STATUS a")
+  expect server.send("HAND h 1 b7 {scans}") == rejected(reason)
+  expect server.send("TRAYS") == "OK 0"
+  expect server.send("STATUS a")
     == "OK runs=1 outstanding={2 - listed} complete=0 listed={listed} mailed=0"
 }
 
 test "only the latest print can be made up, and a pulled position isn't reused" {
-  var bench = Bench.stopped("2")
-  for request in ["END a 1", "REPRINT a"] { expect bench.send(request).starts_with("OK") }
-  expect bench.send("HAND h 1 b7 {whole}") == rejected("unexpected")
-  expect bench.send("HAND h 1 b7 a/2/1/1 a/1/1/2") == rejected("wrong_sheets")
-  expect bench.send("LETTER a 1") == "OK listed sheets=2 run=2"
-  expect bench.send("HAND h 1 b7 a/2/1/1 a/2/1/2") == "OK cleared"
-  expect bench.send("HAND h 2 b7 {whole}") == rejected("unexpected")
-  expect bench.send("PULLED h 1") == "OK"
-  expect bench.send("BYHAND a") == "OK 0"
-  expect bench.send("HAND h 1 b7 a/2/1/1 a/2/1/2") == "ERR position"
-  expect bench.send("HAND h 2 b7 a/2/1/1 a/2/1/2") == "OK cleared"
-  expect bench.send("RELEASE h 1") == "OK mailed=1"
+  var server = Server.stopped("2")
+  for request in ["END a 1", "REPRINT a"] { expect server.send(request).starts_with("OK") }
+  expect server.send("HAND h 1 b7 {whole}") == rejected("unexpected")
+  expect server.send("HAND h 1 b7 a/2/1/1 a/1/1/2") == rejected("wrong_sheets")
+  expect server.send("LETTER a 1") == "OK listed sheets=2 run=2"
+  expect server.send("HAND h 1 b7 a/2/1/1 a/2/1/2") == "OK cleared"
+  expect server.send("HAND h 2 b7 {whole}") == rejected("unexpected")
+  expect server.send("PULLED h 1") == "OK"
+  expect server.send("BYHAND a") == "OK 0"
+  expect server.send("HAND h 1 b7 a/2/1/1 a/2/1/2") == "ERR position"
+  expect server.send("HAND h 2 b7 a/2/1/1 a/2/1/2") == "OK cleared"
+  expect server.send("RELEASE h 1") == "OK mailed=1"
 }
 
 test "a rejected set spoils a print that no camera has read yet, and not its neighbor" {
-  var bench = Bench.on_short_line("2 2")
-  expect bench.send("HAND h 1 b7 ? a/1/2/2") == rejected("unreadable")
-  bench.feed("t", [whole, "a/1/2/1 a/1/2/2", "", "", "", "", ""])
-  expect bench.send("PULLS t") == "OK 1\n2 from_front=2 reason=unexpected address=a/1/2/1"
-  expect bench.send("LETTER a 1") == "OK complete sheets=2 run=1 tray=t position=1 cycle=3"
+  var server = Server.on_short_line("2 2")
+  expect server.send("HAND h 1 b7 ? a/1/2/2") == rejected("unreadable")
+  server.feed("t", [whole, "a/1/2/1 a/1/2/2", "", "", "", "", ""])
+  expect server.send("PULLS t") == "OK 1\n2 from_front=2 reason=unexpected address=a/1/2/1"
+  expect server.send("LETTER a 1") == "OK complete sheets=2 run=1 tray=t position=1 cycle=3"
 }
 
 test "a rejected set spoils a reprint only if it has one of that print's own sheets" {
-  var bench = Bench.stopped("2")
-  for request in ["END a 1", "REPRINT a"] { expect bench.send(request).starts_with("OK") }
-  expect bench.send("HAND h 1 b7 {whole}") == rejected("unexpected")
-  expect bench.send("LETTER a 1") == "OK outstanding sheets=2 run=2"
-  expect bench.send("HAND h 1 b7 a/2/1/1") == rejected("wrong_sheets")
-  expect bench.send("LETTER a 1") == "OK listed sheets=2 run=2"
-  expect bench.send("HAND h 1 b7 a/2/1/1 a/2/1/2") == "OK cleared"
+  var server = Server.stopped("2")
+  for request in ["END a 1", "REPRINT a"] { expect server.send(request).starts_with("OK") }
+  expect server.send("HAND h 1 b7 {whole}") == rejected("unexpected")
+  expect server.send("LETTER a 1") == "OK outstanding sheets=2 run=2"
+  expect server.send("HAND h 1 b7 a/2/1/1") == rejected("wrong_sheets")
+  expect server.send("LETTER a 1") == "OK listed sheets=2 run=2"
+  expect server.send("HAND h 1 b7 a/2/1/1 a/2/1/2") == "OK cleared"
 }
 
 test "a rejected set takes back a complete print, which can then be repaired" {
-  var bench = Bench.on_short_line("2 1")
-  bench.feed("t", [whole, "!a/1/2/1", "", "", "", "", ""])
-  expect bench.send("HAND h 1 b7 a/1/2/1 a/1/1/2") == rejected("wrong_sheets", 1)
-  expect bench.send("PULLS t") == taken_back
-  expect bench.send("HAND h 1 b7 {whole}") == "OK cleared"
-  expect bench.send("RELEASE t 1") == "ERR pulls"
-  expect bench.send("PULLED t 1") == "OK"
-  expect bench.send("LETTER a 1") == "OK complete sheets=2 run=1 tray=h position=1 by=b7"
+  var server = Server.on_short_line("2 1")
+  server.feed("t", [whole, "!a/1/2/1", "", "", "", "", ""])
+  expect server.send("HAND h 1 b7 a/1/2/1 a/1/1/2") == rejected("wrong_sheets", 1)
+  expect server.send("PULLS t") == taken_back
+  expect server.send("HAND h 1 b7 {whole}") == "OK cleared"
+  expect server.send("RELEASE t 1") == "ERR pulls"
+  expect server.send("PULLED t 1") == "OK"
+  expect server.send("LETTER a 1") == "OK complete sheets=2 run=1 tray=h position=1 by=b7"
 }
 
 test "each envelope that's taken back counts once, whatever the set is rejected for" {
-  var bench = Bench.with_good_letter()
-  for request in ["JOB b 1", "HAND h 1 b7 b/1/1/1"] { expect bench.send(request).starts_with("OK") }
+  var server = Server.with_good_letter()
+  for request in ["JOB b 1", "HAND h 1 b7 b/1/1/1"] {
+    expect server.send(request).starts_with("OK")
+  }
+
   (last, reason) = each(("?", "unreadable"), ("a/1/1/1", "unexpected"))
   scans = "{whole} b/1/1/1 {last}"
-  expect bench.send("HAND h 3 b7 {scans}") == "ERR position"
-  expect bench.send("HAND t 2 b7 {scans}") == "ERR label"
-  expect bench.send("HAND h 2 b7 {scans}") == rejected(reason, 2)
-  expect bench.send("PULLS t") == taken_back
-  expect bench.send("PULLS h") == taken_back.replace("a/1", "b/1")
+  expect server.send("HAND h 3 b7 {scans}") == "ERR position"
+  expect server.send("HAND t 2 b7 {scans}") == "ERR label"
+  expect server.send("HAND h 2 b7 {scans}") == rejected(reason, 2)
+  expect server.send("PULLS t") == taken_back
+  expect server.send("PULLS h") == taken_back.replace("a/1", "b/1")
 }
 
 test "a whole print waits while any camera's read of it isn't settled" {
-  var bench = Bench.on_short_line("2 1")
+  var server = Server.on_short_line("2 1")
   report = each("FEEDER 1 SHEETS {whole}", "INSERTER 2 SEALED a/1/1/2", "EXIT 3 REJECTED a/1/1/1")
-  expect bench.hear(report) == "accepted"
-  expect bench.send("HAND h 1 b7 {whole}") == "ERR waiting"
-  expect bench.send("HAND h 1 b7 a/1/1/1") == rejected("wrong_sheets")
-  expect bench.send("HAND g 1 b7 a/1/2/1") == "OK cleared"
-  expect bench.send("STOP") == "OK"
-  expect bench.send("HAND h 1 b7 {whole}") == "OK cleared"
+  expect server.hear(report) == "accepted"
+  expect server.send("HAND h 1 b7 {whole}") == "ERR waiting"
+  expect server.send("HAND h 1 b7 a/1/1/1") == rejected("wrong_sheets")
+  expect server.send("HAND g 1 b7 a/1/2/1") == "OK cleared"
+  expect server.send("STOP") == "OK"
+  expect server.send("HAND h 1 b7 {whole}") == "OK cleared"
 }
 
 test "a pocket that's settled later takes back a hand envelope, and its tray waits for that" {
-  var bench = Bench.on_short_line("2")
-  expect bench.send("HAND h 1 b7 {whole}") == "OK cleared"
-  expect bench.hear("FEEDER 1 SHEETS a/1/1/2") == "accepted"
-  expect bench.send("RELEASE h 2") == "ERR count"
-  expect bench.send("RELEASE h 1") == "ERR waiting"
-  expect bench.send("STOP") == "OK"
-  expect bench.send("PULLS h") == taken_back
-  expect bench.send("BYHAND a") == "OK 0"
+  var server = Server.on_short_line("2")
+  expect server.send("HAND h 1 b7 {whole}") == "OK cleared"
+  expect server.hear("FEEDER 1 SHEETS a/1/1/2") == "accepted"
+  expect server.send("RELEASE h 2") == "ERR count"
+  expect server.send("RELEASE h 1") == "ERR waiting"
+  expect server.send("STOP") == "OK"
+  expect server.send("PULLS h") == taken_back
+  expect server.send("BYHAND a") == "OK 0"
 }
 
 test "an envelope that the exit stacks in a hand tray, at any position, makes it miscounted" {
-  var bench = Bench.on_short_line("2")
-  expect bench.send("JOB b 1 1") == "OK letters=2 sheets=2"
-  expect bench.send("HAND h 1 b7 {whole}") == "OK cleared"
+  var server = Server.on_short_line("2")
+  expect server.send("JOB b 1 1") == "OK letters=2 sheets=2"
+  expect server.send("HAND h 1 b7 {whole}") == "OK cleared"
   place = each(" h 1", " h 2", " h 9")
-  all = bench.next_datagrams("t", ["b/1/1/1", "b/1/2/1", "", "", "", "", ""])
-  bench.hear_all(all.map(text => text.replace(" t 2", place)))
+  all = server.next_datagrams("t", ["b/1/1/1", "b/1/2/1", "", "", "", "", ""])
+  server.hear_all(all.map(text => text.replace(" t 2", place)))
 
-  expect bench.send("TRAYS") == "OK 2\nh stacked=1 hand miscounted\nt stacked=1"
-  expect bench.send("LETTER b 2") == "OK listed sheets=1 run=1"
-  for tray in ["t", "h"] { expect bench.send("HAND {tray} 2 b7 b/1/2/1") == "ERR label" }
-  expect bench.send("RELEASE h 1") == "ERR miscounted"
-  expect bench.send("SCRAP h") == "OK listed=1"
-  expect bench.send("HAND h 1 b7 {whole}") == "ERR label"
+  expect server.send("TRAYS") == "OK 2\nh stacked=1 hand miscounted\nt stacked=1"
+  expect server.send("LETTER b 2") == "OK listed sheets=1 run=1"
+  for tray in ["t", "h"] {
+    expect server.send("HAND {tray} 2 b7 b/1/2/1") == "ERR label"
+  }
+
+  expect server.send("RELEASE h 1") == "ERR miscounted"
+  expect server.send("SCRAP h") == "OK listed=1"
+  expect server.send("HAND h 1 b7 {whole}") == "ERR label"
 }
 
 test "a label is refused as soon as the exit reports an envelope under it" {
-  var bench = Bench.on_short_line("2 1")
-  expect bench.send("HAND h 1 b7 a/1/2/1") == "OK cleared"
-  bench.hear_all(["EXIT 5 STACKED ? h 1", "EXIT 6 STACKED ? g 1"])
-  for place in ["h 2", "g 1", "g 7"] { expect bench.send("HAND {place} b7 {whole}") == "ERR label" }
-  expect bench.send("RELEASE h 1") == "ERR waiting"
+  var server = Server.on_short_line("2 1")
+  expect server.send("HAND h 1 b7 a/1/2/1") == "OK cleared"
+  server.hear_all(["EXIT 5 STACKED ? h 1", "EXIT 6 STACKED ? g 1"])
+  for place in ["h 2", "g 1", "g 7"] {
+    expect server.send("HAND {place} b7 {whole}") == "ERR label"
+  }
+
+  expect server.send("RELEASE h 1") == "ERR waiting"
 }
 
 test "lifting a letter out of the stack for the bench costs its neighbors" {
-  var bench = Bench("1 1 1 1")
-  expect bench.send("HAND h 1 b7 j/1/2/1") == "OK cleared"
-  bench.feed("t", ["j/1/1/1", "j/1/3/1", "j/1/4/1"])
-  expect bench.statuses() == "listed complete listed complete"
+  var server = Server("1 1 1 1")
+  expect server.send("HAND h 1 b7 j/1/2/1") == "OK cleared"
+  server.feed("t", ["j/1/1/1", "j/1/3/1", "j/1/4/1"])
+  expect server.statuses() == "listed complete listed complete"
 }
 
 test "the record of hand work has just one job's hand envelopes, until the job is forgotten" {
-  var bench = Bench.with_good_letter()
-  expect bench.send("BYHAND") == "ERR bad"
-  expect bench.send("BYHAND a2") == "ERR missing"
+  var server = Server.with_good_letter()
+  expect server.send("BYHAND") == "ERR bad"
+  expect server.send("BYHAND a2") == "ERR missing"
   for request in ["JOB a2 1", "HAND h 1 b7 a2/1/1/1", "RELEASE h 1"] {
-    expect bench.send(request).starts_with("OK")
+    expect server.send(request).starts_with("OK")
   }
 
-  expect bench.send("BYHAND a") == "OK 0"
-  expect bench.send("BYHAND a2") == "OK 1\n1 mailed tray=h position=1 by=b7"
-  expect bench.send("FORGET a2") == "OK"
-  expect bench.send("BYHAND a2") == "ERR missing"
-  expect bench.send("HAND g 1 b7 a2/1/1/1") == rejected("unexpected")
+  expect server.send("BYHAND a") == "OK 0"
+  expect server.send("BYHAND a2") == "OK 1\n1 mailed tray=h position=1 by=b7"
+  expect server.send("FORGET a2") == "OK"
+  expect server.send("BYHAND a2") == "ERR missing"
+  expect server.send("HAND g 1 b7 a2/1/1/1") == rejected("unexpected")
 }
 
 test "a rejected set lists its outstanding and complete prints, and counts just the complete ones" {
-  var bench = Bench.stopped("1 1 1 1")
+  var server = Server.stopped("1 1 1 1")
 
   // This leaves the letters mailed, complete, listed and outstanding.
   for request in ["HAND g 1 b7 a/1/1/1", "RELEASE g 1", "HAND h 1 b7 a/1/2/1", "WASTE a/1/3/1"] {
-    expect bench.send(request).starts_with("OK")
+    expect server.send(request).starts_with("OK")
   }
 
-  expect bench.send("HAND h 2 b7 a/1/1/1 a/1/2/9 a/1/3/1 a/1/4/9") == rejected("unexpected", 1)
-  expect bench.send("STATUS a") == "OK runs=1 outstanding=0 complete=0 listed=3 mailed=1"
+  expect server.send("HAND h 2 b7 a/1/1/1 a/1/2/9 a/1/3/1 a/1/4/9") == rejected("unexpected", 1)
+  expect server.send("STATUS a") == "OK runs=1 outstanding=0 complete=0 listed=3 mailed=1"
 }
 
 test "a report that the exit has contradicted holds up neither its label nor its print" {
-  var bench = Bench.on_short_line("2")
-  expect bench.hear("EXIT 3 STACKED a/1/1/1 h 1") == "accepted"
-  expect bench.send("HAND h 1 b7 {whole}") == "ERR label"
-  expect bench.send("HAND g 1 b7 {whole}") == "ERR waiting"
-  expect bench.hear("EXIT 3 EMPTY") == "conflict"
-  expect bench.send("HAND h 1 b7 {whole}") == "OK cleared"
+  var server = Server.on_short_line("2")
+  expect server.hear("EXIT 3 STACKED a/1/1/1 h 1") == "accepted"
+  expect server.send("HAND h 1 b7 {whole}") == "ERR label"
+  expect server.send("HAND g 1 b7 {whole}") == "ERR waiting"
+  expect server.hear("EXIT 3 EMPTY") == "conflict"
+  expect server.send("HAND h 1 b7 {whole}") == "OK cleared"
 }
 
 test "a hand tray's label isn't marked as one once it's spent, though its letters still are" {
-  var bench = Bench.stopped("2")
+  var server = Server.stopped("2")
   for request in ["HAND h 1 b7 {whole}", "RELEASE h 1", "START 1"] {
-    expect bench.send(request).starts_with("OK")
+    expect server.send(request).starts_with("OK")
   }
 
-  bench.feed("h", ["?"])
-  bench.hear_all(empty_cycles(bench.next_cycle(), 9))
-  expect bench.send("TRAYS") == "OK 1\nh stacked=1 miscounted"
-  expect bench.send("BYHAND a") == "OK 1\n1 mailed tray=h position=1 by=b7"
+  server.feed("h", ["?"])
+  server.hear_all(empty_cycles(server.next_cycle(), 9))
+  expect server.send("TRAYS") == "OK 1\nh stacked=1 miscounted"
+  expect server.send("BYHAND a") == "OK 1\n1 mailed tray=h position=1 by=b7"
 }

@@ -1,5 +1,5 @@
 // These tests break each rule in `State.rules` on purpose, which the commands never do.
-import ./helpers { Bench }
+import ./helpers { Server }
 import ./letters { PlaceInRun, Stacking }
 import ./reports { Place }
 
@@ -11,7 +11,7 @@ fn at(position: reports.Position) -> Place { Place { tray: "t", position } }
 // Returns whether the rules allow this edit, when letter 1 is complete at the front of tray t, and
 // letter 2 is outstanding.
 fn is_allowed(make_edit: fn(edit State) fails Refusal) -> Bool {
-  var before = Bench("1 1").state
+  var before = Server("1 1").state
   complete(edit before, first, at(1))
 
   var after = copy before, tx = saved_state.fake_tx("", Moment.epoch())

@@ -1,16 +1,16 @@
-import ./helpers { Bench, datagrams, saved_row }
+import ./helpers { Server, datagrams, saved_row }
 
 // Tray t holds five envelopes, and the middle three are suspect.
-fn bench_with_suspects() -> Bench {
-  var bench = Bench("1 1 1 1 1")
-  bench.feed("t", ["j/1/1/1", "j/1/2/1", "?", "j/1/4/1", "j/1/5/1"])
-  bench
+fn server_with_suspects() -> Server {
+  var server = Server("1 1 1 1 1")
+  server.feed("t", ["j/1/1/1", "j/1/2/1", "?", "j/1/4/1", "j/1/5/1"])
+  server
 }
 
 test "the envelopes to pull are listed from the back of the tray" {
-  var bench = bench_with_suspects()
-  expect bench.send("TRAYS") == "OK 1\nt stacked=5"
-  expect bench.send("PULLS t") == """
+  var server = server_with_suspects()
+  expect server.send("TRAYS") == "OK 1\nt stacked=5"
+  expect server.send("PULLS t") == """
     OK 3
     4 from_front=4 reason=unreadable address=j/1/4/1
     3 from_front=3 reason=unreadable address=?
@@ -19,232 +19,232 @@ test "the envelopes to pull are listed from the back of the tray" {
 }
 
 test "the count from the front leaves out what has been pulled, however often that's confirmed" {
-  var bench = bench_with_suspects()
-  for position in [2, 3, 2] { expect bench.send("PULLED t {position}") == "OK" }
-  expect bench.send("PULLS t") == "OK 1\n4 from_front=2 reason=unreadable address=j/1/4/1"
+  var server = server_with_suspects()
+  for position in [2, 3, 2] { expect server.send("PULLED t {position}") == "OK" }
+  expect server.send("PULLS t") == "OK 1\n4 from_front=2 reason=unreadable address=j/1/4/1"
 }
 
 test "pulling a cleared envelope lists its letter" {
-  var bench = bench_with_suspects()
-  for _ in 0..2 { expect bench.send("PULLED t 5") == "OK" }
-  expect bench.statuses() == "complete listed outstanding listed listed"
+  var server = server_with_suspects()
+  for _ in 0..2 { expect server.send("PULLED t 5") == "OK" }
+  expect server.statuses() == "complete listed outstanding listed listed"
 }
 
 test "only a position that the stacker has filled can be pulled" {
-  var bench = bench_with_suspects()
-  expect bench.send("PULLED t 6") == "ERR missing"
-  expect bench.send("PULLED u 1") == "ERR missing"
-  expect bench.send("PULLED t 0") == "ERR bad"
-  expect bench.send("PULLS u") == "ERR missing"
+  var server = server_with_suspects()
+  expect server.send("PULLED t 6") == "ERR missing"
+  expect server.send("PULLED u 1") == "ERR missing"
+  expect server.send("PULLED t 0") == "ERR bad"
+  expect server.send("PULLS u") == "ERR missing"
 }
 
 test "an envelope whose exit report never came has to be pulled" {
-  var bench = Bench("1 1 1")
+  var server = Server("1 1 1")
   for text in datagrams(0, "t", ["j/1/1/1", "j/1/2/1", "j/1/3/1"]) {
-    if not text.starts_with("EXIT 4") { _ = bench.hear(text) }
+    if not text.starts_with("EXIT 4") { _ = server.hear(text) }
   }
 
-  expect bench.send("PULLS t") == "ERR waiting"
-  expect bench.send("STOP") == "OK"
-  expect bench.send("PULLS t") == "OK 1\n2 from_front=2 reason=unreported address=?"
-  expect bench.statuses() == "complete listed complete"
+  expect server.send("PULLS t") == "ERR waiting"
+  expect server.send("STOP") == "OK"
+  expect server.send("PULLS t") == "OK 1\n2 from_front=2 reason=unreported address=?"
+  expect server.statuses() == "complete listed complete"
 }
 
 test "a tray whose label is used again before it leaves has no positions to trust" {
-  var bench = bench_with_suspects()
-  bench.feed("t", ["?"])
-  expect bench.send("TRAYS") == "OK 1\nt stacked=5 miscounted"
-  expect bench.send("PULLS t") == "ERR miscounted"
-  expect bench.send("PULLED t 2") == "ERR miscounted"
+  var server = server_with_suspects()
+  server.feed("t", ["?"])
+  expect server.send("TRAYS") == "OK 1\nt stacked=5 miscounted"
+  expect server.send("PULLS t") == "ERR miscounted"
+  expect server.send("PULLED t 2") == "ERR miscounted"
 }
 
 test "a tray is released once nothing is left to pull, and the counts agree" {
-  var bench = bench_with_suspects()
+  var server = server_with_suspects()
   for position in [4, 3, 2] {
-    for count in 0..=5 { expect bench.send("RELEASE t {count}") == "ERR pulls" }
-    expect bench.send("PULLED t {position}") == "OK"
+    for count in 0..=5 { expect server.send("RELEASE t {count}") == "ERR pulls" }
+    expect server.send("PULLED t {position}") == "OK"
   }
 
-  for count in [0, 1, 3, 5] { expect bench.send("RELEASE t {count}") == "ERR count" }
-  expect bench.send("RELEASE t 2") == "OK mailed=2"
-  expect bench.send("LETTER j 5") == "OK mailed sheets=1 run=1 tray=t position=5 cycle=7"
-  expect bench.statuses() == "mailed listed outstanding listed mailed"
+  for count in [0, 1, 3, 5] { expect server.send("RELEASE t {count}") == "ERR count" }
+  expect server.send("RELEASE t 2") == "OK mailed=2"
+  expect server.send("LETTER j 5") == "OK mailed sheets=1 run=1 tray=t position=5 cycle=7"
+  expect server.statuses() == "mailed listed outstanding listed mailed"
   for request in ["RELEASE t 2", "SCRAP t", "PULLED t 1"] {
-    expect bench.send(request) == "ERR missing"
+    expect server.send(request) == "ERR missing"
   }
 }
 
 test "a tray can't leave while an envelope in it hasn't been judged" {
-  var bench = Bench("1")
-  bench.feed("t", ["j/1/1/1"])
-  expect bench.hear("EXIT {bench.next_cycle()} STACKED ? t 2") == "accepted"
-  for request in ["RELEASE t 1", "SCRAP t"] { expect bench.send(request) == "ERR waiting" }
+  var server = Server("1")
+  server.feed("t", ["j/1/1/1"])
+  expect server.hear("EXIT {server.next_cycle()} STACKED ? t 2") == "accepted"
+  for request in ["RELEASE t 1", "SCRAP t"] { expect server.send(request) == "ERR waiting" }
 }
 
 test "scrapping a tray lists its letters, and spends its label" {
-  var bench = bench_with_suspects()
-  bench.feed("t", ["?"])
-  expect bench.send("RELEASE t 2") == "ERR miscounted"
-  expect bench.send("SCRAP t") == "OK listed=2"
-  expect bench.statuses() == "listed listed outstanding listed listed"
+  var server = server_with_suspects()
+  server.feed("t", ["?"])
+  expect server.send("RELEASE t 2") == "ERR miscounted"
+  expect server.send("SCRAP t") == "OK listed=2"
+  expect server.statuses() == "listed listed outstanding listed listed"
 
-  expect bench.send("JOB k 1") == "OK letters=1 sheets=1"
-  bench.feed("t", ["k/1/1/1"])
-  expect bench.send("RELEASE t 1") == "ERR miscounted"
+  expect server.send("JOB k 1") == "OK letters=1 sheets=1"
+  server.feed("t", ["k/1/1/1"])
+  expect server.send("RELEASE t 1") == "ERR miscounted"
 }
 
 test "releasing a tray leaves alone one whose name begins the same way" {
-  var bench = Bench("1")
-  bench.feed("t1", ["j/1/1/1"])
-  bench.feed("t10", ["?"])
-  expect bench.send("RELEASE t1 1") == "OK mailed=1"
-  expect bench.send("PULLS t10") == "OK 1\n1 from_front=1 reason=unreadable address=?"
+  var server = Server("1")
+  server.feed("t1", ["j/1/1/1"])
+  server.feed("t10", ["?"])
+  expect server.send("RELEASE t1 1") == "OK mailed=1"
+  expect server.send("PULLS t10") == "OK 1\n1 from_front=1 reason=unreadable address=?"
 }
 
 // Tray t had two envelopes, and was scrapped before the exit's report of the second arrived.
-fn bench_with_late_report() -> Bench {
-  var bench = Bench("1 1")
+fn server_with_late_report() -> Server {
+  var server = Server("1 1")
   late = "EXIT 4 STACKED j/1/2/1 t 2"
   for text in datagrams(0, "t", ["j/1/1/1", "j/1/2/1"]) {
-    if text != late { expect bench.hear(text) == "accepted" }
+    if text != late { expect server.hear(text) == "accepted" }
   }
 
-  expect bench.send("RELEASE t 2") == "ERR count"
-  expect bench.send("SCRAP t") == "OK listed=1"
-  expect bench.hear(late) == "accepted"
-  bench
+  expect server.send("RELEASE t 2") == "ERR count"
+  expect server.send("SCRAP t") == "OK listed=1"
+  expect server.hear(late) == "accepted"
+  server
 }
 
 test "an envelope that's reported after its tray was scrapped doesn't complete its letter" {
-  var bench = bench_with_late_report()
-  expect bench.statuses() == "listed listed"
-  expect bench.send("TRAYS") == "OK 1\nt stacked=2 miscounted"
-  expect bench.send("SCRAP t") == "OK listed=0"
+  var server = server_with_late_report()
+  expect server.statuses() == "listed listed"
+  expect server.send("TRAYS") == "OK 1\nt stacked=2 miscounted"
+  expect server.send("SCRAP t") == "OK listed=0"
 
-  expect bench.send("REPRINT j") == "OK run=2"
-  bench.feed("u", ["j/2/1/1", "j/2/2/1"])
-  expect bench.send("RELEASE u 2") == "OK mailed=2"
+  expect server.send("REPRINT j") == "OK run=2"
+  server.feed("u", ["j/2/1/1", "j/2/2/1"])
+  expect server.send("RELEASE u 2") == "OK mailed=2"
 }
 
 test "an envelope from a scrapped tray can't vouch for one in the next tray with that label" {
-  var bench = bench_with_late_report()
+  var server = server_with_late_report()
 
   // The new tray has two letters in its second envelope, and the exit's first two reports are lost.
-  for text in datagrams(bench.next_cycle(), "t", ["k/1/1/1", "k/1/2/1 k/1/3/1", "k/1/4/1"]) {
-    if not (text.ends_with(" t 1") or text.ends_with(" t 2")) { _ = bench.hear(text) }
+  for text in datagrams(server.next_cycle(), "t", ["k/1/1/1", "k/1/2/1 k/1/3/1", "k/1/4/1"]) {
+    if not (text.ends_with(" t 1") or text.ends_with(" t 2")) { _ = server.hear(text) }
   }
 
-  expect bench.send("STOP") == "OK"
-  for position in [3, 1] { _ = bench.send("PULLED t {position}") }
-  expect bench.send("RELEASE t 1") == "ERR miscounted"
+  expect server.send("STOP") == "OK"
+  for position in [3, 1] { _ = server.send("PULLED t {position}") }
+  expect server.send("RELEASE t 1") == "ERR miscounted"
 }
 
 test "a tray with a new label may lose its first report" {
-  var bench = Bench("1")
-  bench.hear_all(datagrams(0, "t", ["?"]).map(text => text.replace(" t 1", " t 2")))
-  expect bench.send("TRAYS") == "OK 1\nt stacked=2"
+  var server = Server("1")
+  server.hear_all(datagrams(0, "t", ["?"]).map(text => text.replace(" t 1", " t 2")))
+  expect server.send("TRAYS") == "OK 1\nt stacked=2"
 }
 
 test "a label that old data has as scrapped serves once more, if it begins at position 1" {
-  var bench = Bench("1")
-  bench.state.trays.scrapped.put("t", ())
+  var server = Server("1")
+  server.state.trays.scrapped.put("t", ())
   (place, reply) = each((" t 1", "OK mailed=1"), (" t 2", "ERR miscounted"))
-  bench.hear_all(datagrams(0, "t", ["j/1/1/1"]).map(text => text.replace(" t 1", place)))
-  expect bench.send("RELEASE t 1") == reply
+  server.hear_all(datagrams(0, "t", ["j/1/1/1"]).map(text => text.replace(" t 1", place)))
+  expect server.send("RELEASE t 1") == reply
 
-  bench.feed("t", ["?"])
-  expect bench.send("PULLS t") == "ERR miscounted"
+  server.feed("t", ["?"])
+  expect server.send("PULLS t") == "ERR miscounted"
 }
 
 // Tray t had two envelopes. The second was taken out and the tray released, before the exit's
 // report of it arrived.
-fn bench_released_early() -> Bench {
-  var bench = Bench.on_short_line("1 1")
+fn server_released_early() -> Server {
+  var server = Server.on_short_line("1 1")
   late = "EXIT 4 STACKED a/1/2/1 t 2"
-  all = bench.next_datagrams("t", ["a/1/1/1", "a/1/2/1", "", "", ""])
-  bench.hear_all(all.filter(text => text != late))
-  expect bench.send("RELEASE t 1") == "OK mailed=1"
-  expect bench.hear(late) == "accepted"
-  bench
+  all = server.next_datagrams("t", ["a/1/1/1", "a/1/2/1", "", "", ""])
+  server.hear_all(all.filter(text => text != late))
+  expect server.send("RELEASE t 1") == "OK mailed=1"
+  expect server.hear(late) == "accepted"
+  server
 }
 
 test "an envelope that's reported after its tray was released lists its letter, and no other" {
-  var bench = bench_released_early()
-  expect bench.send("TRAYS") == "OK 1\nt stacked=2 miscounted"
-  expect bench.send("LETTER a 2") == "OK listed sheets=1 run=1"
-  expect bench.send("SCRAP t") == "OK listed=0"
-  expect bench.send("LETTER a 1") == "OK mailed sheets=1 run=1 tray=t position=1 cycle=3"
+  var server = server_released_early()
+  expect server.send("TRAYS") == "OK 1\nt stacked=2 miscounted"
+  expect server.send("LETTER a 2") == "OK listed sheets=1 run=1"
+  expect server.send("SCRAP t") == "OK listed=0"
+  expect server.send("LETTER a 1") == "OK mailed sheets=1 run=1 tray=t position=1 cycle=3"
 }
 
 test "an envelope from a released tray can't vouch for one in the next tray with that label" {
-  var bench = bench_released_early()
-  expect bench.send("JOB b 1 1 1") == "OK letters=3 sheets=3"
-  all = bench.next_datagrams("t", ["b/1/1/1", "b/1/2/1 b/1/3/1"])
-  bench.hear_all(all.filter(text => not text.contains("STACKED")))
-  expect bench.send("STOP") == "OK"
-  replies = ["PULLS t", "PULLED t 1", "RELEASE t 1"].map(request => bench.send(request))
+  var server = server_released_early()
+  expect server.send("JOB b 1 1 1") == "OK letters=3 sheets=3"
+  all = server.next_datagrams("t", ["b/1/1/1", "b/1/2/1 b/1/3/1"])
+  server.hear_all(all.filter(text => not text.contains("STACKED")))
+  expect server.send("STOP") == "OK"
+  replies = ["PULLS t", "PULLED t 1", "RELEASE t 1"].map(request => server.send(request))
   expect replies == ["ERR miscounted", "ERR miscounted", "ERR miscounted"]
 }
 
 test "a scrap spends its label, and one that's refused doesn't" {
-  var bench = Bench.with_good_letter()
-  expect bench.send("SCRAP t") == "OK listed=1"
-  expect bench.send("REPRINT a") == "OK run=2"
-  bench.feed("t", ["a/2/1/1 a/2/1/2", "", "", ""])
-  expect bench.send("PULLS t") == "ERR miscounted"
-  expect bench.send("SCRAP t") == "OK listed=0"
-  expect bench.send("SCRAP u") == "ERR missing"
-  expect bench.send("REPRINT a") == "OK run=3"
-  bench.feed("u", ["a/3/1/1 a/3/1/2", "", "", ""])
-  expect bench.send("RELEASE u 1") == "OK mailed=1"
+  var server = Server.with_good_letter()
+  expect server.send("SCRAP t") == "OK listed=1"
+  expect server.send("REPRINT a") == "OK run=2"
+  server.feed("t", ["a/2/1/1 a/2/1/2", "", "", ""])
+  expect server.send("PULLS t") == "ERR miscounted"
+  expect server.send("SCRAP t") == "OK listed=0"
+  expect server.send("SCRAP u") == "ERR missing"
+  expect server.send("REPRINT a") == "OK run=3"
+  server.feed("u", ["a/3/1/1 a/3/1/2", "", "", ""])
+  expect server.send("RELEASE u 1") == "OK mailed=1"
 }
 
 test "a tray can go on filling after its release is refused" {
-  var bench = Bench.with_good_letter()
-  expect bench.send("RELEASE t 2") == "ERR count"
-  expect bench.send("JOB b 1") == "OK letters=1 sheets=1"
-  bench.hear_all(bench.next_datagrams("t", ["b/1/1/1"]).map(text => text.replace(" t 1", " t 2")))
-  expect bench.send("RELEASE t 2") == "OK mailed=2"
+  var server = Server.with_good_letter()
+  expect server.send("RELEASE t 2") == "ERR count"
+  expect server.send("JOB b 1") == "OK letters=1 sheets=1"
+  server.hear_all(server.next_datagrams("t", ["b/1/1/1"]).map(text => text.replace(" t 1", " t 2")))
+  expect server.send("RELEASE t 2") == "OK mailed=2"
 }
 
 test "a release waits while any camera's read of one of its prints isn't settled" {
-  var bench = Bench.with_good_letter()
+  var server = Server.with_good_letter()
   (heading, report) = each(
     ("FEEDER 10", "SHEETS a/1/1/2"),
     ("INSERTER 11", "SEALED a/1/1/2"),
     ("EXIT 12", "REJECTED a/1/1/2"),
     ("EXIT 12", "STACKED a/1/1/1 u 1"),
   )
-  expect bench.hear("{heading} {report}") == "accepted"
-  for text in bench.next_datagrams("u", [""]).filter(text => text != "{heading} EMPTY") {
-    expect bench.send("RELEASE t 2") == "ERR count"
-    expect bench.send("RELEASE t 1") == "ERR waiting"
-    expect bench.hear(text) == "accepted"
+  expect server.hear("{heading} {report}") == "accepted"
+  for text in server.next_datagrams("u", [""]).filter(text => text != "{heading} EMPTY") {
+    expect server.send("RELEASE t 2") == "ERR count"
+    expect server.send("RELEASE t 1") == "ERR waiting"
+    expect server.hear(text) == "accepted"
   }
 
-  expect bench.send("RELEASE t 1") == "ERR pulls"
+  expect server.send("RELEASE t 1") == "ERR pulls"
 }
 
 test "a release doesn't wait for another job, run or letter, or for an unreadable sheet" {
-  var bench = Bench.with_good_letter()
-  expect bench.hear("FEEDER 10 SHEETS b/1/1/1 a/2/1/1 a/1/2/1 ?") == "accepted"
-  expect bench.send("RELEASE t 1") == "OK mailed=1"
+  var server = Server.with_good_letter()
+  expect server.hear("FEEDER 10 SHEETS b/1/1/1 a/2/1/1 a/1/2/1 ?") == "accepted"
+  expect server.send("RELEASE t 1") == "OK mailed=1"
 }
 
 test "a release doesn't wait for a print that's been pulled from its tray" {
-  var bench = Bench("1 1")
-  bench.feed("t", ["j/1/1/1", "j/1/2/1"])
-  expect bench.hear("FEEDER {bench.next_cycle()} SHEETS j/1/2/1") == "accepted"
-  expect bench.send("RELEASE t 2") == "ERR waiting"
-  expect bench.send("PULLED t 2") == "OK"
-  expect bench.send("RELEASE t 1") == "OK mailed=1"
+  var server = Server("1 1")
+  server.feed("t", ["j/1/1/1", "j/1/2/1"])
+  expect server.hear("FEEDER {server.next_cycle()} SHEETS j/1/2/1") == "accepted"
+  expect server.send("RELEASE t 2") == "ERR waiting"
+  expect server.send("PULLED t 2") == "OK"
+  expect server.send("RELEASE t 1") == "OK mailed=1"
 }
 
 test "a release doesn't wait for a read that its camera has contradicted" {
-  var bench = Bench.with_good_letter()
-  expect bench.hear("FEEDER 10 SHEETS a/1/1/2") == "accepted"
-  expect bench.hear("FEEDER 10 EMPTY") == "conflict"
-  expect bench.send("RELEASE t 1") == "OK mailed=1"
+  var server = Server.with_good_letter()
+  expect server.hear("FEEDER 10 SHEETS a/1/1/2") == "accepted"
+  expect server.hear("FEEDER 10 EMPTY") == "conflict"
+  expect server.send("RELEASE t 1") == "OK mailed=1"
 }
 
 test "a position that an earlier build saved keeps its print" {
