@@ -54,6 +54,24 @@ pub fn empty_cycles(first: Int, last: Int) -> List<Text> {
 
 fn address(pocket: Str) -> Str { pocket.trim_prefix("!").cut(' ').0 }
 
+// Puts in a fault, by changing some words of the one datagram that has them.
+pub fn alter(edit all: List<Text>, words: Str, replacement: Str) {
+  at = only_datagram_with(all, words)
+  all[at] = " {all[at]} ".replace(" {words} ", " {replacement} ").trim()
+}
+
+// Takes out the one datagram that has these words. It's returned, so that it can be sent late.
+pub fn withhold(edit all: List<Text>, words: Str) -> Text {
+  all.remove(only_datagram_with(all, words))
+}
+
+// A fault that misses, or that could go in two places, fails its test.
+fn only_datagram_with(all: [Text], words: Str) -> Int {
+  matches = all.map(text => " {text} ".contains(" {words} "))
+  expect matches.count(is_match => is_match) == 1
+  matches.find(true) else panic("there's one match")
+}
+
 // The whole server, without its network or its disk. `layout` stands for its options.
 pub type Server { pub state: State = State {}, pub layout: Layout = layout }
 

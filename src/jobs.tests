@@ -1,4 +1,4 @@
-import ./helpers { Server, datagrams }
+import ./helpers { Server, datagrams, withhold }
 
 // Letters 1 and 3 were rejected, and have been ordered again as run 2.
 fn server_with_reprints() -> Server {
@@ -64,18 +64,11 @@ test "a reprint that only the inserter or the exit has reported so far isn't lis
   expect server.send("END j 1") == "OK listed=1"
   expect server.send("REPRINT j") == "OK run=2"
 
-  on_time = each("INSERTER", "EXIT")
-  var late = List<Text>()
-  for text in datagrams(0, "t", ["j/2/1/1"]) {
-    if text.contains("j/2/1/1") and not text.starts_with(on_time) {
-      late.push(text)
-    } else {
-      expect server.hear(text) == "accepted"
-    }
-  }
-
+  var all = datagrams(0, "t", ["j/2/1/1"])
+  late = [withhold(edit all, "SHEETS"), withhold(edit all, each("SEALED", "STACKED"))]
+  server.hear_all(all)
   expect server.send("END j 2") == "ERR waiting"
-  for text in late { expect server.hear(text) == "accepted" }
+  server.hear_all(late)
   expect server.send("END j 2") == "OK listed=0"
   expect server.statuses() == "complete"
 }

@@ -3,7 +3,7 @@ import tasks
 import server/scenarios {
   checkpoint, power_loss, send_sigterm, set_disk_fault, start, udp_connect_to, write_bytes,
 }
-import ./helpers { Server, datagrams, empty_cycles, good_letter, short_line }
+import ./helpers { Server, alter, datagrams, empty_cycles, good_letter, short_line, withhold }
 
 with scenarios
 
@@ -268,7 +268,9 @@ test "neither a repeat nor a query confirms a report that's still on its way to 
 test "the first set after a jam has to be pulled, even after a pause and a restart" {
   with_server_on(short_line, () => {
     for request in ["JOB a 1 1", "START 1"] { expect send("before", request).starts_with("OK") }
-    report_all(empty_cycles(1, 299).map(text => text.replace("INSERTER 2 EMPTY", "INSERTER 2 JAM")))
+    var pause = empty_cycles(1, 299)
+    alter(edit pause, "INSERTER 2 EMPTY", "INSERTER 2 JAM")
+    report_all(pause)
     power_loss()
     start([])
 
@@ -340,9 +342,9 @@ fn hand_request(place: Str) -> Text { "HAND {place} b7 a/1/1/1 a/1/1/2" }
 test "a repaired letter outlasts its old tray and a restart, and is mailed once" {
   with_server_on(short_line, () => {
     for request in ["JOB a 2", "START 1"] { expect send("before", request).starts_with("OK") }
-    report_all(good_letter().map(text => {
-      if text.starts_with("FEEDER") { text } else { text.replace("a/1/1/1", "?") }
-    }))
+    var all = good_letter()
+    for word in ["SEALED", "STACKED"] { alter(edit all, "{word} a/1/1/1", "{word} ?") }
+    report_all(all)
 
     expect send("before", hand_request("h 1")) == "OK cleared"
     expect send("before", "PULLS t") == "OK 1\n1 from_front=1 reason=mismatch address=?"
@@ -365,9 +367,10 @@ test "a repaired letter outlasts its old tray and a restart, and is mailed once"
 test "a letter whose sheet was found in another envelope is pulled, though its verdict comes later" {
   with_server_on(short_line, () => {
     for request in ["JOB a 2 2", "START 1"] { expect send("before", request).starts_with("OK") }
-    all = datagrams(1, "t", ["!a/1/1/1 a/1/1/2", "a/1/2/1 a/1/2/2", "", "", "", "", ""], short_line)
-    delayed = "EXIT 3 REJECTED a/1/1/1"
-    report_all(all.filter(datagram => datagram != delayed))
+    var all =
+      datagrams(1, "t", ["!a/1/1/1 a/1/1/2", "a/1/2/1 a/1/2/2", "", "", "", "", ""], short_line)
+    delayed = withhold(edit all, "REJECTED a/1/1/1")
+    report_all(all)
     expect send("before", "{hand_request("h 1")} a/1/2/2")
       == "OK rejected reason=wrong_sheets taken_back=0"
     listed = send("before", "REPRINTS a")

@@ -1,4 +1,4 @@
-import ./helpers { Server, datagrams, empty_cycles, short_line }
+import ./helpers { Server, alter, datagrams, empty_cycles, short_line, withhold }
 import ./judge { Fault, Layout }
 import ./machine { Dice, Machine }
 
@@ -46,10 +46,9 @@ test "a second copy of a letter isn't cleared, and takes back the first" {
 
 test "no envelope is cleared into a tray whose count has gone back" {
   var server = Server("1 1 1")
-  for text in datagrams(0, "t", ["j/1/1/1", "j/1/2/1", "j/1/3/1"]) {
-    _ = server.hear(text.replace(" t 2", " t 1"))
-  }
-
+  var all = datagrams(0, "t", ["j/1/1/1", "j/1/2/1", "j/1/3/1"])
+  alter(edit all, "t 2", "t 1")
+  server.hear_all(all)
   expect server.statuses() == "complete listed listed"
   expect server.state.trays.trays.get("t")?.is_miscounted == true
 }
@@ -92,38 +91,34 @@ test "new distances take effect at the next start, and not before" {
 test "a letter isn't complete if one of its sheets shows up in the envelope beside it" {
   var server = Server("2")
   (cycle, sheet) = (each(2, 4), each("j/1/1/2", "?"))
-  for text in datagrams(0, "t", ["", "j/1/1/1 j/1/1/2", ""]) {
-    _ = server.hear(text.replace("INSERTER {cycle} EMPTY", "INSERTER {cycle} SEALED {sheet}"))
-  }
-
+  var all = datagrams(0, "t", ["", "j/1/1/1 j/1/1/2", ""])
+  alter(edit all, "INSERTER {cycle} EMPTY", "INSERTER {cycle} SEALED {sheet}")
+  server.hear_all(all)
   expect server.statuses() == "listed"
 }
 
 test "an address sheet that has left its pocket spoils the envelopes on both sides" {
   var server = Server("1 1 2 1 1")
-  for text in datagrams(0, "t", ["j/1/1/1", "j/1/2/1", "!j/1/3/1 j/1/3/2", "j/1/4/1", "j/1/5/1"]) {
-    _ = server.hear(text.replace("SEALED j/1/3/1", "SEALED j/1/3/2"))
-  }
-
+  var all = datagrams(0, "t", ["j/1/1/1", "j/1/2/1", "!j/1/3/1 j/1/3/2", "j/1/4/1", "j/1/5/1"])
+  alter(edit all, "SEALED j/1/3/1", "SEALED j/1/3/2")
+  server.hear_all(all)
   expect server.statuses() == "complete listed listed listed complete"
 }
 
 test "a sheet that vanishes between the feeder and the inserter spoils the envelope ahead of it" {
   var server = Server("1 1")
-  for text in datagrams(0, "t", ["j/1/1/1", ""]) {
-    _ = server.hear(text.replace("FEEDER 1 EMPTY", "FEEDER 1 SHEETS j/1/2/1"))
-  }
-
+  var all = datagrams(0, "t", ["j/1/1/1", ""])
+  alter(edit all, "FEEDER 1 EMPTY", "FEEDER 1 SHEETS j/1/2/1")
+  server.hear_all(all)
   expect server.send("RELEASE t 1") == "ERR pulls"
 }
 
 test "an envelope waits for the exit to read the one behind it, if the inserter couldn't" {
   var server = Server("1 2")
-  for text in datagrams(0, "t", ["j/1/1/1", "!j/1/2/1 j/1/2/2"]) {
-    if not text.starts_with("EXIT 4") {
-      _ = server.hear(text.replace("SEALED j/1/2/1", "SEALED ?"))
-    }
-  }
+  var all = datagrams(0, "t", ["j/1/1/1", "!j/1/2/1 j/1/2/2"])
+  alter(edit all, "SEALED j/1/2/1", "SEALED ?")
+  _ = withhold(edit all, "EXIT 4")
+  server.hear_all(all)
 
   expect server.send("LINE") == "OK running cycle=3 awaiting=EXIT"
   expect server.send("RELEASE t 1") == "ERR waiting"
@@ -136,11 +131,9 @@ const taken_back = "OK 1\n1 from_front=1 reason=seen_again address=a/1/1/1"
 
 test "an envelope is taken back when its sheet is read in a window beyond the drift" {
   var server = Server.on_short_line("2 1 1")
-  all = server.next_datagrams("t", ["a/1/1/1 a/1/1/2", "a/1/2/1", "a/1/3/1", "", "", ""])
-  for text in all {
-    seen = if text.starts_with("FEEDER") { text } else { text.replace("a/1/3/1", "a/1/1/2") }
-    expect server.hear(seen) == "accepted"
-  }
+  var all = server.next_datagrams("t", ["a/1/1/1 a/1/1/2", "a/1/2/1", "a/1/3/1", "", "", ""])
+  for word in ["SEALED", "STACKED"] { alter(edit all, "{word} a/1/3/1", "{word} a/1/1/2") }
+  server.hear_all(all)
 
   expect server.send("PULLS t") == """
     OK 3
@@ -170,8 +163,9 @@ test "one camera's read takes an envelope back, whatever becomes of the later po
     ("EXIT 12", "REJECTED a/1/1/2"),
     ("EXIT 12", "STACKED a/1/1/1 u 1"),
   )
-  all = server.next_datagrams("u", [""])
-  server.hear_all(all.map(text => text.replace("{heading} EMPTY", "{heading} {report}")))
+  var all = server.next_datagrams("u", [""])
+  alter(edit all, "{heading} EMPTY", "{heading} {report}")
+  server.hear_all(all)
   expect server.send("PULLS t") == taken_back
   expect server.send("LETTER a 1") == "OK listed sheets=2 run=1"
 }
@@ -189,8 +183,9 @@ test "a sheet from another run of the letter takes nothing back" {
   var server = Server.with_good_letter()
   expect server.send("PULLED t 1") == "OK"
   expect server.send("REPRINT a") == "OK run=2"
-  all = server.next_datagrams("t", ["a/2/1/1 a/2/1/2", "", "", "", "", "", "", ""])
-  server.hear_all(all.map(text => text.replace(" t 1", " t 2")))
+  var all = server.next_datagrams("t", ["a/2/1/1 a/2/1/2", "", "", "", "", "", "", ""])
+  alter(edit all, "t 1", "t 2")
+  server.hear_all(all)
   server.feed("t", ["!a/1/1/2", "", "", ""])
   expect server.send("PULLS t") == "OK 0"
   expect server.send("RELEASE t 1") == "OK mailed=1"
@@ -211,7 +206,9 @@ test "a mailed letter stays mailed when its sheets turn up again" {
 fn server_after_pause(station: Str, report: Str?) -> Server {
   var server = Server.on_short_line("1 1")
   if report is some(word) { server.hear_all(["{station} 2 {word}"]) }
-  server.hear_all(empty_cycles(1, 299).filter(text => text != "{station} 2 EMPTY"))
+  var pause = empty_cycles(1, 299)
+  _ = withhold(edit pause, "{station} 2")
+  server.hear_all(pause)
   server
 }
 
@@ -250,10 +247,11 @@ test "a jam costs no set after the next start" {
 test "a jam costs as many sets as the drift, even with empty cycles between them" {
   var server = Server { layout: Layout { to_inserter: 3, to_exit: 5, drift: 2 } }
   for request in ["JOB a 1 1 1", "START 1"] { expect server.send(request).starts_with("OK") }
-  all = server.next_datagrams("t", [
+  var all = server.next_datagrams("t", [
     "", "", "", "a/1/1/1", "", "a/1/2/1", "a/1/3/1", "", "", "", "", "",
   ])
-  server.hear_all(all.map(text => text.replace("FEEDER 2 EMPTY", "FEEDER 2 JAM")))
+  alter(edit all, "FEEDER 2 EMPTY", "FEEDER 2 JAM")
+  server.hear_all(all)
   expect server.send("PULLS t") == """
     OK 2
     2 from_front=2 reason=jam address=a/1/2/1

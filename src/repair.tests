@@ -1,4 +1,4 @@
-import ./helpers { Server, empty_cycles }
+import ./helpers { Server, alter, empty_cycles }
 
 // Both sheets of job a's first letter.
 const whole = "a/1/1/1 a/1/1/2"
@@ -144,9 +144,10 @@ test "an envelope that the exit stacks in a hand tray, at any position, makes it
   var server = Server.on_short_line("2")
   expect server.send("JOB b 1 1") == "OK letters=2 sheets=2"
   expect server.send("HAND h 1 b7 {whole}") == "OK cleared"
-  place = each(" h 1", " h 2", " h 9")
-  all = server.next_datagrams("t", ["b/1/1/1", "b/1/2/1", "", "", "", "", ""])
-  server.hear_all(all.map(text => text.replace(" t 2", place)))
+  place = each("h 1", "h 2", "h 9")
+  var all = server.next_datagrams("t", ["b/1/1/1", "b/1/2/1", "", "", "", "", ""])
+  alter(edit all, "t 2", place)
+  server.hear_all(all)
 
   expect server.send("TRAYS") == "OK 2\nh stacked=1 hand miscounted\nt stacked=1"
   expect server.send("LETTER b 2") == "OK listed sheets=1 run=1"

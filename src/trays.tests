@@ -1,4 +1,4 @@
-import ./helpers { Server, datagrams, saved_row }
+import ./helpers { Server, alter, datagrams, saved_row, withhold }
 
 // Tray t holds five envelopes, and the middle three are suspect.
 fn server_with_suspects() -> Server {
@@ -40,9 +40,9 @@ test "only a position that the stacker has filled can be pulled" {
 
 test "an envelope whose exit report never came has to be pulled" {
   var server = Server("1 1 1")
-  for text in datagrams(0, "t", ["j/1/1/1", "j/1/2/1", "j/1/3/1"]) {
-    if not text.starts_with("EXIT 4") { _ = server.hear(text) }
-  }
+  var all = datagrams(0, "t", ["j/1/1/1", "j/1/2/1", "j/1/3/1"])
+  _ = withhold(edit all, "STACKED j/1/2/1")
+  server.hear_all(all)
 
   expect server.send("PULLS t") == "ERR waiting"
   expect server.send("STOP") == "OK"
@@ -104,10 +104,9 @@ test "releasing a tray leaves alone one whose name begins the same way" {
 // Tray t had two envelopes, and was scrapped before the exit's report of the second arrived.
 fn server_with_late_report() -> Server {
   var server = Server("1 1")
-  late = "EXIT 4 STACKED j/1/2/1 t 2"
-  for text in datagrams(0, "t", ["j/1/1/1", "j/1/2/1"]) {
-    if text != late { expect server.hear(text) == "accepted" }
-  }
+  var all = datagrams(0, "t", ["j/1/1/1", "j/1/2/1"])
+  late = withhold(edit all, "STACKED j/1/2/1")
+  server.hear_all(all)
 
   expect server.send("RELEASE t 2") == "ERR count"
   expect server.send("SCRAP t") == "OK listed=1"
@@ -130,9 +129,9 @@ test "an envelope from a scrapped tray can't vouch for one in the next tray with
   var server = server_with_late_report()
 
   // The new tray has two letters in its second envelope, and the exit's first two reports are lost.
-  for text in datagrams(server.next_cycle(), "t", ["k/1/1/1", "k/1/2/1 k/1/3/1", "k/1/4/1"]) {
-    if not (text.ends_with(" t 1") or text.ends_with(" t 2")) { _ = server.hear(text) }
-  }
+  var all = server.next_datagrams("t", ["k/1/1/1", "k/1/2/1 k/1/3/1", "k/1/4/1"])
+  for place in ["t 1", "t 2"] { _ = withhold(edit all, place) }
+  server.hear_all(all)
 
   expect server.send("STOP") == "OK"
   for position in [3, 1] { _ = server.send("PULLED t {position}") }
@@ -141,15 +140,19 @@ test "an envelope from a scrapped tray can't vouch for one in the next tray with
 
 test "a tray with a new label may lose its first report" {
   var server = Server("1")
-  server.hear_all(datagrams(0, "t", ["?"]).map(text => text.replace(" t 1", " t 2")))
+  var all = datagrams(0, "t", ["?"])
+  alter(edit all, "t 1", "t 2")
+  server.hear_all(all)
   expect server.send("TRAYS") == "OK 1\nt stacked=2"
 }
 
 test "a label that old data has as scrapped serves once more, if it begins at position 1" {
   var server = Server("1")
   server.state.trays.scrapped.put("t", ())
-  (place, reply) = each((" t 1", "OK mailed=1"), (" t 2", "ERR miscounted"))
-  server.hear_all(datagrams(0, "t", ["j/1/1/1"]).map(text => text.replace(" t 1", place)))
+  (place, reply) = each(("t 1", "OK mailed=1"), ("t 2", "ERR miscounted"))
+  var all = datagrams(0, "t", ["j/1/1/1"])
+  alter(edit all, "t 1", place)
+  server.hear_all(all)
   expect server.send("RELEASE t 1") == reply
 
   server.feed("t", ["?"])
@@ -160,9 +163,9 @@ test "a label that old data has as scrapped serves once more, if it begins at po
 // report of it arrived.
 fn server_released_early() -> Server {
   var server = Server.on_short_line("1 1")
-  late = "EXIT 4 STACKED a/1/2/1 t 2"
-  all = server.next_datagrams("t", ["a/1/1/1", "a/1/2/1", "", "", ""])
-  server.hear_all(all.filter(text => text != late))
+  var all = server.next_datagrams("t", ["a/1/1/1", "a/1/2/1", "", "", ""])
+  late = withhold(edit all, "STACKED a/1/2/1")
+  server.hear_all(all)
   expect server.send("RELEASE t 1") == "OK mailed=1"
   expect server.hear(late) == "accepted"
   server
@@ -179,8 +182,9 @@ test "an envelope that's reported after its tray was released lists its letter, 
 test "an envelope from a released tray can't vouch for one in the next tray with that label" {
   var server = server_released_early()
   expect server.send("JOB b 1 1 1") == "OK letters=3 sheets=3"
-  all = server.next_datagrams("t", ["b/1/1/1", "b/1/2/1 b/1/3/1"])
-  server.hear_all(all.filter(text => not text.contains("STACKED")))
+  var all = server.next_datagrams("t", ["b/1/1/1", "b/1/2/1 b/1/3/1"])
+  for place in ["t 1", "t 2"] { _ = withhold(edit all, place) }
+  server.hear_all(all)
   expect server.send("STOP") == "OK"
   replies = ["PULLS t", "PULLED t 1", "RELEASE t 1"].map(request => server.send(request))
   expect replies == ["ERR miscounted", "ERR miscounted", "ERR miscounted"]
@@ -203,7 +207,9 @@ test "a tray can go on filling after its release is refused" {
   var server = Server.with_good_letter()
   expect server.send("RELEASE t 2") == "ERR count"
   expect server.send("JOB b 1") == "OK letters=1 sheets=1"
-  server.hear_all(server.next_datagrams("t", ["b/1/1/1"]).map(text => text.replace(" t 1", " t 2")))
+  var all = server.next_datagrams("t", ["b/1/1/1"])
+  alter(edit all, "t 1", "t 2")
+  server.hear_all(all)
   expect server.send("RELEASE t 2") == "OK mailed=2"
 }
 
@@ -216,7 +222,9 @@ test "a release waits while any camera's read of one of its prints isn't settled
     ("EXIT 12", "STACKED a/1/1/1 u 1"),
   )
   expect server.hear("{heading} {report}") == "accepted"
-  for text in server.next_datagrams("u", [""]).filter(text => text != "{heading} EMPTY") {
+  var others = server.next_datagrams("u", [""])
+  _ = withhold(edit others, heading)
+  for text in others {
     expect server.send("RELEASE t 2") == "ERR count"
     expect server.send("RELEASE t 1") == "ERR waiting"
     expect server.hear(text) == "accepted"
