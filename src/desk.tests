@@ -30,7 +30,7 @@ test "a wasted print that's fed later has to be pulled" {
 
 test "a print that's wasted while it's on the line has to be pulled, and its neighbor doesn't" {
   var server = Server.on_short_line("2 1")
-  all = server.next_datagrams("t", [whole, "a/1/2/1", "", "", "", "", ""])
+  all = server.next_datagrams("t", [whole, "a/1/2/1"])
   server.hear_all(all[..1])
   expect server.send("WASTE a/1/1/2") == "OK listed=1"
   server.hear_all(all[1..])
@@ -69,7 +69,7 @@ test "a ruined sheet takes back its print's envelope, and pulling that spares th
 
 test "a ruined sheet lists a letter that's complete in a miscounted tray" {
   var server = Server.with_good_letter()
-  server.feed("t", ["?", "", ""])
+  server.feed("t", ["?"])
   expect server.send("PULLS t") == "ERR miscounted"
   expect server.send("WASTE a/1/1/2") == "OK listed=1"
   expect server.send("SCRAP t") == "OK listed=0"

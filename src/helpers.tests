@@ -14,6 +14,8 @@ import ./state { State }
 pub const layout = Layout { to_inserter: 2, to_exit: 3, drift: 1 }
 pub const short_line = Layout { to_inserter: 1, to_exit: 2, drift: 1 }
 
+pub const empty_pocket = ""
+
 // The datagrams for some pockets, and for the cycles that it takes to run the line empty. Each
 // pocket is its sheets' barcodes. One that begins with "!" goes to the reject bin.
 pub fn datagrams(
@@ -25,14 +27,14 @@ pub fn datagrams(
   var sent = List<Text>(), position = 0
   for at in 0..pockets.size + shape.to_exit {
     cycle = first_cycle + at
-    fed = (pockets.get(at) else "").trim_prefix("!")
-    sent.push("FEEDER {cycle} {if fed == "" { "EMPTY" } else { "SHEETS {fed}" }}")
+    fed = (pockets.get(at) else empty_pocket).trim_prefix("!")
+    sent.push("FEEDER {cycle} {if fed.is_empty() { "EMPTY" } else { "SHEETS {fed}" }}")
 
-    sealed = address(pockets.get(at - shape.to_inserter) else "")
-    sent.push("INSERTER {cycle} {if sealed == "" { "EMPTY" } else { "SEALED {sealed}" }}")
+    sealed = address(pockets.get(at - shape.to_inserter) else empty_pocket)
+    sent.push("INSERTER {cycle} {if sealed.is_empty() { "EMPTY" } else { "SEALED {sealed}" }}")
 
-    leaving = pockets.get(at - shape.to_exit) else ""
-    if leaving == "" {
+    leaving = pockets.get(at - shape.to_exit) else empty_pocket
+    if leaving.is_empty() {
       sent.push("EXIT {cycle} EMPTY")
     } else if leaving.starts_with("!") {
       sent.push("EXIT {cycle} REJECTED {address(leaving)}")
@@ -104,8 +106,9 @@ pub fn Server.with_good_letter() -> Server {
   server
 }
 
+// The line runs on until the server has dropped the letter's reports, and has only its records.
 pub fn good_letter() -> List<Text> {
-  datagrams(1, "t", ["a/1/1/1 a/1/1/2", "", "", "", "", "", ""], short_line)
+  datagrams(1, "t", ["a/1/1/1 a/1/1/2"], short_line) + empty_cycles(4, 9)
 }
 
 pub fn Server.send(edit self, line: Str) -> Text {

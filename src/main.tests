@@ -274,7 +274,7 @@ test "the first set after a jam has to be pulled, even after a pause and a resta
     power_loss()
     start([])
 
-    report_all(datagrams(300, "t", ["a/1/1/1", "a/1/2/1", "", "", "", "", ""], short_line))
+    report_all(datagrams(300, "t", ["a/1/1/1", "a/1/2/1"], short_line))
     expect send("after", "PULLS t") == "OK 1\n1 from_front=1 reason=jam address=a/1/1/1"
   })
 }
@@ -293,7 +293,7 @@ test "a label stays spent once its job is forgotten, the line stopped and the se
     start([])
 
     for request in ["JOB b 1", "START 1"] { expect send("after", request).starts_with("OK") }
-    report_all(datagrams(1, "t", ["b/1/1/1", "", "", ""], short_line))
+    report_all(datagrams(1, "t", ["b/1/1/1"], short_line))
     expect send("after", "RELEASE t 1") == "ERR miscounted"
     expect send("after", "LETTER b 1") == "OK listed sheets=1 run=1"
   })
@@ -302,7 +302,7 @@ test "a label stays spent once its job is forgotten, the line stopped and the se
 test "an envelope stays taken back after a restart, and pulling it spares the reprint" {
   with_server_on(short_line, () => {
     stack_good_letter()
-    report_all(datagrams(10, "t", ["!a/1/1/2", "", "", ""], short_line))
+    report_all(datagrams(10, "t", ["!a/1/1/2"], short_line))
     power_loss()
     start([])
 
@@ -367,10 +367,9 @@ test "a repaired letter outlasts its old tray and a restart, and is mailed once"
 test "a letter whose sheet was found in another envelope is pulled, though its verdict comes later" {
   with_server_on(short_line, () => {
     for request in ["JOB a 2 2", "START 1"] { expect send("before", request).starts_with("OK") }
-    var all =
-      datagrams(1, "t", ["!a/1/1/1 a/1/1/2", "a/1/2/1 a/1/2/2", "", "", "", "", ""], short_line)
+    var all = datagrams(1, "t", ["!a/1/1/1 a/1/1/2", "a/1/2/1 a/1/2/2"], short_line)
     delayed = withhold(edit all, "REJECTED a/1/1/1")
-    report_all(all)
+    report_all(all + empty_cycles(5, 9))  // Later reports overtake it.
     expect send("before", "{hand_request("h 1")} a/1/2/2")
       == "OK rejected reason=wrong_sheets taken_back=0"
     listed = send("before", "REPRINTS a")

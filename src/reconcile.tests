@@ -1,4 +1,4 @@
-import ./helpers { Server, alter, datagrams, empty_cycles, short_line, withhold }
+import ./helpers { Server, alter, datagrams, empty_cycles, empty_pocket, short_line, withhold }
 import ./judge { Fault, Layout }
 import ./machine { Dice, Machine }
 
@@ -36,7 +36,15 @@ test "a letter that vanishes spoils both envelopes that could be hiding it" {
 
 test "a second copy of a letter isn't cleared, and takes back the first" {
   var server = Server("1")
-  server.feed("t", ["j/1/1/1", "", "j/1/1/1", "", "other/1/1/1", "", "j/1/2/1"])
+  server.feed("t", [
+    "j/1/1/1",
+    empty_pocket,
+    "j/1/1/1",
+    empty_pocket,
+    "other/1/1/1",
+    empty_pocket,
+    "j/1/2/1",
+  ])
   expect server.send("LETTER j 1") == "OK listed sheets=1 run=1"
   expect server.state.trays.slot("t", 1) is :suspect(:seen_again, _)
   for position in 2..=4 {
@@ -53,18 +61,41 @@ test "no envelope is cleared into a tray whose count has gone back" {
   expect server.state.trays.trays.get("t")?.is_miscounted == true
 }
 
+fn expect_same_records(after: State, before: State) {
+  expect after.jobs.letters.all().to_list() == before.jobs.letters.all().to_list()
+  expect after.trays.trays.all().to_list() == before.trays.trays.all().to_list()
+  expect after.trays.slots.all().to_list() == before.trays.slots.all().to_list()
+}
+
+test "empty cycles change no record, whatever became of the last pockets" {
+  var server = Server.on_short_line("2 1")
+  server.feed("t", [
+    each("a/1/1/1 a/1/1/2", "!a/1/1/1 a/1/1/2", "a/1/1/1", "?"),
+    each("a/1/2/1", "!a/1/2/1", "a/1/1/2", "?"),
+  ])
+  before = copy server.state
+  server.hear_all(empty_cycles(server.next_cycle(), 15))
+  expect_same_records(server.state, before)
+}
+
 test "no datagram changes anything when it's repeated, however much later" {
   var server = Server("1 1 1 1")
-  all = datagrams(0, "t", ["j/1/1/1", "!j/1/2/1", "j/1/3/1", "j/1/4/1", "", "", "?"])
+  all = datagrams(0, "t", [
+    "j/1/1/1",
+    "!j/1/2/1",
+    "j/1/3/1",
+    "j/1/4/1",
+    empty_pocket,
+    empty_pocket,
+    "?",
+  ])
   for at, text in all {
     expect server.hear(text) == "accepted"
     before = copy server.state
     for repeated in all[..at + 1] {
       expect server.hear(repeated) is "accepted" | "ERR late"
       expect server.state.line.shift == before.line.shift
-      expect server.state.jobs.letters.all().to_list() == before.jobs.letters.all().to_list()
-      expect server.state.trays.trays.all().to_list() == before.trays.trays.all().to_list()
-      expect server.state.trays.slots.all().to_list() == before.trays.slots.all().to_list()
+      expect_same_records(server.state, before)
     }
   }
 }
@@ -91,7 +122,7 @@ test "new distances take effect at the next start, and not before" {
 test "a letter isn't complete if one of its sheets shows up in the envelope beside it" {
   var server = Server("2")
   (cycle, sheet) = (each(2, 4), each("j/1/1/2", "?"))
-  var all = datagrams(0, "t", ["", "j/1/1/1 j/1/1/2", ""])
+  var all = datagrams(0, "t", [empty_pocket, "j/1/1/1 j/1/1/2", empty_pocket])
   alter(edit all, "INSERTER {cycle} EMPTY", "INSERTER {cycle} SEALED {sheet}")
   server.hear_all(all)
   expect server.statuses() == "listed"
@@ -107,7 +138,7 @@ test "an address sheet that has left its pocket spoils the envelopes on both sid
 
 test "a sheet that vanishes between the feeder and the inserter spoils the envelope ahead of it" {
   var server = Server("1 1")
-  var all = datagrams(0, "t", ["j/1/1/1", ""])
+  var all = datagrams(0, "t", ["j/1/1/1", empty_pocket])
   alter(edit all, "FEEDER 1 EMPTY", "FEEDER 1 SHEETS j/1/2/1")
   server.hear_all(all)
   expect server.send("RELEASE t 1") == "ERR pulls"
@@ -131,7 +162,7 @@ const taken_back = "OK 1\n1 from_front=1 reason=seen_again address=a/1/1/1"
 
 test "an envelope is taken back when its sheet is read in a window beyond the drift" {
   var server = Server.on_short_line("2 1 1")
-  var all = server.next_datagrams("t", ["a/1/1/1 a/1/1/2", "a/1/2/1", "a/1/3/1", "", "", ""])
+  var all = server.next_datagrams("t", ["a/1/1/1 a/1/1/2", "a/1/2/1", "a/1/3/1"])
   for word in ["SEALED", "STACKED"] { alter(edit all, "{word} a/1/3/1", "{word} a/1/1/2") }
   server.hear_all(all)
 
@@ -163,7 +194,7 @@ test "one camera's read takes an envelope back, whatever becomes of the later po
     ("EXIT 12", "REJECTED a/1/1/2"),
     ("EXIT 12", "STACKED a/1/1/1 u 1"),
   )
-  var all = server.next_datagrams("u", [""])
+  var all = empty_cycles(10, 12)
   alter(edit all, "{heading} EMPTY", "{heading} {report}")
   server.hear_all(all)
   expect server.send("PULLS t") == taken_back
@@ -183,10 +214,10 @@ test "a sheet from another run of the letter takes nothing back" {
   var server = Server.with_good_letter()
   expect server.send("PULLED t 1") == "OK"
   expect server.send("REPRINT a") == "OK run=2"
-  var all = server.next_datagrams("t", ["a/2/1/1 a/2/1/2", "", "", "", "", "", "", ""])
+  var all = server.next_datagrams("t", ["a/2/1/1 a/2/1/2"])
   alter(edit all, "t 1", "t 2")
   server.hear_all(all)
-  server.feed("t", ["!a/1/1/2", "", "", ""])
+  server.feed("t", ["!a/1/1/2"])
   expect server.send("PULLS t") == "OK 0"
   expect server.send("RELEASE t 1") == "OK mailed=1"
 }
@@ -194,7 +225,7 @@ test "a sheet from another run of the letter takes nothing back" {
 test "a mailed letter stays mailed when its sheets turn up again" {
   var server = Server.with_good_letter()
   expect server.send("RELEASE t 1") == "OK mailed=1"
-  server.feed("u", ["a/1/1/1 a/1/1/2", "", "", ""])
+  server.feed("u", ["a/1/1/1 a/1/1/2"])
   expect server.send("LETTER a 1") == "OK mailed sheets=2 run=1 tray=t position=1 cycle=3"
   expect server.send("PULLS u") == "OK 1\n1 from_front=1 reason=unexpected address=a/1/1/1"
 }
@@ -212,8 +243,7 @@ fn server_after_pause(station: Str, report: Str?) -> Server {
   server
 }
 
-const two_letters: List<Text> =
-  datagrams(300, "t", ["a/1/1/1", "a/1/2/1", "", "", "", "", ""], short_line)
+const two_letters: List<Text> = datagrams(300, "t", ["a/1/1/1", "a/1/2/1"], short_line)
 
 test "the first set after a jam or a lost report has to be pulled, however long the pause" {
   station = each("FEEDER", "INSERTER")
@@ -247,9 +277,8 @@ test "a jam costs no set after the next start" {
 test "a jam costs as many sets as the drift, even with empty cycles between them" {
   var server = Server { layout: Layout { to_inserter: 3, to_exit: 5, drift: 2 } }
   for request in ["JOB a 1 1 1", "START 1"] { expect server.send(request).starts_with("OK") }
-  var all = server.next_datagrams("t", [
-    "", "", "", "a/1/1/1", "", "a/1/2/1", "a/1/3/1", "", "", "", "", "",
-  ])
+  pockets = ["a/1/1/1", empty_pocket, "a/1/2/1", "a/1/3/1"]
+  var all = empty_cycles(1, 3) + datagrams(4, "t", pockets, server.layout)
   alter(edit all, "FEEDER 2 EMPTY", "FEEDER 2 JAM")
   server.hear_all(all)
   expect server.send("PULLS t") == """
@@ -285,7 +314,7 @@ test "however the feeder pauses, jams and lost reports cost just the sets that t
   }
 
   for letter in 1..=20 {
-    pockets.grow_by(dice.below([1, 3, 20][dice.below(3)]), "")
+    pockets.grow_by(dice.below([1, 3, 20][dice.below(3)]), empty_pocket)
     feedings.push(pockets.size)
     pockets.push("j/1/{letter}/1")
   }
@@ -331,9 +360,9 @@ fn Server.hear_with_retries(edit self, texts: [Text]) {
   if ahead.size < texts.size { @hear_with_retries(ahead) }
 }
 
-// The 130 cycles in which job a's 120 letters of one sheet go through the short line.
+// The cycles in which job a's 120 letters of one sheet go through the short line.
 fn long_run(first_cycle: Int) -> List<Text> {
-  pockets = List.filled_by(128, at => if at < 120 { "a/1/{at + 1}/1" } else { "" })
+  pockets = List.filled_by(120, at => "a/1/{at + 1}/1")
   datagrams(first_cycle, "t", pockets.map(pocket => pocket[..]), short_line)
 }
 
@@ -349,6 +378,6 @@ test "one wild cycle number from each camera costs no other report" {
   server.hear_all(empty_cycles(9951, 9951))
   expect server.hear("EXIT 20001 EMPTY") == "ERR ahead"
   expect server.send("LINE") == "OK running cycle=1 awaiting=FEEDER,INSERTER,EXIT"
-  server.feed("t", ["a/1/1/1", "a/1/2/1", "", "", "", "", ""])
+  server.feed("t", ["a/1/1/1", "a/1/2/1"])
   expect server.send("RELEASE t 2") == "OK mailed=2"
 }

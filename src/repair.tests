@@ -77,7 +77,7 @@ test "only the latest print can be made up, and a pulled position isn't reused" 
 test "a rejected set spoils a print that no camera has read yet, and not its neighbor" {
   var server = Server.on_short_line("2 2")
   expect server.send("HAND h 1 b7 ? a/1/2/2") == rejected("unreadable")
-  server.feed("t", [whole, "a/1/2/1 a/1/2/2", "", "", "", "", ""])
+  server.feed("t", [whole, "a/1/2/1 a/1/2/2"])
   expect server.send("PULLS t") == "OK 1\n2 from_front=2 reason=unexpected address=a/1/2/1"
   expect server.send("LETTER a 1") == "OK complete sheets=2 run=1 tray=t position=1 cycle=3"
 }
@@ -94,7 +94,7 @@ test "a rejected set spoils a reprint only if it has one of that print's own she
 
 test "a rejected set takes back a complete print, which can then be repaired" {
   var server = Server.on_short_line("2 1")
-  server.feed("t", [whole, "!a/1/2/1", "", "", "", "", ""])
+  server.feed("t", [whole, "!a/1/2/1"])
   expect server.send("HAND h 1 b7 a/1/2/1 a/1/1/2") == rejected("wrong_sheets", 1)
   expect server.send("PULLS t") == taken_back
   expect server.send("HAND h 1 b7 {whole}") == "OK cleared"
@@ -145,7 +145,7 @@ test "an envelope that the exit stacks in a hand tray, at any position, makes it
   expect server.send("JOB b 1 1") == "OK letters=2 sheets=2"
   expect server.send("HAND h 1 b7 {whole}") == "OK cleared"
   place = each("h 1", "h 2", "h 9")
-  var all = server.next_datagrams("t", ["b/1/1/1", "b/1/2/1", "", "", "", "", ""])
+  var all = server.next_datagrams("t", ["b/1/1/1", "b/1/2/1"])
   alter(edit all, "t 2", place)
   server.hear_all(all)
 

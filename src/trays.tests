@@ -1,4 +1,4 @@
-import ./helpers { Server, alter, datagrams, saved_row, withhold }
+import ./helpers { Server, alter, datagrams, empty_cycles, saved_row, withhold }
 
 // Tray t holds five envelopes, and the middle three are suspect.
 fn server_with_suspects() -> Server {
@@ -163,9 +163,9 @@ test "a label that old data has as scrapped serves once more, if it begins at po
 // report of it arrived.
 fn server_released_early() -> Server {
   var server = Server.on_short_line("1 1")
-  var all = server.next_datagrams("t", ["a/1/1/1", "a/1/2/1", "", "", ""])
+  var all = server.next_datagrams("t", ["a/1/1/1", "a/1/2/1"])
   late = withhold(edit all, "STACKED a/1/2/1")
-  server.hear_all(all)
+  server.hear_all(all + empty_cycles(5, 7))  // Later reports overtake it.
   expect server.send("RELEASE t 1") == "OK mailed=1"
   expect server.hear(late) == "accepted"
   server
@@ -194,12 +194,12 @@ test "a scrap spends its label, and one that's refused doesn't" {
   var server = Server.with_good_letter()
   expect server.send("SCRAP t") == "OK listed=1"
   expect server.send("REPRINT a") == "OK run=2"
-  server.feed("t", ["a/2/1/1 a/2/1/2", "", "", ""])
+  server.feed("t", ["a/2/1/1 a/2/1/2"])
   expect server.send("PULLS t") == "ERR miscounted"
   expect server.send("SCRAP t") == "OK listed=0"
   expect server.send("SCRAP u") == "ERR missing"
   expect server.send("REPRINT a") == "OK run=3"
-  server.feed("u", ["a/3/1/1 a/3/1/2", "", "", ""])
+  server.feed("u", ["a/3/1/1 a/3/1/2"])
   expect server.send("RELEASE u 1") == "OK mailed=1"
 }
 
@@ -222,7 +222,7 @@ test "a release waits while any camera's read of one of its prints isn't settled
     ("EXIT 12", "STACKED a/1/1/1 u 1"),
   )
   expect server.hear("{heading} {report}") == "accepted"
-  var others = server.next_datagrams("u", [""])
+  var others = empty_cycles(10, 12)
   _ = withhold(edit others, heading)
   for text in others {
     expect server.send("RELEASE t 2") == "ERR count"
