@@ -1,9 +1,4 @@
-import ./helpers { Server, good_letter }
-
-// Both sheets of job a's first letter.
-const whole = "a/1/1/1 a/1/1/2"
-
-fn first_pull(reason: Str) -> Text { "OK 1\n1 from_front=1 reason={reason} address=a/1/1/1" }
+import ./helpers { Server, first_pull, good_letter, whole }
 
 test "a ruined sheet needs a barcode from a known run and letter, with any sheet's number" {
   var server = Server.stopped("2")

@@ -16,6 +16,14 @@ pub const short_line = Layout { to_inserter: 1, to_exit: 2, drift: 1 }
 
 pub const empty_pocket = ""
 
+// Both sheets of job a's first letter, where it has two.
+pub const whole = "a/1/1/1 a/1/1/2"
+
+// The reply to PULLS when only the tray's first envelope has to come out.
+pub fn first_pull(reason: Str, address: Str = "a/1/1/1") -> Text {
+  "OK 1\n1 from_front=1 reason={reason} address={address}"
+}
+
 // The datagrams for some pockets, and for the cycles that it takes to run the line empty. Each
 // pocket is its sheets' barcodes. One that begins with "!" goes to the reject bin.
 pub fn datagrams(
@@ -107,9 +115,7 @@ pub fn Server.with_good_letter() -> Server {
 }
 
 // The line runs on until the server has dropped the letter's reports, and has only its records.
-pub fn good_letter() -> List<Text> {
-  datagrams(1, "t", ["a/1/1/1 a/1/1/2"], short_line) + empty_cycles(4, 9)
-}
+pub fn good_letter() -> List<Text> { datagrams(1, "t", [whole], short_line) + empty_cycles(4, 9) }
 
 pub fn Server.send(edit self, line: Str) -> Text {
   request = requests.parse(line) catch e { return "ERR {e.name}" }

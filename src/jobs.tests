@@ -1,4 +1,4 @@
-import ./helpers { Server, datagrams, withhold }
+import ./helpers { Server, datagrams, first_pull, withhold }
 
 // Letters 1 and 3 were rejected, and have been ordered again as run 2.
 fn server_with_reprints() -> Server {
@@ -33,7 +33,7 @@ test "an earlier print that turns up whole has to be pulled" {
   expect server.send("END j 1") == "OK listed=1"
   if each(false, true) { expect server.send("REPRINT j") == "OK run=2" }
   server.feed("t", ["j/1/1/1"])
-  expect server.send("PULLS t") == "OK 1\n1 from_front=1 reason=unexpected address=j/1/1/1"
+  expect server.send("PULLS t") == first_pull("unexpected", "j/1/1/1")
 }
 
 test "a reprint that's spoiled or never seen is listed again" {

@@ -3,7 +3,9 @@ import tasks
 import server/scenarios {
   checkpoint, power_loss, send_sigterm, set_disk_fault, start, udp_connect_to, write_bytes,
 }
-import ./helpers { Server, alter, datagrams, empty_cycles, good_letter, short_line, withhold }
+import ./helpers {
+  Server, alter, datagrams, empty_cycles, first_pull, good_letter, short_line, whole, withhold,
+}
 
 with scenarios
 
@@ -275,7 +277,7 @@ test "the first set after a jam has to be pulled, even after a pause and a resta
     start([])
 
     report_all(datagrams(300, "t", ["a/1/1/1", "a/1/2/1"], short_line))
-    expect send("after", "PULLS t") == "OK 1\n1 from_front=1 reason=jam address=a/1/1/1"
+    expect send("after", "PULLS t") == first_pull("jam")
   })
 }
 
@@ -306,7 +308,7 @@ test "an envelope stays taken back after a restart, and pulling it spares the re
     power_loss()
     start([])
 
-    expect send("ann", "PULLS t") == "OK 1\n1 from_front=1 reason=seen_again address=a/1/1/1"
+    expect send("ann", "PULLS t") == first_pull("seen_again")
     expect send("ann", "REPRINT a") == "OK run=2"
     expect send("ann", "PULLED t 1") == "OK"
     expect send("ann", "LETTER a 1") == "OK outstanding sheets=2 run=2"
@@ -337,7 +339,7 @@ test "a scanned code that isn't UTF-8 is unreadable, though no other request may
   })
 }
 
-fn hand_request(place: Str) -> Text { "HAND {place} b7 a/1/1/1 a/1/1/2" }
+fn hand_request(place: Str) -> Text { "HAND {place} b7 {whole}" }
 
 test "a repaired letter outlasts its old tray and a restart, and is mailed once" {
   with_server_on(short_line, () => {
@@ -347,7 +349,7 @@ test "a repaired letter outlasts its old tray and a restart, and is mailed once"
     report_all(all)
 
     expect send("before", hand_request("h 1")) == "OK cleared"
-    expect send("before", "PULLS t") == "OK 1\n1 from_front=1 reason=mismatch address=?"
+    expect send("before", "PULLS t") == first_pull("mismatch", "?")
     expect send("before", "PULLED t 1") == "OK"
     expect send("before", "SCRAP t") == "OK listed=0"
     power_loss()
@@ -367,7 +369,7 @@ test "a repaired letter outlasts its old tray and a restart, and is mailed once"
 test "a letter whose sheet was found in another envelope is pulled, though its verdict comes later" {
   with_server_on(short_line, () => {
     for request in ["JOB a 2 2", "START 1"] { expect send("before", request).starts_with("OK") }
-    var all = datagrams(1, "t", ["!a/1/1/1 a/1/1/2", "a/1/2/1 a/1/2/2"], short_line)
+    var all = datagrams(1, "t", ["!{whole}", "a/1/2/1 a/1/2/2"], short_line)
     delayed = withhold(edit all, "REJECTED a/1/1/1")
     report_all(all + empty_cycles(5, 9))  // Later reports overtake it.
     expect send("before", "{hand_request("h 1")} a/1/2/2")
@@ -378,7 +380,7 @@ test "a letter whose sheet was found in another envelope is pulled, though its v
 
     expect report(delayed) == "OK EXIT 3"
     expect send("after", "RELEASE t 1") == "ERR pulls"
-    expect send("after", "PULLS t") == "OK 1\n1 from_front=1 reason=unexpected address=a/1/2/1"
+    expect send("after", "PULLS t") == first_pull("unexpected", "a/1/2/1")
     expect listed == "OK 2\n1 sheets=2\n2 sheets=2"
     expect send("after", "HAND h 1 b7 a/1/2/1 a/1/2/2") == "OK cleared"
   })
@@ -458,7 +460,7 @@ test "whatever fails, a ruined sheet lists its letter and takes its envelope bac
     was_saved = send("bo", "PULLS h") != "OK 0"
     expect was_saved or reply != "OK listed=1"
     expect send("bo", "WASTE a/1/1/2") == if was_saved { "OK listed=0" } else { "OK listed=1" }
-    expect send("bo", "PULLS h") == "OK 1\n1 from_front=1 reason=seen_again address=a/1/1/1"
+    expect send("bo", "PULLS h") == first_pull("seen_again")
     expect send("bo", "REPRINTS a") == "OK 1\n1 sheets=2"
   })
 }

@@ -1,4 +1,6 @@
-import ./helpers { Server, alter, datagrams, empty_cycles, empty_pocket, short_line, withhold }
+import ./helpers {
+  Server, alter, datagrams, empty_cycles, empty_pocket, first_pull, short_line, whole, withhold,
+}
 import ./judge { Fault, Layout }
 import ./machine { Dice, Machine }
 
@@ -70,7 +72,7 @@ fn expect_same_records(after: State, before: State) {
 test "empty cycles change no record, whatever became of the last pockets" {
   var server = Server.on_short_line("2 1")
   server.feed("t", [
-    each("a/1/1/1 a/1/1/2", "!a/1/1/1 a/1/1/2", "a/1/1/1", "?"),
+    each(whole, "!{whole}", "a/1/1/1", "?"),
     each("a/1/2/1", "!a/1/2/1", "a/1/1/2", "?"),
   ])
   before = copy server.state
@@ -158,11 +160,9 @@ test "an envelope waits for the exit to read the one behind it, if the inserter 
   expect server.send("RELEASE t 1") == reply
 }
 
-const taken_back = "OK 1\n1 from_front=1 reason=seen_again address=a/1/1/1"
-
 test "an envelope is taken back when its sheet is read in a window beyond the drift" {
   var server = Server.on_short_line("2 1 1")
-  var all = server.next_datagrams("t", ["a/1/1/1 a/1/1/2", "a/1/2/1", "a/1/3/1"])
+  var all = server.next_datagrams("t", [whole, "a/1/2/1", "a/1/3/1"])
   for word in ["SEALED", "STACKED"] { alter(edit all, "{word} a/1/3/1", "{word} a/1/1/2") }
   server.hear_all(all)
 
@@ -181,7 +181,7 @@ test "a stop takes back an envelope whose sheet is on the line again" {
   var server = Server.with_good_letter()
   expect server.hear("FEEDER 10 SHEETS a/1/1/2") == "accepted"
   expect server.send("STOP") == "OK"
-  expect server.send("PULLS t") == taken_back
+  expect server.send("PULLS t") == first_pull("seen_again")
   expect server.send("LETTER a 1") == "OK listed sheets=2 run=1"
   expect server.send("SCRAP t") == "OK listed=0"
 }
@@ -197,7 +197,7 @@ test "one camera's read takes an envelope back, whatever becomes of the later po
   var all = empty_cycles(10, 12)
   alter(edit all, "{heading} EMPTY", "{heading} {report}")
   server.hear_all(all)
-  expect server.send("PULLS t") == taken_back
+  expect server.send("PULLS t") == first_pull("seen_again")
   expect server.send("LETTER a 1") == "OK listed sheets=2 run=1"
 }
 
@@ -225,9 +225,9 @@ test "a sheet from another run of the letter takes nothing back" {
 test "a mailed letter stays mailed when its sheets turn up again" {
   var server = Server.with_good_letter()
   expect server.send("RELEASE t 1") == "OK mailed=1"
-  server.feed("u", ["a/1/1/1 a/1/1/2"])
+  server.feed("u", [whole])
   expect server.send("LETTER a 1") == "OK mailed sheets=2 run=1 tray=t position=1 cycle=3"
-  expect server.send("PULLS u") == "OK 1\n1 from_front=1 reason=unexpected address=a/1/1/1"
+  expect server.send("PULLS u") == first_pull("unexpected")
 }
 
 // ## The sets after a jam
@@ -250,7 +250,7 @@ test "the first set after a jam or a lost report has to be pulled, however long 
   reason = each("jam", "lost_report")
   var server = server_after_pause(station, if reason == "jam" { "JAM" } else { none })
   server.hear_all(two_letters)
-  expect server.send("PULLS t") == "OK 1\n1 from_front=1 reason={reason} address=a/1/1/1"
+  expect server.send("PULLS t") == first_pull(reason)
 }
 
 test "a report that's contradicted after the line has gone past it still costs the next set" {
@@ -258,7 +258,7 @@ test "a report that's contradicted after the line has gone past it still costs t
   server.hear_all(empty_cycles(1, 4))
   expect server.hear("INSERTER 2 JAM") == "conflict"
   server.hear_all(empty_cycles(5, 299) + two_letters)
-  expect server.send("PULLS t") == "OK 1\n1 from_front=1 reason=lost_report address=a/1/1/1"
+  expect server.send("PULLS t") == first_pull("lost_report")
 }
 
 test "a jam at the exit costs no later set" {
@@ -370,7 +370,7 @@ test "the line carries on after the counter jumps by up to 10,000" {
   var server = Server.on_short_line("1 ".repeat(120))
   server.hear_with_retries(long_run(each(9902, 9951, 10_001)))
   expect server.send("STATUS a") == "OK runs=1 outstanding=0 complete=119 listed=1 mailed=0"
-  expect server.send("PULLS t") == "OK 1\n1 from_front=1 reason=lost_report address=a/1/1/1"
+  expect server.send("PULLS t") == first_pull("lost_report")
 }
 
 test "one wild cycle number from each camera costs no other report" {

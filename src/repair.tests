@@ -1,9 +1,4 @@
-import ./helpers { Server, alter, empty_cycles }
-
-// Both sheets of job a's first letter.
-const whole = "a/1/1/1 a/1/1/2"
-
-const taken_back = "OK 1\n1 from_front=1 reason=seen_again address=a/1/1/1"
+import ./helpers { Server, alter, empty_cycles, first_pull, whole }
 
 fn rejected(reason: Str, count: Int = 0) -> Text {
   "OK rejected reason={reason} taken_back={count}"
@@ -96,7 +91,7 @@ test "a rejected set takes back a complete print, which can then be repaired" {
   var server = Server.on_short_line("2 1")
   server.feed("t", [whole, "!a/1/2/1"])
   expect server.send("HAND h 1 b7 a/1/2/1 a/1/1/2") == rejected("wrong_sheets", 1)
-  expect server.send("PULLS t") == taken_back
+  expect server.send("PULLS t") == first_pull("seen_again")
   expect server.send("HAND h 1 b7 {whole}") == "OK cleared"
   expect server.send("RELEASE t 1") == "ERR pulls"
   expect server.send("PULLED t 1") == "OK"
@@ -114,8 +109,8 @@ test "each envelope that's taken back counts once, whatever the set is rejected 
   expect server.send("HAND h 3 b7 {scans}") == "ERR position"
   expect server.send("HAND t 2 b7 {scans}") == "ERR label"
   expect server.send("HAND h 2 b7 {scans}") == rejected(reason, 2)
-  expect server.send("PULLS t") == taken_back
-  expect server.send("PULLS h") == taken_back.replace("a/1", "b/1")
+  expect server.send("PULLS t") == first_pull("seen_again")
+  expect server.send("PULLS h") == first_pull("seen_again", "b/1/1/1")
 }
 
 test "a whole print waits while any camera's read of it isn't settled" {
@@ -136,7 +131,7 @@ test "a pocket that's settled later takes back a hand envelope, and its tray wai
   expect server.send("RELEASE h 2") == "ERR count"
   expect server.send("RELEASE h 1") == "ERR waiting"
   expect server.send("STOP") == "OK"
-  expect server.send("PULLS h") == taken_back
+  expect server.send("PULLS h") == first_pull("seen_again")
   expect server.send("BYHAND a") == "OK 0"
 }
 

@@ -1,4 +1,4 @@
-import ./helpers { Server, alter, datagrams, empty_cycles, saved_row, withhold }
+import ./helpers { Server, alter, datagrams, empty_cycles, first_pull, saved_row, withhold }
 
 // Tray t holds five envelopes, and the middle three are suspect.
 fn server_with_suspects() -> Server {
@@ -98,7 +98,7 @@ test "releasing a tray leaves alone one whose name begins the same way" {
   server.feed("t1", ["j/1/1/1"])
   server.feed("t10", ["?"])
   expect server.send("RELEASE t1 1") == "OK mailed=1"
-  expect server.send("PULLS t10") == "OK 1\n1 from_front=1 reason=unreadable address=?"
+  expect server.send("PULLS t10") == first_pull("unreadable", "?")
 }
 
 // Tray t had two envelopes, and was scrapped before the exit's report of the second arrived.
