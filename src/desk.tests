@@ -1,4 +1,4 @@
-import ./helpers { Server, first_pull, good_letter, whole }
+import ./helpers { Server, first_pull, good_letter, short_line, whole }
 
 test "a ruined sheet needs a barcode from a known run and letter, with any sheet's number" {
   var server = Server.stopped("2")
@@ -16,7 +16,7 @@ test "a ruined sheet needs a barcode from a known run and letter, with any sheet
 }
 
 test "a wasted print that's fed later has to be pulled" {
-  var server = Server.on_short_line("2")
+  var server = Server.started("2")
   expect server.send("WASTE a/1/1/1") == "OK listed=1"
   server.hear_all(good_letter())
   expect server.send("PULLS t") == first_pull("unexpected")
@@ -24,7 +24,7 @@ test "a wasted print that's fed later has to be pulled" {
 }
 
 test "a print that's wasted while it's on the line has to be pulled, and its neighbor doesn't" {
-  var server = Server.on_short_line("2 1")
+  var server = Server.started("2 1", short_line)
   all = server.next_datagrams("t", [whole, "a/1/2/1"])
   server.hear_all(all[..1])
   expect server.send("WASTE a/1/1/2") == "OK listed=1"
@@ -78,7 +78,7 @@ test "a ruined sheet leaves a mailed letter mailed" {
 }
 
 test "only a reprint's own sheet lists it again, whether it's outstanding or complete" {
-  var server = Server.on_short_line("1 1")
+  var server = Server.started("1 1")
   expect server.send("WASTE a/1/1/1") == "OK listed=1"
   expect server.send("REPRINT a") == "OK run=2"
   if each(false, true) { server.feed("t", ["a/2/1/1"]) }

@@ -11,8 +11,9 @@ import ./reports { Station }
 import ./requests
 import ./state { State }
 
-pub const layout = Layout { to_inserter: 2, to_exit: 3, drift: 1 }
+// The shortest line that there can be, and one whose inserter is beyond the drift.
 pub const short_line = Layout { to_inserter: 1, to_exit: 2, drift: 1 }
+pub const long_line = Layout { to_inserter: 2, to_exit: 3, drift: 1 }
 
 pub const empty_pocket = ""
 
@@ -26,22 +27,17 @@ pub fn first_pull(reason: Str, address: Str = "a/1/1/1") -> Text {
 
 // The datagrams for some pockets, and for the cycles that it takes to run the line empty. Each
 // pocket is its sheets' barcodes. One that begins with "!" goes to the reject bin.
-pub fn datagrams(
-  first_cycle: Int,
-  tray: Str,
-  pockets: [Str],
-  shape: Layout = layout,
-) -> List<Text> {
+pub fn datagrams(first_cycle: Int, tray: Str, pockets: [Str], layout: Layout) -> List<Text> {
   var sent = List<Text>(), position = 0
-  for at in 0..pockets.size + shape.to_exit {
+  for at in 0..pockets.size + layout.to_exit {
     cycle = first_cycle + at
     fed = (pockets.get(at) else empty_pocket).trim_prefix("!")
     sent.push("FEEDER {cycle} {if fed.is_empty() { "EMPTY" } else { "SHEETS {fed}" }}")
 
-    sealed = address(pockets.get(at - shape.to_inserter) else empty_pocket)
+    sealed = address(pockets.get(at - layout.to_inserter) else empty_pocket)
     sent.push("INSERTER {cycle} {if sealed.is_empty() { "EMPTY" } else { "SEALED {sealed}" }}")
 
-    leaving = pockets.get(at - shape.to_exit) else empty_pocket
+    leaving = pockets.get(at - layout.to_exit) else empty_pocket
     if leaving.is_empty() {
       sent.push("EXIT {cycle} EMPTY")
     } else if leaving.starts_with("!") {
@@ -83,33 +79,26 @@ fn only_datagram_with(all: [Text], words: Str) -> Int {
 }
 
 // The whole server, without its network or its disk. `layout` stands for its options.
-pub type Server { pub state: State = State {}, pub layout: Layout = layout }
+pub type Server { pub state: State = State {}, pub layout: Layout = short_line }
 
-// Loads job j, and starts the line at cycle 0.
-pub fn Server.new(sheet_counts: Str) -> Server {
-  var server = Server {}
-  expect server.send("JOB j {sheet_counts}").starts_with("OK")
-  expect server.send("START 0") == "OK"
-  server
-}
-
-// Loads job a, and leaves the short line stopped.
-pub fn Server.stopped(sheet_counts: Str) -> Server {
-  var server = Server { layout: short_line }
+// Loads job a, and leaves the line stopped.
+pub fn Server.stopped(sheet_counts: Str, layout: Layout = short_line) -> Server {
+  var server = Server { layout }
   expect server.send("JOB a {sheet_counts}").starts_with("OK")
   server
 }
 
-// Loads job a, and starts the short line at cycle 1.
-pub fn Server.on_short_line(sheet_counts: Str) -> Server {
-  var server = Server.stopped(sheet_counts)
+// Loads job a, and starts the line at cycle 1. A test that names a cycle gives its layout. Any
+// other is run on both lines.
+pub fn Server.started(sheet_counts: Str, layout: Layout? = none) -> Server {
+  var server = Server.stopped(sheet_counts, layout else each(short_line, long_line))
   expect server.send("START 1") == "OK"
   server
 }
 
 // Job a's only letter has two sheets, and is complete at the front of tray t. Cycle 10 is next.
 pub fn Server.with_good_letter() -> Server {
-  var server = Server.on_short_line("2")
+  var server = Server.started("2", short_line)
   server.hear_all(good_letter())
   server
 }
@@ -148,9 +137,9 @@ pub fn Server.feed(edit self, tray: Str, pockets: [Str]) {
   @hear_all(@next_datagrams(tray, pockets))
 }
 
-// The status of each letter in job j.
+// The status of every letter, in the order of their jobs and numbers.
 pub fn Server.statuses(self) -> Text {
-  @state.jobs.letters.all().under("j").values().map(letter => "{letter.status.word()}").join(" ")
+  @state.jobs.letters.all().values().map(letter => "{letter.status.word()}").join(" ")
 }
 
 // As the store does, this discards a change that's refused, and runs the rules on any other.

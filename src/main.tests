@@ -4,12 +4,13 @@ import server/scenarios {
   checkpoint, power_loss, send_sigterm, set_disk_fault, start, udp_connect_to, write_bytes,
 }
 import ./helpers {
-  Server, alter, datagrams, empty_cycles, first_pull, good_letter, short_line, whole, withhold,
+  Server, alter, datagrams, empty_cycles, first_pull, good_letter, long_line, short_line, whole,
+  withhold,
 }
 
 with scenarios
 
-fn with_server(scenario: fn()) { with_server_on(helpers.layout, scenario) }
+fn with_server(scenario: fn()) { with_server_on(short_line, scenario) }
 
 fn with_server_on(layout: Layout, scenario: fn()) {
   addresses: List<Text> = ["--operators", "127.0.0.1:8090", "--cameras", "127.0.0.1:8091"]
@@ -36,8 +37,8 @@ fn report_all(all: [Text]) {
 }
 
 fn load_and_start(sheet_counts: Str) {
-  expect send("setup", "JOB j {sheet_counts}").starts_with("OK")
-  expect send("setup", "START 0") == "OK"
+  expect send("setup", "JOB a {sheet_counts}").starts_with("OK")
+  expect send("setup", "START 1") == "OK"
 }
 
 test "a job list survives a power failure" {
@@ -130,52 +131,52 @@ test "a report that can't be saved isn't confirmed" {
   with_server(() => {
     load_and_start("1")
     set_disk_fault(:full)
-    expect report("FEEDER 0 JAM") == "RETRY down FEEDER 0"
+    expect report("FEEDER 1 JAM") == "RETRY down FEEDER 1"
     set_disk_fault(:ok)
-    expect report("FEEDER 0 EMPTY") == "OK FEEDER 0"
+    expect report("FEEDER 1 EMPTY") == "OK FEEDER 1"
   })
 }
 
 test "the cameras may report at the same time" {
-  with_server(() => {
+  with_server_on(long_line, () => {
     load_and_start("2 1")
-    all = datagrams(0, "t", ["j/1/1/1 j/1/1/2", "j/1/2/1"])
+    all = datagrams(1, "t", [whole, "a/1/2/1"], long_line)
     simulate(only: [], () => {
       _ = tasks.map(["FEEDER", "INSERTER", "EXIT"], station => {
         report_all(all.filter(datagram => datagram.starts_with(station)))
       })
     })
 
-    expect send("ann", "LETTER j 1") == "OK complete sheets=2 run=1 tray=t position=1 cycle=3"
-    expect send("ann", "LETTER j 2") == "OK complete sheets=1 run=1 tray=t position=2 cycle=4"
+    expect send("ann", "LETTER a 1") == "OK complete sheets=2 run=1 tray=t position=1 cycle=4"
+    expect send("ann", "LETTER a 2") == "OK complete sheets=1 run=1 tray=t position=2 cycle=5"
   })
 }
 
 test "whatever fails, a confirmed report is kept, and one that's sent again counts once" {
-  with_server(() => {
+  with_server_on(long_line, () => {
     load_and_start("1")
-    all = datagrams(0, "t", ["j/1/1/1"])
+    all = datagrams(1, "t", ["a/1/1/1"], long_line)
     last = all[all.size - 1]
     report_all(all[..all.size - 1])
     reply = simulate(() => report(last))
 
-    complete = "OK complete sheets=1 run=1 tray=t position=1 cycle=3"
-    if reply == "OK EXIT 3" { expect send("before", "LETTER j 1") == complete }
+    complete = "OK complete sheets=1 run=1 tray=t position=1 cycle=4"
+    if reply == "OK EXIT 4" { expect send("before", "LETTER a 1") == complete }
 
     // A late reply to the first try would pass for the second's, so that has its own socket.
     udp_connect_to("again", 8091)
-    expect write_bytes("again", last, 2s).bytes() == "OK EXIT 3\n"
-    expect send("after", "LETTER j 1") == complete
+    expect write_bytes("again", last, 2s).bytes() == "OK EXIT 4\n"
+    expect send("after", "LETTER a 1") == complete
   })
 }
 
 test "a stop lists the letters that were still on the line" {
-  with_server(() => {
+  with_server_on(long_line, () => {
     load_and_start("1 1")
-    expect report("FEEDER 0 SHEETS j/1/1/1") == "OK FEEDER 0"
+    expect report("FEEDER 1 SHEETS a/1/1/1") == "OK FEEDER 1"
     expect send("ann", "STOP") == "OK"
-    expect send("ann", "LETTER j 1") == "OK listed sheets=1 run=1"
-    expect send("ann", "LETTER j 2") == "OK outstanding sheets=1 run=1"
+    expect send("ann", "LETTER a 1") == "OK listed sheets=1 run=1"
+    expect send("ann", "LETTER a 2") == "OK outstanding sheets=1 run=1"
     expect send("ann", "STOP") == "ERR stopped"
   })
 }
@@ -190,14 +191,14 @@ test "a shutdown doesn't wait for an idle operator or camera" {
 }
 
 test "an envelope that's pulled as its tray is released is either mailed or listed" {
-  with_server(() => {
+  with_server_on(long_line, () => {
     load_and_start("1")
-    report_all(datagrams(0, "t", ["j/1/1/1"]))
+    report_all(datagrams(1, "t", ["a/1/1/1"], long_line))
     replies = simulate(only: [], () => {
       tasks.all(() => send("ann", "RELEASE t 1"), () => send("bo", "PULLED t 1"))
     })
 
-    is_mailed = send("ann", "LETTER j 1").starts_with("OK mailed")
+    is_mailed = send("ann", "LETTER a 1").starts_with("OK mailed")
     expect replies == if is_mailed { ("OK mailed=1", "ERR missing") } else { ("ERR count", "OK") }
   })
 }
@@ -205,8 +206,8 @@ test "an envelope that's pulled as its tray is released is either mailed or list
 test "when two operators order reprints at once, each letter is reprinted once" {
   with_server(() => {
     load_and_start("1 2")
-    expect send("ann", "END j 1") == "OK listed=2"
-    replies = simulate(only: [], () => tasks.map(["ann", "bo"], name => send(name, "REPRINT j")))
+    expect send("ann", "END a 1") == "OK listed=2"
+    replies = simulate(only: [], () => tasks.map(["ann", "bo"], name => send(name, "REPRINT a")))
     expect replies.sorted() == ["ERR nothing", "OK run=2"]
   })
 }
@@ -214,10 +215,10 @@ test "when two operators order reprints at once, each letter is reprinted once" 
 test "whatever fails, a reprint is ordered whole or not at all, and a confirmed one is kept" {
   with_server(() => {
     load_and_start("1 2")
-    expect send("ann", "END j 1") == "OK listed=2"
-    reply = simulate(() => send("ann", "REPRINT j"))
+    expect send("ann", "END a 1") == "OK listed=2"
+    reply = simulate(() => send("ann", "REPRINT a"))
 
-    status = send("bo", "STATUS j")
+    status = send("bo", "STATUS a")
     was_saved = status == "OK runs=2 outstanding=2 complete=0 listed=0 mailed=0"
     was_dropped = status == "OK runs=1 outstanding=0 complete=0 listed=2 mailed=0"
     expect was_saved or (was_dropped and reply != "OK run=2")
@@ -226,20 +227,20 @@ test "whatever fails, a reprint is ordered whole or not at all, and a confirmed 
 
 // Every kind of report and command, in a mailing that has a reject, a pull and a contradiction.
 fn whole_mailing() -> List<Text> {
-  var steps: List<Text> = ["JOB j 1 1 1 1", "JOB k 1", "CANCEL k", "START 0"]
-  steps.append(datagrams(0, "t", ["j/1/1/1", "!j/1/2/1", "j/1/3/1"]))
-  steps.extend(["PULLED t 2", "RELEASE t 1", "END j 1", "REPRINT j"])
-  steps.append(datagrams(6, "u", ["j/2/2/1", "j/2/3/1", "j/2/4/1"]))
-  steps.extend(["SCRAP u", "EXIT 12 EMPTY", "EXIT 12 JAM", "STOP", "REPRINT j", "START 0"])
-  steps.append(datagrams(0, "v", ["j/3/2/1", "j/3/3/1", "j/3/4/1"]))
-  steps + ["RELEASE v 3", "FORGET j"]
+  var steps: List<Text> = ["JOB a 1 1 1 1", "JOB b 1", "CANCEL b", "START 1"]
+  steps.append(datagrams(1, "t", ["a/1/1/1", "!a/1/2/1", "a/1/3/1"], long_line))
+  steps.extend(["PULLED t 2", "RELEASE t 1", "END a 1", "REPRINT a"])
+  steps.append(datagrams(7, "u", ["a/2/2/1", "a/2/3/1", "a/2/4/1"], long_line))
+  steps.extend(["SCRAP u", "EXIT 13 EMPTY", "EXIT 13 JAM", "STOP", "REPRINT a", "START 1"])
+  steps.append(datagrams(1, "v", ["a/3/2/1", "a/3/3/1", "a/3/4/1"], long_line))
+  steps + ["RELEASE v 3", "FORGET a"]
 }
 
 test "a power failure after every step of a mailing leaves the server as if there had been none" {
   set_time_limit(120s)
-  queries = ["LINE", "TRAYS", "PULLS t", "PULLS u", "PULLS v", "STATUS j", "STATUS k", "REPRINTS j"]
-  with_server(() => {
-    var unbroken = Server {}
+  queries = ["LINE", "TRAYS", "PULLS t", "PULLS u", "PULLS v", "STATUS a", "STATUS b", "REPRINTS a"]
+  with_server_on(long_line, () => {
+    var unbroken = Server { layout: long_line }
     for at, step in whole_mailing() {
       if step.cut(' ').0 is "FEEDER" | "INSERTER" | "EXIT" {
         is_conflict = unbroken.hear(step) == "conflict"
@@ -254,7 +255,7 @@ test "a power failure after every step of a mailing leaves the server as if ther
       for query in queries { expect send("bo {at}", query) == unbroken.send(query) }
     }
 
-    expect send("last", "JOB j 1") == "ERR exists"
+    expect send("last", "JOB a 1") == "ERR exists"
   })
 }
 
@@ -262,14 +263,14 @@ test "neither a repeat nor a query confirms a report that's still on its way to 
   with_server(() => {
     load_and_start("1")
     set_disk_fault(:slow(30s))
-    for _ in 0..2 { expect report("FEEDER 0 JAM") == "" }
-    expect send("ann", "LINE") == "OK running cycle=0 awaiting=FEEDER,INSERTER,EXIT"
+    for _ in 0..2 { expect report("FEEDER 1 JAM") == "" }
+    expect send("ann", "LINE") == "OK running cycle=1 awaiting=FEEDER,INSERTER,EXIT"
   })
 }
 
 test "the first set after a jam has to be pulled, even after a pause and a restart" {
-  with_server_on(short_line, () => {
-    for request in ["JOB a 1 1", "START 1"] { expect send("before", request).starts_with("OK") }
+  with_server(() => {
+    load_and_start("1 1")
     var pause = empty_cycles(1, 299)
     alter(edit pause, "INSERTER 2 EMPTY", "INSERTER 2 JAM")
     report_all(pause)
@@ -282,12 +283,12 @@ test "the first set after a jam has to be pulled, even after a pause and a resta
 }
 
 fn stack_good_letter() {
-  for request in ["JOB a 2", "START 1"] { expect send("setup", request).starts_with("OK") }
+  load_and_start("2")
   report_all(good_letter())
 }
 
 test "a label stays spent once its job is forgotten, the line stopped and the server restarted" {
-  with_server_on(short_line, () => {
+  with_server(() => {
     stack_good_letter()
     expect send("before", "RELEASE t 1") == "OK mailed=1"
     for request in ["FORGET a", "STOP"] { expect send("before", request) == "OK" }
@@ -302,7 +303,7 @@ test "a label stays spent once its job is forgotten, the line stopped and the se
 }
 
 test "an envelope stays taken back after a restart, and pulling it spares the reprint" {
-  with_server_on(short_line, () => {
+  with_server(() => {
     stack_good_letter()
     report_all(datagrams(10, "t", ["!a/1/1/2"], short_line))
     power_loss()
@@ -317,7 +318,7 @@ test "an envelope stays taken back after a restart, and pulling it spares the re
 }
 
 test "an envelope that's taken back as its tray is released isn't mailed" {
-  with_server_on(short_line, () => {
+  with_server(() => {
     stack_good_letter()
     report_all(["FEEDER 10 SHEETS a/1/1/2"])
     replies = simulate(only: [], () => {
@@ -330,7 +331,7 @@ test "an envelope that's taken back as its tray is released isn't mailed" {
 }
 
 test "a scanned code that isn't UTF-8 is unreadable, though no other request may have one" {
-  with_server_on(short_line, () => {
+  with_server(() => {
     stack_good_letter()
     garbled: List<u8> = [0xff, '\n']
     scanned = write_bytes("ann", concat(["HAND h 1 b7 a/1/1/2 ", garbled]), 1s)
@@ -342,8 +343,8 @@ test "a scanned code that isn't UTF-8 is unreadable, though no other request may
 fn hand_request(place: Str) -> Text { "HAND {place} b7 {whole}" }
 
 test "a repaired letter outlasts its old tray and a restart, and is mailed once" {
-  with_server_on(short_line, () => {
-    for request in ["JOB a 2", "START 1"] { expect send("before", request).starts_with("OK") }
+  with_server(() => {
+    load_and_start("2")
     var all = good_letter()
     for word in ["SEALED", "STACKED"] { alter(edit all, "{word} a/1/1/1", "{word} ?") }
     report_all(all)
@@ -367,8 +368,8 @@ test "a repaired letter outlasts its old tray and a restart, and is mailed once"
 }
 
 test "a letter whose sheet was found in another envelope is pulled, though its verdict comes later" {
-  with_server_on(short_line, () => {
-    for request in ["JOB a 2 2", "START 1"] { expect send("before", request).starts_with("OK") }
+  with_server(() => {
+    load_and_start("2 2")
     var all = datagrams(1, "t", ["!{whole}", "a/1/2/1 a/1/2/2"], short_line)
     delayed = withhold(edit all, "REJECTED a/1/1/1")
     report_all(all + empty_cycles(5, 9))  // Later reports overtake it.
@@ -423,7 +424,7 @@ test "when two operators scan copies of one print at once, neither stays cleared
 }
 
 test "a ruined sheet's letter stays listed through a restart, and is reprinted by itself" {
-  with_server_on(short_line, () => {
+  with_server(() => {
     expect send("before", "JOB a 2 1").starts_with("OK")
     expect send("before", "WASTE a/1/1/2") == "OK listed=1"
     power_loss()
@@ -477,7 +478,7 @@ test "a scan that's still being saved shows once a later command is confirmed" {
 }
 
 test "a letter that's wasted as its tray is released is either mailed or listed" {
-  with_server_on(short_line, () => {
+  with_server(() => {
     stack_good_letter()
     replies = simulate(only: [], () => {
       tasks.all(() => send("ann", "RELEASE t 1"), () => send("bo", "WASTE a/1/1/2"))

@@ -1,53 +1,54 @@
 import ./helpers {
-  Server, alter, datagrams, empty_cycles, empty_pocket, first_pull, short_line, whole, withhold,
+  Server, alter, datagrams, empty_cycles, empty_pocket, first_pull, long_line, short_line, whole,
+  withhold,
 }
 import ./judge { Fault, Layout }
 import ./machine { Dice, Machine }
 
 test "a clean run completes every letter, and records where it went" {
-  var server = Server("2 1 3")
-  server.feed("t", ["j/1/1/1 j/1/1/2", "j/1/2/1", "j/1/3/1 j/1/3/2 j/1/3/3"])
+  var server = Server.started("2 1 3", long_line)
+  server.feed("t", [whole, "a/1/2/1", "a/1/3/1 a/1/3/2 a/1/3/3"])
   expect server.statuses() == "complete complete complete"
-  expect server.send("LETTER j 3") == "OK complete sheets=3 run=1 tray=t position=3 cycle=5"
+  expect server.send("LETTER a 3") == "OK complete sheets=3 run=1 tray=t position=3 cycle=6"
 }
 
 test "a rejected envelope's letter is listed, and its neighbors are cleared" {
-  var server = Server("1 1 1")
-  server.feed("t", ["j/1/1/1", "!j/1/2/1", "j/1/3/1"])
+  var server = Server.started("1 1 1", long_line)
+  server.feed("t", ["a/1/1/1", "!a/1/2/1", "a/1/3/1"])
   expect server.statuses() == "complete listed complete"
-  expect server.send("LETTER j 3") == "OK complete sheets=1 run=1 tray=t position=2 cycle=5"
+  expect server.send("LETTER a 3") == "OK complete sheets=1 run=1 tray=t position=2 cycle=6"
 }
 
 test "an unreadable sheet spoils the envelopes beside it, even if its own is rejected" {
-  var server = Server("1 1 2 1 1")
-  server.feed("t", ["j/1/1/1", "j/1/2/1", "!j/1/3/1 ?", "j/1/4/1", "j/1/5/1"])
+  var server = Server.started("1 1 2 1 1")
+  server.feed("t", ["a/1/1/1", "a/1/2/1", "!a/1/3/1 ?", "a/1/4/1", "a/1/5/1"])
   expect server.statuses() == "complete listed listed listed complete"
 }
 
 test "two letters in one envelope are both spoiled" {
-  var server = Server("1 1 1 1")
-  server.feed("t", ["j/1/1/1", "j/1/2/1 j/1/3/1", "j/1/4/1"])
+  var server = Server.started("1 1 1 1")
+  server.feed("t", ["a/1/1/1", "a/1/2/1 a/1/3/1", "a/1/4/1"])
   expect server.statuses() == "complete listed listed complete"
 }
 
 test "a letter that vanishes spoils both envelopes that could be hiding it" {
-  var server = Server("1 1 1 1 1")
-  server.feed("t", ["j/1/1/1", "j/1/2/1", "j/1/4/1", "j/1/5/1"])
+  var server = Server.started("1 1 1 1 1")
+  server.feed("t", ["a/1/1/1", "a/1/2/1", "a/1/4/1", "a/1/5/1"])
   expect server.statuses() == "complete listed outstanding listed complete"
 }
 
 test "a second copy of a letter isn't cleared, and takes back the first" {
-  var server = Server("1")
+  var server = Server.started("1")
   server.feed("t", [
-    "j/1/1/1",
+    "a/1/1/1",
     empty_pocket,
-    "j/1/1/1",
+    "a/1/1/1",
     empty_pocket,
     "other/1/1/1",
     empty_pocket,
-    "j/1/2/1",
+    "a/1/2/1",
   ])
-  expect server.send("LETTER j 1") == "OK listed sheets=1 run=1"
+  expect server.send("LETTER a 1") == "OK listed sheets=1 run=1"
   expect server.state.trays.slot("t", 1) is :suspect(:seen_again, _)
   for position in 2..=4 {
     expect server.state.trays.slot("t", position) is :suspect(:unexpected, _)
@@ -55,8 +56,8 @@ test "a second copy of a letter isn't cleared, and takes back the first" {
 }
 
 test "no envelope is cleared into a tray whose count has gone back" {
-  var server = Server("1 1 1")
-  var all = datagrams(0, "t", ["j/1/1/1", "j/1/2/1", "j/1/3/1"])
+  var server = Server.started("1 1 1")
+  var all = server.next_datagrams("t", ["a/1/1/1", "a/1/2/1", "a/1/3/1"])
   alter(edit all, "t 2", "t 1")
   server.hear_all(all)
   expect server.statuses() == "complete listed listed"
@@ -70,7 +71,7 @@ fn expect_same_records(after: State, before: State) {
 }
 
 test "empty cycles change no record, whatever became of the last pockets" {
-  var server = Server.on_short_line("2 1")
+  var server = Server.started("2 1")
   server.feed("t", [
     each(whole, "!{whole}", "a/1/1/1", "?"),
     each("a/1/2/1", "!a/1/2/1", "a/1/1/2", "?"),
@@ -81,12 +82,12 @@ test "empty cycles change no record, whatever became of the last pockets" {
 }
 
 test "no datagram changes anything when it's repeated, however much later" {
-  var server = Server("1 1 1 1")
-  all = datagrams(0, "t", [
-    "j/1/1/1",
-    "!j/1/2/1",
-    "j/1/3/1",
-    "j/1/4/1",
+  var server = Server.started("1 1 1 1")
+  all = server.next_datagrams("t", [
+    "a/1/1/1",
+    "!a/1/2/1",
+    "a/1/3/1",
+    "a/1/4/1",
     empty_pocket,
     empty_pocket,
     "?",
@@ -103,65 +104,66 @@ test "no datagram changes anything when it's repeated, however much later" {
 }
 
 test "a contradiction spoils the envelopes that are still on the line, and none that's been judged" {
-  var server = Server("1 1 1 1 1")
-  for text in datagrams(0, "t", ["j/1/1/1", "j/1/2/1", "j/1/3/1", "j/1/4/1", "j/1/5/1"]) {
+  var server = Server.started("1 1 1 1 1", long_line)
+  for text in server.next_datagrams("t", ["a/1/1/1", "a/1/2/1", "a/1/3/1", "a/1/4/1", "a/1/5/1"]) {
     expect server.hear(text) == "accepted"
-    if text.starts_with("EXIT 3") { expect server.hear("INSERTER 2 JAM") == "conflict" }
+    if text.starts_with("EXIT 4") { expect server.hear("INSERTER 3 JAM") == "conflict" }
   }
 
   expect server.statuses() == "complete listed listed listed complete"
 }
 
 test "new distances take effect at the next start, and not before" {
-  var server = Server("1")
-  server.layout = Layout { to_inserter: 1, to_exit: 2, drift: 1 }
-  server.feed("t", ["j/1/1/1"])
+  var server = Server.started("1", long_line)
+  server.layout = short_line
+  server.feed("t", ["a/1/1/1"])
   expect server.statuses() == "complete"
-  for request in ["STOP", "START 0"] { expect server.send(request) == "OK" }
+  for request in ["STOP", "START 1"] { expect server.send(request) == "OK" }
   expect server.state.line.shift?.layout == server.layout
 }
 
 test "a letter isn't complete if one of its sheets shows up in the envelope beside it" {
-  var server = Server("2")
-  (cycle, sheet) = (each(2, 4), each("j/1/1/2", "?"))
-  var all = datagrams(0, "t", [empty_pocket, "j/1/1/1 j/1/1/2", empty_pocket])
+  var server = Server.started("2", long_line)
+  (cycle, sheet) = (each(3, 5), each("a/1/1/2", "?"))
+  var all = server.next_datagrams("t", [empty_pocket, whole, empty_pocket])
   alter(edit all, "INSERTER {cycle} EMPTY", "INSERTER {cycle} SEALED {sheet}")
   server.hear_all(all)
   expect server.statuses() == "listed"
 }
 
 test "an address sheet that has left its pocket spoils the envelopes on both sides" {
-  var server = Server("1 1 2 1 1")
-  var all = datagrams(0, "t", ["j/1/1/1", "j/1/2/1", "!j/1/3/1 j/1/3/2", "j/1/4/1", "j/1/5/1"])
-  alter(edit all, "SEALED j/1/3/1", "SEALED j/1/3/2")
+  var server = Server.started("1 1 2 1 1")
+  var all =
+    server.next_datagrams("t", ["a/1/1/1", "a/1/2/1", "!a/1/3/1 a/1/3/2", "a/1/4/1", "a/1/5/1"])
+  alter(edit all, "SEALED a/1/3/1", "SEALED a/1/3/2")
   server.hear_all(all)
   expect server.statuses() == "complete listed listed listed complete"
 }
 
 test "a sheet that vanishes between the feeder and the inserter spoils the envelope ahead of it" {
-  var server = Server("1 1")
-  var all = datagrams(0, "t", ["j/1/1/1", empty_pocket])
-  alter(edit all, "FEEDER 1 EMPTY", "FEEDER 1 SHEETS j/1/2/1")
+  var server = Server.started("1 1", long_line)
+  var all = server.next_datagrams("t", ["a/1/1/1", empty_pocket])
+  alter(edit all, "FEEDER 2 EMPTY", "FEEDER 2 SHEETS a/1/2/1")
   server.hear_all(all)
   expect server.send("RELEASE t 1") == "ERR pulls"
 }
 
 test "an envelope waits for the exit to read the one behind it, if the inserter couldn't" {
-  var server = Server("1 2")
-  var all = datagrams(0, "t", ["j/1/1/1", "!j/1/2/1 j/1/2/2"])
-  alter(edit all, "SEALED j/1/2/1", "SEALED ?")
-  _ = withhold(edit all, "EXIT 4")
+  var server = Server.started("1 2", long_line)
+  var all = server.next_datagrams("t", ["a/1/1/1", "!a/1/2/1 a/1/2/2"])
+  alter(edit all, "SEALED a/1/2/1", "SEALED ?")
+  _ = withhold(edit all, "EXIT 5")
   server.hear_all(all)
 
-  expect server.send("LINE") == "OK running cycle=3 awaiting=EXIT"
+  expect server.send("LINE") == "OK running cycle=4 awaiting=EXIT"
   expect server.send("RELEASE t 1") == "ERR waiting"
-  (sheet, reply) = each(("j/1/2/1", "OK mailed=1"), ("j/1/2/2", "ERR pulls"))
-  expect server.hear("EXIT 4 REJECTED {sheet}") == "accepted"
+  (sheet, reply) = each(("a/1/2/1", "OK mailed=1"), ("a/1/2/2", "ERR pulls"))
+  expect server.hear("EXIT 5 REJECTED {sheet}") == "accepted"
   expect server.send("RELEASE t 1") == reply
 }
 
 test "an envelope is taken back when its sheet is read in a window beyond the drift" {
-  var server = Server.on_short_line("2 1 1")
+  var server = Server.started("2 1 1")
   var all = server.next_datagrams("t", [whole, "a/1/2/1", "a/1/3/1"])
   for word in ["SEALED", "STACKED"] { alter(edit all, "{word} a/1/3/1", "{word} a/1/1/2") }
   server.hear_all(all)
@@ -235,7 +237,7 @@ test "a mailed letter stays mailed when its sheets turn up again" {
 // Job a has two letters of one sheet. Cycles 1 to 299 have been empty, but for one station's report
 // in cycle 2, which never arrives if it's none.
 fn server_after_pause(station: Str, report: Str?) -> Server {
-  var server = Server.on_short_line("1 1")
+  var server = Server.started("1 1", short_line)
   if report is some(word) { server.hear_all(["{station} 2 {word}"]) }
   var pause = empty_cycles(1, 299)
   _ = withhold(edit pause, "{station} 2")
@@ -254,7 +256,7 @@ test "the first set after a jam or a lost report has to be pulled, however long 
 }
 
 test "a report that's contradicted after the line has gone past it still costs the next set" {
-  var server = Server.on_short_line("1 1")
+  var server = Server.started("1 1", short_line)
   server.hear_all(empty_cycles(1, 4))
   expect server.hear("INSERTER 2 JAM") == "conflict"
   server.hear_all(empty_cycles(5, 299) + two_letters)
@@ -275,8 +277,7 @@ test "a jam costs no set after the next start" {
 }
 
 test "a jam costs as many sets as the drift, even with empty cycles between them" {
-  var server = Server { layout: Layout { to_inserter: 3, to_exit: 5, drift: 2 } }
-  for request in ["JOB a 1 1 1", "START 1"] { expect server.send(request).starts_with("OK") }
+  var server = Server.started("1 1 1", Layout { to_inserter: 3, to_exit: 5, drift: 2 })
   pockets = ["a/1/1/1", empty_pocket, "a/1/2/1", "a/1/3/1"]
   var all = empty_cycles(1, 3) + datagrams(4, "t", pockets, server.layout)
   alter(edit all, "FEEDER 2 EMPTY", "FEEDER 2 JAM")
@@ -308,15 +309,12 @@ test "however the feeder pauses, jams and lost reports cost just the sets that t
 ) {
   var dice = Dice(seed)
   layout = Machine(edit dice).layout
-  var server = Server { layout }, pockets = List<Text>(), feedings = List<Int>()
-  for request in ["JOB j{" 1".repeat(20)}", "START 0"] {
-    expect server.send(request).starts_with("OK")
-  }
-
+  var server = Server.started("1 ".repeat(20), layout)
+  var pockets = List<Text>(), feedings = List<Int>()
   for letter in 1..=20 {
     pockets.grow_by(dice.below([1, 3, 20][dice.below(3)]), empty_pocket)
-    feedings.push(pockets.size)
-    pockets.push("j/1/{letter}/1")
+    feedings.push(server.next_cycle() + pockets.size)
+    pockets.push("a/1/{letter}/1")
   }
 
   var mishaps = List<Mishap>(), sets = List<Int>()
@@ -367,14 +365,14 @@ fn long_run(first_cycle: Int) -> List<Text> {
 }
 
 test "the line carries on after the counter jumps by up to 10,000" {
-  var server = Server.on_short_line("1 ".repeat(120))
+  var server = Server.started("1 ".repeat(120), short_line)
   server.hear_with_retries(long_run(each(9902, 9951, 10_001)))
   expect server.send("STATUS a") == "OK runs=1 outstanding=0 complete=119 listed=1 mailed=0"
   expect server.send("PULLS t") == first_pull("lost_report")
 }
 
 test "one wild cycle number from each camera costs no other report" {
-  var server = Server.on_short_line("1 1")
+  var server = Server.started("1 1", short_line)
   server.hear_all(empty_cycles(9951, 9951))
   expect server.hear("EXIT 20001 EMPTY") == "ERR ahead"
   expect server.send("LINE") == "OK running cycle=1 awaiting=FEEDER,INSERTER,EXIT"

@@ -1,4 +1,4 @@
-import ./helpers { Server, alter, empty_cycles, first_pull, whole }
+import ./helpers { Server, alter, empty_cycles, first_pull, short_line, whole }
 
 fn rejected(reason: Str, count: Int = 0) -> Text {
   "OK rejected reason={reason} taken_back={count}"
@@ -70,7 +70,7 @@ test "only the latest print can be made up, and a pulled position isn't reused" 
 }
 
 test "a rejected set spoils a print that no camera has read yet, and not its neighbor" {
-  var server = Server.on_short_line("2 2")
+  var server = Server.started("2 2", short_line)
   expect server.send("HAND h 1 b7 ? a/1/2/2") == rejected("unreadable")
   server.feed("t", [whole, "a/1/2/1 a/1/2/2"])
   expect server.send("PULLS t") == "OK 1\n2 from_front=2 reason=unexpected address=a/1/2/1"
@@ -88,7 +88,7 @@ test "a rejected set spoils a reprint only if it has one of that print's own she
 }
 
 test "a rejected set takes back a complete print, which can then be repaired" {
-  var server = Server.on_short_line("2 1")
+  var server = Server.started("2 1")
   server.feed("t", [whole, "!a/1/2/1"])
   expect server.send("HAND h 1 b7 a/1/2/1 a/1/1/2") == rejected("wrong_sheets", 1)
   expect server.send("PULLS t") == first_pull("seen_again")
@@ -114,7 +114,7 @@ test "each envelope that's taken back counts once, whatever the set is rejected 
 }
 
 test "a whole print waits while any camera's read of it isn't settled" {
-  var server = Server.on_short_line("2 1")
+  var server = Server.started("2 1", short_line)
   report = each("FEEDER 1 SHEETS {whole}", "INSERTER 2 SEALED a/1/1/2", "EXIT 3 REJECTED a/1/1/1")
   expect server.hear(report) == "accepted"
   expect server.send("HAND h 1 b7 {whole}") == "ERR waiting"
@@ -125,7 +125,7 @@ test "a whole print waits while any camera's read of it isn't settled" {
 }
 
 test "a pocket that's settled later takes back a hand envelope, and its tray waits for that" {
-  var server = Server.on_short_line("2")
+  var server = Server.started("2", short_line)
   expect server.send("HAND h 1 b7 {whole}") == "OK cleared"
   expect server.hear("FEEDER 1 SHEETS a/1/1/2") == "accepted"
   expect server.send("RELEASE h 2") == "ERR count"
@@ -136,7 +136,7 @@ test "a pocket that's settled later takes back a hand envelope, and its tray wai
 }
 
 test "an envelope that the exit stacks in a hand tray, at any position, makes it miscounted" {
-  var server = Server.on_short_line("2")
+  var server = Server.started("2")
   expect server.send("JOB b 1 1") == "OK letters=2 sheets=2"
   expect server.send("HAND h 1 b7 {whole}") == "OK cleared"
   place = each("h 1", "h 2", "h 9")
@@ -156,7 +156,7 @@ test "an envelope that the exit stacks in a hand tray, at any position, makes it
 }
 
 test "a label is refused as soon as the exit reports an envelope under it" {
-  var server = Server.on_short_line("2 1")
+  var server = Server.started("2 1", short_line)
   expect server.send("HAND h 1 b7 a/1/2/1") == "OK cleared"
   server.hear_all(["EXIT 5 STACKED ? h 1", "EXIT 6 STACKED ? g 1"])
   for place in ["h 2", "g 1", "g 7"] {
@@ -167,9 +167,9 @@ test "a label is refused as soon as the exit reports an envelope under it" {
 }
 
 test "lifting a letter out of the stack for the bench costs its neighbors" {
-  var server = Server("1 1 1 1")
-  expect server.send("HAND h 1 b7 j/1/2/1") == "OK cleared"
-  server.feed("t", ["j/1/1/1", "j/1/3/1", "j/1/4/1"])
+  var server = Server.started("1 1 1 1")
+  expect server.send("HAND h 1 b7 a/1/2/1") == "OK cleared"
+  server.feed("t", ["a/1/1/1", "a/1/3/1", "a/1/4/1"])
   expect server.statuses() == "listed complete listed complete"
 }
 
@@ -201,7 +201,7 @@ test "a rejected set lists its outstanding and complete prints, and counts just 
 }
 
 test "a report that the exit has contradicted holds up neither its label nor its print" {
-  var server = Server.on_short_line("2")
+  var server = Server.started("2", short_line)
   expect server.hear("EXIT 3 STACKED a/1/1/1 h 1") == "accepted"
   expect server.send("HAND h 1 b7 {whole}") == "ERR label"
   expect server.send("HAND g 1 b7 {whole}") == "ERR waiting"

@@ -3,15 +3,15 @@ import ./helpers { Server }
 import ./letters { PlaceInRun, Stacking }
 import ./reports { Place }
 
-const first = Print { job: "j", run: 1, letter: 1 }
-const second = Print { job: "j", run: 1, letter: 2 }
+const first = Print { job: "a", run: 1, letter: 1 }
+const second = Print { job: "a", run: 1, letter: 2 }
 
 fn at(position: reports.Position) -> Place { Place { tray: "t", position } }
 
 // Returns whether the rules allow this edit, when letter 1 is complete at the front of tray t, and
 // letter 2 is outstanding.
 fn is_allowed(make_edit: fn(edit State) fails Refusal) -> Bool {
-  var before = Server("1 1").state
+  var before = Server.stopped("1 1").state
   complete(edit before, first, at(1))
 
   var after = copy before, tx = saved_state.fake_tx("", Moment.epoch())
@@ -42,7 +42,7 @@ test "a letter and its envelope leave the tray together" {
 test "a letter isn't printed again while a print is outstanding" {
   expect not is_allowed(state => {
     state.jobs.spoil(second)
-    _ = state.jobs.reprint("j")
+    _ = state.jobs.reprint("a")
   })
 }
 

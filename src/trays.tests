@@ -1,9 +1,11 @@
-import ./helpers { Server, alter, datagrams, empty_cycles, first_pull, saved_row, withhold }
+import ./helpers {
+  Server, alter, empty_cycles, first_pull, long_line, saved_row, short_line, withhold,
+}
 
 // Tray t holds five envelopes, and the middle three are suspect.
 fn server_with_suspects() -> Server {
-  var server = Server("1 1 1 1 1")
-  server.feed("t", ["j/1/1/1", "j/1/2/1", "?", "j/1/4/1", "j/1/5/1"])
+  var server = Server.started("1 1 1 1 1", long_line)
+  server.feed("t", ["a/1/1/1", "a/1/2/1", "?", "a/1/4/1", "a/1/5/1"])
   server
 }
 
@@ -12,16 +14,16 @@ test "the envelopes to pull are listed from the back of the tray" {
   expect server.send("TRAYS") == "OK 1\nt stacked=5"
   expect server.send("PULLS t") == """
     OK 3
-    4 from_front=4 reason=unreadable address=j/1/4/1
+    4 from_front=4 reason=unreadable address=a/1/4/1
     3 from_front=3 reason=unreadable address=?
-    2 from_front=2 reason=unreadable address=j/1/2/1
+    2 from_front=2 reason=unreadable address=a/1/2/1
     """
 }
 
 test "the count from the front leaves out what has been pulled, however often that's confirmed" {
   var server = server_with_suspects()
   for position in [2, 3, 2] { expect server.send("PULLED t {position}") == "OK" }
-  expect server.send("PULLS t") == "OK 1\n4 from_front=2 reason=unreadable address=j/1/4/1"
+  expect server.send("PULLS t") == "OK 1\n4 from_front=2 reason=unreadable address=a/1/4/1"
 }
 
 test "pulling a cleared envelope lists its letter" {
@@ -39,9 +41,9 @@ test "only a position that the stacker has filled can be pulled" {
 }
 
 test "an envelope whose exit report never came has to be pulled" {
-  var server = Server("1 1 1")
-  var all = datagrams(0, "t", ["j/1/1/1", "j/1/2/1", "j/1/3/1"])
-  _ = withhold(edit all, "STACKED j/1/2/1")
+  var server = Server.started("1 1 1")
+  var all = server.next_datagrams("t", ["a/1/1/1", "a/1/2/1", "a/1/3/1"])
+  _ = withhold(edit all, "STACKED a/1/2/1")
   server.hear_all(all)
 
   expect server.send("PULLS t") == "ERR waiting"
@@ -67,7 +69,7 @@ test "a tray is released once nothing is left to pull, and the counts agree" {
 
   for count in [0, 1, 3, 5] { expect server.send("RELEASE t {count}") == "ERR count" }
   expect server.send("RELEASE t 2") == "OK mailed=2"
-  expect server.send("LETTER j 5") == "OK mailed sheets=1 run=1 tray=t position=5 cycle=7"
+  expect server.send("LETTER a 5") == "OK mailed sheets=1 run=1 tray=t position=5 cycle=8"
   expect server.statuses() == "mailed listed outstanding listed mailed"
   for request in ["RELEASE t 2", "SCRAP t", "PULLED t 1"] {
     expect server.send(request) == "ERR missing"
@@ -75,8 +77,8 @@ test "a tray is released once nothing is left to pull, and the counts agree" {
 }
 
 test "a tray can't leave while an envelope in it hasn't been judged" {
-  var server = Server("1")
-  server.feed("t", ["j/1/1/1"])
+  var server = Server.started("1")
+  server.feed("t", ["a/1/1/1"])
   expect server.hear("EXIT {server.next_cycle()} STACKED ? t 2") == "accepted"
   for request in ["RELEASE t 1", "SCRAP t"] { expect server.send(request) == "ERR waiting" }
 }
@@ -88,14 +90,14 @@ test "scrapping a tray lists its letters, and spends its label" {
   expect server.send("SCRAP t") == "OK listed=2"
   expect server.statuses() == "listed listed outstanding listed listed"
 
-  expect server.send("JOB k 1") == "OK letters=1 sheets=1"
-  server.feed("t", ["k/1/1/1"])
+  expect server.send("JOB b 1") == "OK letters=1 sheets=1"
+  server.feed("t", ["b/1/1/1"])
   expect server.send("RELEASE t 1") == "ERR miscounted"
 }
 
 test "releasing a tray leaves alone one whose name begins the same way" {
-  var server = Server("1")
-  server.feed("t1", ["j/1/1/1"])
+  var server = Server.started("1")
+  server.feed("t1", ["a/1/1/1"])
   server.feed("t10", ["?"])
   expect server.send("RELEASE t1 1") == "OK mailed=1"
   expect server.send("PULLS t10") == first_pull("unreadable", "?")
@@ -103,9 +105,9 @@ test "releasing a tray leaves alone one whose name begins the same way" {
 
 // Tray t had two envelopes, and was scrapped before the exit's report of the second arrived.
 fn server_with_late_report() -> Server {
-  var server = Server("1 1")
-  var all = datagrams(0, "t", ["j/1/1/1", "j/1/2/1"])
-  late = withhold(edit all, "STACKED j/1/2/1")
+  var server = Server.started("1 1")
+  var all = server.next_datagrams("t", ["a/1/1/1", "a/1/2/1"])
+  late = withhold(edit all, "STACKED a/1/2/1")
   server.hear_all(all)
 
   expect server.send("RELEASE t 2") == "ERR count"
@@ -120,8 +122,8 @@ test "an envelope that's reported after its tray was scrapped doesn't complete i
   expect server.send("TRAYS") == "OK 1\nt stacked=2 miscounted"
   expect server.send("SCRAP t") == "OK listed=0"
 
-  expect server.send("REPRINT j") == "OK run=2"
-  server.feed("u", ["j/2/1/1", "j/2/2/1"])
+  expect server.send("REPRINT a") == "OK run=2"
+  server.feed("u", ["a/2/1/1", "a/2/2/1"])
   expect server.send("RELEASE u 2") == "OK mailed=2"
 }
 
@@ -129,7 +131,7 @@ test "an envelope from a scrapped tray can't vouch for one in the next tray with
   var server = server_with_late_report()
 
   // The new tray has two letters in its second envelope, and the exit's first two reports are lost.
-  var all = server.next_datagrams("t", ["k/1/1/1", "k/1/2/1 k/1/3/1", "k/1/4/1"])
+  var all = server.next_datagrams("t", ["b/1/1/1", "b/1/2/1 b/1/3/1", "b/1/4/1"])
   for place in ["t 1", "t 2"] { _ = withhold(edit all, place) }
   server.hear_all(all)
 
@@ -139,18 +141,18 @@ test "an envelope from a scrapped tray can't vouch for one in the next tray with
 }
 
 test "a tray with a new label may lose its first report" {
-  var server = Server("1")
-  var all = datagrams(0, "t", ["?"])
+  var server = Server.started("1")
+  var all = server.next_datagrams("t", ["?"])
   alter(edit all, "t 1", "t 2")
   server.hear_all(all)
   expect server.send("TRAYS") == "OK 1\nt stacked=2"
 }
 
 test "a label that old data has as scrapped serves once more, if it begins at position 1" {
-  var server = Server("1")
+  var server = Server.started("1")
   server.state.trays.scrapped.put("t", ())
   (place, reply) = each(("t 1", "OK mailed=1"), ("t 2", "ERR miscounted"))
-  var all = datagrams(0, "t", ["j/1/1/1"])
+  var all = server.next_datagrams("t", ["a/1/1/1"])
   alter(edit all, "t 1", place)
   server.hear_all(all)
   expect server.send("RELEASE t 1") == reply
@@ -162,7 +164,7 @@ test "a label that old data has as scrapped serves once more, if it begins at po
 // Tray t had two envelopes. The second was taken out and the tray released, before the exit's
 // report of it arrived.
 fn server_released_early() -> Server {
-  var server = Server.on_short_line("1 1")
+  var server = Server.started("1 1", short_line)
   var all = server.next_datagrams("t", ["a/1/1/1", "a/1/2/1"])
   late = withhold(edit all, "STACKED a/1/2/1")
   server.hear_all(all + empty_cycles(5, 7))  // Later reports overtake it.
@@ -240,9 +242,9 @@ test "a release doesn't wait for another job, run or letter, or for an unreadabl
 }
 
 test "a release doesn't wait for a print that's been pulled from its tray" {
-  var server = Server("1 1")
-  server.feed("t", ["j/1/1/1", "j/1/2/1"])
-  expect server.hear("FEEDER {server.next_cycle()} SHEETS j/1/2/1") == "accepted"
+  var server = Server.started("1 1")
+  server.feed("t", ["a/1/1/1", "a/1/2/1"])
+  expect server.hear("FEEDER {server.next_cycle()} SHEETS a/1/2/1") == "accepted"
   expect server.send("RELEASE t 2") == "ERR waiting"
   expect server.send("PULLED t 2") == "OK"
   expect server.send("RELEASE t 1") == "OK mailed=1"
