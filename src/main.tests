@@ -41,15 +41,14 @@ fn load_and_start(sheet_counts: Str) {
   expect send("setup", "START 1") == "OK"
 }
 
-test "a job list survives a power failure" {
-  with_server(() => {
-    expect send("before", "JOB acme 2 1 3") == "OK letters=3 sheets=6"
-    power_loss()
-    start([])
-    expect send("after", "LETTER acme 3") == "OK outstanding sheets=3 run=1"
-    expect send("after", "LETTER acme 4") == "ERR missing"
-  })
+fn stack_good_letter() {
+  load_and_start("2")
+  report_all(good_letter())
 }
+
+fn hand_request(place: Str) -> Text { "HAND {place} b7 {whole}" }
+
+// ## Requests and connections
 
 test "a bad job list is refused whole" {
   with_server(() => {
@@ -61,10 +60,16 @@ test "a bad job list is refused whole" {
   })
 }
 
-test "when two operators load the same job at once, only one succeeds" {
+test "a known verb with too many or too few arguments is bad, and leaves the connection open" {
+  verbs = """
+    JOB LETTER START PULLS PULLED RELEASE SCRAP STATUS REPRINTS REPRINT RUN END CANCEL FORGET HAND
+    BYHAND WASTE
+    """
   with_server(() => {
-    replies = simulate(only: [], () => tasks.map(["ann", "bo"], name => send(name, "JOB acme 2")))
-    expect replies.sorted() == ["ERR exists", "OK letters=1 sheets=2"]
+    for request in ["STOP 1", "LINE 1", "TRAYS 1"] { expect send("ann", request) == "ERR bad" }
+    for verb in verbs.words() { expect send("ann", verb) == "ERR bad" }
+    reply = write_bytes("ann", "line\n", 1s)
+    expect reply.bytes() == "ERR unknown\n" and reply.is_closed()
   })
 }
 
@@ -112,6 +117,35 @@ test "lines of white space get no reply, and leave the connection open" (blanks:
   })
 }
 
+test "a line that's too long closes the connection, even if it's blank" {
+  with_server(() => {
+    expect send("ann", "{" ".repeat(300_000)}\nLINE") == "OK stopped"
+    reply = write_bytes("ann", "{" ".repeat(301_000)}\n", 10s)
+    expect reply.bytes() == "ERR bad\n" and reply.is_closed()
+  })
+}
+
+test "a scanned code that isn't UTF-8 is unreadable, though no other request may have one" {
+  with_server(() => {
+    stack_good_letter()
+    garbled: List<u8> = [0xff, '\n']
+    scanned = write_bytes("ann", concat(["HAND h 1 b7 a/1/1/2 ", garbled]), 1s)
+    expect scanned.bytes() == "OK rejected reason=unreadable taken_back=1\n"
+    expect write_bytes("ann", concat(["STATUS ", garbled]), 1s).bytes() == "ERR unknown\n"
+  })
+}
+
+test "a ruined sheet's code that isn't UTF-8 is bad, and its scanner stays connected" {
+  with_server(() => {
+    expect send("ann", "JOB a 2").starts_with("OK")
+    garbled: List<u8> = [0xff, '\n']
+    expect write_bytes("ann", concat(["WASTE a/1/1/1", garbled]), 1s).bytes() == "ERR bad\n"
+    expect send("ann", "WASTE a/1/1/1") == "OK listed=1"
+  })
+}
+
+// ## Reports and stopping
+
 test "a camera is told what became of each report" {
   with_server(() => {
     expect report("FEEDER 5 EMPTY") == "ERR stopped FEEDER 5"
@@ -124,49 +158,6 @@ test "a camera is told what became of each report" {
     expect report("EXIT 20005 EMPTY") == "RETRY ahead EXIT 20005"
     expect report("EXIT now") == ""
     expect send("ann", "LINE") == "OK running cycle=5 awaiting=INSERTER,EXIT"
-  })
-}
-
-test "a report that can't be saved isn't confirmed" {
-  with_server(() => {
-    load_and_start("1")
-    set_disk_fault(:full)
-    expect report("FEEDER 1 JAM") == "RETRY down FEEDER 1"
-    set_disk_fault(:ok)
-    expect report("FEEDER 1 EMPTY") == "OK FEEDER 1"
-  })
-}
-
-test "the cameras may report at the same time" {
-  with_server_on(long_line, () => {
-    load_and_start("2 1")
-    all = datagrams(1, "t", [whole, "a/1/2/1"], long_line)
-    simulate(only: [], () => {
-      _ = tasks.map(["FEEDER", "INSERTER", "EXIT"], station => {
-        report_all(all.filter(datagram => datagram.starts_with(station)))
-      })
-    })
-
-    expect send("ann", "LETTER a 1") == "OK complete sheets=2 run=1 tray=t position=1 cycle=4"
-    expect send("ann", "LETTER a 2") == "OK complete sheets=1 run=1 tray=t position=2 cycle=5"
-  })
-}
-
-test "whatever fails, a confirmed report is kept, and one that's sent again counts once" {
-  with_server_on(long_line, () => {
-    load_and_start("1")
-    all = datagrams(1, "t", ["a/1/1/1"], long_line)
-    last = all[all.size - 1]
-    report_all(all[..all.size - 1])
-    reply = simulate(() => report(last))
-
-    complete = "OK complete sheets=1 run=1 tray=t position=1 cycle=4"
-    if reply == "OK EXIT 4" { expect send("before", "LETTER a 1") == complete }
-
-    // A late reply to the first try would pass for the second's, so that has its own socket.
-    udp_connect_to("again", 8091)
-    expect write_bytes("again", last, 2s).bytes() == "OK EXIT 4\n"
-    expect send("after", "LETTER a 1") == complete
   })
 }
 
@@ -190,38 +181,15 @@ test "a shutdown doesn't wait for an idle operator or camera" {
   })
 }
 
-test "an envelope that's pulled as its tray is released is either mailed or listed" {
-  with_server_on(long_line, () => {
-    load_and_start("1")
-    report_all(datagrams(1, "t", ["a/1/1/1"], long_line))
-    replies = simulate(only: [], () => {
-      tasks.all(() => send("ann", "RELEASE t 1"), () => send("bo", "PULLED t 1"))
-    })
+// ## Restarts
 
-    is_mailed = send("ann", "LETTER a 1").starts_with("OK mailed")
-    expect replies == if is_mailed { ("OK mailed=1", "ERR missing") } else { ("ERR count", "OK") }
-  })
-}
-
-test "when two operators order reprints at once, each letter is reprinted once" {
+test "a job list survives a power failure" {
   with_server(() => {
-    load_and_start("1 2")
-    expect send("ann", "END a 1") == "OK listed=2"
-    replies = simulate(only: [], () => tasks.map(["ann", "bo"], name => send(name, "REPRINT a")))
-    expect replies.sorted() == ["ERR nothing", "OK run=2"]
-  })
-}
-
-test "whatever fails, a reprint is ordered whole or not at all, and a confirmed one is kept" {
-  with_server(() => {
-    load_and_start("1 2")
-    expect send("ann", "END a 1") == "OK listed=2"
-    reply = simulate(() => send("ann", "REPRINT a"))
-
-    status = send("bo", "STATUS a")
-    was_saved = status == "OK runs=2 outstanding=2 complete=0 listed=0 mailed=0"
-    was_dropped = status == "OK runs=1 outstanding=0 complete=0 listed=2 mailed=0"
-    expect was_saved or (was_dropped and reply != "OK run=2")
+    expect send("before", "JOB acme 2 1 3") == "OK letters=3 sheets=6"
+    power_loss()
+    start([])
+    expect send("after", "LETTER acme 3") == "OK outstanding sheets=3 run=1"
+    expect send("after", "LETTER acme 4") == "ERR missing"
   })
 }
 
@@ -259,15 +227,6 @@ test "a power failure after every step of a mailing leaves the server as if ther
   })
 }
 
-test "neither a repeat nor a query confirms a report that's still on its way to the disk" {
-  with_server(() => {
-    load_and_start("1")
-    set_disk_fault(:slow(30s))
-    for _ in 0..2 { expect report("FEEDER 1 JAM") == "" }
-    expect send("ann", "LINE") == "OK running cycle=1 awaiting=FEEDER,INSERTER,EXIT"
-  })
-}
-
 test "the first set after a jam has to be pulled, even after a pause and a restart" {
   with_server(() => {
     load_and_start("1 1")
@@ -280,11 +239,6 @@ test "the first set after a jam has to be pulled, even after a pause and a resta
     report_all(datagrams(300, "t", ["a/1/1/1", "a/1/2/1"], short_line))
     expect send("after", "PULLS t") == first_pull("jam")
   })
-}
-
-fn stack_good_letter() {
-  load_and_start("2")
-  report_all(good_letter())
 }
 
 test "a label stays spent once its job is forgotten, the line stopped and the server restarted" {
@@ -316,31 +270,6 @@ test "an envelope stays taken back after a restart, and pulling it spares the re
     expect send("ann", "REPRINTS a") == "OK 0"
   })
 }
-
-test "an envelope that's taken back as its tray is released isn't mailed" {
-  with_server(() => {
-    stack_good_letter()
-    report_all(["FEEDER 10 SHEETS a/1/1/2"])
-    replies = simulate(only: [], () => {
-      tasks.all(() => send("ann", "STOP"), () => send("bo", "RELEASE t 1"))
-    })
-
-    expect replies is ("OK", "ERR pulls" | "ERR waiting")
-    expect send("ann", "LETTER a 1") == "OK listed sheets=2 run=1"
-  })
-}
-
-test "a scanned code that isn't UTF-8 is unreadable, though no other request may have one" {
-  with_server(() => {
-    stack_good_letter()
-    garbled: List<u8> = [0xff, '\n']
-    scanned = write_bytes("ann", concat(["HAND h 1 b7 a/1/1/2 ", garbled]), 1s)
-    expect scanned.bytes() == "OK rejected reason=unreadable taken_back=1\n"
-    expect write_bytes("ann", concat(["STATUS ", garbled]), 1s).bytes() == "ERR unknown\n"
-  })
-}
-
-fn hand_request(place: Str) -> Text { "HAND {place} b7 {whole}" }
 
 test "a repaired letter outlasts its old tray and a restart, and is mailed once" {
   with_server(() => {
@@ -387,42 +316,6 @@ test "a letter whose sheet was found in another envelope is pulled, though its v
   })
 }
 
-test "whatever fails, a hand envelope is saved whole or not at all, and can be sent again" {
-  with_server(() => {
-    expect send("setup", "JOB a 2").starts_with("OK")
-    reply = simulate(() => send("ann", hand_request("h 1")))
-
-    again = send("bo", hand_request("h 1"))
-    expect again == "ERR position" or (again == "OK cleared" and reply != "OK cleared")
-    expect send("bo", "TRAYS") == "OK 1\nh stacked=1 hand"
-    expect send("bo", "BYHAND a") == "OK 1\n1 complete tray=h position=1 by=b7"
-  })
-}
-
-test "a letter that's repaired as reprints are ordered is either cleared or reprinted" {
-  with_server(() => {
-    for request in ["JOB a 2", "END a 1"] { expect send("setup", request).starts_with("OK") }
-    replies = simulate(only: [], () => {
-      tasks.all(() => send("ann", hand_request("h 1")), () => send("bo", "REPRINT a"))
-    })
-
-    expect replies == ("OK cleared", "ERR nothing")
-      or replies == ("OK rejected reason=unexpected taken_back=0", "OK run=2")
-  })
-}
-
-test "when two operators scan copies of one print at once, neither stays cleared" {
-  with_server(() => {
-    expect send("setup", "JOB a 2").starts_with("OK")
-    replies = simulate(only: [], () => {
-      tasks.map(["g", "h"], tray => send(tray, hand_request("{tray} 1")))
-    })
-
-    expect replies.sorted() == ["OK cleared", "OK rejected reason=unexpected taken_back=1"]
-    expect send("setup", "LETTER a 1") == "OK listed sheets=2 run=1"
-  })
-}
-
 test "a ruined sheet's letter stays listed through a restart, and is reprinted by itself" {
   with_server(() => {
     expect send("before", "JOB a 2 1").starts_with("OK")
@@ -439,12 +332,92 @@ test "a ruined sheet's letter stays listed through a restart, and is reprinted b
   })
 }
 
-test "a ruined sheet's code that isn't UTF-8 is bad, and its scanner stays connected" {
+// ## A full or slow disk
+
+test "a report that can't be saved isn't confirmed" {
   with_server(() => {
-    expect send("ann", "JOB a 2").starts_with("OK")
-    garbled: List<u8> = [0xff, '\n']
-    expect write_bytes("ann", concat(["WASTE a/1/1/1", garbled]), 1s).bytes() == "ERR bad\n"
-    expect send("ann", "WASTE a/1/1/1") == "OK listed=1"
+    load_and_start("1")
+    set_disk_fault(:full)
+    expect report("FEEDER 1 JAM") == "RETRY down FEEDER 1"
+    set_disk_fault(:ok)
+    expect report("FEEDER 1 EMPTY") == "OK FEEDER 1"
+  })
+}
+
+test "a ruined sheet needs room on the disk only if it lists a letter" {
+  with_server(() => {
+    for request in ["JOB a 2 1", "WASTE a/1/1/1"] {
+      expect send("setup", request).starts_with("OK")
+    }
+
+    set_disk_fault(:full)
+    expect send("ann", "WASTE a/1/1/2") == "OK listed=0"
+    expect send("ann", "WASTE a/1/2/1") == "ERR down"
+  })
+}
+
+test "neither a repeat nor a query confirms a report that's still on its way to the disk" {
+  with_server(() => {
+    load_and_start("1")
+    set_disk_fault(:slow(30s))
+    for _ in 0..2 { expect report("FEEDER 1 JAM") == "" }
+    expect send("ann", "LINE") == "OK running cycle=1 awaiting=FEEDER,INSERTER,EXIT"
+  })
+}
+
+test "a scan that's still being saved shows once a later command is confirmed" {
+  with_server(() => {
+    expect send("setup", "JOB a 2").starts_with("OK")
+    set_disk_fault(:slow(700ms))
+    expect write_bytes("ann", "WASTE a/1/1/2\n", 10ms).bytes() == ""
+    expect send("bo", "REPRINTS a") == "OK 0"
+    expect send("bo", "WASTE a/1/1/2") == "OK listed=0"
+    expect send("bo", "REPRINTS a") == "OK 1\n1 sheets=2"
+  })
+}
+
+// ## Faults at any moment
+
+test "whatever fails, a confirmed report is kept, and one that's sent again counts once" {
+  with_server_on(long_line, () => {
+    load_and_start("1")
+    all = datagrams(1, "t", ["a/1/1/1"], long_line)
+    last = all[all.size - 1]
+    report_all(all[..all.size - 1])
+    reply = simulate(() => report(last))
+
+    complete = "OK complete sheets=1 run=1 tray=t position=1 cycle=4"
+    if reply == "OK EXIT 4" { expect send("before", "LETTER a 1") == complete }
+
+    // A late reply to the first try would pass for the second's, so that has its own socket.
+    udp_connect_to("again", 8091)
+    expect write_bytes("again", last, 2s).bytes() == "OK EXIT 4\n"
+    expect send("after", "LETTER a 1") == complete
+  })
+}
+
+test "whatever fails, a reprint is ordered whole or not at all, and a confirmed one is kept" {
+  with_server(() => {
+    load_and_start("1 2")
+    expect send("ann", "END a 1") == "OK listed=2"
+    reply = simulate(() => send("ann", "REPRINT a"))
+
+    status = send("bo", "STATUS a")
+    was_saved = status == "OK runs=2 outstanding=2 complete=0 listed=0 mailed=0"
+    was_dropped = status == "OK runs=1 outstanding=0 complete=0 listed=2 mailed=0"
+    expect was_saved or (was_dropped and reply != "OK run=2")
+  })
+}
+
+test "whatever fails, a hand envelope is saved whole or not at all, and can be sent again" {
+  with_server(() => {
+    expect send("setup", "JOB a 2").starts_with("OK")
+    reply = simulate(() => send("ann", hand_request("h 1")))
+
+    again = send("bo", hand_request("h 1"))
+    expect again == "ERR position" or (again == "OK cleared" and reply != "OK cleared")
+    expect send("bo", "TRAYS") == "OK 1\nh stacked=1 hand"
+    expect send("bo", "BYHAND a") == "OK 1\n1 complete tray=h position=1 by=b7"
   })
 }
 
@@ -466,14 +439,53 @@ test "whatever fails, a ruined sheet lists its letter and takes its envelope bac
   })
 }
 
-test "a scan that's still being saved shows once a later command is confirmed" {
+// ## Races
+
+test "when two operators load the same job at once, only one succeeds" {
   with_server(() => {
-    expect send("setup", "JOB a 2").starts_with("OK")
-    set_disk_fault(:slow(700ms))
-    expect write_bytes("ann", "WASTE a/1/1/2\n", 10ms).bytes() == ""
-    expect send("bo", "REPRINTS a") == "OK 0"
-    expect send("bo", "WASTE a/1/1/2") == "OK listed=0"
-    expect send("bo", "REPRINTS a") == "OK 1\n1 sheets=2"
+    replies = simulate(only: [], () => tasks.map(["ann", "bo"], name => send(name, "JOB acme 2")))
+    expect replies.sorted() == ["ERR exists", "OK letters=1 sheets=2"]
+  })
+}
+
+test "the cameras may report at the same time" {
+  with_server_on(long_line, () => {
+    load_and_start("2 1")
+    all = datagrams(1, "t", [whole, "a/1/2/1"], long_line)
+    simulate(only: [], () => {
+      _ = tasks.map(["FEEDER", "INSERTER", "EXIT"], station => {
+        report_all(all.filter(datagram => datagram.starts_with(station)))
+      })
+    })
+
+    expect send("ann", "LETTER a 1") == "OK complete sheets=2 run=1 tray=t position=1 cycle=4"
+    expect send("ann", "LETTER a 2") == "OK complete sheets=1 run=1 tray=t position=2 cycle=5"
+  })
+}
+
+test "an envelope that's pulled as its tray is released is either mailed or listed" {
+  with_server_on(long_line, () => {
+    load_and_start("1")
+    report_all(datagrams(1, "t", ["a/1/1/1"], long_line))
+    replies = simulate(only: [], () => {
+      tasks.all(() => send("ann", "RELEASE t 1"), () => send("bo", "PULLED t 1"))
+    })
+
+    is_mailed = send("ann", "LETTER a 1").starts_with("OK mailed")
+    expect replies == if is_mailed { ("OK mailed=1", "ERR missing") } else { ("ERR count", "OK") }
+  })
+}
+
+test "an envelope that's taken back as its tray is released isn't mailed" {
+  with_server(() => {
+    stack_good_letter()
+    report_all(["FEEDER 10 SHEETS a/1/1/2"])
+    replies = simulate(only: [], () => {
+      tasks.all(() => send("ann", "STOP"), () => send("bo", "RELEASE t 1"))
+    })
+
+    expect replies is ("OK", "ERR pulls" | "ERR waiting")
+    expect send("ann", "LETTER a 1") == "OK listed sheets=2 run=1"
   })
 }
 
@@ -487,6 +499,27 @@ test "a letter that's wasted as its tray is released is either mailed or listed"
     is_mailed = send("ann", "LETTER a 1").starts_with("OK mailed")
     expect replies
       == if is_mailed { ("OK mailed=1", "OK listed=0") } else { ("ERR pulls", "OK listed=1") }
+  })
+}
+
+test "when two operators order reprints at once, each letter is reprinted once" {
+  with_server(() => {
+    load_and_start("1 2")
+    expect send("ann", "END a 1") == "OK listed=2"
+    replies = simulate(only: [], () => tasks.map(["ann", "bo"], name => send(name, "REPRINT a")))
+    expect replies.sorted() == ["ERR nothing", "OK run=2"]
+  })
+}
+
+test "a letter that's repaired as reprints are ordered is either cleared or reprinted" {
+  with_server(() => {
+    for request in ["JOB a 2", "END a 1"] { expect send("setup", request).starts_with("OK") }
+    replies = simulate(only: [], () => {
+      tasks.all(() => send("ann", hand_request("h 1")), () => send("bo", "REPRINT a"))
+    })
+
+    expect replies == ("OK cleared", "ERR nothing")
+      or replies == ("OK rejected reason=unexpected taken_back=0", "OK run=2")
   })
 }
 
@@ -509,35 +542,14 @@ test "a letter is listed once when two of its sheets are wasted as reprints are 
   })
 }
 
-test "a known verb with too many or too few arguments is bad, and leaves the connection open" {
-  verbs = """
-    JOB LETTER START PULLS PULLED RELEASE SCRAP STATUS REPRINTS REPRINT RUN END CANCEL FORGET HAND
-    BYHAND WASTE
-    """
+test "when two operators scan copies of one print at once, neither stays cleared" {
   with_server(() => {
-    for request in ["STOP 1", "LINE 1", "TRAYS 1"] { expect send("ann", request) == "ERR bad" }
-    for verb in verbs.words() { expect send("ann", verb) == "ERR bad" }
-    reply = write_bytes("ann", "line\n", 1s)
-    expect reply.bytes() == "ERR unknown\n" and reply.is_closed()
-  })
-}
+    expect send("setup", "JOB a 2").starts_with("OK")
+    replies = simulate(only: [], () => {
+      tasks.map(["g", "h"], tray => send(tray, hand_request("{tray} 1")))
+    })
 
-test "a line that's too long closes the connection, even if it's blank" {
-  with_server(() => {
-    expect send("ann", "{" ".repeat(300_000)}\nLINE") == "OK stopped"
-    reply = write_bytes("ann", "{" ".repeat(301_000)}\n", 10s)
-    expect reply.bytes() == "ERR bad\n" and reply.is_closed()
-  })
-}
-
-test "a ruined sheet needs room on the disk only if it lists a letter" {
-  with_server(() => {
-    for request in ["JOB a 2 1", "WASTE a/1/1/1"] {
-      expect send("setup", request).starts_with("OK")
-    }
-
-    set_disk_fault(:full)
-    expect send("ann", "WASTE a/1/1/2") == "OK listed=0"
-    expect send("ann", "WASTE a/1/2/1") == "ERR down"
+    expect replies.sorted() == ["OK cleared", "OK rejected reason=unexpected taken_back=1"]
+    expect send("setup", "LETTER a 1") == "OK listed sheets=2 run=1"
   })
 }
