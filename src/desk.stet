@@ -7,6 +7,7 @@ import ./letters { Letter, Maker }
 import ./reconcile
 import ./repair
 import ./requests { Command, Query }
+import ./spoilage
 import ./state { State, is_settled_or_same }
 import ./trays { Pull, SlotKey, Tray }
 
@@ -82,7 +83,7 @@ pub fn run(edit state: State, command: Command, layout: Layout) -> Text {
     }
     :release(tray, count) => "OK mailed={release(edit state, tray, count)}"
     :scrap(tray) => "OK listed={scrap(edit state, tray)}"
-    :waste(print) => "OK listed={waste(edit state, print)}"
+    :waste(print) => "OK listed={spoilage.waste(edit state, print)}"
     :reprint(job) => "OK run={state.jobs.reprint(job)}"
     :end_run(job, run) => {
       state.line.check_run_is_settled(job, run)
@@ -147,39 +148,6 @@ fn scrap(edit state: State, tray: Name) -> Size {
   }
 
   prints.size
-}
-
-// Gives up on a print that has a ruined sheet. Returns how many letters were listed.
-fn waste(edit state: State, print: Print) -> Size {
-  claim succeeds == (old state).jobs.has_run_and_letter(print)
-  claim if fails { identical(state, old state) }
-  claim if succeeds and (old state).is_valid() {
-    state.is_valid() and has_effect(:waste(print), old state, state)
-  }
-
-  claim if succeeds {
-    result
-      == if (old state).jobs.awaits(print) or (old state).jobs.has_completed(print) { 1 } else { 0 }
-  }
-
-  // It takes back just this print's envelope, so none that lacks the sheet is left to be mailed.
-  claim state.trays.has_only_taken_back(old state.trays)
-  claim if succeeds and (old state).is_valid() {
-    every key: SlotKey {
-      state.trays.has_taken_back(old state.trays, key)
-        == ((old state).trays.slots.row(key) == :cleared(print))
-    }
-  }
-
-  // The harm: the machine no longer expects the print, and nobody else's letter is touched.
-  claim if succeeds { state.jobs.entry(print) is none }
-  claim state.jobs.letters.differs_only_at((old state).jobs.letters, (print.job, print.letter))
-
-  state.jobs.check_is_known(print)
-  if reconcile.take_back(edit state.jobs, edit state.trays, print) { return 1 }
-  if state.jobs.expected(print) is none { return 0 }
-  state.jobs.spoil(print)
-  1
 }
 
 pub fn answer(state: State, query: Query) -> Text {

@@ -296,6 +296,12 @@ pub fn Jobs.sheets_to_scan(self, print: Print) -> SheetNumber? {
   letter.sheets
 }
 
+// Whether it's the latest print of an outstanding or complete letter.
+pub fn Jobs.is_live(self, print: Print) -> Bool {
+  letter = @letters.get((print.job, print.letter)) else return false
+  letter.status is :outstanding | :complete(_) and letter.latest.run == print.run
+}
+
 // Where the print's envelope is. Returns none unless the print is complete.
 pub fn Jobs.place_of(self, print: Print) -> Place? {
   letter = try @letters.get((print.job, print.letter))

@@ -13,6 +13,7 @@ import ./letters { Letter }
 import ./operators
 import ./reconcile
 import ./repair
+import ./spoilage
 import ./state { database }
 import ./trays { Trays }
 
@@ -23,7 +24,7 @@ claim never uses Letter.spoil except [reconcile.settle, desk.run]
 claim never uses Letter.withdraw except [reconcile.settle, desk.run]
 claim never uses Trays.stack except [reconcile.settle]
 claim never uses Trays.stack_by_hand except [repair.make_up]
-claim never uses Trays.take_back except [reconcile.settle, repair.make_up, desk.waste]
+claim never uses Trays.take_back except [reconcile.settle, repair.make_up, spoilage.waste]
 claim never uses Trays.pull except [desk.run]
 claim never uses Letter.mail except [desk.release]
 

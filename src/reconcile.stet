@@ -1,10 +1,11 @@
 // Settles each pocket that reaches the exit: what goes on its tray's record, and on its letters'.
-import ./codes { Print, Read }
+import ./codes { Print }
 import ./jobs { Jobs, LetterKey }
 import ./judge { Expected, Passage, Verdict, judge }
 import ./letters { Letter, Stacking }
 import ./line { Line, Receipt }
-import ./reports { CycleNumber, Report, Station, has_sheet_of, shows }
+import ./reports { CycleNumber, Report, Station, shows }
+import ./spoilage
 import ./state { State, agree, has_only_settled }
 import ./trays { SlotKey, Trays }
 
@@ -109,38 +110,7 @@ fn settle(edit jobs: Jobs, edit trays: Trays, cycle: Int, passage: Passage) {
 
   // It was rejected, it vanished, or it has to be pulled. No print with a sheet in it can be whole.
   reads = passage.feeder().reads() + passage.inserter().reads() + passage.exit.reads()
-  _ = give_up_on(edit jobs, edit trays, reads)
-}
-
-// Lists each letter whose latest print has one of these sheets, unless it's been mailed. If that
-// print was complete, its envelope is taken back. Returns how many were taken back.
-pub fn give_up_on(edit jobs: Jobs, edit trays: Trays, reads: [Read]) -> Size {
-  claim has_listed(old jobs, jobs, reads)
-  claim trays.has_only_taken_back(old trays)
-  claim if agree(old jobs, old trays) { agree(jobs, trays) }
-
-  var taken_back = 0
-  for done, scanned in reads {
-    invariant has_listed(old jobs, jobs, reads[..done])
-
-    :code(code) = scanned else continue
-    if take_back(edit jobs, edit trays, code.print) {
-      taken_back += 1
-    } else {
-      jobs.spoil(code.print)
-    }
-  }
-
-  taken_back
-}
-
-// If the print is complete, this puts its envelope on the pull list, lists its letter and returns
-// true.
-pub fn take_back(edit jobs: Jobs, edit trays: Trays, print: Print) -> Bool {
-  place = jobs.place_of(print) else return false
-  trays.take_back(place)
-  jobs.withdraw(print)
-  true
+  _ = spoilage.give_up_on_all(edit jobs, edit trays, reads)
 }
 
 fn verdict_on(jobs: Jobs, passage: Passage) -> Verdict {
@@ -180,20 +150,6 @@ spec fn letter_after(
   }
 
   letter.with_status(:listed)
-}
-
-// The outstanding and complete prints that have one of these sheets are listed, and every other
-// letter is as it was.
-spec fn has_listed(earlier: Jobs, later: Jobs, reads: [Read]) -> Bool {
-  every key: LetterKey {
-    if earlier.letters.row(key) is some(was)
-        and was.status is :outstanding | :complete(_)
-        and has_sheet_of(reads, Print { job: key.0, run: was.latest.run, letter: key.1 }) {
-      later.letters.row(key) == was.with_status(:listed)
-    } else {
-      later.letters.row(key) == earlier.letters.row(key)
-    }
-  }
 }
 
 // An envelope that was stacked goes on record at its own place, with its own verdict.

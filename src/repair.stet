@@ -4,9 +4,9 @@ import ./codes { Name, Print, Read }
 import ./jobs { Jobs, LetterKey }
 import ./judge { Fault, Verdict, is_whole_print }
 import ./letters { Letter, Stacking }
-import ./reconcile
 import ./refusal { Refusal }
 import ./reports { Place, has_sheet_of }
+import ./spoilage
 import ./state { State }
 
 pub type Scans = List<Read> where 1 <= it.size <= 200
@@ -64,7 +64,7 @@ pub fn make_up(edit state: State, set: HandSet) -> Outcome {
   state.trays.check_hand_place(set.place)
   match judge_scans(state.jobs, set.scans) {
     :suspect(fault) =>
-      :rejected(fault, reconcile.give_up_on(edit state.jobs, edit state.trays, set.scans))
+      :rejected(fault, spoilage.give_up_on_all(edit state.jobs, edit state.trays, set.scans))
     :cleared(print) => {
       state.line.check_prints_are_settled([print])
       state.trays.stack_by_hand(set.place, print)
