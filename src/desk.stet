@@ -1,6 +1,7 @@
 // Carries out an operator's request, and words the reply. Nothing here waits, and a command edits a
 // draft of the State, so one that's refused partway needn't undo anything.
 import ./codes { Name, Print }
+import ./departures
 import ./jobs { LetterKey, LetterSize }
 import ./judge { Layout }
 import ./letters { Letter, Maker }
@@ -9,7 +10,7 @@ import ./repair
 import ./requests { Command, Query }
 import ./spoilage
 import ./state { State, is_settled_or_same }
-import ./trays { Pull, SlotKey, Tray }
+import ./trays { Pull, Tray }
 
 pub fn run(edit state: State, command: Command, layout: Layout) -> Text {
   claim if succeeds and (old state).is_valid() { state.is_valid() }
@@ -30,7 +31,7 @@ pub fn run(edit state: State, command: Command, layout: Layout) -> Text {
 
   // A tray leaves, and a run ends, only once the line has finished with it.
   claim match command {
-    :release(tray, count) => succeeds == can_release(old state, tray, count)
+    :release(tray, count) => succeeds == departures.can_release(old state, tray, count)
     :scrap(tray) => if succeeds { not (old state).line.is_filling(tray) }
     :end_run(job, run) => if succeeds { not (old state).line.is_carrying(job, run) }
     else => true
@@ -81,8 +82,8 @@ pub fn run(edit state: State, command: Command, layout: Layout) -> Text {
       if state.trays.pull(place) is some(print) { state.jobs.withdraw(print) }
       "OK"
     }
-    :release(tray, count) => "OK mailed={release(edit state, tray, count)}"
-    :scrap(tray) => "OK listed={scrap(edit state, tray)}"
+    :release(tray, count) => "OK mailed={departures.release(edit state, tray, count)}"
+    :scrap(tray) => "OK listed={departures.scrap(edit state, tray)}"
     :waste(print) => "OK listed={spoilage.waste(edit state, print)}"
     :reprint(job) => "OK run={state.jobs.reprint(job)}"
     :end_run(job, run) => {
@@ -90,64 +91,6 @@ pub fn run(edit state: State, command: Command, layout: Layout) -> Text {
       "OK listed={state.jobs.end_run(job, run)}"
     }
   }
-}
-
-// Returns how many letters were mailed.
-fn release(edit state: State, tray: Name, count: Int) -> Size {
-  claim if succeeds and (old state).is_valid() {
-    state.is_valid() and has_effect(:release(tray, count), old state, state)
-  }
-
-  claim succeeds == can_release(old state, tray, count)
-  claim if succeeds { state.trays.lacks_only(old state.trays, tray) }
-
-  state.line.check_tray_is_settled(tray)
-  prints = state.trays.release(tray, count)
-  proof trays.none_is_left_out(old state.trays, tray, prints)
-  state.line.check_prints_are_settled(prints)
-  proof prints_are_the_letters_in(old state, tray, prints)
-  for done, print in prints {
-    invariant every key: LetterKey {
-      was = (old state).jobs.letters.row(key)
-      if has_letter(prints[..done], key) {
-        was is some(letter)
-          and letter.status is :complete(stacking)
-          and state.jobs.letters.row(key) == letter.with_status(:mailed(stacking))
-      } else {
-        state.jobs.letters.row(key) == was
-      }
-    }
-
-    state.jobs.mail(print)
-  }
-
-  prints.size
-}
-
-// Returns how many letters were listed.
-fn scrap(edit state: State, tray: Name) -> Size {
-  claim if succeeds and (old state).is_valid() {
-    state.is_valid() and has_effect(:scrap(tray), old state, state)
-  }
-
-  claim if succeeds {
-    state.trays.lacks_only(old state.trays, tray) and not (old state).line.is_filling(tray)
-  }
-
-  state.line.check_tray_is_settled(tray)
-  prints = state.trays.scrap(tray)
-  proof prints_are_the_letters_in(old state, tray, prints)
-  for done, print in prints {
-    invariant every key: LetterKey {
-      was = (old state).jobs.letters.row(key)
-      state.jobs.letters.row(key)
-        == if has_letter(prints[..done], key) { was?.with_status(:listed) } else { was }
-    }
-
-    state.jobs.withdraw(print)
-  }
-
-  prints.size
 }
 
 pub fn answer(state: State, query: Query) -> Text {
@@ -217,20 +160,6 @@ fn with_envelope(summary: Str, letter: Letter) -> Text {
 
 // ## The terms of the claims
 
-spec fn can_release(state: State, tray: Name, count: Int) -> Bool {
-  not state.line.is_filling(tray)
-    and state.trays.is_fit_to_mail(tray, count)
-    and not has_print_on_line(state, tray)
-}
-
-// A print that's cleared in this tray has been read in a pocket that isn't settled.
-spec fn has_print_on_line(state: State, name: Name) -> Bool {
-  state.trays.trays.row(name) is some(tray) and any position in 1..tray.size + 1 {
-    state.trays.slots.row((name, position)) is some(:cleared(print))
-      and state.line.is_carrying_print(print)
-  }
-}
-
 // Who made up a letter's envelope, if it was mailed between these two states.
 spec fn maker_if_mailed(before: State, after: State, key: LetterKey) -> Maker? {
   some(:mailed(stacking)) = after.jobs.letters.row(key)?.status else return none
@@ -271,23 +200,4 @@ spec fn is_effect_of(command: Command, key: LetterKey, earlier: Letter?, later: 
     (:stop, _) => is_settled_or_same(earlier, later)
     else => later == earlier
   }
-}
-
-// ## Lemmas
-
-spec fn has_letter(prints: [Print], key: LetterKey) -> Bool {
-  any print in prints { print.job == key.0 and print.letter == key.1 }
-}
-
-proof fn prints_are_the_letters_in(state: State, tray: Name, prints: [Print]) {
-  require state.trays.has_cleared(tray, prints)
-  claim if state.is_valid() {
-    every key: LetterKey {
-      has_letter(prints, key)
-        == (state.jobs.letters.row(key)?.status is some(:complete(stacking))
-          and stacking.place.tray == tray)
-    }
-  }
-
-  trays.none_is_left_out(state.trays, tray, prints)
 }

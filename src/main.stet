@@ -7,6 +7,7 @@ import tasks
 import server/listener
 import server/saved_state
 import ./cameras
+import ./departures
 import ./desk
 import ./judge { Distance, Layout }
 import ./letters { Letter }
@@ -26,7 +27,7 @@ claim never uses Trays.stack except [reconcile.settle]
 claim never uses Trays.stack_by_hand except [repair.make_up]
 claim never uses Trays.take_back except [reconcile.settle, repair.make_up, spoilage.waste]
 claim never uses Trays.pull except [desk.run]
-claim never uses Letter.mail except [desk.release]
+claim never uses Letter.mail except [departures.release]
 
 data Options is cli.Cli {
   cameras: net.Address,    // where cameras send their reports, over UDP
