@@ -1,8 +1,8 @@
-// Carries out an operator's request, and words the reply. Nothing here waits, and a command edits a
-// draft of the State, so one that's refused partway needn't undo anything.
-import ./codes { Name, Print }
+// Carries out an operator's command. Nothing here waits, and a command edits a draft of the State,
+// so one that's refused partway needn't undo anything.
+import ./codes { Print, RunNumber }
 import ./departures
-import ./jobs { LetterKey, LetterSize }
+import ./jobs { LetterKey }
 import ./judge { Layout }
 import ./letters { Letter, Maker }
 import ./reconcile
@@ -10,9 +10,17 @@ import ./repair
 import ./requests { Command, Query }
 import ./spoilage
 import ./state { State, is_settled_or_same }
-import ./trays { Pull, Tray }
 
-pub fn run(edit state: State, command: Command, layout: Layout) -> Text {
+// What the operator has to be told of a command that wasn't refused.
+pub type Outcome =
+  | done
+  | loaded(letters: Size, sheets: Int)
+  | scanned(repair.Outcome)
+  | mailed(letters: Size)
+  | listed(letters: Size)
+  | ordered(run: RunNumber)
+
+pub fn run(edit state: State, command: Command, layout: Layout) -> Outcome {
   claim if succeeds and (old state).is_valid() { state.is_valid() }
   claim if succeeds and (old state).is_valid() { has_effect(command, old state, state) }
 
@@ -56,106 +64,38 @@ pub fn run(edit state: State, command: Command, layout: Layout) -> Text {
   match command {
     :load_job(job, sheet_counts) => {
       state.jobs.load(job, sheet_counts)
-      "OK letters={sheet_counts.size} sheets={sheet_counts.sum(count => Int(count))}"
+      :loaded(sheet_counts.size, sheet_counts.sum(count => Int(count)))
     }
     :cancel(job) => {
       state.jobs.cancel(job)
-      "OK"
+      :done
     }
     :forget(job) => {
       state.jobs.forget(job)
-      "OK"
+      :done
     }
     :start(cycle) => {
       state.line.start(cycle, layout)
-      "OK"
+      :done
     }
     :stop => {
       reconcile.stop(edit state)
-      "OK"
+      :done
     }
-    :hand(set) => match repair.make_up(edit state, set) {
-      :cleared => "OK cleared"
-      :rejected(fault, taken_back) => "OK rejected reason={fault.name} taken_back={taken_back}"
-    }
+    :hand(set) => :scanned(repair.make_up(edit state, set))
     :pulled(place) => {
       if state.trays.pull(place) is some(print) { state.jobs.withdraw(print) }
-      "OK"
+      :done
     }
-    :release(tray, count) => "OK mailed={departures.release(edit state, tray, count)}"
-    :scrap(tray) => "OK listed={departures.scrap(edit state, tray)}"
-    :waste(print) => "OK listed={spoilage.waste(edit state, print)}"
-    :reprint(job) => "OK run={state.jobs.reprint(job)}"
+    :release(tray, count) => :mailed(departures.release(edit state, tray, count))
+    :scrap(tray) => :listed(departures.scrap(edit state, tray))
+    :waste(print) => :listed(spoilage.waste(edit state, print))
+    :reprint(job) => :ordered(state.jobs.reprint(job))
     :end_run(job, run) => {
       state.line.check_run_is_settled(job, run)
-      "OK listed={state.jobs.end_run(job, run)}"
+      :listed(state.jobs.end_run(job, run))
     }
   }
-}
-
-pub fn answer(state: State, query: Query) -> Text {
-  match query {
-    :line => {
-      shift = state.line.shift else return "OK stopped"
-      awaited = state.line.awaited().map(station => station.word).join(",")
-      "OK running cycle={shift.next_cycle} awaiting={awaited}"
-    }
-    :letter(job, number) => "OK {describe_letter(state.jobs.letter((job, number)))}"
-    :trays =>
-      listing(state.trays.trays.all().to_list().map(((name, tray)) => describe_tray(name, tray)))
-    :pulls(tray) => {
-      state.line.check_tray_is_settled(tray)
-      listing(state.trays.pulls(tray).map(pull => describe_pull(pull)))
-    }
-    :status(job) => {
-      rows = state.jobs.rows_of(job)
-      counts = ["outstanding", "complete", "listed", "mailed"].map(word => {
-        "{word}={rows.count(((_, letter)) => letter.status.word() == word)}"
-      })
-
-      "OK runs={state.jobs.last_run(job)} {counts.join(" ")}"
-    }
-    :by_hand(job) => listing(state.jobs.made_by_hand(job)
-      .map(((key, letter)) => { with_envelope("{key.1} {letter.status.word()}", letter) }))
-    :reprints(job) => list_letters(state.jobs.listed(job))
-    :run(job, run) => list_letters(state.jobs.outstanding(job, run))
-  }
-}
-
-fn listing(lines: [Text]) -> Text {
-  var reply = "OK {lines.size}"
-  for line in lines { reply.add("\n{line}") }
-  reply
-}
-
-fn list_letters(items: [LetterSize]) -> Text {
-  listing(items.map(item => "{item.letter} sheets={item.sheets}"))
-}
-
-fn describe_tray(name: Name, tray: Tray) -> Text {
-  var line = "{name} stacked={tray.size}"
-  if tray.is_hand { line.add(" hand") }
-  if tray.is_miscounted { line.add(" miscounted") }
-  line
-}
-
-fn describe_pull(pull: Pull) -> Text {
-  "{pull.position} from_front={pull.from_front} reason={pull.reason} address={pull.address.text()}"
-}
-
-fn describe_letter(letter: Letter) -> Text {
-  with_envelope("{letter.status.word()} sheets={letter.sheets} run={letter.latest.run}", letter)
-}
-
-// Adds where the letter's envelope was stacked and who made it, if it has one.
-fn with_envelope(summary: Str, letter: Letter) -> Text {
-  stacking = letter.stacking() else return summary
-  maker = match stacking.maker {
-    :machine(cycle) => "cycle={cycle}"
-    :hand(badge) => "by={badge}"
-  }
-
-  "{summary} tray={stacking.place.tray} position={stacking.place.position} {maker}"
 }
 
 // ## The terms of the claims

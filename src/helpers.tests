@@ -7,6 +7,7 @@ import ./desk
 import ./judge { Layout }
 import ./reconcile
 import ./refusal { Refusal }
+import ./replies
 import ./reports { Station }
 import ./requests
 import ./state { State }
@@ -110,8 +111,8 @@ pub fn Server.send(edit self, line: Str) -> Text {
   request = requests.parse(line) catch e { return "ERR {e.name}" }
   options = @layout
   match request {
-    :query(query) => desk.answer(@state, query) catch e { "ERR {e.name}" }
-    :command(command) => @change(state => desk.run(edit state, command, options))
+    :query(query) => replies.answer(@state, query) catch e { "ERR {e.name}" }
+    :command(command) => @change(state => replies.confirm(desk.run(edit state, command, options)))
   }
 }
 

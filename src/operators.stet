@@ -6,6 +6,7 @@ import ./codes
 import ./desk
 import ./judge { Layout }
 import ./refusal { Refusal }
+import ./replies
 import ./requests
 import ./state { change, database }
 
@@ -49,7 +50,7 @@ pub fn send_goodbye(socket: net.Conn, reason: listener.EndReason) {
 
 fn respond(line: [u8], layout: Layout) -> Text {
   match requests.parse(line) {
-    :query(query) => desk.answer(database.state(), query)
-    :command(command) => change(state => desk.run(edit state, command, layout))
+    :query(query) => replies.answer(database.state(), query)
+    :command(command) => change(state => replies.confirm(desk.run(edit state, command, layout)))
   }
 }
