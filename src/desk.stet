@@ -136,7 +136,7 @@ spec fn is_effect_of(command: Command, key: LetterKey, earlier: Letter?, later: 
     (:cancel(job), status) if job == key.0 =>
       later is none and status is :outstanding | :listed and was.latest.run == 1
     (:forget(job), status) if job == key.0 => later is none and status is :mailed(_)
-    (:hand(set), _) => later == repair.letter_after(set, key, earlier)
+    (:hand(set), _) => later == repair.letter_after_set(set, key, earlier)
     (:stop, _) => is_settled_or_same(earlier, later)
     else => later == earlier
   }

@@ -68,7 +68,7 @@ fn settle(edit jobs: Jobs, edit trays: Trays, cycle: Int, passage: Passage) {
 
   // The exact effect on each letter, and on the trays.
   claim every key: LetterKey {
-    jobs.letters.row(key) == letter_after(old jobs, old trays, cycle, passage, key)
+    jobs.letters.row(key) == letter_after_pocket(old jobs, old trays, cycle, passage, key)
   }
 
   claim any stacked: Trays {
@@ -132,7 +132,7 @@ spec fn entry_for(jobs: Jobs, passage: Passage) -> Expected? {
 // What a letter is once the pocket is settled. If its outstanding print was read there, it's
 // complete when the envelope is cleared for it and has a place in a tray, and is listed in every
 // other case. If its complete print was read there, it's listed.
-spec fn letter_after(
+spec fn letter_after_pocket(
   jobs: Jobs,
   trays: Trays,
   cycle: Int,

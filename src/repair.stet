@@ -35,7 +35,7 @@ pub fn make_up(edit state: State, set: HandSet) -> Outcome {
 
   claim if succeeds {
     every key: LetterKey {
-      state.jobs.letters.row(key) == letter_after(set, key, (old state).jobs.letters.row(key))
+      state.jobs.letters.row(key) == letter_after_set(set, key, (old state).jobs.letters.row(key))
     }
   }
 
@@ -115,14 +115,13 @@ spec fn scanned_print(jobs: Jobs, scans: [Read]) -> Print? {
 }
 
 // What a letter is after a set has been cleared or rejected.
-pub spec fn letter_after(set: HandSet, key: LetterKey, earlier: Letter?) -> Letter? {
+pub spec fn letter_after_set(set: HandSet, key: LetterKey, earlier: Letter?) -> Letter? {
   letter = try earlier
   if not can_complete(set.scans, key, letter) { return after_rejection(set.scans, key, letter) }
   letter.with_status(:complete(Stacking { place: set.place, maker: :hand(set.badge) }))
 }
 
-spec fn after_rejection(scans: [Read], key: LetterKey, earlier: Letter?) -> Letter? {
-  letter = try earlier
+spec fn after_rejection(scans: [Read], key: LetterKey, letter: Letter) -> Letter {
   if letter.status is :outstanding | :complete(_)
       and has_sheet_of(scans, latest_print(key, letter)) {
     letter.with_status(:listed)
