@@ -41,7 +41,7 @@ pub fn run(edit state: State, command: Command, layout: Layout) -> Outcome {
   claim match command {
     :release(tray, count) => succeeds == departures.can_release(old state, tray, count)
     :scrap(tray) => if succeeds { not (old state).line.is_filling(tray) }
-    :end_run(job, run) => if succeeds { not (old state).line.is_carrying(job, run) }
+    :end_run(job, run) => if succeeds { not (old state).line.is_carrying_run(job, run) }
     else => true
   }
 

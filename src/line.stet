@@ -143,20 +143,24 @@ fn Line.may_still_come(self, station: Station, cycle: Int) -> Bool {
   later.limit(patience).count() < patience
 }
 
-// Fails if the exit has reported an envelope in this tray that hasn't been settled yet.
+// Whether the exit has reported an envelope in this tray that hasn't been settled yet.
+pub fn Line.has_unsettled_envelope_in(self, tray: Name) -> Bool {
+  claim result == @is_filling(tray)
+
+  shift = @shift else return false
+  @reports_from(:exit, shift.next_cycle)
+    .any(report => report is :stacked(_, place) and place.tray == tray)
+}
+
 pub fn Line.check_tray_is_settled(self, tray: Name) {
   claim fails == @is_filling(tray)
 
-  shift = @shift else return
-  if @reports_from(:exit, shift.next_cycle)
-      .any(report => report is :stacked(_, place) and place.tray == tray) {
-    fail Refusal.waiting
-  }
+  if @has_unsettled_envelope_in(tray) { fail Refusal.waiting }
 }
 
 // Fails if a camera has read a sheet from this run, and its pocket hasn't been settled yet.
 pub fn Line.check_run_is_settled(self, job: Name, run: RunNumber) {
-  claim fails == @is_carrying(job, run)
+  claim fails == @is_carrying_run(job, run)
 
   reads = @unsettled_reads()
   if reads.any(sheet => sheet is :code(code) and code.print.job == job and code.print.run == run) {
@@ -351,23 +355,6 @@ pub spec fn Line.is_filling(self, tray: Name) -> Bool {
   }
 }
 
-// A camera has read a sheet from this run, in a pocket that the line hasn't gone past.
-pub spec fn Line.is_carrying(self, job: Name, run: RunNumber) -> Bool {
-  shift = @shift else return false
-  fed = shift.next_cycle - shift.layout.to_exit
-  @has_read_since(:feeder, fed, job, run)
-    or @has_read_since(:inserter, fed + shift.layout.to_inserter, job, run)
-    or @has_read_since(:exit, shift.next_cycle, job, run)
-}
-
-spec fn Line.has_read_since(self, station: Station, first: Int, job: Name, run: RunNumber) -> Bool {
-  any cycle: Int {
-    cycle >= first and @heard(station, cycle) is some(report) and any sheet in report.reads() {
-      sheet is :code(code) and code.print.job == job and code.print.run == run
-    }
-  }
-}
-
 // A camera has read a sheet of this print, in a pocket that the line hasn't gone past.
 pub spec fn Line.is_carrying_print(self, print: Print) -> Bool {
   shift = @shift else return false
@@ -382,5 +369,12 @@ spec fn Line.has_read_print_since(self, station: Station, first: Int, print: Pri
     cycle >= first
       and @heard(station, cycle) is some(report)
       and has_sheet_of(report.reads(), print)
+  }
+}
+
+// The line is carrying some print from this run, whether or not its letter is in the job list.
+pub spec fn Line.is_carrying_run(self, job: Name, run: RunNumber) -> Bool {
+  any print: Print {
+    print.job == job and print.run == run and @is_carrying_print(print)
   }
 }

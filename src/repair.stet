@@ -60,7 +60,9 @@ pub fn make_up(edit state: State, set: HandSet) -> Outcome {
     }
   }
 
-  state.line.check_tray_is_settled(set.place.tray) catch :waiting { fail Refusal.label }
+  // The exit has used this label, though the trays don't show it yet. Waiting for that envelope to
+  // be settled wouldn't help, so the operator is told to use another label.
+  if state.line.has_unsettled_envelope_in(set.place.tray) { fail Refusal.label }
   state.trays.check_hand_place(set.place)
   match judge_scans(state.jobs, set.scans) {
     :suspect(fault) =>
