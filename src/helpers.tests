@@ -110,7 +110,7 @@ pub fn good_letter() -> List<Text> { datagrams(1, "t", [whole], short_line) + em
 pub fn Server.send(edit self, line: Str) -> Text {
   request = requests.parse(line) catch e { return "ERR {e.name}" }
   options = @layout
-  match request {
+  match request else panic("the line is blank") {
     :query(query) => replies.answer(@state, query) catch e { "ERR {e.name}" }
     :command(command) => @change(state => replies.confirm(desk.run(edit state, command, options)))
   }

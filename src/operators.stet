@@ -24,7 +24,6 @@ pub fn handle_connection(edit connection: listener.Connection, layout: Layout) {
   loop {
     connection.mark_idle()  // A shutdown doesn't wait for a connection that is between requests.
     line = connection.read_line(max_line_size)
-    if line.utf8_lossy().is_blank() { continue }
     reply = respond(line, layout) catch e {
       match e {
         // The client may be speaking another protocol, so its later lines mustn't run as commands.
@@ -37,7 +36,7 @@ pub fn handle_connection(edit connection: listener.Connection, layout: Layout) {
       }
     }
 
-    connection.send("{reply}\n")
+    if reply is some(text) { connection.send("{text}\n") }
   }
 }
 
@@ -48,8 +47,9 @@ pub fn send_goodbye(socket: net.Conn, reason: listener.EndReason) {
   }
 }
 
-fn respond(line: [u8], layout: Layout) -> Text {
-  match requests.parse(line) {
+// Returns none if the line needs no reply.
+fn respond(line: [u8], layout: Layout) -> Text? {
+  match try requests.parse(line) {
     :query(query) => replies.answer(database.state(), query)
     :command(command) => change(state => replies.confirm(desk.run(edit state, command, layout)))
   }

@@ -32,46 +32,72 @@ pub type Command =
   | reprint(job: Name)
   | end_run(job: Name, run: RunNumber)
 
-const verbs: List<Text> = [
-  "JOB", "LETTER", "START", "STOP", "LINE", "TRAYS", "PULLS", "PULLED", "RELEASE", "SCRAP",
-  "STATUS", "REPRINTS", "REPRINT", "RUN", "END", "CANCEL", "FORGET", "HAND", "BYHAND", "WASTE",
-]
-
-pub fn parse(line: [u8]) -> Request {
+// Returns none for a blank line. It fails with `unknown` if the line isn't a request, and with
+// `bad` if it's one with the wrong arguments.
+pub fn parse(line: [u8]) -> Request? {
   text = line.utf8_lossy()
+  if text.is_blank() { return none }
   words = text.words().list()
+  arguments = words[1..]
+  match words[0] {
+    // These carry a scanner's reads. A misread code may hold any bytes, and its request still needs
+    // the usual answer. Every other request has to be UTF-8.
+    "HAND" => {
+      [tray, position, badge, ..] = arguments else fail Refusal.bad
+      :command(:hand(HandSet {
+        place: place(tray, position),
+        badge: name(badge),
+        scans: scans(arguments[3..]),
+      }))
+    }
+    "WASTE" => :command(:waste(parse_code(only_word(arguments))?.print else fail Refusal.bad))
+    _ if line.utf8() is none => fail Refusal.unknown
 
-  // A misread code may hold any bytes, and its request still needs the usual answer.
-  if line.utf8() is none and words.first() is not some("HAND" | "WASTE") { fail Refusal.unknown }
+    "JOB" => {
+      [job, ..] = arguments else fail Refusal.bad
+      :command(:load_job(name(job), sheet_counts(arguments[1..])))
+    }
+    "CANCEL" => :command(:cancel(name(only_word(arguments))))
+    "FORGET" => :command(:forget(name(only_word(arguments))))
+    "START" => :command(:start(cycle_number(only_word(arguments))))
+    "STOP" => if arguments.is_empty() { :command(:stop) } else { fail Refusal.bad }
+    "PULLED" => {
+      [tray, position] = arguments else fail Refusal.bad
+      :command(:pulled(place(tray, position)))
+    }
+    "RELEASE" => {
+      [tray, count] = arguments else fail Refusal.bad
+      :command(:release(name(tray), number(count)))
+    }
+    "SCRAP" => :command(:scrap(name(only_word(arguments))))
+    "REPRINT" => :command(:reprint(name(only_word(arguments))))
+    "END" => {
+      [job, run] = arguments else fail Refusal.bad
+      :command(:end_run(name(job), run_number(run)))
+    }
 
-  match words[..] {
-    ["JOB", job, ..] => :command(:load_job(name(job), sheet_counts(words[2..])))
-    ["CANCEL", job] => :command(:cancel(name(job)))
-    ["FORGET", job] => :command(:forget(name(job)))
-    ["LETTER", job, letter] => :query(:letter(name(job), letter_number(letter)))
-    ["START", cycle] => :command(:start(CycleNumber.of(number(cycle)) else fail Refusal.bad))
-    ["STOP"] => :command(:stop)
-    ["LINE"] => :query(:line)
-    ["TRAYS"] => :query(:trays)
-    ["PULLS", tray] => :query(:pulls(name(tray)))
-    ["HAND", tray, position, badge, ..] => :command(:hand(HandSet {
-      place: place(tray, position),
-      badge: name(badge),
-      scans: scans(words[4..]),
-    }))
-    ["PULLED", tray, position] => :command(:pulled(place(tray, position)))
-    ["RELEASE", tray, count] => :command(:release(name(tray), number(count)))
-    ["SCRAP", tray] => :command(:scrap(name(tray)))
-    ["WASTE", code] => :command(:waste(parse_code(code)?.print else fail Refusal.bad))
-    ["STATUS", job] => :query(:status(name(job)))
-    ["BYHAND", job] => :query(:by_hand(name(job)))
-    ["REPRINTS", job] => :query(:reprints(name(job)))
-    ["REPRINT", job] => :command(:reprint(name(job)))
-    ["RUN", job, run] => :query(:run(name(job), run_number(run)))
-    ["END", job, run] => :command(:end_run(name(job), run_number(run)))
-    [verb, ..] if verbs.any(known => known == verb) => fail Refusal.bad
+    "LINE" => if arguments.is_empty() { :query(:line) } else { fail Refusal.bad }
+    "TRAYS" => if arguments.is_empty() { :query(:trays) } else { fail Refusal.bad }
+    "PULLS" => :query(:pulls(name(only_word(arguments))))
+    "STATUS" => :query(:status(name(only_word(arguments))))
+    "BYHAND" => :query(:by_hand(name(only_word(arguments))))
+    "REPRINTS" => :query(:reprints(name(only_word(arguments))))
+    "LETTER" => {
+      [job, letter] = arguments else fail Refusal.bad
+      :query(:letter(name(job), letter_number(letter)))
+    }
+    "RUN" => {
+      [job, run] = arguments else fail Refusal.bad
+      :query(:run(name(job), run_number(run)))
+    }
+
     else => fail Refusal.unknown
   }
+}
+
+fn only_word(words: [Str]) -> Str {
+  [word] = words else fail Refusal.bad
+  word
 }
 
 fn sheet_counts(words: [Str]) -> List<SheetNumber> {
@@ -86,6 +112,8 @@ fn scans(words: [Str]) -> Scans {
 fn name(word: Str) -> Name { Name.of(word) else fail Refusal.bad }
 
 fn number(word: Str) -> Int { word.parse_digits(10) else fail Refusal.bad }
+
+fn cycle_number(word: Str) -> CycleNumber { CycleNumber.of(number(word)) else fail Refusal.bad }
 
 fn letter_number(word: Str) -> LetterNumber { LetterNumber.of(number(word)) else fail Refusal.bad }
 
