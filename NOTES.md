@@ -9,10 +9,10 @@ None.
 3. An unreadable sheet makes every envelope it could have entered suspect. So does a jam, a report that never arrived, or a sheet that's seen to have changed pockets. No pause or restart gets one of the `--drift` sets after a feeder's or inserter's jam or lost report cleared, though `START` ends that count.
 4. No letter is listed for reprinting while an earlier reprint is outstanding, whatever becomes of an older print's sheets or envelope.
 5. Nobody gets their letter twice, and no letter is dropped: each is outstanding, complete, listed for reprinting or mailed. However the bench, the machine and reprints interleave, it has at most one cleared envelope.
-6. A spoiled print is never mailed, however late the reports come, unless the bench saves it before its reprint is ordered, or its job is canceled and loaded again.
+6. No machine envelope of a spoiled print is mailed, however late the reports come. Only `CANCEL` and a new `JOB` undo that, though the bench can save the print until its reprint is ordered.
    - An outstanding or complete print is spoiled when a sheet of it is in a pocket that's settled without completing it, is in a set that the bench rejects, or is scanned as waste. An outstanding one is also spoiled by its run's `END`, and a complete one by pulling or scrapping its envelope.
-   - Nothing else spoils one: not time, a sheet of another print, or a camera that contradicts itself after the verdict. A mailed letter stays mailed.
-   - Its letter is listed at once, and its cleared envelope, if that's still in a tray, is taken back.
+   - Nothing else spoils one: not time, an older print's sheet turning up elsewhere, or a camera that contradicts itself after the verdict. A mailed letter stays mailed.
+   - A spoiled print's letter is listed at once. Its cleared envelope, if that's still in a tray, is taken back and is never mailed.
 7. Whatever the server has confirmed to a camera or an operator survives a crash, and a repeated datagram changes nothing.
 8. No tray is released under a spent label, so one tray's record never vouches for another's envelopes.
 9. No tray is released with both hand and machine envelopes on record.
